@@ -1,0 +1,69 @@
+// Cutting a raft into sections that are small enough for a lock or a bend.
+import ./raft { Block, RaftSize, Span, outline, slot }
+
+// How many barges a place can take abreast, and how many end to end. Open water is `full`.
+pub table Gauge | width: Int | length: Int {
+  small         | 2          | 3
+  medium        | 3          | 3
+  wide          | 5          | 3
+  full          | 5          | 6
+}
+
+pub table next_gauge(gauge: Gauge) -> Gauge {
+  :small  => :medium
+  :medium => :wide
+  else    => :full
+}
+
+pub spec fn fits(section: Block, gauge: Gauge) -> Bool {
+  section.columns.size() <= gauge.width and section.rows.size() <= gauge.length
+}
+
+// The sections of a raft in the order that they go through, which is from the bow to the stern.
+pub fn cut(size: RaftSize, gauge: Gauge) -> List<Block> {
+  claim every section in result { fits(section, gauge) }
+  claim every position in 0..size { result.count(section => section.has(slot(position))) == 1 }
+
+  whole = outline(size)
+  var sections = List<Block>()
+  for band in 0..2 {
+    invariant every position in 0..size {
+      is_cut = slot(position).row < whole.rows.from + band * gauge.length
+      sections.count(section => section.has(slot(position))) == (if is_cut { 1 } else { 0 })
+    }
+
+    rows = piece(whole.rows, band, gauge.length)
+    for strip in 0..3 {
+      invariant every position in 0..size {
+        place = slot(position)
+        is_cut = place.row < rows.from
+          or (rows.has(place.row) and place.column < whole.columns.from + strip * gauge.width)
+        sections.count(section => section.has(slot(position))) == (if is_cut { 1 } else { 0 })
+      }
+
+      section = Block { columns: piece(whole.columns, strip, gauge.width), rows }
+
+      if holds_a_barge(section, size) { sections.push(section) }
+    }
+  }
+
+  sections
+}
+
+// One of the pieces that a span is cut into. Those past its end are empty.
+fn piece(span: Span, index: Size, most: Size) -> Span {
+  Span {
+    from: min(span.from + index * most, span.to),
+    to: min(span.from + (index + 1) * most, span.to),
+  }
+}
+
+fn holds_a_barge(section: Block, size: RaftSize) -> Bool {
+  claim result or every position in 0..size { not section.has(slot(position)) }
+
+  for position in 0..size {
+    if section.has(slot(position)) { return true }
+  }
+
+  false
+}
