@@ -1,0 +1,144 @@
+// The river: a tree of sites that's rooted at the sea. Each site is about as long as a full tow.
+import ../rules/sections { Gauge }
+import ../rules/tow { Site }
+
+pub const map_width = 2200
+pub const map_height = 1150
+
+pub type Kind = water | fork | dock | lock | bend
+
+// A bank of the river, as seen by someone who faces upstream.
+pub type Bank = left | right
+
+// Only a dock uses `bank`, and `color`, which marks the barges that are bound for it.
+pub data Place {
+  kind: Kind,
+  x: Int,
+  y: Int,
+  name: Text = "",
+  color: u32 = 0,
+  bank: Bank = :left,
+  downstream: Site? = none,
+}
+
+// Each stream is listed from its mouth upward, so of two neighbors, the later is upstream.
+pub const places: List<Place> = join([
+  [
+    dock(2010, 800, "Port Amber", 0xffcf33, :right),
+    water(1905, 765),
+    fork(1795, 745),
+    water(1682, 752),
+    lock(1550, 780, "Tide Lock"),
+    water(1418, 808),
+    fork(1305, 800),
+    water(1210, 742),
+    dock(1115, 685, "Poppy Landing", 0xf0453a, :left),
+    fork(1005, 630),
+    water(885, 600),
+    bend(765, 505, "Devil's Elbow"),
+    water(640, 595),
+    dock(528, 625, "Chalk Bluff", 0xf6f1e4, :left),
+    fork(405, 615),
+    water(335, 525),
+    lock(275, 404, "High Lock"),
+    water(215, 283),
+    dock(190, 172, "Heather Falls", 0xa875f5, :right),
+  ],
+  [
+    water(1775, 632),
+    bend(1680, 515, "Heron Bend"),
+    water(1790, 408),
+    water(1860, 322),
+    dock(1905, 220, "Rosebank", 0xff8fc4, :right),
+  ],
+  [
+    water(1250, 900),
+    water(1160, 968),
+    lock(1028, 998, "Mill Lock"),
+    water(896, 1028),
+    dock(785, 1020, "Fern Hollow", 0x9bdb3c, :right),
+  ],
+  [
+    water(1055, 525),
+    lock(1112, 403, "Quarry Lock"),
+    water(1169, 281),
+    fork(1195, 168),
+    water(1090, 120),
+    dock(978, 112, "Marigold", 0xff8c2b, :left),
+  ],
+  [water(1305, 135), dock(1417, 140, "Cornflower", 0x5ba3ff, :right)],
+  [
+    water(345, 712),
+    bend(235, 820, "Otter Bend"),
+    water(315, 950),
+    dock(415, 1005, "Mint Creek", 0x4fe8c0, :left),
+  ],
+])
+
+pub const docks: List<Site> = sites_of([:dock])
+
+// Locks and bends are the narrows, at which a raft may have to be cut up.
+pub const narrows: List<Site> = sites_of([:lock, :bend])
+
+fn water(x: Int, y: Int) -> Place { Place { kind: :water, x, y } }
+
+fn fork(x: Int, y: Int) -> Place { Place { kind: :fork, x, y } }
+
+fn lock(x: Int, y: Int, name: Str) -> Place { Place { kind: :lock, x, y, name } }
+
+fn bend(x: Int, y: Int, name: Str) -> Place { Place { kind: :bend, x, y, name } }
+
+fn dock(x: Int, y: Int, name: Str, color: u32, bank: Bank) -> Place {
+  Place { kind: :dock, x, y, name, color, bank }
+}
+
+// Each tributary flows into the fork that's nearest to its mouth.
+fn join(streams: [List<Place>]) -> List<Place> {
+  var all = List<Place>()
+  for stream in streams {
+    var downstream = nearest_fork(all, stream[0])
+    for place in stream {
+      all.push(Place { ..place, downstream })
+      downstream = all.size - 1
+    }
+  }
+
+  all
+}
+
+fn nearest_fork(all: [Place], to: Place) -> Site? {
+  try all.find_min_by(
+    place => (place.kind != :fork, (place.x - to.x).abs() + (place.y - to.y).abs())
+  )
+}
+
+pub fn sites_of(kinds: [Kind]) -> List<Site> {
+  var found = List<Site>()
+  for site, place in places {
+    if kinds.has(place.kind) { found.push(site) }
+  }
+
+  found
+}
+
+pub fn site_named(name: Str) -> Site {
+  places.find_where(place => place.name == name) else panic("no place is called {name}")
+}
+
+pub fn first_gauges() -> List<Gauge> {
+  places.map(place => if place.kind is :lock | :bend { Gauge.small } else { Gauge.full })
+}
+
+// The sites on the only way from one to another, including both.
+pub fn route(from: Site, to: Site) -> List<Site> {
+  if from == to { return [from] }
+  if from > to { [from] + route(below(from), to) } else { route(from, below(to)) + [to] }
+}
+
+fn below(site: Site) -> Site {
+  places[site].downstream else panic("only the sea is below the port")
+}
+
+pub fn above(site: Site) -> List<Site> {
+  sites_of(Kind.all).filter(other => places[other].downstream == site)
+}

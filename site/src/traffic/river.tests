@@ -1,0 +1,33 @@
+test "a route between two tributaries goes down one and up the other" {
+  sites = route(site_named("Fern Hollow"), site_named("Marigold"))
+  names = sites.map(site => places[site].name).filter(name => not name.is_empty())
+  expect names == ["Fern Hollow", "Mill Lock", "Poppy Landing", "Quarry Lock", "Marigold"]
+}
+
+test "every route goes from neighbor to neighbor, and visits no site twice" {
+  (from, to) = (docks[each(0..9)], docks[each(0..9)])
+  sites = route(from, to)
+  expect sites.first() == from and sites.last() == to and Set.of(sites).size == sites.size
+  for step in 1..sites.size {
+    expect places[max(sites[step - 1], sites[step])].downstream == min(sites[step - 1], sites[step])
+  }
+}
+
+test "neighbors are about a tow's length apart" {
+  for place in places {
+    other = places[place.downstream else continue]
+    expect 105 * 105 < (place.x - other.x).pow(2) + (place.y - other.y).pow(2) < 160 * 160
+  }
+}
+
+// The rules of the road and the drawing both count on this.
+test "a tow has somewhere to wait on each side of a fork, a lock or a bend" {
+  for site in sites_of([:fork]) {
+    expect (above(site) + [below(site)]).all(next => places[next].kind is :water | :dock)
+  }
+
+  for site in narrows {
+    expect above(site) == [site + 1] and below(site) == site - 1
+    expect places[site - 1].kind == :water and places[site + 1].kind == :water
+  }
+}
