@@ -1,0 +1,43 @@
+// Which barges a towboat picks up at a dock, and how far it takes them.
+import ../rules/ledger { Ledger }
+import ../rules/tow { Site, Tow }
+import ./connections { Connections }
+import ./river { docks }
+
+// A dock has this many moorings for the barges bound for each other dock. Since they don't share
+// moorings, barges that are going opposite ways can't block each other.
+pub const tier_size = 10
+
+pub data Choice { barge_index: Size, stop: Int }
+
+// Whether `site` can moor another barge for `dock`, counting those that are on their way there.
+pub fn has_mooring(ledger: Ledger, site: Site, dock: Site) -> Bool {
+  moored = ledger.fleets[site].count(barge => barge.dock == dock)
+  coming = ledger.tows.sum(
+    tow => tow.raft.count(lashed => lashed.barge.dock == dock and tow.route[lashed.stop] == site)
+  )
+
+  moored + coming < tier_size
+}
+
+// The next barge for a tow to take. It comes from the outer end of the longest tier that can go.
+pub fn choose_barge(ledger: Ledger, connections: Connections, tow: Tow) -> Choice? {
+  if tow.is_full() { return none }
+  fleet = ledger.fleets[tow.site()]
+  for dock in docks.sorted_by(dock => -fleet.count(barge => barge.dock == dock)) {
+    barge_index = fleet.find_last_where(barge => barge.dock == dock) else continue
+    stop = choose_stop(ledger, connections, tow, dock) else continue
+    return Choice { barge_index, stop }
+  }
+
+  none
+}
+
+fn choose_stop(ledger: Ledger, connections: Connections, tow: Tow, dock: Site) -> Int? {
+  for stop in reverse tow.at + 1..tow.route.size {
+    if not connections.is_best_ride(tow.route, tow.at, stop, dock) { continue }
+    if tow.route[stop] == dock or has_mooring(ledger, tow.route[stop], dock) { return stop }
+  }
+
+  none
+}
