@@ -1,0 +1,44 @@
+// The rules of the road. Each site has a lane in each direction, and a lane takes one tow.
+//
+// A tow only waits for lanes that are ahead of it, the river has no loops, and a boat that's
+// turning holds no lane. That's what keeps tows from waiting for each other in a ring.
+import ../rules/sections { Gauge }
+import ../rules/tow { Site, Tow }
+import ./boat { Phase }
+import ./river { places }
+
+// The way through a site, from one of its neighbors to another.
+pub data Lane { site: Site, from: Int, to: Int }
+
+fn lane_at(route: [Site], step: Int) -> Lane {
+  site = route[step]
+  if places[site].kind == :fork {
+    return Lane { site, from: route[step - 1], to: route[step + 1] }
+  }
+
+  // A route may end here, so go by its direction.
+  is_upstream = if step == 0 { route[1] > site } else { site > route[step - 1] }
+  ahead = if is_upstream { 1 } else { -1 }
+  Lane { site, from: site - ahead, to: site + ahead }
+}
+
+// The lanes that a tow needs before it can move to `route[step]`. It mustn't stop in a fork, a lock
+// or a bend, so for one of those it needs the lane beyond as well.
+pub fn needed(route: [Site], step: Int) -> List<Lane> {
+  if places[route[step]].kind is :water | :dock { return [lane_at(route, step)] }
+  [lane_at(route, step), lane_at(route, step + 1)]
+}
+
+pub fn held(tow: Tow, phase: Phase) -> List<Lane> {
+  match phase {
+    :turning => []
+    :working | :waiting => needed(tow.route, tow.at)
+    :sailing | :crossing(_) => needed(tow.route, tow.at) + [lane_at(tow.route, tow.at - 1)]
+  }
+}
+
+// Two tows can share a site only if it's at its full size, and they're going exactly opposite ways.
+pub fn clash(one: Lane, other: Lane, gauges: [Gauge]) -> Bool {
+  are_opposite = one.from == other.to and one.to == other.from
+  one.site == other.site and not (are_opposite and gauges[one.site] == :full)
+}

@@ -1,0 +1,165 @@
+// The towboats at work. Time passes in whole ticks, and every barge moves through the ledger.
+import random
+import ../rules/ledger { Ledger }
+import ../rules/tow { Site }
+import ./boat { Boat, Crossing, sailing_ticks, stage_ticks, turning_ticks }
+import ./connections { Connections }
+import ./lanes
+import ./loading { choose_barge, has_mooring }
+import ./river { docks, places }
+
+// A crew takes a while to tie up, and then moves one barge every few ticks.
+const tying_up_ticks = 12
+const ticks_per_barge = 3
+
+// Somewhere on the river, a barge is loaded this often.
+const harvest_ticks = 10
+
+pub type Traffic {
+  pub readonly ledger: Ledger,
+  // `boats[index]` pushes `ledger.tows[index]`.
+  pub readonly boats: List<Boat> = [],
+  pub readonly connections: Connections = Connections([]),
+  pub readonly ticks: Int = 0,
+  rng: random.Rng,
+}
+
+pub fn Traffic.new(seed: Int) -> Traffic {
+  Traffic { ledger: Ledger(river.first_gauges()), rng: random.new(seed) }
+}
+
+// ## Orders
+
+pub fn Traffic.add_run(edit self, name: Str, from: Site, to: Site) {
+  require docks.has(from) and docks.has(to) and from != to
+
+  @ledger.add_tow(river.route(from, to))
+  @boats.push(Boat { name })
+  @reconnect()
+}
+
+// The boat takes no more barges, and leaves the river once it has dropped those that it has.
+pub fn Traffic.retire(edit self, index: Size) {
+  @boats[index].is_retiring = true
+  @reconnect()
+}
+
+pub fn Traffic.enlarge(edit self, site: Site) { @ledger.enlarge(site) }
+
+// Loads a barge at one dock for another, unless it would have nowhere to moor.
+pub fn Traffic.load_barge(edit self, from: Site, to: Site) {
+  if from != to and has_mooring(@ledger, from, to) { @ledger.launch(from, to) }
+}
+
+pub fn Traffic.harvest(edit self) {
+  pair = @rng.sample(docks, 2)
+  @load_barge(pair[0], pair[1])
+}
+
+fn Traffic.reconnect(edit self) {
+  var routes = List<List<Site>>()
+  for index, tow in @ledger.tows {
+    if not @boats[index].is_retiring { routes.push(tow.route) }
+  }
+
+  @connections = Connections(routes)
+}
+
+// ## Time
+
+pub fn Traffic.tick(edit self) {
+  @ticks += 1
+  if @ticks % harvest_ticks == 0 { @harvest() }
+  for index in 0..@boats.size { @carry_on(index) }
+
+  // Of the boats that want a lane, the one that has waited longest asks first.
+  for index in @boats.sorted_indexes((one, other) => one.ticks > other.ticks) { @move_off(index) }
+  for index in reverse 0..@boats.size { @leave_if_retired(index) }
+}
+
+fn Traffic.carry_on(edit self, index: Size) {
+  @boats[index].ticks += 1
+  ticks = @boats[index].ticks
+  kind = places[@ledger.tows[index].site()].kind
+  match @boats[index].phase {
+    :working if ticks >= tying_up_ticks and ticks % ticks_per_barge == 0 => @work(index)
+    :sailing if ticks >= sailing_ticks => @arrive(index)
+    :crossing(crossing) if ticks >= stage_ticks(crossing.stage, kind) => {
+      @continue_crossing(index, crossing.next())
+    }
+    else => {}
+  }
+}
+
+fn Traffic.work(edit self, index: Size) {
+  if @ledger.drop_off(index) is not none { return }
+  if @ledger.tows[index].is_at_end() {
+    @ledger.turn(index)
+    @boats[index].begin(:turning)
+  } else if @boats[index].is_retiring or not @pick_up(index) {
+    @boats[index].begin(:waiting)
+  }
+}
+
+// Returns false if there's nothing more to take.
+fn Traffic.pick_up(edit self, index: Size) -> Bool {
+  choice = choose_barge(@ledger, @connections, @ledger.tows[index]) else return false
+  @ledger.pick_up(index, choice.barge_index, choice.stop)
+  true
+}
+
+fn Traffic.arrive(edit self, index: Size) {
+  is_at_dock = places[@ledger.tows[index].site()].kind == :dock
+  @boats[index].begin(if is_at_dock { :working } else { :waiting })
+}
+
+fn Traffic.continue_crossing(edit self, index: Size, take next: Crossing?) {
+  if next is some(crossing) {
+    @boats[index].begin(:crossing(crossing))
+  } else {
+    // The raft has been rebuilt at the site beyond.
+    @ledger.advance(index)
+    @arrive(index)
+  }
+}
+
+fn Traffic.move_off(edit self, index: Size) {
+  match @boats[index].phase {
+    :turning if @boats[index].ticks >= turning_ticks and @is_clear(index, 0) => {
+      @boats[index].begin(:working)
+    }
+    :waiting if @is_clear(index, @ledger.tows[index].at + 1) => @enter_next_site(index)
+    else => {}
+  }
+}
+
+// Whether no other boat holds a lane that this one needs, to move to a step of its route.
+fn Traffic.is_clear(self, index: Size, step: Int) -> Bool {
+  needed = lanes.needed(@ledger.tows[index].route, step)
+  for other, tow in @ledger.tows {
+    if other == index { continue }
+    for held in lanes.held(tow, @boats[other].phase) {
+      if needed.any(lane => lanes.clash(lane, held, @ledger.gauges)) { return false }
+    }
+  }
+
+  true
+}
+
+fn Traffic.enter_next_site(edit self, index: Size) {
+  @ledger.advance(index)
+  site = @ledger.tows[index].site()
+  if places[site].kind == :lock or @ledger.gauges[site] != :full {
+    @boats[index].begin(:crossing(Crossing { sections: @ledger.sections_of(index) }))
+  } else {
+    @boats[index].begin(:sailing)
+  }
+}
+
+fn Traffic.leave_if_retired(edit self, index: Size) {
+  tow = @ledger.tows[index]
+  is_tied_up = @boats[index].phase is :working | :turning
+  if not (@boats[index].is_retiring and is_tied_up and tow.raft.is_empty()) { return }
+  @ledger.remove_tow(index)
+  _ = @boats.remove(index)
+}
