@@ -13,7 +13,7 @@ const tying_up_ticks = 12
 const ticks_per_barge = 3
 
 // Somewhere on the river, a barge is loaded this often.
-const harvest_ticks = 10
+const harvest_ticks = 7
 
 pub type Traffic {
   pub readonly ledger: Ledger,
@@ -27,6 +27,12 @@ pub type Traffic {
 pub fn Traffic.new(seed: Int) -> Traffic {
   Traffic { ledger: Ledger(river.first_gauges()), rng: random.new(seed) }
 }
+
+pub fn Traffic.moored_count(self) -> Int { @ledger.fleets.sum(fleet => fleet.size) }
+
+pub fn Traffic.towed_count(self) -> Int { @ledger.tows.sum(tow => tow.raft.size) }
+
+pub fn Traffic.find_boat(self, name: Str) -> Int? { @boats.find_where(boat => boat.name == name) }
 
 // ## Orders
 

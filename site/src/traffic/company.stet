@@ -1,0 +1,76 @@
+// The watcher's towing company. It has a fixed number of towboats, earns a toll for each barge that
+// it delivers, and spends the tolls on locks and bends.
+import ../rules/sections { Gauge }
+import ../rules/tow { Site }
+import ./boat { ticks_per_second }
+import ./river { docks, site_named }
+import ./traffic { Traffic }
+
+pub const boat_names: List<Text> =
+  "Ada Bess Cora Dot Edith Flo Greta Hattie Ida June Kit Lottie Mae Nell".split(' ')
+    .list()
+    .map(name => Text(name))
+
+const first_tolls = 200
+
+// Cornflower is left out, for the watcher to connect.
+const first_runs = [
+  ("Heather Falls", "Poppy Landing"),
+  ("Port Amber", "Chalk Bluff"),
+  ("Fern Hollow", "Marigold"),
+  ("Rosebank", "Poppy Landing"),
+  ("Mint Creek", "Poppy Landing"),
+  ("Marigold", "Port Amber"),
+  ("Poppy Landing", "Heather Falls"),
+]
+
+// The river has been at work for this long when the page opens, so rafts are already under way.
+const head_start_seconds = 27
+
+pub type Refusal = no_boat_left | not_two_docks | full_size | short_of_tolls(Int)
+
+pub type Company { pub readonly traffic: Traffic, spent: Int = 0 }
+
+pub fn Company.new(seed: Int) -> Company {
+  var company = Company { traffic: Traffic(seed) }
+  for _ in 0..560 { company.traffic.harvest() }
+  for index, (from, to) in first_runs {
+    company.traffic.add_run(boat_names[index], site_named(from), site_named(to))
+  }
+
+  for _ in 0..head_start_seconds * ticks_per_second { company.tick() }
+
+  company
+}
+
+pub fn Company.tick(edit self) { @traffic.tick() }
+
+pub fn Company.tolls(self) -> Int { first_tolls + @traffic.ledger.delivered - @spent }
+
+// Puts a spare towboat on a run between two docks, and returns its name.
+pub fn Company.draw_run(edit self, from: Site, to: Site) -> Text fails Refusal {
+  if from == to or not docks.has(from) or not docks.has(to) { fail Refusal.not_two_docks }
+  name = boat_names.first_where(name => @traffic.boats.all(boat => boat.name != name))
+    else fail Refusal.no_boat_left
+  @traffic.add_run(name, from, to)
+  name
+}
+
+pub fn Company.retire(edit self, name: Str) {
+  @traffic.retire(@traffic.find_boat(name) else return)
+}
+
+// What it costs to enlarge a lock or a bend that has this gauge.
+pub table price(gauge: Gauge) -> Int? {
+  :small  => 30
+  :medium => 50
+  :wide   => 80
+  :full   => none
+}
+
+pub fn Company.enlarge(edit self, site: Site) fails Refusal {
+  cost = price(@traffic.ledger.gauges[site]) else fail Refusal.full_size
+  if cost > @tolls() { fail Refusal.short_of_tolls(cost - @tolls()) }
+  @spent += cost
+  @traffic.enlarge(site)
+}
