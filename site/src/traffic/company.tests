@@ -1,3 +1,5 @@
+import ../rules/raft
+import ./boat { Boat }
 import ./loading { tier_size }
 import ./river { narrows, places }
 
@@ -61,4 +63,125 @@ test "more runs and larger locks more than halve the waiting fleets" {
   }
 
   expect busy.traffic.moored_count() * 2 < idle.traffic.moored_count()
+}
+
+// ## Whatever the watcher does
+
+type DockNumber = Int where 0 <= it < 9
+type NarrowsNumber = Int where 0 <= it < 7
+type BoatNumber = Int where 0 <= it < 14
+type Order = draw(DockNumber, DockNumber) | enlarge(NarrowsNumber) | retire(BoatNumber)
+
+fn Company.obey(edit self, order: Order) {
+  match order {
+    :draw(from, to) => _ = @draw_run(docks[from], docks[to]) catch Refusal(_) { return }
+    :enlarge(number) => @enlarge(narrows[number]) catch Refusal(_) { return }
+    :retire(number) => @retire(boat_names[number])
+  }
+}
+
+// This goes by where the tows are, and knows nothing of the lanes that they hold.
+fn expect_no_collision(traffic: Traffic) {
+  var taken = Set<(Site, Int)>()
+  for index, tow in traffic.ledger.tows {
+    if traffic.boats[index].phase == :turning { continue }
+    is_upstream = if tow.at == 0 {
+      tow.route[1] > tow.site()
+    } else {
+      tow.site() > tow.route[tow.at - 1]
+    }
+
+    side = if traffic.ledger.gauges[tow.site()] != :full {
+      0
+    } else if places[tow.site()].kind == :fork {
+      tow.route[tow.at + 1]
+    } else if is_upstream {
+      1
+    } else {
+      -1
+    }
+
+    expect not taken.has((tow.site(), side))
+    taken.add((tow.site(), side))
+  }
+}
+
+fn expect_sections_fit(traffic: Traffic) {
+  for index, tow in traffic.ledger.tows {
+    gauge = traffic.ledger.gauges[tow.site()]
+    sections = match traffic.boats[index].phase {
+      :crossing(crossing) => crossing.sections
+      else => [raft.outline(tow.raft.size)]
+    }
+
+    expect sections.all(block => block.columns.size() <= gauge.width)
+    expect sections.all(block => block.rows.size() <= gauge.length)
+    for position in 0..tow.raft.size {
+      expect sections.count(block => block.has(raft.slot(position))) == 1
+    }
+  }
+}
+
+fn expect_moorings_suffice(traffic: Traffic) {
+  for site, fleet in traffic.ledger.fleets {
+    for dock in docks {
+      moorings = if docks.has(site) and site != dock { tier_size } else { 0 }
+      expect fleet.count(barge => barge.dock == dock) <= moorings
+    }
+  }
+}
+
+fn Company.run_and_check(edit self, seconds: Int) {
+  for _ in 0..seconds {
+    @run(1)
+    expect_no_collision(@traffic)
+    expect_sections_fit(@traffic)
+    expect_moorings_suffice(@traffic)
+    expect @tolls() >= 0
+  }
+}
+
+// Every boat gets to the end of its run, so none is stuck.
+fn Company.expect_every_boat_to_turn(edit self) {
+  var pending = @traffic.boats.map(boat => boat.name)
+  for _ in 0..1500 {
+    @run_and_check(1)
+    pending.retain(
+      name => @traffic.boats.any(boat => boat.name == name and not has_just_turned(boat))
+    )
+    if pending.is_empty() { return }
+  }
+
+  expect pending == []
+}
+
+fn has_just_turned(boat: Boat) -> Bool { boat.phase == :turning and boat.ticks < ticks_per_second }
+
+test "tows never collide or get stuck, and sections and fleets always fit" (orders: List<Order>) {
+  set_time_limit(120s)
+  var company = Company(2)
+  for order in orders {
+    company.obey(order)
+    company.run_and_check(7)
+  }
+
+  company.expect_every_boat_to_turn()
+}
+
+test "every boat can be put on one run without a jam" {
+  set_time_limit(120s)
+  (from, to) = each(
+    ("Marigold", "Cornflower"),
+    ("Chalk Bluff", "Poppy Landing"),
+    ("Heather Falls", "Rosebank"),
+  )
+  var company = Company(3)
+  for name in boat_names { company.retire(name) }
+  company.expect_every_boat_to_turn()
+  for _ in 0..7 {
+    _ = company.draw_run(site_named(from), site_named(to))
+    _ = company.draw_run(site_named(to), site_named(from))
+  }
+
+  for _ in 0..3 { company.expect_every_boat_to_turn() }
 }
