@@ -17,8 +17,7 @@ fn lane_at(route: [Site], step: Int) -> Lane {
   }
 
   // A route may end here, so go by its direction.
-  is_upstream = if step == 0 { route[1] > site } else { site > route[step - 1] }
-  ahead = if is_upstream { 1 } else { -1 }
+  ahead = if river.heads_upstream(route, step) { 1 } else { -1 }
   Lane { site, from: site - ahead, to: site + ahead }
 }
 

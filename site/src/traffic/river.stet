@@ -69,9 +69,9 @@ pub const places: List<Place> = join([
   [water(1305, 135), dock(1417, 140, "Cornflower", 0x5ba3ff, :right)],
   [
     water(345, 712),
-    bend(235, 820, "Otter Bend"),
-    water(315, 950),
-    dock(415, 1005, "Mint Creek", 0x4fe8c0, :left),
+    bend(225, 800, "Otter Bend"),
+    water(265, 942),
+    dock(350, 1015, "Mint Creek", 0x4fe8c0, :left),
   ],
 ])
 
@@ -133,6 +133,11 @@ pub fn first_gauges() -> List<Gauge> {
 pub fn route(from: Site, to: Site) -> List<Site> {
   if from == to { return [from] }
   if from > to { [from] + route(below(from), to) } else { route(from, below(to)) + [to] }
+}
+
+// Whether a route reaches this step going upstream, or for its first step, leaves that way.
+pub fn heads_upstream(sites: [Site], step: Int) -> Bool {
+  if step == 0 { sites[1] > sites[0] } else { sites[step] > sites[step - 1] }
 }
 
 fn below(site: Site) -> Site {

@@ -1,0 +1,34 @@
+// Helpers for the tests that look at the picture.
+import shading { Vec2 }
+import test_tabs { BrowserTab, TestColor, css, open_blank_tab, wait }
+import ./page/lens { Lens }
+
+// A tab, and the part of the map that it should be showing.
+pub data RiverWindow { tab: BrowserTab, lens: Lens }
+
+// The GPU is drawn in software, so it draws nothing until it's asked to.
+pub fn open_river() -> RiverWindow {
+  tab = open_blank_tab()
+  tab.add_gpu()
+  tab.resize(1100, 700)
+  tab.set_frame_rate(10)
+  tab.visit("/")
+  tab.set_gpu_drawing(false)
+  wait(200ms)
+  box = tab.bounding_box(css("canvas"))
+  RiverWindow { tab, lens: Lens { width: box.width, height: box.height } }
+}
+
+pub fn RiverWindow.draw(self) {
+  @tab.set_gpu_drawing(true)
+  wait(100ms)
+}
+
+pub fn RiverWindow.color(self, at: Vec2) -> TestColor {
+  (x, y) = @lens.to_canvas(at)
+  @tab.color_at(css("canvas"), x, y)
+}
+
+pub fn is_water(color: TestColor) -> Bool { color.r < 90 and color.r + 30 < color.b < 170 }
+
+pub fn is_land(color: TestColor) -> Bool { color.g > color.b + 15 }

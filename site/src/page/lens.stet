@@ -1,0 +1,32 @@
+// Which part of the map the canvas shows. Points on the canvas are in CSS pixels.
+import shading { Camera2d, Vec2, vec2 }
+import extra/zoomable/zoom { Extent, Zoom }
+import ../traffic/river { map_height, map_width }
+
+pub data Lens { width: F64 = 1.0, height: F64 = 1.0, zoom: Zoom = Zoom() }
+
+// Pixels for each of the map's units, when all of the map just fits.
+fn Lens.fit(self) -> F64 { min(@width / F64(map_width), @height / F64(map_height)) }
+
+fn Lens.across(self) -> Extent { Extent(@width, F64(map_width) * @fit()) }
+
+fn Lens.down(self) -> Extent { Extent(@height, F64(map_height) * @fit()) }
+
+pub fn Lens.to_map(self, x: F64, y: F64) -> Vec2 {
+  vec2(
+    F32(zoom.point_at(x, @zoom.x, @zoom.scale, @across()) * F64(map_width)),
+    F32(zoom.point_at(y, @zoom.y, @zoom.scale, @down()) * F64(map_height)),
+  )
+}
+
+pub fn Lens.to_canvas(self, at: Vec2) -> (F64, F64) {
+  (
+    zoom.drawn_at(F64(at.x) / F64(map_width), @zoom.x, @zoom.scale, @across()),
+    zoom.drawn_at(F64(at.y) / F64(map_height), @zoom.y, @zoom.scale, @down()),
+  )
+}
+
+pub fn Lens.camera(self) -> Camera2d {
+  top_left = @to_map(0.0, 0.0)
+  Camera2d { top_left, size: @to_map(@across().frame, @down().frame) - top_left }
+}

@@ -1,0 +1,26 @@
+// The sizes of things on the map, and where they lie at a dock.
+import ../rules/tow { Site }
+import ../traffic/river { docks, places }
+import ./course { site_pose }
+import ./pose { Pose }
+
+// The room that each barge takes in a raft.
+pub const barge_length: F32 = 13.4
+pub const barge_width: F32 = 7.4
+
+// A dock's basin reaches from the river to a quay, this far from the middle of the river.
+pub const quay_distance: F32 = 138
+pub const basin_length: F32 = 134
+
+// The river grows with each dock that it drains.
+const half_widths: List<F32> = List.filled_by(
+  places.size,
+  site => 48 + F32(docks.count(dock => river.route(0, dock).has(site))) * 1.3,
+)
+
+pub fn half_width(site: Site) -> F32 { half_widths[site] }
+
+// A place at a dock, measured upstream and then out from the middle of the river toward the quay.
+pub fn at_dock(dock: Site, upstream: F32, out: F32) -> Pose {
+  site_pose(dock).moved(upstream, if places[dock].bank == :right { out } else { -out })
+}
