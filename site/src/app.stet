@@ -4,6 +4,7 @@ import gpu
 import graphics
 import ./draw/picture { Picture }
 import ./page/lens { Lens }
+import ./traffic/company { Company }
 
 var screen: HTMLCanvasElement? = none
 var has_gpu: Bool? = none
@@ -25,11 +26,12 @@ task play {
   run while @has_gpu == true and @screen is some(canvas)
 
   picture = Picture()
+  company = Company(1)
   loop {
     now = await Window.next_frame()
     graphics.resize_to_display(canvas)
     lens = Lens { width: F64(canvas.client_width), height: F64(canvas.client_height) }
-    picture.draw(canvas, lens.camera(), F32(now / 1000.0))
+    picture.draw(canvas, lens.camera(), company.traffic, F32(now / 1000.0))
   }
 }
 

@@ -2,6 +2,8 @@
 import shading { Vec2 }
 import test_tabs { BrowserTab, TestColor, css, open_blank_tab, wait }
 import ./page/lens { Lens }
+import ./rules/tow { Site }
+import ./traffic/river { docks, places }
 
 // A tab, and the part of the map that it should be showing.
 pub data RiverWindow { tab: BrowserTab, lens: Lens }
@@ -32,3 +34,15 @@ pub fn RiverWindow.color(self, at: Vec2) -> TestColor {
 pub fn is_water(color: TestColor) -> Bool { color.r < 90 and color.r + 30 < color.b < 170 }
 
 pub fn is_land(color: TestColor) -> Bool { color.g > color.b + 15 }
+
+// The dock whose paint this is, allowing for shade.
+pub fn paint_of(color: TestColor) -> Site? {
+  docks.first_where(dock => is_shade_of(color, places[dock].color))
+}
+
+pub fn is_shade_of(color: TestColor, hex: u32) -> Bool {
+  (r, g, b) = (Int(hex >> 16), Int((hex >> 8) & 255), Int(hex & 255))
+  percent = (color.r + color.g + color.b) * 100 / (r + g + b)
+  errors = [color.r - r * percent / 100, color.g - g * percent / 100, color.b - b * percent / 100]
+  75 <= percent <= 110 and errors.all(error => error.abs() <= 10)
+}

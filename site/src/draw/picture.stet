@@ -1,23 +1,40 @@
 // Draws a frame, from the ground up.
 import browser
+import gpu
 import graphics { Frame }
 import shading { Camera2d, black }
+import ../scene/berths { berths }
+import ../traffic/river
+import ../traffic/traffic { Traffic }
 import ./chart { Chart }
+import ./docks
+import ./shapes { Shape, draw_layer }
 import ./terrain { terrain_color }
+import ./vessels
 
 // The parts of the picture that never change. They live on the GPU, and are lost with it.
-pub type Picture { chart: Chart }
+pub type Picture { chart: Chart, quays: gpu.Buffer<Shape>, skyline: gpu.Buffer<Shape> }
 
-pub fn Picture.new() -> Picture { Picture { chart: Chart() } }
+pub fn Picture.new() -> Picture {
+  Picture {
+    chart: Chart(),
+    quays: gpu.Buffer.of(river.docks.flat_map(docks.quay)),
+    skyline: gpu.Buffer.of(river.docks.flat_map(docks.buildings)),
+  }
+}
 
-pub fn Picture.draw(self, canvas: HTMLCanvasElement, camera: Camera2d, time: F32) {
+pub fn Picture.draw(self, canvas: HTMLCanvasElement, camera: Camera2d, traffic: Traffic, time: F32) {
   frame = Frame.new(canvas)
   pixel_size = camera.size.y / F32(frame.height)
+  afloat = berths(traffic).map(berth => vessels.barge_shape(berth.barge, berth.pose))
   frame.render_to_screen(black, (edit pass) => {
     pass.camera = camera
     pass.fill(pixel => {
       at = pixel.position_2d()
       terrain_color(at, @chart.ground(at), time, pixel_size)
     })
+    draw_layer(edit pass, @quays, pixel_size)
+    draw_layer(edit pass, gpu.Buffer.of(afloat), pixel_size)
+    draw_layer(edit pass, @skyline, pixel_size)
   })
 }

@@ -24,3 +24,18 @@ pub fn half_width(site: Site) -> F32 { half_widths[site] }
 pub fn at_dock(dock: Site, upstream: F32, out: F32) -> Pose {
   site_pose(dock).moved(upstream, if places[dock].bank == :right { out } else { -out })
 }
+
+// Barges moor side by side, in a tier for each other dock. `rank` counts out from the quay.
+pub fn mooring(dock: Site, bound_for: Site, rank: Int) -> Pose {
+  at_dock(dock, tier_offset(dock, bound_for), quay_distance - (F32(rank) + 0.6) * barge_width)
+}
+
+fn tier_offset(dock: Site, bound_for: Site) -> F32 {
+  tier = docks.count(other => other != dock and other < bound_for)
+  (F32(tier) - F32(docks.size - 2) / 2) * (barge_length + 2)
+}
+
+// Barges move about a dock along an aisle, between the moorings and the passing tows.
+const aisle_distance: F32 = 55
+
+pub fn shed_berth(dock: Site) -> Pose { at_dock(dock, basin_length / 2 + 13, aisle_distance) }
