@@ -1,14 +1,17 @@
 // Where on the map each barge belongs.
-import ../rules/tow { Barge, Site }
+import ../rules/raft { slot }
+import ../rules/tow { Barge, Site, Tow }
 import ../traffic/traffic { Traffic }
+import ./formation { Piece, pieces }
 import ./layout { mooring }
 import ./pose { Pose }
 
-pub data Berth { barge: Barge, pose: Pose }
+pub data Berth { barge: Barge, pose: Pose, moored_at: Site? = none }
 
 pub fn berths(traffic: Traffic) -> List<Berth> {
   var all = List<Berth>()
   for dock, fleet in traffic.ledger.fleets { all += fleet_berths(dock, fleet) }
+  for index in 0..traffic.boats.size { all += raft_berths(traffic, index) }
 
   all
 }
@@ -18,6 +21,21 @@ fn fleet_berths(dock: Site, fleet: [Barge]) -> List<Berth> {
   fleet.map(barge => {
     rank = tier_sizes.get(barge.dock) else 0
     tier_sizes[barge.dock] = rank + 1
-    Berth { barge, pose: mooring(dock, barge.dock, rank) }
+    Berth { barge, pose: mooring(dock, barge.dock, rank), moored_at: dock }
   })
+}
+
+pub fn raft_berths(traffic: Traffic, index: Size) -> List<Berth> {
+  tow = traffic.ledger.tows[index]
+  var all = List<Berth>()
+  for piece in pieces(tow, traffic.boats[index], traffic.ledger.gauges[tow.site()]) {
+    for position, lashed in tow.raft {
+      place = slot(position)
+      if piece.block.has(place) {
+        all.push(Berth { barge: lashed.barge, pose: piece.slot_pose(place) })
+      }
+    }
+  }
+
+  all
 }

@@ -1,4 +1,5 @@
 // The sizes of things on the map, and where they lie at a dock.
+import ../rules/sections { Gauge }
 import ../rules/tow { Site }
 import ../traffic/river { docks, places }
 import ./course { site_pose }
@@ -7,6 +8,13 @@ import ./pose { Pose }
 // The room that each barge takes in a raft.
 pub const barge_length: F32 = 13.4
 pub const barge_width: F32 = 7.4
+pub const boat_length: F32 = 17
+
+// Each lane's middle is this far to the right of the river's.
+pub const lane_offset: F32 = 23
+
+// A lock or a bend has one channel in midstream, until at its full size it has one for each lane.
+pub fn channel_offset(gauge: Gauge) -> F32 { if gauge == :full { lane_offset } else { 0 } }
 
 // A dock's basin reaches from the river to a quay, this far from the middle of the river.
 pub const quay_distance: F32 = 138

@@ -19,6 +19,11 @@ pub fn Pose.reversed(self) -> Pose { Pose { ..self, facing: @facing * -1 } }
 
 pub fn Pose.turned_right(self) -> Pose { Pose { ..self, facing: @right() } }
 
+pub fn Pose.mix(self, other: Pose, share: F32) -> Pose {
+  facing = @facing.mix(other.facing, share).normalize() else other.facing
+  Pose { at: @at.mix(other.at, share), facing }
+}
+
 // How far a point is ahead of this pose, and how far to its right.
 pub fn Pose.offset_of(self, point: Vec2) -> Vec2 {
   vec2((point - @at).dot(@facing), (point - @at).dot(@right()))

@@ -16,6 +16,18 @@ pub data Boat { name: Text, phase: Phase = :turning, ticks: Int = 0, is_retiring
 
 pub fn Boat.begin(edit self, take phase: Phase) { (@phase, @ticks) = (phase, 0) }
 
+// How far the boat is through a move, from 0 to 1, at a site of this kind.
+pub fn Boat.progress(self, kind: Kind) -> F64 {
+  length = match @phase {
+    :turning => turning_ticks
+    :sailing => sailing_ticks
+    :crossing(crossing) => stage_ticks(crossing.stage, kind)
+    :working | :waiting => return 1.0
+  }
+
+  min(F64(@ticks) / F64(length), 1.0)
+}
+
 // The passage of a raft through a lock or a bend. The sections before `turn` are through, and those
 // after it have yet to start.
 pub data Crossing { sections: List<Block>, turn: Int = 0, stage: Stage = :readying }

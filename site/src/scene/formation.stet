@@ -1,0 +1,113 @@
+// Where a tow's raft lies on the map, whole or in sections, and where its towboat is.
+import shading { Vec2, direction, sign, smoothstep, vec2 }
+import ../rules/raft { Block, Slot, Span, outline, slot }
+import ../rules/sections { Gauge }
+import ../rules/tow { Tow }
+import ../traffic/boat { Boat, Crossing }
+import ../traffic/river { places }
+import ./course { route_pose }
+import ./layout { barge_length, barge_width, boat_length, channel_offset, lane_offset }
+import ./pose { Pose }
+
+// This is about how far a lock or a bend is from the sites on either side.
+const approach_length: F32 = 135
+
+// A whole raft or one section, and where its middle is.
+pub data Piece { block: Block, pose: Pose }
+
+// The towboat is behind the last piece. `gauge` is that of the site where the tow is.
+pub fn pieces(tow: Tow, boat: Boat, gauge: Gauge) -> List<Piece> {
+  whole = outline(tow.raft.size)
+  progress = F32(boat.progress(places[tow.site()].kind))
+  :crossing(crossing) = boat.phase else {
+    along = F32(tow.at) + (if boat.phase == :sailing { progress - 1 } else { 0 })
+    return [Piece { block: whole, pose: raft_pose(tow, along) }]
+  }
+
+  sections: List<Block> = if crossing.sections.is_empty() { [whole] } else { crossing.sections }
+  List.filled_by(sections.size, turn => {
+    offset = middle(sections[turn]) - middle(whole)
+    pose = if turn == crossing.turn {
+      section_pose(tow, passage(crossing, progress, offset, channel_offset(gauge)))
+    } else {
+      step = if turn < crossing.turn { tow.at + 1 } else { tow.at - 1 }
+      raft_pose(tow, F32(step)).moved(offset.x, offset.y)
+    }
+
+    Piece { block: sections[turn], pose }
+  })
+}
+
+// Tows keep to the right, with the raft and its boat centered on a site.
+fn raft_pose(tow: Tow, along: F32) -> Pose {
+  route_pose(tow.route, along).moved(boat_length / 2, lane_offset)
+}
+
+// How far the section whose turn it is lies ahead of the narrows, and to the right. It pulls clear of
+// its raft, sidles into the channel, and does the reverse on the far side.
+fn passage(crossing: Crossing, progress: F32, offset: Vec2, channel: F32) -> Vec2 {
+  home = offset + vec2(boat_length / 2, lane_offset)
+  (start, end) = (home - vec2(approach_length, 0), home + vec2(approach_length, 0))
+  inside = vec2(boat_length / 2, channel)
+  match crossing.stage {
+    :readying => start
+    :entering => partway([start, vec2(-69, home.y), vec2(-54, channel), inside], progress)
+    :lifting => inside
+    :leaving => partway([inside, vec2(59, channel), vec2(70, home.y), end], progress)
+  }
+}
+
+// Near the narrows a section follows the river's curve. Alongside its raft it goes straight, or it
+// would scrape its neighbors.
+fn section_pose(tow: Tow, place: Vec2) -> Pose {
+  side = sign(place.x)
+  curved = route_pose(tow.route, F32(tow.at) + place.x / approach_length).moved(0, place.y)
+  straight = route_pose(tow.route, F32(tow.at) + side).moved(place.x - side * approach_length, place.y)
+  curved.mix(straight, smoothstep(45, 69, place.x.abs()))
+}
+
+// The point that's this share of the way along a path.
+fn partway(path: [Vec2], share: F32) -> Vec2 {
+  legs = List.filled_by(path.size - 1, index => (path[index + 1] - path[index]).length())
+  var left = legs.sum() * share
+  for index, leg in legs {
+    if left < leg { return path[index].mix(path[index + 1], left / leg) }
+    left -= leg
+  }
+
+  path[path.size - 1]
+}
+
+// How far a block's middle is ahead of the spiral's corner, and to the right of it.
+fn middle(block: Block) -> Vec2 {
+  vec2(-halfway(block.rows) * barge_length, halfway(block.columns) * barge_width)
+}
+
+fn halfway(span: Span) -> F32 { F32(span.from + span.to) / 2 }
+
+pub fn Piece.slot_pose(self, place: Slot) -> Pose {
+  center = vec2(-(F32(place.row) + 0.5) * barge_length, (F32(place.column) + 0.5) * barge_width)
+  offset = center - middle(@block)
+  @pose.moved(offset.x, offset.y)
+}
+
+// Where a boat of this length pushes a piece of a raft: behind the last barge of its middle column.
+pub fn Piece.pushing_pose(self, raft_size: Size, length: F32) -> Pose {
+  slots = List.filled_by(raft_size, position => slot(position)).filter(place => @block.has(place))
+  hindmost = slots.min_by(
+    place => ((2 * place.column + 1 - @block.columns.from - @block.columns.to).abs(), -place.row)
+  ) else return @pose.moved(-length, 0)
+  @slot_pose(hindmost).moved(-(barge_length + length) / 2, 0)
+}
+
+pub fn boat_pose(tow: Tow, boat: Boat, gauge: Gauge) -> Pose {
+  if boat.phase == :turning { return turning_pose(tow, 1 - F32(boat.progress(:dock))) }
+  all = pieces(tow, boat, gauge)
+  all[all.size - 1].pushing_pose(tow.raft.size, boat_length)
+}
+
+// The boat swings out of the lane that it came by, and ends in midstream facing the other way.
+fn turning_pose(tow: Tow, left_to_turn: F32) -> Pose {
+  start = route_pose(tow.route, 0).moved(-boat_length, -lane_offset * left_to_turn)
+  Pose { ..start, facing: start.facing.rotate(direction(left_to_turn * 3.14159)) }
+}
