@@ -3,8 +3,8 @@ import browser
 import gpu
 import graphics
 import ./draw/picture { Picture }
+import ./page/game
 import ./page/lens { Lens }
-import ./traffic/company { Company }
 
 var screen: HTMLCanvasElement? = none
 var has_gpu: Bool? = none
@@ -26,12 +26,16 @@ task play {
   run while @has_gpu == true and @screen is some(canvas)
 
   picture = Picture()
-  company = Company(1)
+  var last_frame = await Window.next_frame()
   loop {
     now = await Window.next_frame()
+
+    // A hidden tab gets no frames, so the gap is limited.
+    game.advance(min(now - last_frame, 250.0) / 1000.0)
+    last_frame = now
     graphics.resize_to_display(canvas)
     lens = Lens { width: F64(canvas.client_width), height: F64(canvas.client_height) }
-    picture.draw(canvas, lens.camera(), company.traffic, F32(now / 1000.0))
+    picture.draw(canvas, lens.camera(), game.world)
   }
 }
 

@@ -1,15 +1,14 @@
 import shading { vec2 }
 import test_tabs { open_tab, wait }
-import ./looking { is_land, is_water, open_river, paint_of }
+import ./looking { is_land, is_shade_of, is_water, open_river, paint_of }
 import ./scene/layout { mooring, shed_berth }
-import ./traffic/company { Company }
 import ./traffic/river { docks, site_named }
 
 with test_tabs
 
 test "the river runs through fields to the sea" {
   set_time_limit(120s)
-  window = open_river()
+  var window = open_river()
   window.draw()
   expect is_water(window.color(vec2(1795, 745))) and is_water(window.color(vec2(2100, 1100)))
   expect is_land(window.color(vec2(1400, 600))) and is_land(window.color(vec2(100, 800)))
@@ -23,15 +22,33 @@ test "a browser that has no GPU is told so" {
 
 test "each dock wears its color, and its tiers are as long as the barges that wait there" {
   set_time_limit(120s)
-  window = open_river()
+  var window = open_river()
   window.draw()
   for dock in docks { expect paint_of(window.color(shed_berth(dock).at)) == dock }
 
   cornflower = site_named("Cornflower")
-  fleet = Company(1).traffic.ledger.fleets[cornflower]
+  fleet = window.world.company.traffic.ledger.fleets[cornflower]
   for dock in docks.filter(other => other != cornflower) {
     waiting = fleet.count(barge => barge.dock == dock)
     expect paint_of(window.color(mooring(cornflower, dock, waiting - 1).at)) == dock
     expect is_water(window.color(mooring(cornflower, dock, waiting).at))
+  }
+}
+
+test "every towed barge and every towboat is drawn where it has got to" {
+  set_time_limit(120s)
+  var window = open_river()
+  window.skip_frames(50)
+  window.draw()
+  towed = window.world.scene.flotilla.barges.filter(
+    (_, floating) => floating.moored_at is none and floating.age > 3
+  )
+  expect towed.size > 100
+  for barge, floating in towed {
+    expect paint_of(window.color(floating.glide.pose.at)) == barge.dock
+  }
+
+  for _, towboat in window.world.scene.towboats {
+    expect is_shade_of(window.color(towboat.pose.moved(-0.7, 0).at), 0xffffff)
   }
 }

@@ -4,9 +4,10 @@ import test_tabs { BrowserTab, TestColor, css, open_blank_tab, wait }
 import ./page/lens { Lens }
 import ./rules/tow { Site }
 import ./traffic/river { docks, places }
+import ./world { World }
 
-// A tab, and the part of the map that it should be showing.
-pub data RiverWindow { tab: BrowserTab, lens: Lens }
+// A tab, with the world and the part of the map that it should be showing.
+pub data RiverWindow { tab: BrowserTab, lens: Lens, world: World }
 
 // The GPU is drawn in software, so it draws nothing until it's asked to.
 pub fn open_river() -> RiverWindow {
@@ -16,14 +17,25 @@ pub fn open_river() -> RiverWindow {
   tab.set_frame_rate(10)
   tab.visit("/")
   tab.set_gpu_drawing(false)
-  wait(200ms)
   box = tab.bounding_box(css("canvas"))
-  RiverWindow { tab, lens: Lens { width: box.width, height: box.height } }
+  var window = RiverWindow {
+    tab,
+    lens: Lens { width: box.width, height: box.height },
+    world: World(),
+  }
+
+  window.skip_frames(1)
+  window
 }
 
-pub fn RiverWindow.draw(self) {
+pub fn RiverWindow.skip_frames(edit self, count: Int) {
+  wait(100ms * count)
+  for _ in 0..count { @world.advance(0.1) }
+}
+
+pub fn RiverWindow.draw(edit self) {
   @tab.set_gpu_drawing(true)
-  wait(100ms)
+  @skip_frames(1)
 }
 
 pub fn RiverWindow.color(self, at: Vec2) -> TestColor {

@@ -18,12 +18,14 @@ pub type Chart { texture: Texture }
 pub data Ground { depth: F32, sunward_depth: F32, woodland: F32, mottle: F32 }
 
 pub fn Chart.new() -> Chart {
-  depths = survey((edit pass) => pass.draw_quads(
-    gpu.Buffer.of(all_pools()),
-    :max,
-    pool => pool.quad(reach),
-    (pixel, pool) => rgba(pool.depth(pixel.position_2d()), 0, 0, 1),
-  ))
+  depths = survey(
+    (edit pass) => pass.draw_quads(
+      gpu.Buffer.of(all_pools()),
+      :max,
+      pool => pool.quad(reach),
+      (pixel, pool) => rgba(pool.depth(pixel.position_2d()), 0, 0, 1),
+    )
+  )
 
   texture = survey((edit pass) => pass.fill_with_alpha(:replace, pixel => {
     at = pixel.position_2d()

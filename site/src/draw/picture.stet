@@ -3,9 +3,9 @@ import browser
 import gpu
 import graphics { Frame }
 import shading { Camera2d, black }
-import ../scene/berths { berths }
+import ../scene/scene { Scene }
 import ../traffic/river
-import ../traffic/traffic { Traffic }
+import ../world { World }
 import ./chart { Chart }
 import ./docks
 import ./shapes { Shape, draw_layer }
@@ -23,18 +23,27 @@ pub fn Picture.new() -> Picture {
   }
 }
 
-pub fn Picture.draw(self, canvas: HTMLCanvasElement, camera: Camera2d, traffic: Traffic, time: F32) {
+pub fn Picture.draw(self, canvas: HTMLCanvasElement, camera: Camera2d, world: World) {
   frame = Frame.new(canvas)
   pixel_size = camera.size.y / F32(frame.height)
-  afloat = berths(traffic).map(berth => vessels.barge_shape(berth.barge, berth.pose))
+  time = F32(world.seconds)
   frame.render_to_screen(black, (edit pass) => {
     pass.camera = camera
     pass.fill(pixel => {
       at = pixel.position_2d()
       terrain_color(at, @chart.ground(at), time, pixel_size)
     })
+
     draw_layer(edit pass, @quays, pixel_size)
-    draw_layer(edit pass, gpu.Buffer.of(afloat), pixel_size)
+    draw_layer(edit pass, gpu.Buffer.of(afloat(world.scene)), pixel_size)
     draw_layer(edit pass, @skyline, pixel_size)
   })
+}
+
+fn afloat(scene: Scene) -> List<Shape> {
+  var shapes =
+    scene.flotilla.barges.map((barge, floating) => vessels.barge_shape(barge, floating.glide.pose))
+  for _, towboat in scene.towboats { shapes += vessels.towboat_shapes(towboat.pose) }
+
+  shapes
 }

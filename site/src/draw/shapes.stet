@@ -69,7 +69,8 @@ fn Shape.color_at(self, at: Vec2, pixel_size: F32) -> Rgba {
   light = match @finish {
     :flat => F32(1)
     :hopper => hopper_light(offset, distance, pixel_size)
-    :gable => 0.8 - (coverage(-offset.y, pixel_size) - 0.5) * 0.4 * sign(@pose.right().dot(shadow_slant))
+    :gable =>
+      0.8 - (coverage(-offset.y, pixel_size) - 0.5) * 0.4 * sign(@pose.right().dot(shadow_slant))
     :dome => 0.8 + sunward * 0.7 - coverage(offset.length() - 1, pixel_size) * 0.35
     :leaves => {
       clumps = noise(at * 0.55)

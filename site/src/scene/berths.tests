@@ -22,7 +22,8 @@ test "every barge that's afloat has one berth, which is on the water" {
     all = berths(traffic)
     expect all.size == traffic.ledger.afloat.size
     expect Set.of(all.map(berth => berth.barge)) == traffic.ledger.afloat
-    expect all.all(berth => pools.any(pool => pool.depth(berth.pose.at) > 4))
+    aground = all.filter(berth => not pools.any(pool => pool.depth(berth.pose.at) > 4))
+    expect aground == []
   })
 }
 

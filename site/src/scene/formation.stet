@@ -43,8 +43,8 @@ fn raft_pose(tow: Tow, along: F32) -> Pose {
   route_pose(tow.route, along).moved(boat_length / 2, lane_offset)
 }
 
-// How far the section whose turn it is lies ahead of the narrows, and to the right. It pulls clear of
-// its raft, sidles into the channel, and does the reverse on the far side.
+// How far the section whose turn it is lies ahead of the narrows, and to the right. It pulls clear
+// of its raft, sidles into the channel, and does the reverse on the far side.
 fn passage(crossing: Crossing, progress: F32, offset: Vec2, channel: F32) -> Vec2 {
   home = offset + vec2(boat_length / 2, lane_offset)
   (start, end) = (home - vec2(approach_length, 0), home + vec2(approach_length, 0))
@@ -62,7 +62,8 @@ fn passage(crossing: Crossing, progress: F32, offset: Vec2, channel: F32) -> Vec
 fn section_pose(tow: Tow, place: Vec2) -> Pose {
   side = sign(place.x)
   curved = route_pose(tow.route, F32(tow.at) + place.x / approach_length).moved(0, place.y)
-  straight = route_pose(tow.route, F32(tow.at) + side).moved(place.x - side * approach_length, place.y)
+  straight =
+    route_pose(tow.route, F32(tow.at) + side).moved(place.x - side * approach_length, place.y)
   curved.mix(straight, smoothstep(45, 69, place.x.abs()))
 }
 

@@ -14,17 +14,19 @@ pub const boat_length: F32 = 17
 pub const lane_offset: F32 = 23
 
 // A lock or a bend has one channel in midstream, until at its full size it has one for each lane.
-pub fn channel_offset(gauge: Gauge) -> F32 { if gauge == :full { lane_offset } else { 0 } }
+pub fn channel_offset(gauge: Gauge) -> F32 {
+  if gauge == :full { lane_offset } else { 0 }
+}
 
 // A dock's basin reaches from the river to a quay, this far from the middle of the river.
 pub const quay_distance: F32 = 138
 pub const basin_length: F32 = 134
 
-// The river grows with each dock that it drains.
-const half_widths: List<F32> = List.filled_by(
-  places.size,
-  site => 48 + F32(docks.count(dock => river.route(0, dock).has(site))) * 1.3,
-)
+// The river grows with each dock that it drains. Between docks, it leaves room for rafts to swing.
+const half_widths: List<F32> = List.filled_by(places.size, site => {
+  drained = docks.count(dock => river.route(0, dock).has(site))
+  F32(drained) * 1.3 + (if places[site].kind == :dock { 48 } else { 53 })
+})
 
 pub fn half_width(site: Site) -> F32 { half_widths[site] }
 
@@ -45,5 +47,11 @@ fn tier_offset(dock: Site, bound_for: Site) -> F32 {
 
 // Barges move about a dock along an aisle, between the moorings and the passing tows.
 const aisle_distance: F32 = 55
+
+pub fn tier_mouth(dock: Site, bound_for: Site) -> Pose {
+  at_dock(dock, tier_offset(dock, bound_for), aisle_distance)
+}
+
+pub fn shed_door(dock: Site) -> Pose { at_dock(dock, basin_length / 2 - 20, aisle_distance) }
 
 pub fn shed_berth(dock: Site) -> Pose { at_dock(dock, basin_length / 2 + 13, aisle_distance) }

@@ -2,15 +2,16 @@
 import random
 import ../rules/ledger { Ledger }
 import ../rules/tow { Site }
-import ./boat { Boat, Crossing, sailing_ticks, stage_ticks, turning_ticks }
+import ./boat { Boat, Crossing, Phase, sailing_ticks, stage_ticks, turning_ticks }
 import ./connections { Connections }
 import ./lanes
 import ./loading { choose_barge, has_mooring }
 import ./river { docks, places }
 
-// A crew takes a while to tie up, and then moves one barge every few ticks.
+// A crew takes a while to tie up, moves one barge every few ticks, and takes a while to cast off.
 const tying_up_ticks = 12
 const ticks_per_barge = 3
+const casting_off_ticks = 18
 
 // Somewhere on the river, a barge is loaded this often.
 const harvest_ticks = 7
@@ -115,8 +116,12 @@ fn Traffic.pick_up(edit self, index: Size) -> Bool {
 }
 
 fn Traffic.arrive(edit self, index: Size) {
-  is_at_dock = places[@ledger.tows[index].site()].kind == :dock
-  @boats[index].begin(if is_at_dock { :working } else { :waiting })
+  phase: Phase = if @is_at_dock(index) { :working } else { :waiting }
+  @boats[index].begin(phase)
+}
+
+fn Traffic.is_at_dock(self, index: Size) -> Bool {
+  places[@ledger.tows[index].site()].kind == :dock
 }
 
 fn Traffic.continue_crossing(edit self, index: Size, take next: Crossing?) {
@@ -131,6 +136,7 @@ fn Traffic.continue_crossing(edit self, index: Size, take next: Crossing?) {
 
 fn Traffic.move_off(edit self, index: Size) {
   match @boats[index].phase {
+    :waiting if @is_at_dock(index) and @boats[index].ticks < casting_off_ticks => {}
     :turning if @boats[index].ticks >= turning_ticks and @is_clear(index, 0) => {
       @boats[index].begin(:working)
     }
