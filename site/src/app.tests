@@ -1,17 +1,29 @@
 import shading { vec2 }
 import test_tabs { open_tab, wait }
 import ./looking { is_land, is_shade_of, is_water, open_river, paint_of }
+import ./scene/course { site_pose }
 import ./scene/layout { mooring, shed_berth }
 import ./traffic/river { docks, site_named }
 
 with test_tabs
 
-test "the river runs through fields to the sea" {
+const concrete: u32 = 0xc9c5b8
+const sand: u32 = 0xe2d3a4
+
+test "the river runs through fields, locks and sandbars to the sea" {
   set_time_limit(120s)
   var window = open_river()
   window.draw()
   expect is_water(window.color(vec2(1795, 745))) and is_water(window.color(vec2(2100, 1100)))
   expect is_land(window.color(vec2(1400, 600))) and is_land(window.color(vec2(100, 800)))
+  for lock in river.sites_of([:lock]) {
+    expect is_shade_of(window.color(site_pose(lock).moved(20, 12).at), concrete)
+  }
+
+  for bend in river.sites_of([:bend]) {
+    expect is_shade_of(window.color(site_pose(bend).moved(0, 36).at), sand)
+    expect is_shade_of(window.color(site_pose(bend).moved(0, -36).at), sand)
+  }
 }
 
 test "a browser that has no GPU is told so" {

@@ -1,5 +1,7 @@
 import ./scene/berths { berths }
-import ./scene/layout { shed_berth }
+import ./scene/course { site_pose }
+import ./scene/layout { barge_length, barge_width, shed_berth }
+import ./traffic/river { places }
 
 test "the scene keeps up with the barges, and one vanishes only inside its own dock's shed" {
   set_time_limit(120s)
@@ -29,4 +31,27 @@ test "the traffic keeps the same pace at any frame rate" {
   for _ in 0..7 { jerky.advance(1.0 / 7.0) }
   expect smooth.company.traffic.ticks == World().company.traffic.ticks + 20
   expect jerky.company.traffic.ticks == smooth.company.traffic.ticks
+}
+
+test "a barge in a lock is between its walls, and clear of any door that's shut" {
+  set_time_limit(120s)
+  var world = World(), shut_in = 0
+  for _ in 0..1500 {
+    world.advance(0.04)
+    for lock in world.scene.narrows.filter(narrows => places[narrows.site].kind == :lock) {
+      (pose, half) = (site_pose(lock.site), lock.size / 2)
+      for _, floating in world.scene.flotilla.barges {
+        offset = pose.offset_of(floating.glide.pose.at)
+        if offset.x.abs() > half.x or offset.y.abs() > 60 { continue }
+        expect offset.y.abs() + barge_width / 2 < half.y
+        door = if offset.x > 0 { lock.upbound.upper_door } else { lock.upbound.lower_door }
+        expect door > 0.5 or offset.x.abs() + barge_length / 2 < half.x
+        if door == 0 { shut_in += 1 }
+      }
+
+      expect lock.upbound.lower_door == 0 or lock.upbound.upper_door == 0
+    }
+  }
+
+  expect shut_in > 1000
 }

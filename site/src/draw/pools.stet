@@ -60,10 +60,10 @@ fn creeks() -> List<Pool> {
     headwater("Rosebank", -0.5),
     headwater("Fern Hollow", 1.75),
     headwater("Mint Creek", 2.2),
-    creek(Pose { at: vec2(690, 545), facing: direction(-2.1) }, -2.1, 14, 52),
+    creek(Pose { at: vec2(540, 590), facing: direction(-1.6) }, -1.6, 14, 50),
     creek(Pose { at: vec2(1400, 840), facing: direction(1.5) }, 1.4, 14, 60),
     creek(Pose { at: vec2(310, 540), facing: direction(2.7) }, 3, 13, 70),
-    creek(Pose { at: vec2(1790, 380), facing: direction(3.8) }, 2.7, 11, 42),
+    creek(Pose { at: vec2(1370, 770), facing: direction(-1.5) }, -1.35, 13, 44),
   ].flatten()
 }
 

@@ -8,7 +8,7 @@ import ./ink { box_distance, coverage, shadow_slant }
 
 const shadow = rgb(0.004, 0.012, 0.025)
 
-pub type Finish = flat | hopper | gable | dome | leaves
+pub type Finish = flat | hopper | gable | dome | leaves | rapids
 
 // `height` sets the length of its shadow.
 pub data Shape {
@@ -39,7 +39,7 @@ pub fn line(from: Vec2, to: Vec2, width: F32, color: Rgb, height: F32 = 0) -> Sh
 }
 
 // The shadows are all drawn first, so that none falls on a shape of the same layer.
-pub fn draw_layer(edit pass: RenderPass, shapes: gpu.Buffer<Shape>, pixel_size: F32) {
+pub fn draw_layer(edit pass: RenderPass, shapes: gpu.Buffer<Shape>, time: F32, pixel_size: F32) {
   pass.draw_quads(
     shapes,
     :alpha,
@@ -50,7 +50,7 @@ pub fn draw_layer(edit pass: RenderPass, shapes: gpu.Buffer<Shape>, pixel_size: 
     shapes,
     :alpha,
     shape => shape.pose.quad(shape.size + pixel_size * 2),
-    (pixel, shape) => shape.color_at(pixel.position_2d(), pixel_size),
+    (pixel, shape) => shape.color_at(pixel.position_2d(), time, pixel_size),
   )
 }
 
@@ -62,24 +62,30 @@ fn Shape.shadow_at(self, at: Vec2, pixel_size: F32) -> Rgba {
   shadow.with_alpha(coverage(distance, pixel_size + 0.8) * 0.48 * @opacity)
 }
 
-fn Shape.color_at(self, at: Vec2, pixel_size: F32) -> Rgba {
+fn Shape.color_at(self, at: Vec2, time: F32, pixel_size: F32) -> Rgba {
   offset = @pose.offset_of(at)
-  var distance = @distance(at)
   sunward = (@pose.at - at).dot(shadow_slant) / @size.x
-  light = match @finish {
-    :flat => F32(1)
-    :hopper => hopper_light(offset, distance, pixel_size)
-    :gable =>
-      0.8 - (coverage(-offset.y, pixel_size) - 0.5) * 0.4 * sign(@pose.right().dot(shadow_slant))
-    :dome => 0.8 + sunward * 0.7 - coverage(offset.length() - 1, pixel_size) * 0.35
+  var distance = @distance(at), light: F32 = 1, opacity = @opacity
+  match @finish {
+    :flat => {}
+    :hopper => light = hopper_light(offset, distance, pixel_size)
+    :gable => {
+      shaded_side = sign(@pose.right().dot(shadow_slant))
+      light = 1 - coverage(-offset.y * shaded_side, pixel_size) * 0.4
+    }
+    :dome => light = 0.8 + sunward * 0.7 - coverage(offset.length() - 1, pixel_size) * 0.35
     :leaves => {
       clumps = noise(at * 0.55)
       distance += clumps * 1.6
-      0.8 + sunward * 1.1 + clumps * 0.35
+      light = 0.8 + sunward * 1.1 + clumps * 0.35
+    }
+    :rapids => {
+      churn = noise(vec2(offset.x * 0.16 + time * 2.2, offset.y * 0.7))
+      opacity *= smoothstep(0.05, 1.15, offset.x / @size.x + churn * 0.65)
     }
   }
 
-  (@color * light).with_alpha(coverage(distance, pixel_size) * @opacity)
+  (@color * light).with_alpha(coverage(distance, pixel_size) * opacity)
 }
 
 // A barge has a darker deck around a row of ribbed covers. From afar it's just a tile of color.

@@ -8,8 +8,8 @@ pub const shallows = srgb(0x4f9a9c)
 pub const channel = srgb(0x1f5a70)
 pub const foam = srgb(0xe4f4f0)
 const open_sea = srgb(0x174660)
-const sand = srgb(0xe2d3a4)
-const wet_sand = srgb(0xb3a67c)
+pub const sand = srgb(0xe2d3a4)
+pub const wet_sand = srgb(0xb3a67c)
 
 pub fn terrain_color(at: Vec2, ground: Ground, time: F32, pixel_size: F32) -> Rgb {
   var color = sand.mix(wet_sand, smoothstep(-2.5, 0.5, ground.depth))

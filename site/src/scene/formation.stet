@@ -64,12 +64,12 @@ fn section_pose(tow: Tow, place: Vec2) -> Pose {
   curved = route_pose(tow.route, F32(tow.at) + place.x / approach_length).moved(0, place.y)
   straight =
     route_pose(tow.route, F32(tow.at) + side).moved(place.x - side * approach_length, place.y)
-  curved.mix(straight, smoothstep(45, 69, place.x.abs()))
+  curved.mix(straight, smoothstep(57, 69, place.x.abs()))
 }
 
-// The point that's this share of the way along a path.
+// The point that's this share of the way along a path, where going sideways is three times as slow.
 fn partway(path: [Vec2], share: F32) -> Vec2 {
-  legs = List.filled_by(path.size - 1, index => (path[index + 1] - path[index]).length())
+  legs = List.filled_by(path.size - 1, index => ((path[index + 1] - path[index]) * vec2(1, 3)).length())
   var left = legs.sum() * share
   for index, leg in legs {
     if left < leg { return path[index].mix(path[index + 1], left / leg) }

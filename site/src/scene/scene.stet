@@ -1,20 +1,26 @@
 // Everything that's seen to move. It follows the traffic, and has no say in it.
+import ../traffic/river
 import ../traffic/traffic { Traffic }
 import ./flotilla { Flotilla }
 import ./formation { boat_pose }
 import ./glide { Glide }
+import ./narrows { Narrows }
 
-pub type Scene { pub readonly flotilla: Flotilla, pub readonly towboats: Map<Text, Glide> = Map() }
+pub type Scene { pub readonly flotilla: Flotilla, pub readonly narrows: List<Narrows>, pub readonly towboats: Map<Text, Glide> = Map() }
 
 pub fn Scene.new(traffic: Traffic) -> Scene {
-  var scene = Scene { flotilla: Flotilla(traffic) }
-  scene.follow(traffic, 0)
+  narrows = river.narrows.map(site => Narrows(site, traffic.ledger.gauges[site]))
+  var scene = Scene { flotilla: Flotilla(traffic), narrows }
+
+  // A second lets the doors open at a lock that a section is already going through.
+  scene.follow(traffic, 1)
   scene
 }
 
 pub fn Scene.follow(edit self, traffic: Traffic, seconds: F32) {
   @flotilla.follow(traffic, seconds)
   @follow_towboats(traffic, seconds)
+  for edit narrows in @narrows { narrows.follow(traffic, seconds) }
 }
 
 fn Scene.follow_towboats(edit self, traffic: Traffic, seconds: F32) {
