@@ -1,5 +1,6 @@
 import shading { vec2 }
-import test_tabs { open_tab, wait }
+import test_tabs { css, open_tab, wait }
+import extra/gestures { Motion }
 import ./looking { is_land, is_shade_of, is_water, open_river, paint_of }
 import ./scene/course { site_pose }
 import ./scene/layout { mooring, shed_berth }
@@ -62,5 +63,38 @@ test "every towed barge and every towboat is drawn where it has got to" {
 
   for _, towboat in window.world.scene.towboats {
     expect is_shade_of(window.color(towboat.pose.moved(-0.7, 0).at), 0xffffff)
+  }
+}
+
+test "the figures keep up with the river, at whatever pace it runs" {
+  set_time_limit(120s)
+  var window = open_river()
+  window.tab.click("Pause")
+  wait(3s)
+  window.tab.click("3×")
+  wait(5s)
+  window.world.advance(15.0)
+
+  ledger = window.world.company.traffic.ledger
+  towed = ledger.tows.sum(tow => tow.raft.size)
+  expected = [ledger.afloat.size - towed, towed, ledger.delivered, 200 + ledger.delivered]
+  expect ledger.delivered > 0
+  expect window.tab.texts(css(".figures dt")) == ["Waiting", "In tow", "Delivered", "Tolls"]
+  expect window.tab.texts(css(".figures dd")) == expected.map(count => "{count}")
+}
+
+test "the map can be zoomed and dragged" {
+  set_time_limit(120s)
+  var window = open_river()
+  window.tab.click("Zoom in")
+  window.tab.point_at(css("canvas"), 700.0, 100.0)
+  window.tab.pointer_down()
+  window.tab.point_at(css("canvas"), 600.0, 300.0)
+  window.tab.pointer_up()
+  window.lens.follow(Motion { x: 550.0, y: window.lens.height / 2.0, scale: 2.0 })
+  window.lens.follow(Motion { x: 600.0, y: 300.0, dx: -100.0, dy: 200.0 })
+  window.draw()
+  for dock in ["Poppy Landing", "Cornflower"].map(name => site_named(name)) {
+    expect paint_of(window.color(shed_berth(dock).at)) == dock
   }
 }

@@ -18,7 +18,9 @@ pub fn lock_shapes(lock: Narrows) -> List<Shape> {
     pose => slab(pose, lock.size.x + 2, lock.size.y + wall_width * 2, concrete)
   )
 
-  weir(lock, 1) + weir(lock, -1) + walls
+  weir(lock, 1)
+    + weir(lock, -1)
+    + walls
     + chamber_shapes(lock.upbound, upbound, lock.size)
     + chamber_shapes(lock.downbound, downbound, lock.size)
 }
@@ -29,7 +31,12 @@ fn weir(lock: Narrows, side: F32) -> List<Shape> {
   (inner, outer) = (lock.spread + lock.size.y / 2, half_width(lock.site))
   middle = side * (inner + outer) / 2
   var shapes: List<Shape> = [
-    Shape { pose: pose.moved(-12, middle), size: vec2(24, outer - inner), color: foam, finish: :rapids },
+    Shape {
+      pose: pose.moved(-12, middle),
+      size: vec2(24, outer - inner),
+      color: foam,
+      finish: :rapids,
+    },
     slab(pose.moved(0, middle), 4, outer - inner, steel, height: 1.5),
   ]
 
@@ -40,7 +47,10 @@ fn weir(lock: Narrows, side: F32) -> List<Shape> {
   }
 
   shapes + [
-    Shape { ..slab(pose.moved(-4, side * (outer + 8)), 44, 24, concrete, height: 1.5), rounding: 3 },
+    Shape {
+      ..slab(pose.moved(-4, side * (outer + 8)), 44, 24, concrete, height: 1.5),
+      rounding: 3,
+    },
     house(pose.moved(-4, side * (outer + 10)), 18, 11, slate),
   ]
 }

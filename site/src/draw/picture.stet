@@ -47,10 +47,15 @@ fn Picture.draw_ground(self, edit pass: RenderPass, scene: Scene, time: F32, pix
 
   bends = scene.narrows.filter(narrows => river.places[narrows.site].kind == :bend)
   shoals = gpu.Buffer.of(bends.map(Shoal.new))
-  pass.draw_quads(shoals, :alpha, shoal => shoal.quad(), (pixel, shoal) => {
-    at = pixel.position_2d()
-    shoal.color_at(at, @chart.ground(at), pixel_size)
-  })
+  pass.draw_quads(
+    shoals,
+    :alpha,
+    shoal => shoal.quad(),
+    (pixel, shoal) => {
+      at = pixel.position_2d()
+      shoal.color_at(at, @chart.ground(at), pixel_size)
+    },
+  )
 }
 
 fn all_locks(scene: Scene) -> List<Shape> {

@@ -12,7 +12,11 @@ pub data Shoal { pose: Pose, veer: F32, clearance: F32 }
 
 pub fn Shoal.new(bend: Narrows) -> Shoal {
   curve = upstream_curve(bend.site)
-  Shoal { pose: curve.pose(0), veer: curve.veer(), clearance: bend.size.y * 0.7 + bend.spread * 1.1 + 1 }
+  Shoal {
+    pose: curve.pose(0),
+    veer: curve.veer(),
+    clearance: bend.size.y * 0.7 + bend.spread * 1.1 + 1,
+  }
 }
 
 pub fn Shoal.quad(self) -> Quad { @pose.quad(vec2(280, 220)) }

@@ -1,9 +1,24 @@
 // Which part of the map the canvas shows. Points on the canvas are in CSS pixels.
 import shading { Camera2d, Vec2, vec2 }
+import extra/gestures { Motion }
 import extra/zoomable/zoom { Extent, Zoom }
 import ../traffic/river { map_height, map_width }
 
+pub const max_scale = 12.0
+
 pub data Lens { width: F64 = 1.0, height: F64 = 1.0, zoom: Zoom = Zoom() }
+
+// On an upright screen the whole map would be tiny, so there it starts out filling the height.
+pub fn Lens.resize(edit self, width: F64, height: F64) {
+  was_upright = @height > @width
+  (@width, @height) = (max(width, 1.0), max(height, 1.0))
+  if @height > @width and not was_upright { @zoom = Zoom(scale: @height / @down().picture) }
+}
+
+pub fn Lens.follow(edit self, motion: Motion) {
+  (across, down) = (@across(), @down())
+  @zoom.follow(motion, across, down, max_scale)
+}
 
 // Pixels for each of the map's units, when all of the map just fits.
 fn Lens.fit(self) -> F64 { min(@width / F64(map_width), @height / F64(map_height)) }

@@ -69,7 +69,8 @@ fn section_pose(tow: Tow, place: Vec2) -> Pose {
 
 // The point that's this share of the way along a path, where going sideways is three times as slow.
 fn partway(path: [Vec2], share: F32) -> Vec2 {
-  legs = List.filled_by(path.size - 1, index => ((path[index + 1] - path[index]) * vec2(1, 3)).length())
+  legs =
+    List.filled_by(path.size - 1, index => ((path[index + 1] - path[index]) * vec2(1, 3)).length())
   var left = legs.sum() * share
   for index, leg in legs {
     if left < leg { return path[index].mix(path[index + 1], left / leg) }

@@ -67,7 +67,11 @@ fn chamber_at(stage: Stage, progress: F64, is_upbound: Bool) -> Chamber {
   }
 
   if is_upbound { return chamber }
-  Chamber { level: 1 - chamber.level, lower_door: chamber.upper_door, upper_door: chamber.lower_door }
+  Chamber {
+    level: 1 - chamber.level,
+    lower_door: chamber.upper_door,
+    upper_door: chamber.lower_door,
+  }
 }
 
 fn Chamber.approach(edit self, wanted: Chamber, seconds: F32) {

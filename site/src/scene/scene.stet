@@ -6,7 +6,11 @@ import ./formation { boat_pose }
 import ./glide { Glide }
 import ./narrows { Narrows }
 
-pub type Scene { pub readonly flotilla: Flotilla, pub readonly narrows: List<Narrows>, pub readonly towboats: Map<Text, Glide> = Map() }
+pub type Scene {
+  pub readonly flotilla: Flotilla,
+  pub readonly narrows: List<Narrows>,
+  pub readonly towboats: Map<Text, Glide> = Map(),
+}
 
 pub fn Scene.new(traffic: Traffic) -> Scene {
   narrows = river.narrows.map(site => Narrows(site, traffic.ledger.gauges[site]))

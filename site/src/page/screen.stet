@@ -1,0 +1,42 @@
+// Finds a GPU, and on each frame moves the world on and draws it.
+import browser
+import gpu
+import graphics
+import ../draw/picture { Picture }
+import ./camera
+import ./game
+
+var surface: HTMLCanvasElement? = none
+pub var has_gpu: Bool? = none
+
+pub fn draw_on(take canvas: HTMLCanvasElement) { @surface = canvas }
+
+// A browser may take its GPU away, as after a long sleep, and then have none for a while.
+task find_gpu {
+  loop {
+    @has_gpu = await gpu.start()
+    if @has_gpu == true {
+      await gpu.lost()
+      @has_gpu = none
+    }
+
+    await sleep(2s)
+  }
+}
+
+task play {
+  run while @has_gpu == true and @surface is some(canvas)
+
+  picture = Picture()
+  var last_frame = await Window.next_frame()
+  loop {
+    now = await Window.next_frame()
+
+    // A hidden tab gets no frames, so the gap is limited.
+    game.advance(min(now - last_frame, 250.0) / 1000.0)
+    last_frame = now
+    graphics.resize_to_display(canvas)
+    camera.resize(F64(canvas.client_width), F64(canvas.client_height))
+    picture.draw(canvas, camera.lens.camera(), game.world)
+  }
+}
