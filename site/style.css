@@ -31,6 +31,33 @@ main {
 .map canvas { position: absolute; inset: 0; width: 100%; height: 100%; cursor: grab; outline-offset: -2px; }
 .no-gpu { position: absolute; inset: 40% 0 auto; text-align: center; }
 
+.toasts { --toasts-inset: 3.5rem 1rem auto auto; }
+
+/* Signs */
+
+.signpost { position: absolute; }
+.sign {
+  display: grid;
+  justify-items: center;
+  gap: 1px;
+  margin: 0;
+  padding: 3px 7px;
+  border-radius: 6px;
+  background: #10242ed0;
+  color: white;
+  font-size: 12px;
+  line-height: 1.15;
+  white-space: nowrap;
+}
+button.sign:hover { background: var(--hull); box-shadow: 0 0 0 1px var(--brass); }
+.sign em { font: italic 13px/1.1 Georgia, serif; }
+.sign small { color: #cfdde2; font-size: 11px; }
+.sign .unserved { color: var(--brass); }
+.price { padding: 0 4px; border-radius: 4px; }
+.price.affordable { background: var(--brass); color: var(--hull); font-weight: 600; }
+.swatch { display: inline-block; width: 0.75em; height: 0.75em; border-radius: 2px; }
+.sign .swatch { margin-right: 0.35em; }
+
 @media (max-width: 760px) {
   .figures { order: 1; width: 100%; justify-content: space-between; }
   .figures div { flex-direction: column; line-height: 1.2; }

@@ -1,4 +1,6 @@
 // The page: a map of the river, between two bars.
+import widgets/toasts { ToastList }
+import widgets/tooltips { Tooltips }
 import ./page/map { RiverMap }
 import ./page/top_bar { TopBar }
 
@@ -6,5 +8,7 @@ view Page() {
   <main class="dark">
     <TopBar/>
     <RiverMap/>
+    <ToastList/>
+    <Tooltips/>
   </main>
 }

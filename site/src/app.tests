@@ -98,3 +98,34 @@ test "the map can be zoomed and dragged" {
     expect paint_of(window.color(shed_berth(dock).at)) == dock
   }
 }
+
+fn sign_of(name: Str) -> Text { css("[aria-label$='{name}'] small") }
+
+test "signs count the waiting barges, and say where no run calls" {
+  set_time_limit(120s)
+  window = open_river()
+  fleets = window.world.company.traffic.ledger.fleets
+  expect window.tab.texts(sign_of("Marigold")) == ["{fleets[site_named("Marigold")].size} waiting"]
+  expect window.tab.texts(sign_of("Cornflower"))
+    == ["{fleets[site_named("Cornflower")].size} waiting, no run"]
+}
+
+test "tolls buy a lock a second chamber and dredge a bend, until they run out" {
+  set_time_limit(120s)
+  var window = open_river()
+  (lock, bend) = (site_pose(site_named("High Lock")), site_pose(site_named("Otter Bend")))
+  window.draw()
+  expect is_water(window.color(lock.moved(45, 0).at))
+  expect is_land(window.color(bend.moved(0, 17).at))
+
+  for _ in 0..3 { window.tab.click("Enlarge High Lock") }
+  for _ in 0..2 { window.tab.click("Enlarge Otter Bend") }
+  expect window.tab.is_visible("5×6 each way")
+  expect window.tab.texts(sign_of("Otter Bend")) == ["3×3 ▲ 50"]
+  expect window.tab.is_visible("You need 40 more tolls. Each delivery earns one.")
+
+  window.skip_frames(15)
+  window.draw()
+  expect is_shade_of(window.color(lock.moved(45, 0).at), concrete)
+  expect not is_land(window.color(bend.moved(0, 17).at))
+}

@@ -16,7 +16,6 @@ pub fn open_river() -> RiverWindow {
   tab.resize(1100, 700)
   tab.set_frame_rate(10)
   tab.visit("/")
-  tab.set_gpu_drawing(false)
   box = tab.bounding_box(css("canvas"))
   var window = RiverWindow {
     tab,
@@ -28,14 +27,14 @@ pub fn open_river() -> RiverWindow {
   window
 }
 
-pub fn RiverWindow.skip_frames(edit self, count: Int) {
+pub fn RiverWindow.skip_frames(edit self, count: Int) { @pass_frames(count, is_drawing: false) }
+
+pub fn RiverWindow.draw(edit self) { @pass_frames(1, is_drawing: true) }
+
+fn RiverWindow.pass_frames(edit self, count: Int, is_drawing: Bool) {
+  @tab.set_gpu_drawing(is_drawing)
   wait(100ms * count)
   for _ in 0..count { @world.advance(0.1) }
-}
-
-pub fn RiverWindow.draw(edit self) {
-  @tab.set_gpu_drawing(true)
-  @skip_frames(1)
 }
 
 pub fn RiverWindow.color(self, at: Vec2) -> TestColor {

@@ -2,7 +2,7 @@
 // unloaded. Its roofs have the color of the barges that are bound for it.
 import shading { Rgb, srgb }
 import ../rules/tow { Site }
-import ../scene/layout { at_dock, basin_length, quay_distance, shed_berth }
+import ../scene/layout { beside, basin_length, quay_distance, shed_berth }
 import ../traffic/river { places }
 import ./shapes { Shape, disc, house, line, slab }
 
@@ -15,26 +15,26 @@ const site_colors: List<Rgb> = places.map(place => srgb(place.color))
 pub fn dock_color(dock: Site) -> Rgb { site_colors[dock] }
 
 pub fn quay(dock: Site) -> List<Shape> {
-  apron = slab(at_dock(dock, 8, quay_distance + 20), basin_length + 36, 40, concrete, height: 1.5)
+  apron = slab(beside(dock, 8, quay_distance + 20), basin_length + 36, 40, concrete, height: 1.5)
   [
-    slab(at_dock(dock, basin_length / 2 + 4, quay_distance - 34), 12, 88, concrete, height: 1.5),
-    slab(at_dock(dock, -basin_length / 2 - 4, quay_distance - 38), 12, 96, concrete, height: 1.5),
+    slab(beside(dock, basin_length / 2 + 4, quay_distance - 34), 12, 88, concrete, height: 1.5),
+    slab(beside(dock, -basin_length / 2 - 4, quay_distance - 38), 12, 96, concrete, height: 1.5),
     Shape { ..apron, rounding: 4 },
-    slab(at_dock(dock, 0, quay_distance + 2), basin_length - 6, 1.4, dock_color(dock)),
+    slab(beside(dock, 0, quay_distance + 2), basin_length - 6, 1.4, dock_color(dock)),
   ]
 }
 
 pub fn buildings(dock: Site) -> List<Shape> {
   var shapes = List<Shape>()
   for index in 0..14 {
-    at = at_dock(dock, F32(index / 2) * 15.4 - 60, quay_distance + 14 + F32(index % 2) * 15).at
+    at = beside(dock, F32(index / 2) * 15.4 - 60, quay_distance + 14 + F32(index % 2) * 15).at
     shapes.push(disc(at, 7.4, whitewash, finish: :dome, height: 7))
   }
 
-  elevator = at_dock(dock, 66, quay_distance + 21.5)
+  elevator = beside(dock, 66, quay_distance + 21.5)
   shapes + [
-    line(at_dock(dock, -60, quay_distance + 21.5).at, elevator.at, 2.6, steel),
-    line(at_dock(dock, 82, quay_distance + 15).at, shed_berth(dock).at, 3, steel, height: 4),
+    line(beside(dock, -60, quay_distance + 21.5).at, elevator.at, 2.6, steel),
+    line(beside(dock, 82, quay_distance + 15).at, shed_berth(dock).at, 3, steel, height: 4),
     Shape { ..house(elevator, 42, 26, dock_color(dock)), height: 8 },
     house(elevator, 26, 9, whitewash),
     house(shed_berth(dock), 30, 18, dock_color(dock)),

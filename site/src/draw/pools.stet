@@ -2,7 +2,7 @@
 import shading { Quad, Vec2, direction, mix, noise, sin, vec2 }
 import ../rules/tow { Site }
 import ../scene/course { Curve, curve_through, site_pose, upstream_curve }
-import ../scene/layout { at_dock, basin_length, half_width, quay_distance }
+import ../scene/layout { beside, basin_length, half_width, quay_distance }
 import ../scene/pose { Pose }
 import ../traffic/river { docks, places, site_named }
 import ./ink { box_distance }
@@ -48,7 +48,7 @@ fn curves_at(site: Site) -> List<Curve> {
 
 fn basin(dock: Site) -> Pool {
   size = vec2(basin_length, quay_distance) + 8
-  Pool { pose: at_dock(dock, 0, quay_distance / 2), size, rounding: 8 }
+  Pool { pose: beside(dock, 0, quay_distance / 2), size, rounding: 8 }
 }
 
 // Above its last dock, each stream dwindles to a creek. A few more come in from the sides.

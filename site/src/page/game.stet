@@ -1,4 +1,7 @@
-// The world that the page shows, and how fast it runs.
+// The world that the page shows, how fast it runs, and the watcher's orders to it.
+import widgets/toasts
+import ../rules/tow { Site }
+import ../traffic/company { Refusal }
 import ../world { World }
 
 pub table Pace | label: Str | rate: F64 {
@@ -13,3 +16,17 @@ pub var pace = Pace.normal
 pub fn advance(seconds: F64) { @world.advance(seconds * @pace.rate) }
 
 pub fn set_pace(chosen: Pace) { @pace = chosen }
+
+pub fn enlarge(site: Site) {
+  @world.company.enlarge(site) catch refusal { toasts.show(explain(refusal)) }
+}
+
+fn explain(refusal: Refusal) -> Text {
+  match refusal {
+    :no_boat_left => "Every towboat is at work. Retire one to free it for a new run."
+    :not_two_docks => "A run goes between two docks."
+    :full_size => "That's as large as it can be."
+    :short_of_tolls(count) =>
+      "You need {count.with_noun("more toll", "more tolls")}. Each delivery earns one."
+  }
+}

@@ -15,6 +15,8 @@ pub fn Lens.resize(edit self, width: F64, height: F64) {
   if @height > @width and not was_upright { @zoom = Zoom(scale: @height / @down().picture) }
 }
 
+pub fn Lens.is_measured(self) -> Bool { @width > 1.0 }
+
 pub fn Lens.follow(edit self, motion: Motion) {
   (across, down) = (@across(), @down())
   @zoom.follow(motion, across, down, max_scale)

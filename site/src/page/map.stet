@@ -2,9 +2,11 @@
 import browser
 import extra/gestures
 import extra/zoomable/buttons { Buttons }
+import ../traffic/river
 import ./camera
 import ./lens { max_scale }
 import ./screen
+import ./signs { DockSign, NarrowsSign }
 
 pub view RiverMap() {
   var pointers = gestures.Pointers()
@@ -28,7 +30,9 @@ pub view RiverMap() {
     ></canvas>
     if screen.has_gpu == false {
       <p class="no-gpu">"This page needs WebGPU."</p>
-    } else {
+    } else if camera.lens.is_measured() {
+      for dock in river.docks { <DockSign dock={dock}/> }
+      for site in river.narrows { <NarrowsSign site={site}/> }
       <Buttons
         can_zoom_in={@scale < max_scale}
         can_zoom_out={@scale > 1.0}

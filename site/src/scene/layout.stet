@@ -30,14 +30,14 @@ const half_widths: List<F32> = List.filled_by(places.size, site => {
 
 pub fn half_width(site: Site) -> F32 { half_widths[site] }
 
-// A place at a dock, measured upstream and then out from the middle of the river toward the quay.
-pub fn at_dock(dock: Site, upstream: F32, out: F32) -> Pose {
-  site_pose(dock).moved(upstream, if places[dock].bank == :right { out } else { -out })
+// A place by a site, measured upstream and then out from the middle of the river toward its bank.
+pub fn beside(site: Site, upstream: F32, out: F32) -> Pose {
+  site_pose(site).moved(upstream, if places[site].bank == :right { out } else { -out })
 }
 
 // Barges moor side by side, in a tier for each other dock. `rank` counts out from the quay.
 pub fn mooring(dock: Site, bound_for: Site, rank: Int) -> Pose {
-  at_dock(dock, tier_offset(dock, bound_for), quay_distance - (F32(rank) + 0.6) * barge_width)
+  beside(dock, tier_offset(dock, bound_for), quay_distance - (F32(rank) + 0.6) * barge_width)
 }
 
 fn tier_offset(dock: Site, bound_for: Site) -> F32 {
@@ -49,9 +49,9 @@ fn tier_offset(dock: Site, bound_for: Site) -> F32 {
 const aisle_distance: F32 = 55
 
 pub fn tier_mouth(dock: Site, bound_for: Site) -> Pose {
-  at_dock(dock, tier_offset(dock, bound_for), aisle_distance)
+  beside(dock, tier_offset(dock, bound_for), aisle_distance)
 }
 
-pub fn shed_door(dock: Site) -> Pose { at_dock(dock, basin_length / 2 - 20, aisle_distance) }
+pub fn shed_door(dock: Site) -> Pose { beside(dock, basin_length / 2 - 20, aisle_distance) }
 
-pub fn shed_berth(dock: Site) -> Pose { at_dock(dock, basin_length / 2 + 13, aisle_distance) }
+pub fn shed_berth(dock: Site) -> Pose { beside(dock, basin_length / 2 + 13, aisle_distance) }

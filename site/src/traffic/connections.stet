@@ -45,7 +45,10 @@ fn Connections.offer(edit self, from: Site, to: Site, cost: Int) {
 
 fn Connections.cost(self, from: Site, to: Site) -> Int? { @costs.get((from, to)) }
 
-pub fn Connections.links(self, from: Site, to: Site) -> Bool { @costs.has((from, to)) }
+// Whether any run calls at a dock.
+pub fn Connections.serves(self, dock: Site) -> Bool {
+  docks.any(other => other != dock and @costs.has((dock, other)))
+}
 
 // Whether a ride from `route[start]` to `route[end]` begins one of the best journeys to `dock`.
 pub fn Connections.is_best_ride(self, route: [Site], start: Int, end: Int, dock: Site) -> Bool {

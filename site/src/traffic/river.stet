@@ -10,7 +10,7 @@ pub type Kind = water | fork | dock | lock | bend
 // A bank of the river, as seen by someone who faces upstream.
 pub type Bank = left | right
 
-// Only a dock uses `bank`, and `color`, which marks the barges that are bound for it.
+// A dock, and any place's sign, stands on `bank`. A dock's `color` marks the barges bound for it.
 pub data Place {
   kind: Kind,
   x: Int,
@@ -28,25 +28,25 @@ pub const places: List<Place> = join([
     water(1905, 765),
     fork(1795, 745),
     water(1682, 752),
-    lock(1550, 780, "Tide Lock"),
+    lock(1550, 780, "Tide Lock", :left),
     water(1418, 808),
     fork(1305, 800),
     water(1210, 742),
     dock(1115, 685, "Poppy Landing", 0xf0453a, :left),
     fork(1005, 630),
     water(885, 600),
-    bend(765, 505, "Devil's Elbow"),
+    bend(765, 505, "Devil's Elbow", :right),
     water(640, 595),
     dock(528, 625, "Chalk Bluff", 0xf6f1e4, :left),
     fork(405, 615),
     water(335, 525),
-    lock(275, 404, "High Lock"),
+    lock(275, 404, "High Lock", :right),
     water(215, 283),
     dock(190, 172, "Heather Falls", 0xa875f5, :right),
   ],
   [
     water(1775, 632),
-    bend(1680, 515, "Heron Bend"),
+    bend(1680, 515, "Heron Bend", :left),
     water(1790, 408),
     water(1860, 322),
     dock(1905, 220, "Rosebank", 0xff8fc4, :right),
@@ -54,13 +54,13 @@ pub const places: List<Place> = join([
   [
     water(1250, 900),
     water(1160, 968),
-    lock(1028, 998, "Mill Lock"),
+    lock(1028, 998, "Mill Lock", :left),
     water(896, 1028),
     dock(785, 1020, "Fern Hollow", 0x9bdb3c, :right),
   ],
   [
     water(1055, 525),
-    lock(1112, 403, "Quarry Lock"),
+    lock(1112, 403, "Quarry Lock", :right),
     water(1169, 281),
     fork(1195, 168),
     water(1090, 120),
@@ -69,7 +69,7 @@ pub const places: List<Place> = join([
   [water(1305, 135), dock(1417, 140, "Cornflower", 0x5ba3ff, :right)],
   [
     water(345, 712),
-    bend(225, 800, "Otter Bend"),
+    bend(225, 800, "Otter Bend", :right),
     water(265, 942),
     dock(350, 1015, "Mint Creek", 0x4fe8c0, :left),
   ],
@@ -84,9 +84,9 @@ fn water(x: Int, y: Int) -> Place { Place { kind: :water, x, y } }
 
 fn fork(x: Int, y: Int) -> Place { Place { kind: :fork, x, y } }
 
-fn lock(x: Int, y: Int, name: Str) -> Place { Place { kind: :lock, x, y, name } }
+fn lock(x: Int, y: Int, name: Str, bank: Bank) -> Place { Place { kind: :lock, x, y, name, bank } }
 
-fn bend(x: Int, y: Int, name: Str) -> Place { Place { kind: :bend, x, y, name } }
+fn bend(x: Int, y: Int, name: Str, bank: Bank) -> Place { Place { kind: :bend, x, y, name, bank } }
 
 fn dock(x: Int, y: Int, name: Str, color: u32, bank: Bank) -> Place {
   Place { kind: :dock, x, y, name, color, bank }

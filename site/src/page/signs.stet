@@ -1,0 +1,76 @@
+// The signs that stand beside the docks, locks and bends.
+import ../rules/sections { Gauge, next_gauge }
+import ../rules/tow { Site }
+import ../scene/layout { beside, half_width, quay_distance }
+import ../traffic/company { price }
+import ../traffic/river { places }
+import ./camera
+import ./game
+
+pub view DockSign(dock: Site) {
+  live waiting = game.world.company.traffic.ledger.fleets[dock].size
+  live is_served = game.world.company.traffic.connections.serves(dock)
+
+  <Signpost site={dock} out={quay_distance + 46}>
+    <button class="plain sign dock" aria-label={places[dock].name}>
+      <strong><Swatch dock={dock}/>{places[dock].name}</strong>
+      <small class.unserved={not @is_served}>
+        if @is_served { "{@waiting} waiting" } else { "{@waiting} waiting, no run" }
+      </small>
+    </button>
+  </Signpost>
+}
+
+pub view NarrowsSign(site: Site) {
+  live gauge = game.world.company.traffic.ledger.gauges[site]
+  live tolls = game.world.company.tolls()
+
+  name = places[site].name
+
+  <Signpost site={site} out={half_width(site) + 24}>
+    if price(@gauge) is some(cost) {
+      <button
+        class="plain sign"
+        aria-label="Enlarge {name}"
+        data-tip="Enlarge it to take {size_of(next_gauge(@gauge))} barges, for {cost} tolls"
+        on.click={game.enlarge(site)}
+      >
+        <em>{name}</em>
+        <small>
+          "{size_of(@gauge)} "
+          <span class="price" class.affordable={cost <= @tolls}>"▲ {cost}"</span>
+        </small>
+      </button>
+    } else {
+      <p class="sign"><em>{name}</em><small>"{size_of(@gauge)} each way"</small></p>
+    }
+  </Signpost>
+}
+
+fn size_of(gauge: Gauge) -> Text { "{gauge.width}×{gauge.length}" }
+
+pub view Swatch(dock: Site) {
+  color = places[dock].color
+
+  <span
+    class="swatch"
+    style.background-color="rgb({color >> 16} {(color >> 8) & 255} {color & 255})"
+  ></span>
+}
+
+// Stands its sign `out` from the middle of the river, and hangs it on the side away from the water.
+view Signpost(site: Site, out: F32, children: view()) {
+  live foot = camera.lens.to_canvas(beside(site, 0, out).at)
+
+  away = beside(site, 0, 1).at - beside(site, 0, 0).at
+  shift = away / away.max_abs_component() * 50 - 50
+
+  <div
+    class="signpost"
+    style.left="{@foot.0}px"
+    style.top="{@foot.1}px"
+    style.translate="{F64(shift.x)}% {F64(shift.y)}%"
+  >
+    children()
+  </div>
+}
