@@ -28,7 +28,7 @@ main {
 /* The map */
 
 .map { position: relative; overflow: clip; touch-action: none; user-select: none; }
-.map canvas { position: absolute; inset: 0; width: 100%; height: 100%; cursor: grab; outline-offset: -2px; }
+.chart, .chart canvas { position: absolute; inset: 0; width: 100%; height: 100%; cursor: grab; outline-offset: -2px; }
 .no-gpu { position: absolute; inset: 40% 0 auto; text-align: center; }
 
 .toasts { --toasts-inset: 3.5rem 1rem auto auto; }
@@ -49,7 +49,7 @@ main {
   line-height: 1.15;
   white-space: nowrap;
 }
-button.sign:hover { background: var(--hull); box-shadow: 0 0 0 1px var(--brass); }
+button.sign:hover, .sign[aria-pressed="true"] { background: var(--hull); box-shadow: 0 0 0 1px var(--brass); }
 .sign em { font: italic 13px/1.1 Georgia, serif; }
 .sign small { color: #cfdde2; font-size: 11px; }
 .sign .unserved { color: var(--brass); }
@@ -57,6 +57,12 @@ button.sign:hover { background: var(--hull); box-shadow: 0 0 0 1px var(--brass);
 .price.affordable { background: var(--brass); color: var(--hull); font-weight: 600; }
 .swatch { display: inline-block; width: 0.75em; height: 0.75em; border-radius: 2px; }
 .sign .swatch { margin-right: 0.35em; }
+
+/* The bottom bar */
+
+.bottom-bar { padding: 0.3rem 1rem; }
+.news { margin: 0; color: #cfdde2; }
+.news strong { color: white; }
 
 @media (max-width: 760px) {
   .figures { order: 1; width: 100%; justify-content: space-between; }

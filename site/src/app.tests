@@ -3,7 +3,7 @@ import test_tabs { css, open_tab, wait }
 import extra/gestures { Motion }
 import ./looking { is_land, is_shade_of, is_water, open_river, paint_of }
 import ./scene/course { site_pose }
-import ./scene/layout { mooring, shed_berth }
+import ./scene/layout { dock_center, dock_radius, mooring, shed_berth }
 import ./traffic/river { docks, site_named }
 
 with test_tabs
@@ -87,14 +87,14 @@ test "the map can be zoomed and dragged" {
   set_time_limit(120s)
   var window = open_river()
   window.tab.click("Zoom in")
-  window.tab.point_at(css("canvas"), 700.0, 100.0)
+  window.tab.point_at(css("canvas"), 400.0, 150.0)
   window.tab.pointer_down()
-  window.tab.point_at(css("canvas"), 600.0, 300.0)
+  window.tab.point_at(css("canvas"), 300.0, 350.0)
   window.tab.pointer_up()
   window.lens.follow(Motion { x: 550.0, y: window.lens.height / 2.0, scale: 2.0 })
-  window.lens.follow(Motion { x: 600.0, y: 300.0, dx: -100.0, dy: 200.0 })
+  window.lens.follow(Motion { x: 300.0, y: 350.0, dx: -100.0, dy: 200.0 })
   window.draw()
-  for dock in ["Poppy Landing", "Cornflower"].map(name => site_named(name)) {
+  for dock in ["Marigold", "Cornflower"].map(name => site_named(name)) {
     expect paint_of(window.color(shed_berth(dock).at)) == dock
   }
 }
@@ -128,4 +128,47 @@ test "tolls buy a lock a second chamber and dredge a bend, until they run out" {
   window.draw()
   expect is_shade_of(window.color(lock.moved(45, 0).at), concrete)
   expect not is_land(window.color(bend.moved(0, 17).at))
+}
+
+test "dragging from dock to dock shows the run, and letting go puts a towboat on it" {
+  set_time_limit(120s)
+  var window = open_river()
+  (from, to) = (site_named("Cornflower"), site_named("Marigold"))
+  midstream = List.filled_by(17, step => site_pose(from - 1).moved(F32(step), 0).at)
+  window.point_at(dock_center(from))
+  window.tab.pointer_down()
+  window.point_at(dock_center(to))
+  window.draw()
+  expect not midstream.all(at => is_water(window.color(at)))
+  expect window.tab.is_visible("Choose the dock at the other end of the run from Cornflower.")
+
+  window.tab.pointer_up()
+  name = window.world.company.draw_run(from, to)
+  window.draw()
+  expect window.tab.is_visible("Hattie now runs between Cornflower and Marigold.")
+  expect midstream.all(at => is_water(window.color(at)))
+  towboat = window.world.scene.towboats.get(name) else panic("there's no new boat")
+  expect is_shade_of(window.color(towboat.pose.moved(-0.7, 0).at), 0xffffff)
+  expect window.tab.count(css(".unserved")) == 0
+}
+
+test "a run can be drawn by its signs, with a drag, two clicks or the keyboard, and called off" {
+  set_time_limit(120s)
+  window = open_river()
+  tab = window.tab
+  tab.click("Rosebank")
+  tab.press("escape")
+  window.point_at(dock_center(site_named("Marigold")))
+  tab.pointer_down()
+  window.point_at(vec2(1450, 550))
+  tab.pointer_up()
+
+  tab.click("Mint Creek")
+  tab.click("Port Amber")
+  tab.drag("Heather Falls", "Rosebank")
+  tab.press_in("Chalk Bluff", "enter")
+  tab.press_in("Fern Hollow", "enter")
+  expect tab.is_visible("Hattie now runs between Mint Creek and Port Amber.")
+  expect tab.is_visible("Ida now runs between Heather Falls and Rosebank.")
+  expect tab.is_visible("June now runs between Chalk Bluff and Fern Hollow.")
 }

@@ -42,6 +42,11 @@ pub fn RiverWindow.color(self, at: Vec2) -> TestColor {
   @tab.color_at(css("canvas"), x, y)
 }
 
+pub fn RiverWindow.point_at(self, at: Vec2) {
+  (x, y) = @lens.to_canvas(at)
+  @tab.point_at(css("canvas"), x, y)
+}
+
 pub fn is_water(color: TestColor) -> Bool { color.r < 90 and color.r + 30 < color.b < 170 }
 
 pub fn is_land(color: TestColor) -> Bool { color.g > color.b + 15 }

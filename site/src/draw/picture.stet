@@ -25,7 +25,13 @@ pub fn Picture.new() -> Picture {
   }
 }
 
-pub fn Picture.draw(self, canvas: HTMLCanvasElement, camera: Camera2d, world: World) {
+pub fn Picture.draw(
+  self,
+  canvas: HTMLCanvasElement,
+  camera: Camera2d,
+  world: World,
+  marks: [Shape],
+) {
   frame = Frame.new(canvas)
   pixel_size = camera.size.y / F32(frame.height)
   time = F32(world.seconds)
@@ -36,6 +42,7 @@ pub fn Picture.draw(self, canvas: HTMLCanvasElement, camera: Camera2d, world: Wo
     draw_layer(edit pass, gpu.Buffer.of(all_locks(world.scene)), time, pixel_size)
     draw_layer(edit pass, gpu.Buffer.of(afloat(world.scene)), time, pixel_size)
     draw_layer(edit pass, @skyline, time, pixel_size)
+    draw_layer(edit pass, gpu.Buffer.of(marks), time, pixel_size)
   })
 }
 

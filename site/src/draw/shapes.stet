@@ -8,7 +8,7 @@ import ./ink { box_distance, coverage, shadow_slant }
 
 const shadow = rgb(0.004, 0.012, 0.025)
 
-pub type Finish = flat | hopper | gable | dome | leaves | rapids
+pub type Finish = flat | hopper | gable | dome | leaves | rapids | ring
 
 // `height` sets the length of its shadow.
 pub data Shape {
@@ -68,6 +68,7 @@ fn Shape.color_at(self, at: Vec2, time: F32, pixel_size: F32) -> Rgba {
   var distance = @distance(at), light: F32 = 1, opacity = @opacity
   match @finish {
     :flat => {}
+    :ring => distance = abs(distance + 1.2) - 1.2
     :hopper => light = hopper_light(offset, distance, pixel_size)
     :gable => {
       shaded_side = sign(@pose.right().dot(shadow_slant))

@@ -2,6 +2,7 @@
 import widgets/toasts
 import ../rules/tow { Site }
 import ../traffic/company { Refusal }
+import ../traffic/river { places }
 import ../world { World }
 
 pub table Pace | label: Str | rate: F64 {
@@ -16,6 +17,15 @@ pub var pace = Pace.normal
 pub fn advance(seconds: F64) { @world.advance(seconds * @pace.rate) }
 
 pub fn set_pace(chosen: Pace) { @pace = chosen }
+
+pub fn draw_run(from: Site, to: Site) {
+  name = @world.company.draw_run(from, to) catch refusal {
+    toasts.show(explain(refusal))
+    return
+  }
+
+  toasts.show("{name} now runs between {places[from].name} and {places[to].name}.", kind: :success)
+}
 
 pub fn enlarge(site: Site) {
   @world.company.enlarge(site) catch refusal { toasts.show(explain(refusal)) }

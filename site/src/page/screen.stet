@@ -5,6 +5,7 @@ import graphics
 import ../draw/picture { Picture }
 import ./camera
 import ./game
+import ./sketch
 
 var surface: HTMLCanvasElement? = none
 pub var has_gpu: Bool? = none
@@ -37,6 +38,6 @@ task play {
     last_frame = now
     graphics.resize_to_display(canvas)
     camera.resize(F64(canvas.client_width), F64(canvas.client_height))
-    picture.draw(canvas, camera.lens.camera(), game.world)
+    picture.draw(canvas, camera.lens.camera(), game.world, sketch.shapes(F32(now / 1000.0)))
   }
 }

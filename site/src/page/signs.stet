@@ -6,13 +6,22 @@ import ../traffic/company { price }
 import ../traffic/river { places }
 import ./camera
 import ./game
+import ./pointer
+import ./sketch
 
 pub view DockSign(dock: Site) {
   live waiting = game.world.company.traffic.ledger.fleets[dock].size
   live is_served = game.world.company.traffic.connections.serves(dock)
 
   <Signpost site={dock} out={quay_distance + 46}>
-    <button class="plain sign dock" aria-label={places[dock].name}>
+    // The map follows the pointer, so the only click to act on here is the keyboard's.
+    <button
+      class="plain sign"
+      aria-label={places[dock].name}
+      aria-pressed={sketch.start == dock}
+      on.pointerdown={pointer.press_sign(dock)}
+      on.click={if event.click_count == 0 { sketch.choose(dock) }}
+    >
       <strong><Swatch dock={dock}/>{places[dock].name}</strong>
       <small class.unserved={not @is_served}>
         if @is_served { "{@waiting} waiting" } else { "{@waiting} waiting, no run" }
@@ -33,6 +42,7 @@ pub view NarrowsSign(site: Site) {
         class="plain sign"
         aria-label="Enlarge {name}"
         data-tip="Enlarge it to take {size_of(next_gauge(@gauge))} barges, for {cost} tolls"
+        on.pointerdown={event.stop_propagation()}
         on.click={game.enlarge(site)}
       >
         <em>{name}</em>

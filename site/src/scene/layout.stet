@@ -1,4 +1,5 @@
 // The sizes of things on the map, and where they lie at a dock.
+import shading { Vec2 }
 import ../rules/sections { Gauge }
 import ../rules/tow { Site }
 import ../traffic/river { docks, places }
@@ -33,6 +34,22 @@ pub fn half_width(site: Site) -> F32 { half_widths[site] }
 // A place by a site, measured upstream and then out from the middle of the river toward its bank.
 pub fn beside(site: Site, upstream: F32, out: F32) -> Pose {
   site_pose(site).moved(upstream, if places[site].bank == :right { out } else { -out })
+}
+
+// A circle of this radius takes in a dock's basin and its buildings.
+pub const dock_radius: F32 = 112
+
+pub fn dock_center(dock: Site) -> Vec2 { beside(dock, 8, 116).at }
+
+pub fn dock_at(point: Vec2) -> Site? { nearest_dock(point, dock_radius) }
+
+// This is more forgiving, and reaches as far as a dock's sign.
+pub fn dock_near(point: Vec2) -> Site? { nearest_dock(point, dock_radius * 2) }
+
+fn nearest_dock(point: Vec2, reach: F32) -> Site? {
+  distances = docks.map(dock => (dock_center(dock) - point).length())
+  index = try distances.find_min_by(distance => distance)
+  if distances[index] < reach { docks[index] } else { none }
 }
 
 // Barges moor side by side, in a tier for each other dock. `rank` counts out from the quay.

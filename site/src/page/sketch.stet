@@ -1,0 +1,50 @@
+// The run that the watcher is drawing, either by dragging from one dock to another, or by choosing
+// one and then the other.
+import shading { Vec2 }
+import ../draw/marks { loose_marks, run_marks }
+import ../draw/shapes { Shape }
+import ../rules/tow { Site }
+import ../scene/layout { dock_center, dock_near }
+import ../traffic/river
+import ./game
+
+pub var start: Site? = none
+var pointer: Vec2 = Vec2.zero()
+
+// Whether the press that chose `start` is still down.
+pub var is_dragging = false
+
+pub fn choose(dock: Site) {
+  if @start is some(from) and from != dock {
+    game.draw_run(from, dock)
+    cancel()
+  } else {
+    (@start, @pointer) = (dock, dock_center(dock))
+  }
+}
+
+pub fn press(dock: Site) {
+  choose(dock)
+  @is_dragging = @start is not none
+}
+
+pub fn point_at(at: Vec2) { @pointer = at }
+
+// After a tap the dock stays chosen. A drag makes a run only if it ends on another dock.
+pub fn release(at: Vec2, is_tap: Bool) {
+  @is_dragging = false
+  if is_tap { return }
+  if dock_near(at) is some(dock) { choose(dock) }
+  cancel()
+}
+
+pub fn cancel() { (@start, @is_dragging) = (none, false) }
+
+pub fn shapes(time: F32) -> List<Shape> {
+  from = @start else return []
+  if dock_near(@pointer) is some(to) and to != from {
+    return run_marks(river.route(from, to), time)
+  }
+
+  loose_marks(from, @pointer)
+}
