@@ -60,11 +60,23 @@ button.sign:hover, .sign[aria-pressed="true"] { background: var(--hull); box-sha
 
 /* The bottom bar */
 
-.bottom-bar { padding: 0.3rem 1rem; }
-.news { margin: 0; color: #cfdde2; }
+.bottom-bar { display: grid; grid-template-columns: minmax(0, 1fr); gap: 2px; padding: 4px 1rem 6px; }
+.boats { display: flex; align-items: center; gap: 2px; height: 30px; overflow: auto hidden; scrollbar-width: none; white-space: nowrap; }
+.boats > * { flex: none; }
+.boats > .muted { margin-left: auto; padding-left: 1rem; }
+.ends { display: flex; gap: 1px; }
+
+/* Its height is fixed, so that the map doesn't jump in the middle of a drag. */
+.news { height: 20px; margin: 0; color: #cfdde2; line-height: 20px; }
+.news > :is(button, .muted) { margin-left: 1rem; }
 .news strong { color: white; }
 
+@media (max-width: 1000px) {
+  .news { height: 40px; }
+}
+
 @media (max-width: 760px) {
+  .news { height: 60px; }
   .figures { order: 1; width: 100%; justify-content: space-between; }
   .figures div { flex-direction: column; line-height: 1.2; }
 }

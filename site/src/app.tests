@@ -172,3 +172,30 @@ test "a run can be drawn by its signs, with a drag, two clicks or the keyboard, 
   expect tab.is_visible("Ida now runs between Heather Falls and Rosebank.")
   expect tab.is_visible("June now runs between Chalk Bluff and Fern Hollow.")
 }
+
+test "a towboat can be picked on the map, followed and retired" {
+  set_time_limit(120s)
+  var window = open_river()
+  tab = copy window.tab
+  expect tab.texts(css(".boats button")) == ["Ada", "Bess", "Cora", "Dot", "Edith", "Flo", "Greta"]
+  expect tab.attribute("Follow Cora", "data-tip") == "Fern Hollow to Marigold"
+  window.point_at(window.world.scene.tow_center("Cora") else panic("she's at work"))
+  tab.pointer_down()
+  tab.pointer_up()
+  window.skip_frames(40)
+  window.draw()
+  expect tab.texts(css(".news span")) == ["Cora is passing section 4 of 6 through Mill Lock."]
+
+  towboat = window.world.scene.towboats.get("Cora") else panic("she's at work")
+  window.lens.ease_toward(towboat.pose.moved(35, 0).at, 3.5, 1.0)
+  expect is_shade_of(window.color(towboat.pose.moved(-0.7, 0).at), 0xffffff)
+
+  tab.set_gpu_drawing(false)
+  tab.click("Retire Cora")
+  expect tab.is_visible("7 spare boats")
+    and tab.is_visible("She'll retire once her raft is delivered.")
+  tab.set_frame_rate(4)
+  tab.click("3×")
+  wait(40s)
+  expect tab.is_visible("8 spare boats") and tab.is_visible("Drag from dock to dock")
+}

@@ -38,11 +38,11 @@ pub fn Picture.draw(
   frame.render_to_screen(black, (edit pass) => {
     pass.camera = camera
     @draw_ground(edit pass, world.scene, time, pixel_size)
+    draw_layer(edit pass, gpu.Buffer.of(marks), time, pixel_size)
     draw_layer(edit pass, @quays, time, pixel_size)
     draw_layer(edit pass, gpu.Buffer.of(all_locks(world.scene)), time, pixel_size)
     draw_layer(edit pass, gpu.Buffer.of(afloat(world.scene)), time, pixel_size)
     draw_layer(edit pass, @skyline, time, pixel_size)
-    draw_layer(edit pass, gpu.Buffer.of(marks), time, pixel_size)
   })
 }
 

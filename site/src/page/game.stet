@@ -27,6 +27,8 @@ pub fn draw_run(from: Site, to: Site) {
   toasts.show("{name} now runs between {places[from].name} and {places[to].name}.", kind: :success)
 }
 
+pub fn retire(name: Str) { @world.company.retire(name) }
+
 pub fn enlarge(site: Site) {
   @world.company.enlarge(site) catch refusal { toasts.show(explain(refusal)) }
 }

@@ -22,6 +22,15 @@ pub fn Lens.follow(edit self, motion: Motion) {
   @zoom.follow(motion, across, down, max_scale)
 }
 
+// Goes this share of the way to having `center` in the middle, at `scale`.
+pub fn Lens.ease_toward(edit self, center: Vec2, scale: F64, share: F64) {
+  @zoom = Zoom(
+    scale: @zoom.scale + (scale - @zoom.scale) * share,
+    x: @zoom.x + (F64(center.x) / F64(map_width) - @zoom.x) * share,
+    y: @zoom.y + (F64(center.y) / F64(map_height) - @zoom.y) * share,
+  )
+}
+
 // Pixels for each of the map's units, when all of the map just fits.
 fn Lens.fit(self) -> F64 { min(@width / F64(map_width), @height / F64(map_height)) }
 

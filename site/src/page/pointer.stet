@@ -4,6 +4,7 @@ import extra/gestures
 import ../rules/tow { Site }
 import ../scene/layout { dock_at }
 import ./camera
+import ./game
 import ./sketch
 
 var pointers = gestures.Pointers()
@@ -33,7 +34,12 @@ pub fn move(event: PointerEvent) {
 
 pub fn lift(event: PointerEvent) {
   is_tap = @pointers.lift(event)
-  if sketch.is_dragging { sketch.release(on_map(event), is_tap) } else if is_tap { sketch.cancel() }
+  if sketch.is_dragging {
+    sketch.release(on_map(event), is_tap)
+  } else if is_tap {
+    sketch.cancel()
+    if game.world.scene.towboat_near(on_map(event)) is some(name) { camera.follow(name) }
+  }
 }
 
 pub fn cancel(event: PointerEvent) {

@@ -2,7 +2,11 @@
 import browser
 import gpu
 import graphics
+import ../draw/marks { run_marks }
 import ../draw/picture { Picture }
+import ../draw/shapes { Shape }
+import ../traffic/river
+import ./bottom_bar
 import ./camera
 import ./game
 import ./sketch
@@ -34,10 +38,20 @@ task play {
     now = await Window.next_frame()
 
     // A hidden tab gets no frames, so the gap is limited.
-    game.advance(min(now - last_frame, 250.0) / 1000.0)
+    seconds = min(now - last_frame, 250.0) / 1000.0
     last_frame = now
+    game.advance(seconds)
+    camera.advance(seconds)
     graphics.resize_to_display(canvas)
     camera.resize(F64(canvas.client_width), F64(canvas.client_height))
-    picture.draw(canvas, camera.lens.camera(), game.world, sketch.shapes(F32(now / 1000.0)))
+    picture.draw(canvas, camera.lens.camera(), game.world, marks_at(F32(now / 1000.0)))
   }
+}
+
+// The marks show the run that's being drawn, or else the run of the towboat that's been picked out.
+fn marks_at(time: F32) -> List<Shape> {
+  if sketch.start is not none { return sketch.shapes(time) }
+  name = bottom_bar.hovered else camera.followed else return []
+  (first, last) = game.world.company.traffic.ends_of(name) else return []
+  run_marks(river.route(first, last), time)
 }

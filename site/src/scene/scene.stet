@@ -1,4 +1,5 @@
 // Everything that's seen to move. It follows the traffic, and has no say in it.
+import shading { Vec2 }
 import ../traffic/river
 import ../traffic/traffic { Traffic }
 import ./flotilla { Flotilla }
@@ -34,4 +35,17 @@ fn Scene.follow_towboats(edit self, traffic: Traffic, seconds: F32) {
     goal = boat_pose(tow, boat, traffic.ledger.gauges[tow.site()])
     @towboats.get_or_insert(boat.name, Glide(goal)).chase(goal, seconds)
   }
+}
+
+// A point in the raft that's ahead of a towboat.
+pub fn Scene.tow_center(self, name: Str) -> Vec2? { (try @towboats.get(name)).pose.moved(35, 0).at }
+
+pub fn Scene.towboat_near(self, point: Vec2) -> Text? {
+  var nearest: Text? = none, reach: F32 = 60
+  for name, _ in @towboats {
+    distance = (try @tow_center(name) - point).length()
+    if distance < reach { (nearest, reach) = (name, distance) }
+  }
+
+  nearest
 }

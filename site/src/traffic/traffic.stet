@@ -35,6 +35,13 @@ pub fn Traffic.towed_count(self) -> Int { @ledger.tows.sum(tow => tow.raft.size)
 
 pub fn Traffic.find_boat(self, name: Str) -> Int? { @boats.find_where(boat => boat.name == name) }
 
+// The docks at the ends of a boat's run, in the same order whichever way it's going.
+pub fn Traffic.ends_of(self, name: Str) -> (Site, Site)? {
+  route = @ledger.tows[try @find_boat(name)].route
+  (first, last) = (route[0], route[route.size - 1])
+  (min(first, last), max(first, last))
+}
+
 // ## Orders
 
 pub fn Traffic.add_run(edit self, name: Str, from: Site, to: Site) {
