@@ -45,13 +45,13 @@ main {
   border-radius: 6px;
   background: #10242ed0;
   color: white;
-  font-size: 12px;
+  font-size: clamp(10.5px, 0.85vw, 14px);
   line-height: 1.15;
   white-space: nowrap;
 }
 button.sign:hover, .sign[aria-pressed="true"] { background: var(--hull); box-shadow: 0 0 0 1px var(--brass); }
-.sign em { font: italic 13px/1.1 Georgia, serif; }
-.sign small { color: #cfdde2; font-size: 11px; }
+.sign em { font: italic 1.08em/1.1 Georgia, serif; }
+.sign small { color: #cfdde2; font-size: 0.92em; }
 .sign .unserved { color: var(--brass); }
 .price { padding: 0 4px; border-radius: 4px; }
 .price.affordable { background: var(--brass); color: var(--hull); font-weight: 600; }

@@ -101,13 +101,17 @@ test "the map can be zoomed and dragged" {
 
 fn sign_of(name: Str) -> Text { css("[aria-label$='{name}'] small") }
 
-test "signs count the waiting barges, and say where no run calls" {
+test "signs count the waiting barges, say where no run calls, and are all in full view" {
   set_time_limit(120s)
   window = open_river()
   fleets = window.world.company.traffic.ledger.fleets
   expect window.tab.texts(sign_of("Marigold")) == ["{fleets[site_named("Marigold")].size} waiting"]
   expect window.tab.texts(sign_of("Cornflower"))
     == ["{fleets[site_named("Cornflower")].size} waiting, no run"]
+
+  signs = window.tab.bounding_boxes(css(".sign"))
+  expect signs.all(sign => sign.x >= 0.0 and sign.x + sign.width <= window.lens.width)
+  expect signs.all(sign => signs.count(other => other.overlaps(sign)) == 1)
 }
 
 test "tolls buy a lock a second chamber and dredge a bend, until they run out" {

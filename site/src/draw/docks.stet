@@ -37,6 +37,6 @@ pub fn buildings(dock: Site) -> List<Shape> {
     line(beside(dock, 82, quay_distance + 15).at, shed_berth(dock).at, 3, steel, height: 4),
     Shape { ..house(elevator, 42, 26, dock_color(dock)), height: 8 },
     house(elevator, 26, 9, whitewash),
-    house(shed_berth(dock), 30, 18, dock_color(dock)),
+    house(shed_berth(dock), 26, 15, dock_color(dock)),
   ]
 }

@@ -9,6 +9,7 @@ import ../world { World }
 import ./chart { Chart }
 import ./docks
 import ./locks { lock_shapes }
+import ./scenery { scenery }
 import ./shapes { Shape, draw_layer }
 import ./shoals { Shoal }
 import ./terrain { terrain_color }
@@ -21,7 +22,7 @@ pub fn Picture.new() -> Picture {
   Picture {
     chart: Chart(),
     quays: gpu.Buffer.of(river.docks.flat_map(docks.quay)),
-    skyline: gpu.Buffer.of(river.docks.flat_map(docks.buildings)),
+    skyline: gpu.Buffer.of(river.docks.flat_map(docks.buildings) + scenery()),
   }
 }
 

@@ -16,6 +16,11 @@ pub fn Pool.quad(self, margin: F32) -> Quad { @pose.quad(@size + margin * 2) }
 
 pub fn Pool.depth(self, at: Vec2) -> F32 { -box_distance(@pose.offset_of(at), @size, @rounding) }
 
+// The first test is a quick way to rule out most pools.
+pub fn Pool.is_within(self, margin: F32, at: Vec2) -> Bool {
+  (at.x - @pose.at.x).abs() < (@size.x + @size.y) / 2 + margin and @depth(at) > -margin
+}
+
 fn stroke(from: Vec2, to: Vec2, radius: F32) -> Pool {
   size = vec2((to - from).length(), 0) + radius * 2
   Pool { pose: Pose.between(from, to), size, rounding: radius }
@@ -60,7 +65,7 @@ fn creeks() -> List<Pool> {
     headwater("Rosebank", -0.5),
     headwater("Fern Hollow", 1.75),
     headwater("Mint Creek", 2.2),
-    creek(Pose { at: vec2(540, 590), facing: direction(-1.6) }, -1.6, 14, 50),
+    creek(Pose { at: vec2(250, 290), facing: direction(0) }, -0.1, 13, 58),
     creek(Pose { at: vec2(1400, 840), facing: direction(1.5) }, 1.4, 14, 60),
     creek(Pose { at: vec2(310, 540), facing: direction(2.7) }, 3, 13, 70),
     creek(Pose { at: vec2(1370, 770), facing: direction(-1.5) }, -1.35, 13, 44),

@@ -54,7 +54,7 @@ pub fn draw_layer(edit pass: RenderPass, shapes: gpu.Buffer<Shape>, time: F32, p
   )
 }
 
-fn Shape.distance(self, at: Vec2) -> F32 { box_distance(@pose.offset_of(at), @size, @rounding) }
+pub fn Shape.distance(self, at: Vec2) -> F32 { box_distance(@pose.offset_of(at), @size, @rounding) }
 
 fn Shape.shadow_at(self, at: Vec2, pixel_size: F32) -> Rgba {
   throw = shadow_slant * @height

@@ -31,8 +31,8 @@ fn water_color(at: Vec2, depth: F32, time: F32) -> Rgb {
   // Light glints where two drifting patterns cross.
   first = noise(at * vec2(0.1, 0.3) + vec2(time * 0.35, swell * 2))
   second = noise(at * vec2(0.13, 0.34) - vec2(time * 0.25, time * 0.3))
-  glint = smoothstep(0.55, 0.8, first * second) * 0.045
+  glint = smoothstep(0.55, 0.8, first * second) * 0.3
 
   lapping = smoothstep(0.9, 0, abs(depth - 1.6 - sin(time * 1.1 + swell * 14))) * 0.22
-  body.mix(foam, glint + lapping) * (0.94 + first * 0.12)
+  body.mix(shallows, glint).mix(foam, lapping) * (0.94 + first * 0.12)
 }

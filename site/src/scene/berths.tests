@@ -1,3 +1,4 @@
+import ../draw/docks { buildings, quay }
 import ../draw/pools { all_pools }
 import ../traffic/company { Company }
 import ../traffic/river { narrows }
@@ -37,5 +38,17 @@ test "no barge lies on top of another" {
         expect (other - at).length() > 5
       }
     }
+  })
+}
+
+test "no barge runs into a quay or a shed" {
+  set_time_limit(120s)
+  works = river.docks.flat_map(
+    dock => quay(dock) + buildings(dock).filter(shape => shape.finish == :gable)
+  )
+  watch(3, traffic => {
+    wrecked =
+      berths(traffic).filter(berth => works.any(shape => shape.distance(berth.pose.at) < 3.5))
+    expect wrecked == []
   })
 }

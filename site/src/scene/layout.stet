@@ -63,7 +63,7 @@ fn tier_offset(dock: Site, bound_for: Site) -> F32 {
 }
 
 // Barges move about a dock along an aisle, between the moorings and the passing tows.
-const aisle_distance: F32 = 55
+const aisle_distance: F32 = 59
 
 pub fn tier_mouth(dock: Site, bound_for: Site) -> Pose {
   beside(dock, tier_offset(dock, bound_for), aisle_distance)

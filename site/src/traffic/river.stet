@@ -37,10 +37,10 @@ pub const places: List<Place> = join([
     water(885, 600),
     bend(765, 505, "Devil's Elbow", :right),
     water(640, 595),
-    dock(528, 625, "Chalk Bluff", 0xf6f1e4, :left),
-    fork(405, 615),
-    water(335, 525),
-    lock(275, 404, "High Lock", :right),
+    dock(528, 625, "Chalk Bluff", 0xf6f1e4, :right),
+    fork(385, 628),
+    water(325, 528),
+    lock(270, 405, "High Lock", :left),
     water(215, 283),
     dock(190, 172, "Heather Falls", 0xa875f5, :right),
   ],
@@ -49,7 +49,7 @@ pub const places: List<Place> = join([
     bend(1680, 515, "Heron Bend", :left),
     water(1790, 408),
     water(1860, 322),
-    dock(1905, 220, "Rosebank", 0xff8fc4, :right),
+    dock(1905, 220, "Rosebank", 0xff8fc4, :left),
   ],
   [
     water(1250, 900),
@@ -68,10 +68,10 @@ pub const places: List<Place> = join([
   ],
   [water(1305, 135), dock(1417, 140, "Cornflower", 0x5ba3ff, :right)],
   [
-    water(345, 712),
-    bend(225, 800, "Otter Bend", :right),
-    water(265, 942),
-    dock(350, 1015, "Mint Creek", 0x4fe8c0, :left),
+    water(330, 720),
+    bend(220, 812, "Otter Bend", :right),
+    water(262, 950),
+    dock(350, 1020, "Mint Creek", 0x4fe8c0, :left),
   ],
 ])
 
