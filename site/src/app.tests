@@ -48,7 +48,7 @@ test "each dock wears its color, and its tiers are as long as the barges that wa
   }
 }
 
-test "every towed barge and every towboat is drawn where it has got to" {
+test "every towed barge, towboat, tug and wake is drawn where it has got to" {
   set_time_limit(120s)
   var window = open_river()
   window.skip_frames(50)
@@ -64,6 +64,12 @@ test "every towed barge and every towboat is drawn where it has got to" {
   for _, towboat in window.world.scene.towboats {
     expect is_shade_of(window.color(towboat.pose.moved(-0.7, 0).at), 0xffffff)
   }
+
+  expect window.world.scene.tugs.all(tug => not is_water(window.color(tug.glide.pose.at)))
+  fresh_foam =
+    window.world.scene.wake.puffs.filter(puff => puff.strength == 1 and 0 < puff.age < 0.2)
+  expect fresh_foam.size > 5
+    and fresh_foam.sum(puff => window.color(puff.at).r) / fresh_foam.size > 80
 }
 
 test "the figures keep up with the river, at whatever pace it runs" {

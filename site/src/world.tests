@@ -55,3 +55,27 @@ test "a barge in a lock is between its walls, and clear of any door that's shut"
 
   expect shut_in > 1000
 }
+
+test "every section that enters without the towboat has a tug right behind it" {
+  set_time_limit(120s)
+  var world = World(), pushed = 0
+  for _ in 0..600 {
+    world.advance(0.05)
+    traffic = world.company.traffic
+    for index, boat in traffic.boats {
+      :crossing(crossing) = boat.phase else continue
+      if crossing.stage != :entering or boat.ticks != 38 or crossing.is_last_turn() { continue }
+      site = traffic.ledger.tows[index].site()
+      expect world.scene.tugs.any(tug => {
+        is_behind_barge = world.scene.flotilla.barges.any(
+          (_, floating) => (floating.glide.pose.at - tug.glide.pose.at).length() < 13
+        )
+        tug.site == site and is_behind_barge
+      })
+
+      pushed += 1
+    }
+  }
+
+  expect pushed > 5
+}

@@ -13,7 +13,7 @@ import ./scenery { scenery }
 import ./shapes { Shape, draw_layer }
 import ./shoals { Shoal }
 import ./terrain { terrain_color }
-import ./vessels
+import ./vessels { vessel_shapes }
 
 // The parts of the picture that never change. They live on the GPU, and are lost with it.
 pub type Picture { chart: Chart, quays: gpu.Buffer<Shape>, skyline: gpu.Buffer<Shape> }
@@ -42,7 +42,7 @@ pub fn Picture.draw(
     draw_layer(edit pass, gpu.Buffer.of(marks), time, pixel_size)
     draw_layer(edit pass, @quays, time, pixel_size)
     draw_layer(edit pass, gpu.Buffer.of(all_locks(world.scene)), time, pixel_size)
-    draw_layer(edit pass, gpu.Buffer.of(afloat(world.scene)), time, pixel_size)
+    draw_layer(edit pass, gpu.Buffer.of(vessel_shapes(world.scene)), time, pixel_size)
     draw_layer(edit pass, @skyline, time, pixel_size)
   })
 }
@@ -68,12 +68,4 @@ fn Picture.draw_ground(self, edit pass: RenderPass, scene: Scene, time: F32, pix
 
 fn all_locks(scene: Scene) -> List<Shape> {
   scene.narrows.filter(narrows => river.places[narrows.site].kind == :lock).flat_map(lock_shapes)
-}
-
-fn afloat(scene: Scene) -> List<Shape> {
-  var shapes =
-    scene.flotilla.barges.map((barge, floating) => vessels.barge_shape(barge, floating.glide.pose))
-  for _, towboat in scene.towboats { shapes += vessels.towboat_shapes(towboat.pose) }
-
-  shapes
 }

@@ -8,7 +8,7 @@ import ./ink { box_distance, coverage, shadow_slant }
 
 const shadow = rgb(0.004, 0.012, 0.025)
 
-pub type Finish = flat | hopper | gable | dome | leaves | rapids | ring
+pub type Finish = flat | hopper | gable | dome | leaves | rapids | spray | ring
 
 // `height` sets the length of its shadow.
 pub data Shape {
@@ -80,6 +80,8 @@ fn Shape.color_at(self, at: Vec2, time: F32, pixel_size: F32) -> Rgba {
       distance += clumps * 1.6
       light = 0.8 + sunward * 1.1 + clumps * 0.35
     }
+    :spray =>
+      opacity *= smoothstep(0.1, 1, noise(at * 0.6) * 0.7 + 0.3 - offset.length() * 1.8 / @size.x)
     :rapids => {
       churn = noise(vec2(offset.x * 0.16 + time * 2.2, offset.y * 0.7))
       opacity *= smoothstep(0.05, 1.15, offset.x / @size.x + churn * 0.65)

@@ -5,17 +5,25 @@ import ../traffic/traffic { Traffic }
 import ./flotilla { Flotilla }
 import ./formation { boat_pose }
 import ./glide { Glide }
+import ./layout { boat_length }
 import ./narrows { Narrows }
+import ./tugs { Tug }
+import ./wake { Wake }
 
 pub type Scene {
   pub readonly flotilla: Flotilla,
   pub readonly narrows: List<Narrows>,
+  pub readonly tugs: List<Tug>,
   pub readonly towboats: Map<Text, Glide> = Map(),
+  pub readonly wake: Wake = Wake(),
 }
 
 pub fn Scene.new(traffic: Traffic) -> Scene {
-  narrows = river.narrows.map(site => Narrows(site, traffic.ledger.gauges[site]))
-  var scene = Scene { flotilla: Flotilla(traffic), narrows }
+  var scene = Scene {
+    flotilla: Flotilla(traffic),
+    narrows: river.narrows.map(site => Narrows(site, traffic.ledger.gauges[site])),
+    tugs: river.narrows.flat_map(site => [Tug(site, -1), Tug(site, 1)]),
+  }
 
   // A second lets the doors open at a lock that a section is already going through.
   scene.follow(traffic, 1)
@@ -23,9 +31,14 @@ pub fn Scene.new(traffic: Traffic) -> Scene {
 }
 
 pub fn Scene.follow(edit self, traffic: Traffic, seconds: F32) {
+  @wake.settle(seconds)
   @flotilla.follow(traffic, seconds)
   @follow_towboats(traffic, seconds)
   for edit narrows in @narrows { narrows.follow(traffic, seconds) }
+
+  // Where rafts go through whole, there's no more work for tugs.
+  @tugs.retain(tug => traffic.ledger.gauges[tug.site] != :full)
+  for edit tug in @tugs { tug.follow(traffic, edit @wake, seconds) }
 }
 
 fn Scene.follow_towboats(edit self, traffic: Traffic, seconds: F32) {
@@ -33,9 +46,14 @@ fn Scene.follow_towboats(edit self, traffic: Traffic, seconds: F32) {
   for index, boat in traffic.boats {
     tow = traffic.ledger.tows[index]
     goal = boat_pose(tow, boat, traffic.ledger.gauges[tow.site()])
-    @towboats.get_or_insert(boat.name, Glide(goal)).chase(goal, seconds)
+    edit towboat = @towboats.get_or_insert(boat.name, Glide(goal))
+    before = stern(towboat)
+    towboat.chase(goal, seconds)
+    @wake.stir(before, stern(towboat), 1)
   }
 }
+
+fn stern(towboat: Glide) -> Vec2 { towboat.pose.moved(-boat_length / 2, 0).at }
 
 // A point in the raft that's ahead of a towboat.
 pub fn Scene.tow_center(self, name: Str) -> Vec2? { (try @towboats.get(name)).pose.moved(35, 0).at }
