@@ -2,6 +2,7 @@ import shading { vec2 }
 import test_tabs { css, open_tab, wait }
 import extra/gestures { Motion }
 import ./looking { is_land, is_shade_of, is_water, open_river, paint_of }
+import ./scene/berths { raft_berths }
 import ./scene/course { site_pose }
 import ./scene/layout { dock_center, dock_radius, mooring, shed_berth }
 import ./traffic/river { docks, site_named }
@@ -189,7 +190,7 @@ test "a towboat can be picked on the map, followed and retired" {
   tab = copy window.tab
   expect tab.texts(css(".boats button")) == ["Ada", "Bess", "Cora", "Dot", "Edith", "Flo", "Greta"]
   expect tab.attribute("Follow Cora", "data-tip") == "Fern Hollow to Marigold"
-  window.point_at(window.world.scene.tow_center("Cora") else panic("she's at work"))
+  window.point_at(raft_berths(window.world.company.traffic, 2)[0].pose.at)
   tab.pointer_down()
   tab.pointer_up()
   window.skip_frames(40)
@@ -197,7 +198,7 @@ test "a towboat can be picked on the map, followed and retired" {
   expect tab.texts(css(".news span")) == ["Cora is passing section 4 of 6 through Mill Lock."]
 
   towboat = window.world.scene.towboats.get("Cora") else panic("she's at work")
-  window.lens.ease_toward(towboat.pose.moved(35, 0).at, 3.5, 1.0)
+  window.lens.ease_toward(site_pose(site_named("Mill Lock")).at, 3.5, 1.0)
   expect is_shade_of(window.color(towboat.pose.moved(-0.7, 0).at), 0xffffff)
 
   tab.set_gpu_drawing(false)

@@ -1,4 +1,7 @@
 // The company and the scene that shows it, kept in step as time passes.
+import shading { Vec2 }
+import ./scene/berths { raft_berths }
+import ./scene/course { site_pose }
 import ./scene/scene { Scene }
 import ./traffic/boat { ticks_per_second }
 import ./traffic/company { Company }
@@ -25,4 +28,29 @@ pub fn World.advance(edit self, seconds: F64) {
   }
 
   @scene.follow(@company.traffic, F32(seconds))
+}
+
+// The best point from which to watch a tow. If it's in sections, that's the narrows between them.
+pub fn World.tow_center(self, name: Str) -> Vec2? {
+  traffic = @company.traffic
+  index = try traffic.find_boat(name)
+  if traffic.boats[index].phase is :crossing(_) {
+    return site_pose(traffic.ledger.tows[index].site()).at
+  }
+
+  (try @scene.towboats.get(name)).pose.moved(35, 0).at
+}
+
+// The towboat that's close to a point, or that has a barge close to it.
+pub fn World.towboat_near(self, point: Vec2) -> Text? {
+  var nearest: Text? = none, reach: F32 = 30
+  for index, boat in @company.traffic.boats {
+    towboat = @scene.towboats.get(boat.name) else continue
+    for pose in raft_berths(@company.traffic, index).map(berth => berth.pose) + [towboat.pose] {
+      distance = (pose.at - point).length()
+      if distance < reach { (nearest, reach) = (boat.name, distance) }
+    }
+  }
+
+  nearest
 }

@@ -1,5 +1,3 @@
-import ./scene/berths { berths }
-import ./scene/course { site_pose }
 import ./scene/layout { barge_length, barge_width, shed_berth }
 import ./traffic/river { places }
 
@@ -10,7 +8,7 @@ test "the scene keeps up with the barges, and one vanishes only inside its own d
     before = copy world.scene.flotilla.barges
     world.advance(0.1)
     shown = world.scene.flotilla.barges
-    for berth in berths(world.company.traffic) {
+    for berth in berths.berths(world.company.traffic) {
       floating = shown.get(berth.barge) else panic("a barge isn't shown")
       expect floating.age < 2 or (floating.glide.pose.at - berth.pose.at).length() < 30
     }

@@ -33,7 +33,7 @@ pub fn follow(name: Str) {
 
 pub fn advance(seconds: F64) {
   name = @followed else return
-  if game.world.scene.tow_center(name) is some(center) {
+  if game.world.tow_center(name) is some(center) {
     @lens.ease_toward(center, @wanted_scale, 1.0 - (-seconds * 2.5).exp())
   } else {
     @followed = none

@@ -38,7 +38,7 @@ pub fn lift(event: PointerEvent) {
     sketch.release(on_map(event), is_tap)
   } else if is_tap {
     sketch.cancel()
-    if game.world.scene.towboat_near(on_map(event)) is some(name) { camera.follow(name) }
+    if game.world.towboat_near(on_map(event)) is some(name) { camera.follow(name) }
   }
 }
 

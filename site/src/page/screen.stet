@@ -48,10 +48,11 @@ task play {
   }
 }
 
-// The marks show the run that's being drawn, or else the run of the towboat that's been picked out.
+// The marks show the run that's being drawn, or else the run of the towboat that's pointed at.
 fn marks_at(time: F32) -> List<Shape> {
   if sketch.start is not none { return sketch.shapes(time) }
-  name = bottom_bar.hovered else camera.followed else return []
+  name = bottom_bar.hovered else return []
+  if camera.followed == name { return [] }
   (first, last) = game.world.company.traffic.ends_of(name) else return []
   run_marks(river.route(first, last), time)
 }

@@ -54,16 +54,3 @@ fn Scene.follow_towboats(edit self, traffic: Traffic, seconds: F32) {
 }
 
 fn stern(towboat: Glide) -> Vec2 { towboat.pose.moved(-boat_length / 2, 0).at }
-
-// A point in the raft that's ahead of a towboat.
-pub fn Scene.tow_center(self, name: Str) -> Vec2? { (try @towboats.get(name)).pose.moved(35, 0).at }
-
-pub fn Scene.towboat_near(self, point: Vec2) -> Text? {
-  var nearest: Text? = none, reach: F32 = 60
-  for name, _ in @towboats {
-    distance = (try @tow_center(name) - point).length()
-    if distance < reach { (nearest, reach) = (name, distance) }
-  }
-
-  nearest
-}
