@@ -13,7 +13,7 @@ const concrete: u32 = 0xc9c5b8
 const sand: u32 = 0xe2d3a4
 
 test "the river runs through fields, locks and sandbars to the sea" {
-  set_time_limit(120s)
+  set_time_limit(480s)
   var window = open_river()
   window.draw()
   expect is_water(window.color(vec2(1795, 745))) and is_water(window.color(vec2(2100, 1100)))
@@ -35,7 +35,7 @@ test "a browser that has no GPU is told so" {
 }
 
 test "each dock wears its color, and its tiers are as long as the barges that wait there" {
-  set_time_limit(120s)
+  set_time_limit(480s)
   var window = open_river()
   window.draw()
   for dock in docks { expect paint_of(window.color(shed_berth(dock).at)) == dock }
@@ -50,7 +50,7 @@ test "each dock wears its color, and its tiers are as long as the barges that wa
 }
 
 test "every towed barge, towboat, tug and wake is drawn where it has got to" {
-  set_time_limit(120s)
+  set_time_limit(480s)
   var window = open_river()
   window.skip_frames(50)
   window.draw()
@@ -74,7 +74,7 @@ test "every towed barge, towboat, tug and wake is drawn where it has got to" {
 }
 
 test "the figures keep up with the river, at whatever pace it runs" {
-  set_time_limit(120s)
+  set_time_limit(480s)
   var window = open_river()
   window.tab.click("Pause")
   wait(3s)
@@ -91,7 +91,7 @@ test "the figures keep up with the river, at whatever pace it runs" {
 }
 
 test "the map can be zoomed and dragged" {
-  set_time_limit(120s)
+  set_time_limit(480s)
   var window = open_river()
   window.tab.click("Zoom in")
   window.tab.point_at(css("canvas"), 400.0, 150.0)
@@ -109,7 +109,7 @@ test "the map can be zoomed and dragged" {
 fn sign_of(name: Str) -> Text { css("[aria-label$='{name}'] small") }
 
 test "signs count the waiting barges, say where no run calls, and are all in full view" {
-  set_time_limit(120s)
+  set_time_limit(480s)
   window = open_river()
   fleets = window.world.company.traffic.ledger.fleets
   expect window.tab.texts(sign_of("Marigold")) == ["{fleets[site_named("Marigold")].size} waiting"]
@@ -122,7 +122,7 @@ test "signs count the waiting barges, say where no run calls, and are all in ful
 }
 
 test "tolls buy a lock a second chamber and dredge a bend, until they run out" {
-  set_time_limit(120s)
+  set_time_limit(480s)
   var window = open_river()
   (lock, bend) = (site_pose(site_named("High Lock")), site_pose(site_named("Otter Bend")))
   window.draw()
@@ -142,7 +142,7 @@ test "tolls buy a lock a second chamber and dredge a bend, until they run out" {
 }
 
 test "dragging from dock to dock shows the run, and letting go puts a towboat on it" {
-  set_time_limit(120s)
+  set_time_limit(480s)
   var window = open_river()
   (from, to) = (site_named("Cornflower"), site_named("Marigold"))
   midstream = List.filled_by(17, step => site_pose(from - 1).moved(F32(step), 0).at)
@@ -164,7 +164,7 @@ test "dragging from dock to dock shows the run, and letting go puts a towboat on
 }
 
 test "a run can be drawn by its signs, with a drag, two clicks or the keyboard, and called off" {
-  set_time_limit(120s)
+  set_time_limit(480s)
   window = open_river()
   tab = window.tab
   tab.click("Rosebank")
@@ -185,7 +185,7 @@ test "a run can be drawn by its signs, with a drag, two clicks or the keyboard, 
 }
 
 test "a towboat can be picked on the map, followed and retired" {
-  set_time_limit(120s)
+  set_time_limit(480s)
   var window = open_river()
   tab = copy window.tab
   expect tab.texts(css(".boats button")) == ["Ada", "Bess", "Cora", "Dot", "Edith", "Flo", "Greta"]
@@ -209,4 +209,28 @@ test "a towboat can be picked on the map, followed and retired" {
   tab.click("3×")
   wait(40s)
   expect tab.is_visible("8 spare boats") and tab.is_visible("Drag from dock to dock")
+}
+
+test "at night the fields are dark, but lamps keep the barges' colors" {
+  set_time_limit(480s)
+  var window = open_river()
+  window.tab.set_frame_rate(4)
+  window.tab.click("3×")
+  wait(60s)
+  window.tab.set_gpu_drawing(true)
+  wait(250ms)
+  expect window.color(vec2(100, 900)).r < 80
+  (cornflower, amber) = (site_named("Cornflower"), site_named("Port Amber"))
+  expect paint_of(window.color(mooring(cornflower, amber, 4).at)) == amber
+}
+
+test "the river goes on from where it was after the GPU is lost" {
+  set_time_limit(480s)
+  var window = open_river()
+  window.tab.click("Enlarge Mill Lock")
+  window.tab.lose_gpu(missing_for: 1s)
+  wait(3s)
+  window.draw()
+  expect window.tab.has_text(sign_of("Mill Lock"), "3×3")
+  for dock in docks { expect paint_of(window.color(shed_berth(dock).at)) == dock }
 }

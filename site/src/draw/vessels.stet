@@ -58,6 +58,6 @@ fn puff_shape(puff: Puff) -> Shape {
   radius = (4.5 + puff.age * 9) * puff.strength
   Shape {
     ..disc(puff.at, radius, foam, finish: :spray),
-    opacity: (1 - puff.age).powi(3) * 0.4 * puff.strength,
+    opacity: (1 - puff.age).powi(2) * 0.45 * puff.strength,
   }
 }
