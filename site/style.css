@@ -19,6 +19,8 @@ main {
 .top-bar { display: flex; flex-wrap: wrap; align-items: center; gap: 0.25rem 2rem; padding: 0.4rem 1rem; }
 .top-bar h1 { margin: 0 auto 0 0; font: italic 600 1.4rem Georgia, serif; color: var(--brass); }
 
+.trend { width: 110px; height: 26px; margin-right: -1.25rem; border-radius: 4px; background: #ffffff12; fill: #5fb4c4; }
+
 .figures { display: flex; gap: 1.25rem; margin: 0; }
 .figures div { display: flex; align-items: baseline; gap: 0 0.45rem; }
 .figures dt { color: var(--muted-foreground); }
@@ -53,6 +55,7 @@ button.sign:hover, .sign[aria-pressed="true"] { background: var(--hull); box-sha
 .sign em { font: italic 1.08em/1.1 Georgia, serif; }
 .sign small { color: #cfdde2; font-size: 0.92em; }
 .sign .unserved { color: var(--brass); }
+.sign .queue { color: #ffab91; }
 .price { padding: 0 4px; border-radius: 4px; }
 .price.affordable { background: var(--brass); color: var(--hull); font-weight: 600; }
 .swatch { display: inline-block; width: 0.75em; height: 0.75em; border-radius: 2px; }

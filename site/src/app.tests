@@ -88,6 +88,10 @@ test "the figures keep up with the river, at whatever pace it runs" {
   expect ledger.delivered > 0
   expect window.tab.texts(css(".figures dt")) == ["Waiting", "In tow", "Delivered", "Tolls"]
   expect window.tab.texts(css(".figures dd")) == expected.map(count => "{count}")
+  queues = river.narrows
+    .map(site => window.world.company.traffic.queue_at(site))
+    .filter(count => count > 0)
+  expect queues == [1] and window.tab.texts(css(".queue")) == ["1 tow held up"]
 }
 
 test "the map can be zoomed and dragged" {

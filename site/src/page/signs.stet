@@ -32,6 +32,7 @@ pub view DockSign(dock: Site) {
 
 pub view NarrowsSign(site: Site) {
   live gauge = game.world.company.traffic.ledger.gauges[site]
+  live queue = game.world.company.traffic.queue_at(site)
   live tolls = game.world.company.tolls()
 
   name = places[site].name
@@ -50,6 +51,9 @@ pub view NarrowsSign(site: Site) {
           "{size_of(@gauge)} "
           <span class="price" class.affordable={cost <= @tolls}>"▲ {cost}"</span>
         </small>
+        if @queue > 0 {
+          <small class="queue">"{@queue.with_noun("tow", "tows")} held up"</small>
+        }
       </button>
     } else {
       <p class="sign"><em>{name}</em><small>"{size_of(@gauge)} each way"</small></p>

@@ -1,9 +1,11 @@
 // The bar above the map, with the company's figures and the pace.
+import ../traffic/company { census_size }
 import ./game { Pace }
 
 pub view TopBar() {
   <header class="top-bar">
     <h1>"Rafts of Barges"</h1>
+    <Trend/>
     <dl class="figures">
       <Figure label="Waiting" count={game.world.company.traffic.moored_count()}/>
       <Figure label="In tow" count={game.world.company.traffic.towed_count()}/>
@@ -23,3 +25,32 @@ pub view TopBar() {
 view Figure(label: Str, count: Int) {
   <div><dt>{label}</dt><dd>{count.with_commas()}</dd></div>
 }
+
+// No more barges than this can be moored at once.
+const trend_height = 720
+
+// A small graph of the waiting barges, with the latest count at the right.
+view Trend() {
+  live census = game.world.company.census
+
+  <svg
+    class="trend wide-only"
+    role="img"
+    aria-label="Waiting barges over the last eight minutes"
+    data-tip="Waiting barges over the last eight minutes"
+    viewBox="1 0 {census_size - 1} {trend_height}"
+    preserveAspectRatio="none"
+  >
+    <polygon points={area_under(@census)}/>
+  </svg>
+}
+
+fn area_under(counts: [Int]) -> Text {
+  left = census_size - counts.size + 1
+  var points = "{census_size},{trend_height} {left},{trend_height}"
+  for index, count in counts { points.add(" {left + index},{trend_height - count}") }
+
+  points
+}
+
+expect area_under([500, 400, 20]) == "48,720 46,720 46,220 47,320 48,700"

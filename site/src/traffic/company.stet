@@ -29,7 +29,15 @@ const head_start_seconds = 27
 
 pub type Refusal = no_boat_left | not_two_docks | full_size | short_of_tolls(Int)
 
-pub type Company { pub readonly traffic: Traffic, spent: Int = 0 }
+// The waiting barges are counted this often, and this many of the latest counts are kept.
+const census_seconds = 10
+pub const census_size = 48
+
+pub type Company {
+  pub readonly traffic: Traffic,
+  pub readonly census: List<Int> = [],
+  spent: Int = 0,
+}
 
 pub fn Company.new(seed: Int) -> Company {
   var company = Company { traffic: Traffic(seed) }
@@ -43,7 +51,12 @@ pub fn Company.new(seed: Int) -> Company {
   company
 }
 
-pub fn Company.tick(edit self) { @traffic.tick() }
+pub fn Company.tick(edit self) {
+  @traffic.tick()
+  if @traffic.ticks % (census_seconds * ticks_per_second) != 0 { return }
+  @census.push(@traffic.moored_count())
+  if @census.size > census_size { _ = @census.remove(0) }
+}
 
 pub fn Company.tolls(self) -> Int { first_tolls + @traffic.ledger.delivered - @spent }
 

@@ -63,6 +63,7 @@ test "more runs and larger locks more than halve the waiting fleets" {
   }
 
   expect busy.traffic.moored_count() * 2 < idle.traffic.moored_count()
+  expect busy.census.size == 48 and busy.census.sum() * 2 < idle.census.sum()
 }
 
 // ## Whatever the watcher does

@@ -13,6 +13,9 @@ const tying_up_ticks = 12
 const ticks_per_barge = 3
 const casting_off_ticks = 18
 
+// A shorter wait than this is only a matter of letting another tow by.
+const held_up_ticks = 80
+
 // Somewhere on the river, a barge is loaded this often.
 const harvest_ticks = 7
 
@@ -34,6 +37,18 @@ pub fn Traffic.moored_count(self) -> Int { @ledger.fleets.sum(fleet => fleet.siz
 pub fn Traffic.towed_count(self) -> Int { @ledger.tows.sum(tow => tow.raft.size) }
 
 pub fn Traffic.find_boat(self, name: Str) -> Int? { @boats.find_where(boat => boat.name == name) }
+
+// How many tows are held up with this lock or bend as the next one ahead of them.
+pub fn Traffic.queue_at(self, site: Site) -> Int {
+  var count = 0
+  for index, tow in @ledger.tows {
+    is_held_up = @boats[index].phase == :waiting and @boats[index].ticks > held_up_ticks
+    next = tow.route[tow.at + 1..].first_where(ahead => river.narrows.has(ahead))
+    if is_held_up and next == site { count += 1 }
+  }
+
+  count
+}
 
 // The docks at the ends of a boat's run, in the same order whichever way it's going.
 pub fn Traffic.ends_of(self, name: Str) -> (Site, Site)? {

@@ -59,3 +59,13 @@ test "a retired boat delivers its raft before it leaves" {
   traffic.run(120)
   expect traffic.boats.is_empty() and traffic.ledger.delivered == 20
 }
+
+test "a tow queues behind one that's being cut up" {
+  var traffic = one_run()
+  traffic.add_run("Bess", fern, poppy)
+  traffic.run(7)
+  expect traffic.queue_at(mill_lock) == 0
+  traffic.run(20)
+  expect river.narrows.map(site => traffic.queue_at(site)).sum() == 1
+  expect traffic.queue_at(mill_lock) == 1
+}
