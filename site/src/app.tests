@@ -84,7 +84,7 @@ test "the figures keep up with the river, at whatever pace it runs" {
 
   ledger = window.world.company.traffic.ledger
   towed = ledger.tows.sum(tow => tow.raft.size)
-  expected = [ledger.afloat.size - towed, towed, ledger.delivered, 200 + ledger.delivered]
+  expected = [ledger.afloat.size - towed, towed, ledger.delivered, 230 + ledger.delivered]
   expect ledger.delivered > 0
   expect window.tab.texts(css(".figures dt")) == ["Waiting", "In tow", "Delivered", "Tolls"]
   expect window.tab.texts(css(".figures dd")) == expected.map(count => "{count}")
@@ -134,10 +134,11 @@ test "tolls buy a lock a second chamber and dredge a bend, until they run out" {
   expect is_land(window.color(bend.moved(0, 17).at))
 
   for _ in 0..3 { window.tab.click("Enlarge High Lock") }
+  for _ in 0..3 { window.tab.click("Enlarge Heron Bend") }
   for _ in 0..2 { window.tab.click("Enlarge Otter Bend") }
   expect window.tab.is_visible("5×6 each way")
-  expect window.tab.texts(sign_of("Otter Bend")) == ["3×3 ▲ 50"]
-  expect window.tab.is_visible("You need 40 more tolls. Each delivery earns one.")
+  expect window.tab.texts(sign_of("Otter Bend")) == ["3×3 ▲ 30"]
+  expect window.tab.is_visible("You need 20 more tolls. Each delivery earns one.")
 
   window.skip_frames(15)
   window.draw()

@@ -11,7 +11,7 @@ pub const boat_names: List<Text> =
     .list()
     .map(name => Text(name))
 
-const first_tolls = 200
+const first_tolls = 230
 
 // Cornflower is left out, for the watcher to connect.
 const first_runs = [
@@ -75,9 +75,9 @@ pub fn Company.retire(edit self, name: Str) {
 
 // What it costs to enlarge a lock or a bend that has this gauge.
 pub table price(gauge: Gauge) -> Int? {
-  :small  => 30
-  :medium => 50
-  :wide   => 80
+  :small  => 20
+  :medium => 30
+  :wide   => 50
   :full   => none
 }
 

@@ -15,9 +15,10 @@ test "tolls pay for enlargements, until they run out or there's nothing left to 
   tolls = company.tolls()
   for _ in 0..3 { company.enlarge(tide_lock) }
   expect company.enlarge(tide_lock) fails Refusal.full_size
+  for _ in 0..3 { company.enlarge(site_named("Mill Lock")) }
   company.enlarge(site_named("Otter Bend"))
-  expect company.tolls() == tolls - 190
-  expect company.enlarge(site_named("Otter Bend")) fails Refusal.short_of_tolls(40)
+  expect company.tolls() == tolls - 220
+  expect company.enlarge(site_named("Otter Bend")) fails Refusal.short_of_tolls(20)
   expect company.traffic.ledger.gauges[site_named("Otter Bend")] == :medium
 }
 
