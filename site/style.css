@@ -56,6 +56,8 @@ button.sign:hover, .sign[aria-pressed="true"] { background: var(--hull); box-sha
 .sign small { color: #cfdde2; font-size: 0.92em; }
 .sign .unserved { color: var(--brass); }
 .sign .queue { color: #ffab91; }
+.distant .sign { padding: 1px 3px; font-size: 8px; }
+.distant .sign small { display: none; }
 .price { padding: 0 4px; border-radius: 4px; }
 .price.affordable { background: var(--brass); color: var(--hull); font-weight: 600; }
 .swatch { display: inline-block; width: 0.75em; height: 0.75em; border-radius: 2px; }
@@ -80,6 +82,7 @@ button.sign:hover, .sign[aria-pressed="true"] { background: var(--hull); box-sha
 
 @media (max-width: 760px) {
   .news { height: 60px; }
+  .toasts { --toasts-inset: 6rem 1rem auto auto; }
   .figures { order: 1; width: 100%; justify-content: space-between; }
   .figures div { flex-direction: column; line-height: 1.2; }
 }

@@ -34,6 +34,6 @@ pub fn Sky.new(time: F32) -> Sky {
 // The first morning is clear, and then the shadows of clouds drift over the land.
 pub fn Sky.light_at(self, at: Vec2) -> Rgb {
   place = (at - vec2(7, 2) * @time) * 0.0028
-  cloud = smoothstep(0.58, 0.72, noise(place) * 0.75 + noise(place * 3.1) * 0.25)
+  cloud = smoothstep(0.64, 0.76, noise(place) * 0.75 + noise(place * 3.1) * 0.25)
   @color * white.mix(rgb(0.7, 0.75, 0.84), cloud * smoothstep(15, 45, @time))
 }

@@ -57,7 +57,8 @@ fn weir(lock: Narrows, side: F32) -> List<Shape> {
 
 // The water pales as it rises.
 fn chamber_shapes(chamber: Chamber, pose: Pose, size: Vec2) -> List<Shape> {
-  water = slab(pose, size.x + 2.5, size.y, (channel * 0.55).mix(shallows, chamber.level * 0.8))
+  color = (channel * 0.7).mix(shallows, chamber.level * 0.6)
+  water = Shape { pose, size: size + vec2(2.5, 0), color, finish: :pool }
   [water]
     + doors(pose.moved(-size.x / 2, 0), size.y, chamber.lower_door)
     + doors(pose.moved(size.x / 2 - 1, 0), size.y, chamber.upper_door)

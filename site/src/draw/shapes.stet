@@ -8,7 +8,7 @@ import ./ink { box_distance, coverage, shadow_slant }
 
 const shadow = rgb(0.004, 0.012, 0.025)
 
-pub type Finish = flat | hopper | gable | dome | leaves | rapids | spray | ring
+pub type Finish = flat | hopper | gable | dome | leaves | pool | rapids | spray | ring
 
 // `height` sets the length of its shadow.
 pub data Shape {
@@ -79,6 +79,10 @@ fn Shape.color_at(self, at: Vec2, time: F32, pixel_size: F32) -> Rgba {
       clumps = noise(at * 0.55)
       distance += clumps * 1.6
       light = 0.8 + sunward * 1.1 + clumps * 0.35
+    }
+    :pool => {
+      wall_shadow = coverage(-@distance(at - shadow_slant * 3.5), pixel_size + 1)
+      light = (0.8 + noise(at * vec2(0.15, 0.35) + time * 0.5) * 0.3) * (1 - wall_shadow * 0.45)
     }
     :spray =>
       opacity *= smoothstep(0.1, 1, noise(at * 0.6) * 0.7 + 0.3 - offset.length() * 1.8 / @size.x)

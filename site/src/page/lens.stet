@@ -17,6 +17,9 @@ pub fn Lens.resize(edit self, width: F64, height: F64) {
 
 pub fn Lens.is_measured(self) -> Bool { @width > 1.0 }
 
+// Whether the map is so small that signs of the usual size would hide it.
+pub fn Lens.is_distant(self) -> Bool { @fit() * @zoom.scale < 0.4 }
+
 pub fn Lens.follow(edit self, motion: Motion) {
   (across, down) = (@across(), @down())
   @zoom.follow(motion, across, down, max_scale)

@@ -21,3 +21,10 @@ test "zooming keeps what's under the pointer there" {
   (x, y) = lens.to_canvas(under)
   expect lens.zoom.scale == 3.0 and (x - 300.0).abs() < 0.1 and (y - 200.0).abs() < 0.1
 }
+
+test "signs shrink once a phone is zoomed out to the whole map" {
+  var lens = lens_of(390.0, 600.0)
+  expect not lens.is_distant()
+  lens.follow(Motion { x: 0.0, y: 0.0, scale: 0.0 })
+  expect lens.is_distant()
+}

@@ -15,6 +15,7 @@ pub view RiverMap() {
   <section class="map">
     <div
       class="chart"
+      class.distant={camera.lens.is_distant()}
       on.pointerdown={pointer.press(event)}
       on.pointermove={pointer.move(event)}
       on.pointerup={pointer.lift(event)}
