@@ -239,3 +239,10 @@ test "the river goes on from where it was after the GPU is lost" {
   expect window.tab.has_text(sign_of("Mill Lock"), "3×3")
   for dock in docks { expect paint_of(window.color(shed_berth(dock).at)) == dock }
 }
+
+test "a bumper crop is bought with tolls" {
+  tab = open_tab("/")
+  for _ in 0..3 { tab.click("Bumper crop") }
+  expect tab.texts(css(".figures dd"))[3] == "30"
+  expect tab.is_visible("You need 70 more tolls. Each delivery earns one.")
+}

@@ -33,6 +33,10 @@ pub fn enlarge(site: Site) {
   @world.company.enlarge(site) catch refusal { toasts.show(explain(refusal)) }
 }
 
+pub fn buy_bumper_crop() {
+  @world.company.buy_bumper_crop() catch refusal { toasts.show(explain(refusal)) }
+}
+
 fn explain(refusal: Refusal) -> Text {
   match refusal {
     :no_boat_left => "Every towboat is at work. Retire one to free it for a new run."

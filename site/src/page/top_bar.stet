@@ -1,5 +1,6 @@
 // The bar above the map, with the company's figures and the pace.
-import ../traffic/company { census_size }
+import icons { Icon }
+import ../traffic/company { bumper_crop_price, census_size }
 import ./game { Pace }
 
 pub view TopBar() {
@@ -12,6 +13,14 @@ pub view TopBar() {
       <Figure label="Delivered" count={game.world.company.traffic.ledger.delivered}/>
       <Figure label="Tolls" count={game.world.company.tolls()}/>
     </dl>
+    <button
+      class="small ghost"
+      aria-label="Bumper crop"
+      data-tip="Fill the docks with barges, for {bumper_crop_price} tolls"
+      on.click={game.buy_bumper_crop()}
+    >
+      <Icon name={icons.wheat}/><span class="wide-only">"Bumper crop"</span>
+    </button>
     <div class="segmented" role="group" aria-label="Pace">
       for pace in Pace.all {
         <button class="small" aria-pressed={game.pace == pace} on.click={game.set_pace(pace)}>

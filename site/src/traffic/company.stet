@@ -1,5 +1,5 @@
 // The watcher's towing company. It has a fixed number of towboats, earns a toll for each barge that
-// it delivers, and spends the tolls on locks and bends.
+// it delivers, and spends the tolls on locks, bends and grain.
 import ../rules/sections { Gauge }
 import ../rules/tow { Site }
 import ./boat { ticks_per_second }
@@ -12,6 +12,11 @@ pub const boat_names: List<Text> =
     .map(name => Text(name))
 
 const first_tolls = 230
+const first_crop_size = 560
+
+// A bumper crop loads this many more barges, one on each tick, wherever there's room to moor them.
+const bumper_crop_size = 600
+pub const bumper_crop_price = 100
 
 // Cornflower is left out, for the watcher to connect.
 const first_runs = [
@@ -37,11 +42,12 @@ pub type Company {
   pub readonly traffic: Traffic,
   pub readonly census: List<Int> = [],
   spent: Int = 0,
+  crop_to_load: Int = 0,
 }
 
 pub fn Company.new(seed: Int) -> Company {
   var company = Company { traffic: Traffic(seed) }
-  for _ in 0..560 { company.traffic.harvest() }
+  for _ in 0..first_crop_size { company.traffic.harvest() }
   for index, (from, to) in first_runs {
     company.traffic.add_run(boat_names[index], site_named(from), site_named(to))
   }
@@ -53,7 +59,15 @@ pub fn Company.new(seed: Int) -> Company {
 
 pub fn Company.tick(edit self) {
   @traffic.tick()
-  if @traffic.ticks % (census_seconds * ticks_per_second) != 0 { return }
+  if @crop_to_load > 0 {
+    @crop_to_load -= 1
+    @traffic.harvest()
+  }
+
+  if @traffic.ticks % (census_seconds * ticks_per_second) == 0 { @take_census() }
+}
+
+fn Company.take_census(edit self) {
   @census.push(@traffic.moored_count())
   if @census.size > census_size { _ = @census.remove(0) }
 }
@@ -83,7 +97,16 @@ pub table price(gauge: Gauge) -> Int? {
 
 pub fn Company.enlarge(edit self, site: Site) fails Refusal {
   cost = price(@traffic.ledger.gauges[site]) else fail Refusal.full_size
+  @pay(cost)
+  @traffic.enlarge(site)
+}
+
+pub fn Company.buy_bumper_crop(edit self) fails Refusal {
+  @pay(bumper_crop_price)
+  @crop_to_load += bumper_crop_size
+}
+
+fn Company.pay(edit self, cost: Int) fails Refusal {
   if cost > @tolls() { fail Refusal.short_of_tolls(cost - @tolls()) }
   @spent += cost
-  @traffic.enlarge(site)
 }

@@ -33,6 +33,16 @@ test "a run needs two docks and a spare boat, and a retired boat becomes a spare
   expect company.draw_run(cornflower, docks[0]) == "Kit"
 }
 
+test "a bumper crop costs tolls, and adds to the fleets until it's all loaded" {
+  var plain = Company(1), bumper = Company(1)
+  bumper.buy_bumper_crop()
+  expect bumper.tolls() == plain.tolls() - 100
+  plain.run(30)
+  bumper.run(30)
+  expect bumper.traffic.ledger.launched > plain.traffic.ledger.launched + 150
+  expect bumper.crop_to_load == 0
+}
+
 fn Company.draw_more_runs(edit self) {
   runs = [
     ("Cornflower", "Port Amber"),
@@ -72,12 +82,13 @@ test "more runs and larger locks more than halve the waiting fleets" {
 type DockNumber = Int where 0 <= it < 9
 type NarrowsNumber = Int where 0 <= it < 7
 type BoatNumber = Int where 0 <= it < 14
-type Order = draw(DockNumber, DockNumber) | enlarge(NarrowsNumber) | retire(BoatNumber)
+type Order = draw(DockNumber, DockNumber) | enlarge(NarrowsNumber) | retire(BoatNumber) | buy_crop
 
 fn Company.obey(edit self, order: Order) {
   match order {
     :draw(from, to) => _ = @draw_run(docks[from], docks[to]) catch Refusal(_) { return }
     :enlarge(number) => @enlarge(narrows[number]) catch Refusal(_) { return }
+    :buy_crop => @buy_bumper_crop() catch Refusal(_) { return }
     :retire(number) => @retire(boat_names[number])
   }
 }
