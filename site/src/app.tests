@@ -10,6 +10,7 @@ import ./traffic/river { docks, site_named }
 with test_tabs
 
 const concrete: u32 = 0xc9c5b8
+const door_paint: u32 = 0x3a2a22
 const sand: u32 = 0xe2d3a4
 
 test "the river runs through fields, locks and sandbars to the sea" {
@@ -205,6 +206,11 @@ test "a towboat can be picked on the map, followed and retired" {
   towboat = window.world.scene.towboats.get("Cora") else panic("she's at work")
   window.lens.ease_toward(site_pose(site_named("Mill Lock")).at, 3.5, 1.0)
   expect is_shade_of(window.color(towboat.pose.moved(-0.7, 0).at), 0xffffff)
+
+  // Her section is on its way down into the lock, so the upper door is open and the lower is shut.
+  lock = site_pose(site_named("Mill Lock"))
+  expect not is_shade_of(window.color(lock.moved(33, 0).at), door_paint)
+  expect is_shade_of(window.color(lock.moved(-30, 0).at), door_paint)
 
   tab.set_gpu_drawing(false)
   tab.click("Retire Cora")

@@ -16,7 +16,7 @@ const forest_floor = srgb(0x5b7d52)
 const field_size = vec2(104, 76)
 
 pub fn land_color(at: Vec2, ground: Ground, pixel_size: F32) -> Rgb {
-  wildness = max(ground.depth + 14 + ground.mottle * 24, (ground.woodland + 0.02) * 200)
+  wildness = max(ground.depth + 14 + ground.mottle * 24, (ground.woodland + 0.02) * 700)
   wild = meadow.mix(forest_floor, smoothstep(-0.02, 0.05, ground.woodland))
   color = fields(at, wildness, pixel_size).mix(wild, coverage(-wildness, pixel_size))
   color * (0.93 + ground.mottle * 0.1 + noise(at * 0.3) * 0.05)

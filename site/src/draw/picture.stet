@@ -62,13 +62,13 @@ pub fn Picture.draw(
   frame.render_to_screen(black, (edit pass) => {
     pass.camera = camera
     @draw_ground(edit pass, world.scene, time, pixel_size)
-    draw_layer(edit pass, gpu.Buffer.of(marks), time, pixel_size)
     @draw_things(edit pass, world.scene, time, pixel_size)
     pass.fill_with_alpha(
       :multiply,
       pixel => pixel.sample(light, pixel.uv).rgb().min(white).opaque(),
     )
     draw_haze(edit pass, sky, lit)
+    draw_layer(edit pass, gpu.Buffer.of(marks), time, pixel_size)
   })
 }
 
