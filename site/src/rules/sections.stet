@@ -19,6 +19,10 @@ pub spec fn fits(section: Block, gauge: Gauge) -> Bool {
   section.columns.size() <= gauge.width and section.rows.size() <= gauge.length
 }
 
+// A raft is cut across into bands, and each band lengthwise into strips.
+const max_bands = 2
+const max_strips = 3
+
 // The sections of a raft in the order that they go through, which is from the bow to the stern.
 pub fn cut(size: RaftSize, gauge: Gauge) -> List<Block> {
   claim every section in result { fits(section, gauge) }
@@ -26,14 +30,14 @@ pub fn cut(size: RaftSize, gauge: Gauge) -> List<Block> {
 
   whole = outline(size)
   var sections = List<Block>()
-  for band in 0..2 {
+  for band in 0..max_bands {
     invariant every position in 0..size {
       is_cut = slot(position).row < whole.rows.from + band * gauge.length
       sections.count(section => section.has(slot(position))) == (if is_cut { 1 } else { 0 })
     }
 
     rows = piece(whole.rows, band, gauge.length)
-    for strip in 0..3 {
+    for strip in 0..max_strips {
       invariant every position in 0..size {
         place = slot(position)
         is_cut = place.row < rows.from

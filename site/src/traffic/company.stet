@@ -6,10 +6,10 @@ import ./boat { ticks_per_second }
 import ./river { docks, site_named }
 import ./traffic { Traffic }
 
-pub const boat_names: List<Text> =
-  "Ada Bess Cora Dot Edith Flo Greta Hattie Ida June Kit Lottie Mae Nell".split(' ')
-    .list()
-    .map(name => Text(name))
+pub const boat_names: List<Text> = [
+  "Ada", "Bess", "Cora", "Dot", "Edith", "Flo", "Greta", "Hattie", "Ida", "June", "Kit", "Lottie",
+  "Mae", "Nell",
+]
 
 const first_tolls = 230
 const first_crop_size = 560
