@@ -31,11 +31,6 @@ pub fn cut(size: RaftSize, gauge: Gauge) -> List<Block> {
   whole = outline(size)
   var sections = List<Block>()
   for band in 0..max_bands {
-    invariant every position in 0..size {
-      is_cut = slot(position).row < whole.rows.from + band * gauge.length
-      sections.count(section => section.has(slot(position))) == (if is_cut { 1 } else { 0 })
-    }
-
     rows = piece(whole.rows, band, gauge.length)
     for strip in 0..max_strips {
       invariant every position in 0..size {

@@ -105,6 +105,8 @@ pub fn Tow.drop(edit self) -> Barge? {
   }
 
   if not @has_barge_to_drop() { return none }
+
+  // Only the last barge of the spiral is ever let go, and that one is always outside.
   proof raft.last_is_on_edge(@raft.size - 1)
   @raft.pop()?.barge
 }
@@ -137,5 +139,6 @@ pub proof fn soonest_are_outside(tow: Tow, inner: raft.Position, outer: raft.Pos
   require is_hemmed_in(inner, tow.raft.size) and not is_hemmed_in(outer, tow.raft.size)
   claim tow.raft[outer].stop <= tow.raft[inner].stop
 
+  // The inner barge comes earlier in the spiral, which is sorted by stop.
   raft.inside_comes_first(inner, outer, tow.raft.size)
 }
