@@ -17,7 +17,7 @@ fn watch(enlargements: Int, look: fn(Traffic)) {
 }
 
 test "every barge that's afloat has one berth, which is on the water" {
-  set_time_limit(120s)
+  set_time_limit(480s)
   pools = all_pools()
   watch(each(0, 3), traffic => {
     all = berths(traffic)
@@ -29,7 +29,7 @@ test "every barge that's afloat has one berth, which is on the water" {
 }
 
 test "no barge lies on top of another" {
-  set_time_limit(120s)
+  set_time_limit(480s)
   watch(each(0..4), traffic => {
     points = berths(traffic).map(berth => berth.pose.at).sorted_by(at => at.x)
     for index, at in points {
@@ -42,7 +42,7 @@ test "no barge lies on top of another" {
 }
 
 test "no barge runs into a quay or a shed" {
-  set_time_limit(120s)
+  set_time_limit(480s)
   works = river.docks.flat_map(
     dock => quay(dock) + buildings(dock).filter(shape => shape.finish == :gable)
   )

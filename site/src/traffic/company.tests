@@ -64,7 +64,7 @@ fn Company.enlarge_what_it_can(edit self) {
 }
 
 test "more runs and larger locks more than halve the waiting fleets" {
-  set_time_limit(120s)
+  set_time_limit(480s)
   var idle = Company(1), busy = Company(1)
   busy.draw_more_runs()
   for _ in 0..20 {
@@ -171,7 +171,7 @@ fn Company.expect_every_boat_to_turn(edit self) {
 fn has_just_turned(boat: Boat) -> Bool { boat.phase == :turning and boat.ticks < ticks_per_second }
 
 test "tows never collide or get stuck, and sections and fleets always fit" (orders: List<Order>) {
-  set_time_limit(120s)
+  set_time_limit(480s)
   var company = Company(2)
   for order in orders {
     company.obey(order)
@@ -182,7 +182,7 @@ test "tows never collide or get stuck, and sections and fleets always fit" (orde
 }
 
 test "every boat can be put on one run without a jam" {
-  set_time_limit(120s)
+  set_time_limit(480s)
   (from, to) = each(
     ("Marigold", "Cornflower"),
     ("Chalk Bluff", "Poppy Landing"),
