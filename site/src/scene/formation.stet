@@ -28,7 +28,7 @@ pub fn pieces(tow: Tow, boat: Boat, gauge: Gauge) -> List<Piece> {
   List.filled_by(sections.size, turn => {
     offset = middle(sections[turn]) - middle(whole)
     pose = if turn == crossing.turn {
-      section_pose(tow, passage(crossing, progress, offset, channel_offset(gauge)))
+      section_pose(tow, crossing, passage(crossing, progress, offset, channel_offset(gauge)))
     } else {
       step = if turn < crossing.turn { tow.at + 1 } else { tow.at - 1 }
       raft_pose(tow, F32(step)).moved(offset.x, offset.y)
@@ -49,28 +49,32 @@ fn passage(crossing: Crossing, progress: F32, offset: Vec2, channel: F32) -> Vec
   home = offset + vec2(boat_length / 2, lane_offset)
   (start, end) = (home - vec2(approach_length, 0), home + vec2(approach_length, 0))
   inside = vec2(boat_length / 2, channel)
+
+  // It stops at the channel's mouth, so that what glides after it is lined up before it goes in.
+  mouth = vec2(-61, channel)
+  way_in = [start, vec2(-69, home.y), mouth, mouth, inside]
   match crossing.stage {
     :readying => start
-    :entering => partway([start, vec2(-69, home.y), vec2(-54, channel), inside], progress)
+    :entering => partway(way_in, progress, shortest_leg: if crossing.is_cut() { 25 } else { 0 })
     :lifting => inside
-    :leaving => partway([inside, vec2(59, channel), vec2(70, home.y), end], progress)
+    :leaving => partway([inside, vec2(71, channel), vec2(81, home.y), end], progress)
   }
 }
 
 // Near the narrows a section follows the river's curve. Alongside its raft it goes straight, or it
-// would scrape its neighbors.
-fn section_pose(tow: Tow, place: Vec2) -> Pose {
-  side = sign(place.x)
+// would scrape its neighbors. A raft that's in one piece has none.
+fn section_pose(tow: Tow, crossing: Crossing, place: Vec2) -> Pose {
   curved = route_pose(tow.route, F32(tow.at) + place.x / approach_length).moved(0, place.y)
+  if not crossing.is_cut() { return curved }
+  side = sign(place.x)
   straight =
     route_pose(tow.route, F32(tow.at) + side).moved(place.x - side * approach_length, place.y)
-  curved.mix(straight, smoothstep(57, 69, place.x.abs()))
+  curved.mix(straight, smoothstep(65, 77, (place.x - 6).abs()))
 }
 
 // The point that's this share of the way along a path, where going sideways is three times as slow.
-fn partway(path: [Vec2], share: F32) -> Vec2 {
-  legs =
-    List.filled_by(path.size - 1, index => ((path[index + 1] - path[index]) * vec2(1, 3)).length())
+fn partway(path: [Vec2], share: F32, shortest_leg: F32 = 0) -> Vec2 {
+  legs = List.filled_by(path.size - 1, index => max(((path[index + 1] - path[index]) * vec2(1, 3)).length(), shortest_leg))
   var left = legs.sum() * share
   for index, leg in legs {
     if left < leg { return path[index].mix(path[index + 1], left / leg) }

@@ -45,6 +45,8 @@ pub table stage_ticks(stage: Stage, kind: Kind) -> Int {
 // A boat with no barges still takes a turn, to get through itself.
 pub fn Crossing.turn_count(self) -> Int { max(@sections.size, 1) }
 
+pub fn Crossing.is_cut(self) -> Bool { @sections.size > 1 }
+
 // The towboat goes through with the last section.
 pub fn Crossing.is_last_turn(self) -> Bool { @turn == @turn_count() - 1 }
 
