@@ -141,6 +141,11 @@ test "tolls buy a lock a second chamber and dredge a bend, until they run out" {
   expect window.tab.texts(sign_of("Otter Bend")) == ["3×3 ▲ 30"]
   expect window.tab.is_visible("You need 20 more tolls. Each delivery earns one.")
 
+  // The second chamber is built once the raft that's in the lock is through.
+  while window.world.company.traffic.ledger.tows.any(tow => tow.site() == site_named("High Lock")) {
+    window.skip_frames(10)
+  }
+
   window.skip_frames(15)
   window.draw()
   expect is_shade_of(window.color(lock.moved(45, 0).at), concrete)

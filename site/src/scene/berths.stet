@@ -28,7 +28,7 @@ fn fleet_berths(dock: Site, fleet: [Barge]) -> List<Berth> {
 pub fn raft_berths(traffic: Traffic, index: Size) -> List<Berth> {
   tow = traffic.ledger.tows[index]
   var all = List<Berth>()
-  for piece in pieces(tow, traffic.boats[index], traffic.ledger.gauges[tow.site()]) {
+  for piece in pieces(tow, traffic.boats[index]) {
     for position, lashed in tow.raft {
       place = slot(position)
       if piece.block.has(place) {

@@ -15,8 +15,8 @@ const approach_length: F32 = 135
 // A whole raft or one section, and where its middle is.
 pub data Piece { block: Block, pose: Pose }
 
-// The towboat is behind the last piece. `gauge` is that of the site where the tow is.
-pub fn pieces(tow: Tow, boat: Boat, gauge: Gauge) -> List<Piece> {
+// The towboat is behind the last piece.
+pub fn pieces(tow: Tow, boat: Boat) -> List<Piece> {
   whole = outline(tow.raft.size)
   progress = F32(boat.progress(places[tow.site()].kind))
   :crossing(crossing) = boat.phase else {
@@ -28,7 +28,11 @@ pub fn pieces(tow: Tow, boat: Boat, gauge: Gauge) -> List<Piece> {
   List.filled_by(sections.size, turn => {
     offset = middle(sections[turn]) - middle(whole)
     pose = if turn == crossing.turn {
-      section_pose(tow, crossing, passage(crossing, progress, offset, channel_offset(gauge)))
+      section_pose(
+        tow,
+        crossing,
+        passage(crossing, progress, offset, channel_offset(crossing.gauge)),
+      )
     } else {
       step = if turn < crossing.turn { tow.at + 1 } else { tow.at - 1 }
       raft_pose(tow, F32(step)).moved(offset.x, offset.y)
@@ -74,7 +78,10 @@ fn section_pose(tow: Tow, crossing: Crossing, place: Vec2) -> Pose {
 
 // The point that's this share of the way along a path, where going sideways is three times as slow.
 fn partway(path: [Vec2], share: F32, shortest_leg: F32 = 0) -> Vec2 {
-  legs = List.filled_by(path.size - 1, index => max(((path[index + 1] - path[index]) * vec2(1, 3)).length(), shortest_leg))
+  legs = List.filled_by(
+    path.size - 1,
+    index => max(((path[index + 1] - path[index]) * vec2(1, 3)).length(), shortest_leg),
+  )
   var left = legs.sum() * share
   for index, leg in legs {
     if left < leg { return path[index].mix(path[index + 1], left / leg) }
@@ -106,9 +113,9 @@ pub fn Piece.pushing_pose(self, raft_size: Size, length: F32) -> Pose {
   @slot_pose(hindmost).moved(-(barge_length + length) / 2, 0)
 }
 
-pub fn boat_pose(tow: Tow, boat: Boat, gauge: Gauge) -> Pose {
+pub fn boat_pose(tow: Tow, boat: Boat) -> Pose {
   if boat.phase == :turning { return turning_pose(tow, 1 - F32(boat.progress(:dock))) }
-  all = pieces(tow, boat, gauge)
+  all = pieces(tow, boat)
   all[all.size - 1].pushing_pose(tow.raft.size, boat_length)
 }
 

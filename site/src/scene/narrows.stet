@@ -37,7 +37,7 @@ pub fn Narrows.channel_pose(self, is_upbound: Bool) -> Pose {
 }
 
 pub fn Narrows.follow(edit self, traffic: Traffic, seconds: F32) {
-  gauge = traffic.ledger.gauges[@site]
+  gauge = traffic.built_gauge(@site)
   share = glide_share(seconds / 2)
   @size = @size.mix(channel_size(gauge), share)
   @spread = mix(@spread, channel_offset(gauge), share)

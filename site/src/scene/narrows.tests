@@ -1,6 +1,7 @@
 import ../draw/locks { lock_shapes }
 import ../rules/tow { Barge }
 import ../traffic/boat { ticks_per_second }
+import ../traffic/company { Company }
 import ../traffic/river { docks, site_named }
 import ./scene { Scene }
 
@@ -98,4 +99,44 @@ test "at any size and either way, a lock shuts each barge in, and no wall or doo
   while lockage.traffic.boats[0].phase is :crossing(_) { lockage.tick_and_check() }
 
   expect barges.size >= 4 and lockage.shut_in == barges
+}
+
+test "so does a lock that's enlarged partway through a crossing, by one size or several" {
+  set_time_limit(480s)
+  (gauge, enlargements) =
+    each((Gauge.small, 1), (Gauge.small, 3), (Gauge.medium, 1), (Gauge.medium, 2), (Gauge.wide, 1))
+  var lockage = Lockage(:high, gauge, each(true, false), 10)
+
+  // This comes at each stage of the first two sections' turns.
+  for _ in 0..each(0..16) * 17 { lockage.tick_and_check() }
+  for _ in 0..enlargements { lockage.traffic.enlarge(lockage.site) }
+  while lockage.traffic.boats[0].phase is :crossing(_) {
+    expect lockage.scene.tugs.count(tug => tug.site == lockage.site) == 2
+    lockage.tick_and_check()
+  }
+
+  for _ in 0..ticks_per_second { lockage.tick_and_check() }
+
+  expect lockage.shut_in.size == 30
+}
+
+test "barges keep clear of locks that grow in busy traffic, until tows meet in their two chambers" {
+  set_time_limit(480s)
+  var traffic = copy Company(each(1..4)).traffic
+  var scene = Scene(traffic), meetings = 0
+  for tick in 1..4000 {
+    if tick % 50 == 0 {
+      for site in river.narrows { traffic.enlarge(site) }
+    }
+
+    traffic.tick()
+    scene.follow(traffic, 1 / F32(ticks_per_second))
+    for lock in scene.narrows.filter(narrows => river.places[narrows.site].kind == :lock) {
+      expect_barges_clear_of(lock, scene)
+      expect_water_held_by(lock)
+      if traffic.ledger.tows.count(tow => tow.site() == lock.site) == 2 { meetings += 1 }
+    }
+  }
+
+  expect meetings > 100
 }

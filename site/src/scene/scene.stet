@@ -21,7 +21,7 @@ pub type Scene {
 pub fn Scene.new(traffic: Traffic) -> Scene {
   var scene = Scene {
     flotilla: Flotilla(traffic),
-    narrows: river.narrows.map(site => Narrows(site, traffic.ledger.gauges[site])),
+    narrows: river.narrows.map(site => Narrows(site, traffic.built_gauge(site))),
     tugs: river.narrows.flat_map(site => [Tug(site, -1), Tug(site, 1)]),
   }
 
@@ -37,7 +37,7 @@ pub fn Scene.follow(edit self, traffic: Traffic, seconds: F32) {
   for edit narrows in @narrows { narrows.follow(traffic, seconds) }
 
   // Where rafts go through whole, there's no more work for tugs.
-  @tugs.retain(tug => traffic.ledger.gauges[tug.site] != :full)
+  @tugs.retain(tug => traffic.built_gauge(tug.site) != :full)
   for edit tug in @tugs { tug.follow(traffic, edit @wake, seconds) }
 }
 
@@ -45,7 +45,7 @@ fn Scene.follow_towboats(edit self, traffic: Traffic, seconds: F32) {
   @towboats.retain((name, _) => traffic.find_boat(name) is not none)
   for index, boat in traffic.boats {
     tow = traffic.ledger.tows[index]
-    goal = boat_pose(tow, boat, traffic.ledger.gauges[tow.site()])
+    goal = boat_pose(tow, boat)
     edit towboat = @towboats.get_or_insert(boat.name, Glide(goal))
     before = stern(towboat)
     towboat.chase(goal, seconds)

@@ -49,6 +49,5 @@ fn Tug.job(self, traffic: Traffic, index: Size) -> Pose? {
   }
 
   if not is_needed or crossing.is_last_turn() { return none }
-  pieces(tow, boat, traffic.ledger.gauges[@site])[crossing.turn]
-    .pushing_pose(tow.raft.size, tug_length)
+  pieces(tow, boat)[crossing.turn].pushing_pose(tow.raft.size, tug_length)
 }

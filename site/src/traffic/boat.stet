@@ -1,5 +1,6 @@
 // What a towboat is doing, and how long each thing takes.
 import ../rules/raft { Block }
+import ../rules/sections { Gauge }
 import ./river { Kind }
 
 pub const ticks_per_second = 20
@@ -29,8 +30,8 @@ pub fn Boat.progress(self, kind: Kind) -> F64 {
 }
 
 // The passage of a raft through a lock or a bend. The sections before `turn` are through, and those
-// after it have yet to start.
-pub data Crossing { sections: List<Block>, turn: Int = 0, stage: Stage = :readying }
+// after it have yet to start. `gauge` is what the raft was cut to fit.
+pub data Crossing { sections: List<Block>, gauge: Gauge, turn: Int = 0, stage: Stage = :readying }
 
 // While a lock is readying or lifting, its doors are shut and its water is rising or falling.
 pub type Stage = readying | entering | lifting | leaving

@@ -10,6 +10,8 @@ import ./river { places }
 // The way through a site, from one of its neighbors to another.
 pub data Lane { site: Site, from: Int, to: Int }
 
+fn Lane.reversed(self) -> Lane { Lane { site: @site, from: @to, to: @from } }
+
 fn lane_at(route: [Site], step: Int) -> Lane {
   site = route[step]
   if places[site].kind == :fork {
@@ -32,8 +34,16 @@ pub fn held(tow: Tow, phase: Phase) -> List<Lane> {
   match phase {
     :turning => []
     :working | :waiting => needed(tow.route, tow.at)
-    :sailing | :crossing(_) => needed(tow.route, tow.at) + [lane_at(tow.route, tow.at - 1)]
+    :crossing(crossing) if crossing.gauge != :full => {
+      // It keeps to midstream and takes both lanes, even if a second channel is bought meanwhile.
+      under_way(tow) + [lane_at(tow.route, tow.at).reversed()]
+    }
+    :sailing | :crossing(_) => under_way(tow)
   }
+}
+
+fn under_way(tow: Tow) -> List<Lane> {
+  needed(tow.route, tow.at) + [lane_at(tow.route, tow.at - 1)]
 }
 
 // Two tows can share a site only if it's at its full size, and they're going exactly opposite ways.

@@ -1,6 +1,7 @@
 // The towboats at work. Time passes in whole ticks, and every barge moves through the ledger.
 import random
 import ../rules/ledger { Ledger }
+import ../rules/sections { Gauge }
 import ../rules/tow { Site }
 import ./boat { Boat, Crossing, Phase, sailing_ticks, stage_ticks, turning_ticks }
 import ./connections { Connections }
@@ -48,6 +49,18 @@ pub fn Traffic.queue_at(self, site: Site) -> Int {
   }
 
   count
+}
+
+// How large a lock or a bend has been made so far. Its second channel can't be built while a raft
+// is going through in midstream.
+pub fn Traffic.built_gauge(self, site: Site) -> Gauge {
+  if @ledger.gauges[site] != :full { return @ledger.gauges[site] }
+  for index, tow in @ledger.tows {
+    :crossing(crossing) = @boats[index].phase else continue
+    if tow.site() == site and crossing.gauge != :full { return :wide }
+  }
+
+  :full
 }
 
 // The docks at the ends of a boat's run, in the same order whichever way it's going.
@@ -183,8 +196,9 @@ fn Traffic.is_clear(self, index: Size, step: Int) -> Bool {
 fn Traffic.enter_next_site(edit self, index: Size) {
   @ledger.advance(index)
   site = @ledger.tows[index].site()
-  if places[site].kind == :lock or @ledger.gauges[site] != :full {
-    @boats[index].begin(:crossing(Crossing { sections: @ledger.sections_of(index) }))
+  gauge = @ledger.gauges[site]
+  if places[site].kind == :lock or gauge != :full {
+    @boats[index].begin(:crossing(Crossing { sections: @ledger.sections_of(index), gauge }))
   } else {
     @boats[index].begin(:sailing)
   }

@@ -69,3 +69,17 @@ test "a tow queues behind one that's being cut up" {
   expect river.narrows.map(site => traffic.queue_at(site)).sum() == 1
   expect traffic.queue_at(mill_lock) == 1
 }
+
+test "a second chamber isn't built or used until the raft that's in midstream is through" {
+  var traffic = one_run()
+  traffic.add_run("Bess", poppy, fern)
+  traffic.run(20)
+  expect traffic.ledger.tows.map(tow => tow.site()) == [mill_lock, mill_lock - 1]
+  for _ in 0..3 { traffic.enlarge(mill_lock) }
+  while traffic.ledger.tows[0].site() == mill_lock {
+    expect traffic.built_gauge(mill_lock) == :wide and traffic.ledger.tows[1].site() != mill_lock
+    traffic.tick()
+  }
+
+  expect traffic.built_gauge(mill_lock) == :full and traffic.ledger.tows[1].site() == mill_lock
+}
