@@ -77,3 +77,17 @@ test "every section that enters without the towboat has a tug right behind it" {
 
   expect pushed > 5
 }
+
+test "boats that set out from one dock together are never drawn on top of each other" {
+  var world = World()
+  for to in ["Port Amber", "Mint Creek", "Marigold"] {
+    _ = world.company.draw_run(river.site_named("Cornflower"), river.site_named(to))
+  }
+
+  for _ in 0..600 {
+    world.advance(0.05)
+    points = world.scene.towboats.values().map(towboat => towboat.pose.at)
+    expect points.size == 10
+    expect points.all(at => points.count(other => (other - at).length() < 8.4) == 1)
+  }
+}

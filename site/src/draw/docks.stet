@@ -18,7 +18,7 @@ pub fn quay(dock: Site) -> List<Shape> {
   apron = slab(beside(dock, 8, quay_distance + 20), basin_length + 36, 40, concrete, height: 1.5)
   [
     slab(beside(dock, basin_length / 2 + 4, quay_distance - 34), 12, 88, concrete, height: 1.5),
-    slab(beside(dock, -basin_length / 2 - 4, quay_distance - 38), 12, 96, concrete, height: 1.5),
+    slab(beside(dock, -basin_length / 2 - 4, quay_distance - 34), 12, 88, concrete, height: 1.5),
     Shape { ..apron, rounding: 4 },
     slab(beside(dock, 0, quay_distance + 2), basin_length - 6, 1.4, dock_color(dock)),
   ]

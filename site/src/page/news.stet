@@ -8,6 +8,7 @@ pub fn describe(boat: Boat, tow: Tow) -> Text {
   barges = tow.raft.size.with_noun("barge", "barges")
   doing = match boat.phase {
     :turning => "turning at {here}"
+    :anchored => "waiting to tie up at {here}"
     :working => "working at {here}, with {barges}"
     :waiting => "waiting to go on to {next_landmark(tow, tow.at + 1)}, with {barges}"
     :sailing => "pushing {barges} toward {next_landmark(tow, tow.at)}"

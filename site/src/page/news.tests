@@ -11,10 +11,11 @@ test "the news follows a boat from dock to dock" {
     traffic.tick()
   }
 
-  expect news.has("Ada is turning at Fern Hollow.")
+  expect news.has("Ada is waiting to tie up at Fern Hollow.")
   expect news.has("Ada is working at Fern Hollow, with 1 barge.")
   expect news.has("Ada is waiting to go on to Mill Lock, with 10 barges.")
   expect news.has("Ada is passing section 1 of 4 through Mill Lock.")
   expect news.has("Ada is passing section 4 of 4 through Mill Lock.")
   expect news.has("Ada is pushing 10 barges toward Poppy Landing.")
+  expect news.has("Ada is turning at Poppy Landing.")
 }

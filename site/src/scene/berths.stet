@@ -1,6 +1,7 @@
 // Where on the map each barge belongs.
 import ../rules/raft { slot }
 import ../rules/tow { Barge, Site, Tow }
+import ../traffic/boat { Boat }
 import ../traffic/traffic { Traffic }
 import ./formation { Piece, pieces }
 import ./layout { mooring }
@@ -26,9 +27,12 @@ fn fleet_berths(dock: Site, fleet: [Barge]) -> List<Berth> {
 }
 
 pub fn raft_berths(traffic: Traffic, index: Size) -> List<Berth> {
-  tow = traffic.ledger.tows[index]
+  tow_berths(traffic.ledger.tows[index], traffic.boats[index])
+}
+
+fn tow_berths(tow: Tow, boat: Boat) -> List<Berth> {
   var all = List<Berth>()
-  for piece in pieces(tow, traffic.boats[index]) {
+  for piece in pieces(tow, boat) {
     for position, lashed in tow.raft {
       place = slot(position)
       if piece.block.has(place) {

@@ -1,12 +1,12 @@
 // Where a tow's raft lies on the map, whole or in sections, and where its towboat is.
-import shading { Vec2, direction, sign, smoothstep, vec2 }
+import shading { Vec2, clamp, direction, mix, sign, smoothstep, vec2 }
 import ../rules/raft { Block, Slot, Span, outline, slot }
 import ../rules/sections { Gauge }
 import ../rules/tow { Tow }
-import ../traffic/boat { Boat, Crossing }
-import ../traffic/river { places }
+import ../traffic/boat { Boat, Crossing, tying_up_ticks }
+import ../traffic/river { heads_upstream, places }
 import ./course { route_pose }
-import ./layout { barge_length, barge_width, boat_length, channel_offset, lane_offset }
+import ./layout { anchorage, barge_length, barge_width, boat_length, channel_offset, lane_offset }
 import ./pose { Pose }
 
 // This is about how far a lock or a bend is from the sites on either side.
@@ -44,7 +44,15 @@ pub fn pieces(tow: Tow, boat: Boat) -> List<Piece> {
 
 // Tows keep to the right, with the raft and its boat centered on a site.
 fn raft_pose(tow: Tow, along: F32) -> Pose {
-  route_pose(tow.route, along).moved(boat_length / 2, lane_offset)
+  course_pose(tow, along).moved(boat_length / 2, lane_offset)
+}
+
+// Where the river curves to the right, a raft's ends would swing out over midstream, so it keeps
+// farther to the right, as far as the quays allow.
+fn course_pose(tow: Tow, along: F32) -> Pose {
+  pose = route_pose(tow.route, along)
+  swings = [-0.25, 0.38].map(end => pose.offset_of(route_pose(tow.route, along + F32(end)).at).y)
+  pose.moved(0, clamp(max(swings[0], swings[1]), 0, 4))
 }
 
 // How far the section whose turn it is lies ahead of the narrows, and to the right. It pulls clear
@@ -61,7 +69,7 @@ fn passage(crossing: Crossing, progress: F32, offset: Vec2, channel: F32) -> Vec
     :readying => start
     :entering => partway(way_in, progress, shortest_leg: if crossing.is_cut() { 25 } else { 0 })
     :lifting => inside
-    :leaving => partway([inside, vec2(71, channel), vec2(81, home.y), end], progress)
+    :leaving => partway([inside, vec2(61, channel), vec2(70, home.y), end], progress)
   }
 }
 
@@ -71,9 +79,8 @@ fn section_pose(tow: Tow, crossing: Crossing, place: Vec2) -> Pose {
   curved = route_pose(tow.route, F32(tow.at) + place.x / approach_length).moved(0, place.y)
   if not crossing.is_cut() { return curved }
   side = sign(place.x)
-  straight =
-    route_pose(tow.route, F32(tow.at) + side).moved(place.x - side * approach_length, place.y)
-  curved.mix(straight, smoothstep(65, 77, (place.x - 6).abs()))
+  straight = course_pose(tow, F32(tow.at) + side).moved(place.x - side * approach_length, place.y)
+  curved.mix(straight, smoothstep(60, 72, (place.x - 1).abs()))
 }
 
 // The point that's this share of the way along a path, where going sideways is three times as slow.
@@ -114,13 +121,24 @@ pub fn Piece.pushing_pose(self, raft_size: Size, length: F32) -> Pose {
 }
 
 pub fn boat_pose(tow: Tow, boat: Boat) -> Pose {
-  if boat.phase == :turning { return turning_pose(tow, 1 - F32(boat.progress(:dock))) }
+  is_tying_up = boat.phase == :working and tow.at == 0 and boat.ticks < tying_up_ticks
+  if boat.phase is :turning | :anchored or is_tying_up { return turning_pose(tow, boat) }
   all = pieces(tow, boat)
   all[all.size - 1].pushing_pose(tow.raft.size, boat_length)
 }
 
-// The boat swings out of the lane that it came by, and ends in midstream facing the other way.
-fn turning_pose(tow: Tow, left_to_turn: F32) -> Pose {
-  start = route_pose(tow.route, 0).moved(-boat_length, -lane_offset * left_to_turn)
-  Pose { ..start, facing: start.facing.rotate(direction(left_to_turn * 3.14159)) }
+// A boat swings round in the lane that it came by, and sidles to its anchorage. From there it
+// sidles into the other lane, so it never passes over the boats that are anchored in line with it.
+fn turning_pose(tow: Tow, boat: Boat) -> Pose {
+  dock = route_pose(tow.route, 0)
+  anchor = dock.offset_of(anchorage(tow.site(), boat.anchorage, heads_upstream(tow.route, 0)))
+
+  // Any farther along a lane, it could meet the tow at the next site.
+  ahead = clamp(anchor.x, -49, 49)
+  if boat.phase == :working { return dock.moved(ahead, lane_offset) }
+  progress = F32(boat.progress(:dock))
+  if progress >= 0.75 { return dock.moved(anchor.x, anchor.y) }
+  swung = smoothstep(0, 0.4, progress)
+  pose = dock.moved(mix(boat_length / 2, ahead, swung), -lane_offset)
+  Pose { ..pose, facing: pose.facing.rotate(direction((1 - swung) * 3.14159)) }
 }

@@ -26,7 +26,7 @@ pub const basin_length: F32 = 134
 // The river grows with each dock that it drains. Between docks, it leaves room for rafts to swing.
 const half_widths: List<F32> = List.filled_by(places.size, site => {
   drained = docks.count(dock => river.route(0, dock).has(site))
-  F32(drained) * 1.3 + (if places[site].kind == :dock { 48 } else { 53 })
+  F32(drained) * 1.3 + (if places[site].kind == :dock { 51 } else { 53 })
 })
 
 pub fn half_width(site: Site) -> F32 { half_widths[site] }
@@ -62,6 +62,17 @@ fn tier_offset(dock: Site, bound_for: Site) -> F32 {
   (F32(tier) - F32(docks.size - 2) / 2) * (barge_length + 2)
 }
 
+// Towboats anchor in a line between the two lanes, from the middle of the dock outward. Once that
+// line is full, each of the rest lies outside the lane that it's waiting for.
+const anchorages_in_line = 7
+
+pub fn anchorage(dock: Site, number: Size, is_upbound: Bool) -> Vec2 {
+  place = number % anchorages_in_line
+  lengths = if place % 2 == 0 { -place / 2 } else { (place + 1) / 2 }
+  side: F32 = if number < anchorages_in_line { 0 } else if is_upbound { 1 } else { -1 }
+  site_pose(dock).moved(F32(lengths) * (boat_length + 1), side * (lane_offset * 2 + 2)).at
+}
+
 // Barges move about a dock along an aisle, between the moorings and the passing tows.
 const aisle_distance: F32 = 59
 
@@ -71,4 +82,4 @@ pub fn tier_mouth(dock: Site, bound_for: Site) -> Pose {
 
 pub fn shed_door(dock: Site) -> Pose { beside(dock, basin_length / 2 - 20, aisle_distance) }
 
-pub fn shed_berth(dock: Site) -> Pose { beside(dock, basin_length / 2 + 13, aisle_distance) }
+pub fn shed_berth(dock: Site) -> Pose { beside(dock, basin_length / 2 + 13, aisle_distance + 8) }

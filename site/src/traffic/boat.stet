@@ -5,15 +5,25 @@ import ./river { Kind }
 
 pub const ticks_per_second = 20
 pub const turning_ticks = 30
+pub const tying_up_ticks = 12
 pub const sailing_ticks = 40
 
-// A boat that's turning has no barges, and lies between the two lanes. One that's working is
-// dropping and picking up barges at a dock. One that's sailing or crossing has left the last site,
-// and its Tow is already at the next.
-pub type Phase = turning | working | waiting | sailing | crossing(Crossing)
+// A boat that's turning has no barges, and is leaving the lane that it came by. It then lies
+// anchored, as a new boat does, until the other lane is clear. One that's working is dropping and
+// picking up barges at a dock. One that's sailing or crossing has left the last site, and its Tow
+// is already at the next.
+pub type Phase = turning | anchored | working | waiting | sailing | crossing(Crossing)
 
-// `ticks` counts from the start of the phase, or of a crossing's stage.
-pub data Boat { name: Text, phase: Phase = :turning, ticks: Int = 0, is_retiring: Bool = false }
+// `ticks` counts from the start of the phase, or of a crossing's stage, and for an anchored boat it
+// includes the turn. `anchorage` is the boat's own place to wait, at the dock where its route
+// starts.
+pub data Boat {
+  name: Text,
+  anchorage: Size,
+  phase: Phase = :anchored,
+  ticks: Int = 0,
+  is_retiring: Bool = false,
+}
 
 pub fn Boat.begin(edit self, take phase: Phase) { (@phase, @ticks) = (phase, 0) }
 
@@ -23,7 +33,7 @@ pub fn Boat.progress(self, kind: Kind) -> F64 {
     :turning => turning_ticks
     :sailing => sailing_ticks
     :crossing(crossing) => stage_ticks(crossing.stage, kind)
-    :working | :waiting => return 1.0
+    :anchored | :working | :waiting => return 1.0
   }
 
   min(F64(@ticks) / F64(length), 1.0)

@@ -1,6 +1,7 @@
 import ../rules/raft
 import ./boat { Boat }
 import ./loading { tier_size }
+import ./orders { Order, obey }
 import ./river { narrows, places }
 
 const tide_lock = site_named("Tide Lock")
@@ -79,26 +80,20 @@ test "more runs and larger locks more than halve the waiting fleets" {
 
 // ## Whatever the watcher does
 
-type DockNumber = Int where 0 <= it < 9
-type NarrowsNumber = Int where 0 <= it < 7
-type BoatNumber = Int where 0 <= it < 14
-type Order = draw(DockNumber, DockNumber) | enlarge(NarrowsNumber) | retire(BoatNumber) | buy_crop
-
-fn Company.obey(edit self, order: Order) {
-  match order {
-    :draw(from, to) => _ = @draw_run(docks[from], docks[to]) catch Refusal(_) { return }
-    :enlarge(number) => @enlarge(narrows[number]) catch Refusal(_) { return }
-    :buy_crop => @buy_bumper_crop() catch Refusal(_) { return }
-    :retire(number) => @retire(boat_names[number])
-  }
-}
-
 // This goes by where the tows are, and knows nothing of the lanes that they hold.
 fn expect_no_collision(traffic: Traffic) {
-  var taken = Set<(Site, Int)>()
+  var taken = Set<(Site, Int)>(), anchorages = Set<(Site, Int)>()
   for index, tow in traffic.ledger.tows {
-    if traffic.boats[index].phase == :turning { continue }
-    is_upstream = if tow.at == 0 {
+    boat = traffic.boats[index]
+    if boat.phase is :turning | :anchored {
+      expect not anchorages.has((tow.site(), boat.anchorage))
+      anchorages.add((tow.site(), boat.anchorage))
+    }
+
+    if boat.phase == :anchored { continue }
+    is_upstream = if boat.phase == :turning {
+      tow.route[1] < tow.site()
+    } else if tow.at == 0 {
       tow.route[1] > tow.site()
     } else {
       tow.site() > tow.route[tow.at - 1]
@@ -174,7 +169,7 @@ test "tows never collide or get stuck, and sections and fleets always fit" (orde
   set_time_limit(480s)
   var company = Company(2)
   for order in orders {
-    company.obey(order)
+    obey(edit company, order)
     company.run_and_check(7)
   }
 

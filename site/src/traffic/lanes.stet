@@ -1,7 +1,7 @@
 // The rules of the road. Each site has a lane in each direction, and a lane takes one tow.
 //
 // A tow only waits for lanes that are ahead of it, the river has no loops, and a boat that's
-// turning holds no lane. That's what keeps tows from waiting for each other in a ring.
+// anchored holds no lane. That's what keeps tows from waiting for each other in a ring.
 import ../rules/sections { Gauge }
 import ../rules/tow { Site, Tow }
 import ./boat { Phase }
@@ -32,7 +32,8 @@ pub fn needed(route: [Site], step: Int) -> List<Lane> {
 
 pub fn held(tow: Tow, phase: Phase) -> List<Lane> {
   match phase {
-    :turning => []
+    :turning => [lane_at(tow.route, 0).reversed()]
+    :anchored => []
     :working | :waiting => needed(tow.route, tow.at)
     :crossing(crossing) if crossing.gauge != :full => {
       // It keeps to midstream and takes both lanes, even if a second channel is bought meanwhile.

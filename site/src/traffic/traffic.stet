@@ -3,14 +3,13 @@ import random
 import ../rules/ledger { Ledger }
 import ../rules/sections { Gauge }
 import ../rules/tow { Site }
-import ./boat { Boat, Crossing, Phase, sailing_ticks, stage_ticks, turning_ticks }
+import ./boat { Boat, Crossing, Phase, sailing_ticks, stage_ticks, turning_ticks, tying_up_ticks }
 import ./connections { Connections }
 import ./lanes
 import ./loading { choose_barge, has_mooring }
 import ./river { docks, places }
 
-// A crew takes a while to tie up, moves one barge every few ticks, and takes a while to cast off.
-const tying_up_ticks = 12
+// Once it has tied up, a crew moves one barge every few ticks. It takes a while to cast off.
 const ticks_per_barge = 3
 const casting_off_ticks = 18
 
@@ -75,8 +74,9 @@ pub fn Traffic.ends_of(self, name: Str) -> (Site, Site)? {
 pub fn Traffic.add_run(edit self, name: Str, from: Site, to: Site) {
   require docks.has(from) and docks.has(to) and from != to
 
+  anchorage = @free_anchorage(from)
   @ledger.add_tow(river.route(from, to))
-  @boats.push(Boat { name })
+  @boats.push(Boat { name, anchorage })
   @reconnect()
 }
 
@@ -124,6 +124,7 @@ fn Traffic.carry_on(edit self, index: Size) {
   ticks = @boats[index].ticks
   kind = places[@ledger.tows[index].site()].kind
   match @boats[index].phase {
+    :turning if ticks >= turning_ticks => @boats[index].phase = :anchored
     :working if ticks >= tying_up_ticks and ticks % ticks_per_barge == 0 => @work(index)
     :sailing if ticks >= sailing_ticks => @arrive(index)
     :crossing(crossing) if ticks >= stage_ticks(crossing.stage, kind) => {
@@ -136,11 +137,25 @@ fn Traffic.carry_on(edit self, index: Size) {
 fn Traffic.work(edit self, index: Size) {
   if @ledger.drop_off(index) is not none { return }
   if @ledger.tows[index].is_at_end() {
+    @boats[index].anchorage = @free_anchorage(@ledger.tows[index].site())
     @ledger.turn(index)
     @boats[index].begin(:turning)
   } else if @boats[index].is_retiring or not @pick_up(index) {
     @boats[index].begin(:waiting)
   }
+}
+
+// A boat keeps its anchorage until it sets out along its route.
+fn Traffic.free_anchorage(self, dock: Site) -> Size {
+  var taken = List<Size>()
+  for index, tow in @ledger.tows {
+    if tow.at == 0 and tow.site() == dock { taken.push(@boats[index].anchorage) }
+  }
+
+  var anchorage: Size = 0
+  while taken.has(anchorage) { anchorage += 1 }
+
+  anchorage
 }
 
 // Returns false if there's nothing more to take.
@@ -172,7 +187,7 @@ fn Traffic.continue_crossing(edit self, index: Size, take next: Crossing?) {
 fn Traffic.move_off(edit self, index: Size) {
   match @boats[index].phase {
     :waiting if @is_at_dock(index) and @boats[index].ticks < casting_off_ticks => {}
-    :turning if @boats[index].ticks >= turning_ticks and @is_clear(index, 0) => {
+    :anchored if @boats[index].ticks >= turning_ticks and @is_clear(index, 0) => {
       @boats[index].begin(:working)
     }
     :waiting if @is_clear(index, @ledger.tows[index].at + 1) => @enter_next_site(index)
@@ -206,7 +221,7 @@ fn Traffic.enter_next_site(edit self, index: Size) {
 
 fn Traffic.leave_if_retired(edit self, index: Size) {
   tow = @ledger.tows[index]
-  is_tied_up = @boats[index].phase is :working | :turning
+  is_tied_up = @boats[index].phase is :turning | :anchored | :working
   if not (@boats[index].is_retiring and is_tied_up and tow.raft.is_empty()) { return }
   @ledger.remove_tow(index)
   _ = @boats.remove(index)
