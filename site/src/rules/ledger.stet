@@ -2,7 +2,7 @@
 // through these methods, so its rules hold whatever the towboats or the watcher decide.
 import ./raft { Block, slot }
 import ./sections { Gauge, cut, fits, next_gauge }
-import ./tow { Barge, Site, Tow }
+import ./tow { Barge, Lashed, Site, Tow }
 
 // `afloat` has the barges that have been launched and not yet delivered. `fleets` and `gauges` have
 // an item for each site.
@@ -22,12 +22,32 @@ pub type Ledger {
   // No barge is lost.
   claim @launched == @afloat.size + @delivered
   claim every barge in @afloat { barge.id < @launched }
+  claim @fleets.size == @gauges.size
+  claim every tow in @tows {
+    every site in tow.route { site < @fleets.size }
+  }
 
 spec fn times_moored(fleets: [List<Barge>], barge: Barge) -> Int {
   fleets.sum(fleet => fleet.count(other => other == barge))
 }
 
 spec fn times_towed(tows: [Tow], barge: Barge) -> Int { tows.sum(tow => tow.copies_of(barge)) }
+
+// Whether two lists differ in no item but this one.
+pub spec fn differ_only_at<T: Equal>(index: Int, after: [T], before: [T]) -> Bool {
+  after.size == before.size
+    and every other in 0..after.size { other == index or after[other] == before[other] }
+}
+
+// Whether all that has changed since `before` is one tow.
+pub spec fn Ledger.moved_only(self, tow_index: Int, before: Ledger) -> Bool {
+  differ_only_at(tow_index, @tows, before.tows) and @has_same_shore(before)
+}
+
+// Whether nothing but tows has changed since `before`.
+pub spec fn Ledger.has_same_shore(self, before: Ledger) -> Bool {
+  @fleets == before.fleets and @gauges == before.gauges and @delivered == before.delivered
+}
 
 pub fn Ledger.new(take gauges: List<Gauge>) -> Ledger {
   Ledger { fleets: List.filled(gauges.size, List<Barge>()), gauges }
@@ -37,6 +57,11 @@ pub fn Ledger.new(take gauges: List<Gauge>) -> Ledger {
 
 // Moors a newly loaded barge at `site`, bound for `dock`.
 pub fn Ledger.launch(edit self, site: Site, dock: Site) {
+  require site < @fleets.size
+  claim @fleets[site] == (old @fleets)[site] + [Barge { id: old @launched, dock }]
+  claim differ_only_at(site, @fleets, old @fleets)
+  claim @tows == old @tows and @gauges == old @gauges and @delivered == old @delivered
+
   barge = Barge { id: @launched, dock }
   @afloat.add(barge)
   @fleets[site].push(barge)
@@ -45,6 +70,18 @@ pub fn Ledger.launch(edit self, site: Site, dock: Site) {
 
 // Moves a barge into a tow's raft, from the fleet where the tow is.
 pub fn Ledger.pick_up(edit self, tow_index: Size, barge_index: Size, stop: Int) {
+  require tow_index < @tows.size and barge_index < @fleets[@tows[tow_index].site()].size
+  require not @tows[tow_index].is_full()
+    and @tows[tow_index].at <= stop < @tows[tow_index].route.size
+  spec tow = (old @tows)[tow_index]
+  spec here = tow.route[tow.at]
+  spec fleet = (old @fleets)[here]
+  claim @tows[tow_index].has_gained(tow, fleet[barge_index], stop)
+  claim @fleets[here] == fleet[..barge_index] + fleet[barge_index + 1..]
+  claim differ_only_at(here, @fleets, old @fleets)
+  claim differ_only_at(tow_index, @tows, old @tows)
+  claim @gauges == old @gauges and @delivered == old @delivered
+
   barge = @fleets[@tows[tow_index].site()].remove(barge_index)
   @tows[tow_index].lash(barge, stop)
 }
@@ -52,8 +89,23 @@ pub fn Ledger.pick_up(edit self, tow_index: Size, barge_index: Size, stop: Int) 
 // Takes one barge off a tow, if any leaves here. At its own dock it's delivered, and anywhere else
 // it's moored to wait for another boat.
 pub fn Ledger.drop_off(edit self, tow_index: Size) -> Barge? {
-  spec here = (old @tows)[tow_index].site()
+  require tow_index < @tows.size
+  spec tow = (old @tows)[tow_index]
+  spec here = tow.route[tow.at]
+  claim (result is none) == every lashed in tow.raft { lashed.stop != tow.at }
   claim if result is some(barge) { @afloat.has(barge) == (barge.dock != here) }
+  claim tow.raft
+    == @tows[tow_index].raft
+      + (if result is some(barge) { [Lashed { barge, stop: tow.at }] } else { [] })
+  claim if result is some(barge) and barge.dock != here {
+    @fleets[here] == (old @fleets)[here] + [barge] and differ_only_at(here, @fleets, old @fleets)
+  } else {
+    @fleets == old @fleets
+  }
+
+  claim @delivered == old @delivered + (if result?.dock == here { 1 } else { 0 })
+  claim @tows[tow_index].route == tow.route and @tows[tow_index].at == tow.at
+  claim differ_only_at(tow_index, @tows, old @tows) and @gauges == old @gauges
 
   site = @tows[tow_index].site()
   barge = try @tows[tow_index].drop()
@@ -69,21 +121,48 @@ pub fn Ledger.drop_off(edit self, tow_index: Size) -> Barge? {
 
 // ## Tows
 
-pub fn Ledger.add_tow(edit self, take route: List<Site>) { @tows.push(Tow(route)) }
+pub fn Ledger.add_tow(edit self, take route: List<Site>) {
+  require not route.is_empty() and route.all(site => site < @fleets.size)
+  claim @tows == old @tows + [Tow(route)] and @has_same_shore(old self)
+
+  @tows.push(Tow(route))
+}
 
 pub fn Ledger.remove_tow(edit self, tow_index: Size) {
   require tow_index < @tows.size and @tows[tow_index].raft.is_empty()
+  claim @tows == (old @tows)[..tow_index] + (old @tows)[tow_index + 1..]
+  claim @has_same_shore(old self)
 
   _ = @tows.remove(tow_index)
 }
 
-pub fn Ledger.advance(edit self, tow_index: Size) { @tows[tow_index].advance() }
+pub fn Ledger.advance(edit self, tow_index: Size) {
+  require tow_index < @tows.size
+  spec tow = (old @tows)[tow_index]
+  claim @tows[tow_index].at == tow.at + (if tow.may_leave() { 1 } else { 0 })
+  claim @tows[tow_index].raft == tow.raft and @tows[tow_index].route == tow.route
+  claim @moved_only(tow_index, old self)
 
-pub fn Ledger.turn(edit self, tow_index: Size) { @tows[tow_index].turn() }
+  @tows[tow_index].advance()
+}
+
+pub fn Ledger.turn(edit self, tow_index: Size) {
+  require tow_index < @tows.size
+  spec tow = (old @tows)[tow_index]
+  claim @tows[tow_index] == (if tow.may_turn() { Tow(tow.route.reversed()) } else { tow })
+  claim @moved_only(tow_index, old self)
+
+  @tows[tow_index].turn()
+}
 
 // ## Locks and bends
 
 pub fn Ledger.enlarge(edit self, site: Site) {
+  require site < @gauges.size
+  claim @gauges[site] == next_gauge((old @gauges)[site])
+    and differ_only_at(site, @gauges, old @gauges)
+  claim @tows == old @tows and @fleets == old @fleets and @delivered == old @delivered
+
   // A section that's partway through a lock still fits it afterward.
   claim every other, gauge in old @gauges {
     every section: Block {
@@ -96,7 +175,7 @@ pub fn Ledger.enlarge(edit self, site: Site) {
 
 // The sections in which a tow's raft goes through the site where it is.
 pub fn Ledger.sections_of(self, tow_index: Size) -> List<Block> {
-  require tow_index < @tows.size and @tows[tow_index].site() < @gauges.size
+  require tow_index < @tows.size
   claim every section in result { fits(section, @gauges[@tows[tow_index].site()]) }
   claim every position in 0..@tows[tow_index].raft.size {
     result.count(section => section.has(slot(position))) == 1

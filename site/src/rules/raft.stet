@@ -54,7 +54,12 @@ pub fn Span.has(self, index: Int) -> Bool { @from <= index < @to }
 // A rectangle of slots: a whole raft, or a section of one.
 pub data Block { columns: Span, rows: Span }
 
-pub fn Block.has(self, place: Slot) -> Bool { @columns.has(place.column) and @rows.has(place.row) }
+pub fn Block.has(self, place: Slot) -> Bool {
+  claim result
+    == (@columns.from <= place.column < @columns.to and @rows.from <= place.row < @rows.to)
+
+  @columns.has(place.column) and @rows.has(place.row)
+}
 
 // The rectangle that a raft of this many barges makes.
 pub fn outline(size: RaftSize) -> Block {

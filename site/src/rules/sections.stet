@@ -1,5 +1,5 @@
 // Cutting a raft into sections that are small enough for a lock or a bend.
-import ./raft { Block, RaftSize, Span, outline, slot }
+import ./raft { Block, RaftSize, Slot, Span, outline, slot }
 
 // How many barges a place can take abreast, and how many end to end. Open water is `full`.
 pub table Gauge | width: Int | length: Int {
@@ -17,6 +17,12 @@ pub table next_gauge(gauge: Gauge) -> Gauge {
 
 pub spec fn fits(section: Block, gauge: Gauge) -> Bool {
   section.columns.size() <= gauge.width and section.rows.size() <= gauge.length
+}
+
+// No two barges of a section that fits are farther apart than the gauge allows.
+pub proof fn barges_fit(section: Block, gauge: Gauge, one: Slot, other: Slot) {
+  require fits(section, gauge) and section.has(one) and section.has(other)
+  claim one.column - other.column < gauge.width and one.row - other.row < gauge.length
 }
 
 // A raft is cut across into bands, and each band lengthwise into strips.

@@ -30,6 +30,7 @@ pub type Tow {
 
 pub fn Tow.new(take route: List<Site>) -> Tow {
   require not route.is_empty()
+  claim result.route == route and result.at == 0 and result.raft.is_empty()
 
   Tow { route }
 }
@@ -44,9 +45,24 @@ pub spec fn Tow.copies_of(self, barge: Barge) -> Int {
   @raft.count(lashed => lashed.barge == barge)
 }
 
+// Whether a barge that was meant to go to `route[wanted]` is to leave there, or else at its dock.
+spec fn Tow.honors(self, lashed: Lashed, wanted: Int) -> Bool {
+  lashed.stop == wanted or (lashed.stop < wanted and @route[lashed.stop] == lashed.barge.dock)
+}
+
+// Whether this is `before` with one more barge, and with the others' stops as they were.
+pub spec fn Tow.has_gained(self, before: Tow, barge: Barge, wanted: Int) -> Bool {
+  @route == before.route and @at == before.at and any position, lashed in @raft {
+    lashed.barge == barge
+      and @honors(lashed, wanted)
+      and @raft[..position] + @raft[position + 1..] == before.raft
+  }
+}
+
 // Takes a barge as far as `route[wanted]`, or to its dock if that comes first.
 pub fn Tow.lash(edit self, barge: Barge, wanted: Int) {
   require not @is_full() and @at <= wanted < @route.size
+  claim @has_gained(old self, barge, wanted)
   claim every other: Barge {
     @copies_of(other) == (old self).copies_of(other) + (if other == barge { 1 } else { 0 })
   }
@@ -58,6 +74,7 @@ pub fn Tow.lash(edit self, barge: Barge, wanted: Int) {
 fn Tow.stop_for(self, barge: Barge, wanted: Int) -> Int {
   require @at <= wanted < @route.size
   claim @at <= result <= wanted
+  claim result == wanted or @route[result] == barge.dock
   claim every step in @at..result { @route[step] != barge.dock }
 
   for step in @at..wanted {
@@ -92,6 +109,7 @@ fn Tow.has_barge_to_drop(self) -> Bool {
 pub fn Tow.drop(edit self) -> Barge? {
   claim (result is none) == every lashed in old @raft { lashed.stop != @at }
   claim @route == old @route and @at == old @at
+  claim if result is none { @raft == old @raft }
 
   // The barge was on an outside edge, and no other has moved.
   claim if result is some(barge) {
@@ -111,11 +129,13 @@ pub fn Tow.drop(edit self) -> Barge? {
   @raft.pop()?.barge
 }
 
+pub spec fn Tow.may_leave(self) -> Bool {
+  @at + 1 < @route.size and every lashed in @raft { lashed.stop > @at }
+}
+
 // Moves to the next site, unless the route has ended or a barge has yet to be dropped here.
 pub fn Tow.advance(edit self) {
-  spec may_leave = not (old self).is_at_end()
-    and every lashed in old @raft { lashed.stop > old @at }
-  claim @at == old @at + (if may_leave { 1 } else { 0 })
+  claim @at == old @at + (if (old self).may_leave() { 1 } else { 0 })
   claim @raft == old @raft and @route == old @route
 
   // No barge is carried past its dock.
@@ -126,9 +146,16 @@ pub fn Tow.advance(edit self) {
   if not @is_at_end() and not @has_barge_to_drop() { @at += 1 }
 }
 
+pub spec fn Tow.may_turn(self) -> Bool { @at + 1 == @route.size and @raft.is_empty() }
+
 // Faces back the way that it came, if it's at the end of its route and has dropped every barge.
 pub fn Tow.turn(edit self) {
   claim @raft == old @raft and @site() == (old self).site()
+  claim if (old self).may_turn() {
+    @at == 0 and @route == (old @route).reversed()
+  } else {
+    self == old self
+  }
 
   if @is_at_end() and @raft.is_empty() { self = Tow { route: @route.reversed() } }
 }
