@@ -1,7 +1,7 @@
 // Where every barge is, and how large each lock and bend is. Other modules can change a Ledger only
 // through these methods, so its rules hold whatever the towboats or the watcher decide.
 import ./raft { Block, slot }
-import ./sections { Gauge, cut, fits, next_gauge }
+import ./sections { Gauge, cut, fits, make_up, next_gauge }
 import ./tow { Barge, Lashed, Site, Tow }
 
 // `afloat` has the barges that have been launched and not yet delivered. `fleets` and `gauges` have
@@ -177,9 +177,7 @@ pub fn Ledger.enlarge(edit self, site: Site) {
 pub fn Ledger.sections_of(self, tow_index: Size) -> List<Block> {
   require tow_index < @tows.size
   claim every section in result { fits(section, @gauges[@tows[tow_index].site()]) }
-  claim every position in 0..@tows[tow_index].raft.size {
-    result.count(section => section.has(slot(position))) == 1
-  }
+  claim make_up(result, @tows[tow_index].raft.size)
 
   cut(@tows[tow_index].raft.size, @gauges[@tows[tow_index].site()])
 }

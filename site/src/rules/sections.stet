@@ -19,6 +19,15 @@ pub spec fn fits(section: Block, gauge: Gauge) -> Bool {
   section.columns.size() <= gauge.width and section.rows.size() <= gauge.length
 }
 
+// Whether these are the sections of a raft of this size: each barge is in exactly one of them, and
+// none of them is empty.
+pub spec fn make_up(sections: [Block], size: RaftSize) -> Bool {
+  (every position in 0..size { sections.count(section => section.has(slot(position))) == 1 })
+    and every section in sections {
+      any position in 0..size { section.has(slot(position)) }
+    }
+}
+
 // No two barges of a section that fits are farther apart than the gauge allows.
 pub proof fn barges_fit(section: Block, gauge: Gauge, one: Slot, other: Slot) {
   require fits(section, gauge) and section.has(one) and section.has(other)
@@ -32,7 +41,7 @@ const max_strips = 3
 // The sections of a raft in the order that they go through, which is from the bow to the stern.
 pub fn cut(size: RaftSize, gauge: Gauge) -> List<Block> {
   claim every section in result { fits(section, gauge) }
-  claim every position in 0..size { result.count(section => section.has(slot(position))) == 1 }
+  claim make_up(result, size)
 
   whole = outline(size)
   var sections = List<Block>()
@@ -64,7 +73,7 @@ fn piece(span: Span, index: Size, most: Size) -> Span {
 }
 
 fn holds_a_barge(section: Block, size: RaftSize) -> Bool {
-  claim result or every position in 0..size { not section.has(slot(position)) }
+  claim result == any position in 0..size { section.has(slot(position)) }
 
   for position in 0..size {
     if section.has(slot(position)) { return true }

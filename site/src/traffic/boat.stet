@@ -42,6 +42,7 @@ pub fn Boat.progress(self, kind: Kind) -> F64 {
 // The passage of a raft through a lock or a bend. The sections before `turn` are through, and those
 // after it have yet to start. `gauge` is what the raft was cut to fit.
 pub data Crossing { sections: List<Block>, gauge: Gauge, turn: Int = 0, stage: Stage = :readying }
+  where 0 <= turn < max(sections.size, 1)
 
 // While a lock is readying or lifting, its doors are shut and its water is rising or falling.
 pub type Stage = readying | entering | lifting | leaving

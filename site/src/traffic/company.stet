@@ -3,7 +3,7 @@
 import ../rules/sections { Gauge }
 import ../rules/tow { Site }
 import ./boat { ticks_per_second }
-import ./river { docks, site_named }
+import ./river { run_between, site_named }
 import ./traffic { Traffic }
 
 pub const boat_names: List<Text> = [
@@ -76,7 +76,7 @@ pub fn Company.tolls(self) -> Int { first_tolls + @traffic.ledger.delivered - @s
 
 // Puts a spare towboat on a run between two docks, and returns its name.
 pub fn Company.draw_run(edit self, from: Site, to: Site) -> Text fails Refusal {
-  if from == to or not docks.has(from) or not docks.has(to) { fail Refusal.not_two_docks }
+  if run_between(from, to) is none { fail Refusal.not_two_docks }
   name = boat_names.first_where(name => @traffic.boats.all(boat => boat.name != name))
     else fail Refusal.no_boat_left
   @traffic.add_run(name, from, to)

@@ -2,7 +2,7 @@ import ../rules/raft
 import ./boat { Boat }
 import ./loading { tier_size }
 import ./orders { Order, obey }
-import ./river { narrows, places }
+import ./river { docks, narrows, places }
 
 const tide_lock = site_named("Tide Lock")
 const cornflower = site_named("Cornflower")

@@ -26,7 +26,7 @@ fn lane_at(route: [Site], step: Int) -> Lane {
 // The lanes that a tow needs before it can move to `route[step]`. It mustn't stop in a fork, a lock
 // or a bend, so for one of those it needs the lane beyond as well.
 pub fn needed(route: [Site], step: Int) -> List<Lane> {
-  if places[route[step]].kind is :water | :dock { return [lane_at(route, step)] }
+  if river.is_open_water(route[step]) { return [lane_at(route, step)] }
   [lane_at(route, step), lane_at(route, step + 1)]
 }
 

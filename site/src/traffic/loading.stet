@@ -2,7 +2,7 @@
 import ../rules/ledger { Ledger }
 import ../rules/tow { Site, Tow }
 import ./connections { Connections }
-import ./river { docks }
+import ./river { docks, is_dock }
 
 // A dock has this many moorings for the barges bound for each other dock. Since they don't share
 // moorings, barges that are going opposite ways can't block each other.
@@ -20,10 +20,23 @@ pub fn has_mooring(ledger: Ledger, site: Site, dock: Site) -> Bool {
   moored + coming < tier_size
 }
 
+spec fn is_good_stop(tow: Tow, stop: Int) -> Bool {
+  tow.at < stop < tow.route.size and is_dock(tow.route[stop])
+}
+
 // The next barge for a tow to take. It comes from the outer end of the longest tier that can go.
 pub fn choose_barge(ledger: Ledger, connections: Connections, tow: Tow) -> Choice? {
+  require tow.site() < ledger.fleets.size
+  claim if result is some(choice) {
+    not tow.is_full()
+      and choice.barge_index < ledger.fleets[tow.site()].size
+      and is_dock(ledger.fleets[tow.site()][choice.barge_index].dock)
+      and is_good_stop(tow, choice.stop)
+  }
+
   if tow.is_full() { return none }
   fleet = ledger.fleets[tow.site()]
+  prove every dock in docks { is_dock(dock) }
   for dock in docks.sorted_by(dock => -fleet.count(barge => barge.dock == dock)) {
     barge_index = fleet.find_last_where(barge => barge.dock == dock) else continue
     stop = choose_stop(ledger, connections, tow, dock) else continue
@@ -34,7 +47,10 @@ pub fn choose_barge(ledger: Ledger, connections: Connections, tow: Tow) -> Choic
 }
 
 fn choose_stop(ledger: Ledger, connections: Connections, tow: Tow, dock: Site) -> Int? {
+  claim if result is some(stop) { is_good_stop(tow, stop) }
+
   for stop in reverse tow.at + 1..tow.route.size {
+    if not is_dock(tow.route[stop]) { continue }
     if not connections.is_best_ride(tow.route, tow.at, stop, dock) { continue }
     if tow.route[stop] == dock or has_mooring(ledger, tow.route[stop], dock) { return stop }
   }

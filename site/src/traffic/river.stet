@@ -125,7 +125,19 @@ pub fn site_named(name: Str) -> Site {
   places.find_where(place => place.name == name) else panic("no place is called {name}")
 }
 
+pub fn is_dock(site: Site) -> Bool { site < places.size and places[site].kind == :dock }
+
+pub fn is_narrows(site: Site) -> Bool { site < places.size and places[site].kind is :lock | :bend }
+
+// A tow mustn't stop in a fork, a lock or a bend.
+pub fn is_open_water(site: Site) -> Bool {
+  site < places.size and places[site].kind is :water | :dock
+}
+
 pub fn first_gauges() -> List<Gauge> {
+  claim result.size == places.size
+  claim every site, gauge in result { gauge == :full or is_narrows(site) }
+
   places.map(place => if place.kind is :lock | :bend { Gauge.small } else { Gauge.full })
 }
 
@@ -133,6 +145,40 @@ pub fn first_gauges() -> List<Gauge> {
 pub fn route(from: Site, to: Site) -> List<Site> {
   if from == to { return [from] }
   if from > to { [from] + route(below(from), to) } else { route(from, below(to)) + [to] }
+}
+
+// What the boats rely on. A run goes from dock to dock, and has open water on each side of any
+// other site.
+pub fn is_run(sites: [Site]) -> Bool {
+  claim result == is_sound(sites)
+
+  if sites.size < 2 or not is_dock(sites[0]) or not is_dock(sites[sites.size - 1]) { return false }
+  for step in 1..sites.size {
+    if not (is_open_water(sites[step - 1]) or is_open_water(sites[step])) { return false }
+  }
+
+  sites.all(site => site < places.size)
+}
+
+pub spec fn is_sound(sites: [Site]) -> Bool {
+  sites.size >= 2
+    and is_dock(sites[0])
+    and is_dock(sites[sites.size - 1])
+    and (every site in sites { site < places.size })
+    and every step in 1..sites.size { is_open_water(sites[step - 1]) or is_open_water(sites[step]) }
+}
+
+type Run = List<Site> where is_run(it)
+
+// These are worked out and checked as the program is built.
+const runs: List<Run> =
+  docks.flat_map(from => docks.filter(to => to != from).map(to => Run(route(from, to))))
+
+// This is none unless the sites are two docks.
+pub fn run_between(from: Site, to: Site) -> List<Site>? {
+  claim if result is some(run) { is_sound(run) and run.first() == from and run.last() == to }
+
+  try runs.first_where(run => run.first() == from and run.last() == to)
 }
 
 // Whether a route reaches this step going upstream, or for its first step, leaves that way.

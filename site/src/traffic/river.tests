@@ -31,3 +31,12 @@ test "a tow has somewhere to wait on each side of a fork, a lock or a bend" {
     expect places[site - 1].kind == :water and places[site + 1].kind == :water
   }
 }
+
+test "there's a run between any two docks, and between no other sites" {
+  for from in 0..=places.size {
+    for to in 0..=places.size {
+      are_two_docks = docks.has(from) and docks.has(to) and from != to
+      expect run_between(from, to) == if are_two_docks { some(route(from, to)) } else { none }
+    }
+  }
+}

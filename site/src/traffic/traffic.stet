@@ -1,13 +1,15 @@
 // The towboats at work. Time passes in whole ticks, and every barge moves through the ledger.
 import random
 import ../rules/ledger { Ledger }
-import ../rules/sections { Gauge }
+import ../rules/raft { Block, outline, slot }
+import ../rules/sections { Gauge, fits }
 import ../rules/tow { Site }
 import ./boat { Boat, Crossing, Phase, sailing_ticks, stage_ticks, turning_ticks, tying_up_ticks }
+import ./conduct { is_on_course, pieces_of, suits }
 import ./connections { Connections }
 import ./lanes
 import ./loading { choose_barge, has_mooring }
-import ./river { docks, places }
+import ./river { docks, is_dock, is_narrows, places, run_between }
 
 // Once it has tied up, a crew moves one barge every few ticks. It takes a while to cast off.
 const ticks_per_barge = 3
@@ -26,6 +28,24 @@ pub type Traffic {
   pub readonly connections: Connections = Connections([]),
   pub readonly ticks: Int = 0,
   rng: random.Rng,
+}
+  claim @boats.size == @ledger.tows.size
+  claim @ledger.gauges.size == places.size
+  claim every site, gauge in @ledger.gauges { gauge == :full or is_narrows(site) }
+  claim every tow in @ledger.tows { is_on_course(tow) }
+  claim every index, tow in @ledger.tows {
+    suits(@boats[index].phase, tow, @ledger.gauges[tow.site()])
+  }
+
+// Each barge of a tow is in exactly one of the pieces that its boat holds, and each of those fits
+// the place where the tow is.
+pub proof fn what_enters_fits(traffic: Traffic, index: Size) {
+  require index < traffic.boats.size
+
+  spec tow = traffic.ledger.tows[index]
+  spec pieces = pieces_of(traffic.boats[index].phase, tow)
+  claim every piece in pieces { fits(piece, traffic.ledger.gauges[tow.route[tow.at]]) }
+  claim every position in 0..tow.raft.size { pieces.count(piece => piece.has(slot(position))) == 1 }
 }
 
 pub fn Traffic.new(seed: Int) -> Traffic {
@@ -72,10 +92,10 @@ pub fn Traffic.ends_of(self, name: Str) -> (Site, Site)? {
 // ## Orders
 
 pub fn Traffic.add_run(edit self, name: Str, from: Site, to: Site) {
-  require docks.has(from) and docks.has(to) and from != to
+  require run_between(from, to) is not none
 
   anchorage = @free_anchorage(from)
-  @ledger.add_tow(river.route(from, to))
+  @ledger.add_tow(run_between(from, to) else never)
   @boats.push(Boat { name, anchorage })
   @reconnect()
 }
@@ -109,6 +129,10 @@ fn Traffic.reconnect(edit self) {
 
 // ## Time
 
+spec fn Traffic.is_doing(self, index: Size, phase: Phase) -> Bool {
+  index < @boats.size and @boats[index].phase == phase
+}
+
 pub fn Traffic.tick(edit self) {
   @ticks += 1
   if @ticks % harvest_ticks == 0 { @harvest() }
@@ -120,21 +144,25 @@ pub fn Traffic.tick(edit self) {
 }
 
 fn Traffic.carry_on(edit self, index: Size) {
+  require index < @boats.size
+
   @boats[index].ticks += 1
   ticks = @boats[index].ticks
-  kind = places[@ledger.tows[index].site()].kind
+  site = @ledger.tows[index].site()
   match @boats[index].phase {
     :turning if ticks >= turning_ticks => @boats[index].phase = :anchored
     :working if ticks >= tying_up_ticks and ticks % ticks_per_barge == 0 => @work(index)
-    :sailing if ticks >= sailing_ticks => @arrive(index)
-    :crossing(crossing) if ticks >= stage_ticks(crossing.stage, kind) => {
-      @continue_crossing(index, crossing.next())
+    :sailing if ticks >= sailing_ticks => @boats[index].begin(phase_on_reaching(site))
+    :crossing(crossing) if ticks >= stage_ticks(crossing.stage, places[site].kind) => {
+      @continue_crossing(index, crossing)
     }
     else => {}
   }
 }
 
 fn Traffic.work(edit self, index: Size) {
+  proved require @is_doing(index, :working)
+
   if @ledger.drop_off(index) is not none { return }
   if @ledger.tows[index].is_at_end() {
     @boats[index].anchorage = @free_anchorage(@ledger.tows[index].site())
@@ -160,33 +188,36 @@ fn Traffic.free_anchorage(self, dock: Site) -> Size {
 
 // Returns false if there's nothing more to take.
 fn Traffic.pick_up(edit self, index: Size) -> Bool {
+  proved require @is_doing(index, :working)
+  claim result or identical(self, old self)
+
   choice = choose_barge(@ledger, @connections, @ledger.tows[index]) else return false
   @ledger.pick_up(index, choice.barge_index, choice.stop)
   true
 }
 
-fn Traffic.arrive(edit self, index: Size) {
-  phase: Phase = if @is_at_dock(index) { :working } else { :waiting }
-  @boats[index].begin(phase)
+fn phase_on_reaching(site: Site) -> Phase {
+  if is_dock(site) { :working } else { :waiting }
 }
 
-fn Traffic.is_at_dock(self, index: Size) -> Bool {
-  places[@ledger.tows[index].site()].kind == :dock
-}
+fn Traffic.continue_crossing(edit self, index: Size, take crossing: Crossing) {
+  proved require @is_doing(index, :crossing(crossing))
 
-fn Traffic.continue_crossing(edit self, index: Size, take next: Crossing?) {
-  if next is some(crossing) {
-    @boats[index].begin(:crossing(crossing))
+  if crossing.next() is some(next) {
+    @boats[index].begin(:crossing(next))
   } else {
     // The raft has been rebuilt at the site beyond.
     @ledger.advance(index)
-    @arrive(index)
+    @boats[index].begin(phase_on_reaching(@ledger.tows[index].site()))
   }
 }
 
 fn Traffic.move_off(edit self, index: Size) {
+  require index < @boats.size
+
+  is_at_dock = is_dock(@ledger.tows[index].site())
   match @boats[index].phase {
-    :waiting if @is_at_dock(index) and @boats[index].ticks < casting_off_ticks => {}
+    :waiting if is_at_dock and @boats[index].ticks < casting_off_ticks => {}
     :anchored if @boats[index].ticks >= turning_ticks and @is_clear(index, 0) => {
       @boats[index].begin(:working)
     }
@@ -209,6 +240,8 @@ fn Traffic.is_clear(self, index: Size, step: Int) -> Bool {
 }
 
 fn Traffic.enter_next_site(edit self, index: Size) {
+  proved require @is_doing(index, :waiting)
+
   @ledger.advance(index)
   site = @ledger.tows[index].site()
   gauge = @ledger.gauges[site]
@@ -220,6 +253,8 @@ fn Traffic.enter_next_site(edit self, index: Size) {
 }
 
 fn Traffic.leave_if_retired(edit self, index: Size) {
+  require index < @boats.size
+
   tow = @ledger.tows[index]
   is_tied_up = @boats[index].phase is :turning | :anchored | :working
   if not (@boats[index].is_retiring and is_tied_up and tow.raft.is_empty()) { return }
