@@ -2,7 +2,7 @@
 import ../rules/raft { Block, outline }
 import ../rules/sections { Gauge, fits, make_up }
 import ../rules/tow { Tow }
-import ./boat { Phase }
+import ./boat { Crossing, Phase }
 import ./river { is_dock, is_narrows, is_sound, places }
 
 // A tow is on a run, and each of its barges is to leave at a dock.
@@ -28,4 +28,44 @@ pub spec fn suits(phase: Phase, tow: Tow, gauge: Gauge) -> Bool {
 // The pieces that a boat has its raft in.
 pub spec fn pieces_of(phase: Phase, tow: Tow) -> [Block] {
   if phase is :crossing(crossing) { crossing.sections } else { [outline(tow.raft.size)] }
+}
+
+// ## From one tick to the next
+
+// Each section has four stages to go through.
+spec fn stages_done(crossing: Crossing) -> Int { crossing.turn * 4 + Int(crossing.stage) }
+
+// Whether a boat in the phase `was`, with the tow `before`, may have come to `now` and `tow`.
+pub spec fn may_become(was: Phase, before: Tow, now: Phase, tow: Tow) -> Bool {
+  if was is :crossing(crossing) {
+    if tow == before {
+      goes_on(crossing, now)
+    } else {
+      is_rebuilt(crossing, before, tow) and is_fresh(now)
+    }
+  } else {
+    tow.at <= before.at + 1 and is_fresh(now)
+  }
+}
+
+// A crossing begins with the first stage of the first section.
+pub spec fn is_fresh(now: Phase) -> Bool {
+  if now is :crossing(crossing) { stages_done(crossing) == 0 } else { true }
+}
+
+// It keeps its sections, and never skips a stage or goes back to one.
+spec fn goes_on(was: Crossing, now: Phase) -> Bool {
+  now is :crossing(crossing)
+    and crossing.sections == was.sections
+    and 0 <= stages_done(crossing) - stages_done(was) <= 1
+}
+
+// It ends only when the last section has left, and then the same raft is on the far side. The tow
+// may move off from there in the same tick.
+spec fn is_rebuilt(was: Crossing, before: Tow, tow: Tow) -> Bool {
+  was.turn >= was.sections.size - 1
+    and was.stage == :leaving
+    and tow.raft == before.raft
+    and tow.route == before.route
+    and 1 <= tow.at - before.at <= 2
 }

@@ -5,11 +5,13 @@ import ../rules/raft { Block, outline, slot }
 import ../rules/sections { Gauge, fits }
 import ../rules/tow { Site }
 import ./boat { Boat, Crossing, Phase, sailing_ticks, stage_ticks, turning_ticks, tying_up_ticks }
-import ./conduct { is_on_course, pieces_of, suits }
+import ./conduct { is_fresh, is_on_course, may_become, pieces_of, suits }
 import ./connections { Connections }
 import ./lanes
 import ./loading { choose_barge, has_mooring }
 import ./river { docks, is_dock, is_narrows, places, run_between }
+
+part proofs/traffic
 
 // Once it has tied up, a crew moves one barge every few ticks. It takes a while to cast off.
 const ticks_per_barge = 3
@@ -129,22 +131,62 @@ fn Traffic.reconnect(edit self) {
 
 // ## Time
 
-spec fn Traffic.is_doing(self, index: Size, phase: Phase) -> Bool {
-  index < @boats.size and @boats[index].phase == phase
+// Whether a boat is the one that was at `earlier` in `before`, and has done only what it may in a
+// tick.
+pub spec fn Traffic.has_moved_on(self, index: Int, before: Traffic, earlier: Int) -> Bool {
+  (was, now) = (before.boats[earlier], @boats[index])
+  now.name == was.name
+    and may_become(was.phase, before.ledger.tows[earlier], now.phase, @ledger.tows[index])
 }
 
 pub fn Traffic.tick(edit self) {
+  // A raft's sections go through one at a time, and each goes through once before it's rebuilt.
+  claim every index in 0..@boats.size {
+    any earlier in 0..old @boats.size { @has_moved_on(index, old self, earlier) }
+  }
+
   @ticks += 1
   if @ticks % harvest_ticks == 0 { @harvest() }
-  for index in 0..@boats.size { @carry_on(index) }
+  @move_boats()
+  @dismiss_retired()
+}
+
+fn Traffic.move_boats(edit self) {
+  claim @boats.size == old @boats.size
+  claim every index in 0..@boats.size { @has_moved_on(index, old self, index) }
+
+  for index in 0..@boats.size {
+    invariant @boats.size == old @boats.size
+    invariant every done in 0..index { @has_carried_on(done, old self) }
+    invariant every other in index..@boats.size { @has_kept(other, old self, other) }
+
+    @carry_on(index)
+  }
+
+  spec halfway = self
 
   // Of the boats that want a lane, the one that has waited longest asks first.
-  for index in @boats.sorted_indexes((one, other) => one.ticks > other.ticks) { @move_off(index) }
+  for index in @boats.sorted_indexes((one, other) => one.ticks > other.ticks) {
+    invariant @boats.size == old @boats.size
+    invariant every other in 0..@boats.size {
+      @has_kept(other, halfway, other) or @has_moved_off(other, halfway)
+    }
+
+    @move_off(index)
+  }
+}
+
+fn Traffic.dismiss_retired(edit self) {
+  claim every index in 0..@boats.size {
+    any earlier in 0..old @boats.size { @has_kept(index, old self, earlier) }
+  }
+
   for index in reverse 0..@boats.size { @leave_if_retired(index) }
 }
 
 fn Traffic.carry_on(edit self, index: Size) {
   require index < @boats.size
+  claim @has_changed_only(index, old self) and @has_carried_on(index, old self)
 
   @boats[index].ticks += 1
   ticks = @boats[index].ticks
@@ -214,6 +256,8 @@ fn Traffic.continue_crossing(edit self, index: Size, take crossing: Crossing) {
 
 fn Traffic.move_off(edit self, index: Size) {
   require index < @boats.size
+  claim @has_changed_only(index, old self)
+  claim @has_kept(index, old self, index) or @has_moved_off(index, old self)
 
   is_at_dock = is_dock(@ledger.tows[index].site())
   match @boats[index].phase {
