@@ -20,7 +20,7 @@ pub type Ledger {
       == (if @afloat.has(barge) { 1 } else { 0 })
   }
   // No barge is lost.
-  claim @launched == @afloat.size + @delivered
+  claim @launched == @afloat.size + @delivered and @delivered >= 0
   claim every barge in @afloat { barge.id < @launched }
   claim @fleets.size == @gauges.size
   claim every tow in @tows {
@@ -32,6 +32,11 @@ spec fn times_moored(fleets: [List<Barge>], barge: Barge) -> Int {
 }
 
 spec fn times_towed(tows: [Tow], barge: Barge) -> Int { tows.sum(tow => tow.copies_of(barge)) }
+
+// How many barges for `dock` are moored at `site`, or on their way to be.
+pub spec fn Ledger.booked(self, site: Site, dock: Site) -> Int {
+  @fleets[site].count(barge => barge.dock == dock) + @tows.sum(tow => tow.brings(site, dock))
+}
 
 // Whether two lists differ in no item but this one.
 pub spec fn differ_only_at<T: Equal>(index: Int, after: [T], before: [T]) -> Bool {

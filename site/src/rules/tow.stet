@@ -45,6 +45,11 @@ pub spec fn Tow.copies_of(self, barge: Barge) -> Int {
   @raft.count(lashed => lashed.barge == barge)
 }
 
+// How many barges that are bound for `dock` are to leave at `site`.
+pub spec fn Tow.brings(self, site: Site, dock: Site) -> Int {
+  @raft.count(lashed => lashed.barge.dock == dock and @route[lashed.stop] == site)
+}
+
 // Whether a barge that was meant to go to `route[wanted]` is to leave there, or else at its dock.
 spec fn Tow.honors(self, lashed: Lashed, wanted: Int) -> Bool {
   lashed.stop == wanted or (lashed.stop < wanted and @route[lashed.stop] == lashed.barge.dock)

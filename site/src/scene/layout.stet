@@ -66,7 +66,7 @@ fn tier_offset(dock: Site, bound_for: Site) -> F32 {
 // line is full, each of the rest lies outside the lane that it's waiting for.
 const anchorages_in_line = 7
 
-pub fn anchorage(dock: Site, number: Size, is_upbound: Bool) -> Vec2 {
+pub fn anchorage(dock: Site, number: Int, is_upbound: Bool) -> Vec2 {
   place = number % anchorages_in_line
   lengths = if place % 2 == 0 { -place / 2 } else { (place + 1) / 2 }
   side: F32 = if number < anchorages_in_line { 0 } else if is_upbound { 1 } else { -1 }

@@ -19,7 +19,7 @@ pub type Phase = turning | anchored | working | waiting | sailing | crossing(Cro
 // starts.
 pub data Boat {
   name: Text,
-  anchorage: Size,
+  anchorage: Int,
   phase: Phase = :anchored,
   ticks: Int = 0,
   is_retiring: Bool = false,

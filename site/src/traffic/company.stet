@@ -1,6 +1,6 @@
 // The watcher's towing company. It has a fixed number of towboats, earns a toll for each barge that
 // it delivers, and spends the tolls on locks, bends and grain.
-import ../rules/sections { Gauge }
+import ../rules/sections { Gauge, next_gauge }
 import ../rules/tow { Site }
 import ./boat { ticks_per_second }
 import ./river { run_between, site_named }
@@ -44,6 +44,7 @@ pub type Company {
   spent: Int = 0,
   crop_to_load: Int = 0,
 }
+  claim 0 <= @spent <= first_tolls + @traffic.ledger.delivered
 
 pub fn Company.new(seed: Int) -> Company {
   var company = Company { traffic: Traffic(seed) }
@@ -72,7 +73,11 @@ fn Company.take_census(edit self) {
   if @census.size > census_size { _ = @census.remove(0) }
 }
 
-pub fn Company.tolls(self) -> Int { first_tolls + @traffic.ledger.delivered - @spent }
+pub fn Company.tolls(self) -> Int {
+  claim result >= 0
+
+  first_tolls + @traffic.ledger.delivered - @spent
+}
 
 // Puts a spare towboat on a run between two docks, and returns its name.
 pub fn Company.draw_run(edit self, from: Site, to: Site) -> Text fails Refusal {
@@ -96,17 +101,34 @@ pub table price(gauge: Gauge) -> Int? {
 }
 
 pub fn Company.enlarge(edit self, site: Site) fails Refusal {
+  require site < @traffic.ledger.gauges.size
+  spec gauge = (old @traffic.ledger.gauges)[site]
+  claim succeeds == (price(gauge) is some(due) and due <= (old self).tolls())
+  claim if succeeds {
+    price(gauge) == (old self).tolls() - @tolls()
+      and @traffic.ledger.gauges[site] == next_gauge(gauge)
+  } else {
+    identical(self, old self)
+  }
+
   cost = price(@traffic.ledger.gauges[site]) else fail Refusal.full_size
   @pay(cost)
   @traffic.enlarge(site)
 }
 
 pub fn Company.buy_bumper_crop(edit self) fails Refusal {
+  claim succeeds == (bumper_crop_price <= (old self).tolls())
+  claim if succeeds {
+    @tolls() == (old self).tolls() - bumper_crop_price
+  } else {
+    identical(self, old self)
+  }
+
   @pay(bumper_crop_price)
   @crop_to_load += bumper_crop_size
 }
 
-fn Company.pay(edit self, cost: Int) fails Refusal {
+fn Company.pay(edit self, cost: Size) fails Refusal {
   if cost > @tolls() { fail Refusal.short_of_tolls(cost - @tolls()) }
   @spent += cost
 }

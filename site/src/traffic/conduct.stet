@@ -1,13 +1,15 @@
 // What's proved of every towboat, whatever it's doing. Traffic claims these.
 import ../rules/raft { Block, outline }
 import ../rules/sections { Gauge, fits, make_up }
-import ../rules/tow { Tow }
-import ./boat { Crossing, Phase }
+import ../rules/tow { Site, Tow }
+import ./boat { Boat, Crossing, Phase }
 import ./river { is_dock, is_narrows, is_sound, places }
 
-// A tow is on a run, and each of its barges is to leave at a dock.
+// A tow is on a run, and each of its barges is bound for a dock and is to leave at one.
 pub spec fn is_on_course(tow: Tow) -> Bool {
-  is_sound(tow.route) and every lashed in tow.raft { is_dock(tow.route[lashed.stop]) }
+  is_sound(tow.route) and every lashed in tow.raft {
+    is_dock(lashed.barge.dock) and is_dock(tow.route[lashed.stop])
+  }
 }
 
 // Whether a boat may be in this phase, where `gauge` is that of its tow's site. A raft is whole
@@ -23,6 +25,11 @@ pub spec fn suits(phase: Phase, tow: Tow, gauge: Gauge) -> Bool {
       and make_up(crossing.sections, tow.raft.size)
       and every section in crossing.sections { fits(section, gauge) }
   }
+}
+
+// A boat keeps its anchorage at a dock until it sets out along its route.
+pub spec fn anchorage_of(boat: Boat, tow: Tow) -> (Site, Int)? {
+  if tow.at == 0 { (tow.route[0], boat.anchorage) } else { none }
 }
 
 // The pieces that a boat has its raft in.

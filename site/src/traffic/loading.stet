@@ -12,6 +12,9 @@ pub data Choice { barge_index: Size, stop: Int }
 
 // Whether `site` can moor another barge for `dock`, counting those that are on their way there.
 pub fn has_mooring(ledger: Ledger, site: Site, dock: Site) -> Bool {
+  require site < ledger.fleets.size
+  claim result == (ledger.booked(site, dock) < tier_size)
+
   moored = ledger.fleets[site].count(barge => barge.dock == dock)
   coming = ledger.tows.sum(
     tow => tow.raft.count(lashed => lashed.barge.dock == dock and tow.route[lashed.stop] == site)
@@ -20,23 +23,23 @@ pub fn has_mooring(ledger: Ledger, site: Site, dock: Site) -> Bool {
   moored + coming < tier_size
 }
 
-spec fn is_good_stop(tow: Tow, stop: Int) -> Bool {
-  tow.at < stop < tow.route.size and is_dock(tow.route[stop])
+spec fn is_good_stop(ledger: Ledger, tow: Tow, dock: Site, stop: Int) -> Bool {
+  tow.at < stop < tow.route.size
+    and is_dock(tow.route[stop])
+    and (tow.route[stop] == dock or ledger.booked(tow.route[stop], dock) < tier_size)
 }
 
 // The next barge for a tow to take. It comes from the outer end of the longest tier that can go.
 pub fn choose_barge(ledger: Ledger, connections: Connections, tow: Tow) -> Choice? {
-  require tow.site() < ledger.fleets.size
+  proved require every site in tow.route { site < ledger.fleets.size }
   claim if result is some(choice) {
     not tow.is_full()
       and choice.barge_index < ledger.fleets[tow.site()].size
-      and is_dock(ledger.fleets[tow.site()][choice.barge_index].dock)
-      and is_good_stop(tow, choice.stop)
+      and is_good_stop(ledger, tow, ledger.fleets[tow.site()][choice.barge_index].dock, choice.stop)
   }
 
   if tow.is_full() { return none }
   fleet = ledger.fleets[tow.site()]
-  prove every dock in docks { is_dock(dock) }
   for dock in docks.sorted_by(dock => -fleet.count(barge => barge.dock == dock)) {
     barge_index = fleet.find_last_where(barge => barge.dock == dock) else continue
     stop = choose_stop(ledger, connections, tow, dock) else continue
@@ -47,7 +50,8 @@ pub fn choose_barge(ledger: Ledger, connections: Connections, tow: Tow) -> Choic
 }
 
 fn choose_stop(ledger: Ledger, connections: Connections, tow: Tow, dock: Site) -> Int? {
-  claim if result is some(stop) { is_good_stop(tow, stop) }
+  proved require every site in tow.route { site < ledger.fleets.size }
+  claim if result is some(stop) { is_good_stop(ledger, tow, dock, stop) }
 
   for stop in reverse tow.at + 1..tow.route.size {
     if not is_dock(tow.route[stop]) { continue }

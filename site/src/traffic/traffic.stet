@@ -5,10 +5,10 @@ import ../rules/raft { Block, outline, slot }
 import ../rules/sections { Gauge, fits }
 import ../rules/tow { Site }
 import ./boat { Boat, Crossing, Phase, sailing_ticks, stage_ticks, turning_ticks, tying_up_ticks }
-import ./conduct { is_fresh, is_on_course, may_become, pieces_of, suits }
+import ./conduct { anchorage_of, is_fresh, is_on_course, may_become, pieces_of, suits }
 import ./connections { Connections }
 import ./lanes
-import ./loading { choose_barge, has_mooring }
+import ./loading { choose_barge, has_mooring, tier_size }
 import ./river { docks, is_dock, is_narrows, places, run_between }
 
 part proofs/traffic
@@ -38,6 +38,29 @@ pub type Traffic {
   claim every index, tow in @ledger.tows {
     suits(@boats[index].phase, tow, @ledger.gauges[tow.site()])
   }
+  // A barge is moored only at a dock, and only while it's bound for another.
+  claim every site, fleet in @ledger.fleets {
+    every barge in fleet { is_dock(site) and is_dock(barge.dock) and barge.dock != site }
+  }
+  // There's a mooring for every barge that's moored, or that's on its way to change boats.
+  claim every site in 0..places.size {
+    every dock: Site { site == dock or @ledger.booked(site, dock) <= tier_size }
+  }
+  // No two boats have the same anchorage.
+  claim every one in 0..@boats.size {
+    held = anchorage_of(@boats[one], @ledger.tows[one])
+    held is none
+      or every other in 0..one { anchorage_of(@boats[other], @ledger.tows[other]) != held }
+  }
+
+pub proof fn no_tier_overflows(traffic: Traffic, site: Site, dock: Site) {
+  require site < traffic.ledger.fleets.size
+  claim traffic.ledger.fleets[site].count(barge => barge.dock == dock) <= 10
+
+  prove site == dock or traffic.ledger.booked(site, dock) <= 10
+  prove traffic.ledger.tows.sum(tow => tow.brings(site, dock)) >= 0
+  prove traffic.ledger.fleets[site].count(barge => barge.dock == site) == 0
+}
 
 // Each barge of a tow is in exactly one of the pieces that its boat holds, and each of those fits
 // the place where the tow is.
@@ -112,10 +135,13 @@ pub fn Traffic.enlarge(edit self, site: Site) { @ledger.enlarge(site) }
 
 // Loads a barge at one dock for another, unless it would have nowhere to moor.
 pub fn Traffic.load_barge(edit self, from: Site, to: Site) {
+  require is_dock(from) and is_dock(to)
+
   if from != to and has_mooring(@ledger, from, to) { @ledger.launch(from, to) }
 }
 
 pub fn Traffic.harvest(edit self) {
+  prove every dock in docks { is_dock(dock) }
   pair = @rng.sample(docks, 2)
   @load_barge(pair[0], pair[1])
 }
@@ -145,6 +171,8 @@ pub fn Traffic.tick(edit self) {
     any earlier in 0..old @boats.size { @has_moved_on(index, old self, earlier) }
   }
 
+  claim @ledger.delivered >= old @ledger.delivered
+
   @ticks += 1
   if @ticks % harvest_ticks == 0 { @harvest() }
   @move_boats()
@@ -152,11 +180,11 @@ pub fn Traffic.tick(edit self) {
 }
 
 fn Traffic.move_boats(edit self) {
-  claim @boats.size == old @boats.size
+  claim @follows(old self)
   claim every index in 0..@boats.size { @has_moved_on(index, old self, index) }
 
   for index in 0..@boats.size {
-    invariant @boats.size == old @boats.size
+    invariant @follows(old self)
     invariant every done in 0..index { @has_carried_on(done, old self) }
     invariant every other in index..@boats.size { @has_kept(other, old self, other) }
 
@@ -167,7 +195,7 @@ fn Traffic.move_boats(edit self) {
 
   // Of the boats that want a lane, the one that has waited longest asks first.
   for index in @boats.sorted_indexes((one, other) => one.ticks > other.ticks) {
-    invariant @boats.size == old @boats.size
+    invariant @follows(old self)
     invariant every other in 0..@boats.size {
       @has_kept(other, halfway, other) or @has_moved_off(other, halfway)
     }
@@ -177,6 +205,7 @@ fn Traffic.move_boats(edit self) {
 }
 
 fn Traffic.dismiss_retired(edit self) {
+  claim @ledger.delivered == old @ledger.delivered
   claim every index in 0..@boats.size {
     any earlier in 0..old @boats.size { @has_kept(index, old self, earlier) }
   }
@@ -204,34 +233,53 @@ fn Traffic.carry_on(edit self, index: Size) {
 
 fn Traffic.work(edit self, index: Size) {
   proved require @is_doing(index, :working)
+  claim @has_changed_only(index, old self) and @has_carried_on(index, old self)
 
   if @ledger.drop_off(index) is not none { return }
   if @ledger.tows[index].is_at_end() {
-    @boats[index].anchorage = @free_anchorage(@ledger.tows[index].site())
-    @ledger.turn(index)
-    @boats[index].begin(:turning)
+    @turn(index)
   } else if @boats[index].is_retiring or not @pick_up(index) {
     @boats[index].begin(:waiting)
   }
 }
 
-// A boat keeps its anchorage until it sets out along its route.
-fn Traffic.free_anchorage(self, dock: Site) -> Size {
-  var taken = List<Size>()
-  for index, tow in @ledger.tows {
-    if tow.at == 0 and tow.site() == dock { taken.push(@boats[index].anchorage) }
+fn Traffic.turn(edit self, index: Size) {
+  proved require @is_doing(index, :working) and @ledger.tows[index].may_turn()
+  claim @has_changed_only(index, old self) and @has_carried_on(index, old self)
+
+  @boats[index].anchorage = @free_anchorage(@ledger.tows[index].site())
+  @ledger.turn(index)
+  @boats[index].begin(:turning)
+}
+
+fn Traffic.free_anchorage(self, dock: Site) -> Int {
+  claim every index in 0..@boats.size {
+    anchorage_of(@boats[index], @ledger.tows[index]) != some((dock, result))
   }
 
-  var anchorage: Size = 0
-  while taken.has(anchorage) { anchorage += 1 }
+  var anchorage = 0
+  while @is_taken(dock, anchorage) { anchorage += 1 }
 
   anchorage
+}
+
+fn Traffic.is_taken(self, dock: Site, anchorage: Int) -> Bool {
+  claim result == any index, tow in @ledger.tows {
+    anchorage_of(@boats[index], tow) == some((dock, anchorage))
+  }
+
+  for index, tow in @ledger.tows {
+    if tow.at == 0 and tow.site() == dock and @boats[index].anchorage == anchorage { return true }
+  }
+
+  false
 }
 
 // Returns false if there's nothing more to take.
 fn Traffic.pick_up(edit self, index: Size) -> Bool {
   proved require @is_doing(index, :working)
   claim result or identical(self, old self)
+  claim @has_changed_only(index, old self) and @has_carried_on(index, old self)
 
   choice = choose_barge(@ledger, @connections, @ledger.tows[index]) else return false
   @ledger.pick_up(index, choice.barge_index, choice.stop)

@@ -9,8 +9,13 @@ spec fn Traffic.has_kept(self, index: Int, before: Traffic, earlier: Int) -> Boo
   @boats[index] == before.boats[earlier] and @ledger.tows[index] == before.ledger.tows[earlier]
 }
 
+// No boat has come or gone, and no delivery has been undone.
+spec fn Traffic.follows(self, before: Traffic) -> Bool {
+  @boats.size == before.boats.size and @ledger.delivered >= before.ledger.delivered
+}
+
 spec fn Traffic.has_changed_only(self, index: Int, before: Traffic) -> Bool {
-  @boats.size == before.boats.size
+  @follows(before)
     and every other in 0..@boats.size { other == index or @has_kept(other, before, other) }
 }
 
