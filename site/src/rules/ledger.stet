@@ -2,6 +2,7 @@
 // through these methods, so its rules hold whatever the towboats or the watcher decide.
 import ./raft { Block, slot }
 import ./sections { Gauge, cut, fits, make_up, next_gauge }
+import ./tally { tally }
 import ./tow { Barge, Lashed, Site, Tow }
 
 // `afloat` has the barges that have been launched and not yet delivered. `fleets` and `gauges` have
@@ -70,7 +71,7 @@ pub fn Ledger.launch(edit self, site: Site, dock: Site) {
   barge = Barge { id: @launched, dock }
   @afloat.add(barge)
   @fleets[site].push(barge)
-  @launched += 1
+  @launched = tally(@launched, 1)
 }
 
 // Moves a barge into a tow's raft, from the fleet where the tow is.
@@ -116,7 +117,7 @@ pub fn Ledger.drop_off(edit self, tow_index: Size) -> Barge? {
   barge = try @tows[tow_index].drop()
   if barge.dock == site {
     _ = @afloat.swap_remove(barge)
-    @delivered += 1
+    @delivered = tally(@delivered, 1)
   } else {
     @fleets[site].push(barge)
   }

@@ -1,9 +1,10 @@
 // The watcher's towing company. It has a fixed number of towboats, earns a toll for each barge that
 // it delivers, and spends the tolls on locks, bends and grain.
 import ../rules/sections { Gauge, next_gauge }
+import ../rules/tally { tally }
 import ../rules/tow { Site }
 import ./boat { ticks_per_second }
-import ./river { run_between, site_named }
+import ./river { is_narrows, run_between, site_named }
 import ./traffic { Traffic }
 
 pub const boat_names: List<Text> = [
@@ -59,6 +60,8 @@ pub fn Company.new(seed: Int) -> Company {
 }
 
 pub fn Company.tick(edit self) {
+  claim never panics except [tally]
+
   @traffic.tick()
   if @crop_to_load > 0 {
     @crop_to_load -= 1
@@ -76,11 +79,28 @@ fn Company.take_census(edit self) {
 pub fn Company.tolls(self) -> Int {
   claim result >= 0
 
-  first_tolls + @traffic.ledger.delivered - @spent
+  tally(@traffic.ledger.delivered, first_tolls) - @spent
+}
+
+// An order never moves a tow, or interrupts what its boat is doing. Only a tick does that.
+pub spec fn Company.leaves_tows_alone(self, before: Company) -> Bool {
+  @traffic.boats.size >= before.traffic.boats.size and every index, boat in before.traffic.boats {
+    @traffic.boats[index].phase == boat.phase
+      and @traffic.ledger.tows[index] == before.traffic.ledger.tows[index]
+  }
 }
 
 // Puts a spare towboat on a run between two docks, and returns its name.
 pub fn Company.draw_run(edit self, from: Site, to: Site) -> Text fails Refusal {
+  claim never panics except [tally]
+  claim @leaves_tows_alone(old self)
+  claim if succeeds {
+    @traffic.boats.last()?.name == result
+      and @traffic.ledger.tows.last()?.route == run_between(from, to)
+  } else {
+    identical(self, old self)
+  }
+
   if run_between(from, to) is none { fail Refusal.not_two_docks }
   name = boat_names.first_where(name => @traffic.boats.all(boat => boat.name != name))
     else fail Refusal.no_boat_left
@@ -89,6 +109,9 @@ pub fn Company.draw_run(edit self, from: Site, to: Site) -> Text fails Refusal {
 }
 
 pub fn Company.retire(edit self, name: Str) {
+  claim never panics except [tally]
+  claim @leaves_tows_alone(old self)
+
   @traffic.retire(@traffic.find_boat(name) else return)
 }
 
@@ -101,8 +124,9 @@ pub table price(gauge: Gauge) -> Int? {
 }
 
 pub fn Company.enlarge(edit self, site: Site) fails Refusal {
-  require site < @traffic.ledger.gauges.size
-  spec gauge = (old @traffic.ledger.gauges)[site]
+  claim never panics except [tally]
+  claim @leaves_tows_alone(old self)
+  spec gauge = (old @traffic.ledger.gauges).get(site) else Gauge.full
   claim succeeds == (price(gauge) is some(due) and due <= (old self).tolls())
   claim if succeeds {
     price(gauge) == (old self).tolls() - @tolls()
@@ -111,12 +135,15 @@ pub fn Company.enlarge(edit self, site: Site) fails Refusal {
     identical(self, old self)
   }
 
+  if not is_narrows(site) { fail Refusal.full_size }
   cost = price(@traffic.ledger.gauges[site]) else fail Refusal.full_size
   @pay(cost)
   @traffic.enlarge(site)
 }
 
 pub fn Company.buy_bumper_crop(edit self) fails Refusal {
+  claim never panics except [tally]
+  claim @leaves_tows_alone(old self)
   claim succeeds == (bumper_crop_price <= (old self).tolls())
   claim if succeeds {
     @tolls() == (old self).tolls() - bumper_crop_price
@@ -125,7 +152,7 @@ pub fn Company.buy_bumper_crop(edit self) fails Refusal {
   }
 
   @pay(bumper_crop_price)
-  @crop_to_load += bumper_crop_size
+  @crop_to_load = tally(@crop_to_load, bumper_crop_size)
 }
 
 fn Company.pay(edit self, cost: Size) fails Refusal {

@@ -16,6 +16,8 @@ test "tolls pay for enlargements, until they run out or there's nothing left to 
   tolls = company.tolls()
   for _ in 0..3 { company.enlarge(tide_lock) }
   expect company.enlarge(tide_lock) fails Refusal.full_size
+  expect company.enlarge(cornflower) fails Refusal.full_size
+  expect company.enlarge(places.size) fails Refusal.full_size
   for _ in 0..3 { company.enlarge(site_named("Mill Lock")) }
   company.enlarge(site_named("Otter Bend"))
   expect company.tolls() == tolls - 220

@@ -1,6 +1,7 @@
 // How the towboat runs connect the docks, so that a barge can find its way by changing boats.
+import ../rules/tally { tally }
 import ../rules/tow { Site }
-import ./river { docks, places }
+import ./river { docks, is_dock }
 
 // A change of boats is reckoned to take as long as sailing past this many sites.
 const change_cost = 4
@@ -19,7 +20,7 @@ pub fn Connections.new(routes: [List<Site>]) -> Connections {
       for to in docks {
         first = connections.cost(from, via) else continue
         second = connections.cost(via, to) else continue
-        connections.offer(from, to, first + second)
+        connections.offer(from, to, tally(first, second))
       }
     }
   }
@@ -30,14 +31,12 @@ pub fn Connections.new(routes: [List<Site>]) -> Connections {
 fn Connections.add_rides(edit self, route: [Site]) {
   for start, from in route {
     for end, to in route {
-      if places[from].kind == :dock and places[to].kind == :dock {
-        @offer(from, to, ride_cost(start, end))
-      }
+      if is_dock(from) and is_dock(to) { @offer(from, to, ride_cost(start, end)) }
     }
   }
 }
 
-fn ride_cost(start: Int, end: Int) -> Int { (end - start).abs() + change_cost }
+fn ride_cost(start: Size, end: Size) -> Int { (end - start).abs() + change_cost }
 
 fn Connections.offer(edit self, from: Site, to: Site, cost: Int) {
   @costs[(from, to)] = min(@cost(from, to) else cost, cost)
@@ -53,5 +52,5 @@ pub fn Connections.serves(self, dock: Site) -> Bool {
 // Whether a ride from `route[start]` to `route[end]` begins one of the best journeys to `dock`.
 pub fn Connections.is_best_ride(self, route: [Site], start: Int, end: Int, dock: Site) -> Bool {
   rest = @cost(route[end], dock) else return false
-  @cost(route[start], dock) == ride_cost(start, end) + rest
+  @cost(route[start], dock) == tally(rest, ride_cost(start, end))
 }

@@ -1,5 +1,6 @@
 // Which barges a towboat picks up at a dock, and how far it takes them.
 import ../rules/ledger { Ledger }
+import ../rules/tally { tally }
 import ../rules/tow { Site, Tow }
 import ./connections { Connections }
 import ./river { docks, is_dock }
@@ -15,12 +16,13 @@ pub fn has_mooring(ledger: Ledger, site: Site, dock: Site) -> Bool {
   require site < ledger.fleets.size
   claim result == (ledger.booked(site, dock) < tier_size)
 
-  moored = ledger.fleets[site].count(barge => barge.dock == dock)
-  coming = ledger.tows.sum(
-    tow => tow.raft.count(lashed => lashed.barge.dock == dock and tow.route[lashed.stop] == site)
-  )
+  var booked = ledger.fleets[site].count(barge => barge.dock == dock)
+  for tow in ledger.tows {
+    coming = tow.raft.count(lashed => lashed.barge.dock == dock and tow.route[lashed.stop] == site)
+    booked = tally(booked, coming)
+  }
 
-  moored + coming < tier_size
+  booked < tier_size
 }
 
 spec fn is_good_stop(ledger: Ledger, tow: Tow, dock: Site, stop: Int) -> Bool {

@@ -3,6 +3,7 @@ import random
 import ../rules/ledger { Ledger }
 import ../rules/raft { Block, outline, slot }
 import ../rules/sections { Gauge, fits }
+import ../rules/tally { tally }
 import ../rules/tow { Site }
 import ./boat { Boat, Crossing, Phase, sailing_ticks, stage_ticks, turning_ticks, tying_up_ticks }
 import ./conduct { anchorage_of, is_fresh, is_on_course, may_become, pieces_of, suits }
@@ -173,7 +174,7 @@ pub fn Traffic.tick(edit self) {
 
   claim @ledger.delivered >= old @ledger.delivered
 
-  @ticks += 1
+  @ticks = tally(@ticks, 1)
   if @ticks % harvest_ticks == 0 { @harvest() }
   @move_boats()
   @dismiss_retired()
@@ -217,8 +218,8 @@ fn Traffic.carry_on(edit self, index: Size) {
   require index < @boats.size
   claim @has_changed_only(index, old self) and @has_carried_on(index, old self)
 
-  @boats[index].ticks += 1
-  ticks = @boats[index].ticks
+  ticks = tally(@boats[index].ticks, 1)
+  @boats[index].ticks = ticks
   site = @ledger.tows[index].site()
   match @boats[index].phase {
     :turning if ticks >= turning_ticks => @boats[index].phase = :anchored
@@ -258,7 +259,7 @@ fn Traffic.free_anchorage(self, dock: Site) -> Int {
   }
 
   var anchorage = 0
-  while @is_taken(dock, anchorage) { anchorage += 1 }
+  while @is_taken(dock, anchorage) { anchorage = tally(anchorage, 1) }
 
   anchorage
 }
