@@ -1,5 +1,6 @@
 // The company and the scene that shows it, kept in step as time passes.
 import shading { Vec2 }
+import ./rules/tally { tally }
 import ./scene/berths { raft_berths }
 import ./scene/course { site_pose }
 import ./scene/scene { Scene }
@@ -19,7 +20,10 @@ pub fn World.new() -> World {
   World { scene: Scene(company.traffic), company }
 }
 
+// A panic here would stop the river.
 pub fn World.advance(edit self, seconds: F64) {
+  claim never panics except [tally]
+
   @seconds += seconds
   @unspent += seconds * F64(ticks_per_second)
   while @unspent >= 1.0 {

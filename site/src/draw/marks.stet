@@ -3,6 +3,7 @@ import shading { Vec2, fract, srgb }
 import ../rules/tow { Site }
 import ../scene/course { route_pose }
 import ../scene/layout { dock_center, dock_radius }
+import ../traffic/river { is_sound }
 import ./docks { dock_color }
 import ./shapes { Shape, disc }
 
@@ -14,6 +15,8 @@ pub fn dock_ring(dock: Site) -> Shape { disc(dock_center(dock), dock_radius, cha
 
 // Dots march along the river, and shade from the color of one dock to the other's.
 pub fn run_marks(route: [Site], time: F32) -> List<Shape> {
+  proved require is_sound(route)
+
   (first, last) = (route[0], route[route.size - 1])
   count = (route.size - 1) * dots_per_site
   dots = List.filled_by(count, index => {

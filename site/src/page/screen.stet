@@ -54,5 +54,5 @@ fn marks_at(time: F32) -> List<Shape> {
   name = bottom_bar.hovered else return []
   if camera.followed == name { return [] }
   (first, last) = game.world.company.traffic.ends_of(name) else return []
-  run_marks(river.route(first, last), time)
+  run_marks(river.run_between(first, last) else return [], time)
 }

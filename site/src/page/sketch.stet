@@ -42,8 +42,8 @@ pub fn cancel() { (@start, @is_dragging) = (none, false) }
 
 pub fn shapes(time: F32) -> List<Shape> {
   from = @start else return []
-  if dock_near(@pointer) is some(to) and to != from {
-    return run_marks(river.route(from, to), time)
+  if dock_near(@pointer) is some(to) and river.run_between(from, to) is some(route) {
+    return run_marks(route, time)
   }
 
   loose_marks(from, @pointer)

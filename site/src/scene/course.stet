@@ -1,7 +1,7 @@
 // The smooth line that the river takes through its sites.
 import shading { Vec2, vec2 }
 import ../rules/tow { Site }
-import ../traffic/river { places }
+import ../traffic/river { is_sound, places }
 import ./pose { Pose }
 
 // The way past a site at `middle`, between two of its neighbors.
@@ -28,6 +28,9 @@ pub fn curve_through(before: Site, middle: Site, after: Site) -> Curve {
 
 // The way upstream past a site. At either end of a stream, it's straight.
 pub fn upstream_curve(site: Site) -> Curve {
+  require site < places.size
+  claim never panics
+
   middle = point(site)
   has_next = places.get(site + 1)?.downstream == site
   before = places[site].downstream.map(below => point(below)) else (middle * 2 - point(site + 1))
@@ -39,6 +42,9 @@ pub fn site_pose(site: Site) -> Pose { upstream_curve(site).pose(0) }
 
 // The middle of the river partway along a route, where `along` counts sites from its start.
 pub fn route_pose(route: [Site], along: F32) -> Pose {
+  proved require is_sound(route)
+  claim never panics
+
   step = along.round().to_int_clamped(0, route.size - 1)
   rest = along - F32(step)
   if 0 < step < route.size - 1 {

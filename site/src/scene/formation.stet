@@ -1,10 +1,10 @@
 // Where a tow's raft lies on the map, whole or in sections, and where its towboat is.
 import shading { Vec2, clamp, direction, mix, sign, smoothstep, vec2 }
-import ../rules/raft { Block, Slot, Span, outline, slot }
+import ../rules/raft { Block, RaftSize, Slot, Span, outline, slot }
 import ../rules/sections { Gauge }
 import ../rules/tow { Tow }
 import ../traffic/boat { Boat, Crossing, tying_up_ticks }
-import ../traffic/river { heads_upstream, places }
+import ../traffic/river { heads_upstream, is_sound, places }
 import ./course { route_pose }
 import ./layout { anchorage, barge_length, barge_width, boat_length, channel_offset, lane_offset }
 import ./pose { Pose }
@@ -17,6 +17,10 @@ pub data Piece { block: Block, pose: Pose }
 
 // The towboat is behind the last piece.
 pub fn pieces(tow: Tow, boat: Boat) -> List<Piece> {
+  proved require is_sound(tow.route)
+  claim never panics
+  claim result.size == (if boat.phase is :crossing(under_way) { under_way.turn_count() } else { 1 })
+
   whole = outline(tow.raft.size)
   progress = F32(boat.progress(places[tow.site()].kind))
   :crossing(crossing) = boat.phase else {
@@ -44,12 +48,16 @@ pub fn pieces(tow: Tow, boat: Boat) -> List<Piece> {
 
 // Tows keep to the right, with the raft and its boat centered on a site.
 fn raft_pose(tow: Tow, along: F32) -> Pose {
+  proved require is_sound(tow.route)
+
   course_pose(tow, along).moved(boat_length / 2, lane_offset)
 }
 
 // Where the river curves to the right, a raft's ends would swing out over midstream, so it keeps
 // farther to the right, as far as the quays allow.
 fn course_pose(tow: Tow, along: F32) -> Pose {
+  proved require is_sound(tow.route)
+
   pose = route_pose(tow.route, along)
   swings = [-0.25, 0.38].map(end => pose.offset_of(route_pose(tow.route, along + F32(end)).at).y)
   pose.moved(0, clamp(max(swings[0], swings[1]), 0, 4))
@@ -76,6 +84,8 @@ fn passage(crossing: Crossing, progress: F32, offset: Vec2, channel: F32) -> Vec
 // Near the narrows a section follows the river's curve. Alongside its raft it goes straight, or it
 // would scrape its neighbors. A raft that's in one piece has none.
 fn section_pose(tow: Tow, crossing: Crossing, place: Vec2) -> Pose {
+  proved require is_sound(tow.route)
+
   curved = route_pose(tow.route, F32(tow.at) + place.x / approach_length).moved(0, place.y)
   if not crossing.is_cut() { return curved }
   side = sign(place.x)
@@ -112,7 +122,7 @@ pub fn Piece.slot_pose(self, place: Slot) -> Pose {
 }
 
 // Where a boat of this length pushes a piece of a raft: behind the last barge of its middle column.
-pub fn Piece.pushing_pose(self, raft_size: Size, length: F32) -> Pose {
+pub fn Piece.pushing_pose(self, raft_size: RaftSize, length: F32) -> Pose {
   slots = List.filled_by(raft_size, position => slot(position)).filter(place => @block.has(place))
   hindmost = slots.min_by(
     place => ((2 * place.column + 1 - @block.columns.from - @block.columns.to).abs(), -place.row)
@@ -121,6 +131,9 @@ pub fn Piece.pushing_pose(self, raft_size: Size, length: F32) -> Pose {
 }
 
 pub fn boat_pose(tow: Tow, boat: Boat) -> Pose {
+  proved require is_sound(tow.route)
+  claim never panics
+
   is_tying_up = boat.phase == :working and tow.at == 0 and boat.ticks < tying_up_ticks
   if boat.phase is :turning | :anchored or is_tying_up { return turning_pose(tow, boat) }
   all = pieces(tow, boat)
@@ -130,6 +143,8 @@ pub fn boat_pose(tow: Tow, boat: Boat) -> Pose {
 // A boat swings round in the lane that it came by, and sidles to its anchorage. From there it
 // sidles into the other lane, so it never passes over the boats that are anchored in line with it.
 fn turning_pose(tow: Tow, boat: Boat) -> Pose {
+  proved require is_sound(tow.route)
+
   dock = route_pose(tow.route, 0)
   anchor = dock.offset_of(anchorage(tow.site(), boat.anchorage, heads_upstream(tow.route, 0)))
 

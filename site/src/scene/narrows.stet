@@ -3,7 +3,7 @@ import shading { Vec2, clamp, mix, vec2 }
 import ../rules/sections { Gauge }
 import ../rules/tow { Site }
 import ../traffic/boat { Stage }
-import ../traffic/river { heads_upstream }
+import ../traffic/river { heads_upstream, places }
 import ../traffic/traffic { Traffic }
 import ./course { site_pose }
 import ./glide { glide_share }
@@ -20,7 +20,7 @@ pub data Narrows {
   spread: F32,
   upbound: Chamber = Chamber {},
   downbound: Chamber = Chamber {},
-}
+} where site < places.size
 
 pub fn Narrows.new(site: Site, gauge: Gauge) -> Narrows {
   Narrows { site, size: channel_size(gauge), spread: channel_offset(gauge) }

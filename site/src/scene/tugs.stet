@@ -14,6 +14,7 @@ pub const tug_length: F32 = 10
 // `side` is 1 for the tug that's upstream, and -1 for the other. `heading` says in the same way
 // which way the latest tow was going.
 pub type Tug { pub readonly site: Site, pub readonly glide: Glide, side: F32, heading: F32 = 1 }
+  where site < places.size
 
 pub fn Tug.new(site: Site, side: F32) -> Tug {
   Tug { site, side, glide: Glide(post(site, side, 1)) }
@@ -39,6 +40,8 @@ pub fn Tug.follow(edit self, traffic: Traffic, edit wake: Wake, seconds: F32) {
 
 // Where the tug has to be, if it's pushing one of this tow's sections.
 fn Tug.job(self, traffic: Traffic, index: Size) -> Pose? {
+  require index < traffic.boats.size
+
   (tow, boat) = (traffic.ledger.tows[index], traffic.boats[index])
   :crossing(crossing) = boat.phase else return none
   progress = boat.progress(places[@site].kind)

@@ -1,5 +1,6 @@
 // The foam that boats leave behind them.
 import shading { Vec2, direction, random }
+import ../rules/tally { tally }
 
 const puff_spacing: F32 = 2.5
 const lifetime: F32 = 2
@@ -31,6 +32,6 @@ pub fn Wake.settle(edit self, seconds: F32) {
 }
 
 fn Wake.chance(edit self) -> F32 {
-  @draws += 1
+  @draws = tally(@draws, 1)
   random(@draws)
 }

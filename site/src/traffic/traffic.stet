@@ -99,6 +99,8 @@ pub fn Traffic.queue_at(self, site: Site) -> Int {
 // How large a lock or a bend has been made so far. Its second channel can't be built while a raft
 // is going through in midstream.
 pub fn Traffic.built_gauge(self, site: Site) -> Gauge {
+  require site < places.size
+
   if @ledger.gauges[site] != :full { return @ledger.gauges[site] }
   for index, tow in @ledger.tows {
     :crossing(crossing) = @boats[index].phase else continue
