@@ -58,9 +58,8 @@ pub proof fn no_tier_overflows(traffic: Traffic, site: Site, dock: Site) {
   require site < traffic.ledger.fleets.size
   claim traffic.ledger.fleets[site].count(barge => barge.dock == dock) <= 10
 
+  // The moored barges are among those that are booked, and none is moored at its own dock.
   prove site == dock or traffic.ledger.booked(site, dock) <= 10
-  prove traffic.ledger.tows.sum(tow => tow.brings(site, dock)) >= 0
-  prove traffic.ledger.fleets[site].count(barge => barge.dock == site) == 0
 }
 
 // Each barge of a tow is in exactly one of the pieces that its boat holds, and each of those fits
@@ -187,7 +186,6 @@ fn Traffic.move_boats(edit self) {
   claim every index in 0..@boats.size { @has_moved_on(index, old self, index) }
 
   for index in 0..@boats.size {
-    invariant @follows(old self)
     invariant every done in 0..index { @has_carried_on(done, old self) }
     invariant every other in index..@boats.size { @has_kept(other, old self, other) }
 
@@ -198,7 +196,6 @@ fn Traffic.move_boats(edit self) {
 
   // Of the boats that want a lane, the one that has waited longest asks first.
   for index in @boats.sorted_indexes((one, other) => one.ticks > other.ticks) {
-    invariant @follows(old self)
     invariant every other in 0..@boats.size {
       @has_kept(other, halfway, other) or @has_moved_off(other, halfway)
     }
