@@ -3,10 +3,12 @@ import ../draw/docks { buildings, quay }
 import ../draw/pools { Pool, all_pools }
 import ../draw/shapes { Shape }
 import ../rules/sections { Gauge, cut }
-import ../traffic/boat { Boat, Crossing, Stage }
+import ../traffic/boat { Boat, Crossing, Phase, Stage, sailing_ticks }
 import ../traffic/company { Company, boat_names }
+import ../traffic/lanes { Lane }
 import ../traffic/orders { DockNumber, Order, obey }
 import ../traffic/river { narrows }
+import ./course { site_pose }
 import ./formation { boat_pose }
 import ./layout { barge_length, barge_width, boat_length }
 
@@ -214,7 +216,7 @@ test "a boat that ties up from any anchorage is clear of a full tow that has jus
   }
 }
 
-test "a section passes clear of its own raft, and of full tows that wait on both sides" {
+test "a section passes clear of its own raft, the banks, and full tows that wait on both sides" {
   set_time_limit(480s)
   (site, ahead, gauge) = (narrows[each(0..7)], each(1, -1), Gauge.all[each(0..4)])
   beyond = river.above(site + 1)[0]
@@ -226,22 +228,79 @@ test "a section passes clear of its own raft, and of full tows that wait on both
     phase: :waiting,
   }))
 
+  pools = all_pools().filter(pool => pool.is_within(200, site_pose(site).at))
   for size in [6, 12, 20, 25, 30] {
     (tow, sections) = (tow_at(route, 2, size), cut(size, gauge))
     for turn in 0..sections.size {
       for stage in [Stage.entering, Stage.leaving] {
         for ticks in 0..42 by 2 {
-          crossing = Crossing { sections, gauge, turn, stage }
-          expect_apart(
-            waiting + tow_hulls(tow, Boat {
-              name: "Ada",
-              anchorage: 0,
-              phase: :crossing(crossing),
-              ticks,
-            })
-          )
+          phase = Phase.crossing(Crossing { sections, gauge, turn, stage })
+          hulls = tow_hulls(tow, Boat { name: "Ada", anchorage: 0, phase, ticks })
+          expect_apart(waiting + hulls)
+          expect_afloat(hulls.map(hull => hull.pose.at), pools)
         }
       }
+    }
+  }
+}
+
+// A full tow partway from one site to the next, and the lanes that it holds.
+data Passing { held: List<Lane>, hulls: List<Hull> }
+
+fn Passing.new(tow: Tow, phase: Phase, ticks: Int) -> Passing {
+  boat = Boat { name: "Ada", anchorage: 0, phase, ticks }
+  var held = lanes.held(tow, phase)
+
+  // A tow doesn't stop in a fork, so as it leaves one, nobody has had time to come up behind it.
+  if phase == :sailing and ticks < 4 and places[tow.route[tow.at - 1]].kind == :fork {
+    held += lanes.needed(tow.route, tow.at - 2)
+  }
+
+  Passing { held, hulls: tow_hulls(tow, boat) }
+}
+
+fn every_passing() -> List<Passing> {
+  var all = List<Passing>(), stretches = Set<List<Site>>()
+  for route in river.docks.flat_map(
+    from => river.docks.filter_map(to => river.run_between(from, to))
+  ) {
+    for step in 1..route.size {
+      // Where a tow lies depends only on the few sites around it.
+      stretch: List<Site> = route[max(step - 2, 0)..min(step + 2, route.size)]
+      if stretches.has(stretch) { continue }
+      stretches.add(stretch)
+      tow = tow_at(route, step, 30)
+      for ticks in 2..=sailing_ticks by 2 { all.push(Passing(tow, :sailing, ticks)) }
+      if river.is_open_water(tow.site()) { all.push(Passing(tow, :waiting, 0)) }
+    }
+  }
+
+  all
+}
+
+fn anchored_hull(dock: Site, anchorage: Int) -> Hull {
+  tow = Tow(river.route(dock, river.docks[if dock == river.docks[0] { 1 } else { 0 }]))
+  boat_hull(tow, Boat { name: "Bess", anchorage })
+}
+
+fn may_be_together(one: Passing, other: Passing) -> Bool {
+  gauges = List.filled(places.size, Gauge.full)
+  not one.held.any(lane => other.held.any(rival => lanes.clash(lane, rival, gauges)))
+}
+
+test "wherever the rules of the road let full tows be, they're clear of the shore and of all boats" {
+  set_time_limit(480s)
+  (all, pools, works) = (every_passing(), all_pools(), dock_works())
+  anchored =
+    river.docks.flat_map(dock => List.filled_by(14, anchorage => anchored_hull(dock, anchorage)))
+  expect_afloat(anchored.map(hull => hull.pose.at), pools)
+  for index, one in all {
+    expect_apart(one.hulls + anchored)
+    expect_afloat(one.hulls.map(hull => hull.pose.at), pools)
+    expect_clear_of(works, one.hulls.map(hull => hull.pose.at))
+    for other in all[..index] {
+      is_near = (one.hulls[0].pose.at - other.hulls[0].pose.at).length() < 130
+      if is_near and may_be_together(one, other) { expect_apart(one.hulls + other.hulls) }
     }
   }
 }

@@ -4,7 +4,7 @@ import ../rules/raft { Block, RaftSize, Slot, Span, outline, slot }
 import ../rules/sections { Gauge }
 import ../rules/tow { Tow }
 import ../traffic/boat { Boat, Crossing, tying_up_ticks }
-import ../traffic/river { heads_upstream, is_sound, places }
+import ../traffic/river { is_sound, places }
 import ./course { route_pose }
 import ./layout { anchorage, barge_length, barge_width, boat_length, channel_offset, lane_offset }
 import ./pose { Pose }
@@ -54,13 +54,15 @@ fn raft_pose(tow: Tow, along: F32) -> Pose {
 }
 
 // Where the river curves to the right, a raft's ends would swing out over midstream, so it keeps
-// farther to the right, as far as the quays allow.
+// farther to the right, as far as the banks and quays allow.
 fn course_pose(tow: Tow, along: F32) -> Pose {
   proved require is_sound(tow.route)
 
   pose = route_pose(tow.route, along)
   swings = [-0.25, 0.38].map(end => pose.offset_of(route_pose(tow.route, along + F32(end)).at).y)
-  pose.moved(0, clamp(max(swings[0], swings[1]), 0, 4))
+  site = tow.route[along.round().to_int_clamped(0, tow.route.size - 1)]
+  leeway: F32 = if places[site].kind == :bend { 7 } else { 4 }
+  pose.moved(0, clamp(max(swings[0], swings[1]), 0, leeway))
 }
 
 // How far the section whose turn it is lies ahead of the narrows, and to the right. It pulls clear
@@ -146,14 +148,11 @@ fn turning_pose(tow: Tow, boat: Boat) -> Pose {
   proved require is_sound(tow.route)
 
   dock = route_pose(tow.route, 0)
-  anchor = dock.offset_of(anchorage(tow.site(), boat.anchorage, heads_upstream(tow.route, 0)))
-
-  // Any farther along a lane, it could meet the tow at the next site.
-  ahead = clamp(anchor.x, -49, 49)
-  if boat.phase == :working { return dock.moved(ahead, lane_offset) }
+  anchor = dock.offset_of(anchorage(tow.site(), boat.anchorage))
+  if boat.phase == :working { return dock.moved(anchor.x, lane_offset) }
   progress = F32(boat.progress(:dock))
   if progress >= 0.75 { return dock.moved(anchor.x, anchor.y) }
   swung = smoothstep(0, 0.4, progress)
-  pose = dock.moved(mix(boat_length / 2, ahead, swung), -lane_offset)
+  pose = dock.moved(mix(boat_length / 2, anchor.x, swung), -lane_offset)
   Pose { ..pose, facing: pose.facing.rotate(direction((1 - swung) * 3.14159)) }
 }

@@ -23,10 +23,11 @@ pub fn channel_offset(gauge: Gauge) -> F32 {
 pub const quay_distance: F32 = 138
 pub const basin_length: F32 = 134
 
-// The river grows with each dock that it drains. Between docks, it leaves room for rafts to swing.
+// The river grows with each dock that it drains. It leaves room for rafts to swing, and for boats
+// to anchor.
 const half_widths: List<F32> = List.filled_by(places.size, site => {
   drained = docks.count(dock => river.route(0, dock).has(site))
-  F32(drained) * 1.3 + (if places[site].kind == :dock { 51 } else { 53 })
+  F32(drained) * 1.3 + (if places[site].kind == :bend { 58 } else { 53 })
 })
 
 pub fn half_width(site: Site) -> F32 { half_widths[site] }
@@ -62,15 +63,20 @@ fn tier_offset(dock: Site, bound_for: Site) -> F32 {
   (F32(tier) - F32(docks.size - 2) / 2) * (barge_length + 2)
 }
 
-// Towboats anchor in a line between the two lanes, from the middle of the dock outward. Once that
-// line is full, each of the rest lies outside the lane that it's waiting for.
-const anchorages_in_line = 7
+// Towboats anchor in lines, which fill from the middle of the dock outward. The first is between
+// the lanes, the second is along the far bank, and the third is across the mouth of the basin.
+const anchorages_in_line = 5
 
-pub fn anchorage(dock: Site, number: Int, is_upbound: Bool) -> Vec2 {
+table line_distance(line: Int) -> F32 {
+  0    => 0
+  1    => -50
+  else => 50
+}
+
+pub fn anchorage(dock: Site, number: Int) -> Vec2 {
   place = number % anchorages_in_line
-  lengths = if place % 2 == 0 { -place / 2 } else { (place + 1) / 2 }
-  side: F32 = if number < anchorages_in_line { 0 } else if is_upbound { 1 } else { -1 }
-  site_pose(dock).moved(F32(lengths) * (boat_length + 1), side * (lane_offset * 2 + 2)).at
+  lengths = if place % 2 == 0 { place / 2 } else { -(place + 1) / 2 }
+  beside(dock, F32(lengths) * (boat_length + 1), line_distance(number / anchorages_in_line)).at
 }
 
 // Barges move about a dock along an aisle, between the moorings and the passing tows.

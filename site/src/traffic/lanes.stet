@@ -5,22 +5,30 @@
 import ../rules/sections { Gauge }
 import ../rules/tow { Site, Tow }
 import ./boat { Phase }
-import ./river { places }
+import ./river { Place, places }
 
 // The way through a site, from one of its neighbors to another.
-pub data Lane { site: Site, from: Int, to: Int }
+pub data Lane { site: Site, from: Int, to: Int, is_sharp: Bool = false }
 
-fn Lane.reversed(self) -> Lane { Lane { site: @site, from: @to, to: @from } }
+fn Lane.reversed(self) -> Lane { Lane { ..self, from: @to, to: @from } }
 
 fn lane_at(route: [Site], step: Int) -> Lane {
   site = route[step]
   if places[site].kind == :fork {
-    return Lane { site, from: route[step - 1], to: route[step + 1] }
+    (from, to) = (route[step - 1], route[step + 1])
+    return Lane { site, from, to, is_sharp: is_sharp(places[from], places[site], places[to]) }
   }
 
   // A route may end here, so go by its direction.
   ahead = if river.heads_upstream(route, step) { 1 } else { -1 }
   Lane { site, from: site - ahead, to: site + ahead }
+}
+
+// Whether the way through a fork turns by more than about 70 degrees, given that sites are some 120
+// apart.
+fn is_sharp(from: Place, fork: Place, to: Place) -> Bool {
+  (x, y) = (F64(fork.x), F64(fork.y))
+  (x - F64(from.x)) * (F64(to.x) - x) + (y - F64(from.y)) * (F64(to.y) - y) < 0.35 * 120 * 120
 }
 
 // The lanes that a tow needs before it can move to `route[step]`. It mustn't stop in a fork, a lock
@@ -48,7 +56,8 @@ fn under_way(tow: Tow) -> List<Lane> {
 }
 
 // Two tows can share a site only if it's at its full size, and they're going exactly opposite ways.
+// On a sharp turn a raft swings across both lanes.
 pub fn clash(one: Lane, other: Lane, gauges: [Gauge]) -> Bool {
   are_opposite = one.from == other.to and one.to == other.from
-  one.site == other.site and not (are_opposite and gauges[one.site] == :full)
+  one.site == other.site and not (are_opposite and not one.is_sharp and gauges[one.site] == :full)
 }

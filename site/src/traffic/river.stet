@@ -26,7 +26,7 @@ pub const places: List<Place> = join([
   [
     dock(2010, 800, "Port Amber", 0xffcf33, :right),
     water(1905, 765),
-    fork(1795, 745),
+    fork(1802, 743),
     water(1682, 752),
     lock(1550, 780, "Tide Lock", :left),
     water(1418, 808),

@@ -40,3 +40,11 @@ test "there's a run between any two docks, and between no other sites" {
     }
   }
 }
+
+// The claims share these three with the code.
+test "the docks, the narrows and the open water are told apart" {
+  sites = List.filled_by(places.size + 1, site => Size(site))
+  expect sites.filter(is_dock) == docks and docks.size == 9
+  expect sites.filter(is_narrows) == narrows and narrows.size == 7
+  expect sites.filter(is_open_water) == sites_of([:water, :dock])
+}
