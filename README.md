@@ -21,31 +21,48 @@ stet test     # runs the tests, of which the page's need Chromium and take a few
 
 ## The rules
 
-These are proved of the whole-number state in site/src/rules, which other code can change only
-through its methods.
+### Proved
+
+These hold of the whole-number state in site/src/rules and site/src/traffic, which other code can
+change only through its methods. So they hold after any orders and any number of ticks.
 
 - **Every barge is in exactly one place:** moored in one fleet, or lashed in one raft. None is lost,
   since the number launched always equals those afloat plus those delivered.
-- **When a raft is cut, each barge is in exactly one section, and each section fits** the lock or
-  bend where the tow is. It still fits if that's enlarged. That the towboats always stop to make this
-  cut, and take its sections through one at a time, is only tested.
+- **A barge goes only where its tow does.** It's picked up from the fleet where the tow is, and lashed
+  for the stop that was asked for, or for its dock if that comes first. It's dropped at that stop. At
+  its own dock it's delivered, and at any other it's moored there. It's moored nowhere but at a dock.
+- **Whatever enters a lock or a bend fits it,** even if that's enlarged meanwhile. The sections that a
+  boat holds are those of its raft: each barge is in exactly one, and none is empty.
+- **Each section goes through once.** A crossing starts with the first, never skips a stage or goes
+  back, and ends only when the last has left, with the same raft. No order interrupts it.
 - **A barge is dropped only from an outside edge** of its raft, and no other has to change its slot.
 - **A barge is never carried past its dock.** A tow can't move on from a dock while it has a barge
-  that's bound there. A dropped barge counts as delivered at its own dock, and at no other.
+  that's bound there.
 - **Those that leave soonest are outside.** No barge with a neighbor on all four sides has an earlier
   stop than one with an open side.
 - **A raft is a rectangle** whose gaps come to less than one row, and no two barges share a slot.
+- **A tier never has more than ten barges,** counting those that are on their way to it.
+- **No two boats are given the same anchorage** at a dock.
+- **Tolls never go below zero.** A purchase takes just its price, and one that's refused changes
+  nothing. It's refused only if the tolls fall short, or there's nothing to enlarge.
+- **No order can panic, and nor can the passing of time,** in the traffic or in the scene that follows
+  it. The one exception is a total, such as the count of ticks, that outgrows an Int.
 
-A few misuses, such as lashing a 31st barge or removing a boat that still has barges, are checked on
-every call, and would panic.
+The proofs stop there. They don't say that a boat ever moves, that the stop chosen for a barge is a
+good one, or where anything lies on the map. Setting up the opening river, draw/ and page/ aren't
+proved free of panics, and their indexes and sums are checked at run time. The claims take the map and
+the prices as given. That each run has the shape which the boats rely on is checked by the build.
 
-These are only tested:
+### Only tested
 
-- Under random orders, no two tows share a lane or a narrow channel, every boat gets to the end of
-  its run, no dock runs out of moorings, and the tolls never go below zero.
-- Barges find their way by changing boats.
-- In the first minutes of the opening traffic, barges' berths are on the water, and clear of each
-  other and of the quays. In a small lock, barges keep clear of the walls and of shut doors.
+- Under random orders, no two tows share a lane or a narrow channel, even while turning, and every
+  boat gets to the end of its run.
+- There's a run between any two docks, and barges find their way by changing boats.
+- With all 14 boats under random orders, the berths of barges and towboats are on the water, and clear
+  of the quays and of each other. Hulls may rub by up to 2 of the map's units, where a barge is 6.6
+  wide. Full tows are also tried all along every run, and on the way through every lock and bend.
+- Barges as they're drawn keep clear of a lock's walls and doors, and each is shut in on its way
+  through. That's tried at every size, both ways, and with enlargements partway through a crossing.
 - The picture has the water, land, docks, barges, towboats, tugs, wakes, locks, sandbars and runs
   where they should be, and the page's figures, signs and controls work.
 
@@ -54,7 +71,12 @@ These are only tested:
 - A barge comes into being in the shed where it's loaded, and ends in the shed where it's delivered.
 - A dock has ten moorings for each other dock, and stops loading for one whose moorings are full.
 - Not every count of barges makes a rectangle, so one side of a raft may be unfinished.
-- What's drawn glides after the state, so at a dock a barge may slide over others on its way.
+- A new boat, or one that has turned, lies at anchor by the dock until its lane is clear.
+- Tows take a sharp turn at a fork one at a time.
+- A raft finishes a crossing in the sections that it was cut into. If a second chamber or channel is
+  bought meanwhile, that's built once the raft is through.
+- What's drawn glides after the state, so at a dock a barge may slide over others on its way. So may a
+  towboat, if more than five are anchored there. Towboats and tugs may clip the end of a lock's wall.
 - Nothing is saved, and the river starts the same way at each visit.
 
 ## The code
@@ -62,7 +84,7 @@ These are only tested:
 | In site/src | |
 |-|-|
 | rules/ | Rafts, sections, tows and the ledger of barges, with their claims. Start with raft.stet. |
-| traffic/ | The river, what the boats decide, the rules of the road, and the company's tolls. |
+| traffic/ | The river, what the boats decide, the rules of the road, and the company's tolls. What's claimed of each boat is in conduct.stet. |
 | scene/ | Where all of that lies on the map, and how it glides there. |
 | draw/ | The shaders. There are no images, and nearly everything is a box with rounded corners. |
 | page/ | The bars, the signs, the camera and the pointer. |
