@@ -140,3 +140,15 @@ test "barges keep clear of locks that grow in busy traffic, until tows meet in t
 
   expect meetings > 100
 }
+
+test "a section leaves Mill Lock without touching its wall, at 60 frames a second" {
+  set_time_limit(480s)
+  var lockage = Lockage(:mill, :small, false, 10)
+  while lockage.traffic.boats[0].phase is :crossing(_) {
+    lockage.traffic.tick()
+    for _ in 0..3 {
+      lockage.scene.follow(lockage.traffic, 1 / F32(60))
+      for lock in lockage.scene.narrows { expect_barges_clear_of(lock, lockage.scene) }
+    }
+  }
+}
