@@ -1,33 +1,50 @@
+import ../draw/chart { Ground }
 import ../draw/locks { lock_shapes }
+import ../draw/shapes { Shape }
+import ../draw/shoals { Shoal }
+import ../draw/vessels { vessel_shapes }
 import ../rules/tow { Barge }
 import ../traffic/boat { ticks_per_second }
 import ../traffic/company { Company }
 import ../traffic/river { docks, site_named }
 import ./scene { Scene }
 
-// Points all over a barge as it's drawn, which is a little smaller than its room in a raft.
-fn points_on(barge: Pose) -> List<Vec2> {
+// Every barge, towboat and tug as it's drawn. Only a hull casts a shadow.
+fn hulls_of(scene: Scene) -> List<Shape> { vessel_shapes(scene).filter(shape => shape.height > 0) }
+
+fn points_on(hull: Shape) -> List<Vec2> {
   var points = List<Vec2>()
   for eighth in -4..=4 {
     for side in -1..=1 {
-      ahead = (barge_length - 0.8) * F32(eighth) / 8
-      points.push(barge.moved(ahead, (barge_width - 0.8) * F32(side) / 2).at)
+      points.push(hull.pose.moved(hull.size.x * F32(eighth) / 8, hull.size.y * F32(side) / 2).at)
     }
   }
 
-  points
+  // A boat's corners are rounded off.
+  points.filter(point => hull.distance(point) < 0.3)
 }
 
-// This goes by the shapes that are drawn, and knows nothing of which chamber a tow should use.
-fn expect_barges_clear_of(lock: Narrows, scene: Scene) {
-  (shapes, center) = (lock_shapes(lock), site_pose(lock.site).at)
-  for _, floating in scene.flotilla.barges {
-    if (floating.glide.pose.at - center).length() > 70 { continue }
-    for point in points_on(floating.glide.pose) {
-      beneath = shapes.last_where(shape => shape.distance(point) < 0) else continue
-      expect beneath.finish is :pool | :rapids
-    }
+// This goes by what's drawn, and knows nothing of which channel a tow should use.
+fn expect_clear_of(narrows: Narrows, hulls: [Shape]) {
+  center = site_pose(narrows.site).at
+  points = hulls.filter(hull => (hull.pose.at - center).length() < 80).flat_map(points_on)
+  if places[narrows.site].kind == :lock {
+    shapes = lock_shapes(narrows)
+    expect points.filter(point => is_built_on(shapes, point)) == []
+  } else {
+    shoal = Shoal(narrows)
+    expect points.filter(point => is_dry(shoal, point)) == []
   }
+}
+
+fn is_built_on(lock: [Shape], at: Vec2) -> Bool {
+  top = lock.last_where(shape => shape.distance(at) < 0) else return false
+  top.finish is not :pool | :rapids
+}
+
+fn is_dry(shoal: Shoal, at: Vec2) -> Bool {
+  midstream = Ground { depth: 50, sunward_depth: 50, woodland: 0, mottle: 0 }
+  shoal.color_at(at, midstream, 0.01).a > 0.9
 }
 
 // A door that's wide open has the same level of water on both sides.
@@ -47,21 +64,29 @@ fn Narrows.shuts_in(self, at: Vec2) -> Bool {
   })
 }
 
-// Each lock, and the ends of a run that goes through it.
-table Lock | title: Str    | below: Str      | above: Str {
-  tide     | "Tide Lock"   | "Port Amber"    | "Heather Falls"
-  high     | "High Lock"   | "Port Amber"    | "Heather Falls"
-  mill     | "Mill Lock"   | "Heather Falls" | "Fern Hollow"
-  quarry   | "Quarry Lock" | "Port Amber"    | "Marigold"
+// Each lock and bend, and the ends of a run that goes through it.
+table Reach | title: Str      | below: Str      | above: Str {
+  tide      | "Tide Lock"     | "Port Amber"    | "Heather Falls"
+  high      | "High Lock"     | "Port Amber"    | "Heather Falls"
+  mill      | "Mill Lock"     | "Heather Falls" | "Fern Hollow"
+  quarry    | "Quarry Lock"   | "Port Amber"    | "Marigold"
+  elbow     | "Devil's Elbow" | "Port Amber"    | "Heather Falls"
+  heron     | "Heron Bend"    | "Heather Falls" | "Rosebank"
+  otter     | "Otter Bend"    | "Port Amber"    | "Mint Creek"
 }
 
-// One tow's way through a lock. `shut_in` has the barges that have been behind both of its doors.
+const all_locks: List<Reach> = [:tide, :high, :mill, :quarry]
+const all_bends: List<Reach> = [:elbow, :heron, :otter]
+
+// One tow's way through a lock or a bend. `shut_in` has the barges that have been behind both of a
+// lock's doors.
 data Lockage { site: Site, traffic: Traffic, scene: Scene, shut_in: Set<Barge> = Set() }
 
-// The tow has just reached the lock. It has `load` barges from each dock behind it for each dock
+// The tow has just reached the narrows. It has `load` barges from each dock behind it for each dock
 // that's ahead.
-fn Lockage.new(lock: Lock, gauge: Gauge, is_upbound: Bool, load: Int) -> Lockage {
-  (site, below, above) = (site_named(lock.title), site_named(lock.below), site_named(lock.above))
+fn Lockage.new(reach: Reach, gauge: Gauge, is_upbound: Bool, load: Int) -> Lockage {
+  site = site_named(reach.title)
+  (below, above) = (site_named(reach.below), site_named(reach.above))
   (first, last) = if is_upbound { (below, above) } else { (above, below) }
   var traffic = Traffic(1)
   while traffic.ledger.gauges[site] != gauge { traffic.enlarge(site) }
@@ -81,24 +106,46 @@ fn docks_between(from: Site, to: Site) -> List<Site> {
   river.route(from, to).filter(site => docks.has(site))
 }
 
-fn Lockage.tick_and_check(edit self) {
+fn Lockage.tick_and_check(edit self, frames: Int = 1) {
   @traffic.tick()
-  @scene.follow(@traffic, 1 / F32(ticks_per_second))
-  lock = @scene.narrows.first_where(narrows => narrows.site == @site) else panic("it isn't shown")
-  expect_barges_clear_of(lock, @scene)
-  expect_water_held_by(lock)
-  for barge, floating in @scene.flotilla.barges {
-    if lock.shuts_in(floating.glide.pose.at) { @shut_in.add(barge) }
+  for _ in 0..frames {
+    @scene.follow(@traffic, 1 / F32(ticks_per_second * frames))
+    @check()
   }
 }
 
-test "at any size and either way, a lock shuts each barge in, and no wall or door touches it" {
-  set_time_limit(480s)
-  var lockage = Lockage(Lock.all[each(0..4)], Gauge.all[each(0..4)], each(true, false), each(2, 10))
-  barges = Set.of(lockage.traffic.ledger.tows[0].raft.map(lashed => lashed.barge))
-  while lockage.traffic.boats[0].phase is :crossing(_) { lockage.tick_and_check() }
+fn Lockage.check(edit self) {
+  narrows = @scene.narrows.first_where(shown => shown.site == @site) else panic("it isn't shown")
+  expect_clear_of(narrows, hulls_of(@scene))
+  if places[@site].kind != :lock { return }
+  expect_water_held_by(narrows)
+  for barge, floating in @scene.flotilla.barges {
+    if narrows.shuts_in(floating.glide.pose.at) { @shut_in.add(barge) }
+  }
+}
 
-  expect barges.size >= 4 and lockage.shut_in == barges
+// A load, and the frames in each tick. What glides cuts corners more at a higher frame rate.
+fn each_load_and_frames() -> (Int, Int) { each((2, 1), (10, 1), (1, 3), (6, 3), (2, 6), (10, 6)) }
+
+test "at any size and either way, no barge, towboat or tug lies on a bend's sandbars" {
+  set_time_limit(480s)
+  (load, frames) = each_load_and_frames()
+  var lockage = Lockage(all_bends[each(0..3)], Gauge.all[each(0..4)], each(true, false), load)
+  while lockage.traffic.ledger.tows[0].site() == lockage.site {
+    lockage.tick_and_check(frames: frames)
+  }
+
+  for _ in 0..ticks_per_second { lockage.tick_and_check(frames: frames) }
+}
+
+test "at any size and either way, a lock shuts each barge in, and no wall or door touches a hull" {
+  set_time_limit(480s)
+  (load, frames) = each_load_and_frames()
+  var lockage = Lockage(all_locks[each(0..4)], Gauge.all[each(0..4)], each(true, false), load)
+  barges = Set.of(lockage.traffic.ledger.tows[0].raft.map(lashed => lashed.barge))
+  while lockage.traffic.boats[0].phase is :crossing(_) { lockage.tick_and_check(frames: frames) }
+
+  expect barges.size >= 2 * load and lockage.shut_in == barges
 }
 
 test "so does a lock that's enlarged partway through a crossing, by one size or several" {
@@ -120,7 +167,7 @@ test "so does a lock that's enlarged partway through a crossing, by one size or 
   expect lockage.shut_in.size == 30
 }
 
-test "barges keep clear of locks that grow in busy traffic, until tows meet in their two chambers" {
+test "hulls keep clear of narrows that grow in busy traffic, until tows meet in two chambers" {
   set_time_limit(480s)
   var traffic = copy Company(each(1..4)).traffic
   var scene = Scene(traffic), meetings = 0
@@ -131,8 +178,9 @@ test "barges keep clear of locks that grow in busy traffic, until tows meet in t
 
     traffic.tick()
     scene.follow(traffic, 1 / F32(ticks_per_second))
+    hulls = hulls_of(scene)
+    for narrows in scene.narrows { expect_clear_of(narrows, hulls) }
     for lock in scene.narrows.filter(narrows => river.places[narrows.site].kind == :lock) {
-      expect_barges_clear_of(lock, scene)
       expect_water_held_by(lock)
       if traffic.ledger.tows.count(tow => tow.site() == lock.site) == 2 { meetings += 1 }
     }
@@ -144,11 +192,5 @@ test "barges keep clear of locks that grow in busy traffic, until tows meet in t
 test "a section leaves Mill Lock without touching its wall, at 60 frames a second" {
   set_time_limit(480s)
   var lockage = Lockage(:mill, :small, false, 10)
-  while lockage.traffic.boats[0].phase is :crossing(_) {
-    lockage.traffic.tick()
-    for _ in 0..3 {
-      lockage.scene.follow(lockage.traffic, 1 / F32(60))
-      for lock in lockage.scene.narrows { expect_barges_clear_of(lock, lockage.scene) }
-    }
-  }
+  while lockage.traffic.boats[0].phase is :crossing(_) { lockage.tick_and_check(frames: 3) }
 }
