@@ -61,8 +61,9 @@ the prices as given. That each run has the shape which the boats rely on is chec
 - With all 14 boats under random orders, the berths of barges and towboats are on the water, and clear
   of the quays and of each other. Hulls may rub by up to 2 of the map's units, where a barge is 6.6
   wide. Full tows are also tried all along every run, and on the way through every lock and bend.
-- Barges as they're drawn keep clear of a lock's walls and doors, and each is shut in on its way
-  through. That's tried at every size, both ways, and with enlargements partway through a crossing.
+- Barges, towboats and tugs as they're drawn keep clear of walls, doors and sandbars, and a lock shuts
+  each barge in on its way through. That's tried at every size, both ways, at 20 to 120 frames for each
+  second of the river's time, and with enlargements partway through a crossing.
 - The picture has the water, land, docks, barges, towboats, tugs, wakes, locks, sandbars and runs
   where they should be, and the page's figures, signs and controls work.
 
@@ -76,7 +77,7 @@ the prices as given. That each run has the shape which the boats rely on is chec
 - A raft finishes a crossing in the sections that it was cut into. If a second chamber or channel is
   bought meanwhile, that's built once the raft is through.
 - What's drawn glides after the state, so at a dock a barge may slide over others on its way. So may a
-  towboat, if more than five are anchored there. Towboats and tugs may clip the end of a lock's wall.
+  towboat, if more than five are anchored there.
 - Nothing is saved, and the river starts the same way at each visit.
 
 ## The code

@@ -68,6 +68,6 @@ fn chamber_shapes(chamber: Chamber, pose: Pose, size: Vec2) -> List<Shape> {
 fn doors(sill: Pose, width: F32, openness: F32) -> List<Shape> {
   [width / 2 + 1, -width / 2 - 1].map(side => {
     post = sill.moved(0, side).at
-    line(post, sill.moved(2, 0).at.mix(post, openness), 2.6, door_paint)
+    line(post, sill.moved(1.2, 0).at.mix(post, openness), 2.6, door_paint)
   })
 }

@@ -36,5 +36,5 @@ fn Shoal.height(self, at: Vec2) -> F32 {
   slope = 2 * @veer * offset.x
   from_midstream = (offset.y - @veer * offset.x * offset.x) / sqrt(1 + slope * slope)
   along = offset.x + from_midstream * slope * 0.7
-  abs(from_midstream) - @clearance - smoothstep(16, 80, abs(along)) * 62
+  abs(from_midstream) - @clearance - smoothstep(8, 56, abs(along)) * 62
 }

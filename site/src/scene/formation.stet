@@ -32,11 +32,7 @@ pub fn pieces(tow: Tow, boat: Boat) -> List<Piece> {
   List.filled_by(sections.size, turn => {
     offset = middle(sections[turn]) - middle(whole)
     pose = if turn == crossing.turn {
-      section_pose(
-        tow,
-        crossing,
-        passage(crossing, progress, offset, channel_offset(crossing.gauge)),
-      )
+      section_pose(tow, crossing, passage(crossing, progress, sections[turn], offset))
     } else {
       step = if turn < crossing.turn { tow.at + 1 } else { tow.at - 1 }
       raft_pose(tow, F32(step)).moved(offset.x, offset.y)
@@ -67,7 +63,8 @@ fn course_pose(tow: Tow, along: F32) -> Pose {
 
 // How far the section whose turn it is lies ahead of the narrows, and to the right. It pulls clear
 // of its raft, sidles into the channel, and does the reverse on the far side.
-fn passage(crossing: Crossing, progress: F32, offset: Vec2, channel: F32) -> Vec2 {
+fn passage(crossing: Crossing, progress: F32, section: Block, offset: Vec2) -> Vec2 {
+  channel = channel_offset(crossing.gauge)
   home = offset + vec2(boat_length / 2, lane_offset)
   (start, end) = (home - vec2(approach_length, 0), home + vec2(approach_length, 0))
   inside = vec2(boat_length / 2, channel)
@@ -75,11 +72,15 @@ fn passage(crossing: Crossing, progress: F32, offset: Vec2, channel: F32) -> Vec
   // It stops at the channel's mouth, so that what glides after it is lined up before it goes in.
   mouth = vec2(-61, channel)
   way_in = [start, vec2(-69, home.y), mouth, mouth, inside]
+
+  // Until the boat behind it is out too, it sidles only far enough to pass a tow that's waiting.
+  passing = max(channel, F32(section.columns.size()) * barge_width / 2 - 5)
+  way_out = [inside, vec2(63, channel), vec2(67, passing), vec2(81, passing), vec2(82, home.y), end]
   match crossing.stage {
     :readying => start
     :entering => partway(way_in, progress, shortest_leg: if crossing.is_cut() { 25 } else { 0 })
     :lifting => inside
-    :leaving => partway([inside, vec2(61, channel), vec2(70, home.y), end], progress)
+    :leaving => partway(way_out, progress, shortest_leg: if channel == 0 { 25 } else { 0 })
   }
 }
 
@@ -124,11 +125,14 @@ pub fn Piece.slot_pose(self, place: Slot) -> Pose {
 }
 
 // Where a boat of this length pushes a piece of a raft: behind the last barge of its middle column.
+// Of two, it takes the left, which leaves it room in a lock when the piece sidles to the right.
 pub fn Piece.pushing_pose(self, raft_size: RaftSize, length: F32) -> Pose {
   slots = List.filled_by(raft_size, position => slot(position)).filter(place => @block.has(place))
-  hindmost = slots.min_by(
-    place => ((2 * place.column + 1 - @block.columns.from - @block.columns.to).abs(), -place.row)
-  ) else return @pose.moved(-length, 0)
+  hindmost = slots.min_by(place => {
+    off_center = (2 * place.column + 1 - @block.columns.from - @block.columns.to).abs()
+    (off_center, -place.row, place.column)
+  }) else return @pose.moved(-length, 0)
+
   @slot_pose(hindmost).moved(-(barge_length + length) / 2, 0)
 }
 

@@ -28,7 +28,7 @@ pub fn Narrows.new(site: Site, gauge: Gauge) -> Narrows {
 
 // A channel has room for the largest section and a boat behind it.
 fn channel_size(gauge: Gauge) -> Vec2 {
-  vec2(F32(gauge.length) * barge_length + boat_length + 7, F32(gauge.width) * barge_width + 4)
+  vec2(F32(gauge.length) * barge_length + boat_length + 7, F32(gauge.width) * barge_width + 5)
 }
 
 // The middle of a channel, facing upstream.
@@ -61,7 +61,7 @@ fn chamber_at(stage: Stage, progress: F64, is_upbound: Bool) -> Chamber {
   chamber = match stage {
     :readying if progress < 0.8 => Chamber {}
     :readying | :entering => Chamber { lower_door: 1 }
-    :lifting if progress < 0.15 => Chamber { lower_door: 1 }
+    :lifting if progress < 0.27 => Chamber { lower_door: 1 }
     :lifting if progress < 0.8 => Chamber { level: 1 }
     :lifting | :leaving => Chamber { level: 1, upper_door: 1 }
   }

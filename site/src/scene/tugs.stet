@@ -45,9 +45,11 @@ fn Tug.job(self, traffic: Traffic, index: Size) -> Pose? {
   (tow, boat) = (traffic.ledger.tows[index], traffic.boats[index])
   :crossing(crossing) = boat.phase else return none
   progress = boat.progress(places[@site].kind)
+
+  // A tug glides straight to and from its post, so it mustn't start or finish behind a wall.
   is_needed = match crossing.stage {
-    :entering => @side != @heading and 0.25 < progress < 0.95
-    :leaving => @side == @heading and 0.15 < progress
+    :entering => @side != @heading and 0.25 < progress < 0.92
+    :leaving => @side == @heading and 0.35 < progress
     :readying | :lifting => false
   }
 

@@ -53,9 +53,9 @@ pub const places: List<Place> = join([
   ],
   [
     water(1250, 900),
-    water(1160, 968),
-    lock(1028, 998, "Mill Lock", :left),
-    water(896, 1028),
+    water(1153, 957),
+    lock(1023, 993, "Mill Lock", :left),
+    water(893, 1029),
     dock(785, 1020, "Fern Hollow", 0x9bdb3c, :right),
   ],
   [
