@@ -80,6 +80,18 @@ test "more runs and larger locks more than halve the waiting fleets" {
   expect busy.census.size == 48 and busy.census.sum() * 2 < idle.census.sum()
 }
 
+test "a lock or a bend that has no tow in it or beside it isn't said to hold any up" {
+  set_time_limit(480s)
+  var company = Company(1)
+  company.draw_more_runs()
+  for _ in 0..600 {
+    company.run(1)
+    for site in narrows.filter(site => company.traffic.queue_at(site) > 0) {
+      expect company.traffic.ledger.tows.any(tow => (tow.site() - site).abs() <= 1)
+    }
+  }
+}
+
 // ## Whatever the watcher does
 
 // This goes by where the tows are, and knows nothing of the lanes that they hold.
