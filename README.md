@@ -73,6 +73,8 @@ the prices as given. That each run has the shape which the boats rely on is chec
 - A dock has ten moorings for each other dock, and stops loading for one whose moorings are full.
 - Not every count of barges makes a rectangle, so one side of a raft may be unfinished.
 - A new boat, or one that has turned, lies at anchor by the dock until its lane is clear.
+- A sign counts the tows that are held up by the raft in its lock or bend, even if they're bound
+  elsewhere.
 - Tows take a sharp turn at a fork one at a time.
 - A raft finishes a crossing in the sections that it was cut into. If a second chamber or channel is
   bought meanwhile, that's built once the raft is through.

@@ -8,7 +8,7 @@ import ../rules/tow { Site }
 import ./boat { Boat, Crossing, Phase, sailing_ticks, stage_ticks, turning_ticks, tying_up_ticks }
 import ./conduct { anchorage_of, is_fresh, is_on_course, may_become, pieces_of, suits }
 import ./connections { Connections }
-import ./lanes
+import ./lanes { Lane }
 import ./loading { choose_barge, has_mooring, tier_size }
 import ./river { docks, is_dock, is_narrows, places, run_between }
 
@@ -83,16 +83,24 @@ pub fn Traffic.towed_count(self) -> Int { @ledger.tows.sum(tow => tow.raft.size)
 
 pub fn Traffic.find_boat(self, name: Str) -> Int? { @boats.find_where(boat => boat.name == name) }
 
-// How many tows are held up with this lock or bend as the next one ahead of them.
+// How many tows are held up by a raft that's going through this lock or bend. They may be waiting
+// for the raft itself or for another tow in its queue, wherever they're bound.
 pub fn Traffic.queue_at(self, site: Site) -> Int {
-  var count = 0
+  var line = List<Size>(), next = 0
   for index, tow in @ledger.tows {
-    is_held_up = @boats[index].phase == :waiting and @boats[index].ticks > held_up_ticks
-    next = tow.route[tow.at + 1..].first_where(ahead => river.narrows.has(ahead))
-    if is_held_up and next == site { count += 1 }
+    if tow.site() == site and @boats[index].phase is :crossing(_) { line.push(index) }
   }
 
-  count
+  while next < line.size {
+    for index, tow in @ledger.tows {
+      if @boats[index].phase != :waiting or line.has(index) { continue }
+      if @blocks(line[next], lanes.needed(tow.route, tow.at + 1)) { line.push(index) }
+    }
+
+    next += 1
+  }
+
+  line.count(index => @boats[index].phase == :waiting and @boats[index].ticks > held_up_ticks)
 }
 
 // How large a lock or a bend has been made so far. Its second channel can't be built while a raft
@@ -321,14 +329,19 @@ fn Traffic.move_off(edit self, index: Size) {
 // Whether no other boat holds a lane that this one needs, to move to a step of its route.
 fn Traffic.is_clear(self, index: Size, step: Int) -> Bool {
   needed = lanes.needed(@ledger.tows[index].route, step)
-  for other, tow in @ledger.tows {
-    if other == index { continue }
-    for held in lanes.held(tow, @boats[other].phase) {
-      if needed.any(lane => lanes.clash(lane, held, @ledger.gauges)) { return false }
-    }
+  for other in 0..@boats.size {
+    if other != index and @blocks(other, needed) { return false }
   }
 
   true
+}
+
+fn Traffic.blocks(self, index: Size, needed: [Lane]) -> Bool {
+  for held in lanes.held(@ledger.tows[index], @boats[index].phase) {
+    if needed.any(lane => lanes.clash(lane, held, @ledger.gauges)) { return true }
+  }
+
+  false
 }
 
 fn Traffic.enter_next_site(edit self, index: Size) {
