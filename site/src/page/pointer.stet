@@ -1,24 +1,34 @@
 // What the mouse and fingers do on the map. A drag from a dock draws a run, and any other pans.
+import page
 import shading { Vec2 }
 import extra/gestures
 import ../rules/tow { Site }
-import ../scene/layout { dock_at }
+import ../scene/layout { dock_at, dock_near }
+import ../traffic/river { docks }
 import ./camera
 import ./game
 import ./sketch
 
 var pointers = gestures.Pointers()
 
-// A dock's sign sets this just before the press reaches the map.
-var pressed_dock: Site? = none
-
 fn on_map(event: PointerEvent) -> Vec2 { camera.lens.to_map(event.x, event.y) }
 
-pub fn press_sign(dock: Site) { @pressed_dock = dock }
+// A sign keeps its size as the map shrinks, so it may reach over another dock, or another sign.
+fn sign_under(event: PointerEvent) -> Site? {
+  docks.last_where(dock => {
+    sign = page.rect("#dock-{dock}") else return false
+    0.0 <= event.client_x - sign.x <= sign.width and 0.0 <= event.client_y - sign.y <= sign.height
+  })
+}
+
+fn aim(event: PointerEvent) {
+  if sketch.start is none { return }
+  sketch.point_at(on_map(event), sign_under(event) else dock_near(on_map(event)))
+}
 
 pub fn press(event: PointerEvent) {
-  dock = @pressed_dock.take() else dock_at(on_map(event))
   if event.button != 0 { return }
+  dock = sign_under(event) else dock_at(on_map(event))
   @pointers.press(event)
   if @pointers.count() > 1 {
     if sketch.is_dragging { sketch.cancel() }
@@ -28,14 +38,15 @@ pub fn press(event: PointerEvent) {
 }
 
 pub fn move(event: PointerEvent) {
-  sketch.point_at(on_map(event))
+  aim(event)
   if @pointers.move(event) is some(motion) and not sketch.is_dragging { camera.move(motion) }
 }
 
 pub fn lift(event: PointerEvent) {
   is_tap = @pointers.lift(event)
   if sketch.is_dragging {
-    sketch.release(on_map(event), is_tap)
+    aim(event)
+    sketch.release(is_tap)
   } else if is_tap {
     sketch.cancel()
     if game.world.towboat_near(on_map(event)) is some(name) { camera.follow(name) }

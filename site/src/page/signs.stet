@@ -6,7 +6,6 @@ import ../traffic/company { price }
 import ../traffic/river { places }
 import ./camera
 import ./game
-import ./pointer
 import ./sketch
 
 pub view DockSign(dock: Site) {
@@ -17,9 +16,9 @@ pub view DockSign(dock: Site) {
     // The map follows the pointer, so the only click to act on here is the keyboard's.
     <button
       class="plain sign"
+      id="dock-{dock}"
       aria-label={places[dock].name}
       aria-pressed={sketch.start == dock}
-      on.pointerdown={pointer.press_sign(dock)}
       on.click={if event.click_count == 0 { sketch.choose(dock) }}
     >
       <strong><Swatch dock={dock}/>{places[dock].name}</strong>

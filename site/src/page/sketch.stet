@@ -4,12 +4,15 @@ import shading { Vec2 }
 import ../draw/marks { loose_marks, run_marks }
 import ../draw/shapes { Shape }
 import ../rules/tow { Site }
-import ../scene/layout { dock_center, dock_near }
+import ../scene/layout { dock_center }
 import ../traffic/river
 import ./game
 
 pub var start: Site? = none
+
+// Where the pointer is, and the dock that it's aimed at.
 var pointer: Vec2 = Vec2.zero()
+var target: Site? = none
 
 // Whether the press that chose `start` is still down.
 pub var is_dragging = false
@@ -19,7 +22,8 @@ pub fn choose(dock: Site) {
     game.draw_run(from, dock)
     cancel()
   } else {
-    (@start, @pointer) = (dock, dock_center(dock))
+    @start = dock
+    point_at(dock_center(dock), dock)
   }
 }
 
@@ -28,13 +32,13 @@ pub fn press(dock: Site) {
   @is_dragging = @start is not none
 }
 
-pub fn point_at(at: Vec2) { @pointer = at }
+pub fn point_at(at: Vec2, dock: Site?) { (@pointer, @target) = (at, dock) }
 
 // After a tap the dock stays chosen. A drag makes a run only if it ends on another dock.
-pub fn release(at: Vec2, is_tap: Bool) {
+pub fn release(is_tap: Bool) {
   @is_dragging = false
   if is_tap { return }
-  if dock_near(at) is some(dock) { choose(dock) }
+  if @target is some(dock) { choose(dock) }
   cancel()
 }
 
@@ -42,7 +46,7 @@ pub fn cancel() { (@start, @is_dragging) = (none, false) }
 
 pub fn shapes(time: F32) -> List<Shape> {
   from = @start else return []
-  if dock_near(@pointer) is some(to) and river.run_between(from, to) is some(route) {
+  if @target is some(to) and river.run_between(from, to) is some(route) {
     return run_marks(route, time)
   }
 

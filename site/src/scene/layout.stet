@@ -44,7 +44,7 @@ pub fn dock_center(dock: Site) -> Vec2 { beside(dock, 8, 116).at }
 
 pub fn dock_at(point: Vec2) -> Site? { nearest_dock(point, dock_radius) }
 
-// This is more forgiving, and reaches as far as a dock's sign.
+// This is more forgiving, for the end of a drag.
 pub fn dock_near(point: Vec2) -> Site? { nearest_dock(point, dock_radius * 2) }
 
 fn nearest_dock(point: Vec2, reach: F32) -> Site? {
