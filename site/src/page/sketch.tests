@@ -42,3 +42,11 @@ test "a drag that ends anywhere on a dock's sign goes to that dock, in a window 
     }
   }
 }
+
+test "a drag from dock to dock draws that run, even if a third dock had been chosen" {
+  set_time_limit(480s)
+  window = open_river()
+  window.tab.click("Rosebank")
+  window.tab.drag("Marigold", "Mint Creek")
+  expect window.tab.attribute("Follow Hattie", "data-tip") == "Marigold to Mint Creek"
+}
