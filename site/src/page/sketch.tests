@@ -1,4 +1,4 @@
-import test_tabs { css }
+import test_tabs { BrowserTab, css }
 import ../looking { RiverWindow, open_river }
 import ../traffic/river { docks, places, site_named }
 
@@ -49,4 +49,49 @@ test "a drag from dock to dock draws that run, even if a third dock had been cho
   window.tab.click("Rosebank")
   window.tab.drag("Marigold", "Mint Creek")
   expect window.tab.attribute("Follow Hattie", "data-tip") == "Marigold to Mint Creek"
+}
+
+const elsewhere = "Mint Creek"
+const pressed_dock = "Chalk Bluff"
+const far_dock = "Heather Falls"
+
+// The ways in which a touch on `pressed_dock` can end.
+type Gesture = tap | drag_to_far_dock | drag_to_nowhere | pinch | interruption
+
+fn make(gesture: Gesture, tab: BrowserTab) {
+  tab.finger_down(pressed_dock, 20.0, 10.0)
+  match gesture {
+    :tap => {}
+    :drag_to_far_dock => tab.finger_move(far_dock, 20.0, 10.0)
+    :drag_to_nowhere => tab.finger_move(css("canvas"), 725.0, 290.0)
+    :pinch => {
+      tab.finger_down(css("canvas"), 725.0, 290.0, finger: 2)
+      tab.finger_up(finger: 2)
+    }
+    :interruption => return tab.cancel_touch()
+  }
+
+  tab.finger_up()
+}
+
+// The other end of the run from `pressed_dock` that the watcher has asked for.
+table asked_for(gesture: Gesture, chosen: Str?) -> Str? {
+  :drag_to_far_dock | _ => far_dock
+  :tap              | _ => if chosen == pressed_dock { none } else { chosen }
+  _                 | _ => none
+}
+
+test "whatever was chosen before, a touch on a dock draws just the run that was asked for" {
+  set_time_limit(480s)
+  var window = open_river()
+  choices: List<Str?> = [none, pressed_dock, far_dock, elsewhere]
+  for chosen in choices {
+    for gesture in Gesture.all {
+      window.tab.press_in(css("canvas"), "escape")
+      if chosen is some(dock) { window.tab.tap(dock) }
+      make(gesture, window.tab)
+      ends = asked_for(gesture, chosen).map(dock => Set.of(["{dock}", "{pressed_dock}"]))
+      expect (gesture, take_new_run(edit window)) == (gesture, ends else Set<Text>())
+    }
+  }
 }
