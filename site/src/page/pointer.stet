@@ -31,21 +31,25 @@ pub fn press(event: PointerEvent) {
   dock = sign_under(event) else dock_at(on_map(event))
   @pointers.press(event)
   if @pointers.count() > 1 {
-    if sketch.is_dragging { sketch.cancel() }
+    sketch.forget_press()
   } else if dock is some(chosen) {
     sketch.press(chosen)
   }
 }
 
 pub fn move(event: PointerEvent) {
+  motion = @pointers.move(event)
+
+  // A press stays on its dock for as long as it may be a tap.
+  if sketch.is_pressing and motion is none { return }
   aim(event)
-  if @pointers.move(event) is some(motion) and not sketch.is_dragging { camera.move(motion) }
+  if motion is some(drag) and not sketch.is_pressing { camera.move(drag) }
 }
 
 pub fn lift(event: PointerEvent) {
   is_tap = @pointers.lift(event)
-  if sketch.is_dragging {
-    aim(event)
+  if sketch.is_pressing {
+    if not is_tap { aim(event) }
     sketch.release(is_tap)
   } else if is_tap {
     sketch.cancel()

@@ -14,8 +14,9 @@ pub var start: Site? = none
 var pointer: Vec2 = Vec2.zero()
 var target: Site? = none
 
-// Whether the press that chose `start` is still down.
-pub var is_dragging = false
+// The dock on which a press is still down. It isn't yet known whether that's a tap or a drag.
+var pressed: Site? = none
+pub live is_pressing = @pressed is not none
 
 pub fn choose(dock: Site) {
   if @start is some(from) and from != dock {
@@ -28,21 +29,30 @@ pub fn choose(dock: Site) {
 }
 
 pub fn press(dock: Site) {
-  choose(dock)
-  @is_dragging = @start is not none
+  (@start, @pressed) = (@start else dock, dock)
+  point_at(dock_center(dock), dock)
 }
 
-pub fn point_at(at: Vec2, dock: Site?) { (@pointer, @target) = (at, dock) }
+// A drag that leaves a dock starts the run there, whichever was chosen before.
+pub fn point_at(at: Vec2, dock: Site?) {
+  (@pointer, @target) = (at, dock)
+  if @is_pressing and dock != @pressed { @start = @pressed }
+}
 
 // After a tap the dock stays chosen. A drag makes a run only if it ends on another dock.
 pub fn release(is_tap: Bool) {
-  @is_dragging = false
-  if is_tap { return }
+  @pressed = none
   if @target is some(dock) { choose(dock) }
-  cancel()
+  if not is_tap { cancel() }
 }
 
-pub fn cancel() { (@start, @is_dragging) = (none, false) }
+// The press has turned out to be part of a pinch, so it chooses nothing.
+pub fn forget_press() {
+  if @start == @pressed { @start = none }
+  @pressed = none
+}
+
+pub fn cancel() { (@start, @pressed) = (none, none) }
 
 pub fn shapes(time: F32) -> List<Shape> {
   from = @start else return []
