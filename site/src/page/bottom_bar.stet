@@ -10,6 +10,13 @@ import ./sketch
 // The towboat whose button the pointer is on.
 pub var hovered: Text? = none
 
+// A button that's removed doesn't hear the pointer leave, and its boat's name will be used again.
+task forget_retired {
+  run while @hovered is some(name) and game.world.company.traffic.find_boat(name) is none
+
+  @hovered = none
+}
+
 pub view BottomBar() {
   live names = game.world.company.traffic.boats.map(boat => boat.name)
 
