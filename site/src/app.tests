@@ -257,3 +257,12 @@ test "a bumper crop is bought with tolls" {
   expect tab.texts(css(".figures dd"))[3] == "30"
   expect tab.is_visible("You need 70 more tolls. Each delivery earns one.")
 }
+
+test "Tab brings a sign that's off the screen into view" {
+  set_time_limit(480s)
+  window = open_river()
+  for _ in 0..2 { window.tab.click("Zoom in") }
+  window.tab.press_in("Enlarge Devil's Elbow", "tab")
+  expect window.tab.is_focused("Enlarge High Lock")
+  expect window.tab.bounding_box("Enlarge High Lock").x >= 0.0
+}
