@@ -258,11 +258,21 @@ test "a bumper crop is bought with tolls" {
   expect tab.is_visible("You need 70 more tolls. Each delivery earns one.")
 }
 
-test "Tab brings a sign that's off the screen into view" {
+test "Tab reaches everything that has a tip, and whatever it reaches is in full view" {
   set_time_limit(480s)
-  window = open_river()
-  for _ in 0..2 { window.tab.click("Zoom in") }
-  window.tab.press_in("Enlarge Devil's Elbow", "tab")
-  expect window.tab.is_focused("Enlarge High Lock")
-  expect window.tab.bounding_box("Enlarge High Lock").x >= 0.0
+  tab = open_river().tab
+  for _ in 0..2 { tab.click("Zoom in") }
+  var tips = Set<Text>()
+  tab.focus("Follow Greta")
+  for stop in 0..tab.count(css("button:enabled, [tabindex='0']")) {
+    if stop > 0 { tab.press("shift+tab") }
+    if tab.count(css("[data-tip]:focus")) == 1 { tips.add(tab.name_of(css(":focus"))) }
+    frame =
+      tab.bounding_box(css(if tab.count(css(".sign:focus")) == 1 { "canvas" } else { "main" }))
+    box = tab.bounding_box(css(":focus"))
+    expect frame.x <= box.x and box.x + box.width <= frame.x + frame.width
+    expect frame.y <= box.y and box.y + box.height <= frame.y + frame.height
+  }
+
+  expect tips.size == tab.count(css("[data-tip]"))
 }
