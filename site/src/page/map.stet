@@ -1,6 +1,7 @@
 // The map, which can be dragged, pinched and scrolled.
 import browser
-import extra/gestures
+import page
+import extra/gestures { Motion }
 import extra/zoomable/buttons { Buttons }
 import ../traffic/river
 import ./camera
@@ -20,6 +21,7 @@ pub view RiverMap() {
       on.pointermove={pointer.move(event)}
       on.pointerup={pointer.lift(event)}
       on.pointercancel={pointer.cancel(event)}
+      on.focusin={show_focused_sign()}
       on.wheel.prevent={camera.move(gestures.wheel(event, always_zooms: true))}
     >
       <canvas
@@ -45,4 +47,14 @@ pub view RiverMap() {
 
 fn move_by_key(event: KeyEvent) {
   camera.move(gestures.key(event, camera.lens.width, camera.lens.height) else return)
+}
+
+// The browser can't scroll the map, so this pans it when Tab reaches a sign that's out of view.
+fn show_focused_sign() {
+  (some(sign), some(frame)) = (page.rect(".sign:focus-visible"), page.rect(".chart")) else return
+  (spare_width, spare_height) = (frame.width - sign.width, frame.height - sign.height)
+  (left, top) = (sign.x - frame.x, sign.y - frame.y)
+  if 0.0 <= left <= spare_width and 0.0 <= top <= spare_height { return }
+  (x, y) = (spare_width / 2.0, spare_height / 2.0)
+  camera.move(Motion { x, y, dx: x - left, dy: y - top })
 }

@@ -45,6 +45,7 @@ view Trend() {
   <svg
     class="trend wide-only"
     role="img"
+    tabindex="0"
     aria-label="Waiting barges over the last eight minutes"
     data-tip="Waiting barges over the last eight minutes"
     viewBox="1 0 {census_size - 1} {trend_height}"
