@@ -36,6 +36,8 @@ pub fn World.advance(edit self, seconds: F64) {
 
 // The best point from which to watch a tow. If it's in sections, that's the narrows between them.
 pub fn World.tow_center(self, name: Str) -> Vec2? {
+  claim never panics
+
   traffic = @company.traffic
   index = try traffic.find_boat(name)
   if traffic.boats[index].phase is :crossing(_) {
@@ -47,6 +49,8 @@ pub fn World.tow_center(self, name: Str) -> Vec2? {
 
 // The towboat that's close to a point, or that has a barge close to it.
 pub fn World.towboat_near(self, point: Vec2) -> Text? {
+  claim never panics
+
   var nearest: Text? = none, reach: F32 = 30
   for index, boat in @company.traffic.boats {
     towboat = @scene.towboats.get(boat.name) else continue

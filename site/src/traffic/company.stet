@@ -1,5 +1,6 @@
 // The watcher's towing company. It has a fixed number of towboats, earns a toll for each barge that
 // it delivers, and spends the tolls on locks, bends and grain.
+import ../rules/ledger { differ_only_at }
 import ../rules/sections { Gauge, next_gauge }
 import ../rules/tally { tally }
 import ../rules/tow { Site }
@@ -61,6 +62,14 @@ pub fn Company.new(seed: Int) -> Company {
 
 pub fn Company.tick(edit self) {
   claim never panics except [tally]
+  claim every index in 0..@traffic.boats.size {
+    any earlier in 0..old @traffic.boats.size {
+      @traffic.has_moved_on(index, old @traffic, earlier)
+    }
+  }
+
+  // Each delivery earns one toll, and time costs none.
+  claim @tolls() - (old self).tolls() == @traffic.ledger.delivered - old @traffic.ledger.delivered
 
   @traffic.tick()
   if @crop_to_load > 0 {
@@ -90,12 +99,20 @@ pub spec fn Company.leaves_tows_alone(self, before: Company) -> Bool {
   }
 }
 
+spec fn Company.is_spare(self, name: Str) -> Bool {
+  every boat in @traffic.boats { boat.name != name }
+}
+
 // Puts a spare towboat on a run between two docks, and returns its name.
 pub fn Company.draw_run(edit self, from: Site, to: Site) -> Text fails Refusal {
   claim never panics except [tally]
   claim @leaves_tows_alone(old self)
+  claim @tolls() == (old self).tolls()
+  claim succeeds
+    == (run_between(from, to) is not none and any name in boat_names { (old self).is_spare(name) })
   claim if succeeds {
-    @traffic.boats.last()?.name == result
+    (old self).is_spare(result)
+      and @traffic.boats.last()?.name == result
       and @traffic.ledger.tows.last()?.route == run_between(from, to)
   } else {
     identical(self, old self)
@@ -111,6 +128,7 @@ pub fn Company.draw_run(edit self, from: Site, to: Site) -> Text fails Refusal {
 pub fn Company.retire(edit self, name: Str) {
   claim never panics except [tally]
   claim @leaves_tows_alone(old self)
+  claim @tolls() == (old self).tolls()
 
   @traffic.retire(@traffic.find_boat(name) else return)
 }
@@ -131,6 +149,7 @@ pub fn Company.enlarge(edit self, site: Site) fails Refusal {
   claim if succeeds {
     price(gauge) == (old self).tolls() - @tolls()
       and @traffic.ledger.gauges[site] == next_gauge(gauge)
+      and differ_only_at(site, @traffic.ledger.gauges, old @traffic.ledger.gauges)
   } else {
     identical(self, old self)
   }

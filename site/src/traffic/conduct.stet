@@ -23,7 +23,9 @@ pub spec fn suits(phase: Phase, tow: Tow, gauge: Gauge) -> Bool {
     :sailing => has_room and tow.at > 0
     :crossing(crossing) => is_narrows(tow.site())
       and make_up(crossing.sections, tow.raft.size)
-      and every section in crossing.sections { fits(section, gauge) }
+      and every section in crossing.sections {
+        fits(section, gauge) and fits(section, crossing.gauge)
+      }
   }
 }
 
