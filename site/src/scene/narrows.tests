@@ -83,8 +83,8 @@ const all_bends: List<Reach> = [:elbow, :heron, :otter]
 data Lockage { site: Site, traffic: Traffic, scene: Scene, shut_in: Set<Barge> = Set() }
 
 // The tow has just reached the narrows. It has `load` barges from each dock behind it for each dock
-// that's ahead.
-fn Lockage.new(reach: Reach, gauge: Gauge, is_upbound: Bool, load: Int) -> Lockage {
+// that's ahead, up to `most` in all.
+fn Lockage.new(reach: Reach, gauge: Gauge, is_upbound: Bool, load: Int, most: Int = 30) -> Lockage {
   site = site_named(reach.title)
   (below, above) = (site_named(reach.below), site_named(reach.above))
   (first, last) = if is_upbound { (below, above) } else { (above, below) }
@@ -97,7 +97,12 @@ fn Lockage.new(reach: Reach, gauge: Gauge, is_upbound: Bool, load: Int) -> Locka
   }
 
   traffic.add_run("Ada", first, last)
-  while traffic.ledger.tows[0].site() != site { traffic.tick() }
+  ahead = docks_between(site, last)
+  while traffic.ledger.tows[0].site() != site {
+    traffic.tick()
+    aboard = traffic.ledger.tows[0].raft.count(lashed => ahead.has(lashed.barge.dock))
+    if aboard == most and not traffic.boats[0].is_retiring { traffic.retire(0) }
+  }
 
   Lockage { site, scene: Scene(traffic), traffic }
 }
@@ -187,6 +192,17 @@ test "hulls keep clear of narrows that grow in busy traffic, until tows meet in 
   }
 
   expect meetings > 100
+}
+
+test "whatever the shape of its last section, a towboat gets through the smallest channels" {
+  set_time_limit(480s)
+  var lockage = Lockage(Reach.all[each(0..7)], :small, each(true, false), 10, most: each(1..=30))
+  while lockage.traffic.boats[0].phase is :crossing(crossing) and not crossing.is_last_turn() {
+    lockage.traffic.tick()
+  }
+
+  lockage.scene = Scene(lockage.traffic)
+  while lockage.traffic.boats[0].phase is :crossing(_) { lockage.tick_and_check(frames: 3) }
 }
 
 test "a section leaves Mill Lock without touching its wall, at 60 frames a second" {
