@@ -124,16 +124,14 @@ pub fn Piece.slot_pose(self, place: Slot) -> Pose {
   @pose.moved(offset.x, offset.y)
 }
 
-// Where a boat of this length pushes a piece of a raft: behind the last barge of its middle column.
-// Of two, it takes the left, which leaves it room in a lock when the piece sidles to the right.
+// Where a boat of this length pushes a piece of a raft: on its center line, behind the last barge
+// of its middle column or two.
 pub fn Piece.pushing_pose(self, raft_size: RaftSize, length: F32) -> Pose {
   slots = List.filled_by(raft_size, position => slot(position)).filter(place => @block.has(place))
-  hindmost = slots.min_by(place => {
-    off_center = (2 * place.column + 1 - @block.columns.from - @block.columns.to).abs()
-    (off_center, -place.row, place.column)
-  }) else return @pose.moved(-length, 0)
-
-  @slot_pose(hindmost).moved(-(barge_length + length) / 2, 0)
+  hindmost = slots.min_by(
+    place => ((2 * place.column + 1 - @block.columns.from - @block.columns.to).abs(), -place.row)
+  ) else return @pose.moved(-length, 0)
+  @pose.moved(@pose.offset_of(@slot_pose(hindmost).at).x - (barge_length + length) / 2, 0)
 }
 
 pub fn boat_pose(tow: Tow, boat: Boat) -> Pose {
