@@ -10,7 +10,7 @@ tugs pass the sections through in turns, and it's rebuilt on the far side. A day
 - **Enlarge a lock or a bend** by pressing its sign. That costs tolls, and each delivery earns one.
   With good runs and large locks, the waiting fleets shrink to less than half.
 - **Ride along** with a tow by pressing it, or its name below the map. You can retire it there too.
-- **Buy a bumper crop** to fill the docks again.
+- **Buy a bumper crop** to nearly fill the docks again.
 - Drag, scroll or pinch to look around, and pause or speed up the river from the top bar.
 
 ```sh
@@ -43,15 +43,19 @@ change only through its methods. So they hold after any orders and any number of
 - **A raft is a rectangle** whose gaps come to less than one row, and no two barges share a slot.
 - **A tier never has more than ten barges,** counting those that are on their way to it.
 - **No two boats are given the same anchorage** at a dock.
-- **Tolls never go below zero.** A purchase takes just its price, and one that's refused changes
-  nothing. It's refused only if the tolls fall short, or there's nothing to enlarge.
+- **Tolls never go below zero.** Each delivery earns one, and only a purchase costs any. That takes
+  just its price, and one that's refused changes nothing. It's refused only if the tolls fall short,
+  or there's nothing to enlarge. An enlargement adds one size, to just the place that was chosen.
+- **A run is refused only if** there's no run between those places, or no spare boat. It never takes a
+  boat that's at work.
 - **No order can panic, and nor can the passing of time,** in the traffic or in the scene that follows
   it. The one exception is a total, such as the count of ticks, that outgrows an Int.
 
-The proofs stop there. They don't say that a boat ever moves, that the stop chosen for a barge is a
-good one, or where anything lies on the map. Setting up the opening river, draw/ and page/ aren't
-proved free of panics, and their indexes and sums are checked at run time. The claims take the map and
-the prices as given. That each run has the shape which the boats rely on is checked by the build.
+The proofs stop there. They don't say that a boat ever moves or retires, that a bumper crop loads any
+barges, that the stop chosen for a barge is a good one, or where anything lies on the map. Setting up
+the opening river, draw/, page/ and the figures that it shows aren't proved free of panics, and their
+indexes and sums are checked at run time. The claims take the map and the prices as given. That each
+run has the shape which the boats rely on is checked by the build.
 
 ### Only tested
 
@@ -64,6 +68,9 @@ the prices as given. That each run has the shape which the boats rely on is chec
 - Barges, towboats and tugs as they're drawn keep clear of walls, doors and sandbars, and a lock shuts
   each barge in on its way through. That's tried at every size, both ways, at 20 to 120 frames for each
   second of the river's time, and with enlargements partway through a crossing.
+- A sign counts only tows that have to wait for the raft that's there.
+- A tap, a drag or a pinch draws just the run that was asked for. Tab reaches every tip, and what it
+  reaches is in view.
 - The picture has the water, land, docks, barges, towboats, tugs, wakes, locks, sandbars and runs
   where they should be, and the page's figures, signs and controls work.
 
@@ -78,9 +85,21 @@ the prices as given. That each run has the shape which the boats rely on is chec
 - Tows take a sharp turn at a fork one at a time.
 - A raft finishes a crossing in the sections that it was cut into. If a second chamber or channel is
   bought meanwhile, that's built once the raft is through.
-- What's drawn glides after the state, so at a dock a barge may slide over others on its way. So may a
-  towboat, if more than five are anchored there.
-- Nothing is saved, and the river starts the same way at each visit.
+
+## Questions for the owner
+
+- **May hulls be drawn over each other?** A barge leaves from an outside edge, but glides straight to
+  the dock, so about a third of those delivered pass over a towed barge. Others do so as they're lashed
+  in. A tug may pass under a section, and with more than five boats anchored at a dock, one may brush
+  over another. Steering round would need much longer stops at docks and locks.
+- **Should a bumper crop be refused when the docks are nearly full?** It always costs 100 tolls. It
+  adds about 180 barges at the opening, about 50 if it's bought again, and none if every tier is full.
+- **Should the river be saved?** A reload loses every run and enlargement, and starts the same way.
+- **Should a small map show prices?** Its signs have only their names, so there a tap buys an
+  enlargement without showing the price. On a touch screen, so does the bumper crop's button. Showing
+  them would hide much of the map, and asking first would add a step.
+- **Should the list of boats wrap?** In a narrow window it scrolls sideways, with no scroll bar, so a
+  plain mouse can't reach the last few names. Wrapping would resize the map as boats come and go.
 
 ## The code
 

@@ -100,6 +100,8 @@ fn Lockage.new(reach: Reach, gauge: Gauge, is_upbound: Bool, load: Int, most: In
   ahead = docks_between(site, last)
   while traffic.ledger.tows[0].site() != site {
     traffic.tick()
+
+    // A boat that's retiring takes no more barges.
     aboard = traffic.ledger.tows[0].raft.count(lashed => ahead.has(lashed.barge.dock))
     if aboard == most and not traffic.boats[0].is_retiring { traffic.retire(0) }
   }

@@ -16,7 +16,7 @@ pub const boat_names: List<Text> = [
 const first_tolls = 230
 const first_crop_size = 560
 
-// A bumper crop loads this many more barges, one on each tick, wherever there's room to moor them.
+// A bumper crop offers a barge to a random tier on each of this many ticks. A full tier gets none.
 const bumper_crop_size = 600
 pub const bumper_crop_price = 100
 
