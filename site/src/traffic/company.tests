@@ -47,6 +47,12 @@ test "a bumper crop costs tolls, and adds to the fleets until it's all loaded" {
   expect bumper.crop_to_load == 0
 }
 
+test "a second crop costs nothing while the first is still loading" {
+  var company = Company(1)
+  for _ in 0..2 { obey(edit company, :buy_crop) }
+  expect company.tolls() == 130
+}
+
 fn Company.draw_more_runs(edit self) {
   runs = [
     ("Cornflower", "Port Amber"),
