@@ -5,6 +5,7 @@ import ../rules/sections { Gauge, next_gauge }
 import ../rules/tally { tally }
 import ../rules/tow { Site }
 import ./boat { ticks_per_second }
+import ./loading { moorings_left }
 import ./river { is_narrows, run_between, site_named }
 import ./traffic { Traffic }
 
@@ -163,7 +164,9 @@ pub fn Company.enlarge(edit self, site: Site) fails Refusal {
 pub fn Company.buy_bumper_crop(edit self) fails Refusal {
   claim never panics except [tally]
   claim @leaves_tows_alone(old self)
-  claim succeeds == (bumper_crop_price <= (old self).tolls())
+  spec room = moorings_left(old @traffic.ledger)
+  spec tolls = (old self).tolls()
+  claim succeeds == (old @crop_to_load == 0 and room >= 100 and tolls >= 100)
   claim if succeeds {
     @tolls() == (old self).tolls() - bumper_crop_price
   } else {

@@ -25,6 +25,15 @@ pub fn has_mooring(ledger: Ledger, site: Site, dock: Site) -> Bool {
   booked < tier_size
 }
 
+// The moorings of all docks that no barge is at, or on its way to.
+pub spec fn moorings_left(ledger: Ledger) -> Int {
+  docks.sum(site => docks.sum(dock => if dock == site {
+    0
+  } else {
+    10 - ledger.booked(site, dock)
+  }))
+}
+
 spec fn is_good_stop(ledger: Ledger, tow: Tow, dock: Site, stop: Int) -> Bool {
   tow.at < stop < tow.route.size
     and is_dock(tow.route[stop])
