@@ -10,7 +10,8 @@ tugs pass the sections through in turns, and it's rebuilt on the far side. A day
 - **Enlarge a lock or a bend** by pressing its sign. That costs tolls, and each delivery earns one.
   With good runs and large locks, the waiting fleets shrink to less than half.
 - **Ride along** with a tow by pressing it, or its name below the map. You can retire it there too.
-- **Buy a bumper crop** to nearly fill the docks again.
+- **Buy a bumper crop** for 100 tolls. It loads for 30 seconds of the river's time, and if that comes
+  to fewer than 100 barges, it goes on as room appears and stops at 100.
 - Drag, scroll or pinch to look around, and pause or speed up the river from the top bar.
 
 ```sh
@@ -44,15 +45,20 @@ change only through its methods. So they hold after any orders and any number of
 - **A tier never has more than ten barges,** counting those that are on their way to it.
 - **No two boats are given the same anchorage** at a dock.
 - **Tolls never go below zero.** Each delivery earns one, and only a purchase costs any. That takes
-  just its price, and one that's refused changes nothing. It's refused only if the tolls fall short,
-  or there's nothing to enlarge. An enlargement adds one size, to just the place that was chosen.
+  just its price, and one that's refused changes nothing. An enlargement is refused only if the tolls
+  fall short, or there's nothing to enlarge. It adds one size, to just the place that was chosen.
+- **A crop is refused only if** the last is still loading, fewer than 100 moorings are free in all the
+  docks together, or the tolls fall short, and the first of those is the reason given. A mooring that
+  a towed barge is on its way to isn't free.
+- **A crop doesn't end until it has loaded 100 barges of its own,** whatever orders are given. After
+  its 30 seconds, it loads one on every tick that has a mooring free, and stops at 100.
 - **A run is refused only if** there's no run between those places, or no spare boat. It never takes a
   boat that's at work.
 - **No order can panic, and nor can the passing of time,** in the traffic or in the scene that follows
   it. The one exception is a total, such as the count of ticks, that outgrows an Int.
 
-The proofs stop there. They don't say that a boat ever moves or retires, that a bumper crop loads any
-barges, that the stop chosen for a barge is a good one, or where anything lies on the map. Setting up
+The proofs stop there. They don't say that a boat ever moves or retires, that room for a crop ever
+appears, that the stop chosen for a barge is a good one, or where anything lies on the map. Setting up
 the opening river, draw/, page/ and the figures that it shows aren't proved free of panics, and their
 indexes and sums are checked at run time. The claims take the map and the prices as given. That each
 run has the shape which the boats rely on is checked by the build.
@@ -92,8 +98,6 @@ run has the shape which the boats rely on is checked by the build.
   the dock, so about a third of those delivered pass over a towed barge. Others do so as they're lashed
   in. A tug may pass under a section, and with more than five boats anchored at a dock, one may brush
   over another. Steering round would need much longer stops at docks and locks.
-- **Should a bumper crop be refused when the docks are nearly full?** It always costs 100 tolls. It
-  adds about 180 barges at the opening, about 50 if it's bought again, and none if every tier is full.
 - **Should the river be saved?** A reload loses every run and enlargement, and starts the same way.
 - **Should a small map show prices?** Its signs have only their names, so there a tap buys an
   enlargement without showing the price. On a touch screen, so does the bumper crop's button. Showing

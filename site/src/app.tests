@@ -1,11 +1,13 @@
 import shading { vec2 }
 import test_tabs { css, open_tab, wait }
 import extra/gestures { Motion }
-import ./looking { is_land, is_shade_of, is_water, open_river, paint_of }
+import ./looking { is_land, is_shade_of, is_water, open_river, paint_of, tolls_in }
 import ./scene/berths { raft_berths }
 import ./scene/course { site_pose }
 import ./scene/layout { dock_center, dock_radius, mooring, shed_berth }
+import ./traffic/loading { free_moorings }
 import ./traffic/river { docks, site_named }
+import ./world { World }
 
 with test_tabs
 
@@ -251,10 +253,39 @@ test "the river goes on from where it was after the GPU is lost" {
   for dock in docks { expect paint_of(window.color(shed_berth(dock).at)) == dock }
 }
 
-test "a bumper crop is bought with tolls" {
-  tab = open_tab("/")
-  for _ in 0..3 { tab.click("Bumper crop") }
-  expect tab.texts(css(".figures dd"))[3] == "30"
+test "a bumper crop is bought with tolls, and one that's refused says why and costs none" {
+  set_time_limit(480s)
+  tab = open_river().tab
+  tab.click("Pause")
+  for _ in 0..2 {
+    tab.click("Bumper crop")
+    expect tolls_in(tab) == 130
+  }
+
+  expect tab.is_visible("The last crop is still loading.")
+
+  // The page has had a frame already, so these aren't quite the figures of a crop at the opening.
+  var world = World()
+  world.advance(0.1)
+  world.company.buy_bumper_crop()
+  world.advance(31.0)
+  tab.click("1×")
+  wait(31s)
+  tab.click("Bumper crop")
+  room = free_moorings(world.company.traffic.ledger)
+  expect tab.is_visible("A crop needs 100 free moorings, and the docks have {room}.")
+  expect tolls_in(tab) == world.company.tolls()
+}
+
+test "a bumper crop can't be bought without the tolls" {
+  set_time_limit(480s)
+  tab = open_river().tab
+  for lock in ["High Lock", "Mill Lock"] {
+    for _ in 0..3 { tab.click("Enlarge {lock}") }
+  }
+
+  tab.click("Bumper crop")
+  expect tolls_in(tab) == 30
   expect tab.is_visible("You need 70 more tolls. Each delivery earns one.")
 }
 

@@ -47,6 +47,8 @@ pub fn RiverWindow.point_at(self, at: Vec2) {
   @tab.point_at(css("canvas"), x, y)
 }
 
+pub fn tolls_in(tab: BrowserTab) -> Int? { tab.texts(css(".figures dd"))[3].to_int() }
+
 pub fn is_water(color: TestColor) -> Bool { color.r < 90 and color.r + 30 < color.b < 170 }
 
 pub fn is_land(color: TestColor) -> Bool { color.g > color.b + 15 }

@@ -1,7 +1,7 @@
 // The world that the page shows, how fast it runs, and the watcher's orders to it.
 import widgets/toasts
 import ../rules/tow { Site }
-import ../traffic/company { Refusal }
+import ../traffic/company { Refusal, least_crop }
 import ../traffic/river { places }
 import ../world { World }
 
@@ -42,6 +42,8 @@ fn explain(refusal: Refusal) -> Text {
     :no_boat_left => "Every towboat is at work. Retire one to free it for a new run."
     :not_two_docks => "A run goes between two docks."
     :full_size => "That's as large as it can be."
+    :crop_still_loading => "The last crop is still loading."
+    :short_of_room(count) => "A crop needs {least_crop} free moorings, and the docks have {count}."
     :short_of_tolls(count) =>
       "You need {count.with_noun("more toll", "more tolls")}. Each delivery earns one."
   }

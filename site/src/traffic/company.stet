@@ -5,7 +5,7 @@ import ../rules/sections { Gauge, next_gauge }
 import ../rules/tally { tally }
 import ../rules/tow { Site }
 import ./boat { ticks_per_second }
-import ./loading { moorings_left }
+import ./loading { free_moorings, moorings_left }
 import ./river { is_narrows, run_between, site_named }
 import ./traffic { Traffic }
 
@@ -18,7 +18,9 @@ const first_tolls = 230
 const first_crop_size = 560
 
 // A bumper crop offers a barge to a random tier on each of this many ticks. A full tier gets none.
-const bumper_crop_size = 600
+// If it has then loaded fewer than `least_crop`, it loads the rest as room appears.
+const crop_ticks = 30 * ticks_per_second
+pub const least_crop = 100
 pub const bumper_crop_price = 100
 
 // Cornflower is left out, for the watcher to connect.
@@ -35,7 +37,16 @@ const first_runs = [
 // The river has been at work for this long when the page opens, so rafts are already under way.
 const head_start_seconds = 27
 
-pub type Refusal = no_boat_left | not_two_docks | full_size | short_of_tolls(Int)
+pub type Refusal =
+  | no_boat_left
+  | not_two_docks
+  | full_size
+  | crop_still_loading
+  | short_of_room(free_moorings: Int)
+  | short_of_tolls(Int)
+
+// What's left of the latest bumper crop. It's loading until both of these are 0.
+data Crop { ticks_left: Size = 0, barges_owed: Size = 0 }
 
 // The waiting barges are counted this often, and this many of the latest counts are kept.
 const census_seconds = 10
@@ -45,7 +56,7 @@ pub type Company {
   pub readonly traffic: Traffic,
   pub readonly census: List<Int> = [],
   spent: Int = 0,
-  crop_to_load: Int = 0,
+  crop: Crop = Crop {},
 }
   claim 0 <= @spent <= first_tolls + @traffic.ledger.delivered
 
@@ -72,13 +83,36 @@ pub fn Company.tick(edit self) {
   // Each delivery earns one toll, and time costs none.
   claim @tolls() - (old self).tolls() == @traffic.ledger.delivered - old @traffic.ledger.delivered
 
-  @traffic.tick()
-  if @crop_to_load > 0 {
-    @crop_to_load -= 1
-    @traffic.harvest()
+  // A crop never owes a barge less unless one was loaded. After its 30 seconds, it waits only for
+  // room.
+  spec owed = old @crop.barges_owed
+  claim 0 <= owed - @crop.barges_owed <= @traffic.ledger.launched - old @traffic.ledger.launched
+  claim @crop.ticks_left == max(old @crop.ticks_left - 1, 0)
+  claim if old @crop.ticks_left == 0 and @crop.barges_owed > 0 {
+    @crop.barges_owed < owed or moorings_left(@traffic.ledger) <= 0
   }
 
+  @traffic.tick()
+  @load_crop()
   if @traffic.ticks % (census_seconds * ticks_per_second) == 0 { @take_census() }
+}
+
+// Only the barges that are loaded here count toward the crop, and after its 30 seconds it loads no
+// more than it owes.
+fn Company.load_crop(edit self) {
+  spec target = old @traffic.ledger.launched + old @crop.barges_owed
+  claim @crop.barges_owed == max(target - @traffic.ledger.launched, 0)
+  claim if old @crop.ticks_left == 0 { @traffic.ledger.launched <= target }
+
+  launched = @traffic.ledger.launched
+  if @crop.ticks_left > 0 {
+    @crop.ticks_left -= 1
+    @traffic.harvest()
+  } else if @crop.barges_owed > 0 {
+    @traffic.top_up()
+  }
+
+  if @traffic.ledger.launched > launched and @crop.barges_owed > 0 { @crop.barges_owed -= 1 }
 }
 
 fn Company.take_census(edit self) {
@@ -108,7 +142,7 @@ spec fn Company.is_spare(self, name: Str) -> Bool {
 pub fn Company.draw_run(edit self, from: Site, to: Site) -> Text fails Refusal {
   claim never panics except [tally]
   claim @leaves_tows_alone(old self)
-  claim @tolls() == (old self).tolls()
+  claim @tolls() == (old self).tolls() and @crop == old @crop
   claim succeeds
     == (run_between(from, to) is not none and any name in boat_names { (old self).is_spare(name) })
   claim if succeeds {
@@ -129,7 +163,7 @@ pub fn Company.draw_run(edit self, from: Site, to: Site) -> Text fails Refusal {
 pub fn Company.retire(edit self, name: Str) {
   claim never panics except [tally]
   claim @leaves_tows_alone(old self)
-  claim @tolls() == (old self).tolls()
+  claim @tolls() == (old self).tolls() and @crop == old @crop
 
   @traffic.retire(@traffic.find_boat(name) else return)
 }
@@ -145,6 +179,7 @@ pub table price(gauge: Gauge) -> Int? {
 pub fn Company.enlarge(edit self, site: Site) fails Refusal {
   claim never panics except [tally]
   claim @leaves_tows_alone(old self)
+  claim @crop == old @crop
   spec gauge = (old @traffic.ledger.gauges).get(site) else Gauge.full
   claim succeeds == (price(gauge) is some(due) and due <= (old self).tolls())
   claim if succeeds {
@@ -166,15 +201,27 @@ pub fn Company.buy_bumper_crop(edit self) fails Refusal {
   claim @leaves_tows_alone(old self)
   spec room = moorings_left(old @traffic.ledger)
   spec tolls = (old self).tolls()
-  claim succeeds == (old @crop_to_load == 0 and room >= 100 and tolls >= 100)
+  spec is_loading = old @crop.ticks_left > 0 or old @crop.barges_owed > 0
+  claim succeeds == (not is_loading and room >= 100 and tolls >= 100)
+  claim if is_loading {
+    fails :crop_still_loading
+  } else if room < 100 {
+    fails :short_of_room(count) and count == room
+  } else if tolls < 100 {
+    fails :short_of_tolls(count) and count == 100 - tolls
+  }
+
   claim if succeeds {
-    @tolls() == (old self).tolls() - bumper_crop_price
+    @tolls() == tolls - 100 and @crop == Crop { ticks_left: 600, barges_owed: 100 }
   } else {
     identical(self, old self)
   }
 
+  if @crop != Crop {} { fail Refusal.crop_still_loading }
+  free = free_moorings(@traffic.ledger)
+  if free < least_crop { fail Refusal.short_of_room(free) }
   @pay(bumper_crop_price)
-  @crop_to_load = tally(@crop_to_load, bumper_crop_size)
+  @crop = Crop { ticks_left: crop_ticks, barges_owed: least_crop }
 }
 
 fn Company.pay(edit self, cost: Size) fails Refusal {

@@ -3,7 +3,7 @@ import ../rules/ledger { Ledger }
 import ../rules/tally { tally }
 import ../rules/tow { Site, Tow }
 import ./connections { Connections }
-import ./river { docks, is_dock }
+import ./river { docks, is_dock, places }
 
 // A dock has this many moorings for the barges bound for each other dock. Since they don't share
 // moorings, barges that are going opposite ways can't block each other.
@@ -11,10 +11,10 @@ pub const tier_size = 10
 
 pub data Choice { barge_index: Size, stop: Int }
 
-// Whether `site` can moor another barge for `dock`, counting those that are on their way there.
-pub fn has_mooring(ledger: Ledger, site: Site, dock: Site) -> Bool {
+// How many barges for `dock` are moored at `site`, or on their way there.
+fn count_booked(ledger: Ledger, site: Site, dock: Site) -> Int {
   require site < ledger.fleets.size
-  claim result == (ledger.booked(site, dock) < tier_size)
+  claim result == ledger.booked(site, dock) and result >= 0
 
   var booked = ledger.fleets[site].count(barge => barge.dock == dock)
   for tow in ledger.tows {
@@ -22,7 +22,14 @@ pub fn has_mooring(ledger: Ledger, site: Site, dock: Site) -> Bool {
     booked = tally(booked, coming)
   }
 
-  booked < tier_size
+  booked
+}
+
+pub fn has_mooring(ledger: Ledger, site: Site, dock: Site) -> Bool {
+  require site < ledger.fleets.size
+  claim result == (ledger.booked(site, dock) < tier_size)
+
+  count_booked(ledger, site, dock) < tier_size
 }
 
 // The moorings of all docks that no barge is at, or on its way to.
@@ -32,6 +39,40 @@ pub spec fn moorings_left(ledger: Ledger) -> Int {
   } else {
     10 - ledger.booked(site, dock)
   }))
+}
+
+pub fn free_moorings(ledger: Ledger) -> Int {
+  require ledger.fleets.size == places.size
+  claim result == moorings_left(ledger)
+
+  var free = 0
+  for site in docks {
+    for dock in docks {
+      if dock != site {
+        free = tally(free, tier_size - count_booked(ledger, site, dock))
+      }
+    }
+  }
+
+  free
+}
+
+// The tiers that have a free mooring, each as the dock where it is and the dock that it's for.
+pub fn open_tiers(ledger: Ledger) -> List<(Site, Site)> {
+  require ledger.fleets.size == places.size
+  claim if result.is_empty() { moorings_left(ledger) <= 0 }
+  claim every (site, dock) in result {
+    is_dock(site) and is_dock(dock) and site != dock and ledger.booked(site, dock) < tier_size
+  }
+
+  var tiers = List<(Site, Site)>()
+  for site in docks {
+    for dock in docks {
+      if dock != site and has_mooring(ledger, site, dock) { tiers.push((site, dock)) }
+    }
+  }
+
+  tiers
 }
 
 spec fn is_good_stop(ledger: Ledger, tow: Tow, dock: Site, stop: Int) -> Bool {

@@ -9,7 +9,7 @@ import ./boat { Boat, Crossing, Phase, sailing_ticks, stage_ticks, turning_ticks
 import ./conduct { anchorage_of, is_fresh, is_on_course, may_become, pieces_of, suits }
 import ./connections { Connections }
 import ./lanes { Lane }
-import ./loading { choose_barge, has_mooring, tier_size }
+import ./loading { choose_barge, has_mooring, open_tiers, tier_size }
 import ./river { docks, is_dock, is_narrows, places, run_between }
 
 part proofs/traffic
@@ -154,6 +154,12 @@ pub fn Traffic.harvest(edit self) {
   prove every dock in docks { is_dock(dock) }
   pair = @rng.sample(docks, 2)
   @load_barge(pair[0], pair[1])
+}
+
+// Unlike `harvest`, this picks among the tiers that have room.
+pub fn Traffic.top_up(edit self) {
+  (from, to) = @rng.choice(open_tiers(@ledger)) else return
+  @load_barge(from, to)
 }
 
 fn Traffic.reconnect(edit self) {
