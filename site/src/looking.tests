@@ -1,6 +1,6 @@
 // Helpers for the tests that look at the picture.
 import shading { Vec2 }
-import test_tabs { BrowserTab, TestColor, css, open_blank_tab, wait }
+import test_tabs { BoundingBox, BrowserTab, TestColor, css, open_blank_tab, wait }
 import ./page/lens { Lens }
 import ./rules/tow { Site }
 import ./traffic/river { docks, places }
@@ -10,10 +10,11 @@ import ./world { World }
 pub data RiverWindow { tab: BrowserTab, lens: Lens, world: World }
 
 // The GPU is drawn in software, so it draws nothing until it's asked to.
-pub fn open_river() -> RiverWindow {
+pub fn open_river(width: Int = 1100, height: Int = 700, is_touched: Bool = false) -> RiverWindow {
   tab = open_blank_tab()
   tab.add_gpu()
-  tab.resize(1100, 700)
+  if is_touched { tab.add_touch_screen() }
+  tab.resize(width, height)
   tab.set_frame_rate(10)
   tab.visit("/")
   box = tab.bounding_box(css("canvas"))
@@ -25,6 +26,19 @@ pub fn open_river() -> RiverWindow {
 
   window.skip_frames(1)
   window
+}
+
+// The river is paused, and the whole map is shown.
+pub fn open_still_map(width: Int, height: Int, is_touched: Bool = false) -> BrowserTab {
+  tab = open_river(width: width, height: height, is_touched: is_touched).tab
+  tab.click("Pause")
+  show_all(tab)
+  tab
+}
+
+pub fn show_all(tab: BrowserTab) {
+  wait(100ms)
+  if tab.is_enabled("Show all") { tab.click("Show all") }
 }
 
 pub fn RiverWindow.skip_frames(edit self, count: Int) { @pass_frames(count, is_drawing: false) }
@@ -45,6 +59,11 @@ pub fn RiverWindow.color(self, at: Vec2) -> TestColor {
 pub fn RiverWindow.point_at(self, at: Vec2) {
   (x, y) = @lens.to_canvas(at)
   @tab.point_at(css("canvas"), x, y)
+}
+
+pub fn is_within(box: BoundingBox, frame: BoundingBox) -> Bool {
+  (frame.x <= box.x and box.x + box.width <= frame.x + frame.width)
+    and (frame.y <= box.y and box.y + box.height <= frame.y + frame.height)
 }
 
 pub fn tolls_in(tab: BrowserTab) -> Int? { tab.texts(css(".figures dd"))[3].to_int() }
