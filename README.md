@@ -8,6 +8,7 @@ tugs pass the sections through in turns, and it's rebuilt on the far side. A day
 - **Draw a run** by dragging from one dock to another, or by choosing one and then the other. One of
   your 14 towboats takes it, and calls at each dock on the way. Barges change boats where runs meet.
 - **Enlarge a lock or a bend** by pressing its sign. That costs tolls, and each delivery earns one.
+  If the sign's price is hidden, the press buys nothing, and zooms in until it shows.
   With good runs and large locks, the waiting fleets shrink to less than half.
 - **Ride along** with a tow by pressing it, or its name below the map. You can retire it there too.
 - **Buy a bumper crop** for 100 tolls. It loads for 30 seconds of the river's time, and if that comes
@@ -74,6 +75,9 @@ run has the shape which the boats rely on is checked by the build.
 - Barges, towboats and tugs as they're drawn keep clear of walls, doors and sandbars, and a lock shuts
   each barge in on its way through. That's tried at every size, both ways, at 20 to 120 frames for each
   second of the river's time, and with enlargements partway through a crossing.
+- No tolls are spent by a control that isn't showing its price, whether that's left out of a small
+  sign, off the map's edge or under a button. It's proved that the page looks for a sign's price before
+  each enlargement, but not that it looks well.
 - A sign counts only tows that have to wait for the raft that's there.
 - A tap, a drag or a pinch draws just the run that was asked for. Tab reaches every tip, and what it
   reaches is in view.
@@ -99,9 +103,6 @@ run has the shape which the boats rely on is checked by the build.
   in. A tug may pass under a section, and with more than five boats anchored at a dock, one may brush
   over another. Steering round would need much longer stops at docks and locks.
 - **Should the river be saved?** A reload loses every run and enlargement, and starts the same way.
-- **Should a small map show prices?** Its signs have only their names, so there a tap buys an
-  enlargement without showing the price. On a touch screen, so does the bumper crop's button. Showing
-  them would hide much of the map, and asking first would add a step.
 - **Should the list of boats wrap?** In a narrow window it scrolls sideways, with no scroll bar, so a
   plain mouse can't reach the last few names. Wrapping would resize the map as boats come and go.
 

@@ -82,6 +82,7 @@ button.sign:hover, .sign[aria-pressed="true"] { background: var(--hull); box-sha
 
 @media (max-width: 760px) {
   .top-bar { column-gap: 0.5rem; }
+  .crop { gap: 3px; padding-inline: 4px; }
   .news { height: 60px; }
   .toasts { --toasts-inset: 6rem 1rem auto auto; }
   .figures { order: 1; width: 100%; justify-content: space-between; }

@@ -2,9 +2,14 @@
 import widgets/toasts { ToastList }
 import widgets/tooltips { Tooltips }
 import ./page/bottom_bar { BottomBar }
+import ./page/game
 import ./page/map { RiverMap }
+import ./page/signs
 import ./page/sketch
 import ./page/top_bar { TopBar }
+
+// Whatever control asks for it, nothing is enlarged unless its price has been found on the screen.
+claim before game.enlarge(site) { signs.shows_price(site) returned true }
 
 view Page() {
   <main class="dark" on.keydown.escape={sketch.cancel()}>

@@ -1,4 +1,5 @@
 // Where the watcher is looking.
+import shading { Vec2 }
 import extra/gestures { Motion }
 import ./game
 import ./lens { Lens }
@@ -24,6 +25,11 @@ pub fn move(motion: Motion) {
 
 pub fn zoom_by(scale: F64) {
   move(Motion { x: @lens.width / 2.0, y: @lens.height / 2.0, scale })
+}
+
+pub fn close_in(center: Vec2) {
+  @followed = none
+  @lens.close_in(center)
 }
 
 pub fn follow(name: Str) {

@@ -34,6 +34,11 @@ pub fn Lens.ease_toward(edit self, center: Vec2, scale: F64, share: F64) {
   )
 }
 
+// Puts `center` in the middle, with the map large enough for signs to be read and to stand apart.
+pub fn Lens.close_in(edit self, center: Vec2) {
+  @ease_toward(center, max(@zoom.scale, min(0.8 / @fit(), max_scale)), 1.0)
+}
+
 // Pixels for each of the map's units, when all of the map just fits.
 fn Lens.fit(self) -> F64 { min(@width / F64(map_width), @height / F64(map_height)) }
 

@@ -1,9 +1,12 @@
 // The signs that stand beside the docks, locks and bends.
+import browser
+import page
+import shading { Vec2 }
 import ../rules/sections { Gauge, next_gauge }
 import ../rules/tow { Site }
 import ../scene/layout { beside, half_width, quay_distance }
 import ../traffic/company { price }
-import ../traffic/river { places }
+import ../traffic/river { is_dock, places }
 import ./camera
 import ./game
 import ./sketch
@@ -12,7 +15,7 @@ pub view DockSign(dock: Site) {
   live waiting = game.world.company.traffic.ledger.fleets[dock].size
   live is_served = game.world.company.traffic.connections.serves(dock)
 
-  <Signpost site={dock} out={quay_distance + 46}>
+  <Signpost site={dock}>
     // The map follows the pointer, so the only click to act on here is the keyboard's.
     <button
       class="plain sign"
@@ -36,19 +39,24 @@ pub view NarrowsSign(site: Site) {
 
   name = places[site].name
 
-  <Signpost site={site} out={half_width(site) + 24}>
+  <Signpost site={site}>
     if price(@gauge) is some(cost) {
       <button
         class="plain sign"
+        id="narrows-{site}"
         aria-label="Enlarge {name}"
         data-tip="Enlarge it to take {size_of(next_gauge(@gauge))} barges, for {cost} tolls"
         on.pointerdown={event.stop_propagation()}
-        on.click={game.enlarge(site)}
+        on.click={
+          if shows_price(site) { game.enlarge(site) } else { camera.close_in(foot_of(site)) }
+        }
       >
         <em>{name}</em>
         <small>
           "{size_of(@gauge)} "
-          <span class="price" class.affordable={cost <= @tolls}>"▲ {cost}"</span>
+          <span class="price" class.affordable={cost <= @tolls}>
+            "▲ "<span id="price-{site}">{cost}</span>
+          </span>
         </small>
         if @queue > 0 {
           <small class="queue">"{@queue.with_noun("tow", "tows")} held up"</small>
@@ -58,6 +66,19 @@ pub view NarrowsSign(site: Site) {
       <p class="sign"><em>{name}</em><small>"{size_of(@gauge)} each way"</small></p>
     }
   </Signpost>
+}
+
+// This asks the browser what's on the screen, since a price may be left out of a small sign, be off
+// the map's edge, or lie under something else.
+pub fn shows_price(site: Site) -> Bool {
+  price = page.rect("#price-{site}") else return false
+  for x in [price.x + 1.0, price.x + price.width - 1.0] {
+    for y in [price.y + 1.0, price.y + price.height - 1.0] {
+      if document.element_from_point(x, y)?.closest("#narrows-{site}") is none { return false }
+    }
+  }
+
+  true
 }
 
 fn size_of(gauge: Gauge) -> Text { "{gauge.width}×{gauge.length}" }
@@ -71,9 +92,13 @@ pub view Swatch(dock: Site) {
   ></span>
 }
 
-// Stands its sign `out` from the middle of the river, and hangs it on the side away from the water.
-view Signpost(site: Site, out: F32, children: view()) {
-  live foot = camera.lens.to_canvas(beside(site, 0, out).at)
+fn foot_of(site: Site) -> Vec2 {
+  beside(site, 0, if is_dock(site) { quay_distance + 46 } else { half_width(site) + 24 }).at
+}
+
+// Stands its sign on the bank, and hangs it on the side away from the water.
+view Signpost(site: Site, children: view()) {
+  live foot = camera.lens.to_canvas(foot_of(site))
 
   away = beside(site, 0, 1).at - beside(site, 0, 0).at
   shift = away / away.max_abs_component() * 50 - 50

@@ -19,7 +19,7 @@ test "on a phone, the first tap on a lock's sign shows its price, and the second
 
 type Press = mouse | finger | key
 
-fn price_on(name: Str) -> Text { css("[aria-label='Enlarge {name}'] .price") }
+fn price_on(name: Str) -> Text { css("[aria-label=\"Enlarge {name}\"] .price") }
 
 fn is_price_in_sight(tab: BrowserTab, name: Str) -> Bool {
   if not tab.is_visible(price_on(name)) { return false }

@@ -14,12 +14,15 @@ pub view TopBar() {
       <Figure label="Tolls" count={game.world.company.tolls()}/>
     </dl>
     <button
-      class="small ghost"
+      class="small ghost crop"
       aria-label="Bumper crop"
       data-tip="Fill the docks with barges, for {bumper_crop_price} tolls"
       on.click={game.buy_bumper_crop()}
     >
       <Icon name={icons.wheat}/><span class="wide-only">"Bumper crop"</span>
+      <span class="price" class.affordable={bumper_crop_price <= game.world.company.tolls()}>
+        {bumper_crop_price}
+      </span>
     </button>
     <div class="segmented" role="group" aria-label="Pace">
       for pace in Pace.all {
