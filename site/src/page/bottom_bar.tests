@@ -1,5 +1,5 @@
-import test_tabs
-import ../looking { is_water, open_river }
+import test_tabs { BrowserTab, css, wait }
+import ../looking { is_water, is_within, open_river, open_still_map }
 import ../scene/course { site_pose }
 import ../traffic/river { site_named }
 
@@ -31,4 +31,22 @@ test "however a boat was being watched as she retired, she comes back as any new
   tab.hover("Follow Hattie")
   window.draw()
   expect not midstream.all(at => is_water(window.color(at)))
+}
+
+fn draw_a_run(tab: BrowserTab) {
+  for dock in ["Cornflower", "Marigold"] { tab.press_in(dock, "enter") }
+  wait(100ms)
+}
+
+test "a plain mouse reaches the last of 14 boats, to follow and retire her" {
+  set_time_limit(480s)
+  (width, height) = each((900, 700), (390, 800))
+  tab = open_still_map(width, height)
+  map = tab.bounding_box(css("canvas"))
+  for _ in 0..7 { draw_a_run(tab) }
+  expect tab.bounding_box(css("canvas")) == map
+  tab.scroll_by(css(".boats"), 0.0, 1000.0)
+  expect is_within(tab.bounding_box("Follow Nell"), tab.bounding_box(css("footer")))
+  for button in ["Follow Nell", "Retire Nell"] { tab.click(button) }
+  expect tab.is_visible("She'll retire once her raft is delivered.")
 }
