@@ -1,6 +1,7 @@
-import test_tabs { BrowserTab, css, wait }
+import test_tabs { BoundingBox, BrowserTab, css, wait }
 import ../looking { is_water, is_within, open_river, open_still_map }
 import ../scene/course { site_pose }
+import ../traffic/company { boat_names }
 import ../traffic/river { site_named }
 
 with test_tabs
@@ -49,4 +50,87 @@ test "a plain mouse reaches the last of 14 boats, to follow and retire her" {
   expect is_within(tab.bounding_box("Follow Nell"), tab.bounding_box(css("footer")))
   for button in ["Follow Nell", "Retire Nell"] { tab.click(button) }
   expect tab.is_visible("She'll retire once her raft is delivered.")
+}
+
+const earlier = "Earlier boats"
+const later = "Later boats"
+
+// The boats whose buttons are whole, and under no arrow.
+fn boats_in_sight(tab: BrowserTab) -> List<Text> {
+  list = tab.bounding_box(css(".boats"))
+  arrows =
+    [earlier, later].filter(arrow => tab.is_visible(arrow)).map(arrow => tab.bounding_box(arrow))
+  var seen = List<Text>()
+  for index, button in tab.bounding_boxes(css(".boats button")) {
+    // A finger's button is taller than the list.
+    row = BoundingBox { ..button, y: list.y, height: list.height }
+    if is_within(row, list) and not arrows.any(arrow => arrow.overlaps(row)) {
+      seen.push(boat_names[index])
+    }
+  }
+
+  seen
+}
+
+fn expect_arrows_toward_the_rest(tab: BrowserTab) {
+  (seen, names) = (boats_in_sight(tab), tab.texts(css(".boats button")))
+  expect tab.is_visible(earlier) == (seen.first() != names.first())
+  expect tab.is_visible(later) or seen.last() == names.last()
+}
+
+// Presses an arrow until it goes, and returns the boats that came into sight on the way.
+fn page_through(tab: BrowserTab, arrow: Str, is_touched: Bool) -> Set<Text> {
+  var seen = Set.of(boats_in_sight(tab))
+  for _ in boat_names {
+    if not tab.is_visible(arrow) { break }
+    if is_touched { tab.tap(arrow) } else { tab.click(arrow) }
+    wait(100ms)
+    expect_arrows_toward_the_rest(tab)
+    for name in boats_in_sight(tab) { seen.add(name) }
+  }
+
+  expect not tab.is_visible(arrow)
+  seen
+}
+
+test "at any width, arrows point to the boats that are out of sight, and they or Tab reach each" {
+  set_time_limit(480s)
+  is_touched = each(false, true)
+  tab = open_still_map(900, 700, is_touched: is_touched)
+  map = tab.bounding_box(css("canvas"))
+  expect not tab.is_visible(earlier) and not tab.is_visible(later)
+  for _ in 0..7 {
+    draw_a_run(tab)
+    expect_arrows_toward_the_rest(tab)
+    expect tab.bounding_box(css("canvas")) == map
+  }
+
+  for width in [1600, 390, 600, 900] {
+    tab.resize(width, 700)
+    wait(100ms)
+    expect tab.is_visible(later) == (width < 1600)
+    for arrow in [later, earlier] {
+      expect page_through(tab, arrow, is_touched) == Set.of(boat_names)
+    }
+
+    tab.focus("Follow Ada")
+    for (key, names) in [("tab", boat_names[1..]), ("shift+tab", boat_names.reversed()[1..])] {
+      for name in names {
+        tab.press(key)
+        wait(100ms)
+        expect tab.is_focused("Follow {name}") and boats_in_sight(tab).has(name)
+      }
+    }
+  }
+
+  // The arrows go once the list fits again.
+  for name in boat_names[7..] {
+    for button in ["Follow {name}", "Retire {name}"] { tab.press_in(button, "enter") }
+  }
+
+  tab.click("1×")
+  wait(300ms)
+  expect boats_in_sight(tab) == boat_names[..7]
+  expect not tab.is_visible(earlier) and not tab.is_visible(later)
+  expect tab.bounding_box(css("canvas")) == map
 }
