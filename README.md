@@ -11,6 +11,7 @@ tugs pass the sections through in turns, and it's rebuilt on the far side. A day
   If the sign's price is hidden, the press buys nothing, and zooms in until it shows.
   With good runs and large locks, the waiting fleets shrink to less than half.
 - **Ride along** with a tow by pressing it, or its name below the map. You can retire it there too.
+  If the names don't all fit, arrows or the wheel bring up the rest.
 - **Buy a bumper crop** for 100 tolls. It loads for 30 seconds of the river's time, and if that comes
   to fewer than 100 barges, it goes on as room appears and stops at 100.
 - Drag, scroll or pinch to look around, and pause or speed up the river from the top bar.
@@ -79,6 +80,8 @@ run has the shape which the boats rely on is checked by the build.
   sign, off the map's edge or under a button. It's proved that the page looks for a sign's price before
   each enlargement, but not that it looks well.
 - A sign counts only tows that have to wait for the raft that's there.
+- From 390 pixels wide, a mouse, a finger and Tab each reach every boat, and an arrow shows where
+  there are more. The map keeps its size as they come and go.
 - A tap, a drag or a pinch draws just the run that was asked for. Tab reaches every tip, and what it
   reaches is in view.
 - The picture has the water, land, docks, barges, towboats, tugs, wakes, locks, sandbars and runs
@@ -103,8 +106,6 @@ run has the shape which the boats rely on is checked by the build.
   in. A tug may pass under a section, and with more than five boats anchored at a dock, one may brush
   over another. Steering round would need much longer stops at docks and locks.
 - **Should the river be saved?** A reload loses every run and enlargement, and starts the same way.
-- **Should the list of boats wrap?** In a narrow window it scrolls sideways, with no scroll bar, so a
-  plain mouse can't reach the last few names. Wrapping would resize the map as boats come and go.
 
 ## The code
 

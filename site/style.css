@@ -66,9 +66,13 @@ button.sign:hover, .sign[aria-pressed="true"] { background: var(--hull); box-sha
 /* The bottom bar */
 
 .bottom-bar { display: grid; grid-template-columns: minmax(0, 1fr); gap: 2px; padding: 4px 1rem 6px; }
-.boats { display: flex; align-items: center; gap: 2px; height: 30px; overflow: auto hidden; scrollbar-width: none; white-space: nowrap; }
+.boats { display: flex; align-items: center; gap: 2px; height: 30px; overflow: auto hidden; scroll-padding-inline: 36px; scrollbar-width: none; white-space: nowrap; }
 .boats > * { flex: none; }
 .boats > .muted { margin-left: auto; padding-left: 1rem; }
+.boat-list { position: relative; }
+.boat-list > button { position: absolute; top: 0; display: grid; place-items: center; width: 32px; height: 100%; background: #24404d; color: var(--brass); }
+.boat-list > .earlier { left: 0; }
+.boat-list > .later { right: 0; }
 .ends { display: flex; gap: 1px; }
 
 /* Its height is fixed, so that the map doesn't jump in the middle of a drag. */

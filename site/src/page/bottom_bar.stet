@@ -1,4 +1,6 @@
 // The bar below the map. It lists the towboats, and says what's going on or what to do next.
+import browser
+import icons { Icon }
 import ../traffic/company { boat_names }
 import ../traffic/river { places }
 import ./camera
@@ -18,15 +20,8 @@ task forget_retired {
 }
 
 pub view BottomBar() {
-  live names = game.world.company.traffic.boats.map(boat => boat.name)
-
   <footer class="bottom-bar">
-    <div class="boats" role="group" aria-label="Towboats">
-      for name in @names { <BoatButton name={name}/> }
-      <span class="muted">
-        {(boat_names.size - @names.size).with_noun("spare boat", "spare boats")}
-      </span>
-    </div>
+    <BoatList/>
     <p class="news">
       if sketch.start is some(dock) {
         "Choose the dock at the other end of the run from {places[dock].name}."
@@ -41,6 +36,61 @@ pub view BottomBar() {
   </footer>
 }
 
+// It scrolls sideways, since wrapping would resize the map. An arrow lies over each end that has
+// more beyond it. Tab skips those, and goes straight to the boats.
+view BoatList() {
+  live names = game.world.company.traffic.boats.map(boat => boat.name)
+  var list: HTMLElement? = none
+  var has_earlier = false
+  var has_later = false
+
+  fn measure() {
+    row = @list else return
+    @has_earlier = row.scroll_left > 1.0
+    @has_later = row.scroll_left + 1.0 < F64(row.scroll_width - row.client_width)
+  }
+
+  fn watch(row: HTMLElement) {
+    @list = row
+    ResizeObserver(_ => measure()).observe(row)
+    MutationObserver(_ => measure()).observe(row, child_list: true)
+  }
+
+  fn scroll(widths: F64) {
+    if @list is some(row) { row.scroll_by(left: F64(row.client_width) * widths) }
+  }
+
+  <div class="boat-list" on.wheel={if @list is some(row) { row.scroll_by(left: event.dy) }}>
+    <div
+      class="boats"
+      role="group"
+      aria-label="Towboats"
+      on.mount={watch(element)}
+      on.scroll={measure()}
+    >
+      for name in @names { <BoatButton name={name}/> }
+      <span class="muted">
+        {(boat_names.size - @names.size).with_noun("spare boat", "spare boats")}
+      </span>
+    </div>
+    if @has_earlier {
+      <button
+        class="plain earlier"
+        aria-label="Earlier boats"
+        tabindex="-1"
+        on.click={scroll(-0.5)}
+      >
+        <Icon name={icons.chevron_left}/>
+      </button>
+    }
+    if @has_later {
+      <button class="plain later" aria-label="Later boats" tabindex="-1" on.click={scroll(0.5)}>
+        <Icon name={icons.chevron_right}/>
+      </button>
+    }
+  </div>
+}
+
 view BoatButton(name: Str) {
   live ends = game.world.company.traffic.ends_of(name)
 
@@ -48,10 +98,12 @@ view BoatButton(name: Str) {
 
   <button
     class="small ghost"
+    id="boat-{name}"
     aria-label="Follow {name}"
     aria-pressed={camera.followed == name}
     data-tip="{places[first].name} to {places[last].name}"
     on.click={if camera.followed == name { camera.zoom_by(0.0) } else { camera.follow(name) }}
+    on.focus={Window.scroll_into_view("boat-{name}")}
     on.pointerenter={@hovered = name}
     on.pointerleave={@hovered = none}
   >
