@@ -1,7 +1,7 @@
 import test_tabs { BoundingBox, BrowserTab, css, wait }
-import ../looking { open_still_map }
+import ../looking { is_within, open_still_map, show_all }
 import ../scene/layout { dock_center, dock_radius }
-import ../traffic/river { site_named }
+import ../traffic/river { docks, site_named }
 import ./lens { Lens }
 
 with test_tabs
@@ -29,4 +29,46 @@ test "a run can be drawn from Rosebank while the last run's message is showing" 
 
   tab.drag("Rosebank", "Fern Hollow")
   expect tab.is_visible("June now runs between Rosebank and Fern Hollow.")
+}
+
+fn expect_message_in_the_clear(tab: BrowserTab, text: Str) {
+  wait(500ms)
+  expect tab.is_visible(text)
+  var in_use = tab.bounding_boxes(css("button:not(.sign, .toast *), .trend, .figures"))
+  if tab.is_disabled("Show all") {
+    in_use += tab.bounding_boxes(css(".sign")) + docks.map(dock => box_of(dock, tab))
+  }
+
+  for message in tab.bounding_boxes(css(".toasts, .toast")) {
+    expect in_use.filter(box => box.overlaps(message)) == []
+    expect is_within(message, tab.bounding_box(css("main")))
+  }
+}
+
+test "with the whole map shown in any window, no message covers a dock, a sign or a control" {
+  set_time_limit(480s)
+  tab = open_still_map(1280, 800, is_touched: each(false, true))
+  for name in ["Hattie", "Ida", "June", "Kit", "Lottie", "Mae", "Nell"] {
+    for dock in ["Heather Falls", "Poppy Landing"] { tab.press_in(dock, "enter") }
+    expect_message_in_the_clear(tab, "{name} now runs between Heather Falls and Poppy Landing.")
+  }
+
+  sizes = [(1920, 1080), (1201, 800), (1001, 600), (900, 700), (761, 420), (667, 375), (390, 800)]
+  for (width, height) in sizes {
+    tab.resize(width, height)
+    show_all(tab)
+
+    // This is the longest message, and the second time there's a button to retire a boat.
+    for _ in 0..2 {
+      for dock in ["Marigold", "Cornflower"] { tab.press_in(dock, "enter") }
+      expect_message_in_the_clear(
+        tab,
+        "Every towboat is at work. Retire one to free it for a new run.",
+      )
+      tab.press_in("Follow Hattie", "enter")
+    }
+  }
+
+  wait(5s)
+  expect tab.count(css(".toast")) == 0
 }
