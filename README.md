@@ -82,6 +82,7 @@ run has the shape which the boats rely on is checked by the build.
 - A sign counts only tows that have to wait for the raft that's there.
 - From 390 pixels wide, a mouse, a finger and Tab each reach every boat, and an arrow shows where
   there are more. The map keeps its size as they come and go.
+- A message covers no dock, sign or control. Only the latest shows, in the bar below the map.
 - A tap, a drag or a pinch draws just the run that was asked for. Tab reaches every tip, and what it
   reaches is in view.
 - The picture has the water, land, docks, barges, towboats, tugs, wakes, locks, sandbars and runs

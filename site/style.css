@@ -33,8 +33,6 @@ main {
 .chart, .chart canvas { position: absolute; inset: 0; width: 100%; height: 100%; cursor: grab; outline-offset: -2px; }
 .no-gpu { position: absolute; inset: 40% 0 auto; text-align: center; }
 
-.toasts { --toasts-inset: 3.5rem 1rem auto auto; }
-
 /* Signs */
 
 .signpost { position: absolute; }
@@ -68,6 +66,7 @@ button.sign:hover, .sign[aria-pressed="true"] { background: var(--hull); box-sha
 .bottom-bar { display: grid; grid-template-columns: minmax(0, 1fr); gap: 2px; padding: 4px 1rem 6px; }
 .boats { display: flex; align-items: center; gap: 2px; height: 30px; overflow: auto hidden; scroll-padding-inline: 36px; scrollbar-width: none; white-space: nowrap; }
 .boats > * { flex: none; }
+.boats > button { min-height: 100%; }
 .boats > .muted { margin-left: auto; padding-left: 1rem; }
 .boat-list { position: relative; }
 .boat-list > button { position: absolute; top: 0; display: grid; place-items: center; width: 32px; height: 100%; background: #24404d; color: var(--brass); }
@@ -80,6 +79,18 @@ button.sign:hover, .sign[aria-pressed="true"] { background: var(--hull); box-sha
 .news > :is(button, .muted) { margin-left: 1rem; }
 .news strong { color: white; }
 
+/* Any part of the map may have a dock or a sign, so the latest message lies over the news instead. */
+.toasts { --toasts-inset: auto var(--clearance) 3px auto; --clearance: 1rem; width: max-content; max-width: calc(100vw - 1rem - var(--clearance)); padding: 0; }
+.toast { align-items: center; min-height: 0; margin: 0; padding: 0 0 0 0.6rem; border: 1px solid var(--brass); font-size: 14px; line-height: 20px; }
+.toast + .toast { display: none; }
+.toast-dismiss { width: 32px; height: 22px; min-height: 0; margin: 0; }
+
+/* Here a message would reach the button that retires a boat, so that has the end of the line. */
+@media (max-width: 1200px) {
+  .news > button { float: right; }
+  main:has(.news > button) .toasts { --clearance: 8rem; }
+}
+
 @media (max-width: 1000px) {
   .news { height: 40px; }
 }
@@ -88,7 +99,7 @@ button.sign:hover, .sign[aria-pressed="true"] { background: var(--hull); box-sha
   .top-bar { column-gap: 0.5rem; }
   .crop { gap: 3px; padding-inline: 4px; }
   .news { height: 60px; }
-  .toasts { --toasts-inset: 6rem 1rem auto auto; }
+  .toast { width: calc(100vw - 1rem - var(--clearance)); min-height: 64px; }
   .figures { order: 1; width: 100%; justify-content: space-between; }
   .figures div { flex-direction: column; line-height: 1.2; }
 }

@@ -189,11 +189,11 @@ test "a run can be drawn by its signs, with a drag, two clicks or the keyboard, 
 
   tab.click("Mint Creek")
   tab.click("Port Amber")
+  expect tab.is_visible("Hattie now runs between Mint Creek and Port Amber.")
   tab.drag("Heather Falls", "Rosebank")
+  expect tab.is_visible("Ida now runs between Heather Falls and Rosebank.")
   tab.press_in("Chalk Bluff", "enter")
   tab.press_in("Fern Hollow", "enter")
-  expect tab.is_visible("Hattie now runs between Mint Creek and Port Amber.")
-  expect tab.is_visible("Ida now runs between Heather Falls and Rosebank.")
   expect tab.is_visible("June now runs between Chalk Bluff and Fern Hollow.")
 }
 

@@ -1,4 +1,4 @@
-import test_tabs { BoundingBox, BrowserTab, css, wait }
+import test_tabs { BrowserTab, css, wait }
 import ../looking { is_water, is_within, open_river, open_still_map }
 import ../scene/course { site_pose }
 import ../traffic/company { boat_names }
@@ -62,9 +62,7 @@ fn boats_in_sight(tab: BrowserTab) -> List<Text> {
     [earlier, later].filter(arrow => tab.is_visible(arrow)).map(arrow => tab.bounding_box(arrow))
   var seen = List<Text>()
   for index, button in tab.bounding_boxes(css(".boats button")) {
-    // A finger's button is taller than the list.
-    row = BoundingBox { ..button, y: list.y, height: list.height }
-    if is_within(row, list) and not arrows.any(arrow => arrow.overlaps(row)) {
+    if is_within(button, list) and not arrows.any(arrow => arrow.overlaps(button)) {
       seen.push(boat_names[index])
     }
   }
