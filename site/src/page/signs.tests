@@ -112,3 +112,14 @@ test "the crop's button shows its price in any window" {
     expect is_within(tab.bounding_box("Bumper crop"), tab.bounding_box(css("main")))
   }
 }
+
+// ## Where they stand
+
+test "with the whole map on a phone, all 16 signs are whole, and none overlaps another" {
+  set_time_limit(480s)
+  tab = open_still_map(390, 800)
+  signs = tab.bounding_boxes(css(".sign"))
+  expect signs.size == 16
+  expect signs.filter(sign => not is_within(sign, tab.bounding_box(css("canvas")))) == []
+  expect signs.filter(sign => signs.count(other => other.overlaps(sign)) > 1) == []
+}
