@@ -1,6 +1,10 @@
-import test_tabs { BrowserTab, css, wait }
+import test_tabs { BoundingBox, BrowserTab, css, wait }
 import ../looking { is_within, open_still_map, show_all, tolls_in }
-import ../traffic/river { narrows, places }
+import ../scene/course { site_pose }
+import ../scene/layout { dock_center }
+import ../traffic/company { boat_names }
+import ../traffic/river { docks, narrows, places }
+import ./lens { Lens }
 
 with test_tabs
 
@@ -122,4 +126,72 @@ test "with the whole map on a phone, all 16 signs are whole, and none overlaps a
   expect signs.size == 16
   expect signs.filter(sign => not is_within(sign, tab.bounding_box(css("canvas")))) == []
   expect signs.filter(sign => signs.count(other => other.overlaps(sign)) > 1) == []
+}
+
+// From the nearest point of a sign to the middle of a place, in the map's units.
+fn distance_between(sign: BoundingBox, site: Site, map: BoundingBox) -> F32 {
+  lens = Lens { width: map.width, height: map.height }
+  middle = if docks.has(site) { dock_center(site) } else { site_pose(site).at }
+  first = lens.to_map(sign.x - map.x, sign.y - map.y)
+  last = lens.to_map(sign.x + sign.width - map.x, sign.y + sign.height - map.y)
+  (middle.max(first).min(last) - middle).length()
+}
+
+// All the room that a lock's or a bend's sign could take once it adds "13 tows held up", which is
+// 12 pixels by 82. It grows away from the river, and evenly along it.
+fn with_queue(sign: BoundingBox, site: Site) -> BoundingBox {
+  away = foot_of(site) - site_pose(site).at
+  back = (away / away.max_abs_component() - 1) / 2
+  (wider, taller) = (max(82.0 - sign.width, 0.0), 12.5)
+  BoundingBox {
+    x: sign.x + F64(back.x) * wider,
+    y: sign.y + F64(back.y) * taller,
+    width: sign.width + wider,
+    height: sign.height + taller,
+  }
+}
+
+fn expect_signs_in_place(tab: BrowserTab) {
+  (map, sites) = (tab.bounding_box(css("canvas")), docks + narrows)
+  var signs = tab.bounding_boxes(css(".sign"))
+  expect signs.size == sites.size
+  for index, site in sites {
+    (sign, name) = (signs[index], places[site].name)
+    expect (name, is_within(sign, map)) == (name, true)
+    expect (name, distance_between(sign, site, map) < 120) == (name, true)
+    expect (name, sites.filter(other => distance_between(sign, other, map) == 0)) == (name, [])
+    if narrows.has(site) and tab.is_visible(css(".sign small")) {
+      signs[index] = with_queue(sign, site)
+    }
+  }
+
+  signs.push(tab.bounding_box(css(".zoomable-buttons")))
+  for index, site in sites {
+    name = places[site].name
+    expect (name, signs.count(other => other.overlaps(signs[index]))) == (name, 1)
+  }
+}
+
+test "with the whole map shown, each sign is whole, by its place and clear, whatever it says" {
+  set_time_limit(480s)
+  tab = open_still_map(1280, 800, is_touched: each(false, true))
+  sizes = [
+    (390, 800), (900, 700), (1280, 800), (430, 930), (600, 800), (800, 420), (880, 700),
+    (1100, 620),
+  ]
+  for has_runs in [true, false] {
+    for (width, height) in sizes {
+      tab.resize(width, height)
+      show_all(tab)
+      expect_signs_in_place(tab)
+    }
+
+    if not has_runs { break }
+    for name in boat_names[..7] {
+      for button in ["Follow {name}", "Retire {name}"] { tab.press_in(button, "enter") }
+    }
+
+    for _ in 0..3 { tab.press_in("Enlarge Quarry Lock", "enter") }
+    expect tab.count(css(".unserved")) == 9
+  }
 }
