@@ -82,6 +82,8 @@ run has the shape which the boats rely on is checked by the build.
 - A sign counts only tows that have to wait for the raft that's there.
 - From 390 pixels wide, a mouse, a finger and Tab each reach every boat, and an arrow shows where
   there are more. The map keeps its size as they come and go.
+- With the whole map shown, in eight windows from 390×800 to 1280×800, every sign is whole, beside its
+  own place and clear of the others.
 - A message covers no dock, sign or control. Only the latest shows, in the bar below the map.
 - A tap, a drag or a pinch draws just the run that was asked for. Tab reaches every tip, and what it
   reaches is in view.

@@ -60,6 +60,13 @@ pub fn Lens.to_canvas(self, at: Vec2) -> (F64, F64) {
   )
 }
 
+// The left, top, right and bottom of all that panning can bring into view, less a small margin.
+pub fn Lens.bounds(self) -> (F64, F64, F64, F64) {
+  (left, top) = @to_canvas(Vec2.zero())
+  (right, bottom) = @to_canvas(vec2(F32(map_width), F32(map_height)))
+  (min(left, 0.0) + 2.0, min(top, 0.0) + 2.0, max(right, @width) - 2.0, max(bottom, @height) - 2.0)
+}
+
 pub fn Lens.camera(self) -> Camera2d {
   top_left = @to_map(0.0, 0.0)
   Camera2d { top_left, size: @to_map(@across().frame, @down().frame) - top_left }

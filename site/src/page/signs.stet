@@ -1,9 +1,10 @@
 // The signs that stand beside the docks, locks and bends.
 import browser
 import page
-import shading { Vec2 }
+import shading { Vec2, vec2 }
 import ../rules/sections { Gauge, next_gauge }
 import ../rules/tow { Site }
+import ../scene/course { site_pose }
 import ../scene/layout { beside, half_width, quay_distance }
 import ../traffic/company { price }
 import ../traffic/river { is_dock, places }
@@ -96,18 +97,32 @@ fn foot_of(site: Site) -> Vec2 {
   beside(site, 0, if is_dock(site) { quay_distance + 46 } else { half_width(site) + 24 }).at
 }
 
-// Stands its sign on the bank, and hangs it on the side away from the water.
-view Signpost(site: Site, children: view()) {
-  live foot = camera.lens.to_canvas(foot_of(site))
+// A sign can't shrink as far as the map does. On a distant one these would cover a neighbor or
+// their own place, so they stand elsewhere.
+table distant_foot(name: Str) -> Vec2? {
+  "Poppy Landing" => vec2(965, 722)
+  "Mint Creek"    => vec2(370, 1050)
+  "Heron Bend"    => vec2(1615, 560)
+  "Otter Bend"    => vec2(145, 755)
+  else            => none
+}
 
-  away = beside(site, 0, 1).at - beside(site, 0, 0).at
+// Stands its sign on the bank, and hangs it on the side away from the water, as far as the map's
+// edges allow.
+view Signpost(site: Site, children: view()) {
+  live is_distant = camera.lens.is_distant()
+  live foot = (if @is_distant { distant_foot(places[site].name) } else { none }) else foot_of(site)
+
+  away = @foot - site_pose(site).at
   shift = away / away.max_abs_component() * 50 - 50
+  (x, y) = camera.lens.to_canvas(@foot)
+  (left, top, right, bottom) = camera.lens.bounds()
 
   <div
     class="signpost"
-    style.left="{@foot.0}px"
-    style.top="{@foot.1}px"
-    style.translate="{F64(shift.x)}% {F64(shift.y)}%"
+    style.left="{x}px"
+    style.top="{y}px"
+    style.translate="clamp({left - x}px, {F64(shift.x)}%, {right - x}px - 100%) clamp({top - y}px, {F64(shift.y)}%, {bottom - y}px - 100%)"
   >
     children()
   </div>

@@ -156,20 +156,17 @@ fn expect_signs_in_place(tab: BrowserTab) {
   var signs = tab.bounding_boxes(css(".sign"))
   expect signs.size == sites.size
   for index, site in sites {
-    (sign, name) = (signs[index], places[site].name)
-    expect (name, is_within(sign, map)) == (name, true)
-    expect (name, distance_between(sign, site, map) < 120) == (name, true)
-    expect (name, sites.filter(other => distance_between(sign, other, map) == 0)) == (name, [])
+    sign = signs[index]
+    expect is_within(sign, map)
+    expect distance_between(sign, site, map) < 120
+    expect sites.filter(other => distance_between(sign, other, map) == 0) == []
     if narrows.has(site) and tab.is_visible(css(".sign small")) {
       signs[index] = with_queue(sign, site)
     }
   }
 
   signs.push(tab.bounding_box(css(".zoomable-buttons")))
-  for index, site in sites {
-    name = places[site].name
-    expect (name, signs.count(other => other.overlaps(signs[index]))) == (name, 1)
-  }
+  expect signs.filter(sign => signs.count(other => other.overlaps(sign)) > 1) == []
 }
 
 test "with the whole map shown, each sign is whole, by its place and clear, whatever it says" {

@@ -35,7 +35,7 @@ pub const places: List<Place> = join([
     dock(1115, 685, "Poppy Landing", 0xf0453a, :left),
     fork(1005, 630),
     water(885, 600),
-    bend(765, 505, "Devil's Elbow", :right),
+    bend(765, 505, "Devil's Elbow", :left),
     water(640, 595),
     dock(528, 625, "Chalk Bluff", 0xf6f1e4, :right),
     fork(385, 628),
