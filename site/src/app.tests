@@ -154,6 +154,31 @@ test "tolls buy a lock a second chamber and dredge a bend, until they run out" {
   expect not is_land(window.color(bend.moved(0, 17).at))
 }
 
+test "a lock and a bend that are enlarged during a pause are drawn so, and nothing else moves" {
+  set_time_limit(480s)
+  window = open_river(width: 1280, height: 800)
+  tab = window.tab
+  (lock, bend) = (site_pose(site_named("High Lock")), site_pose(site_named("Otter Bend")))
+  tab.click("Pause")
+  waiting = tab.texts(css(".figures dd"))[0]
+  for _ in 0..2 { tab.click("Enlarge High Lock") }
+  for _ in 0..3 { tab.click("Enlarge Otter Bend") }
+  wait(1900ms)
+  tab.set_gpu_drawing(true)
+  wait(100ms)
+
+  expect tolls_in(tab) == 80 and tab.texts(css(".figures dd"))[0] == waiting
+  for side in [F32(-1), 1] {
+    expect is_water(window.color(lock.moved(20, side * 12).at))
+    expect is_shade_of(window.color(lock.moved(20, side * 23.5).at), concrete)
+    expect is_water(window.color(bend.moved(0, side * 36).at))
+  }
+
+  for _, towboat in window.world.scene.towboats {
+    expect is_shade_of(window.color(towboat.pose.moved(-0.7, 0).at), 0xffffff)
+  }
+}
+
 test "dragging from dock to dock shows the run, and letting go puts a towboat on it" {
   set_time_limit(480s)
   var window = open_river()
