@@ -20,10 +20,11 @@ pub fn World.new() -> World {
   World { scene: Scene(company.traffic), company }
 }
 
-// A panic here would stop the river.
-pub fn World.advance(edit self, seconds: F64) {
+// The river runs `rate` times as fast as the watcher's clock. A panic here would stop it.
+pub fn World.advance(edit self, watched_seconds: F64, rate: F64 = 1.0) {
   claim never panics except [tally]
 
+  seconds = watched_seconds * rate
   @seconds += seconds
   @unspent += seconds * F64(ticks_per_second)
   while @unspent >= 1.0 {

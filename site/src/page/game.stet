@@ -14,7 +14,7 @@ pub table Pace | label: Str | rate: F64 {
 pub var world = World()
 pub var pace = Pace.normal
 
-pub fn advance(seconds: F64) { @world.advance(seconds * @pace.rate) }
+pub fn advance(seconds: F64) { @world.advance(seconds, rate: @pace.rate) }
 
 pub fn set_pace(chosen: Pace) { @pace = chosen }
 

@@ -7,6 +7,7 @@ import ../rules/tow { Barge }
 import ../traffic/boat { ticks_per_second }
 import ../traffic/company { Company }
 import ../traffic/river { docks, site_named }
+import ../world { World }
 import ./scene { Scene }
 
 // Every barge, towboat and tug as it's drawn. Only a hull casts a shadow.
@@ -211,4 +212,54 @@ test "a section leaves Mill Lock without touching its wall, at 60 frames a secon
   set_time_limit(480s)
   var lockage = Lockage(:mill, :small, false, 10)
   while lockage.traffic.boats[0].phase is :crossing(_) { lockage.tick_and_check(frames: 3) }
+}
+
+// ## During a pause
+
+fn has_tow(world: World, site: Site) -> Bool {
+  world.company.traffic.ledger.tows.any(tow => tow.site() == site)
+}
+
+fn expect_pause_to_build(running: World, site: Site, gauge: Gauge) {
+  var world = copy running
+  while world.company.traffic.ledger.gauges[site] != gauge { world.company.enlarge(site) }
+
+  // Tugs leave at once where there's no more work for them.
+  world.advance(0.0)
+  before = copy world
+  for _ in 0..8 { world.advance(0.25, rate: 0.0) }
+
+  expect world.company.traffic.ticks == before.company.traffic.ticks
+  (hulls, old_hulls) = (hulls_of(world.scene), hulls_of(before.scene))
+  expect hulls.size == old_hulls.size
+  for index, hull in hulls {
+    expect (hull.pose.at - old_hulls[index].pose.at).length() < 0.01
+  }
+
+  index = river.narrows.find(site) else panic("it isn't a lock or a bend")
+  (shown, was) = (world.scene.narrows[index], before.scene.narrows[index])
+  wanted = if has_tow(world, site) { was } else { Narrows(site, gauge) }
+  expect (shown.size - wanted.size).length() < 0.1 and (shown.spread - wanted.spread).abs() < 0.1
+  expect shown.upbound == was.upbound and shown.downbound == was.downbound
+  expect_clear_of(shown, hulls)
+}
+
+// It's paused every ten seconds, and also just as a tow has gone in or come out.
+test "in a pause, an empty lock or bend grows clear of every hull, and one with a raft stays as it is" {
+  set_time_limit(480s)
+  gauge = each(Gauge.medium, Gauge.wide, Gauge.full)
+  var world = World(), changes = 0
+  for tick in 0..120 * ticks_per_second {
+    had_tow = river.narrows.map(site => has_tow(world, site))
+    world.advance(1.0 / F64(ticks_per_second))
+    for index, site in river.narrows {
+      has_changed = has_tow(world, site) != had_tow[index]
+      if has_changed { changes += 1 }
+      if has_changed or tick % (10 * ticks_per_second) == 0 {
+        expect_pause_to_build(world, site, gauge)
+      }
+    }
+  }
+
+  expect changes > 20
 }
