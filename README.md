@@ -79,6 +79,8 @@ run has the shape which the boats rely on is checked by the build.
 - No tolls are spent by a control that isn't showing its price, whether that's left out of a small
   sign, off the map's edge or under a button. It's proved that the page looks for a sign's price before
   each enlargement, but not that it looks well.
+- In a pause, a lock or a bend with no raft in it is drawn at its new size within two seconds, and no
+  hull moves. One that has a raft in it waits for the river to run.
 - A sign counts only tows that have to wait for the raft that's there.
 - From 390 pixels wide, a mouse, a finger and Tab each reach every boat, and an arrow shows where
   there are more. The map keeps its size as they come and go.
@@ -101,6 +103,8 @@ run has the shape which the boats rely on is checked by the build.
 - Tows take a sharp turn at a fork one at a time.
 - A raft finishes a crossing in the sections that it was cut into. If a second chamber or channel is
   bought meanwhile, that's built once the raft is through.
+- A raft is in a lock or a bend while a barge or its towboat is seen in the channel. So a pause can
+  widen one between two sections, as it does High Lock at the opening.
 
 ## Questions for the owner
 

@@ -33,6 +33,9 @@ pub fn World.advance(edit self, watched_seconds: F64, rate: F64 = 1.0) {
   }
 
   @scene.follow(@company.traffic, F32(seconds))
+  if rate == 0.0 {
+    @scene.grow_empty_narrows(@company.traffic, F32(watched_seconds))
+  }
 }
 
 // The best point from which to watch a tow. If it's in sections, that's the narrows between them.

@@ -7,7 +7,7 @@ import ../traffic/river { heads_upstream, places }
 import ../traffic/traffic { Traffic }
 import ./course { site_pose }
 import ./glide { glide_share }
-import ./layout { barge_length, barge_width, boat_length, channel_offset }
+import ./layout { barge_length, barge_width, boat_length, channel_offset, half_width }
 import ./pose { Pose }
 
 // Each of these runs from 0 to 1: the water from low to high, and a door from shut to open.
@@ -36,11 +36,22 @@ pub fn Narrows.channel_pose(self, is_upbound: Bool) -> Pose {
   site_pose(@site).moved(0, if is_upbound { @spread } else { -@spread })
 }
 
-pub fn Narrows.follow(edit self, traffic: Traffic, seconds: F32) {
-  gauge = traffic.built_gauge(@site)
+// Whether a hull whose middle is here reaches into a channel. That may curve, so this looks from
+// bank to bank.
+pub fn Narrows.holds(self, at: Vec2) -> Bool {
+  offset = site_pose(@site).offset_of(at).abs()
+  offset.x < (@size.x + boat_length) / 2 and offset.y < half_width(@site)
+}
+
+pub fn Narrows.grow(edit self, gauge: Gauge, seconds: F32) {
   share = glide_share(seconds / 2)
   @size = @size.mix(channel_size(gauge), share)
   @spread = mix(@spread, channel_offset(gauge), share)
+}
+
+pub fn Narrows.follow(edit self, traffic: Traffic, seconds: F32) {
+  gauge = traffic.built_gauge(@site)
+  @grow(gauge, seconds)
 
   var upbound = Chamber { level: @upbound.level }, downbound = Chamber { level: @downbound.level }
   for index, tow in traffic.ledger.tows {

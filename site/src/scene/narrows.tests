@@ -216,8 +216,28 @@ test "a section leaves Mill Lock without touching its wall, at 60 frames a secon
 
 // ## During a pause
 
-fn has_tow(world: World, site: Site) -> Bool {
-  world.company.traffic.ledger.tows.any(tow => tow.site() == site)
+// The stage that a crossing of this site is at, and how many ticks it's been at it.
+fn stage_at(world: World, site: Site) -> (Stage, Int)? {
+  traffic = world.company.traffic
+  boat = traffic.boats[try traffic.ledger.tows.find_where(tow => tow.site() == site)]
+  if boat.phase is :crossing(crossing) { (crossing.stage, boat.ticks) } else { none }
+}
+
+// Whether a section is inside, going by the traffic and not by the scene. It's none for the times
+// when one may be just in or just out.
+fn has_section_inside(world: World, site: Site) -> Bool? {
+  (stage, ticks) = stage_at(world, site) else return false
+  match stage {
+    :readying => false
+    :entering if ticks <= 10 => false
+    :lifting => true
+    :leaving if ticks <= 10 => true
+    else => none
+  }
+}
+
+fn Narrows.is_as_large_as(self, other: Narrows) -> Bool {
+  (@size - other.size).length() < 0.1 and (@spread - other.spread).abs() < 0.1
 }
 
 fn expect_pause_to_build(running: World, site: Site, gauge: Gauge) {
@@ -238,28 +258,32 @@ fn expect_pause_to_build(running: World, site: Site, gauge: Gauge) {
 
   index = river.narrows.find(site) else panic("it isn't a lock or a bend")
   (shown, was) = (world.scene.narrows[index], before.scene.narrows[index])
-  wanted = if has_tow(world, site) { was } else { Narrows(site, gauge) }
-  expect (shown.size - wanted.size).length() < 0.1 and (shown.spread - wanted.spread).abs() < 0.1
+  built = Narrows(site, world.company.traffic.built_gauge(site))
+  is_held = has_section_inside(world, site) else shown.is_as_large_as(was)
+  expect shown.is_as_large_as(if is_held { was } else { built })
   expect shown.upbound == was.upbound and shown.downbound == was.downbound
   expect_clear_of(shown, hulls)
 }
 
-// It's paused every ten seconds, and also just as a tow has gone in or come out.
+// It's paused every ten seconds, five times a second during a crossing, and just as one ends.
 test "in a pause, an empty lock or bend grows clear of every hull, and one with a raft stays as it is" {
   set_time_limit(480s)
   gauge = each(Gauge.medium, Gauge.wide, Gauge.full)
-  var world = World(), changes = 0
-  for tick in 0..120 * ticks_per_second {
-    had_tow = river.narrows.map(site => has_tow(world, site))
+  var world = World(), endings = 0
+  for tick in 0..80 * ticks_per_second {
+    earlier = river.narrows.map(site => stage_at(world, site))
     world.advance(1.0 / F64(ticks_per_second))
     for index, site in river.narrows {
-      has_changed = has_tow(world, site) != had_tow[index]
-      if has_changed { changes += 1 }
-      if has_changed or tick % (10 * ticks_per_second) == 0 {
-        expect_pause_to_build(world, site, gauge)
+      is_due = if stage_at(world, site) is some((_, ticks)) {
+        ticks % 4 == 0
+      } else {
+        if earlier[index] is not none { endings += 1 }
+        earlier[index] is not none or tick % (10 * ticks_per_second) == 0
       }
+
+      if is_due { expect_pause_to_build(world, site, gauge) }
     }
   }
 
-  expect changes > 20
+  expect endings > 10
 }

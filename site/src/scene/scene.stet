@@ -41,6 +41,16 @@ pub fn Scene.follow(edit self, traffic: Traffic, seconds: F32) {
   for edit tug in @tugs { tug.follow(traffic, edit @wake, seconds) }
 }
 
+// This is all that moves while the river is paused. It goes by what's seen, so a lock is empty
+// between one section and the next.
+pub fn Scene.grow_empty_narrows(edit self, traffic: Traffic, seconds: F32) {
+  for edit narrows in @narrows {
+    if @towboats.any((_, towboat) => narrows.holds(towboat.pose.at)) { continue }
+    if @flotilla.barges.any((_, barge) => narrows.holds(barge.glide.pose.at)) { continue }
+    narrows.grow(traffic.built_gauge(narrows.site), seconds)
+  }
+}
+
 fn Scene.follow_towboats(edit self, traffic: Traffic, seconds: F32) {
   @towboats.retain((name, _) => traffic.find_boat(name) is not none)
   for index, boat in traffic.boats {
