@@ -106,13 +106,14 @@ run has the shape which the boats rely on is checked by the build.
 - A raft is in a lock or a bend while a barge or its towboat is seen in the channel. So a pause can
   widen one between two sections, as it does High Lock at the opening.
 
-## Questions for the owner
+## Limits
 
-- **May hulls be drawn over each other?** A barge leaves from an outside edge, but glides straight to
+- **Hulls may be drawn over each other.** A barge leaves from an outside edge, but glides straight to
   the dock, so about a third of those delivered pass over a towed barge. Others do so as they're lashed
   in. A tug may pass under a section, and with more than five boats anchored at a dock, one may brush
-  over another. Steering round would need much longer stops at docks and locks.
-- **Should the river be saved?** A reload loses every run and enlargement, and starts the same way.
+  over another. Steering round would need much longer stops at docks and locks, and those mustn't get
+  longer.
+- **The river isn't saved.** A reload starts it afresh, without your runs and enlargements.
 
 ## The code
 
