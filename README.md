@@ -52,8 +52,9 @@ change only through its methods. So they hold after any orders and any number of
 - **A crop is refused only if** the last is still loading, fewer than 100 moorings are free in all the
   docks together, or the tolls fall short, and the first of those is the reason given. A mooring that
   a towed barge is on its way to isn't free.
-- **A crop doesn't end until it has loaded 100 barges of its own,** whatever orders are given. After
-  its 30 seconds, it loads one on every tick that has a mooring free, and stops at 100.
+- **A crop doesn't end until 100 barges have been loaded,** whatever orders are given. After its 30
+  seconds, it loads one on every tick that has a mooring free. The step that loads them counts only its
+  own, and then stops at 100. That the rest of a tick adds nothing to that count is only tested.
 - **A run is refused only if** there's no run between those places, or no spare boat. It never takes a
   boat that's at work.
 - **No order can panic, and nor can the passing of time,** in the traffic or in the scene that follows
@@ -77,8 +78,8 @@ run has the shape which the boats rely on is checked by the build.
   each barge in on its way through. That's tried at every size, both ways, at 20 to 120 frames for each
   second of the river's time, and with enlargements partway through a crossing.
 - No tolls are spent by a control that isn't showing its price, whether that's left out of a small
-  sign, off the map's edge or under a button. It's proved that the page looks for a sign's price before
-  each enlargement, but not that it looks well.
+  sign, off the map's edge or under a button. It's proved that each enlargement follows a check that
+  found its price on the screen, but the check itself is only tested.
 - In a pause, a lock or a bend with no raft in it is drawn at its new size within two seconds, and no
   hull moves. One that has a raft in it waits for the river to run.
 - A sign counts only tows that have to wait for the raft that's there.
@@ -104,7 +105,8 @@ run has the shape which the boats rely on is checked by the build.
 - A raft finishes a crossing in the sections that it was cut into. If a second chamber or channel is
   bought meanwhile, that's built once the raft is through.
 - A raft is in a lock or a bend while a barge or its towboat is seen in the channel. So a pause can
-  widen one between two sections, as it does High Lock at the opening.
+  widen one between two sections, as it does High Lock at the opening. Tugs don't count, and they go
+  as soon as it's built to its full size.
 
 ## Limits
 
