@@ -9,7 +9,7 @@ tugs pass the sections through in turns, and it's rebuilt on the far side. A day
   your 14 towboats takes it, and calls at each dock on the way. Barges change boats where runs meet.
 - **Enlarge a lock or a bend** by pressing its sign. That costs tolls, and each delivery earns one.
   If the sign's price is hidden, the press buys nothing, and zooms in until it shows.
-  With good runs and large locks, the waiting fleets shrink to less than half.
+  With good runs and large locks, the waiting fleets shrink by a third by the second Spring's end.
 - **Ride along** with a tow by pressing it, or its name below the map. You can retire it there too.
   If the names don't all fit, arrows or the wheel bring up the rest.
 - **Buy a bumper crop** for 100 tolls. It loads for 30 seconds of the river's time, and if that comes
@@ -21,6 +21,22 @@ stet run      # serves it at http://127.0.0.1:8080
 stet prove    # proves the claims
 stet test     # runs the tests, of which the page's need Chromium and take a few minutes
 ```
+
+## The year
+
+Spring, Harvest and Drought follow each other for ever, each for four minutes of the river's time. The
+top bar shows the season, its time left and the year's market, and a message announces each new season.
+
+- **Each year one dock is the market:** Port Amber, Mint Creek, Rosebank, Marigold, Fern Hollow, Heather
+  Falls, Cornflower, and round again. It's marked on the map until Harvest ends.
+- **In Harvest,** an extra barge for the market is loaded twice a second, at any other dock that has a
+  mooring for it. Every delivery at the market counts, and the 240th fills it and earns 500 tolls more.
+  A missed market costs nothing.
+- **In a Drought,** each lock or bend that's built larger than 3×3 is *held*, and works like one of 3×3.
+  Rafts that have started through finish as they were. Then it narrows, and the next waits for that.
+- **Dredge a held place** by pressing its sign. It then has its built size for the rest of that Drought,
+  even if you enlarge it. Each Drought's first dredging costs 100 tolls, and each further one twice the
+  last. In Spring every place gets its built size back, free.
 
 ## The rules
 
@@ -107,6 +123,11 @@ run has the shape which the boats rely on is checked by the build.
 - A raft is in a lock or a bend while a barge or its towboat is seen in the channel. So a pause can
   widen one between two sections, as it does High Lock at the opening. Tugs don't count, and they go
   as soon as it's built to its full size.
+- The opening Spring has no message, since that would hide the hint on how to play.
+- A market's count goes on past 240. The market joins the score as soon as it's filled or missed, so the
+  score never reads "2 of 1".
+- A raft has started through a place once it's been let in, even if the lock's doors have yet to open.
+  It's wholly through when it reaches the open water beyond.
 
 ## Limits
 
