@@ -50,7 +50,7 @@ pub fn Narrows.grow(edit self, gauge: Gauge, seconds: F32) {
 }
 
 pub fn Narrows.follow(edit self, traffic: Traffic, seconds: F32) {
-  gauge = traffic.built_gauge(@site)
+  gauge = traffic.standing_gauge(@site)
   @grow(gauge, seconds)
 
   var upbound = Chamber { level: @upbound.level }, downbound = Chamber { level: @downbound.level }

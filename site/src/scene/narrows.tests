@@ -258,7 +258,7 @@ fn expect_pause_to_build(running: World, site: Site, gauge: Gauge) {
 
   index = river.narrows.find(site) else panic("it isn't a lock or a bend")
   (shown, was) = (world.scene.narrows[index], before.scene.narrows[index])
-  built = Narrows(site, world.company.traffic.built_gauge(site))
+  built = Narrows(site, world.company.traffic.standing_gauge(site))
   is_held = has_section_inside(world, site) else shown.is_as_large_as(was)
   expect shown.is_as_large_as(if is_held { was } else { built })
   expect shown.upbound == was.upbound and shown.downbound == was.downbound

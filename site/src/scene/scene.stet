@@ -21,7 +21,7 @@ pub type Scene {
 pub fn Scene.new(traffic: Traffic) -> Scene {
   var scene = Scene {
     flotilla: Flotilla(traffic),
-    narrows: river.narrows.map(site => Narrows(site, traffic.built_gauge(site))),
+    narrows: river.narrows.map(site => Narrows(site, traffic.standing_gauge(site))),
     tugs: river.narrows.flat_map(site => [Tug(site, -1), Tug(site, 1)]),
   }
 
@@ -37,7 +37,7 @@ pub fn Scene.follow(edit self, traffic: Traffic, seconds: F32) {
   for edit narrows in @narrows { narrows.follow(traffic, seconds) }
 
   // Where rafts go through whole, there's no more work for tugs.
-  @tugs.retain(tug => traffic.built_gauge(tug.site) != :full)
+  @tugs.retain(tug => traffic.standing_gauge(tug.site) != :full)
   for edit tug in @tugs { tug.follow(traffic, edit @wake, seconds) }
 }
 
@@ -47,7 +47,7 @@ pub fn Scene.grow_empty_narrows(edit self, traffic: Traffic, seconds: F32) {
   for edit narrows in @narrows {
     if @towboats.any((_, towboat) => narrows.holds(towboat.pose.at)) { continue }
     if @flotilla.barges.any((_, barge) => narrows.holds(barge.glide.pose.at)) { continue }
-    narrows.grow(traffic.built_gauge(narrows.site), seconds)
+    narrows.grow(traffic.standing_gauge(narrows.site), seconds)
   }
 }
 

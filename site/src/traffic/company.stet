@@ -62,7 +62,7 @@ pub type Company {
 
 pub fn Company.new(seed: Int) -> Company {
   var company = Company { traffic: Traffic(seed) }
-  for _ in 0..first_crop_size { company.traffic.harvest() }
+  for _ in 0..first_crop_size { company.traffic.load_at_random() }
   for index, (from, to) in first_runs {
     company.traffic.add_run(boat_names[index], site_named(from), site_named(to))
   }
@@ -107,7 +107,7 @@ fn Company.load_crop(edit self) {
   launched = @traffic.ledger.launched
   if @crop.ticks_left > 0 {
     @crop.ticks_left -= 1
-    @traffic.harvest()
+    @traffic.load_at_random()
   } else if @crop.barges_owed > 0 {
     @traffic.top_up()
   }

@@ -74,7 +74,7 @@ test "a crop that has loaded its 100 ends at 30 seconds, and leaves no room for 
 // It has no boats.
 fn company_with(room: Int, tolls: Int) -> Company {
   var company = Company { traffic: Traffic(1), spent: first_tolls - tolls }
-  while company.traffic.moored_count() < 720 - room { company.traffic.harvest() }
+  while company.traffic.moored_count() < 720 - room { company.traffic.load_at_random() }
 
   company
 }

@@ -22,7 +22,7 @@ const casting_off_ticks = 18
 const held_up_ticks = 80
 
 // Somewhere on the river, a barge is loaded this often.
-const harvest_ticks = 7
+const loading_ticks = 7
 
 pub type Traffic {
   pub readonly ledger: Ledger,
@@ -105,7 +105,7 @@ pub fn Traffic.queue_at(self, site: Site) -> Int {
 
 // How large a lock or a bend has been made so far. Its second channel can't be built while a raft
 // is going through in midstream.
-pub fn Traffic.built_gauge(self, site: Site) -> Gauge {
+pub fn Traffic.standing_gauge(self, site: Site) -> Gauge {
   require site < places.size
 
   if @ledger.gauges[site] != :full { return @ledger.gauges[site] }
@@ -150,13 +150,13 @@ pub fn Traffic.load_barge(edit self, from: Site, to: Site) {
   if from != to and has_mooring(@ledger, from, to) { @ledger.launch(from, to) }
 }
 
-pub fn Traffic.harvest(edit self) {
+pub fn Traffic.load_at_random(edit self) {
   prove every dock in docks { is_dock(dock) }
   pair = @rng.sample(docks, 2)
   @load_barge(pair[0], pair[1])
 }
 
-// Unlike `harvest`, this picks among the tiers that have room.
+// Unlike `load_at_random`, this picks among the tiers that have room.
 pub fn Traffic.top_up(edit self) {
   (from, to) = @rng.choice(open_tiers(@ledger)) else return
   @load_barge(from, to)
@@ -190,7 +190,7 @@ pub fn Traffic.tick(edit self) {
   claim @ledger.delivered >= old @ledger.delivered
 
   @ticks = tally(@ticks, 1)
-  if @ticks % harvest_ticks == 0 { @harvest() }
+  if @ticks % loading_ticks == 0 { @load_at_random() }
   @move_boats()
   @dismiss_retired()
 }

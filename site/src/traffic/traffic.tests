@@ -77,9 +77,9 @@ test "a second chamber isn't built or used until the raft that's in midstream is
   expect traffic.ledger.tows.map(tow => tow.site()) == [mill_lock, mill_lock - 1]
   for _ in 0..3 { traffic.enlarge(mill_lock) }
   while traffic.ledger.tows[0].site() == mill_lock {
-    expect traffic.built_gauge(mill_lock) == :wide and traffic.ledger.tows[1].site() != mill_lock
+    expect traffic.standing_gauge(mill_lock) == :wide and traffic.ledger.tows[1].site() != mill_lock
     traffic.tick()
   }
 
-  expect traffic.built_gauge(mill_lock) == :full and traffic.ledger.tows[1].site() == mill_lock
+  expect traffic.standing_gauge(mill_lock) == :full and traffic.ledger.tows[1].site() == mill_lock
 }
