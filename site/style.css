@@ -16,16 +16,28 @@ main {
 
 /* The top bar */
 
-.top-bar { display: flex; flex-wrap: wrap; align-items: center; gap: 0.25rem 2rem; padding: 0.4rem 1rem; }
-.top-bar h1 { margin: 0 auto 0 0; font: italic 600 1.4rem Georgia, serif; color: var(--brass); }
+/* Where it wraps depends only on the window's width, so nothing that it says can resize the map. */
+.top-bar { display: flex; flex-wrap: wrap; align-items: center; gap: 0.125rem 1rem; padding: 0.4rem 1rem; white-space: nowrap; }
+.top-bar::after { content: ""; order: 1; width: 100%; }
+.year, .crop, .top-bar .segmented { order: 2; }
+.top-bar h1 { flex: 1 1 0; min-width: 0; margin: 0; font: italic 600 1.4rem Georgia, serif; color: var(--brass); }
 
-.trend { width: 110px; height: 26px; margin-right: -1.25rem; border-radius: 4px; background: #ffffff12; fill: #5fb4c4; }
+.trend { width: 110px; height: 26px; border-radius: 4px; background: #ffffff12; fill: #5fb4c4; }
 
 .figures { display: flex; gap: 1.25rem; margin: 0; }
 .figures div { display: flex; align-items: baseline; gap: 0 0.45rem; }
 .figures dt { color: var(--muted-foreground); }
 .figures dd { min-width: 3ch; margin: 0; font-size: 1.15rem; font-weight: 600; font-variant-numeric: tabular-nums; }
 .figures div:last-child dd { color: var(--brass); }
+
+.year { display: flex; flex: 1 1 0; gap: 1.25rem; min-width: 0; margin: 0; line-height: 16px; }
+.year div { display: flex; gap: 0 0.45rem; }
+.year dt { color: var(--muted-foreground); }
+.year dd { margin: 0; font-weight: 600; font-variant-numeric: tabular-nums; }
+.year .season dt { font-weight: 600; }
+.year .spring dt { color: #9fdc7c; }
+.year .harvest dt { color: var(--brass); }
+.year .drought dt { color: #ffab91; }
 
 /* The map */
 
@@ -59,7 +71,7 @@ button.sign:hover, .sign[aria-pressed="true"] { background: var(--hull); box-sha
 .price { padding: 0 4px; border-radius: 4px; }
 .price.affordable { background: var(--brass); color: var(--hull); font-weight: 600; }
 .swatch { display: inline-block; width: 0.75em; height: 0.75em; border-radius: 2px; }
-.sign .swatch { margin-right: 0.35em; }
+:is(.sign, .year) .swatch { margin-right: 0.35em; }
 
 /* The bottom bar */
 
@@ -95,11 +107,18 @@ button.sign:hover, .sign[aria-pressed="true"] { background: var(--hull); box-sha
   .news { height: 40px; }
 }
 
+@media (max-width: 880px) {
+  .year div { flex-direction: column; }
+}
+
 @media (max-width: 760px) {
   .top-bar { column-gap: 0.5rem; }
+  .top-bar h1 { flex: 1 0 auto; }
+  .crop, .top-bar .segmented { order: 0; }
   .crop { gap: 3px; padding-inline: 4px; }
   .news { height: 60px; }
   .toast { width: calc(100vw - 1rem - var(--clearance)); min-height: 64px; }
-  .figures { order: 1; width: 100%; justify-content: space-between; }
+  .figures { order: 2; flex: 1 1 260px; min-width: 0; gap: 0.5rem; justify-content: space-between; }
+  .year { flex: 1 1 290px; gap: 0.5rem; justify-content: space-between; }
   .figures div { flex-direction: column; line-height: 1.2; }
 }

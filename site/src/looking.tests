@@ -41,6 +41,15 @@ pub fn show_all(tab: BrowserTab) {
   if tab.is_enabled("Show all") { tab.click("Show all") }
 }
 
+// Runs a paused river at 3× for this many of its seconds, and pauses it again.
+pub fn run_for(tab: BrowserTab, seconds: Int) {
+  tab.set_gpu_drawing(false)
+  tab.set_frame_rate(4)
+  tab.press_in("3×", "enter")
+  wait(Duration.from_ms(seconds * 1000 / 3))
+  tab.press_in("Pause", "enter")
+}
+
 pub fn RiverWindow.skip_frames(edit self, count: Int) { @pass_frames(count, is_drawing: false) }
 
 pub fn RiverWindow.draw(edit self) { @pass_frames(1, is_drawing: true) }

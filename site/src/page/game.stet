@@ -1,6 +1,7 @@
 // The world that the page shows, how fast it runs, and the watcher's orders to it.
 import widgets/toasts
 import ../rules/tow { Site }
+import ../traffic/calendar { Calendar }
 import ../traffic/company { Refusal, least_crop }
 import ../traffic/river { places }
 import ../world { World }
@@ -14,7 +15,20 @@ pub table Pace | label: Str | rate: F64 {
 pub var world = World()
 pub var pace = Pace.normal
 
-pub fn advance(seconds: F64) { @world.advance(seconds, rate: @pace.rate) }
+pub fn advance(seconds: F64) {
+  season = @world.company.calendar.season()
+  @world.advance(seconds, rate: @pace.rate)
+  if @world.company.calendar.season() != season { toasts.show(announce(@world.company.calendar)) }
+}
+
+fn announce(calendar: Calendar) -> Text {
+  market = places[calendar.market()].name
+  match calendar.season() {
+    :spring => "Spring: locks and bends have their built size. The market is {market}."
+    :harvest => "Harvest: deliver 240 barges to {market} to earn 500 tolls."
+    :drought => "Drought: locks and bends take no more than 3×3 until they're dredged."
+  }
+}
 
 pub fn set_pace(chosen: Pace) { @pace = chosen }
 

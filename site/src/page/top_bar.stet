@@ -1,7 +1,8 @@
-// The bar above the map, with the company's figures and the pace.
+// The bar above the map, with the company's figures, the year and the pace.
 import icons { Icon }
 import ../traffic/company { bumper_crop_price, census_size }
 import ./game { Pace }
+import ./year { Year }
 
 pub view TopBar() {
   <header class="top-bar">
@@ -13,6 +14,7 @@ pub view TopBar() {
       <Figure label="Delivered" count={game.world.company.traffic.ledger.delivered}/>
       <Figure label="Tolls" count={game.world.company.tolls()}/>
     </dl>
+    <Year/>
     <button
       class="small ghost crop"
       aria-label="Bumper crop"

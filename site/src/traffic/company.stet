@@ -5,6 +5,7 @@ import ../rules/sections { Gauge, next_gauge }
 import ../rules/tally { tally }
 import ../rules/tow { Site }
 import ./boat { ticks_per_second }
+import ./calendar { Calendar }
 import ./loading { free_moorings, moorings_left }
 import ./river { is_narrows, run_between, site_named }
 import ./traffic { Traffic }
@@ -54,6 +55,7 @@ pub const census_size = 48
 
 pub type Company {
   pub readonly traffic: Traffic,
+  pub readonly calendar: Calendar = Calendar {},
   pub readonly census: List<Int> = [],
   spent: Int = 0,
   crop: Crop = Crop {},
@@ -67,7 +69,11 @@ pub fn Company.new(seed: Int) -> Company {
     company.traffic.add_run(boat_names[index], site_named(from), site_named(to))
   }
 
-  for _ in 0..head_start_seconds * ticks_per_second { company.tick() }
+  // The year doesn't begin until the page opens.
+  for _ in 0..head_start_seconds * ticks_per_second {
+    company.traffic.tick()
+    company.keep_census()
+  }
 
   company
 }
@@ -79,6 +85,8 @@ pub fn Company.tick(edit self) {
       @traffic.has_moved_on(index, old @traffic, earlier)
     }
   }
+
+  claim @calendar.ticks == old @calendar.ticks + 1
 
   // Each delivery earns one toll, and time costs none.
   claim @tolls() - (old self).tolls() == @traffic.ledger.delivered - old @traffic.ledger.delivered
@@ -92,9 +100,10 @@ pub fn Company.tick(edit self) {
     @crop.barges_owed < owed or moorings_left(@traffic.ledger) <= 0
   }
 
+  @calendar = @calendar.next()
   @traffic.tick()
   @load_crop()
-  if @traffic.ticks % (census_seconds * ticks_per_second) == 0 { @take_census() }
+  @keep_census()
 }
 
 // Only the barges that are loaded here count toward the crop, and after its 30 seconds it loads no
@@ -115,7 +124,8 @@ fn Company.load_crop(edit self) {
   if @traffic.ledger.launched > launched and @crop.barges_owed > 0 { @crop.barges_owed -= 1 }
 }
 
-fn Company.take_census(edit self) {
+fn Company.keep_census(edit self) {
+  if @traffic.ticks % (census_seconds * ticks_per_second) != 0 { return }
   @census.push(@traffic.moored_count())
   if @census.size > census_size { _ = @census.remove(0) }
 }

@@ -12,6 +12,16 @@ fn Company.run(edit self, seconds: Int) {
   for _ in 0..seconds * ticks_per_second { @tick() }
 }
 
+test "the page opens as a Spring begins, and that's the river as it was before it had seasons" {
+  var company = Company(1)
+  expect company.calendar.season() == :spring and company.calendar.seconds_left() == 240
+  expect company.census.size == 2
+  company.run(120)
+  expect company.calendar.seconds_left() == 120
+  expect company.traffic.moored_count() == 469 and company.traffic.ledger.delivered == 160
+  expect company.tolls() == 390
+}
+
 test "tolls pay for enlargements, until they run out or there's nothing left to enlarge" {
   var company = Company(1)
   tolls = company.tolls()
