@@ -3,6 +3,7 @@ import widgets/toasts
 import ../rules/tow { Site }
 import ../traffic/calendar { Calendar }
 import ../traffic/company { Refusal, least_crop }
+import ../traffic/market { market_prize, market_size }
 import ../traffic/river { places }
 import ../world { World }
 
@@ -25,7 +26,7 @@ fn announce(calendar: Calendar) -> Text {
   market = places[calendar.market()].name
   match calendar.season() {
     :spring => "Spring: locks and bends have their built size. The market is {market}."
-    :harvest => "Harvest: deliver 240 barges to {market} to earn 500 tolls."
+    :harvest => "Harvest: deliver {market_size} barges to {market} to earn {market_prize} tolls."
     :drought => "Drought: locks and bends take no more than 3×3 until they're dredged."
   }
 }

@@ -5,8 +5,8 @@ import ./sections { Gauge, cut, fits, make_up, next_gauge }
 import ./tally { tally }
 import ./tow { Barge, Lashed, Site, Tow }
 
-// `afloat` has the barges that have been launched and not yet delivered. `fleets` and `gauges` have
-// an item for each site.
+// `afloat` has the barges that have been launched and not yet delivered, and `received` counts those
+// delivered at each site. `fleets` and `gauges` have an item for each site too.
 pub type Ledger {
   pub readonly afloat: Set<Barge> = Set(),
   pub readonly fleets: List<List<Barge>>,
@@ -14,6 +14,7 @@ pub type Ledger {
   pub readonly tows: List<Tow> = [],
   pub readonly launched: Int = 0,
   pub readonly delivered: Int = 0,
+  pub readonly received: List<Int>,
 }
   // Every barge that's afloat is in exactly one place, and no other barge is anywhere.
   claim every barge: Barge {
@@ -23,7 +24,8 @@ pub type Ledger {
   // No barge is lost.
   claim @launched == @afloat.size + @delivered and @delivered >= 0
   claim every barge in @afloat { barge.id < @launched }
-  claim @fleets.size == @gauges.size
+  claim @fleets.size == @gauges.size == @received.size
+  claim @received.sum() == @delivered and every count in @received { count >= 0 }
   claim every tow in @tows {
     every site in tow.route { site < @fleets.size }
   }
@@ -52,11 +54,22 @@ pub spec fn Ledger.moved_only(self, tow_index: Int, before: Ledger) -> Bool {
 
 // Whether nothing but tows has changed since `before`.
 pub spec fn Ledger.has_same_shore(self, before: Ledger) -> Bool {
-  @fleets == before.fleets and @gauges == before.gauges and @delivered == before.delivered
+  @fleets == before.fleets and @gauges == before.gauges and @has_same_deliveries(before)
+}
+
+pub spec fn Ledger.has_same_deliveries(self, before: Ledger) -> Bool {
+  @delivered == before.delivered and @received == before.received
+}
+
+// Whether no delivery has been undone since `before`.
+pub spec fn Ledger.keeps_deliveries(self, before: Ledger) -> Bool {
+  @delivered >= before.delivered
+    and @received.size == before.received.size
+    and every site, count in before.received { @received[site] >= count }
 }
 
 pub fn Ledger.new(take gauges: List<Gauge>) -> Ledger {
-  Ledger { fleets: List.filled(gauges.size, List<Barge>()), gauges }
+  Ledger { fleets: List.filled(gauges.size, List<Barge>()), received: List.filled(gauges.size, 0), gauges }
 }
 
 // ## Barges
@@ -66,7 +79,7 @@ pub fn Ledger.launch(edit self, site: Site, dock: Site) {
   require site < @fleets.size
   claim @fleets[site] == (old @fleets)[site] + [Barge { id: old @launched, dock }]
   claim differ_only_at(site, @fleets, old @fleets)
-  claim @tows == old @tows and @gauges == old @gauges and @delivered == old @delivered
+  claim @tows == old @tows and @gauges == old @gauges and @has_same_deliveries(old self)
 
   barge = Barge { id: @launched, dock }
   @afloat.add(barge)
@@ -86,7 +99,7 @@ pub fn Ledger.pick_up(edit self, tow_index: Size, barge_index: Size, stop: Int) 
   claim @fleets[here] == fleet[..barge_index] + fleet[barge_index + 1..]
   claim differ_only_at(here, @fleets, old @fleets)
   claim differ_only_at(tow_index, @tows, old @tows)
-  claim @gauges == old @gauges and @delivered == old @delivered
+  claim @gauges == old @gauges and @has_same_deliveries(old self)
 
   barge = @fleets[@tows[tow_index].site()].remove(barge_index)
   @tows[tow_index].lash(barge, stop)
@@ -110,6 +123,8 @@ pub fn Ledger.drop_off(edit self, tow_index: Size) -> Barge? {
   }
 
   claim @delivered == old @delivered + (if result?.dock == here { 1 } else { 0 })
+  claim @received[here] - (old @received)[here] == @delivered - old @delivered
+  claim differ_only_at(here, @received, old @received)
   claim @tows[tow_index].route == tow.route and @tows[tow_index].at == tow.at
   claim differ_only_at(tow_index, @tows, old @tows) and @gauges == old @gauges
 
@@ -118,6 +133,7 @@ pub fn Ledger.drop_off(edit self, tow_index: Size) -> Barge? {
   if barge.dock == site {
     _ = @afloat.swap_remove(barge)
     @delivered = tally(@delivered, 1)
+    @received[site] = tally(@received[site], 1)
   } else {
     @fleets[site].push(barge)
   }
@@ -167,7 +183,7 @@ pub fn Ledger.enlarge(edit self, site: Site) {
   require site < @gauges.size
   claim @gauges[site] == next_gauge((old @gauges)[site])
     and differ_only_at(site, @gauges, old @gauges)
-  claim @tows == old @tows and @fleets == old @fleets and @delivered == old @delivered
+  claim @tows == old @tows and @fleets == old @fleets and @has_same_deliveries(old self)
 
   // A section that's partway through a lock still fits it afterward.
   claim every other, gauge in old @gauges {

@@ -13,7 +13,7 @@ test "a barge changes boats on its way, and is delivered only at its own dock" {
   ledger.pick_up(1, 0, 1)
   ledger.advance(1)
   expect ledger.drop_off(1) == barge
-  expect ledger.afloat.size == 0 and ledger.delivered == 1
+  expect ledger.afloat.size == 0 and ledger.delivered == 1 and ledger.received == [0, 0, 1]
 }
 
 test "a raft is cut to fit the lock that it has entered" {

@@ -1,5 +1,6 @@
 // The watcher's towing company. It has a fixed number of towboats, earns a toll for each barge that
-// it delivers, and spends the tolls on locks, bends and grain.
+// it delivers and a prize for each market that it fills, and spends the tolls on locks, bends and
+// grain.
 import ../rules/ledger { differ_only_at }
 import ../rules/sections { Gauge, next_gauge }
 import ../rules/tally { tally }
@@ -7,6 +8,7 @@ import ../rules/tow { Site }
 import ./boat { ticks_per_second }
 import ./calendar { Calendar }
 import ./loading { free_moorings, moorings_left }
+import ./market { Markets }
 import ./river { is_narrows, run_between, site_named }
 import ./traffic { Traffic }
 
@@ -23,6 +25,9 @@ const first_crop_size = 560
 const crop_ticks = 30 * ticks_per_second
 pub const least_crop = 100
 pub const bumper_crop_price = 100
+
+// In Harvest, an extra barge is loaded for the market this often.
+const market_loading_ticks = ticks_per_second / 2
 
 // Cornflower is left out, for the watcher to connect.
 const first_runs = [
@@ -56,11 +61,15 @@ pub const census_size = 48
 pub type Company {
   pub readonly traffic: Traffic,
   pub readonly calendar: Calendar = Calendar {},
+  pub readonly markets: Markets = Markets(),
   pub readonly census: List<Int> = [],
   spent: Int = 0,
   crop: Crop = Crop {},
 }
-  claim 0 <= @spent <= first_tolls + @traffic.ledger.delivered
+  claim 0 <= @spent <= first_tolls + @traffic.ledger.delivered + @markets.prizes
+  // No year's market has paid twice, and this year's hasn't paid unless it's been filled.
+  claim @markets.prizes <= 500 * (@calendar.year() + (if @markets.count >= 240 { 1 } else { 0 }))
+  claim if @calendar.season() == :spring { @markets.count == 0 }
 
 pub fn Company.new(seed: Int) -> Company {
   var company = Company { traffic: Traffic(seed) }
@@ -88,8 +97,24 @@ pub fn Company.tick(edit self) {
 
   claim @calendar.ticks == old @calendar.ticks + 1
 
-  // Each delivery earns one toll, and time costs none.
-  claim @tolls() - (old self).tolls() == @traffic.ledger.delivered - old @traffic.ledger.delivered
+  // The market counts just what's delivered there during Harvest.
+  spec received = old @traffic.ledger.received
+  claim @markets.count == match @calendar.season() {
+    :spring => 0
+    :harvest => old @markets.count
+      + @traffic.ledger.received[@calendar.market()]
+      - received[@calendar.market()]
+    :drought => old @markets.count
+  }
+
+  // Each delivery earns one toll, the market's 240th earns 500 more, and time costs none.
+  claim @tolls() - (old self).tolls()
+    == @traffic.ledger.delivered
+      - old @traffic.ledger.delivered
+      + @markets.prizes
+      - old @markets.prizes
+  claim @markets.prizes - old @markets.prizes
+    == (if old @markets.count < 240 <= @markets.count { 500 } else { 0 })
 
   // A crop never owes a barge less unless one was loaded. After its 30 seconds, it waits only for
   // room.
@@ -100,10 +125,26 @@ pub fn Company.tick(edit self) {
     @crop.barges_owed < owed or moorings_left(@traffic.ledger) <= 0
   }
 
-  @calendar = @calendar.next()
-  @traffic.tick()
+  @turn_calendar()
+  if @calendar.season() == :harvest { @work_for_market() } else { @traffic.tick() }
   @load_crop()
   @keep_census()
+}
+
+fn Company.turn_calendar(edit self) {
+  @calendar = @calendar.next()
+  if @calendar.season() == :spring { @markets.begin_year() }
+}
+
+// A tick of the traffic, in Harvest.
+fn Company.work_for_market(edit self) {
+  proved require @calendar.season() == :harvest
+
+  market = @calendar.market()
+  received = @traffic.ledger.received[market]
+  @traffic.tick()
+  @markets.receive(@traffic.ledger.received[market] - received)
+  if @calendar.ticks % market_loading_ticks == 0 { @traffic.load_for(market) }
 }
 
 // Only the barges that are loaded here count toward the crop, and after its 30 seconds it loads no
@@ -133,7 +174,14 @@ fn Company.keep_census(edit self) {
 pub fn Company.tolls(self) -> Int {
   claim result >= 0
 
-  tally(@traffic.ledger.delivered, first_tolls) - @spent
+  tally(tally(@traffic.ledger.delivered, first_tolls), @markets.prizes) - @spent
+}
+
+// How many markets have been either filled or missed.
+pub fn Company.markets_settled(self) -> Int {
+  claim result >= @markets.filled()
+
+  @calendar.year() + (if @calendar.season() == :drought or @markets.is_filled() { 1 } else { 0 })
 }
 
 // An order never moves a tow, or interrupts what its boat is doing. Only a tick does that.
@@ -144,6 +192,11 @@ pub spec fn Company.leaves_tows_alone(self, before: Company) -> Bool {
   }
 }
 
+// Nor does an order turn the calendar, or count toward a market.
+spec fn Company.leaves_year_alone(self, before: Company) -> Bool {
+  @calendar == before.calendar and @markets == before.markets
+}
+
 spec fn Company.is_spare(self, name: Str) -> Bool {
   every boat in @traffic.boats { boat.name != name }
 }
@@ -151,7 +204,7 @@ spec fn Company.is_spare(self, name: Str) -> Bool {
 // Puts a spare towboat on a run between two docks, and returns its name.
 pub fn Company.draw_run(edit self, from: Site, to: Site) -> Text fails Refusal {
   claim never panics except [tally]
-  claim @leaves_tows_alone(old self)
+  claim @leaves_tows_alone(old self) and @leaves_year_alone(old self)
   claim @tolls() == (old self).tolls() and @crop == old @crop
   claim succeeds
     == (run_between(from, to) is not none and any name in boat_names { (old self).is_spare(name) })
@@ -172,7 +225,7 @@ pub fn Company.draw_run(edit self, from: Site, to: Site) -> Text fails Refusal {
 
 pub fn Company.retire(edit self, name: Str) {
   claim never panics except [tally]
-  claim @leaves_tows_alone(old self)
+  claim @leaves_tows_alone(old self) and @leaves_year_alone(old self)
   claim @tolls() == (old self).tolls() and @crop == old @crop
 
   @traffic.retire(@traffic.find_boat(name) else return)
@@ -188,7 +241,7 @@ pub table price(gauge: Gauge) -> Int? {
 
 pub fn Company.enlarge(edit self, site: Site) fails Refusal {
   claim never panics except [tally]
-  claim @leaves_tows_alone(old self)
+  claim @leaves_tows_alone(old self) and @leaves_year_alone(old self)
   claim @crop == old @crop
   spec gauge = (old @traffic.ledger.gauges).get(site) else Gauge.full
   claim succeeds == (price(gauge) is some(due) and due <= (old self).tolls())
@@ -208,7 +261,7 @@ pub fn Company.enlarge(edit self, site: Site) fails Refusal {
 
 pub fn Company.buy_bumper_crop(edit self) fails Refusal {
   claim never panics except [tally]
-  claim @leaves_tows_alone(old self)
+  claim @leaves_tows_alone(old self) and @leaves_year_alone(old self)
   spec room = moorings_left(old @traffic.ledger)
   spec tolls = (old self).tolls()
   spec is_loading = old @crop.ticks_left > 0 or old @crop.barges_owed > 0

@@ -75,6 +75,14 @@ pub fn open_tiers(ledger: Ledger) -> List<(Site, Site)> {
   tiers
 }
 
+// The other docks that have a free mooring for a barge that's bound for this one.
+pub fn docks_with_room(ledger: Ledger, dock: Site) -> List<Site> {
+  require ledger.fleets.size == places.size
+  claim result == docks.filter(site => site != dock and ledger.booked(site, dock) < tier_size)
+
+  docks.filter(site => site != dock and has_mooring(ledger, site, dock))
+}
+
 spec fn is_good_stop(ledger: Ledger, tow: Tow, dock: Site, stop: Int) -> Bool {
   tow.at < stop < tow.route.size
     and is_dock(tow.route[stop])

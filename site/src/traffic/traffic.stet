@@ -4,12 +4,12 @@ import ../rules/ledger { Ledger }
 import ../rules/raft { Block, outline, slot }
 import ../rules/sections { Gauge, fits }
 import ../rules/tally { tally }
-import ../rules/tow { Site }
+import ../rules/tow { Barge, Site }
 import ./boat { Boat, Crossing, Phase, sailing_ticks, stage_ticks, turning_ticks, tying_up_ticks }
 import ./conduct { anchorage_of, is_fresh, is_on_course, may_become, pieces_of, suits }
 import ./connections { Connections }
 import ./lanes { Lane }
-import ./loading { choose_barge, has_mooring, open_tiers, tier_size }
+import ./loading { choose_barge, docks_with_room, has_mooring, open_tiers, tier_size }
 import ./river { docks, is_dock, is_narrows, places, run_between }
 
 part proofs/traffic
@@ -162,6 +162,22 @@ pub fn Traffic.top_up(edit self) {
   @load_barge(from, to)
 }
 
+// Loads a barge for one dock, at any other that has a mooring for it.
+pub fn Traffic.load_for(edit self, dock: Site) {
+  require is_dock(dock)
+  spec before = old @ledger
+  claim if any from in docks { from != dock and before.booked(from, dock) < 10 } {
+    @ledger.launched == before.launched + 1 and any from in docks {
+      @ledger.fleets[from] == before.fleets[from] + [Barge { id: before.launched, dock }]
+    }
+  } else {
+    @ledger == before
+  }
+
+  from = @rng.choice(docks_with_room(@ledger, dock)) else return
+  @load_barge(from, dock)
+}
+
 fn Traffic.reconnect(edit self) {
   var routes = List<List<Site>>()
   for index, tow in @ledger.tows {
@@ -187,7 +203,7 @@ pub fn Traffic.tick(edit self) {
     any earlier in 0..old @boats.size { @has_moved_on(index, old self, earlier) }
   }
 
-  claim @ledger.delivered >= old @ledger.delivered
+  claim @ledger.keeps_deliveries(old @ledger)
 
   @ticks = tally(@ticks, 1)
   if @ticks % loading_ticks == 0 { @load_at_random() }
@@ -219,7 +235,7 @@ fn Traffic.move_boats(edit self) {
 }
 
 fn Traffic.dismiss_retired(edit self) {
-  claim @ledger.delivered == old @ledger.delivered
+  claim @ledger.has_same_deliveries(old @ledger)
   claim every index in 0..@boats.size {
     any earlier in 0..old @boats.size { @has_kept(index, old self, earlier) }
   }

@@ -11,7 +11,7 @@ spec fn Traffic.has_kept(self, index: Int, before: Traffic, earlier: Int) -> Boo
 
 // No boat has come or gone, and no delivery has been undone.
 spec fn Traffic.follows(self, before: Traffic) -> Bool {
-  @boats.size == before.boats.size and @ledger.delivered >= before.ledger.delivered
+  @boats.size == before.boats.size and @ledger.keeps_deliveries(before.ledger)
 }
 
 spec fn Traffic.has_changed_only(self, index: Int, before: Traffic) -> Bool {
