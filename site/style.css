@@ -34,6 +34,8 @@ main {
 .year div { display: flex; gap: 0 0.45rem; }
 .year dt { color: var(--muted-foreground); }
 .year dd { margin: 0; font-weight: 600; font-variant-numeric: tabular-nums; }
+.year .count { color: var(--brass); }
+.year .star { margin-inline: 0.2em 0.5em; }
 .year .season dt { font-weight: 600; }
 .year .spring dt { color: #9fdc7c; }
 .year .harvest dt { color: var(--brass); }
@@ -64,6 +66,7 @@ main {
 button.sign:hover, .sign[aria-pressed="true"] { background: var(--hull); box-shadow: 0 0 0 1px var(--brass); }
 .sign em { font: italic 1.08em/1.1 Georgia, serif; }
 .sign small { color: #cfdde2; font-size: 0.92em; }
+.sign.market { box-shadow: 0 0 0 1.5px var(--brass); }
 .sign .unserved { color: var(--brass); }
 .sign .queue { color: #ffab91; }
 .distant .sign { padding: 1px 3px; font-size: 8px; }
@@ -71,6 +74,7 @@ button.sign:hover, .sign[aria-pressed="true"] { background: var(--hull); box-sha
 .price { padding: 0 4px; border-radius: 4px; }
 .price.affordable { background: var(--brass); color: var(--hull); font-weight: 600; }
 .swatch { display: inline-block; width: 0.75em; height: 0.75em; border-radius: 2px; }
+.star svg { display: block; width: 100%; height: 100%; scale: 1.5; fill: currentColor; }
 :is(.sign, .year) .swatch { margin-right: 0.35em; }
 
 /* The bottom bar */
@@ -108,7 +112,9 @@ button.sign:hover, .sign[aria-pressed="true"] { background: var(--hull); box-sha
 }
 
 @media (max-width: 880px) {
-  .year div { flex-direction: column; }
+  .year div { display: grid; justify-content: start; }
+  .year .market { grid-template-columns: auto 1fr; }
+  .year .name { order: 1; grid-column: span 2; }
 }
 
 @media (max-width: 760px) {
@@ -119,6 +125,6 @@ button.sign:hover, .sign[aria-pressed="true"] { background: var(--hull); box-sha
   .news { height: 60px; }
   .toast { width: calc(100vw - 1rem - var(--clearance)); min-height: 64px; }
   .figures { order: 2; flex: 1 1 260px; min-width: 0; gap: 0.5rem; justify-content: space-between; }
-  .year { flex: 1 1 290px; gap: 0.5rem; justify-content: space-between; }
+  .year { flex: 1 1 290px; gap: 0.5rem; justify-content: space-between; padding-block: 2px; }
   .figures div { flex-direction: column; line-height: 1.2; }
 }

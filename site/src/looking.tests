@@ -50,6 +50,13 @@ pub fn run_for(tab: BrowserTab, seconds: Int) {
   tab.press_in("Pause", "enter")
 }
 
+// Draws a frame of a river that's paused.
+pub fn draw_still(tab: BrowserTab) {
+  tab.set_gpu_drawing(true)
+  wait(250ms)
+  tab.set_gpu_drawing(false)
+}
+
 pub fn RiverWindow.skip_frames(edit self, count: Int) { @pass_frames(count, is_drawing: false) }
 
 pub fn RiverWindow.draw(edit self) { @pass_frames(1, is_drawing: true) }
@@ -75,7 +82,11 @@ pub fn is_within(box: BoundingBox, frame: BoundingBox) -> Bool {
     and (frame.y <= box.y and box.y + box.height <= frame.y + frame.height)
 }
 
-pub fn tolls_in(tab: BrowserTab) -> Int? { tab.texts(css(".figures dd"))[3].to_int() }
+fn figure_in(tab: BrowserTab, index: Int) -> Int? { tab.texts(css(".figures dd"))[index].replace(",", "").to_int() }
+
+pub fn delivered_in(tab: BrowserTab) -> Int? { figure_in(tab, 2) }
+
+pub fn tolls_in(tab: BrowserTab) -> Int? { figure_in(tab, 3) }
 
 pub fn is_water(color: TestColor) -> Bool { color.r < 90 and color.r + 30 < color.b < 170 }
 

@@ -1,5 +1,5 @@
-// Marks that are drawn over the map, to show a run.
-import shading { Vec2, fract, srgb }
+// Marks that are drawn over the map, to show a run or the market.
+import shading { Vec2, direction, fract, srgb }
 import ../rules/tow { Site }
 import ../scene/course { route_pose }
 import ../scene/layout { dock_center, dock_radius }
@@ -9,9 +9,21 @@ import ./shapes { Shape, disc }
 
 const dots_per_site = 7
 const dot_spacing: F32 = 17
+const market_beads = 32
 const chalk = srgb(0xffffff)
+const soot = srgb(0x10242e)
 
 pub fn dock_ring(dock: Site) -> Shape { disc(dock_center(dock), dock_radius, chalk, finish: :ring) }
+
+// Beads in the dock's color, each with a dark rim, go slowly round it.
+pub fn market_marks(dock: Site, time: F32) -> List<Shape> {
+  beads = List.filled_by(market_beads, index => {
+    angle = (F32(index) + fract(time / 2)) * 6.2832 / F32(market_beads)
+    dock_center(dock) + direction(angle) * (dock_radius + 12)
+  })
+
+  beads.flat_map(at => [disc(at, 7, soot), disc(at, 5, dock_color(dock))])
+}
 
 // Dots march along the river, and shade from the color of one dock to the other's.
 pub fn run_marks(route: [Site], time: F32) -> List<Shape> {

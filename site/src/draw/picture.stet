@@ -12,6 +12,7 @@ import ./daylight { Sky }
 import ./docks
 import ./lamps { Lamp, boat_lamps, shore_lamps }
 import ./locks { lock_shapes }
+import ./marks { market_marks }
 import ./scenery { scenery }
 import ./shapes { Shape, draw_layer }
 import ./shoals { Shoal }
@@ -48,6 +49,10 @@ pub fn Picture.draw(
   sky = Sky(time)
   lit = gpu.Buffer.of(if sky.lamps > 0 { @lamps + boat_lamps(world.scene) } else { List<Lamp>() })
 
+  market = gpu.Buffer.of(
+    world.company.calendar.open_market().map(dock => market_marks(dock, time)) else List<Shape>()
+  )
+
   // Light is soft, so it's worked out at a third of the size.
   light = frame.render_to_texture(
     frame.width.ceil_div(3),
@@ -62,6 +67,7 @@ pub fn Picture.draw(
   frame.render_to_screen(black, (edit pass) => {
     pass.camera = camera
     @draw_ground(edit pass, world.scene, time, pixel_size)
+    draw_layer(edit pass, market, time, pixel_size)
     @draw_things(edit pass, world.scene, time, pixel_size)
     pass.fill_with_alpha(
       :multiply,

@@ -17,9 +17,15 @@ pub var world = World()
 pub var pace = Pace.normal
 
 pub fn advance(seconds: F64) {
-  season = @world.company.calendar.season()
+  (season, filled) = (@world.company.calendar.season(), @world.company.markets.filled())
   @world.advance(seconds, rate: @pace.rate)
-  if @world.company.calendar.season() != season { toasts.show(announce(@world.company.calendar)) }
+  calendar = @world.company.calendar
+  if @world.company.markets.filled() > filled {
+    market = places[calendar.market()].name
+    toasts.show("The market at {market} is filled, and pays {market_prize} tolls.", kind: :success)
+  }
+
+  if calendar.season() != season { toasts.show(announce(calendar)) }
 }
 
 fn announce(calendar: Calendar) -> Text {

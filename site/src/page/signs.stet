@@ -1,5 +1,6 @@
 // The signs that stand beside the docks, locks and bends.
 import browser
+import icons { Icon }
 import page
 import shading { Vec2, vec2 }
 import ../rules/sections { Gauge, next_gauge }
@@ -15,17 +16,22 @@ import ./sketch
 pub view DockSign(dock: Site) {
   live waiting = game.world.company.traffic.ledger.fleets[dock].size
   live is_served = game.world.company.traffic.connections.serves(dock)
+  live is_market = game.world.company.calendar.open_market() == dock
 
   <Signpost site={dock}>
     // The map follows the pointer, so the only click to act on here is the keyboard's.
     <button
       class="plain sign"
+      class.market={@is_market}
       id="dock-{dock}"
       aria-label={places[dock].name}
       aria-pressed={sketch.start == dock}
       on.click={if event.click_count == 0 { sketch.choose(dock) }}
     >
-      <strong><Swatch dock={dock}/>{places[dock].name}</strong>
+      <strong>
+        if @is_market { <MarketStar dock={dock}/> } else { <Swatch dock={dock}/> }
+        {places[dock].name}
+      </strong>
       <small class.unserved={not @is_served}>
         if @is_served { "{@waiting} waiting" } else { "{@waiting} waiting, no run" }
       </small>
@@ -91,6 +97,15 @@ pub view Swatch(dock: Site) {
     class="swatch"
     style.background-color="rgb({color >> 16} {(color >> 8) & 255} {color & 255})"
   ></span>
+}
+
+// It takes the same room as a swatch, so no sign grows when its dock is the market.
+pub view MarketStar(dock: Site) {
+  color = places[dock].color
+
+  <span class="swatch star" style.color="rgb({color >> 16} {(color >> 8) & 255} {color & 255})">
+    <Icon name={icons.star}/>
+  </span>
 }
 
 fn foot_of(site: Site) -> Vec2 {

@@ -5,8 +5,8 @@ import ./sections { Gauge, cut, fits, make_up, next_gauge }
 import ./tally { tally }
 import ./tow { Barge, Lashed, Site, Tow }
 
-// `afloat` has the barges that have been launched and not yet delivered, and `received` counts those
-// delivered at each site. `fleets` and `gauges` have an item for each site too.
+// `afloat` has the barges that have been launched and not yet delivered, and `received` counts
+// those delivered at each site. `fleets` and `gauges` have an item for each site too.
 pub type Ledger {
   pub readonly afloat: Set<Barge> = Set(),
   pub readonly fleets: List<List<Barge>>,
@@ -69,7 +69,11 @@ pub spec fn Ledger.keeps_deliveries(self, before: Ledger) -> Bool {
 }
 
 pub fn Ledger.new(take gauges: List<Gauge>) -> Ledger {
-  Ledger { fleets: List.filled(gauges.size, List<Barge>()), received: List.filled(gauges.size, 0), gauges }
+  Ledger {
+    fleets: List.filled(gauges.size, List<Barge>()),
+    received: List.filled(gauges.size, 0),
+    gauges,
+  }
 }
 
 // ## Barges

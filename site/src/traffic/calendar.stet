@@ -42,6 +42,11 @@ pub fn Calendar.seconds_left(self) -> Int {
   (season_ticks - @ticks % season_ticks).ceil_div(ticks_per_second)
 }
 
+// The market is marked from the start of Spring until Harvest ends.
+pub fn Calendar.open_market(self) -> Site? {
+  if @season() == :drought { none } else { @market() }
+}
+
 pub fn Calendar.market(self) -> Site {
   claim is_dock(result)
 
