@@ -1,7 +1,7 @@
-// Where every barge is, and how large each lock and bend is. Other modules can change a Ledger only
+// Where every barge is, and how much room each lock and bend has. Other modules can change a Ledger only
 // through these methods, so its rules hold whatever the towboats or the watcher decide.
 import ./raft { Block, slot }
-import ./sections { Gauge, cut, fits, make_up, next_gauge }
+import ./sections { Gauge, cut, fits, is_smaller, make_up }
 import ./tally { tally }
 import ./tow { Barge, Lashed, Site, Tow }
 
@@ -183,11 +183,14 @@ pub fn Ledger.turn(edit self, tow_index: Size) {
 
 // ## Locks and bends
 
-pub fn Ledger.enlarge(edit self, site: Site) {
-  require site < @gauges.size
-  claim @gauges[site] == next_gauge((old @gauges)[site])
-    and differ_only_at(site, @gauges, old @gauges)
-  claim @tows == old @tows and @fleets == old @fleets and @has_same_deliveries(old self)
+// Gives each site at least this much room.
+pub fn Ledger.widen(edit self, least: [Gauge]) {
+  require least.size == @gauges.size
+  claim every site, gauge in old @gauges {
+    @gauges[site] == (if is_smaller(gauge, least[site]) { least[site] } else { gauge })
+  }
+
+  claim identical(self, Ledger { ..old self, gauges: @gauges })
 
   // A section that's partway through a lock still fits it afterward.
   claim every other, gauge in old @gauges {
@@ -196,7 +199,16 @@ pub fn Ledger.enlarge(edit self, site: Site) {
     }
   }
 
-  @gauges[site] = next_gauge(@gauges[site])
+  @gauges = List.filled_by(least.size, site => if is_smaller(@gauges[site], least[site]) { least[site] } else { @gauges[site] })
+}
+
+pub fn Ledger.narrow(edit self, site: Site, gauge: Gauge) {
+  require site < @gauges.size
+  proved require every tow in @tows { tow.site() != site }
+  claim @gauges[site] == gauge and differ_only_at(site, @gauges, old @gauges)
+  claim identical(self, Ledger { ..old self, gauges: @gauges })
+
+  @gauges[site] = gauge
 }
 
 // The sections in which a tow's raft goes through the site where it is.

@@ -27,6 +27,6 @@ test "a raft is cut to fit the lock that it has entered" {
   expect ledger.sections_of(0).size == 1
   ledger.advance(0)
   expect ledger.sections_of(0).size == 6
-  ledger.enlarge(1)
+  ledger.widen([:full, :medium, :full])
   expect ledger.sections_of(0).size == 4
 }

@@ -15,6 +15,12 @@ pub table next_gauge(gauge: Gauge) -> Gauge {
   else    => :full
 }
 
+pub fn is_smaller(one: Gauge, other: Gauge) -> Bool {
+  claim result == (one.width < other.width or one.length < other.length)
+
+  Int(one) < Int(other)
+}
+
 pub spec fn fits(section: Block, gauge: Gauge) -> Bool {
   section.columns.size() <= gauge.width and section.rows.size() <= gauge.length
 }

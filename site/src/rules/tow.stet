@@ -37,6 +37,8 @@ pub fn Tow.new(take route: List<Site>) -> Tow {
 
 pub fn Tow.site(self) -> Site { @route[@at] }
 
+pub fn Tow.next_site(self) -> Site { @route[@at + 1] }
+
 pub fn Tow.is_at_end(self) -> Bool { @at == @route.size - 1 }
 
 pub fn Tow.is_full(self) -> Bool { @raft.size == max_barges }

@@ -70,6 +70,7 @@ pub type Company {
   // No year's market has paid twice, and this year's hasn't paid unless it's been filled.
   claim @markets.prizes <= 500 * (@calendar.year() + (if @markets.count >= 240 { 1 } else { 0 }))
   claim if @calendar.season() == :spring { @markets.count == 0 }
+  claim @traffic.works.is_drought == (@calendar.season() == :drought)
 
 pub fn Company.new(seed: Int) -> Company {
   var company = Company { traffic: Traffic(seed) }
@@ -96,6 +97,10 @@ pub fn Company.tick(edit self) {
   }
 
   claim @calendar.ticks == old @calendar.ticks + 1
+
+  // No season takes away anything that's been built, and outside a Drought all of it is in use.
+  claim @traffic.works.built == old @traffic.works.built
+  claim @calendar.season() == :drought or @traffic.ledger.gauges == @traffic.works.built
 
   // The market counts just what's delivered there during Harvest.
   spec received = old @traffic.ledger.received
@@ -133,7 +138,14 @@ pub fn Company.tick(edit self) {
 
 fn Company.turn_calendar(edit self) {
   @calendar = @calendar.next()
-  if @calendar.season() == :spring { @markets.begin_year() }
+  match @calendar.season() {
+    :spring if @traffic.works.is_drought => {
+      @markets.begin_year()
+      @traffic.end_drought()
+    }
+    :drought => @traffic.begin_drought()
+    else => {}
+  }
 }
 
 // A tick of the traffic, in Harvest.
@@ -243,18 +255,18 @@ pub fn Company.enlarge(edit self, site: Site) fails Refusal {
   claim never panics except [tally]
   claim @leaves_tows_alone(old self) and @leaves_year_alone(old self)
   claim @crop == old @crop
-  spec gauge = (old @traffic.ledger.gauges).get(site) else Gauge.full
+  spec gauge = (old @traffic.works.built).get(site) else Gauge.full
   claim succeeds == (price(gauge) is some(due) and due <= (old self).tolls())
   claim if succeeds {
     price(gauge) == (old self).tolls() - @tolls()
-      and @traffic.ledger.gauges[site] == next_gauge(gauge)
-      and differ_only_at(site, @traffic.ledger.gauges, old @traffic.ledger.gauges)
+      and @traffic.works.built[site] == next_gauge(gauge)
+      and differ_only_at(site, @traffic.works.built, old @traffic.works.built)
   } else {
     identical(self, old self)
   }
 
   if not is_narrows(site) { fail Refusal.full_size }
-  cost = price(@traffic.ledger.gauges[site]) else fail Refusal.full_size
+  cost = price(@traffic.works.built[site]) else fail Refusal.full_size
   @pay(cost)
   @traffic.enlarge(site)
 }

@@ -139,23 +139,23 @@ fn Company.draw_more_runs(edit self) {
 }
 
 fn Company.enlarge_what_it_can(edit self) {
-  for site in narrows.sorted_by(site => Int(@traffic.ledger.gauges[site])) {
+  for site in narrows.sorted_by(site => Int(@traffic.works.built[site])) {
     @enlarge(site) catch Refusal(_) { return }
   }
 }
 
-test "more runs and larger locks more than halve the waiting fleets" {
+test "more runs and larger locks cut the waiting fleets by a third, by the second Spring's end" {
   set_time_limit(480s)
   var idle = Company(1), busy = Company(1)
   busy.draw_more_runs()
-  for _ in 0..20 {
+  for _ in 0..16 {
     busy.enlarge_what_it_can()
     busy.run(60)
     idle.run(60)
   }
 
-  expect busy.traffic.moored_count() * 2 < idle.traffic.moored_count()
-  expect busy.census.size == 48 and busy.census.sum() * 2 < idle.census.sum()
+  expect busy.traffic.moored_count() * 3 < idle.traffic.moored_count() * 2
+  expect busy.census.size == 48 and busy.census.sum() * 3 < idle.census.sum() * 2
 }
 
 test "a lock or a bend that has no tow in it or beside it isn't said to hold any up" {

@@ -4,6 +4,7 @@ import ../rules/sections { Gauge, fits, make_up }
 import ../rules/tow { Site, Tow }
 import ./boat { Boat, Crossing, Phase }
 import ./river { is_dock, is_narrows, is_sound, places }
+import ./works { Works }
 
 // A tow is on a run, and each of its barges is bound for a dock and is to leave at one.
 pub spec fn is_on_course(tow: Tow) -> Bool {
@@ -29,6 +30,11 @@ pub spec fn suits(phase: Phase, tow: Tow, gauge: Gauge) -> Bool {
   }
 }
 
+// A boat that's sailing hasn't wholly left the last site, so that's still at its full size too.
+pub spec fn has_room_astern(phase: Phase, tow: Tow, gauges: [Gauge]) -> Bool {
+  phase != :sailing or gauges[tow.route[tow.at - 1]] == :full
+}
+
 // A boat keeps its anchorage at a dock until it sets out along its route.
 pub spec fn anchorage_of(boat: Boat, tow: Tow) -> (Site, Int)? {
   if tow.at == 0 { (tow.route[0], boat.anchorage) } else { none }
@@ -40,6 +46,15 @@ pub spec fn pieces_of(phase: Phase, tow: Tow) -> [Block] {
 }
 
 // ## From one tick to the next
+
+// What's true of a tow that has just come to its site. If that's held, the raft has been cut for 3×3.
+pub spec fn heeds_drought(phase: Phase, tow: Tow, works: Works) -> Bool {
+  if works.is_held(tow.site()) {
+    phase is :crossing(crossing) and crossing.gauge == :medium and every section in crossing.sections {
+      section.columns.size() <= 3 and section.rows.size() <= 3
+    }
+  }
+}
 
 // Each section has four stages to go through.
 spec fn stages_done(crossing: Crossing) -> Int { crossing.turn * 4 + Int(crossing.stage) }

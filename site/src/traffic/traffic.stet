@@ -2,15 +2,19 @@
 import random
 import ../rules/ledger { Ledger }
 import ../rules/raft { Block, outline, slot }
-import ../rules/sections { Gauge, fits }
+import ../rules/sections { Gauge, fits, is_smaller }
 import ../rules/tally { tally }
 import ../rules/tow { Barge, Site }
 import ./boat { Boat, Crossing, Phase, sailing_ticks, stage_ticks, turning_ticks, tying_up_ticks }
-import ./conduct { anchorage_of, is_fresh, is_on_course, may_become, pieces_of, suits }
+import ./conduct {
+  anchorage_of, has_room_astern, heeds_drought, is_fresh, is_on_course, may_become, pieces_of,
+  suits,
+}
 import ./connections { Connections }
 import ./lanes { Lane }
 import ./loading { choose_barge, docks_with_room, has_mooring, open_tiers, tier_size }
-import ./river { docks, is_dock, is_narrows, places, run_between }
+import ./river { docks, is_dock, is_narrows, narrows, places, run_between }
+import ./works { Works }
 
 part proofs/traffic
 
@@ -26,6 +30,7 @@ const loading_ticks = 7
 
 pub type Traffic {
   pub readonly ledger: Ledger,
+  pub readonly works: Works,
   // `boats[index]` pushes `ledger.tows[index]`.
   pub readonly boats: List<Boat> = [],
   pub readonly connections: Connections = Connections([]),
@@ -35,9 +40,16 @@ pub type Traffic {
   claim @boats.size == @ledger.tows.size
   claim @ledger.gauges.size == places.size
   claim every site, gauge in @ledger.gauges { gauge == :full or is_narrows(site) }
+  // A place has the room that it's said to take, or more if it's held and has yet to narrow.
+  claim every site, gauge in @ledger.gauges {
+    not is_smaller(gauge, @works.gauge(site)) and not is_smaller(@works.built[site], gauge)
+  }
   claim every tow in @ledger.tows { is_on_course(tow) }
   claim every index, tow in @ledger.tows {
     suits(@boats[index].phase, tow, @ledger.gauges[tow.site()])
+  }
+  claim every index, tow in @ledger.tows {
+    has_room_astern(@boats[index].phase, tow, @ledger.gauges)
   }
   // A barge is moored only at a dock, and only while it's bound for another.
   claim every site, fleet in @ledger.fleets {
@@ -74,7 +86,8 @@ pub proof fn what_enters_fits(traffic: Traffic, index: Size) {
 }
 
 pub fn Traffic.new(seed: Int) -> Traffic {
-  Traffic { ledger: Ledger(river.first_gauges()), rng: random.new(seed) }
+  works = Works()
+  Traffic { ledger: Ledger(works.built), works, rng: random.new(seed) }
 }
 
 pub fn Traffic.moored_count(self) -> Int { @ledger.fleets.sum(fleet => fleet.size) }
@@ -94,7 +107,10 @@ pub fn Traffic.queue_at(self, site: Site) -> Int {
   while next < line.size {
     for index, tow in @ledger.tows {
       if @boats[index].phase != :waiting or line.has(index) { continue }
-      if @blocks(line[next], lanes.needed(tow.route, tow.at + 1)) { line.push(index) }
+      is_kept_out = tow.next_site() == site and @is_narrowing(site)
+      if is_kept_out or @blocks(line[next], lanes.needed(tow.route, tow.at + 1)) {
+        line.push(index)
+      }
     }
 
     next += 1
@@ -103,7 +119,15 @@ pub fn Traffic.queue_at(self, site: Site) -> Int {
   line.count(index => @boats[index].phase == :waiting and @boats[index].ticks > held_up_ticks)
 }
 
-// How large a lock or a bend has been made so far. Its second channel can't be built while a raft
+// Whether a held place still has the room that it had, for the rafts that are in it. No other may
+// start through until it has narrowed.
+fn Traffic.is_narrowing(self, site: Site) -> Bool {
+  require site < places.size
+
+  @ledger.gauges[site] != @works.gauge(site)
+}
+
+// How large a lock or a bend stands just now. Its second channel can't be built while a raft
 // is going through in midstream.
 pub fn Traffic.standing_gauge(self, site: Site) -> Gauge {
   require site < places.size
@@ -141,7 +165,20 @@ pub fn Traffic.retire(edit self, index: Size) {
   @reconnect()
 }
 
-pub fn Traffic.enlarge(edit self, site: Site) { @ledger.enlarge(site) }
+pub fn Traffic.enlarge(edit self, site: Site) {
+  require site < places.size
+
+  @works.enlarge(site)
+  @ledger.widen(@works.gauges())
+}
+
+// Each place that this holds narrows on the first tick that ends with no raft in it.
+pub fn Traffic.begin_drought(edit self) { @works.begin_drought() }
+
+pub fn Traffic.end_drought(edit self) {
+  @works.end_drought()
+  @ledger.widen(@works.gauges())
+}
 
 // Loads a barge at one dock for another, unless it would have nowhere to moor.
 pub fn Traffic.load_barge(edit self, from: Site, to: Site) {
@@ -193,22 +230,49 @@ fn Traffic.reconnect(edit self) {
 // tick.
 pub spec fn Traffic.has_moved_on(self, index: Int, before: Traffic, earlier: Int) -> Bool {
   (was, now) = (before.boats[earlier], @boats[index])
+  (from, to) = (before.ledger.tows[earlier], @ledger.tows[index])
   now.name == was.name
-    and may_become(was.phase, before.ledger.tows[earlier], now.phase, @ledger.tows[index])
+    and may_become(was.phase, from, now.phase, to)
+    and (to.site() == from.site() or heeds_drought(now.phase, to, @works))
 }
 
 pub fn Traffic.tick(edit self) {
   // A raft's sections go through one at a time, and each goes through once before it's rebuilt.
+  // Nothing larger than 3×3 starts through a held place.
   claim every index in 0..@boats.size {
     any earlier in 0..old @boats.size { @has_moved_on(index, old self, earlier) }
   }
 
-  claim @ledger.keeps_deliveries(old @ledger)
+  claim @ledger.keeps_deliveries(old @ledger) and @works == old @works
+
+  // A held place doesn't stay large once it's empty.
+  claim every site in narrows { not @is_narrowing(site) or @has_raft_in(site) }
 
   @ticks = tally(@ticks, 1)
   if @ticks % loading_ticks == 0 { @load_at_random() }
   @move_boats()
   @dismiss_retired()
+  for site in narrows { @narrow_if_empty(site) }
+}
+
+fn Traffic.narrow_if_empty(edit self, site: Site) {
+  require site < places.size
+
+  if @is_narrowing(site) and not @has_raft_in(site) { @ledger.narrow(site, @works.gauge(site)) }
+}
+
+// A raft that's sailing out of a bend isn't wholly through until it reaches the next site.
+fn Traffic.has_raft_in(self, site: Site) -> Bool {
+  claim result == any index, tow in @ledger.tows {
+    tow.site() == site or (@boats[index].phase == :sailing and tow.route[tow.at - 1] == site)
+  }
+
+  for index, tow in @ledger.tows {
+    if tow.site() == site { return true }
+    if @boats[index].phase == :sailing and tow.route[tow.at - 1] == site { return true }
+  }
+
+  false
 }
 
 fn Traffic.move_boats(edit self) {
@@ -235,7 +299,7 @@ fn Traffic.move_boats(edit self) {
 }
 
 fn Traffic.dismiss_retired(edit self) {
-  claim @ledger.has_same_deliveries(old @ledger)
+  claim @ledger.has_same_deliveries(old @ledger) and @works == old @works
   claim every index in 0..@boats.size {
     any earlier in 0..old @boats.size { @has_kept(index, old self, earlier) }
   }
@@ -343,6 +407,7 @@ fn Traffic.move_off(edit self, index: Size) {
     :anchored if @boats[index].ticks >= turning_ticks and @is_clear(index, 0) => {
       @boats[index].begin(:working)
     }
+    :waiting if @is_narrowing(@ledger.tows[index].next_site()) => {}
     :waiting if @is_clear(index, @ledger.tows[index].at + 1) => @enter_next_site(index)
     else => {}
   }
@@ -367,7 +432,7 @@ fn Traffic.blocks(self, index: Size, needed: [Lane]) -> Bool {
 }
 
 fn Traffic.enter_next_site(edit self, index: Size) {
-  proved require @is_doing(index, :waiting)
+  proved require @is_doing(index, :waiting) and not @is_narrowing(@ledger.tows[index].next_site())
 
   @ledger.advance(index)
   site = @ledger.tows[index].site()

@@ -83,3 +83,145 @@ test "a second chamber isn't built or used until the raft that's in midstream is
 
   expect traffic.standing_gauge(mill_lock) == :full and traffic.ledger.tows[1].site() == mill_lock
 }
+
+// ## In a drought
+
+const tide_lock = site_named("Tide Lock")
+const elbow = site_named("Devil's Elbow")
+
+pub fn built_to(gauge: Gauge, site: Site) -> Traffic {
+  var traffic = Traffic(1)
+  while traffic.works.built[site] != gauge { traffic.enlarge(site) }
+
+  traffic
+}
+
+// Puts a raft of 30 on the open water next to a lock or a bend, or on the open water before that.
+pub fn add_raft(
+  edit traffic: Traffic,
+  name: Str,
+  site: Site,
+  is_upbound: Bool,
+  is_behind: Bool = false,
+) {
+  head = docks.last_where(dock => river.route(0, dock).has(site)) else never
+  route = if is_upbound { river.route(0, head) } else { river.route(head, 0) }
+  (index, last) = (traffic.boats.size, route.size - 1)
+  traffic.ledger.add_tow(route)
+  traffic.boats.push(Boat { name, anchorage: index, phase: :waiting, ticks: casting_off_ticks })
+  for _ in 0..30 {
+    traffic.ledger.launch(route[0], route[last])
+    traffic.ledger.pick_up(index, traffic.ledger.fleets[route[0]].size - 1, last)
+  }
+
+  next_to = (route.find(site) else never) - 1
+  step = if is_behind {
+    route[..next_to].find_last_where(river.is_open_water) else never
+  } else {
+    next_to
+  }
+
+  for _ in 0..step { traffic.ledger.advance(index) }
+}
+
+// How many sections a tow is in at a site, or none if it isn't there.
+fn Traffic.sections_at(self, site: Site, index: Size) -> Int? {
+  if @ledger.tows[index].site() != site { return none }
+  if @boats[index].phase is :crossing(crossing) { crossing.sections.size } else { 1 }
+}
+
+test "a held bend takes a raft of 30 in four sections, while a tow that's coming the other way waits" {
+  var traffic = built_to(:full, elbow)
+  traffic.begin_drought()
+  traffic.tick()
+  add_raft(edit traffic, "Ada", elbow, true)
+  add_raft(edit traffic, "Bess", elbow, false)
+  traffic.run(5)
+  expect traffic.queue_at(elbow) == 1
+  while traffic.ledger.tows[0].site() == elbow {
+    expect traffic.sections_at(elbow, 0) == 4 and traffic.boats[1].phase == :waiting
+    traffic.tick()
+  }
+
+  expect traffic.sections_at(elbow, 1) == 4 and traffic.works.built[elbow] == :full
+}
+
+test "a held place works just like one built to 3×3, and a smaller one is unaffected" {
+  (site, gauge) = (narrows[each(0..7)], Gauge.all[each(0..4)])
+  var dry = built_to(gauge, site)
+  var wet = built_to(if gauge == :small { gauge } else { :medium }, site)
+  dry.begin_drought()
+  dry.tick()
+  wet.tick()
+  for (name, is_upbound, is_behind) in [
+    ("Ada", true, false), ("Bess", false, false), ("Cora", true, true),
+  ] {
+    add_raft(edit dry, name, site, is_upbound, is_behind: is_behind)
+    add_raft(edit wet, name, site, is_upbound, is_behind: is_behind)
+  }
+
+  for _ in 0..120 {
+    dry.run(1)
+    wet.run(1)
+    expect dry.boats == wet.boats and dry.ledger.tows == wet.ledger.tows
+  }
+}
+
+test "rafts that are passing as a drought begins go through whole, and the next waits for it to narrow" {
+  (site, ada_ticks) = each((tide_lock, 134), (elbow, 80))
+  var traffic = built_to(:full, site)
+  add_raft(edit traffic, "Ada", site, false)
+  add_raft(edit traffic, "Cora", site, false, is_behind: true)
+
+  // Bess starts just before Ada is through, so Cora comes up to an empty lane.
+  for _ in 0..ada_ticks - 5 { traffic.tick() }
+  add_raft(edit traffic, "Bess", site, true)
+  traffic.tick()
+  traffic.begin_drought()
+  var waited = 0
+  while traffic.ledger.tows[2].site() == site
+      or (traffic.ledger.tows[2].site() == site + 1 and traffic.boats[2].phase == :sailing) {
+    expect traffic.standing_gauge(site) == :full and traffic.sections_at(site, 1) is none
+    expect (traffic.sections_at(site, 2) else 1) == 1
+    if traffic.ledger.tows[1].next_site() == site and traffic.boats[1].phase == :waiting {
+      waited += 1
+    }
+
+    traffic.tick()
+  }
+
+  expect waited > 20
+    and traffic.standing_gauge(site) == :medium
+    and traffic.sections_at(site, 1) is none
+  traffic.tick()
+  expect traffic.sections_at(site, 1) == 4
+}
+
+test "a raft that's partway through as Spring comes finishes in its sections, and the next goes whole" {
+  site = each(tide_lock, elbow)
+  var traffic = built_to(:full, site)
+  traffic.begin_drought()
+  add_raft(edit traffic, "Ada", site, true)
+  add_raft(edit traffic, "Bess", site, false)
+  while not (traffic.boats[0].phase is :crossing(crossing) and crossing.turn == 1) {
+    traffic.tick()
+  }
+
+  traffic.end_drought()
+  while traffic.ledger.tows[0].site() == site {
+    expect traffic.sections_at(site, 0) == 4 and traffic.sections_at(site, 1) is none
+    traffic.tick()
+  }
+
+  expect traffic.sections_at(site, 1) == 1 and traffic.standing_gauge(site) == :full
+}
+
+test "a sign counts a tow that's waiting for a lock to narrow" {
+  var traffic = built_to(:full, tide_lock)
+  add_raft(edit traffic, "Ada", tide_lock, true)
+  traffic.tick()
+  traffic.begin_drought()
+  add_raft(edit traffic, "Bess", tide_lock, false)
+  traffic.run(5)
+  expect traffic.queue_at(tide_lock) == 1
+}

@@ -9,9 +9,11 @@ spec fn Traffic.has_kept(self, index: Int, before: Traffic, earlier: Int) -> Boo
   @boats[index] == before.boats[earlier] and @ledger.tows[index] == before.ledger.tows[earlier]
 }
 
-// No boat has come or gone, and no delivery has been undone.
+// No boat has come or gone, no delivery has been undone, and nothing has been built.
 spec fn Traffic.follows(self, before: Traffic) -> Bool {
-  @boats.size == before.boats.size and @ledger.keeps_deliveries(before.ledger)
+  @boats.size == before.boats.size
+    and @ledger.keeps_deliveries(before.ledger)
+    and @works == before.works
 }
 
 spec fn Traffic.has_changed_only(self, index: Int, before: Traffic) -> Bool {
@@ -33,6 +35,7 @@ spec fn Traffic.has_moved_off(self, index: Int, before: Traffic) -> Bool {
     and was.phase is :anchored | :waiting
     and now.phase is not :anchored | :waiting
     and is_fresh(now.phase)
+    and heeds_drought(now.phase, to, @works)
     and to.raft == from.raft
     and to.route == from.route
     and 0 <= to.at - from.at <= 1

@@ -1,0 +1,54 @@
+// How large each lock and bend has been built, and how much of that a drought lets it use.
+import ../rules/sections { Gauge, next_gauge }
+import ../rules/tow { Site }
+import ./river { is_narrows, places }
+
+pub const held_gauge = Gauge.medium
+
+// `built` has an item for each site. `dredged` has the places that have been dredged in this
+// drought.
+pub type Works {
+  pub readonly built: List<Gauge>,
+  pub readonly is_drought: Bool = false,
+  pub readonly dredged: Set<Site> = Set(),
+}
+  claim @built.size == places.size
+  claim every site, gauge in @built { gauge == :full or is_narrows(site) }
+  claim @is_drought or @dredged.size == 0
+
+pub fn Works.new() -> Works { Works { built: river.first_gauges() } }
+
+// Whether a place would be held, were it built to this size.
+pub fn Works.would_hold(self, site: Site, gauge: Gauge) -> Bool {
+  claim result
+    == (is_narrows(site)
+      and @is_drought
+      and not @dredged.has(site)
+      and (gauge.width > 3 or gauge.length > 3))
+
+  is_narrows(site) and @is_drought and not @dredged.has(site) and gauge is :wide | :full
+}
+
+pub fn Works.is_held(self, site: Site) -> Bool {
+  site < @built.size and @would_hold(site, @built[site])
+}
+
+// The most that may start through a site.
+pub fn Works.gauge(self, site: Site) -> Gauge {
+  require site < places.size
+  claim if @is_held(site) { result.width == 3 and result.length == 3 } else { result == @built[site] }
+
+  if @is_held(site) { held_gauge } else { @built[site] }
+}
+
+pub fn Works.gauges(self) -> List<Gauge> {
+  claim result.size == places.size and every site, gauge in result { gauge == @gauge(site) }
+
+  List.filled_by(places.size, site => @gauge(site))
+}
+
+pub fn Works.enlarge(edit self, site: Site) { @built[site] = next_gauge(@built[site]) }
+
+pub fn Works.begin_drought(edit self) { @is_drought = true }
+
+pub fn Works.end_drought(edit self) { (@is_drought, @dredged) = (false, Set()) }
