@@ -127,7 +127,7 @@ run has the shape which the boats rely on is checked by the build.
 - A market's count goes on past 240. The market joins the score as soon as it's filled or missed, so the
   score never reads "2 of 1".
 - A raft has started through a place once it's been let in, even if the lock's doors have yet to open.
-  It's wholly through when it reaches the open water beyond.
+  It's wholly through when it reaches the open water beyond. A held place then takes two seconds to narrow.
 
 ## Limits
 

@@ -1,4 +1,4 @@
-// A lock or a bend as it's seen: its channels, which grow when it's enlarged, and a lock's doors.
+// A lock or a bend as it's seen: its channels, which grow and narrow, and a lock's doors.
 import shading { Vec2, clamp, mix, vec2 }
 import ../rules/sections { Gauge }
 import ../rules/tow { Site }

@@ -7,6 +7,7 @@ import ../rules/tow { Barge }
 import ../traffic/boat { ticks_per_second }
 import ../traffic/company { Company }
 import ../traffic/river { docks, site_named }
+import ../traffic/traffic { add_raft, built_to }
 import ../world { World }
 import ./scene { Scene }
 
@@ -123,7 +124,7 @@ fn Lockage.tick_and_check(edit self, frames: Int = 1) {
 }
 
 fn Lockage.check(edit self) {
-  narrows = @scene.narrows.first_where(shown => shown.site == @site) else panic("it isn't shown")
+  narrows = @shown()
   expect_clear_of(narrows, hulls_of(@scene))
   if places[@site].kind != :lock { return }
   expect_water_held_by(narrows)
@@ -212,6 +213,68 @@ test "a section leaves Mill Lock without touching its wall, at 60 frames a secon
   set_time_limit(480s)
   var lockage = Lockage(:mill, :small, false, 10)
   while lockage.traffic.boats[0].phase is :crossing(_) { lockage.tick_and_check(frames: 3) }
+}
+
+// ## In a drought
+
+fn Lockage.shown(self) -> Narrows {
+  @scene.narrows.first_where(shown => shown.site == @site) else panic("it isn't shown")
+}
+
+fn Lockage.has_passed(self, index: Size) -> Bool {
+  tow = @traffic.ledger.tows[index]
+  not tow.route[tow.at - 1..].has(@site)
+}
+
+test "rafts that pass as a drought begins are clear, and the next finds it narrowed, with its tugs" {
+  set_time_limit(480s)
+  (site, gauge) = (river.narrows[each(0..7)], each(Gauge.wide, Gauge.full))
+  (is_upbound, frames) = each((true, 1), (false, 1), (true, 6), (false, 6))
+  var traffic = built_to(gauge, site)
+  add_raft(edit traffic, "Ada", site, is_upbound)
+  var lockage = Lockage { site, scene: Scene(traffic), traffic }
+  for _ in 0..each(1, 60) { lockage.tick_and_check(frames: frames) }
+
+  // At the full size Bess passes Ada. Otherwise she's the next.
+  add_raft(edit lockage.traffic, "Bess", site, not is_upbound)
+  add_raft(edit lockage.traffic, "Cora", site, is_upbound, is_behind: true)
+  lockage.tick_and_check(frames: frames)
+  lockage.traffic.begin_drought()
+  while lockage.traffic.standing_gauge(site) == gauge {
+    expect lockage.shown().is_as_large_as(Narrows(site, gauge))
+    lockage.tick_and_check(frames: frames)
+  }
+
+  expect lockage.traffic.ledger.tows.all(tow => tow.site() != site)
+  var inside = 0
+  for _ in 0..12 * ticks_per_second {
+    lockage.tick_and_check(frames: frames)
+    if lockage.traffic.ledger.tows.any(tow => tow.site() == site) {
+      expect lockage.shown().is_as_large_as(Narrows(site, :medium))
+      expect lockage.scene.tugs.count(tug => tug.site == site) == 2
+      inside += 1
+    }
+  }
+
+  expect inside > 0
+}
+
+test "when a held place gets its size back, rafts that are in it or about to start keep clear" {
+  set_time_limit(480s)
+  (site, gauge) = (river.narrows[each(0..7)], each(Gauge.wide, Gauge.full))
+  (is_upbound, frames) = each((true, 1), (false, 1), (true, 6), (false, 6))
+  var traffic = built_to(gauge, site)
+  traffic.begin_drought()
+  for _ in 0..2 * ticks_per_second { traffic.tick() }
+  add_raft(edit traffic, "Ada", site, is_upbound)
+  add_raft(edit traffic, "Bess", site, not is_upbound)
+  var lockage = Lockage { site, scene: Scene(traffic), traffic }
+  for _ in 0..each(0, 150) { lockage.tick_and_check() }
+  lockage.traffic.end_drought()
+  while not lockage.has_passed(1) { lockage.tick_and_check(frames: frames) }
+
+  expect lockage.shown().is_as_large_as(Narrows(site, gauge))
+  expect lockage.scene.tugs.count(tug => tug.site == site) == (if gauge == :full { 0 } else { 2 })
 }
 
 // ## During a pause

@@ -5,7 +5,7 @@ import ../traffic/traffic { Traffic }
 import ./flotilla { Flotilla }
 import ./formation { boat_pose }
 import ./glide { Glide }
-import ./layout { boat_length }
+import ./layout { boat_length, lane_offset }
 import ./narrows { Narrows }
 import ./tugs { Tug }
 import ./wake { Wake }
@@ -13,7 +13,7 @@ import ./wake { Wake }
 pub type Scene {
   pub readonly flotilla: Flotilla,
   pub readonly narrows: List<Narrows>,
-  pub readonly tugs: List<Tug>,
+  pub readonly tugs: List<Tug> = [],
   pub readonly towboats: Map<Text, Glide> = Map(),
   pub readonly wake: Wake = Wake(),
 }
@@ -22,7 +22,6 @@ pub fn Scene.new(traffic: Traffic) -> Scene {
   var scene = Scene {
     flotilla: Flotilla(traffic),
     narrows: river.narrows.map(site => Narrows(site, traffic.standing_gauge(site))),
-    tugs: river.narrows.flat_map(site => [Tug(site, -1), Tug(site, 1)]),
   }
 
   // A second lets the doors open at a lock that a section is already going through.
@@ -35,10 +34,19 @@ pub fn Scene.follow(edit self, traffic: Traffic, seconds: F32) {
   @flotilla.follow(traffic, seconds)
   @follow_towboats(traffic, seconds)
   for edit narrows in @narrows { narrows.follow(traffic, seconds) }
-
-  // Where rafts go through whole, there's no more work for tugs.
-  @tugs.retain(tug => traffic.standing_gauge(tug.site) != :full)
+  @post_tugs(traffic)
   for edit tug in @tugs { tug.follow(traffic, edit @wake, seconds) }
+}
+
+// Where rafts go through whole, there's no work for tugs. They come back as the place narrows,
+// once a lock's walls have drawn back from their posts.
+fn Scene.post_tugs(edit self, traffic: Traffic) {
+  @tugs.retain(tug => traffic.standing_gauge(tug.site) != :full)
+  for narrows in @narrows {
+    site = narrows.site
+    is_narrow = traffic.standing_gauge(site) != :full and narrows.spread < lane_offset / 2
+    if is_narrow and not @tugs.any(tug => tug.site == site) { @tugs += [Tug(site, -1), Tug(site, 1)] }
+  }
 }
 
 // This is all that moves while the river is paused. It goes by what's seen, so a lock is empty

@@ -25,6 +25,9 @@ const casting_off_ticks = 18
 // A shorter wait than this is only a matter of letting another tow by.
 const held_up_ticks = 80
 
+// A held place takes this long to narrow, once it's empty.
+const narrowing_ticks = 40
+
 // Somewhere on the river, a barge is loaded this often.
 const loading_ticks = 7
 
@@ -35,6 +38,8 @@ pub type Traffic {
   pub readonly boats: List<Boat> = [],
   pub readonly connections: Connections = Connections([]),
   pub readonly ticks: Int = 0,
+  // The tick at which each place's latest narrowing ends.
+  narrowed_by: Map<Site, Int> = Map(),
   rng: random.Rng,
 }
   claim @boats.size == @ledger.tows.size
@@ -107,7 +112,7 @@ pub fn Traffic.queue_at(self, site: Site) -> Int {
   while next < line.size {
     for index, tow in @ledger.tows {
       if @boats[index].phase != :waiting or line.has(index) { continue }
-      is_kept_out = tow.next_site() == site and @is_narrowing(site)
+      is_kept_out = tow.next_site() == site and @is_closed(site)
       if is_kept_out or @blocks(line[next], lanes.needed(tow.route, tow.at + 1)) {
         line.push(index)
       }
@@ -119,12 +124,19 @@ pub fn Traffic.queue_at(self, site: Site) -> Int {
   line.count(index => @boats[index].phase == :waiting and @boats[index].ticks > held_up_ticks)
 }
 
-// Whether a held place still has the room that it had, for the rafts that are in it. No other may
-// start through until it has narrowed.
-fn Traffic.is_narrowing(self, site: Site) -> Bool {
+// Whether a held place still has the room that it had, for the rafts that are in it.
+fn Traffic.has_yet_to_narrow(self, site: Site) -> Bool {
   require site < places.size
 
   @ledger.gauges[site] != @works.gauge(site)
+}
+
+// No raft may start through a held place until it has finished narrowing.
+fn Traffic.is_closed(self, site: Site) -> Bool {
+  require site < places.size
+
+  @has_yet_to_narrow(site)
+    or (@works.is_held(site) and @narrowed_by.get(site) is some(end) and @ticks < end)
 }
 
 // How large a lock or a bend stands just now. Its second channel can't be built while a raft
@@ -246,7 +258,7 @@ pub fn Traffic.tick(edit self) {
   claim @ledger.keeps_deliveries(old @ledger) and @works == old @works
 
   // A held place doesn't stay large once it's empty.
-  claim every site in narrows { not @is_narrowing(site) or @has_raft_in(site) }
+  claim every site in narrows { not @has_yet_to_narrow(site) or @has_raft_in(site) }
 
   @ticks = tally(@ticks, 1)
   if @ticks % loading_ticks == 0 { @load_at_random() }
@@ -258,7 +270,9 @@ pub fn Traffic.tick(edit self) {
 fn Traffic.narrow_if_empty(edit self, site: Site) {
   require site < places.size
 
-  if @is_narrowing(site) and not @has_raft_in(site) { @ledger.narrow(site, @works.gauge(site)) }
+  if not @has_yet_to_narrow(site) or @has_raft_in(site) { return }
+  @ledger.narrow(site, @works.gauge(site))
+  @narrowed_by[site] = tally(@ticks, narrowing_ticks)
 }
 
 // A raft that's sailing out of a bend isn't wholly through until it reaches the next site.
@@ -407,7 +421,7 @@ fn Traffic.move_off(edit self, index: Size) {
     :anchored if @boats[index].ticks >= turning_ticks and @is_clear(index, 0) => {
       @boats[index].begin(:working)
     }
-    :waiting if @is_narrowing(@ledger.tows[index].next_site()) => {}
+    :waiting if @is_closed(@ledger.tows[index].next_site()) => {}
     :waiting if @is_clear(index, @ledger.tows[index].at + 1) => @enter_next_site(index)
     else => {}
   }
@@ -432,7 +446,8 @@ fn Traffic.blocks(self, index: Size, needed: [Lane]) -> Bool {
 }
 
 fn Traffic.enter_next_site(edit self, index: Size) {
-  proved require @is_doing(index, :waiting) and not @is_narrowing(@ledger.tows[index].next_site())
+  proved require @is_doing(index, :waiting)
+    and not @has_yet_to_narrow(@ledger.tows[index].next_site())
 
   @ledger.advance(index)
   site = @ledger.tows[index].site()

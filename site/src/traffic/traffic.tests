@@ -133,7 +133,7 @@ fn Traffic.sections_at(self, site: Site, index: Size) -> Int? {
 test "a held bend takes a raft of 30 in four sections, while a tow that's coming the other way waits" {
   var traffic = built_to(:full, elbow)
   traffic.begin_drought()
-  traffic.tick()
+  traffic.run(2)
   add_raft(edit traffic, "Ada", elbow, true)
   add_raft(edit traffic, "Bess", elbow, false)
   traffic.run(5)
@@ -151,8 +151,8 @@ test "a held place works just like one built to 3×3, and a smaller one is unaff
   var dry = built_to(gauge, site)
   var wet = built_to(if gauge == :small { gauge } else { :medium }, site)
   dry.begin_drought()
-  dry.tick()
-  wet.tick()
+  dry.run(2)
+  wet.run(2)
   for (name, is_upbound, is_behind) in [
     ("Ada", true, false), ("Bess", false, false), ("Cora", true, true),
   ] {
@@ -190,10 +190,12 @@ test "rafts that are passing as a drought begins go through whole, and the next 
     traffic.tick()
   }
 
-  expect waited > 20
-    and traffic.standing_gauge(site) == :medium
-    and traffic.sections_at(site, 1) is none
-  traffic.tick()
+  expect waited > 20 and traffic.standing_gauge(site) == :medium
+  for _ in 0..2 * ticks_per_second {
+    expect traffic.sections_at(site, 1) is none
+    traffic.tick()
+  }
+
   expect traffic.sections_at(site, 1) == 4
 }
 
