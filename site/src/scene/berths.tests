@@ -270,7 +270,7 @@ fn every_passing() -> List<Passing> {
       if stretches.has(stretch) { continue }
       stretches.add(stretch)
       tow = tow_at(route, step, 30)
-      for ticks in 2..=sailing_ticks by 2 { all.push(Passing(tow, :sailing, ticks)) }
+      for ticks in 1..=sailing_ticks { all.push(Passing(tow, :sailing, ticks)) }
       if river.is_open_water(tow.site()) { all.push(Passing(tow, :waiting, 0)) }
     }
   }

@@ -57,7 +57,7 @@ fn course_pose(tow: Tow, along: F32) -> Pose {
   pose = route_pose(tow.route, along)
   swings = [-0.25, 0.38].map(end => pose.offset_of(route_pose(tow.route, along + F32(end)).at).y)
   site = tow.route[along.round().to_int_clamped(0, tow.route.size - 1)]
-  leeway: F32 = if places[site].kind == :bend { 7 } else { 4 }
+  leeway: F32 = if places[site].kind == :bend { 7 } else { 4.3 }
   pose.moved(0, clamp(max(swings[0], swings[1]), 0, leeway))
 }
 
