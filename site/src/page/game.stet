@@ -63,6 +63,7 @@ fn explain(refusal: Refusal) -> Text {
     :no_boat_left => "Every towboat is at work. Retire one to free it for a new run."
     :not_two_docks => "A run goes between two docks."
     :full_size => "That's as large as it can be."
+    :not_held => "That doesn't need dredging."
     :crop_still_loading => "The last crop is still loading."
     :short_of_room(count) => "A crop needs {least_crop} free moorings, and the docks have {count}."
     :short_of_tolls(count) =>

@@ -4,7 +4,7 @@ import ../draw/pools { Pool, all_pools }
 import ../draw/shapes { Shape }
 import ../rules/sections { Gauge, cut }
 import ../traffic/boat { Boat, Crossing, Phase, Stage, sailing_ticks }
-import ../traffic/company { Company, boat_names }
+import ../traffic/company { Company, before_drought, boat_names }
 import ../traffic/lanes { Lane }
 import ../traffic/orders { DockNumber, Order, obey }
 import ../traffic/river { narrows }
@@ -150,6 +150,18 @@ test "under any orders, towboats and barges keep clear of each other, the banks 
     _ = company.draw_run(river.docks[run.from], river.docks[run.to])
   }
 
+  for order in orders {
+    obey(edit company, order)
+    run_and_check(edit company, 8)
+  }
+
+  run_and_check(edit company, 120)
+}
+
+test "so they do as a Drought begins, and as it ends" (orders: List<Order>, is_ending: Bool) {
+  set_time_limit(480s)
+  var company = before_drought(if is_ending { -220 } else { 10 }, :full, 700)
+  for dock in river.docks[2..] { _ = company.draw_run(dock, river.docks[0]) }
   for order in orders {
     obey(edit company, order)
     run_and_check(edit company, 8)

@@ -47,6 +47,7 @@ pub type Refusal =
   | no_boat_left
   | not_two_docks
   | full_size
+  | not_held
   | crop_still_loading
   | short_of_room(free_moorings: Int)
   | short_of_tolls(Int)
@@ -101,6 +102,13 @@ pub fn Company.tick(edit self) {
   // No season takes away anything that's been built, and outside a Drought all of it is in use.
   claim @traffic.works.built == old @traffic.works.built
   claim @calendar.season() == :drought or @traffic.ledger.gauges == @traffic.works.built
+
+  // Dredging lasts until the Drought ends.
+  claim if @calendar.season() == :drought {
+    @traffic.works.dredged == old @traffic.works.dredged
+  } else {
+    @traffic.works.dredged.size == 0
+  }
 
   // The market counts just what's delivered there during Harvest.
   spec received = old @traffic.ledger.received
@@ -204,9 +212,11 @@ pub spec fn Company.leaves_tows_alone(self, before: Company) -> Bool {
   }
 }
 
-// Nor does an order turn the calendar, or count toward a market.
+// Nor does an order turn the calendar, count toward a market, or undo a dredging.
 spec fn Company.leaves_year_alone(self, before: Company) -> Bool {
-  @calendar == before.calendar and @markets == before.markets
+  @calendar == before.calendar
+    and @markets == before.markets
+    and every site in before.traffic.works.dredged { @traffic.works.dredged.has(site) }
 }
 
 spec fn Company.is_spare(self, name: Str) -> Bool {
@@ -254,7 +264,7 @@ pub table price(gauge: Gauge) -> Int? {
 pub fn Company.enlarge(edit self, site: Site) fails Refusal {
   claim never panics except [tally]
   claim @leaves_tows_alone(old self) and @leaves_year_alone(old self)
-  claim @crop == old @crop
+  claim @crop == old @crop and @traffic.works.dredged == old @traffic.works.dredged
   spec gauge = (old @traffic.works.built).get(site) else Gauge.full
   claim succeeds == (price(gauge) is some(due) and due <= (old self).tolls())
   claim if succeeds {
@@ -269,6 +279,41 @@ pub fn Company.enlarge(edit self, site: Site) fails Refusal {
   cost = price(@traffic.works.built[site]) else fail Refusal.full_size
   @pay(cost)
   @traffic.enlarge(site)
+}
+
+const first_dredging_price = 100
+
+// The price doubles with each dredging in this Drought.
+pub fn Company.dredging_price(self) -> Int {
+  claim result == 100 * 2.pow(@traffic.works.dredged.size)
+
+  var cost = first_dredging_price
+  for _ in 0..@traffic.works.dredged.size { cost = tally(cost, cost) }
+
+  cost
+}
+
+pub fn Company.dredge(edit self, site: Site) fails Refusal {
+  claim never panics except [tally]
+  claim @leaves_tows_alone(old self) and @leaves_year_alone(old self)
+  claim @crop == old @crop and @traffic.works.built == old @traffic.works.built
+  spec works = old @traffic.works
+  spec due = 100 * 2.pow(works.dredged.size)
+  claim succeeds == (works.is_held(site) and due <= (old self).tolls())
+  claim if succeeds {
+    @tolls() == (old self).tolls() - due
+      and @traffic.ledger.gauges[site] == works.built[site]
+      and @traffic.works.dredged.size == works.dredged.size + 1
+      and every other: Site {
+        @traffic.works.dredged.has(other) == (other == site or works.dredged.has(other))
+      }
+  } else {
+    identical(self, old self)
+  }
+
+  if not @traffic.works.is_held(site) { fail Refusal.not_held }
+  @pay(@dredging_price())
+  @traffic.dredge(site)
 }
 
 pub fn Company.buy_bumper_crop(edit self) fails Refusal {
@@ -299,7 +344,9 @@ pub fn Company.buy_bumper_crop(edit self) fails Refusal {
   @crop = Crop { ticks_left: crop_ticks, barges_owed: least_crop }
 }
 
-fn Company.pay(edit self, cost: Size) fails Refusal {
+fn Company.pay(edit self, cost: Int) fails Refusal {
+  require cost >= 0
+
   if cost > @tolls() { fail Refusal.short_of_tolls(cost - @tolls()) }
   @spent += cost
 }

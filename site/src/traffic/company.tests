@@ -309,6 +309,72 @@ test "in Harvest alone, a barge is loaded for the market twice a second, whereve
   expect traffic.moored_count() == 80
 }
 
+// ## Dredging
+
+// The opening river with every lock and bend built to this size, some seconds before the second
+// Drought, or after it has begun if that's negative.
+pub fn before_drought(seconds: Int, gauge: Gauge, tolls: Int) -> Company {
+  var company = Company(1)
+  for site in narrows {
+    while company.traffic.works.built[site] != gauge { company.traffic.enlarge(site) }
+  }
+
+  company.calendar = Calendar { ticks: (20 * 60 - seconds) * ticks_per_second - 1 }
+  company.tick()
+
+  // Both markets have been filled, and the tolls that aren't wanted have been spent.
+  for _ in 0..2 {
+    company.markets.begin_year()
+    company.markets.receive(240)
+  }
+
+  company.spent = company.tolls() - tolls
+  company
+}
+
+fn Company.held(self) -> List<Site> { narrows.filter(site => @traffic.works.is_held(site)) }
+
+test "each dredging in a Drought costs twice the last, and Spring gives every size back for nothing" {
+  set_time_limit(480s)
+  var company = before_drought(0, :full, 750)
+  expect company.held() == narrows and company.tolls() == 750
+  for (name, left) in [("Tide Lock", 650), ("Devil's Elbow", 450), ("Quarry Lock", 50)] {
+    company.dredge(site_named(name))
+    expect company.tolls() == left and company.traffic.works.gauge(site_named(name)) == :full
+  }
+
+  expect company.held().size == 4 and company.dredging_price() == 800
+  for site in company.held() {
+    expect company.dredge(site) fails Refusal.short_of_tolls(750)
+  }
+
+  for site in [tide_lock, cornflower, places.size] {
+    expect company.dredge(site) fails Refusal.not_held
+  }
+
+  delivered = company.traffic.ledger.delivered
+  company.run_until(24, ticks: -1)
+  expect narrows.count(site => company.traffic.ledger.gauges[site] == :medium) == 4
+  company.tick()
+  expect narrows.all(site => company.traffic.ledger.gauges[site] == :full)
+  expect company.tolls() == 50 + company.traffic.ledger.delivered - delivered
+  expect company.dredge(site_named("Mill Lock")) fails Refusal.not_held
+  company.run_until(32)
+  expect company.held() == narrows and company.dredging_price() == 100
+}
+
+test "a place that's enlarged past 3×3 in a Drought is held, until it's dredged for good" {
+  var company = before_drought(0, :medium, 180)
+  high_lock = site_named("High Lock")
+  expect company.dredge(high_lock) fails Refusal.not_held
+  company.enlarge(high_lock)
+  expect company.tolls() == 150 and company.traffic.ledger.gauges[high_lock] == :medium
+  company.dredge(high_lock)
+  expect company.tolls() == 50 and company.traffic.ledger.gauges[high_lock] == :wide
+  company.enlarge(high_lock)
+  expect company.tolls() == 0 and company.traffic.ledger.gauges[high_lock] == :full
+}
+
 // ## Whatever the watcher does
 
 // This goes by where the tows are, and knows nothing of the lanes that they hold.
@@ -402,6 +468,76 @@ test "tows never collide or get stuck, and sections and fleets always fit" (orde
   for order in orders {
     obey(edit company, order)
     company.run_and_check(7)
+  }
+
+  company.expect_every_boat_to_turn()
+}
+
+// What the watcher has bought, kept by the ticket's words. Sizes count from 0, for 2×3.
+data Books { built: List<Int>, dredged: List<Site> = [], next_dredging: Int = 100 }
+
+fn Books.is_held(self, site: Site, ticks: Int) -> Bool {
+  ticks % (12 * 1200) >= 8 * 1200 and @built[site] > 1 and not @dredged.has(site)
+}
+
+// Returns the tolls that an order takes.
+fn Books.enter(edit self, order: Order, company: Company) -> Int? {
+  match order {
+    :enlarge(number) => {
+      cost = [20, 30, 50].get(@built[narrows[number]]) else return 0
+      if cost > company.tolls() { return 0 }
+      @built[narrows[number]] += 1
+      cost
+    }
+    :dredge(number) => {
+      cost = @next_dredging
+      if not @is_held(narrows[number], company.calendar.ticks) or cost > company.tolls() {
+        return 0
+      }
+
+      @dredged.push(narrows[number])
+      @next_dredging *= 2
+      cost
+    }
+    else => none
+  }
+}
+
+fn Company.tick_by(edit self, edit books: Books) {
+  before = @traffic.ledger.tows.map(tow => tow.site())
+  names = @traffic.boats.map(boat => boat.name)
+  @tick()
+  if @calendar.ticks % (12 * 1200) == 0 { books = Books { built: books.built } }
+  for index, tow in @traffic.ledger.tows {
+    site = tow.site()
+    boat = @traffic.boats[index]
+    if not narrows.has(site) or before[names.find(boat.name) else never] == site { continue }
+    is_held = books.is_held(site, @calendar.ticks)
+    gauge = if boat.phase is :crossing(crossing) { crossing.gauge } else { Gauge.full }
+    expect Int(gauge) == (if is_held { 1 } else { books.built[site] })
+    if is_held {
+      expect @traffic.ledger.tows.count(other => other.site() == site) == 1
+    }
+  }
+}
+
+test "as a Drought comes or goes, each raft starts with just the room that's been paid for" (
+  orders: List<Order>,
+  gauge: Gauge,
+  is_ending: Bool,
+) {
+  set_time_limit(480s)
+  var company = before_drought(if is_ending { -220 } else { 10 }, gauge, 700)
+  var books = Books { built: List.filled(places.size, Int(gauge)) }
+  company.draw_more_runs()
+  for order in orders + List.filled(10, Order.dredge(0)) {
+    (tolls, cost) = (company.tolls(), books.enter(order, company))
+    obey(edit company, order)
+    expect cost is none or cost == tolls - company.tolls()
+    for _ in 0..4 * ticks_per_second { company.tick_by(edit books) }
+    expect_no_collision(company.traffic)
+    expect_sections_fit(company.traffic)
+    expect narrows.all(site => Int(company.traffic.works.built[site]) == books.built[site])
   }
 
   company.expect_every_boat_to_turn()

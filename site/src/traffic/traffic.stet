@@ -184,6 +184,13 @@ pub fn Traffic.enlarge(edit self, site: Site) {
   @ledger.widen(@works.gauges())
 }
 
+pub fn Traffic.dredge(edit self, site: Site) {
+  require @works.is_held(site)
+
+  @works.dredge(site)
+  @ledger.widen(@works.gauges())
+}
+
 // Each place that this holds narrows on the first tick that ends with no raft in it.
 pub fn Traffic.begin_drought(edit self) { @works.begin_drought() }
 

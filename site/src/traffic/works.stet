@@ -49,6 +49,12 @@ pub fn Works.gauges(self) -> List<Gauge> {
 
 pub fn Works.enlarge(edit self, site: Site) { @built[site] = next_gauge(@built[site]) }
 
+pub fn Works.dredge(edit self, site: Site) {
+  require @is_held(site)
+
+  @dredged.add(site)
+}
+
 pub fn Works.begin_drought(edit self) { @is_drought = true }
 
 pub fn Works.end_drought(edit self) { (@is_drought, @dredged) = (false, Set()) }
