@@ -68,7 +68,7 @@ button.sign:hover, .sign[aria-pressed="true"] { background: var(--hull); box-sha
 .sign small { color: #cfdde2; font-size: 0.92em; }
 .sign.market { box-shadow: 0 0 0 1.5px var(--brass); }
 .sign .unserved { color: var(--brass); }
-.sign .queue { color: #ffab91; }
+.sign .queue, .sign.held em { color: #ffab91; }
 .distant .sign { padding: 1px 3px; font-size: 8px; }
 .distant .sign small { display: none; }
 .price { padding: 0 4px; border-radius: 4px; }

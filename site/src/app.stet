@@ -8,8 +8,10 @@ import ./page/signs
 import ./page/sketch
 import ./page/top_bar { TopBar }
 
-// Whatever control asks for it, nothing is enlarged unless its price has been found on the screen.
+// Whatever control asks for it, nothing is enlarged or dredged unless its price has been found on
+// the screen.
 claim before game.enlarge(site) { signs.shows_price(site) returned true }
+claim before game.dredge(site) { signs.shows_price(site) returned true }
 
 view Page() {
   <main class="dark" on.keydown.escape={sketch.cancel()}>

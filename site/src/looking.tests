@@ -3,7 +3,7 @@ import shading { Vec2 }
 import test_tabs { BoundingBox, BrowserTab, TestColor, css, open_blank_tab, wait }
 import ./page/lens { Lens }
 import ./rules/tow { Site }
-import ./traffic/river { docks, places }
+import ./traffic/river { docks, narrows, places }
 import ./world { World }
 
 // A tab, with the world and the part of the map that it should be showing.
@@ -50,6 +50,19 @@ pub fn run_for(tab: BrowserTab, seconds: Int) {
   tab.press_in("Pause", "enter")
 }
 
+// Makes each lock and bend one size larger if the tolls allow, this many times, a minute apart. The
+// river has to be paused, and its signs must show their prices.
+pub fn enlarge_each_minute(tab: BrowserTab, minutes: Int) {
+  for _ in 0..minutes {
+    for site in narrows {
+      sign = "Enlarge {places[site].name}"
+      if tab.is_visible(sign) { tab.press_in(sign, "enter") }
+    }
+
+    run_for(tab, 60)
+  }
+}
+
 // Draws a frame of a river that's paused.
 pub fn draw_still(tab: BrowserTab) {
   tab.set_gpu_drawing(true)
@@ -82,7 +95,9 @@ pub fn is_within(box: BoundingBox, frame: BoundingBox) -> Bool {
     and (frame.y <= box.y and box.y + box.height <= frame.y + frame.height)
 }
 
-fn figure_in(tab: BrowserTab, index: Int) -> Int? { tab.texts(css(".figures dd"))[index].replace(",", "").to_int() }
+fn figure_in(tab: BrowserTab, index: Int) -> Int? {
+  tab.texts(css(".figures dd"))[index].replace(",", "").to_int()
+}
 
 pub fn delivered_in(tab: BrowserTab) -> Int? { figure_in(tab, 2) }
 

@@ -51,7 +51,20 @@ pub fn draw_run(from: Site, to: Site) {
 pub fn retire(name: Str) { @world.company.retire(name) }
 
 pub fn enlarge(site: Site) {
-  @world.company.enlarge(site) catch refusal { toasts.show(explain(refusal)) }
+  @world.company.enlarge(site) catch refusal {
+    toasts.show(explain(refusal))
+    return
+  }
+
+  if @world.company.traffic.works.is_held(site) {
+    toasts.show(
+      "{places[site].name} is enlarged, but the Drought holds it to 3×3 until it's dredged."
+    )
+  }
+}
+
+pub fn dredge(site: Site) {
+  @world.company.dredge(site) catch refusal { toasts.show(explain(refusal)) }
 }
 
 pub fn buy_bumper_crop() {

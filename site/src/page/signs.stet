@@ -7,8 +7,9 @@ import ../rules/sections { Gauge, next_gauge }
 import ../rules/tow { Site }
 import ../scene/course { site_pose }
 import ../scene/layout { beside, half_width, quay_distance }
-import ../traffic/company { price }
+import ../traffic/company { Company, price }
 import ../traffic/river { is_dock, places }
+import ../traffic/works { held_gauge }
 import ./camera
 import ./game
 import ./sketch
@@ -39,30 +40,62 @@ pub view DockSign(dock: Site) {
   </Signpost>
 }
 
+// What a press on a lock's or a bend's sign buys.
+data Offer { verb: Text, symbol: Text, cost: Int, tip: Text }
+
+fn offer_at(company: Company, site: Site) -> Offer? {
+  works = company.traffic.works
+  built = works.built[site]
+  if works.is_held(site) {
+    cost = company.dredging_price()
+    tip = "Dredge it to take {size_of(built)} barges for the rest of this Drought, for {cost} tolls"
+    return Offer { verb: "Dredge", symbol: "Dredge", cost, tip }
+  }
+
+  cost = try price(built)
+  var tip = "Enlarge it to take {size_of(next_gauge(built))} barges, for {cost} tolls"
+  if works.would_hold(site, next_gauge(built)) {
+    tip.add(". The Drought will hold it to {size_of(held_gauge)} unless you dredge it too.")
+  }
+
+  Offer { verb: "Enlarge", symbol: "▲", cost, tip }
+}
+
 pub view NarrowsSign(site: Site) {
-  live gauge = game.world.company.traffic.ledger.gauges[site]
+  live gauge = game.world.company.traffic.works.gauge(site)
+  live is_held = game.world.company.traffic.works.is_held(site)
+  live offer = offer_at(game.world.company, site)
   live queue = game.world.company.traffic.queue_at(site)
   live tolls = game.world.company.tolls()
+
+  fn press() {
+    if not shows_price(site) {
+      camera.close_in(foot_of(site))
+    } else if @is_held {
+      game.dredge(site)
+    } else {
+      game.enlarge(site)
+    }
+  }
 
   name = places[site].name
 
   <Signpost site={site}>
-    if price(@gauge) is some(cost) {
+    if @offer is some(offer) {
       <button
         class="plain sign"
+        class.held={@is_held}
         id="narrows-{site}"
-        aria-label="Enlarge {name}"
-        data-tip="Enlarge it to take {size_of(next_gauge(@gauge))} barges, for {cost} tolls"
+        aria-label="{offer.verb} {name}"
+        data-tip={offer.tip}
         on.pointerdown={event.stop_propagation()}
-        on.click={
-          if shows_price(site) { game.enlarge(site) } else { camera.close_in(foot_of(site)) }
-        }
+        on.click={press()}
       >
         <em>{name}</em>
         <small>
           "{size_of(@gauge)} "
-          <span class="price" class.affordable={cost <= @tolls}>
-            "▲ "<span id="price-{site}">{cost}</span>
+          <span class="price" class.affordable={offer.cost <= @tolls}>
+            "{offer.symbol} "<span id="price-{site}">{offer.cost}</span>
           </span>
         </small>
         if @queue > 0 {

@@ -1,9 +1,12 @@
 import test_tabs { BoundingBox, BrowserTab, css, wait }
-import ../looking { is_within, open_still_map, show_all, tolls_in }
+import ../looking {
+  draw_still, enlarge_each_minute, is_shade_of, is_water, is_within, open_river, open_still_map,
+  run_for, show_all, tolls_in,
+}
 import ../scene/course { site_pose }
 import ../scene/layout { dock_center }
 import ../traffic/company { boat_names }
-import ../traffic/river { docks, narrows, places }
+import ../traffic/river { docks, narrows, places, site_named }
 import ./lens { Lens }
 
 with test_tabs
@@ -115,6 +118,104 @@ test "the crop's button shows its price in any window" {
     expect tab.has_text("Bumper crop", "100")
     expect is_within(tab.bounding_box("Bumper crop"), tab.bounding_box(css("main")))
   }
+}
+
+// ## In a Drought
+
+fn offer_on(tab: BrowserTab, sign: Str) -> Text {
+  tab.texts(css("[aria-label=\"{sign}\"] small"))[0]
+}
+
+test "a held place's sign offers dredging at a price that doubles, until Spring" {
+  set_time_limit(480s)
+  tab = open_still_map(1280, 800)
+  enlarge_each_minute(tab, 8)
+  run_for(tab, 225)
+  expect tab.texts(css(".held small:not(.queue)")) == List.filled(7, "3×3 Dredge 100")
+  expect tab.attribute("Dredge Tide Lock", "data-tip")
+    == "Dredge it to take 5×6 barges for the rest of this Drought, for 100 tolls"
+
+  tolls = tolls_in(tab) else never
+  for (name, spent) in [("Tide Lock", 100), ("Devil's Elbow", 300), ("Quarry Lock", 700)] {
+    tab.click("Dredge {name}")
+    expect tolls_in(tab) == tolls - spent and tab.texts(css("p.sign")).has("{name} 5×6 each way")
+  }
+
+  expect tab.texts(css(".held small:not(.queue)")) == List.filled(4, "3×3 Dredge 800")
+  tab.click("Dredge Mill Lock")
+  expect tolls_in(tab) == tolls - 700
+  expect tab.is_visible("You need {1500 - tolls} more tolls. Each delivery earns one.")
+
+  run_for(tab, 15)
+  expect tab.texts(css(".sign:has(em) small")) == List.filled(7, "5×6 each way")
+}
+
+test "a lock that's enlarged past 3×3 in a Drought warns that it will be held, and then says so" {
+  set_time_limit(480s)
+  var window = open_river(width: 1280, height: 800)
+  tab = copy window.tab
+  (lock, bend) = (site_pose(site_named("High Lock")), site_pose(site_named("Devil's Elbow")))
+  tab.click("Pause")
+  for name in ["High Lock", "Devil's Elbow", "Devil's Elbow", "Devil's Elbow"] {
+    tab.click("Enlarge {name}")
+    window.world.company.enlarge(site_named(name))
+  }
+
+  expect tab.attribute("Enlarge High Lock", "data-tip")
+    == "Enlarge it to take 5×3 barges, for 30 tolls"
+
+  // It's paused in the Drought, with no raft in High Lock.
+  var seconds = 489
+  window.world.advance(489.0)
+  while window.world.company.traffic.ledger.tows.any(tow => tow.site() == site_named("High Lock")) {
+    window.world.advance(3.0)
+    seconds += 3
+  }
+
+  run_for(tab, seconds)
+  expect offer_on(tab, "Enlarge Otter Bend") == "2×3 ▲ 20"
+  expect offer_on(tab, "Dredge Devil's Elbow") == "3×3 Dredge 100"
+  expect tab.attribute("Enlarge High Lock", "data-tip")
+    == "Enlarge it to take 5×3 barges, for 30 tolls. The Drought will hold it to 3×3 unless you dredge it too."
+
+  tolls = tolls_in(tab) else never
+  tab.press_in("Enlarge High Lock", "enter")
+  expect tolls_in(tab) == tolls - 30 and offer_on(tab, "Dredge High Lock") == "3×3 Dredge 100"
+  expect tab.is_visible(
+    "High Lock is enlarged, but the Drought holds it to 3×3 until it's dredged."
+  )
+  wait(2s)
+  draw_still(tab)
+  for side in [F32(-1), 1] {
+    expect is_shade_of(window.color(lock.moved(20, side * 16).at), 0xc9c5b8)
+    expect is_shade_of(window.color(bend.moved(0, side * 36).at), 0xe2d3a4)
+  }
+
+  // The sign has kept the focus.
+  tab.press("enter")
+  wait(1750ms)
+  draw_still(tab)
+  expect tolls_in(tab) == tolls - 130 and offer_on(tab, "Enlarge High Lock") == "5×3 ▲ 50"
+  for side in [F32(-1), 1] { expect is_water(window.color(lock.moved(20, side * 15).at)) }
+  tab.press("enter")
+  expect tolls_in(tab) == tolls - 180 and tab.is_visible("5×6 each way")
+}
+
+test "on a phone, the first tap on a held place's sign shows its price, and the second dredges it" {
+  set_time_limit(480s)
+  tab = open_still_map(1280, 800, is_touched: true)
+  for _ in 0..2 { tab.tap("Enlarge High Lock") }
+  run_for(tab, 480)
+  tab.resize(390, 800)
+  wait(250ms)
+  show_all(tab)
+  tolls = tolls_in(tab) else never
+  tab.tap("Dredge High Lock")
+  expect tolls_in(tab) == tolls and tab.is_enabled("Zoom out")
+  expect is_within(tab.bounding_box("Dredge High Lock"), tab.bounding_box(css("canvas")))
+  expect offer_on(tab, "Dredge High Lock") == "3×3 Dredge 100"
+  tab.tap("Dredge High Lock")
+  expect tolls_in(tab) == tolls - 100 and offer_on(tab, "Enlarge High Lock") == "5×3 ▲ 50"
 }
 
 // ## Where they stand

@@ -1,11 +1,12 @@
 import shading { direction }
 import test_tabs { BrowserTab, css, wait }
 import ../looking {
-  RiverWindow, delivered_in, draw_still, open_river, open_still_map, paint_of, run_for, tolls_in,
+  RiverWindow, delivered_in, draw_still, enlarge_each_minute, open_river, open_still_map, paint_of,
+  run_for, tolls_in,
 }
 import ../rules/tow { Site }
 import ../scene/layout { dock_center }
-import ../traffic/river { docks, narrows }
+import ../traffic/river { docks }
 
 with test_tabs
 
@@ -52,15 +53,7 @@ test "a market that's filled says so and pays, and is in the score once Harvest 
     for dock in [name, "Port Amber"] { tab.press_in(dock, "enter") }
   }
 
-  for _ in 0..4 {
-    for site in narrows {
-      sign = "Enlarge {places[site].name}"
-      if tab.is_visible(sign) { tab.press_in(sign, "enter") }
-    }
-
-    run_for(tab, 60)
-  }
-
+  enlarge_each_minute(tab, 4)
   message = "The market at Port Amber is filled, and pays 500 tolls."
   spent = 230 + (delivered_in(tab) else never) - (tolls_in(tab) else never)
   var seconds = 0

@@ -1,5 +1,5 @@
-// Where every barge is, and how much room each lock and bend has. Other modules can change a Ledger only
-// through these methods, so its rules hold whatever the towboats or the watcher decide.
+// Where every barge is, and how much room each lock and bend has. Other modules can change a Ledger
+// only through these methods, so its rules hold whatever the towboats or the watcher decide.
 import ./raft { Block, slot }
 import ./sections { Gauge, cut, fits, is_smaller, make_up }
 import ./tally { tally }
@@ -199,7 +199,11 @@ pub fn Ledger.widen(edit self, least: [Gauge]) {
     }
   }
 
-  @gauges = List.filled_by(least.size, site => if is_smaller(@gauges[site], least[site]) { least[site] } else { @gauges[site] })
+  @gauges = List.filled_by(least.size, site => if is_smaller(@gauges[site], least[site]) {
+    least[site]
+  } else {
+    @gauges[site]
+  })
 }
 
 pub fn Ledger.narrow(edit self, site: Site, gauge: Gauge) {

@@ -45,7 +45,9 @@ fn Scene.post_tugs(edit self, traffic: Traffic) {
   for narrows in @narrows {
     site = narrows.site
     is_narrow = traffic.standing_gauge(site) != :full and narrows.spread < lane_offset / 2
-    if is_narrow and not @tugs.any(tug => tug.site == site) { @tugs += [Tug(site, -1), Tug(site, 1)] }
+    if is_narrow and not @tugs.any(tug => tug.site == site) {
+      @tugs += [Tug(site, -1), Tug(site, 1)]
+    }
   }
 }
 

@@ -47,12 +47,15 @@ pub spec fn pieces_of(phase: Phase, tow: Tow) -> [Block] {
 
 // ## From one tick to the next
 
-// What's true of a tow that has just come to its site. If that's held, the raft has been cut for 3×3.
+// What's true of a tow that has just come to its site. If that's held, the raft has been cut for
+// 3×3.
 pub spec fn heeds_drought(phase: Phase, tow: Tow, works: Works) -> Bool {
   if works.is_held(tow.site()) {
-    phase is :crossing(crossing) and crossing.gauge == :medium and every section in crossing.sections {
-      section.columns.size() <= 3 and section.rows.size() <= 3
-    }
+    phase is :crossing(crossing)
+      and crossing.gauge == :medium
+      and every section in crossing.sections {
+        section.columns.size() <= 3 and section.rows.size() <= 3
+      }
   }
 }
 

@@ -36,7 +36,11 @@ pub fn Works.is_held(self, site: Site) -> Bool {
 // The most that may start through a site.
 pub fn Works.gauge(self, site: Site) -> Gauge {
   require site < places.size
-  claim if @is_held(site) { result.width == 3 and result.length == 3 } else { result == @built[site] }
+  claim if @is_held(site) {
+    result.width == 3 and result.length == 3
+  } else {
+    result == @built[site]
+  }
 
   if @is_held(site) { held_gauge } else { @built[site] }
 }
