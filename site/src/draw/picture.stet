@@ -17,6 +17,7 @@ import ./scenery { scenery }
 import ./shapes { Shape, draw_layer }
 import ./shoals { Shoal }
 import ./terrain { terrain_color }
+import ./tint { Tint }
 import ./vessels { vessel_shapes }
 
 // The parts of the picture that never change. Most live on the GPU, and are lost with it.
@@ -46,7 +47,7 @@ pub fn Picture.draw(
 ) {
   var frame = Frame.new(canvas)
   (time, pixel_size) = (F32(world.seconds), camera.size.y / F32(frame.height))
-  sky = Sky(time)
+  (sky, tint) = (Sky(time), Tint(world.company.calendar))
   lit = gpu.Buffer.of(if sky.lamps > 0 { @lamps + boat_lamps(world.scene) } else { List<Lamp>() })
 
   market = gpu.Buffer.of(
@@ -66,9 +67,9 @@ pub fn Picture.draw(
 
   frame.render_to_screen(black, (edit pass) => {
     pass.camera = camera
-    @draw_ground(edit pass, world.scene, time, pixel_size)
+    @draw_ground(edit pass, world.scene, tint, time, pixel_size)
     draw_layer(edit pass, market, time, pixel_size)
-    @draw_things(edit pass, world.scene, time, pixel_size)
+    @draw_things(edit pass, world.scene, tint, time, pixel_size)
     pass.fill_with_alpha(
       :multiply,
       pixel => pixel.sample(light, pixel.uv).rgb().min(white).opaque(),
@@ -78,10 +79,17 @@ pub fn Picture.draw(
   })
 }
 
-fn Picture.draw_ground(self, edit pass: RenderPass, scene: Scene, time: F32, pixel_size: F32) {
+fn Picture.draw_ground(
+  self,
+  edit pass: RenderPass,
+  scene: Scene,
+  tint: Tint,
+  time: F32,
+  pixel_size: F32,
+) {
   pass.fill(pixel => {
     at = pixel.position_2d()
-    terrain_color(at, @chart.ground(at), time, pixel_size)
+    terrain_color(at, @chart.ground(at), tint, time, pixel_size)
   })
 
   shoals = gpu.Buffer.of(narrows_of(scene, :bend).map(Shoal.new))
@@ -96,12 +104,19 @@ fn Picture.draw_ground(self, edit pass: RenderPass, scene: Scene, time: F32, pix
   )
 }
 
-fn Picture.draw_things(self, edit pass: RenderPass, scene: Scene, time: F32, pixel_size: F32) {
+fn Picture.draw_things(
+  self,
+  edit pass: RenderPass,
+  scene: Scene,
+  tint: Tint,
+  time: F32,
+  pixel_size: F32,
+) {
   lock_works = gpu.Buffer.of(narrows_of(scene, :lock).flat_map(lock_shapes))
   draw_layer(edit pass, @quays, time, pixel_size)
   draw_layer(edit pass, lock_works, time, pixel_size)
   draw_layer(edit pass, gpu.Buffer.of(vessel_shapes(scene)), time, pixel_size)
-  draw_layer(edit pass, @skyline, time, pixel_size)
+  draw_layer(edit pass, @skyline, time, pixel_size, tint: tint)
 }
 
 fn narrows_of(scene: Scene, kind: Kind) -> List<Narrows> {

@@ -5,6 +5,7 @@ import graphics { RenderPass }
 import shading { Rgb, Rgba, Vec2, abs, mix, noise, rgb, sign, sin, smoothstep, vec2 }
 import ../scene/pose { Pose }
 import ./ink { box_distance, coverage, shadow_slant }
+import ./tint { Tint }
 
 const shadow = rgb(0.004, 0.012, 0.025)
 
@@ -38,8 +39,15 @@ pub fn line(from: Vec2, to: Vec2, width: F32, color: Rgb, height: F32 = 0) -> Sh
   Shape { pose: Pose.between(from, to), size, color, rounding: width / 2, height }
 }
 
-// The shadows are all drawn first, so that none falls on a shape of the same layer.
-pub fn draw_layer(edit pass: RenderPass, shapes: gpu.Buffer<Shape>, time: F32, pixel_size: F32) {
+// The shadows are all drawn first, so that none falls on a shape of the same layer. Only leaves
+// take the tint.
+pub fn draw_layer(
+  edit pass: RenderPass,
+  shapes: gpu.Buffer<Shape>,
+  time: F32,
+  pixel_size: F32,
+  tint: Tint = Tint {},
+) {
   pass.draw_quads(
     shapes,
     :alpha,
@@ -50,7 +58,7 @@ pub fn draw_layer(edit pass: RenderPass, shapes: gpu.Buffer<Shape>, time: F32, p
     shapes,
     :alpha,
     shape => shape.pose.quad(shape.size + pixel_size * 2),
-    (pixel, shape) => shape.color_at(pixel.position_2d(), time, pixel_size),
+    (pixel, shape) => shape.color_at(pixel.position_2d(), tint, time, pixel_size),
   )
 }
 
@@ -62,10 +70,10 @@ fn Shape.shadow_at(self, at: Vec2, pixel_size: F32) -> Rgba {
   shadow.with_alpha(coverage(distance, pixel_size + 0.8) * 0.48 * @opacity)
 }
 
-fn Shape.color_at(self, at: Vec2, time: F32, pixel_size: F32) -> Rgba {
+fn Shape.color_at(self, at: Vec2, tint: Tint, time: F32, pixel_size: F32) -> Rgba {
   offset = @pose.offset_of(at)
   sunward = (@pose.at - at).dot(shadow_slant) / @size.x
-  var distance = @distance(at), light: F32 = 1, opacity = @opacity
+  var distance = @distance(at), color = @color, light: F32 = 1, opacity = @opacity
   match @finish {
     :flat => {}
     :ring => distance = abs(distance + 1.2) - 1.2
@@ -76,6 +84,7 @@ fn Shape.color_at(self, at: Vec2, time: F32, pixel_size: F32) -> Rgba {
     }
     :dome => light = 0.8 + sunward * 0.7 - coverage(offset.length() - 1, pixel_size) * 0.35
     :leaves => {
+      color = color.mix(tint.on(color), 0.7)
       clumps = noise(at * 0.55)
       distance += clumps * 1.6
       light = 0.8 + sunward * 1.1 + clumps * 0.35
@@ -92,7 +101,7 @@ fn Shape.color_at(self, at: Vec2, time: F32, pixel_size: F32) -> Rgba {
     }
   }
 
-  (@color * light).with_alpha(coverage(distance, pixel_size) * opacity)
+  (color * light).with_alpha(coverage(distance, pixel_size) * opacity)
 }
 
 // A barge has a darker deck around a row of ribbed covers. From afar it's just a tile of color.

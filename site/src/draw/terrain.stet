@@ -3,6 +3,7 @@ import shading { Rgb, Vec2, abs, noise, sin, smoothstep, srgb, vec2 }
 import ./chart { Ground }
 import ./ink { coverage }
 import ./land { land_color }
+import ./tint { Tint }
 
 pub const shallows = srgb(0x4f9a9c)
 pub const channel = srgb(0x1f5a70)
@@ -11,10 +12,12 @@ const open_sea = srgb(0x174660)
 pub const sand = srgb(0xe2d3a4)
 pub const wet_sand = srgb(0xb3a67c)
 
-pub fn terrain_color(at: Vec2, ground: Ground, time: F32, pixel_size: F32) -> Rgb {
+pub fn terrain_color(at: Vec2, ground: Ground, tint: Tint, time: F32, pixel_size: F32) -> Rgb {
   var color = sand.mix(wet_sand, smoothstep(-2.5, 0.5, ground.depth))
   grass = coverage(ground.depth + 1 + ground.mottle * 4, pixel_size)
-  if grass > 0 { color = color.mix(land_color(at, ground, pixel_size), grass) }
+  if grass > 0 {
+    color = color.mix(tint.on(land_color(at, ground, pixel_size)), grass)
+  }
 
   wet = coverage(-ground.depth, pixel_size)
   if wet == 0 { return color }

@@ -1,12 +1,13 @@
-import shading { direction }
-import test_tabs { BrowserTab, css, wait }
+import shading { direction, vec2 }
+import test_tabs { BrowserTab, TestColor, css, wait }
 import ../looking {
   RiverWindow, delivered_in, draw_still, enlarge_each_minute, open_river, open_still_map, paint_of,
   run_for, tolls_in,
 }
 import ../rules/tow { Site }
-import ../scene/layout { dock_center }
-import ../traffic/river { docks }
+import ../scene/layout { dock_center, mooring }
+import ../traffic/calendar { Season }
+import ../traffic/river { docks, site_named }
 
 with test_tabs
 
@@ -78,16 +79,31 @@ fn ringed_in(window: RiverWindow) -> List<Site> {
   })
 }
 
-test "the market is ringed on the map, until Harvest ends" {
+// The season that a field looks to be in, however dark it is.
+fn look_of(field: TestColor) -> Season {
+  if field.g > field.r + 10 { return :spring }
+  if field.r * 10 > field.b * 16 { :harvest } else { :drought }
+}
+
+test "the land turns with the year, barges keep their colors, and the market is ringed until Drought" {
   set_time_limit(480s)
-  var window = open_river()
+  window = open_river()
   window.tab.click("Pause")
-  for (seconds, ringed) in [
-    (0, "Port Amber"), (300, "Port Amber"), (240, ""), (240, "Mint Creek"),
+  (cornflower, fields) =
+    (site_named("Cornflower"), [vec2(1450, 600), vec2(1500, 1050), vec2(620, 300)])
+  for (seconds, season, ringed) in [
+    (0, Season.spring, "Port Amber"),
+    (300, :harvest, "Port Amber"),
+    (240, :drought, ""),
+    (240, :spring, "Mint Creek"),
   ] {
     run_for(window.tab, seconds)
     draw_still(window.tab)
     expect ringed_in(window).map(dock => places[dock].name).join(" and ") == ringed
+    expect fields.map(at => look_of(window.color(at))) == List.filled(3, season)
+    for dock in docks.filter(other => other != cornflower) {
+      expect paint_of(window.color(mooring(cornflower, dock, 1).at)) == dock
+    }
   }
 }
 
