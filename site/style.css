@@ -69,6 +69,9 @@ button.sign:hover, .sign[aria-pressed="true"] { background: var(--hull); box-sha
 .sign.market { box-shadow: 0 0 0 1.5px var(--brass); }
 .sign .unserved { color: var(--brass); }
 .sign .queue, .sign.held em { color: #ffab91; }
+/* Beside the size, "Dredge" would make a sign so wide that it met its neighbor. */
+.sign.held { text-align: center; }
+.held .price { display: block; }
 .distant .sign { padding: 1px 3px; font-size: 8px; }
 .distant .sign small { display: none; }
 .price { padding: 0 4px; border-radius: 4px; }

@@ -1,5 +1,5 @@
 import test_tabs { BoundingBox, BrowserTab, css, wait }
-import ../looking { is_within, open_still_map, show_all }
+import ../looking { is_within, open_still_map, run_for, show_all }
 import ../scene/layout { dock_center, dock_radius }
 import ../traffic/river { docks, site_named }
 import ./lens { Lens }
@@ -45,6 +45,8 @@ fn expect_message_in_the_clear(tab: BrowserTab, text: Str) {
   }
 }
 
+const window_sizes = [(1920, 1080), (1201, 800), (1001, 600), (900, 700), (761, 420), (667, 375), (390, 800)]
+
 test "with the whole map shown in any window, no message covers a dock, a sign or a control" {
   set_time_limit(480s)
   tab = open_still_map(1280, 800, is_touched: each(false, true))
@@ -53,12 +55,11 @@ test "with the whole map shown in any window, no message covers a dock, a sign o
     expect_message_in_the_clear(tab, "{name} now runs between Heather Falls and Poppy Landing.")
   }
 
-  sizes = [(1920, 1080), (1201, 800), (1001, 600), (900, 700), (761, 420), (667, 375), (390, 800)]
-  for (width, height) in sizes {
+  for (width, height) in window_sizes {
     tab.resize(width, height)
     show_all(tab)
 
-    // This is the longest message, and the second time there's a button to retire a boat.
+    // This is a long message, and the second time there's a button to retire a boat.
     for _ in 0..2 {
       for dock in ["Marigold", "Cornflower"] { tab.press_in(dock, "enter") }
       expect_message_in_the_clear(
@@ -71,4 +72,21 @@ test "with the whole map shown in any window, no message covers a dock, a sign o
 
   wait(5s)
   expect tab.count(css(".toast")) == 0
+}
+
+test "nor does the longest message, with or without a button to retire a boat" {
+  set_time_limit(480s)
+  tab = open_still_map(1280, 800)
+  tab.click("Enlarge Devil's Elbow")
+  run_for(tab, 480)
+  tab.set_frame_rate(10)
+  wait(5s)
+  tab.click("Enlarge Devil's Elbow")
+  is_following = each(false, true)
+  if is_following { tab.press_in("Follow Ada", "enter") }
+  for (width, height) in window_sizes {
+    tab.resize(width, height)
+    if not is_following { show_all(tab) }
+    expect_message_in_the_clear(tab, "Devil's Elbow is enlarged, but the Drought holds it to 3×3 until it's dredged.")
+  }
 }

@@ -145,21 +145,22 @@ fn foot_of(site: Site) -> Vec2 {
   beside(site, 0, if is_dock(site) { quay_distance + 46 } else { half_width(site) + 24 }).at
 }
 
-// A sign can't shrink as far as the map does. On a distant one these would cover a neighbor or
-// their own place, so they stand elsewhere.
-table distant_foot(name: Str) -> Vec2? {
-  "Poppy Landing" => vec2(965, 722)
-  "Mint Creek"    => vec2(370, 1050)
-  "Heron Bend"    => vec2(1615, 560)
-  "Otter Bend"    => vec2(145, 755)
-  else            => none
+// A sign can't shrink as far as the map does. These would cover a neighbor or their own place, so
+// they stand elsewhere.
+table moved_foot(name: Str, is_distant: Bool) -> Vec2? {
+  "Poppy Landing" | false => vec2(1062, 850)
+  "Poppy Landing" | true  => vec2(965, 722)
+  "Mint Creek"    | true  => vec2(370, 1050)
+  "Heron Bend"    | true  => vec2(1615, 560)
+  "Otter Bend"    | true  => vec2(145, 755)
+  _               | _     => none
 }
 
 // Stands its sign on the bank, and hangs it on the side away from the water, as far as the map's
 // edges allow.
 view Signpost(site: Site, children: view()) {
   live is_distant = camera.lens.is_distant()
-  live foot = (if @is_distant { distant_foot(places[site].name) } else { none }) else foot_of(site)
+  live foot = moved_foot(places[site].name, @is_distant) else foot_of(site)
 
   away = @foot - site_pose(site).at
   shift = away / away.max_abs_component() * 50 - 50

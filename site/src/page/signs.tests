@@ -1,4 +1,5 @@
 import test_tabs { BoundingBox, BrowserTab, css, wait }
+import ../draw/docks as dock_shapes
 import ../looking {
   draw_still, enlarge_each_minute, is_shade_of, is_water, is_within, open_river, open_still_map,
   run_for, show_all, tolls_in,
@@ -238,6 +239,16 @@ fn distance_between(sign: BoundingBox, site: Site, map: BoundingBox) -> F32 {
   (middle.max(first).min(last) - middle).length()
 }
 
+fn covers_quay(sign: BoundingBox, dock: Site, map: BoundingBox) -> Bool {
+  lens = Lens { width: map.width, height: map.height }
+  points = List.filled_by(21 * 21, index => {
+    (across, down) = (F64(index % 21) / 20.0, F64(index / 21) / 20.0)
+    lens.to_map(sign.x - map.x + sign.width * across, sign.y - map.y + sign.height * down)
+  })
+
+  dock_shapes.quay(dock).any(shape => points.any(at => shape.distance(at) < 0))
+}
+
 // All the room that a lock's or a bend's sign could take once it adds "13 tows held up", which is
 // 12 pixels by 82. It grows away from the river, and evenly along it.
 fn with_queue(sign: BoundingBox, site: Site) -> BoundingBox {
@@ -261,7 +272,9 @@ fn expect_signs_in_place(tab: BrowserTab) {
     expect is_within(sign, map)
     expect distance_between(sign, site, map) < 120
     expect sites.filter(other => distance_between(sign, other, map) == 0) == []
-    if narrows.has(site) and tab.is_visible(css(".sign small")) {
+    if not tab.is_visible(css(".sign small")) { continue }
+    expect docks.filter(dock => dock != site and covers_quay(sign, dock, map)) == []
+    if narrows.has(site) and tab.count(css("#narrows-{site} .queue")) == 0 {
       signs[index] = with_queue(sign, site)
     }
   }
@@ -270,15 +283,15 @@ fn expect_signs_in_place(tab: BrowserTab) {
   expect signs.filter(sign => signs.count(other => other.overlaps(sign)) > 1) == []
 }
 
+const window_sizes = [
+  (390, 800), (900, 700), (1280, 800), (430, 930), (600, 800), (800, 420), (880, 700), (1100, 620),
+]
+
 test "with the whole map shown, each sign is whole, by its place and clear, whatever it says" {
   set_time_limit(480s)
   tab = open_still_map(1280, 800, is_touched: each(false, true))
-  sizes = [
-    (390, 800), (900, 700), (1280, 800), (430, 930), (600, 800), (800, 420), (880, 700),
-    (1100, 620),
-  ]
   for has_runs in [true, false] {
-    for (width, height) in sizes {
+    for (width, height) in window_sizes {
       tab.resize(width, height)
       show_all(tab)
       expect_signs_in_place(tab)
@@ -291,5 +304,38 @@ test "with the whole map shown, each sign is whole, by its place and clear, what
 
     for _ in 0..3 { tab.press_in("Enlarge Quarry Lock", "enter") }
     expect tab.count(css(".unserved")) == 9
+  }
+}
+
+// Each part of the year is in the window, and clear of all else in the top bar.
+fn expect_year_in_sight(tab: BrowserTab) {
+  parts = tab.bounding_boxes(css(".year dt, .year dd"))
+  others = tab.bounding_boxes(css(".top-bar :is(h1, button, .figures)"))
+  expect parts.size >= 4 and not tab.overflows_horizontally(css(".year"))
+  for part in parts {
+    expect is_within(part, tab.bounding_box(css(".top-bar")))
+    expect (parts + others).count(other => other.overlaps(part)) == 1
+  }
+}
+
+test "all through the year, the season can be read, the map keeps its size and signs stay in place" {
+  set_time_limit(480s)
+  tab = open_still_map(1280, 800, is_touched: each(false, true))
+  var maps = Map<(Int, Int), BoundingBox>()
+
+  // The last is a Harvest that has a score as well as a count.
+  for (season, minutes) in [("Spring", 0), ("Harvest", 5), ("Drought", 4), ("Harvest", 7)] {
+    enlarge_each_minute(tab, minutes)
+    tab.set_frame_rate(10)
+    expect tab.is_visible(season)
+      and tab.count(css(".held")) == (if season == "Drought" { 7 } else { 0 })
+    for (width, height) in window_sizes[..] + [(1280, 800)] {
+      tab.resize(width, height)
+      show_all(tab)
+      map = tab.bounding_box(css("canvas"))
+      expect maps.get_or_insert((width, height), map) == map
+      expect_year_in_sight(tab)
+      expect_signs_in_place(tab)
+    }
   }
 }
