@@ -45,7 +45,9 @@ fn expect_message_in_the_clear(tab: BrowserTab, text: Str) {
   }
 }
 
-const window_sizes = [(1920, 1080), (1201, 800), (1001, 600), (900, 700), (761, 420), (667, 375), (390, 800)]
+const window_sizes = [
+  (1920, 1080), (1201, 800), (1001, 600), (900, 700), (761, 420), (667, 375), (390, 800),
+]
 
 test "with the whole map shown in any window, no message covers a dock, a sign or a control" {
   set_time_limit(480s)
@@ -87,6 +89,9 @@ test "nor does the longest message, with or without a button to retire a boat" {
   for (width, height) in window_sizes {
     tab.resize(width, height)
     if not is_following { show_all(tab) }
-    expect_message_in_the_clear(tab, "Devil's Elbow is enlarged, but the Drought holds it to 3×3 until it's dredged.")
+    expect_message_in_the_clear(
+      tab,
+      "Devil's Elbow is enlarged, but the Drought holds it to 3×3 until it's dredged.",
+    )
   }
 }

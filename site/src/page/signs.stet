@@ -68,16 +68,6 @@ pub view NarrowsSign(site: Site) {
   live queue = game.world.company.traffic.queue_at(site)
   live tolls = game.world.company.tolls()
 
-  fn press() {
-    if not shows_price(site) {
-      camera.close_in(foot_of(site))
-    } else if @is_held {
-      game.dredge(site)
-    } else {
-      game.enlarge(site)
-    }
-  }
-
   name = places[site].name
 
   <Signpost site={site}>
@@ -89,7 +79,7 @@ pub view NarrowsSign(site: Site) {
         aria-label="{offer.verb} {name}"
         data-tip={offer.tip}
         on.pointerdown={event.stop_propagation()}
-        on.click={press()}
+        on.click={press(site, @is_held)}
       >
         <em>{name}</em>
         <small>
@@ -106,6 +96,16 @@ pub view NarrowsSign(site: Site) {
       <p class="sign"><em>{name}</em><small>"{size_of(@gauge)} each way"</small></p>
     }
   </Signpost>
+}
+
+fn press(site: Site, is_held: Bool) {
+  if not shows_price(site) {
+    camera.close_in(foot_of(site))
+  } else if is_held {
+    game.dredge(site)
+  } else {
+    game.enlarge(site)
+  }
 }
 
 // This asks the browser what's on the screen, since a price may be left out of a small sign, be off

@@ -54,16 +54,17 @@ pub spec fn Ledger.moved_only(self, tow_index: Int, before: Ledger) -> Bool {
 
 // Whether nothing but tows has changed since `before`.
 pub spec fn Ledger.has_same_shore(self, before: Ledger) -> Bool {
-  @fleets == before.fleets and @gauges == before.gauges and @has_same_deliveries(before)
+  @fleets == before.fleets and @gauges == before.gauges and @has_same_totals(before)
 }
 
-pub spec fn Ledger.has_same_deliveries(self, before: Ledger) -> Bool {
-  @delivered == before.delivered and @received == before.received
+pub spec fn Ledger.has_same_totals(self, before: Ledger) -> Bool {
+  @launched == before.launched and @delivered == before.delivered and @received == before.received
 }
 
-// Whether no delivery has been undone since `before`.
-pub spec fn Ledger.keeps_deliveries(self, before: Ledger) -> Bool {
-  @delivered >= before.delivered
+// Whether no launch or delivery has been undone since `before`.
+pub spec fn Ledger.keeps_totals(self, before: Ledger) -> Bool {
+  @launched >= before.launched
+    and @delivered >= before.delivered
     and @received.size == before.received.size
     and every site, count in before.received { @received[site] >= count }
 }
@@ -83,7 +84,8 @@ pub fn Ledger.launch(edit self, site: Site, dock: Site) {
   require site < @fleets.size
   claim @fleets[site] == (old @fleets)[site] + [Barge { id: old @launched, dock }]
   claim differ_only_at(site, @fleets, old @fleets)
-  claim @tows == old @tows and @gauges == old @gauges and @has_same_deliveries(old self)
+  claim @tows == old @tows and @gauges == old @gauges
+  claim @delivered == old @delivered and @received == old @received
 
   barge = Barge { id: @launched, dock }
   @afloat.add(barge)
@@ -103,7 +105,7 @@ pub fn Ledger.pick_up(edit self, tow_index: Size, barge_index: Size, stop: Int) 
   claim @fleets[here] == fleet[..barge_index] + fleet[barge_index + 1..]
   claim differ_only_at(here, @fleets, old @fleets)
   claim differ_only_at(tow_index, @tows, old @tows)
-  claim @gauges == old @gauges and @has_same_deliveries(old self)
+  claim @gauges == old @gauges and @has_same_totals(old self)
 
   barge = @fleets[@tows[tow_index].site()].remove(barge_index)
   @tows[tow_index].lash(barge, stop)

@@ -17,6 +17,8 @@ pub type Tug { pub readonly site: Site, pub readonly glide: Glide, side: F32, he
   where site < places.size
 
 pub fn Tug.new(site: Site, side: F32) -> Tug {
+  require site < places.size
+
   Tug { site, side, glide: Glide(post(site, side, 1)) }
 }
 

@@ -145,6 +145,8 @@ pub fn Company.tick(edit self) {
 }
 
 fn Company.turn_calendar(edit self) {
+  claim @crop == old @crop and @traffic.ledger.has_same_totals(old @traffic.ledger)
+
   @calendar = @calendar.next()
   match @calendar.season() {
     :spring if @traffic.works.is_drought => {
@@ -159,6 +161,10 @@ fn Company.turn_calendar(edit self) {
 // A tick of the traffic, in Harvest.
 fn Company.work_for_market(edit self) {
   proved require @calendar.season() == :harvest
+  spec dock = (old @calendar).market()
+  claim @markets.count - old @markets.count
+    == @traffic.ledger.received[dock] - (old @traffic.ledger.received)[dock]
+  claim @crop == old @crop and @traffic.ledger.launched >= old @traffic.ledger.launched
 
   market = @calendar.market()
   received = @traffic.ledger.received[market]
@@ -173,6 +179,11 @@ fn Company.load_crop(edit self) {
   spec target = old @traffic.ledger.launched + old @crop.barges_owed
   claim @crop.barges_owed == max(target - @traffic.ledger.launched, 0)
   claim if old @crop.ticks_left == 0 { @traffic.ledger.launched <= target }
+  claim @traffic.ledger.launched >= old @traffic.ledger.launched
+    and @traffic.ledger.received == old @traffic.ledger.received
+  claim if old @crop.ticks_left == 0 and @crop.barges_owed > 0 {
+    @crop.barges_owed < old @crop.barges_owed or moorings_left(@traffic.ledger) <= 0
+  }
 
   launched = @traffic.ledger.launched
   if @crop.ticks_left > 0 {
@@ -212,11 +223,9 @@ pub spec fn Company.leaves_tows_alone(self, before: Company) -> Bool {
   }
 }
 
-// Nor does an order turn the calendar, count toward a market, or undo a dredging.
+// Nor does an order turn the calendar, or count toward a market.
 spec fn Company.leaves_year_alone(self, before: Company) -> Bool {
-  @calendar == before.calendar
-    and @markets == before.markets
-    and every site in before.traffic.works.dredged { @traffic.works.dredged.has(site) }
+  @calendar == before.calendar and @markets == before.markets
 }
 
 spec fn Company.is_spare(self, name: Str) -> Bool {
@@ -228,6 +237,7 @@ pub fn Company.draw_run(edit self, from: Site, to: Site) -> Text fails Refusal {
   claim never panics except [tally]
   claim @leaves_tows_alone(old self) and @leaves_year_alone(old self)
   claim @tolls() == (old self).tolls() and @crop == old @crop
+  claim identical(@traffic.works, old @traffic.works)
   claim succeeds
     == (run_between(from, to) is not none and any name in boat_names { (old self).is_spare(name) })
   claim if succeeds {
@@ -249,6 +259,7 @@ pub fn Company.retire(edit self, name: Str) {
   claim never panics except [tally]
   claim @leaves_tows_alone(old self) and @leaves_year_alone(old self)
   claim @tolls() == (old self).tolls() and @crop == old @crop
+  claim identical(@traffic.works, old @traffic.works)
 
   @traffic.retire(@traffic.find_boat(name) else return)
 }
@@ -319,6 +330,7 @@ pub fn Company.dredge(edit self, site: Site) fails Refusal {
 pub fn Company.buy_bumper_crop(edit self) fails Refusal {
   claim never panics except [tally]
   claim @leaves_tows_alone(old self) and @leaves_year_alone(old self)
+  claim identical(@traffic.works, old @traffic.works)
   spec room = moorings_left(old @traffic.ledger)
   spec tolls = (old self).tolls()
   spec is_loading = old @crop.ticks_left > 0 or old @crop.barges_owed > 0

@@ -227,7 +227,7 @@ pub fn Traffic.load_for(edit self, dock: Site) {
       @ledger.fleets[from] == before.fleets[from] + [Barge { id: before.launched, dock }]
     }
   } else {
-    @ledger == before
+    identical(@ledger, before)
   }
 
   from = @rng.choice(docks_with_room(@ledger, dock)) else return
@@ -262,7 +262,7 @@ pub fn Traffic.tick(edit self) {
     any earlier in 0..old @boats.size { @has_moved_on(index, old self, earlier) }
   }
 
-  claim @ledger.keeps_deliveries(old @ledger) and @works == old @works
+  claim @ledger.keeps_totals(old @ledger) and identical(@works, old @works)
 
   // A held place doesn't stay large once it's empty.
   claim every site in narrows { not @has_yet_to_narrow(site) or @has_raft_in(site) }
@@ -320,7 +320,7 @@ fn Traffic.move_boats(edit self) {
 }
 
 fn Traffic.dismiss_retired(edit self) {
-  claim @ledger.has_same_deliveries(old @ledger) and @works == old @works
+  claim @ledger.has_same_totals(old @ledger) and identical(@works, old @works)
   claim every index in 0..@boats.size {
     any earlier in 0..old @boats.size { @has_kept(index, old self, earlier) }
   }

@@ -9,11 +9,11 @@ spec fn Traffic.has_kept(self, index: Int, before: Traffic, earlier: Int) -> Boo
   @boats[index] == before.boats[earlier] and @ledger.tows[index] == before.ledger.tows[earlier]
 }
 
-// No boat has come or gone, no delivery has been undone, and nothing has been built.
+// No boat has come or gone, no total has fallen, and nothing has been built.
 spec fn Traffic.follows(self, before: Traffic) -> Bool {
   @boats.size == before.boats.size
-    and @ledger.keeps_deliveries(before.ledger)
-    and @works == before.works
+    and @ledger.keeps_totals(before.ledger)
+    and identical(@works, before.works)
 }
 
 spec fn Traffic.has_changed_only(self, index: Int, before: Traffic) -> Bool {
