@@ -131,3 +131,8 @@ button.sign:hover, .sign[aria-pressed="true"] { background: var(--hull); box-sha
   .year { flex: 1 1 290px; gap: 0.5rem; justify-content: space-between; padding-block: 2px; }
   .figures div { flex-direction: column; line-height: 1.2; }
 }
+
+/* Here the figures and the year share a row. */
+@media (590px <= width <= 760px) {
+  .figures { padding-right: 1.5rem; }
+}
