@@ -50,8 +50,13 @@ change only through its methods. So they hold after any orders and any number of
 - **A barge goes only where its tow does.** It's picked up from the fleet where the tow is, and lashed
   for the stop that was asked for, or for its dock if that comes first. It's dropped at that stop. At
   its own dock it's delivered, and at any other it's moored there. It's moored nowhere but at a dock.
-- **Whatever enters a lock or a bend fits it,** even if that's enlarged meanwhile. The sections that a
-  boat holds are those of its raft: each barge is in exactly one, and none is empty.
+- **Whatever enters a lock or a bend fits it** until it's wholly through, whatever is bought meanwhile
+  and whatever season comes. The sections that a boat holds are those of its raft: each barge is in
+  exactly one, and none is empty.
+- **Nothing larger than 3×3 starts through a held place.** One that's empty at the end of a tick has just
+  that room. That it takes one raft at a time is only tested.
+- **A Drought takes away nothing that you've built.** Only an enlargement changes a built size, and a
+  place that isn't held has all of it.
 - **Each section goes through once.** A crossing starts with the first, never skips a stage or goes
   back, and ends only when the last has left, with the same raft. No order interrupts it.
 - **A barge is dropped only from an outside edge** of its raft, and no other has to change its slot.
@@ -62,9 +67,17 @@ change only through its methods. So they hold after any orders and any number of
 - **A raft is a rectangle** whose gaps come to less than one row, and no two barges share a slot.
 - **A tier never has more than ten barges,** counting those that are on their way to it.
 - **No two boats are given the same anchorage** at a dock.
-- **Tolls never go below zero.** Each delivery earns one, and only a purchase costs any. That takes
-  just its price, and one that's refused changes nothing. An enlargement is refused only if the tolls
-  fall short, or there's nothing to enlarge. It adds one size, to just the place that was chosen.
+- **Tolls never go below zero.** Each delivery earns one, a filled market earns 500, and only a purchase
+  costs any. That takes just its price, and one that's refused changes nothing. An enlargement is refused
+  only if the tolls fall short, or there's nothing to enlarge. It adds one size, to just the place that
+  was chosen.
+- **Dredging is refused only if** the place isn't held or the tolls fall short. It costs 100, doubled for
+  each place already dredged in that Drought. It frees just that place, until the Drought ends.
+- **Each season lasts four minutes of ticks,** in its turn, and no order turns the calendar.
+- **A market pays its 500 once, as its count reaches 240.** It counts each delivery at that dock during
+  Harvest, and nothing else. Which dock is the market in which year is only tested.
+- **The step that loads a barge for the market** loads one unless no other dock has a mooring for it. That
+  it's taken twice a second in Harvest, and picks its dock at random, is only tested.
 - **A crop is refused only if** the last is still loading, fewer than 100 moorings are free in all the
   docks together, or the tolls fall short, and the first of those is the reason given. A mooring that
   a towed barge is on its way to isn't free.
@@ -85,29 +98,32 @@ run has the shape which the boats rely on is checked by the build.
 ### Only tested
 
 - Under random orders, no two tows share a lane or a narrow channel, even while turning, and every
-  boat gets to the end of its run.
+  boat gets to the end of its run. That's also tried as a Drought comes and goes, where each price, and
+  the room that each raft starts with, is compared with a plain model.
 - There's a run between any two docks, and barges find their way by changing boats.
 - With all 14 boats under random orders, the berths of barges and towboats are on the water, and clear
   of the quays and of each other. Hulls may rub by up to 2 of the map's units, where a barge is 6.6
   wide. Full tows are also tried all along every run, and on the way through every lock and bend.
 - Barges, towboats and tugs as they're drawn keep clear of walls, doors and sandbars, and a lock shuts
   each barge in on its way through. That's tried at every size, both ways, at 20 to 120 frames for each
-  second of the river's time, and with enlargements partway through a crossing.
+  second of the river's time, and with enlargements partway through a crossing. It's also tried as a
+  place narrows or gets its size back, and the next raft doesn't start until it's drawn narrow.
 - No tolls are spent by a control that isn't showing its price, whether that's left out of a small
-  sign, off the map's edge or under a button. It's proved that each enlargement follows a check that
-  found its price on the screen, but the check itself is only tested.
+  sign, off the map's edge or under a button. It's proved that each enlargement or dredging follows a
+  check that found its price on the screen, but the check itself is only tested.
 - In a pause, a lock or a bend with no raft in it is drawn at its new size within two seconds, and no
   hull moves. One that has a raft in it waits for the river to run.
 - A sign counts only tows that have to wait for the raft that's there.
 - From 390 pixels wide, a mouse, a finger and Tab each reach every boat, and an arrow shows where
   there are more. The map keeps its size as they come and go.
 - With the whole map shown, in eight windows from 390×800 to 1280×800, every sign is whole, beside its
-  own place and clear of the others.
+  own place and clear of the others, in each season. The season and the market can be read there, and the
+  map keeps its size. Unless the map is so small that signs show only names, none covers another's quay.
 - A message covers no dock, sign or control. Only the latest shows, in the bar below the map.
 - A tap, a drag or a pinch draws just the run that was asked for. Tab reaches every tip, and what it
   reaches is in view.
-- The picture has the water, land, docks, barges, towboats, tugs, wakes, locks, sandbars and runs
-  where they should be, and the page's figures, signs and controls work.
+- The picture has the water, land, docks, barges, towboats, tugs, wakes, locks, sandbars, runs and
+  market where they should be, in the season's colors, and the page's figures, signs and controls work.
 
 ## Where the brief was silent
 
@@ -127,7 +143,8 @@ run has the shape which the boats rely on is checked by the build.
 - A market's count goes on past 240. The market joins the score as soon as it's filled or missed, so the
   score never reads "2 of 1".
 - A raft has started through a place once it's been let in, even if the lock's doors have yet to open.
-  It's wholly through when it reaches the open water beyond. A held place then takes two seconds to narrow.
+  It's wholly through when it reaches the open water beyond. A held place then takes two seconds to
+  narrow. Its sign shows 3×3 from the start.
 
 ## Limits
 
@@ -136,14 +153,15 @@ run has the shape which the boats rely on is checked by the build.
   in. A tug may pass under a section, and with more than five boats anchored at a dock, one may brush
   over another. Steering round would need much longer stops at docks and locks, and those mustn't get
   longer.
-- **The river isn't saved.** A reload starts it afresh, without your runs and enlargements.
+- **The river isn't saved.** A reload starts it afresh, in the first Spring, without your runs and
+  enlargements.
 
 ## The code
 
 | In site/src | |
 |-|-|
 | rules/ | Rafts, sections, tows and the ledger of barges, with their claims. Start with raft.stet. |
-| traffic/ | The river, what the boats decide, the rules of the road, and the company's tolls. What's claimed of each boat is in conduct.stet. |
+| traffic/ | The river, what the boats decide, the rules of the road, the year and the company's tolls. What's claimed of each boat is in conduct.stet. |
 | scene/ | Where all of that lies on the map, and how it glides there. |
 | draw/ | The shaders. There are no images, and nearly everything is a box with rounded corners. |
 | page/ | The bars, the signs, the camera and the pointer. |
