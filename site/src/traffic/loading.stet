@@ -57,17 +57,25 @@ pub fn free_moorings(ledger: Ledger) -> Int {
   free
 }
 
+spec fn are_open(ledger: Ledger, tiers: [(Site, Site)]) -> Bool {
+  every (site, dock) in tiers {
+    is_dock(site) and is_dock(dock) and site != dock and ledger.booked(site, dock) < tier_size
+  }
+}
+
 // The tiers that have a free mooring, each as the dock where it is and the dock that it's for.
 pub fn open_tiers(ledger: Ledger) -> List<(Site, Site)> {
   require ledger.fleets.size == places.size
   claim if result.is_empty() { moorings_left(ledger) <= 0 }
-  claim every (site, dock) in result {
-    is_dock(site) and is_dock(dock) and site != dock and ledger.booked(site, dock) < tier_size
-  }
+  claim are_open(ledger, result)
 
   var tiers = List<(Site, Site)>()
   for site in docks {
+    invariant are_open(ledger, tiers)
+
     for dock in docks {
+      invariant are_open(ledger, tiers)
+
       if dock != site and has_mooring(ledger, site, dock) { tiers.push((site, dock)) }
     }
   }
