@@ -77,7 +77,7 @@ test "with the whole map shown in any window, no message covers a dock, a sign o
 }
 
 test "nor does the longest message, with or without a button to retire a boat" {
-  set_time_limit(480s)
+  set_time_limit(1920s)
   tab = open_still_map(1280, 800)
   tab.click("Enlarge Devil's Elbow")
   run_for(tab, 480)

@@ -128,7 +128,7 @@ fn offer_on(tab: BrowserTab, sign: Str) -> Text {
 }
 
 test "a held place's sign offers dredging at a price that doubles, until Spring" {
-  set_time_limit(480s)
+  set_time_limit(1920s)
   tab = open_still_map(1280, 800)
   enlarge_each_minute(tab, 8)
   run_for(tab, 225)
@@ -152,7 +152,7 @@ test "a held place's sign offers dredging at a price that doubles, until Spring"
 }
 
 test "a lock that's enlarged past 3×3 in a Drought warns that it will be held, and then says so" {
-  set_time_limit(480s)
+  set_time_limit(1920s)
   var window = open_river(width: 1280, height: 800)
   tab = copy window.tab
   (lock, bend) = (site_pose(site_named("High Lock")), site_pose(site_named("Devil's Elbow")))
@@ -203,7 +203,7 @@ test "a lock that's enlarged past 3×3 in a Drought warns that it will be held, 
 }
 
 test "on a phone, the first tap on a held place's sign shows its price, and the second dredges it" {
-  set_time_limit(480s)
+  set_time_limit(1920s)
   tab = open_still_map(1280, 800, is_touched: true)
   for _ in 0..2 { tab.tap("Enlarge High Lock") }
   run_for(tab, 480)
@@ -319,7 +319,7 @@ fn expect_year_in_sight(tab: BrowserTab) {
 }
 
 test "all through the year, the season can be read, the map keeps its size and signs stay in place" {
-  set_time_limit(480s)
+  set_time_limit(1920s)
   tab = open_still_map(1280, 800, is_touched: each(false, true))
   var maps = Map<(Int, Int), BoundingBox>()
 

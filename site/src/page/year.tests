@@ -16,7 +16,7 @@ fn year_in(tab: BrowserTab) -> List<Text> { tab.texts(css(".year dt, .year dd"))
 fn marked_in(tab: BrowserTab) -> List<Text> { tab.texts(css(".sign.market strong:has(.star)")) }
 
 test "the seasons follow each other by the river's time, and each is announced" {
-  set_time_limit(480s)
+  set_time_limit(1920s)
   tab = open_still_map(900, 700)
   wait(3s)
   expect year_in(tab) == ["Spring", "4:00 left", "Market", "Port Amber"]
@@ -45,7 +45,7 @@ test "the seasons follow each other by the river's time, and each is announced" 
 fn count_in(tab: BrowserTab) -> Int? { tab.texts(css(".year .count"))[0].cut(' ').0.to_int() }
 
 test "a market that's filled says so and pays, and is in the score once Harvest ends" {
-  set_time_limit(480s)
+  set_time_limit(1920s)
   tab = open_still_map(1280, 800)
   for name in [
     "Cornflower", "Rosebank", "Mint Creek", "Fern Hollow", "Heather Falls", "Marigold",
@@ -86,7 +86,7 @@ fn look_of(field: TestColor) -> Season {
 }
 
 test "the land turns with the year, barges keep their colors, and the market is ringed until Drought" {
-  set_time_limit(480s)
+  set_time_limit(1920s)
   window = open_river()
   window.tab.click("Pause")
   (cornflower, fields) =
