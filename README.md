@@ -10,6 +10,8 @@ tugs pass the sections through in turns, and it's rebuilt on the far side. A day
 - **Enlarge a lock or a bend** by pressing its sign. That costs tolls, and each delivery earns one.
   If the sign's price is hidden, the press buys nothing, and zooms in until it shows.
   With good runs and large locks, the waiting fleets shrink by a third by the second Spring's end.
+- **Undo** an enlargement or a dredging with the button in the top bar, which shows the place and what
+  you paid.
 - **Ride along** with a tow by pressing it, or its name below the map. You can retire it there too.
   If the names don't all fit, arrows or the wheel bring up the rest.
 - **Buy a bumper crop** for 100 tolls. It loads for 30 seconds of the river's time, and if that comes
@@ -37,6 +39,17 @@ top bar shows the season, its time left and the year's market, and a message ann
 - **Dredge a held place** by pressing its sign. It then has its built size for the rest of that Drought,
   even if you enlarge it. Each Drought's first dredging costs 100 tolls, and each further one twice the
   last. In Spring every place gets its built size back, free.
+
+## Undo
+
+- **Only the latest enlargement or dredging can be undone,** and only once. The offer lasts for 15 seconds
+  of the river's time, and goes sooner if the season changes. Runs, retirements, crops and refused
+  presses leave it as it is.
+- **Undo gives back what you paid.** An enlarged place has the size that it had before. A dredged place
+  is held again, and dredging costs what it did before. The signs show that at once.
+- **A raft that has started through with the extra room keeps it** until it's wholly through. The place
+  narrows as soon as no raft needs that room. That takes two seconds, and the next raft waits for it.
+- **If the river hasn't run since you bought it,** nothing waits, and the river goes on as if you hadn't.
 
 ## The rules
 
