@@ -208,9 +208,9 @@ pub fn Ledger.widen(edit self, least: [Gauge]) {
   })
 }
 
+// Traffic claims that any raft that's there still fits.
 pub fn Ledger.narrow(edit self, site: Site, gauge: Gauge) {
   require site < @gauges.size
-  proved require every tow in @tows { tow.site() != site }
   claim @gauges[site] == gauge and differ_only_at(site, @gauges, old @gauges)
   claim identical(self, Ledger { ..old self, gauges: @gauges })
 

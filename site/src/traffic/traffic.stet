@@ -4,7 +4,7 @@ import ../rules/ledger { Ledger }
 import ../rules/raft { Block, outline, slot }
 import ../rules/sections { Gauge, fits, is_smaller }
 import ../rules/tally { tally }
-import ../rules/tow { Barge, Site }
+import ../rules/tow { Barge, Site, Tow }
 import ./boat { Boat, Crossing, Phase, sailing_ticks, stage_ticks, turning_ticks, tying_up_ticks }
 import ./conduct {
   anchorage_of, has_room_astern, heeds_drought, is_fresh, is_on_course, may_become, pieces_of,
@@ -14,7 +14,7 @@ import ./connections { Connections }
 import ./lanes { Lane }
 import ./loading { choose_barge, docks_with_room, has_mooring, open_tiers, tier_size }
 import ./river { docks, is_dock, is_narrows, narrows, places, run_between }
-import ./works { Works }
+import ./works { Work, Works }
 
 part proofs/traffic
 
@@ -25,8 +25,11 @@ const casting_off_ticks = 18
 // A shorter wait than this is only a matter of letting another tow by.
 const held_up_ticks = 80
 
-// A held place takes this long to narrow, once it's empty.
+// A place takes this long to narrow, when it's held or its work is undone.
 const narrowing_ticks = 40
+
+// `end` is the tick at which the place will have narrowed to `gauge`.
+data Narrowing { gauge: Gauge, end: Int }
 
 // Somewhere on the river, a barge is loaded this often.
 const loading_ticks = 7
@@ -38,17 +41,15 @@ pub type Traffic {
   pub readonly boats: List<Boat> = [],
   pub readonly connections: Connections = Connections([]),
   pub readonly ticks: Int = 0,
-  // The tick at which each place's latest narrowing ends.
-  narrowed_by: Map<Site, Int> = Map(),
+  // Each place's latest narrowing.
+  narrowings: Map<Site, Narrowing> = Map(),
   rng: random.Rng,
 }
   claim @boats.size == @ledger.tows.size
   claim @ledger.gauges.size == places.size
   claim every site, gauge in @ledger.gauges { gauge == :full or is_narrows(site) }
-  // A place has the room that it's said to take, or more if it's held and has yet to narrow.
-  claim every site, gauge in @ledger.gauges {
-    not is_smaller(gauge, @works.gauge(site)) and not is_smaller(@works.built[site], gauge)
-  }
+  // A place has the room that it's said to take, or more if it has yet to narrow.
+  claim every site, gauge in @ledger.gauges { not is_smaller(gauge, @works.gauge(site)) }
   claim every tow in @ledger.tows { is_on_course(tow) }
   claim every index, tow in @ledger.tows {
     suits(@boats[index].phase, tow, @ledger.gauges[tow.site()])
@@ -124,19 +125,20 @@ pub fn Traffic.queue_at(self, site: Site) -> Int {
   line.count(index => @boats[index].phase == :waiting and @boats[index].ticks > held_up_ticks)
 }
 
-// Whether a held place still has the room that it had, for the rafts that are in it.
+// Whether a place still has the room that it had, for the rafts that are in it.
 fn Traffic.has_yet_to_narrow(self, site: Site) -> Bool {
   require site < places.size
 
   @ledger.gauges[site] != @works.gauge(site)
 }
 
-// No raft may start through a held place until it has finished narrowing.
+// No raft may start through a place until it has finished narrowing, or been given more room again.
 fn Traffic.is_closed(self, site: Site) -> Bool {
   require site < places.size
 
-  @has_yet_to_narrow(site)
-    or (@works.is_held(site) and @narrowed_by.get(site) is some(end) and @ticks < end)
+  if @has_yet_to_narrow(site) { return true }
+  narrowing = @narrowings.get(site) else return false
+  narrowing.gauge == @works.gauge(site) and @ticks < narrowing.end
 }
 
 // How large a lock or a bend stands just now. Its second channel can't be built while a raft
@@ -189,6 +191,34 @@ pub fn Traffic.dredge(edit self, site: Site) {
 
   @works.dredge(site)
   @ledger.widen(@works.gauges())
+}
+
+// If a raft needs the room that this takes back, the place narrows once it's empty. `paused_room`
+// is the room that the place had before the work, if no tick has passed since. Then the traffic
+// goes on as if the work had never been done.
+pub fn Traffic.undo(edit self, site: Site, work: Work, paused_room: Gauge? = none) {
+  require is_narrows(site)
+  require if work is :enlargement(from) { is_smaller(from, @works.built[site]) } else { true }
+
+  @works.undo(site, work)
+  gauge = @works.gauge(site)
+  if not @has_yet_to_narrow(site) or @needs_more_than(gauge, site) { return }
+  if paused_room is none {
+    @begin_narrowing(site)
+  } else if paused_room == gauge {
+    @ledger.narrow(site, gauge)
+  }
+}
+
+// Whether a raft that's in a place started through with more room than this.
+fn Traffic.needs_more_than(self, gauge: Gauge, site: Site) -> Bool {
+  for index, tow in @ledger.tows {
+    phase = @boats[index].phase
+    room = if phase is :crossing(crossing) { crossing.gauge } else { Gauge.full }
+    if is_in(site, tow, phase) and is_smaller(gauge, room) { return true }
+  }
+
+  false
 }
 
 // Each place that this holds narrows on the first tick that ends with no raft in it.
@@ -264,7 +294,7 @@ pub fn Traffic.tick(edit self) {
 
   claim @ledger.keeps_totals(old @ledger) and identical(@works, old @works)
 
-  // A held place doesn't stay large once it's empty.
+  // No place keeps more room than it's said to take, once it's empty.
   claim every site in narrows { not @has_yet_to_narrow(site) or @has_raft_in(site) }
 
   @ticks = tally(@ticks, 1)
@@ -277,23 +307,32 @@ pub fn Traffic.tick(edit self) {
 fn Traffic.narrow_if_empty(edit self, site: Site) {
   require site < places.size
 
-  if not @has_yet_to_narrow(site) or @has_raft_in(site) { return }
-  @ledger.narrow(site, @works.gauge(site))
-  @narrowed_by[site] = tally(@ticks, narrowing_ticks)
+  if @has_yet_to_narrow(site) and not @has_raft_in(site) { @begin_narrowing(site) }
 }
 
-// A raft that's sailing out of a bend isn't wholly through until it reaches the next site.
+fn Traffic.begin_narrowing(edit self, site: Site) {
+  require site < places.size
+
+  gauge = @works.gauge(site)
+  @ledger.narrow(site, gauge)
+  @narrowings[site] = Narrowing { gauge, end: tally(@ticks, narrowing_ticks) }
+}
+
 fn Traffic.has_raft_in(self, site: Site) -> Bool {
   claim result == any index, tow in @ledger.tows {
     tow.site() == site or (@boats[index].phase == :sailing and tow.route[tow.at - 1] == site)
   }
 
   for index, tow in @ledger.tows {
-    if tow.site() == site { return true }
-    if @boats[index].phase == :sailing and tow.route[tow.at - 1] == site { return true }
+    if is_in(site, tow, @boats[index].phase) { return true }
   }
 
   false
+}
+
+// A raft that's sailing out of a bend isn't wholly through until it reaches the next site.
+fn is_in(site: Site, tow: Tow, phase: Phase) -> Bool {
+  tow.site() == site or (phase == :sailing and tow.route[tow.at - 1] == site)
 }
 
 fn Traffic.move_boats(edit self) {

@@ -227,3 +227,88 @@ test "a sign counts a tow that's waiting for a lock to narrow" {
   traffic.run(5)
   expect traffic.queue_at(tide_lock) == 1
 }
+
+// ## Undoing
+
+// Five works give a place more room: the three enlargements, and then dredging at 5×3 and at 5×6.
+pub fn before_work(number: Int, site: Site) -> Traffic {
+  var traffic = built_to([Gauge.small, :medium, :wide, :wide, :full][number], site)
+  if number >= 3 { traffic.begin_drought() }
+  traffic.run(3)
+  traffic
+}
+
+pub fn do_work(edit traffic: Traffic, site: Site) -> Work {
+  if traffic.works.is_held(site) {
+    traffic.dredge(site)
+    return :dredging
+  }
+
+  from = traffic.works.built[site]
+  traffic.enlarge(site)
+  :enlargement(from)
+}
+
+test "a raft keeps the room that it started with, and the next waits for an undone place to narrow" {
+  site = each(tide_lock, elbow)
+  (number, before, after) = each((0, 4, 6), (1, 2, 4), (2, 1, 2), (3, 2, 4), (4, 1, 4))
+  var traffic = before_work(number, site)
+  gauge = traffic.works.gauge(site)
+  work = do_work(edit traffic, site)
+  room = traffic.works.gauge(site)
+  add_raft(edit traffic, "Ada", site, true)
+  traffic.tick()
+  add_raft(edit traffic, "Bess", site, false)
+  traffic.undo(site, work)
+  expect traffic.works.gauge(site) == gauge and traffic.works.is_held(site) == (number >= 3)
+  while traffic.has_raft_in(site) {
+    expect traffic.standing_gauge(site) == room and traffic.sections_at(site, 1) is none
+    expect (traffic.sections_at(site, 0) else 1) == before
+    traffic.tick()
+  }
+
+  for _ in 0..2 * ticks_per_second {
+    expect traffic.standing_gauge(site) == gauge and traffic.sections_at(site, 1) is none
+    traffic.tick()
+  }
+
+  expect traffic.sections_at(site, 1) == after
+}
+
+test "a place narrows at once round a raft that started before the work, and holds nobody up" {
+  (site, number) = (each(tide_lock, elbow), each(0..5))
+  var untouched = before_work(number, site)
+  add_raft(edit untouched, "Ada", site, true)
+  add_raft(edit untouched, "Bess", site, false)
+  untouched.tick()
+  var undone = copy untouched
+  work = do_work(edit undone, site)
+  undone.run(3)
+  untouched.run(3)
+  undone.undo(site, work)
+  for _ in 0..60 {
+    expect undone.ledger.gauges == untouched.ledger.gauges and undone.boats == untouched.boats
+    undone.run(1)
+    untouched.run(1)
+  }
+}
+
+test "an empty place takes two seconds to narrow, unless it's given the room again or never ran" {
+  (site, number) = (each(tide_lock, elbow), each(0..5))
+  for (is_paused, is_redone, wait) in [(false, false, 40), (false, true, 1), (true, false, 1)] {
+    var traffic = before_work(number, site), ticks = 0
+    room = traffic.ledger.gauges[site]
+    work = do_work(edit traffic, site)
+    if not is_paused { traffic.tick() }
+    traffic.undo(site, work, paused_room: if is_paused { room } else { none })
+    expect traffic.standing_gauge(site) == room
+    if is_redone { _ = do_work(edit traffic, site) }
+    add_raft(edit traffic, "Ada", site, true)
+    while traffic.sections_at(site, 0) is none {
+      traffic.tick()
+      ticks += 1
+    }
+
+    expect ticks == wait
+  }
+}

@@ -5,6 +5,9 @@ import ./river { is_narrows, places }
 
 pub const held_gauge = Gauge.medium
 
+// What can be bought for a lock or a bend.
+pub type Work = enlargement(from: Gauge) | dredging
+
 // `built` has an item for each site. `dredged` has the places that have been dredged in this
 // drought.
 pub type Works {
@@ -57,6 +60,15 @@ pub fn Works.dredge(edit self, site: Site) {
   require @is_held(site)
 
   @dredged.add(site)
+}
+
+pub fn Works.undo(edit self, site: Site, work: Work) {
+  require is_narrows(site)
+
+  match work {
+    :enlargement(from) => @built[site] = from
+    :dredging => _ = @dredged.swap_remove(site)
+  }
 }
 
 pub fn Works.begin_drought(edit self) { @is_drought = true }
