@@ -57,6 +57,7 @@ pub fn Narrows.follow(edit self, traffic: Traffic, seconds: F32) {
   for index, tow in traffic.ledger.tows {
     if tow.site() != @site { continue }
     :crossing(crossing) = traffic.boats[index].phase else continue
+    if seconds > 0 and not traffic.is_closed(@site) { @finish_narrowing(gauge) }
     is_upbound = heads_upstream(tow.route, tow.at)
     wanted = chamber_at(crossing.stage, traffic.boats[index].progress(:lock), is_upbound)
     if is_upbound or gauge != :full { upbound = wanted }
@@ -65,6 +66,13 @@ pub fn Narrows.follow(edit self, traffic: Traffic, seconds: F32) {
 
   @upbound.approach(upbound, seconds)
   @downbound.approach(downbound, seconds)
+}
+
+// No raft waits for work that was bought and undone in one pause. So if the river runs again right
+// away, the place has to be narrow before its time.
+fn Narrows.finish_narrowing(edit self, gauge: Gauge) {
+  @size = @size.min(channel_size(gauge))
+  @spread = min(@spread, channel_offset(gauge))
 }
 
 fn chamber_at(stage: Stage, progress: F64, is_upbound: Bool) -> Chamber {

@@ -7,7 +7,7 @@ import ../rules/tow { Barge }
 import ../traffic/boat { ticks_per_second }
 import ../traffic/company { Company }
 import ../traffic/river { docks, site_named }
-import ../traffic/traffic { add_raft, built_to }
+import ../traffic/traffic { add_raft, before_work, built_to, do_work }
 import ../world { World }
 import ./scene { Scene }
 
@@ -275,6 +275,70 @@ test "when a held place gets its size back, rafts that are in it or about to sta
 
   expect lockage.shown().is_as_large_as(Narrows(site, gauge))
   expect lockage.scene.tugs.count(tug => tug.site == site) == (if gauge == :full { 0 } else { 2 })
+}
+
+// ## After an Undo
+
+// It's drawn at this size and has its tugs, whenever this tow is in it.
+fn Lockage.expect_to_take(edit self, index: Size, gauge: Gauge, frames: Int) {
+  while @traffic.ledger.tows[index].site() != @site { @tick_and_check(frames: frames) }
+
+  for _ in 0..7 * ticks_per_second {
+    expect @shown().is_as_large_as(Narrows(@site, gauge))
+    expect @scene.tugs.count(tug => tug.site == @site) == 2
+    @tick_and_check(frames: frames)
+  }
+}
+
+test "hulls keep clear when work is undone behind a raft, and the next finds the place narrowed" {
+  set_time_limit(480s)
+  (site, number) = (river.narrows[each(0..7)], each(0..5))
+  (is_upbound, frames) = each((true, 1), (false, 3))
+  var traffic = before_work(number, site)
+  gauge = traffic.works.gauge(site)
+  work = do_work(edit traffic, site)
+  room = traffic.works.gauge(site)
+  add_raft(edit traffic, "Ada", site, is_upbound)
+  add_raft(edit traffic, "Bess", site, is_upbound, is_behind: true)
+  var lockage = Lockage { site, scene: Scene(traffic), traffic }
+  for _ in 0..30 { lockage.tick_and_check(frames: frames) }
+  lockage.traffic.undo(site, work)
+  while not lockage.has_passed(0) {
+    expect lockage.shown().is_as_large_as(Narrows(site, room))
+    lockage.tick_and_check(frames: frames)
+  }
+
+  lockage.expect_to_take(1, gauge, frames)
+}
+
+test "they keep clear too as it narrows round a raft that started before the work" {
+  set_time_limit(480s)
+  (site, number) = (site_named(each("High Lock", "Otter Bend")), each(0..5))
+  var traffic = before_work(number, site)
+  gauge = traffic.works.gauge(site)
+  add_raft(edit traffic, "Ada", site, each(true, false))
+  traffic.tick()
+  work = do_work(edit traffic, site)
+  var lockage = Lockage { site, scene: Scene(traffic), traffic }
+
+  // This comes at each stage of the first section's turn.
+  for _ in 0..each(0..8) * 17 { lockage.tick_and_check() }
+  lockage.traffic.undo(site, work)
+  for _ in 0..2 * ticks_per_second { lockage.tick_and_check(frames: 3) }
+  expect lockage.shown().is_as_large_as(Narrows(site, gauge))
+}
+
+test "a raft that starts as soon as work is undone in a pause finds the place drawn narrow" {
+  set_time_limit(480s)
+  (site, number) = (river.narrows[each(0..7)], each(0..5))
+  (is_upbound, frames) = each((true, 1), (false, 3))
+  var traffic = before_work(number, site)
+  gauge = traffic.works.gauge(site)
+  add_raft(edit traffic, "Ada", site, is_upbound)
+  work = do_work(edit traffic, site)
+  var lockage = Lockage { site, scene: Scene(traffic), traffic }
+  lockage.traffic.undo(site, work, paused_room: gauge)
+  lockage.expect_to_take(0, gauge, frames)
 }
 
 // ## During a pause

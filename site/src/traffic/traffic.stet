@@ -133,7 +133,7 @@ fn Traffic.has_yet_to_narrow(self, site: Site) -> Bool {
 }
 
 // No raft may start through a place until it has finished narrowing, or been given more room again.
-fn Traffic.is_closed(self, site: Site) -> Bool {
+pub fn Traffic.is_closed(self, site: Site) -> Bool {
   require site < places.size
 
   if @has_yet_to_narrow(site) { return true }
