@@ -77,6 +77,7 @@ fn explain(refusal: Refusal) -> Text {
     :not_two_docks => "A run goes between two docks."
     :full_size => "That's as large as it can be."
     :not_held => "That doesn't need dredging."
+    :nothing_to_undo => "There's nothing to undo."
     :crop_still_loading => "The last crop is still loading."
     :short_of_room(count) => "A crop needs {least_crop} free moorings, and the docks have {count}."
     :short_of_tolls(count) =>

@@ -2,7 +2,7 @@
 // it delivers and a prize for each market that it fills, and spends the tolls on locks, bends and
 // grain.
 import ../rules/ledger { differ_only_at }
-import ../rules/sections { Gauge, next_gauge }
+import ../rules/sections { Gauge, is_smaller, next_gauge }
 import ../rules/tally { tally }
 import ../rules/tow { Site }
 import ./boat { ticks_per_second }
@@ -11,6 +11,7 @@ import ./loading { free_moorings, moorings_left }
 import ./market { Markets }
 import ./river { is_narrows, run_between, site_named }
 import ./traffic { Traffic }
+import ./works { Work }
 
 pub const boat_names: List<Text> = [
   "Ada", "Bess", "Cora", "Dot", "Edith", "Flo", "Greta", "Hattie", "Ida", "June", "Kit", "Lottie",
@@ -48,12 +49,19 @@ pub type Refusal =
   | not_two_docks
   | full_size
   | not_held
+  | nothing_to_undo
   | crop_still_loading
   | short_of_room(free_moorings: Int)
   | short_of_tolls(Int)
 
 // What's left of the latest bumper crop. It's loading until both of these are 0.
 data Crop { ticks_left: Size = 0, barges_owed: Size = 0 }
+
+// An enlargement or a dredging can be undone for this long.
+const undo_ticks = 15 * ticks_per_second
+
+// `room` is what the place had just before it.
+pub data Purchase { site: Site, work: Work, paid: Int, bought_at: Calendar, room: Gauge }
 
 // The waiting barges are counted this often, and this many of the latest counts are kept.
 const census_seconds = 10
@@ -64,6 +72,7 @@ pub type Company {
   pub readonly calendar: Calendar = Calendar {},
   pub readonly markets: Markets = Markets(),
   pub readonly census: List<Int> = [],
+  pub readonly undoable: Purchase? = none,
   spent: Int = 0,
   crop: Crop = Crop {},
 }
@@ -72,6 +81,15 @@ pub type Company {
   claim @markets.prizes <= 500 * (@calendar.year() + (if @markets.count >= 240 { 1 } else { 0 }))
   claim if @calendar.season() == :spring { @markets.count == 0 }
   claim @traffic.works.is_drought == (@calendar.season() == :drought)
+  // What can be undone has been paid for, and is still there to take back.
+  claim if @undoable is some(purchase) {
+    0 < purchase.paid <= @spent and is_narrows(purchase.site) and match purchase.work {
+      :enlargement(from) =>
+        price(from) == purchase.paid and @traffic.works.built[purchase.site] == next_gauge(from)
+      :dredging => @traffic.works.dredged.has(purchase.site)
+        and @traffic.works.built[purchase.site] is :wide | :full
+    }
+  }
 
 pub fn Company.new(seed: Int) -> Company {
   var company = Company { traffic: Traffic(seed) }
@@ -99,9 +117,23 @@ pub fn Company.tick(edit self) {
 
   claim @calendar.ticks == old @calendar.ticks + 1
 
-  // No season takes away anything that's been built, and outside a Drought all of it is in use.
+  // No season takes away anything that's been built, and outside a Drought all of it is in use. A
+  // place has more only while a raft that started before an Undo is in it.
   claim @traffic.works.built == old @traffic.works.built
-  claim @calendar.season() == :drought or @traffic.ledger.gauges == @traffic.works.built
+  claim @calendar.season() == :drought or every site, built in @traffic.works.built {
+    @traffic.ledger.gauges[site] == built
+      or (is_smaller(built, @traffic.ledger.gauges[site]) and @traffic.has_raft_in(site))
+  }
+
+  // Undo is offered for 15 seconds, or until the season changes.
+  claim @undoable
+    == if old @undoable is some(purchase)
+        and @calendar.ticks - purchase.bought_at.ticks < 300
+        and @calendar.season() == (old @calendar).season() {
+          old @undoable
+        } else {
+          none
+        }
 
   // Dredging lasts until the Drought ends.
   claim if @calendar.season() == :drought {
@@ -147,7 +179,13 @@ pub fn Company.tick(edit self) {
 fn Company.turn_calendar(edit self) {
   claim @crop == old @crop and @traffic.ledger.has_same_totals(old @traffic.ledger)
 
+  season = @calendar.season()
   @calendar = @calendar.next()
+  if @undoable is some(purchase) and @calendar.ticks - undo_ticks >= purchase.bought_at.ticks {
+    @undoable = none
+  }
+
+  if @calendar.season() != season { @undoable = none }
   match @calendar.season() {
     :spring if @traffic.works.is_drought => {
       @markets.begin_year()
@@ -237,7 +275,7 @@ pub fn Company.draw_run(edit self, from: Site, to: Site) -> Text fails Refusal {
   claim never panics except [tally]
   claim @leaves_tows_alone(old self) and @leaves_year_alone(old self)
   claim @tolls() == (old self).tolls() and @crop == old @crop
-  claim identical(@traffic.works, old @traffic.works)
+  claim identical(@traffic.works, old @traffic.works) and @undoable == old @undoable
   claim succeeds
     == (run_between(from, to) is not none and any name in boat_names { (old self).is_spare(name) })
   claim if succeeds {
@@ -259,7 +297,7 @@ pub fn Company.retire(edit self, name: Str) {
   claim never panics except [tally]
   claim @leaves_tows_alone(old self) and @leaves_year_alone(old self)
   claim @tolls() == (old self).tolls() and @crop == old @crop
-  claim identical(@traffic.works, old @traffic.works)
+  claim identical(@traffic.works, old @traffic.works) and @undoable == old @undoable
 
   @traffic.retire(@traffic.find_boat(name) else return)
 }
@@ -282,14 +320,30 @@ pub fn Company.enlarge(edit self, site: Site) fails Refusal {
     price(gauge) == (old self).tolls() - @tolls()
       and @traffic.works.built[site] == next_gauge(gauge)
       and differ_only_at(site, @traffic.works.built, old @traffic.works.built)
+      and @offers_to_undo(site, :enlargement(gauge), old self)
   } else {
     identical(self, old self)
   }
 
   if not is_narrows(site) { fail Refusal.full_size }
-  cost = price(@traffic.works.built[site]) else fail Refusal.full_size
+  from = @traffic.works.built[site]
+  cost = price(from) else fail Refusal.full_size
   @pay(cost)
+  @undoable = @purchase(site, :enlargement(from), cost)
   @traffic.enlarge(site)
+}
+
+fn Company.purchase(self, site: Site, work: Work, paid: Int) -> Purchase {
+  Purchase { site, work, paid, bought_at: @calendar, room: @traffic.ledger.gauges[site] }
+}
+
+// Whether Undo is freshly offered for this work, and for just the tolls spent since `before`.
+spec fn Company.offers_to_undo(self, site: Site, work: Work, before: Company) -> Bool {
+  @undoable is some(purchase)
+    and purchase.site == site
+    and purchase.work == work
+    and purchase.paid == before.tolls() - @tolls()
+    and purchase.bought_at == @calendar
 }
 
 const first_dredging_price = 100
@@ -313,7 +367,12 @@ pub fn Company.dredge(edit self, site: Site) fails Refusal {
   claim succeeds == (works.is_held(site) and due <= (old self).tolls())
   claim if succeeds {
     @tolls() == (old self).tolls() - due
-      and @traffic.ledger.gauges[site] == works.built[site]
+      and @offers_to_undo(site, :dredging, old self)
+      and @traffic.works.gauge(site) == works.built[site]
+      // It has more only if it was keeping that for a raft that started before an Undo.
+      and (@traffic.ledger.gauges[site] == works.built[site]
+        or (@traffic.ledger.gauges[site] == (old @traffic.ledger.gauges)[site]
+          and is_smaller(works.built[site], @traffic.ledger.gauges[site])))
       and @traffic.works.dredged.size == works.dredged.size + 1
       and every other: Site {
         @traffic.works.dredged.has(other) == (other == site or works.dredged.has(other))
@@ -323,14 +382,51 @@ pub fn Company.dredge(edit self, site: Site) fails Refusal {
   }
 
   if not @traffic.works.is_held(site) { fail Refusal.not_held }
-  @pay(@dredging_price())
+  cost = @dredging_price()
+  @pay(cost)
+  @undoable = @purchase(site, :dredging, cost)
   @traffic.dredge(site)
+}
+
+// Takes back the latest enlargement or dredging, and returns it.
+pub fn Company.undo(edit self) -> Purchase fails Refusal {
+  claim never panics except [tally]
+  claim @leaves_tows_alone(old self) and @leaves_year_alone(old self) and @crop == old @crop
+  claim succeeds == (old @undoable is not none) and @undoable is none
+  spec works = old @traffic.works
+  claim if succeeds {
+    result == old @undoable
+      and @tolls() == (old self).tolls() + result.paid
+      and differ_only_at(result.site, @traffic.ledger.gauges, old @traffic.ledger.gauges)
+  } else {
+    identical(self, old self)
+  }
+
+  claim if succeeds {
+    match result.work {
+      :enlargement(from) => @traffic.works.built[result.site] == from
+        and differ_only_at(result.site, @traffic.works.built, works.built)
+        and @traffic.works.dredged == works.dredged
+      :dredging => @traffic.works.is_held(result.site)
+        and @traffic.works.built == works.built
+        and @traffic.works.dredged.size == works.dredged.size - 1
+        and every other: Site {
+          other == result.site or @traffic.works.dredged.has(other) == works.dredged.has(other)
+        }
+    }
+  }
+
+  purchase = @undoable.take() else fail Refusal.nothing_to_undo
+  @spent -= purchase.paid
+  paused_room = if purchase.bought_at == @calendar { purchase.room } else { none }
+  @traffic.undo(purchase.site, purchase.work, paused_room: paused_room)
+  purchase
 }
 
 pub fn Company.buy_bumper_crop(edit self) fails Refusal {
   claim never panics except [tally]
   claim @leaves_tows_alone(old self) and @leaves_year_alone(old self)
-  claim identical(@traffic.works, old @traffic.works)
+  claim identical(@traffic.works, old @traffic.works) and @undoable == old @undoable
   spec room = moorings_left(old @traffic.ledger)
   spec tolls = (old self).tolls()
   spec is_loading = old @crop.ticks_left > 0 or old @crop.barges_owed > 0

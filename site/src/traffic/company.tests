@@ -375,6 +375,123 @@ test "a place that's enlarged past 3×3 in a Drought is held, until it's dredged
   expect company.tolls() == 0 and company.traffic.ledger.gauges[high_lock] == :full
 }
 
+// ## Undo
+
+const otter = site_named("Otter Bend")
+const elbow = site_named("Devil's Elbow")
+const mill_lock = site_named("Mill Lock")
+
+fn Company.offer(self) -> (Site, Int)? { @undoable.map(purchase => (purchase.site, purchase.paid)) }
+
+test "an enlargement that's undone at the opening leaves the river as if it were untouched" {
+  var company = Company(1)
+  expect company.undo() fails Refusal.nothing_to_undo
+  company.enlarge(otter)
+  expect company.tolls() == 210 and company.offer() == (otter, 20)
+  _ = company.undo()
+  expect company.tolls() == 230 and company.offer() is none
+  expect company.traffic.works.built[otter] == :small
+  company.run(120)
+  expect company.traffic.moored_count() == 469 and company.traffic.ledger.delivered == 160
+  expect company.tolls() == 390
+}
+
+test "only the last of three enlargements is undone, and only once" {
+  var company = Company(1)
+  for _ in 0..3 { company.enlarge(otter) }
+  expect company.tolls() == 130
+  _ = company.undo()
+  expect company.undo() fails Refusal.nothing_to_undo
+  expect company.tolls() == 180 and company.traffic.ledger.gauges[otter] == :wide
+}
+
+test "runs, retirements, crops and refusals leave the offer as it is, and Undo leaves them" {
+  var company = Company(1)
+  for site in [otter, elbow] { company.enlarge(site) }
+  name = company.draw_run(cornflower, amber)
+  company.retire("Ada")
+  company.buy_bumper_crop()
+  expect company.buy_bumper_crop() fails Refusal.crop_still_loading
+  expect company.dredge(otter) fails Refusal.not_held
+  expect company.enlarge(cornflower) fails Refusal.full_size
+  expect company.tolls() == 90 and company.offer() == (elbow, 20)
+  _ = company.undo()
+  expect company.tolls() == 110
+  expect company.traffic.works.built[elbow] == :small
+    and company.traffic.works.built[otter] == :medium
+  expect company.traffic.ends_of(name) == (amber, cornflower) and company.crop.ticks_left == 600
+}
+
+test "the offer lasts 15 seconds from the latest purchase" {
+  var company = Company(1)
+  company.enlarge(otter)
+  company.run(14)
+  var undone = copy company, renewed = copy company
+  _ = undone.undo()
+  expect company.tolls() == 230 and undone.tolls() == 250
+  company.run_until(0, ticks: 299)
+  expect company.offer() == (otter, 20)
+  company.tick()
+  expect company.undo() fails Refusal.nothing_to_undo
+  expect company.traffic.works.built[otter] == :medium
+
+  renewed.enlarge(otter)
+  renewed.run_until(0, ticks: 280 + 299)
+  expect renewed.offer() == (otter, 30)
+  renewed.tick()
+  expect renewed.offer() is none
+}
+
+test "the offer goes as each season begins" {
+  set_time_limit(480s)
+  var company = Company(1)
+  for minutes in [4, 8, 12] {
+    company.run_until(minutes, ticks: -100)
+    company.enlarge(otter)
+    if minutes == 12 { company.dredge(otter) }
+    company.run_until(minutes, ticks: -1)
+    expect company.offer() is not none
+    company.tick()
+    expect company.undo() fails Refusal.nothing_to_undo
+  }
+}
+
+// This is what a press on a sign buys.
+fn Company.press(edit self, site: Site) fails Refusal {
+  if @traffic.works.is_held(site) { @dredge(site) } else { @enlarge(site) }
+}
+
+test "in a Drought, Undo holds a dredged place again, and leaves an enlarged one dredged" {
+  set_time_limit(480s)
+  var start = Company(1)
+  start.run_until(8, ticks: 40)
+  expect start.tolls() == 841
+
+  var company = copy start
+  for (site, left) in [(otter, 691), (mill_lock, 441)] {
+    for _ in 0..3 { company.press(site) }
+    expect company.tolls() == left
+  }
+
+  expect company.offer() == (mill_lock, 200)
+  _ = company.undo()
+  expect company.tolls() == 641 and company.held() == [mill_lock]
+  expect company.dredging_price() == 200 and company.traffic.works.gauge(otter) == :wide
+  company.press(mill_lock)
+  expect company.tolls() == 441 and company.offer() == (mill_lock, 200)
+
+  company = start
+  for _ in 0..2 { company.press(mill_lock) }
+  expect company.tolls() == 791 and company.held() == [mill_lock]
+  _ = company.undo()
+  expect company.tolls() == 821 and company.held() == []
+  expect company.traffic.works.built[mill_lock] == :medium
+  for _ in 0..3 { company.press(mill_lock) }
+  expect company.tolls() == 641 and company.traffic.works.gauge(mill_lock) == :full
+  _ = company.undo()
+  expect company.tolls() == 691 and company.traffic.works.gauge(mill_lock) == :wide
+}
+
 // ## Whatever the watcher does
 
 // This goes by where the tows are, and knows nothing of the lanes that they hold.

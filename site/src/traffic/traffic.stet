@@ -318,7 +318,7 @@ fn Traffic.begin_narrowing(edit self, site: Site) {
   @narrowings[site] = Narrowing { gauge, end: tally(@ticks, narrowing_ticks) }
 }
 
-fn Traffic.has_raft_in(self, site: Site) -> Bool {
+pub fn Traffic.has_raft_in(self, site: Site) -> Bool {
   claim result == any index, tow in @ledger.tows {
     tow.site() == site or (@boats[index].phase == :sailing and tow.route[tow.at - 1] == site)
   }
