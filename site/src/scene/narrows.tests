@@ -414,3 +414,42 @@ test "in a pause, an empty lock or bend grows clear of every hull, and one with 
 
   expect endings > 10
 }
+
+// Returns whether it was drawn at its old size.
+fn expect_pause_to_undo(running: World, site: Site) -> Bool {
+  var world = copy running
+  purchase = world.company.undo()
+
+  // Tugs may come back, so these are only the hulls that were there before.
+  hulls = hulls_of(world.scene)
+  for _ in 0..8 { world.advance(0.25, rate: 0.0) }
+  later = hulls_of(world.scene)
+  expect hulls.all(hull => later.any(other => (hull.pose.at - other.pose.at).length() < 0.01))
+
+  :enlargement(from) = purchase.work else never
+  shown = world.scene.narrows[river.narrows.find(site) else never]
+  expect_clear_of(shown, later)
+  if world.company.traffic.standing_gauge(site) != from { return false }
+  is_narrow = shown.is_as_large_as(Narrows(site, from))
+  expect is_narrow or has_section_inside(world, site) != false
+  expect not is_narrow or world.scene.tugs.count(tug => tug.site == site) == 2
+  is_narrow
+}
+
+test "in a pause, an undone place narrows clear of every hull, unless a raft is in it or needs it" {
+  set_time_limit(480s)
+  (site, from) = (river.narrows[each(0..7)], each(Gauge.small, Gauge.medium, Gauge.wide))
+  var world = World(), narrowed = 0
+  while world.company.traffic.works.built[site] != from { world.company.enlarge(site) }
+  for _ in 0..4 {
+    world.company.enlarge(site)
+    for _ in 0..14 {
+      world.advance(1.0)
+      if expect_pause_to_undo(world, site) { narrowed += 1 }
+    }
+
+    _ = world.company.undo()
+  }
+
+  expect narrowed > 0
+}

@@ -3,7 +3,7 @@ import ../rules/raft
 import ../rules/tow { Barge }
 import ./boat { Boat }
 import ./loading { free_moorings, tier_size }
-import ./orders { Order, obey }
+import ./orders { NarrowsNumber, Order, obey }
 import ./river { docks, narrows, places }
 
 const tide_lock = site_named("Tide Lock")
@@ -591,7 +591,19 @@ test "tows never collide or get stuck, and sections and fleets always fit" (orde
 }
 
 // What the watcher has bought, kept by the ticket's words. Sizes count from 0, for 2×3.
-data Books { built: List<Int>, dredged: List<Site> = [], next_dredging: Int = 100 }
+data Books {
+  built: List<Int>,
+  dredged: List<Site> = [],
+  next_dredging: Int = 100,
+  latest: Receipt? = none,
+}
+
+// What was paid and when, and all that had been bought until then.
+data Receipt { paid: Int, ticks: Int, built: List<Int>, dredged: List<Site>, next_dredging: Int }
+
+fn Books.keep_receipt(edit self, paid: Int, ticks: Int) {
+  @latest = Receipt { paid, ticks, built: @built, dredged: @dredged, next_dredging: @next_dredging }
+}
 
 fn Books.is_held(self, site: Site, ticks: Int) -> Bool {
   ticks % (12 * 1200) >= 8 * 1200 and @built[site] > 1 and not @dredged.has(site)
@@ -603,6 +615,7 @@ fn Books.enter(edit self, order: Order, company: Company) -> Int? {
     :enlarge(number) => {
       cost = [20, 30, 50].get(@built[narrows[number]]) else return 0
       if cost > company.tolls() { return 0 }
+      @keep_receipt(cost, company.calendar.ticks)
       @built[narrows[number]] += 1
       cost
     }
@@ -612,9 +625,17 @@ fn Books.enter(edit self, order: Order, company: Company) -> Int? {
         return 0
       }
 
+      @keep_receipt(cost, company.calendar.ticks)
       @dredged.push(narrows[number])
       @next_dredging *= 2
       cost
+    }
+    :undo => {
+      Receipt { paid, ticks, built, dredged, next_dredging } = @latest.take() else return 0
+      now = company.calendar.ticks
+      if now >= ticks + 15 * 20 or now / (4 * 1200) != ticks / (4 * 1200) { return 0 }
+      self = Books { built, dredged, next_dredging }
+      -paid
     }
     else => none
   }
@@ -658,6 +679,52 @@ test "as a Drought comes or goes, each raft starts with just the room that's bee
   }
 
   company.expect_every_boat_to_turn()
+}
+
+// A press on a sign, the ticks until Undo is pressed, and the ticks until the next press.
+data Regret { number: NarrowsNumber, delay: u8, rest: u8 }
+
+test "so does each if presses are undone, and one that's undone in the same pause changes nothing" (
+  regrets: List<Regret>,
+  gauge: Gauge,
+  is_ending: Bool,
+) {
+  set_time_limit(480s)
+  var company = before_drought(if is_ending { -220 } else { 10 }, gauge, 700)
+  var books = Books { built: List.filled(places.size, Int(gauge)) }
+  company.draw_more_runs()
+
+  // This one also presses every sign and undoes that at once, between any two orders.
+  var fidgety = copy company
+  for regret in regrets {
+    is_held = books.is_held(narrows[regret.number], company.calendar.ticks)
+    press: Order = if is_held { :dredge(regret.number) } else { :enlarge(regret.number) }
+    for (order, ticks) in [(press, regret.delay), (Order.undo, regret.rest)] {
+      (tolls, cost) = (company.tolls(), books.enter(order, company))
+      obey(edit company, order)
+      obey(edit fidgety, order)
+      expect cost == tolls - company.tolls()
+      expect company.dredging_price() == books.next_dredging
+      expect narrows.all(site => Int(company.traffic.works.built[site]) == books.built[site])
+      for site in narrows { fidgety.press_and_undo(site) }
+      for _ in 0..ticks {
+        company.tick_by(edit books)
+        fidgety.tick()
+      }
+
+      expect_no_collision(company.traffic)
+      expect_sections_fit(company.traffic)
+      expect fidgety.traffic.boats == company.traffic.boats and fidgety.tolls() == company.tolls()
+    }
+  }
+}
+
+// It keeps the offer that it had, so that it can go on obeying the same orders.
+fn Company.press_and_undo(edit self, site: Site) {
+  offer = copy @undoable
+  @press(site) catch Refusal(_) { return }
+  _ = @undo() catch Refusal(_) { panic("it has just been bought") }
+  @undoable = offer
 }
 
 test "every boat can be put on one run without a jam" {

@@ -12,6 +12,7 @@ pub type Order =
   | dredge(NarrowsNumber)
   | retire(BoatNumber)
   | buy_crop
+  | undo
 
 pub fn obey(edit company: Company, order: Order) {
   match order {
@@ -19,6 +20,7 @@ pub fn obey(edit company: Company, order: Order) {
     :enlarge(number) => company.enlarge(narrows[number]) catch Refusal(_) { return }
     :dredge(number) => company.dredge(narrows[number]) catch Refusal(_) { return }
     :buy_crop => company.buy_bumper_crop() catch Refusal(_) { return }
+    :undo => _ = company.undo() catch Refusal(_) { return }
     :retire(number) => company.retire(boat_names[number])
   }
 }
