@@ -312,3 +312,20 @@ test "an empty place takes two seconds to narrow, unless it's given the room aga
     expect ticks == wait
   }
 }
+
+test "a dredging that's undone in a pause doesn't hurry a place that had yet to narrow" {
+  var untouched = built_to(:medium, tide_lock)
+  add_raft(edit untouched, "Ada", tide_lock, true)
+  add_raft(edit untouched, "Bess", tide_lock, false)
+  untouched.tick()
+  untouched.enlarge(tide_lock)
+  untouched.begin_drought()
+  var undone = copy untouched
+  undone.dredge(tide_lock)
+  undone.undo(tide_lock, :dredging, paused_room: :wide)
+  for _ in 0..60 {
+    undone.run(1)
+    untouched.run(1)
+    expect undone.boats == untouched.boats
+  }
+}
