@@ -20,7 +20,14 @@ main {
 .top-bar { display: flex; flex-wrap: wrap; align-items: center; gap: 0.125rem 1rem; padding: 0.4rem 1rem; white-space: nowrap; }
 .top-bar::after { content: ""; order: 1; width: 100%; }
 .year, .crop, .top-bar .segmented { order: 2; }
-.top-bar h1 { flex: 1 1 0; min-width: 0; margin: 0; font: italic 600 1.4rem Georgia, serif; color: var(--brass); }
+.title { position: relative; display: flex; flex: 1 1 0; align-items: center; align-self: stretch; gap: 1rem; min-width: 0; }
+.title h1 { margin: 0; font: italic 600 1.4rem Georgia, serif; color: var(--brass); user-select: none; }
+
+/* It has the title's spare room, so nothing moves for it, and a second click finds nothing there. */
+.undo { position: absolute; left: 11rem; display: flex; align-items: center; gap: 0 0.5rem; height: 30px; min-height: 0; padding: 0 0.5rem; border: 1px solid var(--brass); border-radius: 6px; background: #24404d; color: white; }
+.undo:hover { background: #2f5364; }
+.undo em { font-family: Georgia, serif; }
+.undo span { color: var(--brass); font-weight: 600; }
 
 .trend { width: 110px; height: 26px; border-radius: 4px; background: #ffffff12; fill: #5fb4c4; }
 
@@ -112,6 +119,9 @@ button.sign:hover, .sign[aria-pressed="true"] { background: var(--hull); box-sha
 
 @media (max-width: 1000px) {
   .news { height: 40px; }
+  /* Here there's no room for both. */
+  .title:has(.undo) h1 { opacity: 0; }
+  .undo { left: 0; }
 }
 
 @media (max-width: 880px) {
@@ -122,7 +132,10 @@ button.sign:hover, .sign[aria-pressed="true"] { background: var(--hull); box-sha
 
 @media (max-width: 760px) {
   .top-bar { column-gap: 0.5rem; }
-  .top-bar h1 { flex: 1 0 auto; }
+  .title { flex: 1 0 auto; }
+  .undo { display: grid; grid-template-columns: auto auto; justify-items: start; align-content: center; }
+  .undo strong { grid-row: span 2; }
+  .undo :is(em, span) { font-size: 12px; line-height: 13px; }
   .crop, .top-bar .segmented { order: 0; }
   .crop { gap: 3px; padding-inline: 4px; }
   .news { height: 60px; }

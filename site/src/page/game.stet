@@ -67,6 +67,19 @@ pub fn dredge(site: Site) {
   @world.company.dredge(site) catch refusal { toasts.show(explain(refusal)) }
 }
 
+// Its message replaces any that said the place was enlarged.
+pub fn undo() {
+  purchase = @world.company.undo() catch refusal {
+    toasts.show(explain(refusal))
+    return
+  }
+
+  work = if purchase.work == :dredging { "dredging" } else { "enlargement" }
+  toasts.show(
+    "{places[purchase.site].name}'s {work} is undone, and {purchase.paid} tolls are back."
+  )
+}
+
 pub fn buy_bumper_crop() {
   @world.company.buy_bumper_crop() catch refusal { toasts.show(explain(refusal)) }
 }

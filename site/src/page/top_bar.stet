@@ -1,12 +1,13 @@
 // The bar above the map, with the company's figures, the year and the pace.
 import icons { Icon }
 import ../traffic/company { bumper_crop_price, census_size }
+import ../traffic/river { places }
 import ./game { Pace }
 import ./year { Year }
 
 pub view TopBar() {
   <header class="top-bar">
-    <h1>"Rafts of Barges"</h1>
+    <div class="title"><h1>"Rafts of Barges"</h1><UndoButton/></div>
     <Trend/>
     <dl class="figures">
       <Figure label="Waiting" count={game.world.company.traffic.moored_count()}/>
@@ -34,6 +35,18 @@ pub view TopBar() {
       }
     </div>
   </header>
+}
+
+view UndoButton() {
+  live undoable = game.world.company.undoable
+
+  purchase = @undoable else return
+
+  <button class="plain undo" on.click={game.undo()}>
+    <strong>"Undo "</strong>
+    <em>"{places[purchase.site].name} "</em>
+    <span>"{purchase.paid} tolls"</span>
+  </button>
 }
 
 view Figure(label: Str, count: Int) {
