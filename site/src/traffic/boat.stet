@@ -14,6 +14,11 @@ pub const sailing_ticks = 40
 // is already at the next.
 pub type Phase = turning | anchored | working | waiting | sailing | crossing(Crossing)
 
+// The room that a raft started with, at the site where it is.
+pub fn room_for(phase: Phase) -> Gauge {
+  if phase is :crossing(crossing) { crossing.gauge } else { :full }
+}
+
 // `ticks` counts from the start of the phase, or of a crossing's stage, and for an anchored boat it
 // includes the turn. `anchorage` is the boat's own place to wait, at the dock where its route
 // starts.

@@ -126,14 +126,7 @@ pub fn Company.tick(edit self) {
   }
 
   // Undo is offered for 15 seconds, or until the season changes.
-  claim @undoable
-    == if old @undoable is some(purchase)
-        and @calendar.ticks - purchase.bought_at.ticks < 300
-        and @calendar.season() == (old @calendar).season() {
-          old @undoable
-        } else {
-          none
-        }
+  claim @undoable == (if (old self).keeps_offer_until(@calendar) { old @undoable } else { none })
 
   // Dredging lasts until the Drought ends.
   claim if @calendar.season() == :drought {
@@ -171,21 +164,36 @@ pub fn Company.tick(edit self) {
   }
 
   @turn_calendar()
+  spec turned = @traffic
   if @calendar.season() == :harvest { @work_for_market() } else { @traffic.tick() }
+  spec moved = @traffic
+  prove moved.has_ticked(turned)
   @load_crop()
+  prove @traffic.has_only_loaded(moved)
+  prove @traffic.has_ticked(turned)
+  prove @traffic.has_ticked(old @traffic)
   @keep_census()
+}
+
+spec fn Company.keeps_offer_until(self, later: Calendar) -> Bool {
+  @undoable is some(purchase)
+    and later.ticks - purchase.bought_at.ticks < 300
+    and later.season() == @calendar.season()
 }
 
 fn Company.turn_calendar(edit self) {
   claim @crop == old @crop and @traffic.ledger.has_same_totals(old @traffic.ledger)
+  claim @calendar.ticks == old @calendar.ticks + 1
+  claim @undoable == (if (old self).keeps_offer_until(@calendar) { old @undoable } else { none })
+  claim @traffic.boats == old @traffic.boats and @traffic.ledger.tows == old @traffic.ledger.tows
+  claim @markets.count == (if @calendar.season() == :spring { 0 } else { old @markets.count })
+  claim @markets.prizes == old @markets.prizes
 
   season = @calendar.season()
   @calendar = @calendar.next()
-  if @undoable is some(purchase) and @calendar.ticks - undo_ticks >= purchase.bought_at.ticks {
-    @undoable = none
-  }
-
-  if @calendar.season() != season { @undoable = none }
+  has_lapsed =
+    @undoable is some(purchase) and @calendar.ticks - purchase.bought_at.ticks >= undo_ticks
+  if has_lapsed or @calendar.season() != season { @undoable = none }
   match @calendar.season() {
     :spring if @traffic.works.is_drought => {
       @markets.begin_year()
@@ -203,6 +211,10 @@ fn Company.work_for_market(edit self) {
   claim @markets.count - old @markets.count
     == @traffic.ledger.received[dock] - (old @traffic.ledger.received)[dock]
   claim @crop == old @crop and @traffic.ledger.launched >= old @traffic.ledger.launched
+  claim @markets.prizes - old @markets.prizes
+    == (if old @markets.count < 240 <= @markets.count { 500 } else { 0 })
+  claim @traffic.has_ticked(old @traffic) and identical(@traffic.works, old @traffic.works)
+  claim @calendar == old @calendar and @undoable == old @undoable
 
   market = @calendar.market()
   received = @traffic.ledger.received[market]
@@ -216,6 +228,9 @@ fn Company.work_for_market(edit self) {
 fn Company.load_crop(edit self) {
   spec target = old @traffic.ledger.launched + old @crop.barges_owed
   claim @crop.barges_owed == max(target - @traffic.ledger.launched, 0)
+  claim @traffic.has_only_loaded(old @traffic)
+  claim @leaves_year_alone(old self) and @undoable == old @undoable
+  claim @crop.ticks_left == max(old @crop.ticks_left - 1, 0)
   claim if old @crop.ticks_left == 0 { @traffic.ledger.launched <= target }
   claim @traffic.ledger.launched >= old @traffic.ledger.launched
     and @traffic.ledger.received == old @traffic.ledger.received
@@ -421,6 +436,34 @@ pub fn Company.undo(edit self) -> Purchase fails Refusal {
   paused_room = if purchase.bought_at == @calendar { purchase.room } else { none }
   @traffic.undo(purchase.site, purchase.work, paused_room: paused_room)
   purchase
+}
+
+// Whatever is bought can be undone, and nobody gains or loses by that.
+pub proof fn undo_is_no_bargain(before: Company, site: Site, is_dredging: Bool) {
+  claim if after_buying(before, site, is_dredging) is some(bought) {
+    after_undoing(bought) is some(after)
+      and after.tolls() == before.tolls()
+      and after.traffic.works.built == before.traffic.works.built
+      and after.traffic.works.dredged == before.traffic.works.dredged
+      and after_undoing(after) is none
+  }
+}
+
+spec fn after_buying(before: Company, site: Site, is_dredging: Bool) -> Company? {
+  var company = before
+  if is_dredging {
+    company.dredge(site) catch Refusal(_) { return none }
+  } else {
+    company.enlarge(site) catch Refusal(_) { return none }
+  }
+
+  company
+}
+
+spec fn after_undoing(before: Company) -> Company? {
+  var company = before
+  _ = company.undo() catch Refusal(_) { return none }
+  company
 }
 
 pub fn Company.buy_bumper_crop(edit self) fails Refusal {

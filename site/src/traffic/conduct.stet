@@ -47,9 +47,15 @@ pub spec fn pieces_of(phase: Phase, tow: Tow) -> [Block] {
 
 // ## From one tick to the next
 
-// What's true of a tow that has just come to its site. If that's held, the raft has been cut for
-// 3×3.
-pub spec fn heeds_drought(phase: Phase, tow: Tow, works: Works) -> Bool {
+// What's true of a tow that has just come to its site. It has the room that's on the sign, so none
+// that has been undone.
+pub spec fn heeds_works(phase: Phase, tow: Tow, works: Works) -> Bool {
+  room = if phase is :crossing(crossing) { crossing.gauge } else { Gauge.full }
+  room == works.gauge(tow.site()) and heeds_drought(phase, tow, works)
+}
+
+// If the site is held, the raft has been cut for 3×3.
+spec fn heeds_drought(phase: Phase, tow: Tow, works: Works) -> Bool {
   if works.is_held(tow.site()) {
     phase is :crossing(crossing)
       and crossing.gauge == :medium

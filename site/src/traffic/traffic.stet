@@ -5,10 +5,11 @@ import ../rules/raft { Block, outline, slot }
 import ../rules/sections { Gauge, fits, is_smaller }
 import ../rules/tally { tally }
 import ../rules/tow { Barge, Site, Tow }
-import ./boat { Boat, Crossing, Phase, sailing_ticks, stage_ticks, turning_ticks, tying_up_ticks }
+import ./boat {
+  Boat, Crossing, Phase, room_for, sailing_ticks, stage_ticks, turning_ticks, tying_up_ticks,
+}
 import ./conduct {
-  anchorage_of, has_room_astern, heeds_drought, is_fresh, is_on_course, may_become, pieces_of,
-  suits,
+  anchorage_of, has_room_astern, heeds_works, is_fresh, is_on_course, may_become, pieces_of, suits,
 }
 import ./connections { Connections }
 import ./lanes { Lane }
@@ -212,10 +213,13 @@ pub fn Traffic.undo(edit self, site: Site, work: Work, paused_room: Gauge? = non
 
 // Whether a raft that's in a place started through with more room than this.
 fn Traffic.needs_more_than(self, gauge: Gauge, site: Site) -> Bool {
+  claim result == any index, tow in @ledger.tows {
+    is_in(site, tow, @boats[index].phase) and is_smaller(gauge, room_for(@boats[index].phase))
+  }
+
   for index, tow in @ledger.tows {
     phase = @boats[index].phase
-    room = if phase is :crossing(crossing) { crossing.gauge } else { Gauge.full }
-    if is_in(site, tow, phase) and is_smaller(gauge, room) { return true }
+    if is_in(site, tow, phase) and is_smaller(gauge, room_for(phase)) { return true }
   }
 
   false
@@ -282,12 +286,26 @@ pub spec fn Traffic.has_moved_on(self, index: Int, before: Traffic, earlier: Int
   (from, to) = (before.ledger.tows[earlier], @ledger.tows[index])
   now.name == was.name
     and may_become(was.phase, from, now.phase, to)
-    and (to.site() == from.site() or heeds_drought(now.phase, to, @works))
+    and (to.site() == from.site() or heeds_works(now.phase, to, @works))
+}
+
+// What `tick` claims of the boats and the places.
+pub spec fn Traffic.has_ticked(self, before: Traffic) -> Bool {
+  (every index in 0..@boats.size {
+    any earlier in 0..before.boats.size { @has_moved_on(index, before, earlier) }
+  }) and every site in narrows { not @has_yet_to_narrow(site) or @has_raft_in(site) }
+}
+
+pub spec fn Traffic.has_only_loaded(self, before: Traffic) -> Bool {
+  @boats == before.boats
+    and @ledger.tows == before.ledger.tows
+    and @ledger.gauges == before.ledger.gauges
+    and identical(@works, before.works)
 }
 
 pub fn Traffic.tick(edit self) {
   // A raft's sections go through one at a time, and each goes through once before it's rebuilt.
-  // Nothing larger than 3×3 starts through a held place.
+  // It starts with just the room that the place is said to take, which is 3×3 if that's held.
   claim every index in 0..@boats.size {
     any earlier in 0..old @boats.size { @has_moved_on(index, old self, earlier) }
   }
@@ -312,6 +330,7 @@ fn Traffic.narrow_if_empty(edit self, site: Site) {
 
 fn Traffic.begin_narrowing(edit self, site: Site) {
   require site < places.size
+  proved require not @needs_more_than(@works.gauge(site), site)
 
   gauge = @works.gauge(site)
   @ledger.narrow(site, gauge)

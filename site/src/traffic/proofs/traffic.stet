@@ -35,7 +35,7 @@ spec fn Traffic.has_moved_off(self, index: Int, before: Traffic) -> Bool {
     and was.phase is :anchored | :waiting
     and now.phase is not :anchored | :waiting
     and is_fresh(now.phase)
-    and heeds_drought(now.phase, to, @works)
+    and heeds_works(now.phase, to, @works)
     and to.raft == from.raft
     and to.route == from.route
     and 0 <= to.at - from.at <= 1
