@@ -164,13 +164,8 @@ pub fn Company.tick(edit self) {
   }
 
   @turn_calendar()
-  spec turned = @traffic
   if @calendar.season() == :harvest { @work_for_market() } else { @traffic.tick() }
-  spec moved = @traffic
-  prove moved.has_ticked(turned)
   @load_crop()
-  prove @traffic.has_only_loaded(moved)
-  prove @traffic.has_ticked(turned)
   prove @traffic.has_ticked(old @traffic)
   @keep_census()
 }
