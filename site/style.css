@@ -128,14 +128,14 @@ button.sign:hover, .sign[aria-pressed="true"] { background: var(--hull); box-sha
   .year div { display: grid; justify-content: start; }
   .year .market { grid-template-columns: auto 1fr; }
   .year .name { order: 1; grid-column: span 2; }
+  .undo { display: grid; grid-template-columns: auto auto; justify-items: start; align-content: center; }
+  .undo strong { grid-row: span 2; }
+  .undo :is(em, span) { font-size: 12px; line-height: 13px; }
 }
 
 @media (max-width: 760px) {
   .top-bar { column-gap: 0.5rem; }
   .title { flex: 1 0 auto; }
-  .undo { display: grid; grid-template-columns: auto auto; justify-items: start; align-content: center; }
-  .undo strong { grid-row: span 2; }
-  .undo :is(em, span) { font-size: 12px; line-height: 13px; }
   .crop, .top-bar .segmented { order: 0; }
   .crop { gap: 3px; padding-inline: 4px; }
   .news { height: 60px; }
