@@ -11,7 +11,7 @@ tugs pass the sections through in turns, and it's rebuilt on the far side. A day
   If the sign's price is hidden, the press buys nothing, and zooms in until it shows.
   With good runs and large locks, the waiting fleets shrink by a third by the second Spring's end.
 - **Undo** an enlargement or a dredging with the button in the top bar, which shows the place and what
-  you paid.
+  you paid. In a narrow window it takes the title's place.
 - **Ride along** with a tow by pressing it, or its name below the map. You can retire it there too.
   If the names don't all fit, arrows or the wheel bring up the rest.
 - **Buy a bumper crop** for 100 tolls. It loads for 30 seconds of the river's time, and if that comes
@@ -46,10 +46,11 @@ top bar shows the season, its time left and the year's market, and a message ann
   of the river's time, and goes sooner if the season changes. Runs, retirements, crops and refused
   presses leave it as it is.
 - **Undo gives back what you paid.** An enlarged place has the size that it had before. A dredged place
-  is held again, and dredging costs what it did before. The signs show that at once.
-- **A raft that has started through with the extra room keeps it** until it's wholly through. The place
-  narrows as soon as no raft needs that room. That takes two seconds, and the next raft waits for it.
-- **If the river hasn't run since you bought it,** nothing waits, and the river goes on as if you hadn't.
+  is held again, and dredging costs what it did before. The signs show that at once, and a message says so.
+- **A raft that has started through with the extra room keeps it** until it's wholly through, and the
+  place narrows once it's empty. If no raft needs the room, it narrows right away. Either way that takes
+  two seconds, and the next raft waits for it.
+- **If the river hasn't run since you bought it,** no raft waits, and the river goes on as if you hadn't.
 
 ## The rules
 
@@ -63,13 +64,14 @@ change only through its methods. So they hold after any orders and any number of
 - **A barge goes only where its tow does.** It's picked up from the fleet where the tow is, and lashed
   for the stop that was asked for, or for its dock if that comes first. It's dropped at that stop. At
   its own dock it's delivered, and at any other it's moored there. It's moored nowhere but at a dock.
-- **Whatever enters a lock or a bend fits it** until it's wholly through, whatever is bought meanwhile
-  and whatever season comes. The sections that a boat holds are those of its raft: each barge is in
-  exactly one, and none is empty.
-- **Nothing larger than 3×3 starts through a held place.** One that's empty at the end of a tick has just
-  that room. That it takes one raft at a time is only tested.
-- **A Drought takes away nothing that you've built.** Only an enlargement changes a built size, and a
-  place that isn't held has all of it.
+- **Whatever enters a lock or a bend fits it** until it's wholly through, whatever is bought or undone
+  meanwhile and whatever season comes. The sections that a boat holds are those of its raft: each barge
+  is in exactly one, and none is empty.
+- **A raft starts with just the room that the place is said to take,** so never with any that has been
+  undone, and nothing larger than 3×3 starts through a held place. A place that's empty at the end of a
+  tick has just that room. That a held one takes one raft at a time is only tested.
+- **A Drought takes away nothing that you've built.** Only an enlargement or its Undo changes a built
+  size, and a place that isn't held has all of it.
 - **Each section goes through once.** A crossing starts with the first, never skips a stage or goes
   back, and ends only when the last has left, with the same raft. No order interrupts it.
 - **A barge is dropped only from an outside edge** of its raft, and no other has to change its slot.
@@ -85,7 +87,14 @@ change only through its methods. So they hold after any orders and any number of
   only if the tolls fall short, or there's nothing to enlarge. It adds one size, to just the place that
   was chosen.
 - **Dredging is refused only if** the place isn't held or the tolls fall short. It costs 100, doubled for
-  each place already dredged in that Drought. It frees just that place, until the Drought ends.
+  each place already dredged in that Drought. It frees just that place, until the Drought ends or
+  it's undone.
+- **Undo gives back exactly what you paid, and only once.** It's refused only if there's no offer.
+- **Undo takes back just the purchase on offer.** Every other place keeps its built size, its dredging and
+  its room, and no tow, crop or market changes. Buying and then undoing leaves the tolls, the built sizes
+  and the dredged places as they were. That the button names that purchase is only tested.
+- **Each enlargement or dredging replaces the offer,** which lasts for 15 seconds of ticks or until the
+  season changes. No other order changes it but Undo, and nor does one that's refused.
 - **Each season lasts four minutes of ticks,** in its turn, and no order turns the calendar.
 - **A market pays its 500 once, as its count reaches 240.** It counts each delivery at that dock during
   Harvest, and nothing else. Which dock is the market in which year is only tested.
@@ -112,7 +121,8 @@ run has the shape which the boats rely on is checked by the build.
 
 - Under random orders, no two tows share a lane or a narrow channel, even while turning, and every
   boat gets to the end of its run. That's also tried as a Drought comes and goes, where each price, and
-  the room that each raft starts with, is compared with a plain model.
+  the room that each raft starts with, is compared with a plain model. So is each Undo.
+- Buying and undoing in one pause changes nothing that any boat goes on to do.
 - There's a run between any two docks, and barges find their way by changing boats.
 - With all 14 boats under random orders, the berths of barges and towboats are on the water, and clear
   of the quays and of each other. Hulls may rub by up to 2 of the map's units, where a barge is 6.6
@@ -120,15 +130,19 @@ run has the shape which the boats rely on is checked by the build.
 - Barges, towboats and tugs as they're drawn keep clear of walls, doors and sandbars, and a lock shuts
   each barge in on its way through. That's tried at every size, both ways, at 20 to 120 frames for each
   second of the river's time, and with enlargements partway through a crossing. It's also tried as a
-  place narrows or gets its size back, and the next raft doesn't start until it's drawn narrow.
+  place narrows, gets its size back or has its work undone, and the next raft doesn't start until it's
+  drawn narrow.
 - No tolls are spent by a control that isn't showing its price, whether that's left out of a small
   sign, off the map's edge or under a button. It's proved that each enlargement or dredging follows a
   check that found its price on the screen, but the check itself is only tested.
 - In a pause, a lock or a bend with no raft in it is drawn at its new size within two seconds, and no
-  hull moves. One that has a raft in it waits for the river to run.
+  hull moves. One that has a raft in it waits for the river to run, and so does one whose undone room a
+  raft has started with, even between two sections.
 - A sign counts only tows that have to wait for the raft that's there.
 - From 390 pixels wide, a mouse, a finger and Tab each reach every boat, and an arrow shows where
   there are more. The map keeps its size as they come and go.
+- From 390 pixels wide, they each reach Undo too. It's whole and clear of the map, the other controls and
+  any message, and the map keeps its size. The second click of a double click changes nothing.
 - With the whole map shown, in eight windows from 390×800 to 1280×800, every sign is whole, beside its
   own place and clear of the others, in each season. The season and the market can be read there, and the
   map keeps its size. Unless the map is so small that signs show only names, none covers another's quay.
@@ -182,4 +196,6 @@ run has the shape which the boats rely on is checked by the build.
 The page uses Stet's look, icons, toasts and tooltips, extra/gestures, and extra/zoomable's rules and
 buttons. It leaves the `Zoomable` view, which enlarges markup, since the canvas has to be drawn afresh
 at each zoom, and a drag from a dock mustn't pan. It leaves widgets/shortcuts too, since its only keys
-are Escape and those of extra/gestures.
+are Escape and those of extra/gestures. Undo isn't a toast's button, since that goes by the watcher's
+clock and the next message would hide it. Nor does it use extra/undo, which would put the whole river
+back.
