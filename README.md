@@ -56,66 +56,85 @@ top bar shows the season, its time left and the year's market, and a message ann
 
 ### Proved
 
-These hold of the whole-number state in site/src/rules and site/src/traffic, which other code can
-change only through its methods. So they hold after any orders and any number of ticks.
+These hold whatever you do, and however long the river runs. They're proved of the river's own records,
+in site/src/rules and site/src/traffic. The end of this section says what that leaves out.
 
-- **Every barge is in exactly one place:** moored in one fleet, or lashed in one raft. None is lost,
-  since the number launched always equals those afloat plus those delivered.
-- **A barge goes only where its tow does.** It's picked up from the fleet where the tow is, and lashed
-  for the stop that was asked for, or for its dock if that comes first. It's dropped at that stop. At
-  its own dock it's delivered, and at any other it's moored there. It's moored nowhere but at a dock.
-- **Whatever enters a lock or a bend fits it** until it's wholly through, whatever is bought or undone
-  meanwhile and whatever season comes. The sections that a boat holds are those of its raft: each barge
-  is in exactly one, and none is empty.
-- **A raft starts with just the room that the place is said to take,** so never with any that has been
-  undone, and nothing larger than 3×3 starts through a held place. A place that's empty at the end of a
-  tick has just that room. That a held one takes one raft at a time is only tested.
-- **A Drought takes away nothing that you've built.** Only an enlargement or its Undo changes a built
-  size, and a place that isn't held has all of it.
-- **Each section goes through once.** A crossing starts with the first, never skips a stage or goes
-  back, and ends only when the last has left, with the same raft. No order interrupts it.
-- **A barge is dropped only from an outside edge** of its raft, and no other has to change its slot.
-- **A barge is never carried past its dock.** A tow can't move on from a dock while it has a barge
-  that's bound there.
+#### Barges and rafts
+
+- **Every barge is in exactly one place:** moored at one dock, or lashed in one raft. None is lost.
+- **A barge goes only where its tow does.** It's picked up where the tow is, and dropped at the stop that
+  was chosen for it, or at its own dock if that comes first. At its own dock it's delivered, and at any
+  other it's moored.
+- **A barge is never carried past its dock.**
+- **A barge is dropped only from an outside edge** of its raft, and no other has to move for it.
 - **Those that leave soonest are outside.** No barge with a neighbor on all four sides has an earlier
   stop than one with an open side.
-- **A raft is a rectangle** whose gaps come to less than one row, and no two barges share a slot.
-- **A tier never has more than ten barges,** counting those that are on their way to it.
-- **No two boats are given the same anchorage** at a dock.
-- **Tolls never go below zero.** Each delivery earns one, a filled market earns 500, and only a purchase
-  costs any. That takes just its price, and one that's refused changes nothing. An enlargement is refused
-  only if the tolls fall short, or there's nothing to enlarge. It adds one size, to just the place that
-  was chosen.
-- **Dredging is refused only if** the place isn't held or the tolls fall short. It costs 100, doubled for
-  each place already dredged in that Drought. It frees just that place, until the Drought ends or
-  it's undone.
+- **A raft is a rectangle** whose gaps come to less than one row, and no two barges share a spot in it.
+- **A dock never has more than ten barges waiting for any one other dock,** counting those that are on
+  their way there to change boats.
+
+#### Locks and bends
+
+- **Whatever enters a lock or a bend fits it** until it's wholly through, whatever is bought or undone
+  meanwhile and whatever season comes.
+- **When a raft is cut up, each barge is in exactly one section,** and no section is empty. That a larger
+  place needs fewer sections is only tested.
+- **Each section goes through once, in its turn,** and the same raft is rebuilt after the last. Nothing
+  that you do interrupts that.
+- **A raft starts through with just the room that the place has then:** its built size, or 3×3 if it's
+  held. Only a raft that had already started keeps room that an Undo or a Drought takes back. That a held
+  place takes one raft at a time is only tested.
+- **A Drought takes away nothing that you've built.** Only an enlargement or its Undo changes a built
+  size, and a place that isn't held has all of it.
+
+#### Tolls and Undo
+
+- **Tolls never go below zero.** Each delivery earns one, and a filled market earns 500. Only a purchase
+  costs any. It takes just its price, and one that's refused changes nothing.
+- **An enlargement adds one size, to just that place.** It's refused only if the place is at its full size
+  or the tolls fall short.
+- **Dredging frees just that place,** until the Drought ends or it's undone. It costs 100, doubled for
+  each place already dredged in that Drought. It's refused only if the place isn't held or the tolls fall
+  short.
+- **Undo is offered for the latest enlargement or dredging,** for 15 seconds or until the season changes.
+  Runs, retirements, crops and refused presses leave the offer as it is.
 - **Undo gives back exactly what you paid, and only once.** It's refused only if there's no offer.
-- **Undo takes back just the purchase on offer.** Every other place keeps its built size, its dredging and
-  its room, and no tow, crop or market changes. Buying and then undoing leaves the tolls, the built sizes
-  and the dredged places as they were. That the button names that purchase is only tested.
-- **Each enlargement or dredging replaces the offer,** which lasts for 15 seconds of ticks or until the
-  season changes. No other order changes it but Undo, and nor does one that's refused.
-- **Each season lasts four minutes of ticks,** in its turn, and no order turns the calendar.
+- **Undo takes back just that purchase.** Every other place keeps its size and its dredging, and no raft,
+  crop or market changes. Buying and at once undoing leaves the tolls, the built sizes and the dredged
+  places as they were.
+
+#### Seasons, markets and crops
+
+- **Each season lasts four minutes,** in its turn, and nothing that you do changes that.
 - **A market pays its 500 once, as its count reaches 240.** It counts each delivery at that dock during
   Harvest, and nothing else. Which dock is the market in which year is only tested.
-- **The step that loads a barge for the market** loads one unless no other dock has a mooring for it. That
-  it's taken twice a second in Harvest, and picks its dock at random, is only tested.
+- **An extra barge for the market is skipped only if no other dock has a mooring for it.** That one is
+  due twice a second in Harvest, at a random dock, is only tested.
 - **A crop is refused only if** the last is still loading, fewer than 100 moorings are free in all the
-  docks together, or the tolls fall short, and the first of those is the reason given. A mooring that
-  a towed barge is on its way to isn't free.
-- **A crop doesn't end until 100 barges have been loaded,** whatever orders are given. After its 30
-  seconds, it loads one on every tick that has a mooring free. The step that loads them counts only its
-  own, and then stops at 100. That the rest of a tick adds nothing to that count is only tested.
-- **A run is refused only if** there's no run between those places, or no spare boat. It never takes a
-  boat that's at work.
-- **No order can panic, and nor can the passing of time,** in the traffic or in the scene that follows
-  it. The one exception is a total, such as the count of ticks, that outgrows an Int.
+  docks together, or the tolls fall short. The first of those is the reason given. A mooring that a towed
+  barge is on its way to isn't free.
+- **A crop doesn't end until 100 barges have been loaded.** If it's short after its 30 seconds, it goes on
+  whenever a mooring is free, and stops at 100. That everyday and market barges don't count toward the 100
+  is only tested.
 
-The proofs stop there. They don't say that a boat ever moves or retires, that room for a crop ever
-appears, that the stop chosen for a barge is a good one, or where anything lies on the map. Setting up
-the opening river, draw/, page/ and the figures that it shows aren't proved free of panics, and their
-indexes and sums are checked at run time. The claims take the map and the prices as given. That each
-run has the shape which the boats rely on is checked by the build.
+#### Towboats
+
+- **A new run never takes a boat that's at work.** It's refused only if no boat is spare, or no route is
+  found between its ends. That there's a route between any two docks is only tested.
+- **No two boats are given the same spot to anchor in** at a dock.
+
+#### What the proofs leave out
+
+- **The page.** It's only tested that a press or a drag gives the order that you meant, that the signs,
+  the figures and the Undo button show what's in the records, and that the river's time keeps pace with
+  your clock.
+- **Progress.** It isn't proved that a boat ever moves or retires, that a waiting barge is ever picked up
+  or sent by a good route, or that room for a crop ever appears.
+- **The map.** Nothing is proved of where things are drawn. The proofs take as given the map, the four
+  sizes of a lock or a bend, and the prices of enlargements.
+- **Some crashes.** It's proved that no order and no passing of time can crash the traffic or the scene
+  that follows it, unless a running total outgrows an Int. Setting up the opening river, drawing it, and
+  the page's controls and figures aren't covered.
 
 ### Only tested
 
