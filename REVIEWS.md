@@ -64,3 +64,63 @@ in the rules for barges, locks, tolls or Undo. Times are the river's, from the o
   kept its size.
 - Double taps on each sign that hides its price, Escape after Undo, Undo with the GPU lost, a hidden tab,
   and 150 random steps on the page. None spent tolls wrongly or panicked.
+
+## 2027-01-08, of 80c1346
+
+A second look at the same code, where the review above didn't go. I found three more bugs, and saw each in
+Chromium. The four above are still open. Points are in pixels from the window's top left corner.
+
+### Bugs, worst first
+
+1. **Four boats between Cornflower and Marigold shut the fork there, and other tows stand for 39 minutes.**
+   - *Input:* at 1280×800, pause at the opening, and drag from Cornflower to Marigold four times. Follow
+     Cora, and let the river run at 3×.
+   - *Right:* Cora gets a turn at the fork, and reaches Marigold. README.md says that "every boat gets to
+     the end of its run". With three boats on that run, no boat waits more than 69 seconds in an hour.
+   - *Seen:* from 1:20, "Cora is waiting to go on to Marigold, with 27 barges", just above Quarry Lock, while
+     the four go to and fro in front of her. She was still there at 36:24, and had moved by 41:24. Flo is
+     stuck behind her with 20 barges, so Marigold and Cornflower are cut off from the rest of the river.
+     No sign or message says why. Building Quarry Lock to 5×6 doesn't help, and if Cora is retired she stays
+     there too. Retiring one of the four frees her within 20 seconds.
+   - *Also,* in the traffic alone, without the page: that wait ends at 40:23, and another begins at 48:03.
+     It also happens if the four runs are drawn 3 or 10 seconds apart. With six, drawn from Marigold, she was
+     still waiting when I stopped at 60:00.
+
+2. **A sign stops counting the tows that are held up, once its place is built to 5×6.**
+   - *Input:* at 1280×800, pause at 0:06, when Tide Lock's sign says "1 tow held up". Press it three times,
+     and let the river run.
+   - *Right:* the sign says "1 tow held up" for as long as Dot waits. README.md says that "a sign counts the
+     tows that are held up by the raft in its lock or bend", whatever its size.
+   - *Seen:* the count stays for two presses, and goes at the third, which leaves just "5×6 each way". But
+     Bess is still passing section 4 of 6, and Dot is still "waiting to go on to Tide Lock" at 0:22.
+
+3. **The map shows a run, and a click there doesn't draw it.**
+   - *Input:* at 1280×800, pause and click Cornflower's sign. Move the mouse to (1040, 290), a little below
+     Rosebank. The map rings Rosebank, and dots the whole run to it. Click.
+   - *Right:* the run that's shown is drawn, as it is when a drag from Cornflower ends at that point. Or else
+     no run is shown there.
+   - *Seen:* no run and no message, and Cornflower is no longer chosen.
+
+### For the owner to decide
+
+- **Should a boat at anchor get a turn?** It isn't proved that a boat ever moves, and bug 1 isn't the only
+  long wait. In the traffic alone, I retired the first seven boats at the opening. Once they'd gone, I drew
+  runs in turn from Poppy Landing to Cornflower and from Port Amber to Chalk Bluff, seven of each. Kit had
+  lain at Cornflower for 15 minutes when I stopped, at 31:33.
+- **Should a drag that's let go off the map draw a run?** Dragging away is a natural way to call one off. At
+  1280×800, a drag from Cornflower that ends on the "Bumper crop" button, at (1020, 60), puts a boat on a
+  run to Rosebank. Undo doesn't cover runs.
+
+### What else I tried
+
+- Rivers in which many boats share a few runs, without the page: over 2,000 half-hours with 14 boats on one to
+  three runs, and each of the 72 runs with all seven spare boats. None panicked. Apart from the waits above,
+  the longest in the 1,200 that had no Cornflower to Marigold run was about seven minutes.
+- Eight years with every run going to the market. Each of the seven markets can be filled, with 284 to 357.
+- Every barge's glide at the docks, for 32 minutes. None crossed land or a quay, away from its shed. About
+  one new barge in 180 appears in a raft without coming out of a shed, which does no harm.
+- Phones on their sides, a window 360 wide, a tablet, a very wide window, a window shrunk to one pixel and
+  back, printing, and the picture after the GPU is lost. Nothing broke.
+- Tab through the signs in four windows at three zooms, a held Enter on a sign, a double click on Retire, and
+  16 messages in a row. No focused sign lay under the zoom buttons, and the latest message always showed.
+- A swipe that starts on a lock's sign doesn't pan the map. That belongs with the first review's bug 1.
