@@ -495,7 +495,7 @@ test "in a Drought, Undo holds a dredged place again, and leaves an enlarged one
 // ## Whatever the watcher does
 
 // This goes by where the tows are, and knows nothing of the lanes that they hold.
-fn expect_no_collision(traffic: Traffic) {
+pub fn expect_no_collision(traffic: Traffic) {
   var taken = Set<(Site, Int)>(), anchorages = Set<(Site, Int)>()
   for index, tow in traffic.ledger.tows {
     boat = traffic.boats[index]
