@@ -52,6 +52,17 @@ top bar shows the season, its time left and the year's market, and a message ann
   two seconds, and the next raft waits for it.
 - **If the river hasn't run since you bought it,** no raft waits, and the river goes on as if you hadn't.
 
+## Taking turns
+
+- **Whoever has waited longest goes first,** of the boats whose way is clear. That's so at every fork,
+  lock, bend and dock, and at anchor. A wait counts from when the boat stopped at that spot.
+- **After ten seconds, a tow's turn is kept for her.** As soon as the water that she's bound for is free,
+  nobody who came later may take it, or start through the fork across her path. She goes when those
+  already under way are through.
+- **Until that water is free, she holds up only the tows behind her.** Others go on using the fork, so
+  taking turns can't jam the river. With all 14 boats queuing for small locks, a turn can still take
+  several minutes to come.
+
 ## The rules
 
 ### Proved
@@ -128,8 +139,8 @@ in site/src/rules and site/src/traffic. The end of this section says what that l
 - **The page.** It's only tested that a press or a drag gives the order that you meant, that the signs,
   the figures and the Undo button show what's in the records, and that the river's time keeps pace with
   your clock.
-- **Progress.** It isn't proved that a boat ever moves or retires, that a waiting barge is ever picked up
-  or sent by a good route, or that room for a crop ever appears.
+- **Progress.** It isn't proved that a boat gets her turn or retires, that a waiting barge is ever picked
+  up or sent by a good route, or that room for a crop ever appears.
 - **The map.** Nothing is proved of where things are drawn. The proofs take as given the map, the four
   sizes of a lock or a bend, and the prices of enlargements.
 - **Some crashes.** It's proved that no order and no passing of time can crash the traffic or the scene
@@ -141,6 +152,9 @@ in site/src/rules and site/src/traffic. The end of this section says what that l
 - Under random orders, no two tows share a lane or a narrow channel, even while turning, and every
   boat gets to the end of its run. That's also tried as a Drought comes and goes, where each price, and
   the room that each raft starts with, is compared with a plain model. So is each Undo.
+- Every boat gets her turn. With all 14 out, and many on the same runs, no latecomer takes the water that
+  a boat has waited ten seconds for, and none waits for ten minutes. With up to seven between Cornflower
+  and Marigold, none waits for three in an hour.
 - Buying and undoing in one pause changes nothing that any boat goes on to do.
 - There's a run between any two docks, and barges find their way by changing boats.
 - With all 14 boats under random orders, the berths of barges and towboats are on the water, and clear
@@ -199,6 +213,9 @@ in site/src/rules and site/src/traffic. The end of this section says what that l
   in. A tug may pass under a section, and with more than five boats anchored at a dock, one may brush
   over another. Steering round would need much longer stops at docks and locks, and those mustn't get
   longer.
+- **Dredging can be had for nothing,** by undoing it and buying it again every 14 seconds.
+- **A barge can wait most of an hour,** since boats take a dock's longest line of barges first.
+- **A drag that's let go over the top bar may still draw a run.**
 - **The river isn't saved.** A reload starts it afresh, in the first Spring, without your runs and
   enlargements.
 

@@ -61,3 +61,7 @@ pub fn clash(one: Lane, other: Lane, gauges: [Gauge]) -> Bool {
   are_opposite = one.from == other.to and one.to == other.from
   one.site == other.site and not (are_opposite and not one.is_sharp and gauges[one.site] == :full)
 }
+
+pub fn any_clash(these: [Lane], those: [Lane], gauges: [Gauge]) -> Bool {
+  these.any(one => those.any(other => clash(one, other, gauges)))
+}

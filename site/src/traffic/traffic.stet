@@ -26,6 +26,9 @@ const casting_off_ticks = 18
 // A shorter wait than this is only a matter of letting another tow by.
 const held_up_ticks = 80
 
+// A tow lets others slip ahead of it for this long, which keeps the forks busy.
+const patience_ticks = 200
+
 // A place takes this long to narrow, when it's held or its work is undone.
 const narrowing_ticks = 40
 
@@ -492,22 +495,41 @@ fn Traffic.move_off(edit self, index: Size) {
   }
 }
 
-// Whether no other boat holds a lane that this one needs, to move to a step of its route.
+// Whether a boat may have the lanes that it needs, to move to a step of its route.
 fn Traffic.is_clear(self, index: Size, step: Int) -> Bool {
   needed = lanes.needed(@ledger.tows[index].route, step)
-  for other in 0..@boats.size {
-    if other != index and @blocks(other, needed) { return false }
+  if @is_in_use(needed, index) { return false }
+  for other, boat in @boats {
+    has_waited_longer = boat.ticks > @boats[index].ticks
+    if has_waited_longer and lanes.any_clash(needed, @kept_for(other), @ledger.gauges) {
+      return false
+    }
   }
 
   true
 }
 
-fn Traffic.blocks(self, index: Size, needed: [Lane]) -> Bool {
-  for held in lanes.held(@ledger.tows[index], @boats[index].phase) {
-    if needed.any(lane => lanes.clash(lane, held, @ledger.gauges)) { return true }
+// At a fork a tow needs two lanes, which others could keep taking by turns, so they're kept for one
+// that has waited a while. That's only once the last of them is free. It's then waiting just for
+// tows that are under way, so those that give way to it can't be what's holding it up.
+fn Traffic.kept_for(self, index: Size) -> List<Lane> {
+  (boat, tow) = (@boats[index], @ledger.tows[index])
+  if boat.phase != :waiting or boat.ticks <= patience_ticks { return [] }
+  needed = lanes.needed(tow.route, tow.at + 1)
+  if @is_in_use(needed[needed.size - 1..], index) { [] } else { needed }
+}
+
+// Whether any other boat holds a lane that's in the way of those that this one needs.
+fn Traffic.is_in_use(self, needed: [Lane], index: Size) -> Bool {
+  for other in 0..@boats.size {
+    if other != index and @blocks(other, needed) { return true }
   }
 
   false
+}
+
+fn Traffic.blocks(self, index: Size, needed: [Lane]) -> Bool {
+  lanes.any_clash(needed, lanes.held(@ledger.tows[index], @boats[index].phase), @ledger.gauges)
 }
 
 fn Traffic.enter_next_site(edit self, index: Size) {
