@@ -103,6 +103,8 @@ pub fn delivered_in(tab: BrowserTab) -> Int? { figure_in(tab, 2) }
 
 pub fn tolls_in(tab: BrowserTab) -> Int? { figure_in(tab, 3) }
 
+pub fn boats_in(tab: BrowserTab) -> Int { tab.count(css(".boats button")) }
+
 pub fn is_water(color: TestColor) -> Bool { color.r < 90 and color.r + 30 < color.b < 170 }
 
 pub fn is_land(color: TestColor) -> Bool { color.g > color.b + 15 }
