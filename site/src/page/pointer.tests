@@ -1,6 +1,6 @@
-import test_tabs { BoundingBox, BrowserTab, css, wait }
+import test_tabs { BrowserTab, css }
 import ../looking { boats_in, open_still_map, show_all, tolls_in }
-import ../traffic/river { site_named }
+import ../traffic/river { docks, narrows, places }
 
 with test_tabs
 
@@ -28,11 +28,11 @@ fn swipe(tab: BrowserTab, from: Spot, right: F64) {
   tab.finger_up()
 }
 
-// Finger 1 moves 50 pixels left, and then finger 2 moves 50 right.
-fn spread(tab: BrowserTab, spots: [Spot], landing: [Int], lifting: [Int]) {
+// Finger 1 moves to the right by this much, and then finger 2 moves as far the other way.
+fn spread(tab: BrowserTab, spots: [Spot], right: F64, landing: [Int], lifting: [Int]) {
   for finger in landing { land(tab, spots[finger - 1], finger: finger) }
-  slide(tab, spots[0].moved(-50.0))
-  slide(tab, spots[1].moved(50.0), finger: 2)
+  slide(tab, spots[0].moved(right))
+  slide(tab, spots[1].moved(-right), finger: 2)
   for finger in lifting { tab.finger_up(finger: finger) }
 }
 
@@ -50,7 +50,7 @@ test "a pinch with a finger on Heron Bend's sign zooms in, whichever lands or li
     for landing in [[1, 2], [2, 1]] {
       for lifting in [[1, 2], [2, 1]] {
         show_all(tab)
-        spread(tab, [middle_of(left, tab), middle_of("Heron Bend", tab)], landing, lifting)
+        spread(tab, [middle_of(left, tab), middle_of("Heron Bend", tab)], -50.0, landing, lifting)
         expect_no_order(tab)
         expect tab.is_enabled("Zoom out")
       }
@@ -78,4 +78,69 @@ test "a swipe from Otter Bend's sign buys nothing, and a tap on it does" {
 
   tab.tap("Enlarge Otter Bend")
   expect tolls_in(tab) == 210
+}
+
+test "a pinch zooms and gives no order, whatever signs the fingers land on" {
+  set_time_limit(960s)
+  tab = open_still_map(each(390, 1000), 800, is_touched: true)
+  names = (docks + narrows).map(site => places[site].name)
+
+  // Each sign gets the first finger and the second, with both kinds of sign as its partner.
+  for index, name in names {
+    for step in [1, 7] {
+      show_all(tab)
+      spots = [middle_of(name, tab), middle_of(names[(index + step) % names.size], tab)]
+      outward = if spots[0].x < spots[1].x { -15.0 } else { 15.0 }
+      spread(tab, spots, outward, [1, 2], if index % 2 == 0 { [1, 2] } else { [2, 1] })
+      expect_no_order(tab)
+      expect tab.is_enabled("Zoom out")
+    }
+  }
+}
+
+test "nor does a pinch draw a run if one finger misses the map" {
+  set_time_limit(480s)
+  tab = open_still_map(390, 800, is_touched: true)
+  for elsewhere in [css(".figures"), css(".news"), "Zoom in", "Zoom out"] {
+    for is_first in [true, false] {
+      if is_first { tab.finger_down(elsewhere, 10.0, 10.0, finger: 2) }
+      land(tab, middle_of("Cornflower", tab))
+      if not is_first { tab.finger_down(elsewhere, 10.0, 10.0, finger: 2) }
+      slide(tab, middle_of("Marigold", tab))
+      for finger in [1, 2] { tab.finger_up(finger: finger) }
+      expect_no_order(tab)
+    }
+  }
+}
+
+fn drag(tab: BrowserTab, from: Spot, to: Spot) {
+  tab.point_at(css(".chart"), from.x, from.y)
+  tab.pointer_down()
+  tab.point_at(css(".chart"), to.x, to.y)
+  tab.pointer_up()
+}
+
+test "a drag from any corner of a lock's or a bend's sign only pans, even if it has nothing to sell" {
+  set_time_limit(960s)
+  name = places[narrows[each(0..7)]].name
+  sign = css(".sign", showing: name)
+  tab = open_still_map(1280, 800)
+  for tolls in [230, 130] {
+    for width in [390, 1280] {
+      tab.resize(width, 800)
+      for (right, down) in [(-0.4, -0.4), (0.4, -0.4), (-0.4, 0.4), (0.4, 0.4)] {
+        show_all(tab)
+        tab.scroll_by(sign, 0.0, -300.0)
+        (before, box) = (middle_of(name, tab), tab.bounding_box(sign))
+        from = before.moved(right * box.width, down: down * box.height)
+        inward = if from.x < F64(width) / 2.0 { 12.0 } else { -12.0 }
+        drag(tab, from, from.moved(inward))
+        expect (middle_of(name, tab).x - before.x).round() == inward
+        expect boats_in(tab) == 7 and tolls_in(tab) == tolls
+      }
+    }
+
+    show_all(tab)
+    while tab.is_visible("Enlarge {name}") { tab.click("Enlarge {name}") }
+  }
 }
