@@ -16,7 +16,8 @@ tugs pass the sections through in turns, and it's rebuilt on the far side. A day
   If the names don't all fit, arrows or the wheel bring up the rest.
 - **Buy a bumper crop** for 100 tolls. It loads for 30 seconds of the river's time, and if that comes
   to fewer than 100 barges, it goes on as room appears and stops at 100.
-- Drag, scroll or pinch to look around, and pause or speed up the river from the top bar.
+- Drag, scroll or pinch to look around, and pause or speed up the river from the top bar. A pinch may
+  start on any sign, and a drag on a lock's or a bend's. Two fingers never give an order.
 
 ```sh
 stet run      # serves it at http://127.0.0.1:8080
@@ -180,8 +181,9 @@ in site/src/rules and site/src/traffic. The end of this section says what that l
   own place and clear of the others, in each season. The season and the market can be read there, and the
   map keeps its size. Unless the map is so small that signs show only names, none covers another's quay.
 - A message covers no dock, sign or control. Only the latest shows, in the bar below the map.
-- A tap, a drag or a pinch draws just the run that was asked for. Tab reaches every tip, and what it
-  reaches is in view.
+- A tap or a drag draws just the run that was asked for. A pinch zooms from any sign, a drag pans from a
+  lock's or a bend's, and neither draws a run or buys anything.
+- Tab reaches every tip, and what it reaches is in view.
 - The picture has the water, land, docks, barges, towboats, tugs, wakes, locks, sandbars, runs and
   market where they should be, in the season's colors, and the page's figures, signs and controls work.
 

@@ -4,6 +4,7 @@ import widgets/tooltips { Tooltips }
 import ./page/bottom_bar { BottomBar }
 import ./page/game
 import ./page/map { RiverMap }
+import ./page/pointer
 import ./page/signs
 import ./page/sketch
 import ./page/top_bar { TopBar }
@@ -14,7 +15,11 @@ claim before game.enlarge(site) { signs.shows_price(site) returned true }
 claim before game.dredge(site) { signs.shows_price(site) returned true }
 
 view Page() {
-  <main class="dark" on.keydown.escape={sketch.cancel()}>
+  <main
+    class="dark"
+    on.keydown.escape={sketch.cancel()}
+    on.pointerdown={pointer.press_anywhere(event)}
+  >
     <TopBar/>
     <RiverMap/>
     <BottomBar/>

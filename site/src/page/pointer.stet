@@ -1,40 +1,72 @@
 // What the mouse and fingers do on the map. A drag from a dock draws a run, and any other pans.
+import browser
 import page
 import shading { Vec2 }
 import extra/gestures
 import ../rules/tow { Site }
 import ../scene/layout { dock_at, dock_near }
-import ../traffic/river { docks }
+import ../traffic/river { docks, narrows }
 import ./camera
 import ./game
+import ./signs
 import ./sketch
 
+type Tap = buy(Site) | choose(Site) | look
+
 var pointers = gestures.Pointers()
+
+// What the latest press will do, if it turns out to be a tap.
+var tap: Tap? = none
 
 fn on_map(event: PointerEvent) -> Vec2 { camera.lens.to_map(event.x, event.y) }
 
 // A sign keeps its size as the map shrinks, so it may reach over another dock, or another sign.
-fn sign_under(event: PointerEvent) -> Site? {
+fn dock_sign_under(event: PointerEvent) -> Site? {
   docks.last_where(dock => {
     sign = page.rect("#dock-{dock}") else return false
     0.0 <= event.client_x - sign.x <= sign.width and 0.0 <= event.client_y - sign.y <= sign.height
   })
 }
 
+// These lie over the docks' signs. The browser's own aim is kinder to a finger that just misses.
+fn narrows_sign_under(event: PointerEvent) -> Site? {
+  target = try browser.event_of(event.handle)?.target?.as<Element>()
+  narrows.first_where(site => target.closest("#narrows-{site}") is not none)
+}
+
 fn aim(event: PointerEvent) {
   if sketch.start is none { return }
-  sketch.point_at(on_map(event), sign_under(event) else dock_near(on_map(event)))
+  sketch.point_at(on_map(event), dock_sign_under(event) else dock_near(on_map(event)))
 }
 
 pub fn press(event: PointerEvent) {
   if event.button != 0 { return }
-  dock = sign_under(event) else dock_at(on_map(event))
   @pointers.press(event)
-  if @pointers.count() > 1 {
-    sketch.forget_press()
-  } else if dock is some(chosen) {
-    sketch.press(chosen)
+  if @pointers.count() > 1 { return forget_press() }
+  sign = narrows_sign_under(event)
+  dock = dock_sign_under(event) else dock_at(on_map(event))
+  @tap = tap_on(sign, dock)
+  if sign is none and dock is some(from) { sketch.press(from) }
+}
+
+fn tap_on(sign: Site?, dock: Site?) -> Tap {
+  if sign is some(site) and signs.offer_at(game.world.company, site) is not none {
+    return :buy(site)
   }
+
+  :choose(dock else return :look)
+}
+
+// Two fingers on the screen give no order, even if one has missed the map.
+pub fn press_anywhere(event: PointerEvent) {
+  if browser.event_of(event.handle)?.as<browser.PointerEvent>()?.is_primary == false {
+    forget_press()
+  }
+}
+
+fn forget_press() {
+  @tap = none
+  sketch.forget_press()
 }
 
 pub fn move(event: PointerEvent) {
@@ -47,14 +79,27 @@ pub fn move(event: PointerEvent) {
 }
 
 pub fn lift(event: PointerEvent) {
-  is_tap = @pointers.lift(event)
-  if sketch.is_pressing {
-    if not is_tap { aim(event) }
-    sketch.release(is_tap)
-  } else if is_tap {
-    sketch.cancel()
-    if game.world.towboat_near(on_map(event)) is some(name) { camera.follow(name) }
+  if not @pointers.lift(event) {
+    @tap = none
+    if sketch.is_pressing {
+      aim(event)
+      sketch.end_drag()
+    }
   }
+
+  match @tap else return {
+    :buy(_) => {}
+    :choose(dock) => sketch.choose(dock)
+    :look => {
+      sketch.cancel()
+      if game.world.towboat_near(on_map(event)) is some(name) { camera.follow(name) }
+    }
+  }
+}
+
+// Tolls are spent only if the browser takes the tap for a click, as it would on any button.
+pub fn click(event: PointerEvent) {
+  if event.click_count > 0 and @tap.take() is some(:buy(site)) { signs.press(site) }
 }
 
 pub fn cancel(event: PointerEvent) {

@@ -1,4 +1,5 @@
-// The signs that stand beside the docks, locks and bends.
+// The signs that stand beside the docks, locks and bends. The map follows the pointer, so the only
+// click that a sign acts on is the keyboard's.
 import browser
 import icons { Icon }
 import page
@@ -20,7 +21,6 @@ pub view DockSign(dock: Site) {
   live is_market = game.world.company.calendar.open_market() == dock
 
   <Signpost site={dock}>
-    // The map follows the pointer, so the only click to act on here is the keyboard's.
     <button
       class="plain sign"
       class.market={@is_market}
@@ -41,9 +41,9 @@ pub view DockSign(dock: Site) {
 }
 
 // What a press on a lock's or a bend's sign buys.
-data Offer { verb: Text, symbol: Text, cost: Int, tip: Text }
+pub data Offer { verb: Text, symbol: Text, cost: Int, tip: Text }
 
-fn offer_at(company: Company, site: Site) -> Offer? {
+pub fn offer_at(company: Company, site: Site) -> Offer? {
   works = company.traffic.works
   built = works.built[site]
   if works.is_held(site) {
@@ -78,8 +78,7 @@ pub view NarrowsSign(site: Site) {
         id="narrows-{site}"
         aria-label="{offer.verb} {name}"
         data-tip={offer.tip}
-        on.pointerdown={event.stop_propagation()}
-        on.click={press(site, @is_held)}
+        on.click={if event.click_count == 0 { press(site) }}
       >
         <em>{name}</em>
         <small>
@@ -93,15 +92,17 @@ pub view NarrowsSign(site: Site) {
         }
       </button>
     } else {
-      <p class="sign"><em>{name}</em><small>"{size_of(@gauge)} each way"</small></p>
+      <p class="sign" id="narrows-{site}">
+        <em>{name}</em><small>"{size_of(@gauge)} each way"</small>
+      </p>
     }
   </Signpost>
 }
 
-fn press(site: Site, is_held: Bool) {
+pub fn press(site: Site) {
   if not shows_price(site) {
     camera.close_in(foot_of(site))
-  } else if is_held {
+  } else if game.world.company.traffic.works.is_held(site) {
     game.dredge(site)
   } else {
     game.enlarge(site)

@@ -19,6 +19,7 @@ var pressed: Site? = none
 pub live is_pressing = @pressed is not none
 
 pub fn choose(dock: Site) {
+  @pressed = none
   if @start is some(from) and from != dock {
     game.draw_run(from, dock)
     cancel()
@@ -39,11 +40,10 @@ pub fn point_at(at: Vec2, dock: Site?) {
   if @is_pressing and dock != @pressed { @start = @pressed }
 }
 
-// After a tap the dock stays chosen. A drag makes a run only if it ends on another dock.
-pub fn release(is_tap: Bool) {
-  @pressed = none
+// A drag makes a run only if it ends on another dock.
+pub fn end_drag() {
   if @target is some(dock) { choose(dock) }
-  if not is_tap { cancel() }
+  cancel()
 }
 
 // The press has turned out to be part of a pinch, so it chooses nothing.
