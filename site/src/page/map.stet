@@ -21,7 +21,6 @@ pub view RiverMap() {
       on.pointermove={pointer.move(event)}
       on.pointerup={pointer.lift(event)}
       on.pointercancel={pointer.cancel(event)}
-      on.click={pointer.click(event)}
       on.focusin={show_focused_sign()}
       on.wheel.prevent={camera.move(gestures.wheel(event, always_zooms: true))}
     >

@@ -18,6 +18,9 @@ var pointers = gestures.Pointers()
 // What the latest press will do, if it turns out to be a tap.
 var tap: Tap? = none
 
+// The browser sends a sign a click even after a drag that has carried the sign along.
+pub fn was_tap_on(site: Site) -> Bool { @tap == :buy(site) }
+
 fn on_map(event: PointerEvent) -> Vec2 { camera.lens.to_map(event.x, event.y) }
 
 // A sign keeps its size as the map shrinks, so it may reach over another dock, or another sign.
@@ -88,18 +91,13 @@ pub fn lift(event: PointerEvent) {
   }
 
   match @tap else return {
-    :buy(_) => {}
+    :buy(_) => {}  // The sign's click follows.
     :choose(dock) => sketch.choose(dock)
     :look => {
       sketch.cancel()
       if game.world.towboat_near(on_map(event)) is some(name) { camera.follow(name) }
     }
   }
-}
-
-// Tolls are spent only if the browser takes the tap for a click, as it would on any button.
-pub fn click(event: PointerEvent) {
-  if event.click_count > 0 and @tap.take() is some(:buy(site)) { signs.press(site) }
 }
 
 pub fn cancel(event: PointerEvent) {

@@ -1,5 +1,4 @@
-// The signs that stand beside the docks, locks and bends. The map follows the pointer, so the only
-// click that a sign acts on is the keyboard's.
+// The signs that stand beside the docks, locks and bends.
 import browser
 import icons { Icon }
 import page
@@ -13,6 +12,7 @@ import ../traffic/river { is_dock, places }
 import ../traffic/works { held_gauge }
 import ./camera
 import ./game
+import ./pointer
 import ./sketch
 
 pub view DockSign(dock: Site) {
@@ -21,6 +21,7 @@ pub view DockSign(dock: Site) {
   live is_market = game.world.company.calendar.open_market() == dock
 
   <Signpost site={dock}>
+    // The map follows the pointer, so the only click to act on here is the keyboard's.
     <button
       class="plain sign"
       class.market={@is_market}
@@ -72,13 +73,16 @@ pub view NarrowsSign(site: Site) {
 
   <Signpost site={site}>
     if @offer is some(offer) {
+      // The map hears its presses too. The empty handlers keep the map from taking its click.
       <button
         class="plain sign"
         class.held={@is_held}
         id="narrows-{site}"
         aria-label="{offer.verb} {name}"
         data-tip={offer.tip}
-        on.click={if event.click_count == 0 { press(site) }}
+        on.pointerdown={}
+        on.pointermove={}
+        on.click={if event.click_count == 0 or pointer.was_tap_on(site) { press(site) }}
       >
         <em>{name}</em>
         <small>
@@ -99,7 +103,7 @@ pub view NarrowsSign(site: Site) {
   </Signpost>
 }
 
-pub fn press(site: Site) {
+fn press(site: Site) {
   if not shows_price(site) {
     camera.close_in(foot_of(site))
   } else if game.world.company.traffic.works.is_held(site) {
