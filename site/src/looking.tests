@@ -50,6 +50,20 @@ pub fn run_for(tab: BrowserTab, seconds: Int) {
   tab.press_in("Pause", "enter")
 }
 
+pub fn run_at_normal_pace(tab: BrowserTab, time: Duration) {
+  tab.set_frame_rate(10)
+  tab.click("1×")
+  wait(time)
+  tab.click("Pause")
+}
+
+// Runs a page that was paused at the opening, by when it had had a tenth of a second.
+pub fn run_until(tab: BrowserTab, seconds: Int) {
+  fast = (seconds - 1) / 3 * 3
+  run_for(tab, fast)
+  run_at_normal_pace(tab, Duration.from_ms((seconds - fast) * 1000 - 100))
+}
+
 // Makes each lock and bend one size larger if the tolls allow, this many times, a minute apart. The
 // river has to be paused, and its signs must show their prices.
 pub fn enlarge_each_minute(tab: BrowserTab, minutes: Int) {

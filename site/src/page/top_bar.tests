@@ -1,7 +1,7 @@
 import test_tabs { BrowserTab, css, wait }
 import ../looking {
   RiverWindow, draw_still, is_land, is_shade_of, is_water, is_within, open_river, open_still_map,
-  run_for, show_all, tolls_in,
+  run_at_normal_pace, run_for, run_until, show_all, tolls_in,
 }
 import ../scene/course { site_pose }
 import ../traffic/river { site_named }
@@ -19,20 +19,6 @@ fn sign_of(tab: BrowserTab, name: Str) -> Text {
 
 fn press_sign(tab: BrowserTab, name: Str, times: Int = 1) {
   for _ in 0..times { tab.click(css("#narrows-{site_named(name)}")) }
-}
-
-fn run_at_normal_pace(tab: BrowserTab, time: Duration) {
-  tab.set_frame_rate(10)
-  tab.click("1×")
-  wait(time)
-  tab.click("Pause")
-}
-
-// Runs a page that was paused at the opening, by when it had had a tenth of a second.
-fn run_until(tab: BrowserTab, seconds: Int) {
-  fast = (seconds - 1) / 3 * 3
-  run_for(tab, fast)
-  run_at_normal_pace(tab, Duration.from_ms((seconds - fast) * 1000 - 100))
 }
 
 // Whether Otter Bend's channel reaches this far from midstream, after two seconds more.
