@@ -1,5 +1,5 @@
 import test_tabs { BrowserTab, css, role, wait }
-import ../looking { open_still_map, run_for, run_until, tolls_in }
+import ../looking { open_still_map, run_for, run_until }
 
 with test_tabs
 
@@ -48,4 +48,57 @@ test "as a Drought comes or goes, Otter Bend's tip changes with its offer or goe
   tab.click("Pause")
   rest_on(sign_of("Otter Bend"), pointing, tab)
   expect tips_in(tab) == [enlargement]
+}
+
+// Nothing is pressed, since that would hide the tip anyway.
+fn expect_tip_to_keep_up(owner: Str, tab: BrowserTab) {
+  rest_on(owner, :mouse, tab)
+  first = tips_in(tab)
+  expect first.size == 1
+  for _ in 0..20 {
+    wait(250ms)
+    current = if tab.count(owner) == 1 { tab.attribute(owner, "data-tip") } else { none }
+    expect tips_in(tab).all(tip => tip == current)
+    if current == first[0] { expect tips_in(tab) == first }
+  }
+}
+
+// These are the other tips that a season changes. The full-size place has one only in a Drought.
+test "a tip shows just what its control has to say now, and stays for as long as that's the same" {
+  set_time_limit(1920s)
+  (enlargements, in_harvest, in_drought) = each(
+    (1, sign_of("Otter Bend"), sign_of("Otter Bend")),
+    (3, css(".year .market"), sign_of("Otter Bend")),
+    (3, css(".crop"), css(".year .market")),
+  )
+  tab = open_still_map(1280, 800)
+  for _ in 0..enlargements { tab.click("Enlarge Otter Bend") }
+  run_until(tab, 477)
+  expect_tip_to_keep_up(in_harvest, tab)
+  run_through_season(tab)
+  expect_tip_to_keep_up(in_drought, tab)
+  expect tab.is_visible("Spring")
+}
+
+test "a press that's held while its sign's offer changes buys nothing, and the next one does" {
+  set_time_limit(1920s)
+  tab = open_still_map(1280, 800)
+  for _ in 0..2 { tab.click("Enlarge Otter Bend") }
+  run_until(tab, 477)
+  tab.click("1×")
+  tab.hover("Enlarge Otter Bend")
+  tab.pointer_down()
+  wait(6s)
+  tab.pointer_up()
+  expect tab.is_visible("Dredge Otter Bend") and not tab.is_visible(css(".undo"))
+
+  run_through_season(tab)
+  tab.click("1×")
+  tab.focus("Dredge Otter Bend")
+  tab.key_down("space")
+  wait(6s)
+  tab.key_up("space")
+  expect tab.is_visible("Enlarge Otter Bend") and not tab.is_visible(css(".undo"))
+  tab.press("space")
+  expect tab.texts(css(".undo")) == ["Undo Otter Bend 50 tolls"]
 }
