@@ -8,7 +8,8 @@ tugs pass the sections through in turns, and it's rebuilt on the far side. A day
 - **Draw a run** by dragging from one dock to another, or by choosing one and then the other. One of
   your 14 towboats takes it, and calls at each dock on the way. Barges change boats where runs meet.
 - **Enlarge a lock or a bend** by pressing its sign. That costs tolls, and each delivery earns one.
-  If the sign's price is hidden, the press buys nothing, and zooms in until it shows.
+  If the sign's price is hidden, the press buys nothing, and zooms in until it shows. Nor does it buy
+  anything if the offer changes before you let go.
   With good runs and large locks, the waiting fleets shrink by a third by the second Spring's end.
 - **Undo** an enlargement or a dredging with the button in the top bar, which shows the place and what
   you paid. In a narrow window it takes the title's place.
@@ -183,7 +184,8 @@ in site/src/rules and site/src/traffic. The end of this section says what that l
 - A message covers no dock, sign or control. Only the latest shows, in the bar below the map.
 - A tap or a drag draws just the run that was asked for. A pinch zooms from any sign, a drag pans from a
   lock's or a bend's, and neither draws a run or buys anything.
-- Tab reaches every tip, and what it reaches is in view.
+- Tab reaches every tip, and what it reaches is in view. A tip goes as soon as its words are out of date,
+  and a press that's held while a sign's offer changes buys nothing.
 - The picture has the water, land, docks, barges, towboats, tugs, wakes, locks, sandbars, runs and
   market where they should be, in the season's colors, and the page's figures, signs and controls work.
 

@@ -1,12 +1,12 @@
 // The page: a map of the river, between two bars.
 import widgets/toasts { ToastList }
-import widgets/tooltips { Tooltips }
 import ./page/bottom_bar { BottomBar }
 import ./page/game
 import ./page/map { RiverMap }
 import ./page/pointer
 import ./page/signs
 import ./page/sketch
+import ./page/tips { Tips }
 import ./page/top_bar { TopBar }
 
 // Whatever control asks for it, nothing is enlarged or dredged unless its price has been found on
@@ -24,6 +24,6 @@ view Page() {
     <RiverMap/>
     <BottomBar/>
     <ToastList/>
-    <Tooltips/>
+    <Tips/>
   </main>
 }

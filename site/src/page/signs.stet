@@ -69,20 +69,29 @@ pub view NarrowsSign(site: Site) {
   live queue = game.world.company.traffic.queue_at(site)
   live tolls = game.world.company.tolls()
 
+  // What was on offer as a pointer or a key went down. The click may come only as that's let go.
+  var pressed_offer: Offer? = none
+
+  fn click(event: PointerEvent) {
+    has_changed = @pressed_offer.take() is some(pressed) and pressed != @offer
+    if not has_changed and (event.click_count == 0 or pointer.was_tap_on(site)) { press(site) }
+  }
+
   name = places[site].name
 
   <Signpost site={site}>
     if @offer is some(offer) {
-      // The map hears its presses too. The empty handlers keep the map from taking its click.
+      // The map hears its presses too. With both pointer handlers, it keeps its own click.
       <button
         class="plain sign"
         class.held={@is_held}
         id="narrows-{site}"
         aria-label="{offer.verb} {name}"
         data-tip={offer.tip}
-        on.pointerdown={}
+        on.keydown={if not event.repeat { @pressed_offer = offer }}
+        on.pointerdown={@pressed_offer = offer}
         on.pointermove={}
-        on.click={if event.click_count == 0 or pointer.was_tap_on(site) { press(site) }}
+        on.click={click(event)}
       >
         <em>{name}</em>
         <small>
