@@ -1,6 +1,9 @@
+import shading { Vec2 }
 import test_tabs { BrowserTab, css }
-import ../looking { boats_in, open_still_map, show_all, tolls_in }
-import ../traffic/river { docks, narrows, places }
+import ../looking { RiverWindow, boats_in, open_river, open_still_map, show_all, tolls_in }
+import ../scene/berths { raft_berths }
+import ../scene/layout { mooring }
+import ../traffic/river { docks, narrows, places, site_named }
 
 with test_tabs
 
@@ -146,4 +149,65 @@ test "a drag from any corner of a lock's or a bend's sign only pans, even if it 
     show_all(tab)
     while tab.is_visible("Enlarge {name}") { tab.click("Enlarge {name}") }
   }
+}
+
+// ## Tows beside docks
+
+const chalk_bluff = site_named("Chalk Bluff")
+
+fn spot_of(at: Vec2, window: RiverWindow) -> Spot {
+  (x, y) = window.lens.to_canvas(at)
+  Spot { x, y }
+}
+
+fn click_at(tab: BrowserTab, spot: Spot, is_touched: Bool = false) {
+  if is_touched { swipe(tab, spot, 0.0) } else { drag(tab, spot, spot) }
+}
+
+fn followed_in(tab: BrowserTab) -> List<Text> { tab.texts(css(".boats [aria-pressed='true']")) }
+
+fn chosen_in(tab: BrowserTab) -> List<Text> { tab.texts(css(".sign[aria-pressed='true'] strong")) }
+
+// It's paused at 0:05, when Greta is at Chalk Bluff. The spot is the middle of her raft.
+fn find_greta(is_touched: Bool = false) -> (RiverWindow, Spot) {
+  var window = open_river(width: 1280, height: 800, is_touched: is_touched)
+  window.skip_frames(49)
+  window.tab.click("Pause")
+  traffic = window.world.company.traffic
+  berths = raft_berths(traffic, traffic.find_boat("Greta") else never)
+  var middle = Vec2.zero()
+  for berth in berths { middle += berth.pose.at / F32(berths.size) }
+  spot = spot_of(middle, window)
+  (window, spot)
+}
+
+test "a click or a tap on Greta's raft at Chalk Bluff rides with her, and one on its barges chooses it" {
+  set_time_limit(480s)
+  is_touched = each(false, true)
+  (window, raft) = find_greta(is_touched: is_touched)
+  tab = window.tab
+  moored = spot_of(mooring(chalk_bluff, site_named("Port Amber"), 0).at, window)
+  click_at(tab, moored, is_touched: is_touched)
+  expect chosen_in(tab) == ["Chalk Bluff"] and followed_in(tab) == []
+
+  // It makes no difference that this very dock was chosen.
+  for _ in 0..2 {
+    click_at(tab, raft, is_touched: is_touched)
+    expect followed_in(tab) == ["Greta"] and chosen_in(tab) == [] and boats_in(tab) == 7
+    tab.click("Follow Greta")
+  }
+}
+
+test "her raft still stands for the dock, at the start of a drag or once another dock is chosen" {
+  set_time_limit(480s)
+  (window, raft) = find_greta()
+  tab = window.tab
+  drag(tab, raft, middle_of("Marigold", tab))
+  tab.click("Marigold")
+  click_at(tab, raft)
+  for name in ["Hattie", "Ida"] {
+    expect tab.attribute("Follow {name}", "data-tip") == "Chalk Bluff to Marigold"
+  }
+
+  expect boats_in(tab) == 9 and followed_in(tab) == [] and chosen_in(tab) == []
 }
