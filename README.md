@@ -14,7 +14,8 @@ tugs pass the sections through in turns, and it's rebuilt on the far side. A day
 - **Undo** an enlargement or a dredging with the button in the top bar, which shows the place and what
   you paid. In a narrow window it takes the title's place.
 - **Ride along** with a tow by pressing it, or its name below the map. You can retire it there too.
-  If the names don't all fit, arrows or the wheel bring up the rest.
+  If the names don't all fit, arrows or the wheel bring up the rest. Beside a dock, a drag from a tow still
+  draws a run, and once another dock is chosen, a press on the tow finishes that run.
 - **Buy a bumper crop** for 100 tolls. It loads for 30 seconds of the river's time, and if that comes
   to fewer than 100 barges, it goes on as room appears and stops at 100.
 - Drag, scroll or pinch to look around, and pause or speed up the river from the top bar. A pinch may
@@ -184,6 +185,8 @@ in site/src/rules and site/src/traffic. The end of this section says what that l
 - A message covers no dock, sign or control. Only the latest shows, in the bar below the map.
 - A tap or a drag draws just the run that was asked for. A pinch zooms from any sign, a drag pans from a
   lock's or a bend's, and neither draws a run or buys anything.
+- A press on a tow rides along with her, beside a dock too. One on the dock's sign, quay or moorings
+  chooses the dock.
 - Tab reaches every tip, and what it reaches is in view. A tip goes as soon as its words are out of date,
   and a press that's held while a sign's offer changes buys nothing.
 - The picture has the water, land, docks, barges, towboats, tugs, wakes, locks, sandbars, runs and

@@ -4,14 +4,14 @@ import page
 import shading { Vec2 }
 import extra/gestures
 import ../rules/tow { Site }
-import ../scene/layout { dock_at, dock_near }
+import ../scene/layout { dock_at, dock_near, is_in_basin }
 import ../traffic/river { docks, narrows }
 import ./camera
 import ./game
 import ./signs
 import ./sketch
 
-type Tap = buy(Site) | choose(Site) | look
+type Tap = buy(Site) | choose(Site) | ride(Text) | call_off
 
 var pointers = gestures.Pointers()
 
@@ -48,16 +48,25 @@ pub fn press(event: PointerEvent) {
   if @pointers.count() > 1 { return forget_press() }
   sign = narrows_sign_under(event)
   dock = dock_sign_under(event) else dock_at(on_map(event))
-  @tap = tap_on(sign, dock)
+  @tap = tap_at(event, sign, dock)
   if sign is none and dock is some(from) { sketch.press(from) }
 }
 
-fn tap_on(sign: Site?, dock: Site?) -> Tap {
+fn tap_at(event: PointerEvent, sign: Site?, dock: Site?) -> Tap {
   if sign is some(site) and signs.offer_at(game.world.company, site) is not none {
     return :buy(site)
   }
 
-  :choose(dock else return :look)
+  tow = game.world.towboat_near(on_map(event))
+  if dock is some(near) and (tow is none or comes_before_tows(near, event)) { return :choose(near) }
+  :ride(tow else return :call_off)
+}
+
+// A dock's own parts do, and so does all that's near it when a run is waiting for its second dock.
+fn comes_before_tows(dock: Site, event: PointerEvent) -> Bool {
+  dock_sign_under(event) == dock
+    or is_in_basin(dock, on_map(event))
+    or (sketch.start is some(from) and from != dock)
 }
 
 // Two fingers on the screen give no order, even if one has missed the map.
@@ -93,9 +102,10 @@ pub fn lift(event: PointerEvent) {
   match @tap else return {
     :buy(_) => {}  // The sign's click follows.
     :choose(dock) => sketch.choose(dock)
-    :look => {
+    :call_off => sketch.cancel()
+    :ride(name) => {
       sketch.cancel()
-      if game.world.towboat_near(on_map(event)) is some(name) { camera.follow(name) }
+      camera.follow(name)
     }
   }
 }

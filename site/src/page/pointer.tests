@@ -1,9 +1,9 @@
 import shading { Vec2 }
 import test_tabs { BoundingBox, BrowserTab, css }
-import ../draw/docks as dock_shapes
 import ../looking { RiverWindow, boats_in, open_river, open_still_map, show_all, tolls_in }
+import ../rules/tow { Site }
 import ../scene/berths { raft_berths }
-import ../scene/layout { dock_at, dock_center, mooring }
+import ../scene/layout { beside, dock_at, dock_center, mooring }
 import ../traffic/river { docks, narrows, places, site_named }
 
 with test_tabs
@@ -219,52 +219,53 @@ fn is_under_sign(spot: Spot, tab: BrowserTab) -> Bool {
   tab.bounding_boxes(css(".sign")).any(sign => sign.overlaps(point))
 }
 
-// Presses each tow that's at a dock on her towboat and on the barges at her raft's sides, and then
-// that dock's quay and its outermost moorings. Returns how many tows there were.
-fn expect_presses_to_hit_what_is_drawn(window: RiverWindow) -> Int {
+// Presses a tow on her towboat, and on the barges that are nearest to the dock and farthest from
+// it.
+fn expect_presses_to_ride(index: Size, dock: Site, window: RiverWindow) {
   (tab, traffic) = (window.tab, window.world.company.traffic)
-  var count = 0
-  for index, boat in traffic.boats {
-    towboat = window.world.scene.towboats.get(boat.name) else panic("every boat is drawn")
-    dock = dock_at(towboat.pose.at) else continue
-    count += 1
-    barges = raft_berths(traffic, index)
-      .map(berth => berth.pose.at)
-      .sorted_by(at => (at - dock_center(dock)).length().to_int_clamped(0, 999))
-    for at in [barges.first(), barges.last(), towboat.pose.at].filter_map(at => at) {
-      if is_under_sign(spot_of(at, window), tab) { continue }
-      click_at(tab, spot_of(at, window))
-      expect followed_in(tab) == [boat.name] and chosen_in(tab) == []
-      tab.click("Follow {boat.name}")
-    }
-
-    moorings = docks.filter(other => other != dock).map(other => mooring(dock, other, 9).at)
-    for at in [moorings[1], moorings[4]] + dock_shapes.quay(dock)[..2].map(arm => arm.pose.at) {
-      click_at(tab, spot_of(at, window))
-      expect chosen_in(tab) == [places[dock].name] and followed_in(tab) == []
-      tab.press_in(css("canvas"), "escape")
-    }
+  name = traffic.boats[index].name
+  barges = raft_berths(traffic, index)
+    .map(berth => berth.pose.at)
+    .sorted_by(at => (at - dock_center(dock)).length().to_int_clamped(0, 999))
+  for at in [barges.first(), barges.last(), towboat_at(index, window)].filter_map(at => at) {
+    if is_under_sign(spot_of(at, window), tab) { continue }
+    click_at(tab, spot_of(at, window))
+    expect followed_in(tab) == [name] and chosen_in(tab) == []
+    tab.click("Follow {name}")
   }
+}
 
-  count
+fn towboat_at(index: Size, window: RiverWindow) -> Vec2? {
+  window.world.scene.towboats.get(window.world.company.traffic.boats[index].name)?.pose.at
+}
+
+// These are the moorings and the ends of the quay that are nearest to the river.
+fn expect_presses_to_choose(dock: Site, window: RiverWindow) {
+  moorings = docks.filter(other => other != dock).map(other => mooring(dock, other, 9).at)
+  ends = [F32(-71), 71].map(upstream => beside(dock, upstream, 62).at)
+  for at in moorings[3..5] + ends {
+    click_at(window.tab, spot_of(at, window))
+    expect chosen_in(window.tab) == [places[dock].name] and followed_in(window.tab) == []
+    window.tab.press_in(css("canvas"), "escape")
+  }
 }
 
 test "at any dock, a press on a tow rides with her, and one on the quay or a mooring chooses the dock" {
   set_time_limit(960s)
-  var window = open_river(width: 1280, height: 800), count = 0
-
-  // Two of these lie at anchor for a while.
-  for _ in 0..3 {
-    window.tab.drag("Cornflower", "Marigold")
-    _ = window.world.company.draw_run(site_named("Cornflower"), site_named("Marigold"))
+  var window = open_river(width: 1280, height: 800), untried = copy docks
+  window.tab.drag("Cornflower", "Marigold")
+  _ = window.world.company.draw_run(site_named("Cornflower"), site_named("Marigold"))
+  for _ in 0..300 {
+    if untried.is_empty() { break }
+    window.skip_frames(10)
+    for index in 0..8 {
+      dock = dock_at(towboat_at(index, window) else continue) else continue
+      if not untried.has(dock) { continue }
+      untried.retain(other => other != dock)
+      expect_presses_to_ride(index, dock, window)
+      expect_presses_to_choose(dock, window)
+    }
   }
 
-  for _ in 0..4 {
-    window.skip_frames(60)
-    window.tab.click("Pause")
-    count += expect_presses_to_hit_what_is_drawn(window)
-    window.tab.click("1×")
-  }
-
-  expect count >= 10
+  expect untried == []
 }

@@ -10,7 +10,7 @@ import ../traffic/orders { DockNumber, Order, obey }
 import ../traffic/river { narrows }
 import ./course { site_pose }
 import ./formation { boat_pose }
-import ./layout { barge_length, barge_width, boat_length }
+import ./layout { barge_length, barge_width, boat_length, is_in_basin }
 
 fn expect_afloat(points: [Vec2], pools: [Pool]) {
   aground = points.filter(at => not pools.any(pool => pool.is_within(-4, at)))
@@ -135,8 +135,14 @@ fn run_and_check(edit company: Company, looks: Int) {
     expect_one_berth_each(traffic)
     expect_afloat(hulls.map(hull => hull.pose.at), pools)
     expect_clear_of(works, hulls.map(hull => hull.pose.at))
+
+    // A press in a basin chooses its dock, so that has every moored barge, and no tow.
+    expect moored.all(berth => is_in_a_basin(berth.pose.at))
+    expect not hulls.any(hull => is_in_a_basin(hull.pose.at))
   }
 }
+
+fn is_in_a_basin(at: Vec2) -> Bool { layout.dock_at(at) is some(dock) and is_in_basin(dock, at) }
 
 data Run { from: DockNumber, to: DockNumber } where from != to
 

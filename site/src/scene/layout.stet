@@ -82,6 +82,13 @@ pub fn anchorage(dock: Site, number: Int) -> Vec2 {
 // Barges move about a dock along an aisle, between the moorings and the passing tows.
 const aisle_distance: F32 = 59
 
+// This takes in the moorings, the shed and the quay round them. Tows stay on the river's side of it.
+pub fn is_in_basin(dock: Site, point: Vec2) -> Bool {
+  offset = site_pose(dock).offset_of(point)
+  out = if places[dock].bank == :right { offset.y } else { -offset.y }
+  out >= aisle_distance and (offset.x - 8).abs() <= basin_length / 2 + 19
+}
+
 pub fn tier_mouth(dock: Site, bound_for: Site) -> Pose {
   beside(dock, tier_offset(dock, bound_for), aisle_distance)
 }
