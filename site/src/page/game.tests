@@ -1,5 +1,5 @@
 import test_tabs { BoundingBox, BrowserTab, css, wait }
-import ../looking { is_within, open_still_map, run_for, show_all }
+import ../looking { is_within, open_still_map, run_for, run_until, show_all }
 import ../scene/layout { dock_center, dock_radius }
 import ../traffic/river { docks, site_named }
 import ./lens { Lens }
@@ -94,4 +94,29 @@ test "nor does the longest message, with or without a button to retire a boat" {
       "Devil's Elbow is enlarged, but the Drought holds it to 3×3 until it's dredged.",
     )
   }
+}
+
+// ## What a message says, and for how long
+
+fn messages_in(tab: BrowserTab) -> List<Text> { tab.texts(css(".toast > span")) }
+
+fn sign_of(name: Str) -> Text { css("#narrows-{site_named(name)}") }
+
+fn held_message(name: Str) -> Text {
+  "{name} is enlarged, but the Drought holds it to 3×3 until it's dredged."
+}
+
+test "no message comes back from behind Undo's, and Mill Lock isn't said to be held once it's dredged" {
+  set_time_limit(1920s)
+  tab = open_still_map(1280, 800)
+  run_until(tab, 483)
+  expect tab.is_visible("Drought: locks and bends take no more than 3×3 until they're dredged.")
+  for _ in 0..2 { tab.click(sign_of("Mill Lock")) }
+  tab.click(css(".undo"))
+  tab.click("Dismiss")
+  expect messages_in(tab) == []
+  tab.click(sign_of("Mill Lock"))
+  expect messages_in(tab) == [held_message("Mill Lock")]
+  tab.click(sign_of("Mill Lock"))
+  expect tab.has_text("Enlarge Mill Lock", "5×3") and messages_in(tab) == []
 }
