@@ -1,7 +1,10 @@
+import random
 import test_tabs { BoundingBox, BrowserTab, css, wait }
-import ../looking { is_within, open_still_map, run_for, run_until, show_all }
+import ../looking {
+  is_within, open_still_map, run_at_normal_pace, run_for, run_until, show_all, tolls_in,
+}
 import ../scene/layout { dock_center, dock_radius }
-import ../traffic/river { docks, site_named }
+import ../traffic/river { docks, narrows, places, site_named }
 import ./lens { Lens }
 
 with test_tabs
@@ -119,4 +122,76 @@ test "no message comes back from behind Undo's, and Mill Lock isn't said to be h
   expect messages_in(tab) == [held_message("Mill Lock")]
   tab.click(sign_of("Mill Lock"))
   expect tab.has_text("Enlarge Mill Lock", "5×3") and messages_in(tab) == []
+}
+
+// This goes by the rest of the page. `asked` is the price on the last control that was pressed.
+fn expect_true(message: Str, asked: Int, tab: BrowserTab) {
+  if message.strip_prefix("You need ") is some(rest) {
+    expect rest.cut(' ').0.to_int() == asked - (tolls_in(tab) else never)
+    expect asked > (tolls_in(tab) else never)
+  } else if message.cut_text(" is enlarged, but") is (name, some(_)) {
+    expect tab.is_visible("Dredge {name}")
+  } else if message.contains(" is undone") {
+    expect not tab.texts(css(".undo em")).any(name => message.starts_with(name.trim()))
+  }
+}
+
+type Step = press_sign | press_another_sign | undo | buy_crop | close | run
+
+test "whatever is pressed, a message is true of its size or price, and none ever comes back" {
+  set_time_limit(1920s)
+  tab = open_still_map(1280, 800)
+  if each(false, true) { run_until(tab, 483) }
+  var rng = random.new(1), site = narrows[0], asked = 0, seen = Set<Text>()
+  for _ in 0..120 {
+    before = messages_in(tab)
+    step = rng.choice(Step.all) else never
+    if step == :press_another_sign { site = rng.choice(narrows) else never }
+    match step {
+      :press_sign | :press_another_sign => {
+        asked = (tab.texts(css("#price-{site}")).first() else continue).to_int() else never
+        tab.click(sign_of(places[site].name))
+      }
+      :undo => if tab.is_visible(css(".undo")) { tab.click(css(".undo")) }
+      :buy_crop => {
+        asked = 100
+        tab.click("Bumper crop")
+      }
+      :close => if not before.is_empty() {
+        tab.click("Dismiss")
+        expect messages_in(tab) == []
+      }
+      :run => run_at_normal_pace(tab, 1s)
+    }
+
+    for message in messages_in(tab) {
+      expect_true(message, asked, tab)
+      seen.add(message)
+    }
+  }
+
+  expect seen.keys().any(message => message.starts_with("You need"))
+  expect seen.keys().any(message => message.contains("is undone"))
+  expect seen.keys().any(message => message.contains("holds it")) == tab.is_visible("Drought")
+}
+
+test "a shortfall counts down with each delivery, and goes after five seconds or once it's made up" {
+  set_time_limit(480s)
+  tab = open_still_map(1280, 800)
+  for name in ["High Lock", "Mill Lock"] {
+    for _ in 0..3 { tab.click(sign_of(name)) }
+  }
+
+  tab.click(sign_of("Otter Bend"))
+  (control, price) = each(("Bumper crop", 100), ("Enlarge Tide Lock", 20))
+  tab.click(control)
+  tab.click("1×")
+  for tenths in 1..60 {
+    wait(100ms)
+    due = price - (tolls_in(tab) else never)
+    words = "You need {due.with_noun("more toll", "more tolls")}. Each delivery earns one."
+    expect messages_in(tab) == (if due > 0 and tenths < 50 { [words] } else { List<Text>() })
+  }
+
+  expect (tolls_in(tab) else never) >= 20
 }
