@@ -55,6 +55,13 @@ top bar shows the season, its time left and the year's market, and a message ann
   two seconds, and the next raft waits for it.
 - **If the river hasn't run since you bought it,** no raft waits, and the river goes on as if you hadn't.
 
+## Messages
+
+- **Only the latest message shows,** for five seconds. One that it has replaced never comes back.
+- **A message that gives a size or a price goes as soon as it's untrue.** One that says a place is held
+  goes when it's dredged, and Undo's goes when you buy there again. The tolls that you still need count
+  down with each delivery.
+
 ## Taking turns
 
 - **Whoever has waited longest goes first,** of the boats whose way is clear. That's so at every fork,
@@ -182,7 +189,8 @@ in site/src/rules and site/src/traffic. The end of this section says what that l
 - With the whole map shown, in eight windows from 390×800 to 1280×800, every sign is whole, beside its
   own place and clear of the others, in each season. The season and the market can be read there, and the
   map keeps its size. Unless the map is so small that signs show only names, none covers another's quay.
-- A message covers no dock, sign or control. Only the latest shows, in the bar below the map.
+- A message covers no dock, sign or control. Only the latest shows, in the bar below the map. Under random
+  presses none comes back, and none gives a size or a price that's no longer so.
 - A tap or a drag draws just the run that was asked for. A pinch zooms from any sign, a drag pans from a
   lock's or a bend's, and neither draws a run or buys anything.
 - A press on a tow rides along with her, beside a dock too. One on the dock's sign, quay or moorings

@@ -108,7 +108,9 @@ button.sign:hover, .sign[aria-pressed="true"] { background: var(--hull); box-sha
 /* Any part of the map may have a dock or a sign, so the latest message lies over the news instead. */
 .toasts { --toasts-inset: auto var(--clearance) 3px auto; --clearance: 1rem; width: max-content; max-width: calc(100vw - 1rem - var(--clearance)); padding: 0; }
 .toast { align-items: center; min-height: 0; margin: 0; padding: 0 0 0 0.6rem; border: 1px solid var(--brass); font-size: 14px; line-height: 20px; }
-.toast + .toast { display: none; }
+.toast button:empty { display: none; }
+/* This message is put up afresh for each toll, and would flicker. */
+.counting .toast { animation: none; }
 .toast-dismiss { width: 32px; height: 22px; min-height: 0; margin: 0; }
 
 /* Here a message would reach the button that retires a boat, so that has the end of the line. */

@@ -23,7 +23,7 @@ view Page() {
     <TopBar/>
     <RiverMap/>
     <BottomBar/>
-    <ToastList/>
+    <ToastList class.counting={game.is_counting_down}/>
     <Tips/>
   </main>
 }

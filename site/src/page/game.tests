@@ -189,8 +189,8 @@ test "a shortfall counts down with each delivery, and goes after five seconds or
   for tenths in 1..60 {
     wait(100ms)
     due = price - (tolls_in(tab) else never)
-    words = "You need {due.with_noun("more toll", "more tolls")}. Each delivery earns one."
-    expect messages_in(tab) == (if due > 0 and tenths < 50 { [words] } else { List<Text>() })
+    text = "You need {due.with_noun("more toll", "more tolls")}. Each delivery earns one."
+    expect messages_in(tab) == (if due > 0 and tenths < 50 { [text] } else { List<Text>() })
   }
 
   expect (tolls_in(tab) else never) >= 20
