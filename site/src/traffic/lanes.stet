@@ -63,5 +63,8 @@ pub fn clash(one: Lane, other: Lane, gauges: [Gauge]) -> Bool {
 }
 
 pub fn any_clash(these: [Lane], those: [Lane], gauges: [Gauge]) -> Bool {
+  require every lane in these { lane.site < gauges.size }
+  claim never panics
+
   these.any(one => those.any(other => clash(one, other, gauges)))
 }
