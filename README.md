@@ -57,7 +57,8 @@ top bar shows the season, its time left and the year's market, and a message ann
 
 ## Messages
 
-- **Only the latest message shows,** for five seconds. One that it has replaced never comes back.
+- **Only the latest message shows,** for five seconds or while the pointer is on it. One that it has
+  replaced never comes back.
 - **A message that gives a size or a price goes as soon as it's untrue.** One that says a place is held
   goes when it's dredged, and Undo's goes when you buy there again. The tolls that you still need count
   down with each delivery.
@@ -65,7 +66,7 @@ top bar shows the season, its time left and the year's market, and a message ann
 ## Taking turns
 
 - **Whoever has waited longest goes first,** of the boats whose way is clear. That's so at every fork,
-  lock, bend and dock, and at anchor. A wait counts from when the boat stopped at that spot.
+  lock, bend and dock, and at anchor. A wait counts from when the boat stopped there, or finished loading.
 - **After ten seconds, a tow's turn is kept for her.** As soon as the water that she's bound for is free,
   nobody who came later may take it, or start through the fork across her path. She goes when those
   already under way are through.
@@ -149,8 +150,8 @@ in site/src/rules and site/src/traffic. The end of this section says what that l
 - **The page.** It's only tested that a press or a drag gives the order that you meant, that the signs,
   the figures and the Undo button show what's in the records, and that the river's time keeps pace with
   your clock.
-- **Progress.** It isn't proved that a boat gets her turn or retires, that a waiting barge is ever picked
-  up or sent by a good route, or that room for a crop ever appears.
+- **Progress.** It isn't proved that a boat ever moves, gets her turn or retires, that a waiting barge is
+  ever picked up or sent by a good route, or that room for a crop ever appears.
 - **The map.** Nothing is proved of where things are drawn. The proofs take as given the map, the four
   sizes of a lock or a bend, and the prices of enlargements.
 - **Some crashes.** It's proved that no order and no passing of time can crash the traffic or the scene
@@ -163,8 +164,8 @@ in site/src/rules and site/src/traffic. The end of this section says what that l
   boat gets to the end of its run. That's also tried as a Drought comes and goes, where each price, and
   the room that each raft starts with, is compared with a plain model. So is each Undo.
 - Every boat gets her turn. With all 14 out, and many on the same runs, no latecomer takes the water that
-  a boat has waited ten seconds for, and none waits for ten minutes. With up to seven between Cornflower
-  and Marigold, none waits for three in an hour.
+  a boat has waited ten seconds for, and none waits for ten minutes. With four to seven between Cornflower
+  and Marigold, none waits over three minutes in the first hour.
 - Buying and undoing in one pause changes nothing that any boat goes on to do.
 - There's a run between any two docks, and barges find their way by changing boats.
 - With all 14 boats under random orders, the berths of barges and towboats are on the water, and clear
