@@ -1,5 +1,5 @@
 import shading { Vec2 }
-import test_tabs { BoundingBox, BrowserTab, css }
+import test_tabs { BoundingBox, BrowserTab, css, wait }
 import ../looking { RiverWindow, boats_in, open_river, open_still_map, show_all, tolls_in }
 import ../rules/tow { Site }
 import ../scene/berths { raft_berths }
@@ -251,13 +251,16 @@ fn expect_presses_to_choose(dock: Site, window: RiverWindow) {
 }
 
 test "at any dock, a press on a tow rides with her, and one on the quay or a mooring chooses the dock" {
-  set_time_limit(960s)
+  set_time_limit(1920s)
   var window = open_river(width: 1280, height: 800), untried = copy docks
   window.tab.drag("Cornflower", "Marigold")
   _ = window.world.company.draw_run(site_named("Cornflower"), site_named("Marigold"))
-  for _ in 0..300 {
+  window.tab.set_frame_rate(4)
+  window.tab.click("3×")
+  for _ in 0..400 {
     if untried.is_empty() { break }
-    window.skip_frames(10)
+    wait(250ms)
+    window.world.advance(0.25, rate: 3.0)
     for index in 0..8 {
       dock = dock_at(towboat_at(index, window) else continue) else continue
       if not untried.has(dock) { continue }

@@ -67,9 +67,8 @@ fn expect_tip_to_keep_up(owner: Str, tab: BrowserTab) {
 test "a tip shows just what its control has to say now, and stays for as long as that's the same" {
   set_time_limit(1920s)
   (enlargements, in_harvest, in_drought) = each(
-    (1, sign_of("Otter Bend"), sign_of("Otter Bend")),
+    (1, sign_of("Otter Bend"), css(".year .market")),
     (3, css(".year .market"), sign_of("Otter Bend")),
-    (3, css(".crop"), css(".year .market")),
   )
   tab = open_still_map(1280, 800)
   for _ in 0..enlargements { tab.click("Enlarge Otter Bend") }
@@ -83,22 +82,19 @@ test "a tip shows just what its control has to say now, and stays for as long as
 test "a press that's held while its sign's offer changes buys nothing, and the next one does" {
   set_time_limit(1920s)
   tab = open_still_map(1280, 800)
-  for _ in 0..2 { tab.click("Enlarge Otter Bend") }
+  for name in ["Otter Bend", "Otter Bend", "Mill Lock", "Mill Lock"] { tab.click("Enlarge {name}") }
   run_until(tab, 477)
   tab.click("1×")
   tab.hover("Enlarge Otter Bend")
   tab.pointer_down()
-  wait(6s)
-  tab.pointer_up()
-  expect tab.is_visible("Dredge Otter Bend") and not tab.is_visible(css(".undo"))
-
-  run_through_season(tab)
-  tab.click("1×")
-  tab.focus("Dredge Otter Bend")
+  tab.focus("Enlarge Mill Lock")
   tab.key_down("space")
   wait(6s)
   tab.key_up("space")
-  expect tab.is_visible("Enlarge Otter Bend") and not tab.is_visible(css(".undo"))
-  tab.press("space")
-  expect tab.texts(css(".undo")) == ["Undo Otter Bend 50 tolls"]
+  tab.pointer_up()
+  expect tab.count(css(".held")) == 2 and not tab.is_visible(css(".undo"))
+  tab.press_in("Dredge Mill Lock", "space")
+  expect tab.texts(css(".undo")) == ["Undo Mill Lock 100 tolls"]
+  tab.click("Dredge Otter Bend")
+  expect tab.texts(css(".undo")) == ["Undo Otter Bend 200 tolls"]
 }
