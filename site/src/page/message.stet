@@ -1,10 +1,15 @@
-// What the page tells the watcher. Words that give a size or a price are worked out from the company
-// as it is now, so they can't be out of date.
+// What the page tells the watcher. Words that give a size or a price are worked out from the
+// company as it is now, so they can't be out of date.
 import ../rules/tow { Site }
 import ../traffic/company { Company, Purchase }
 import ../traffic/river { places }
 
-pub type Message = plain(Text) | success(Text) | held(Site) | undone(Purchase) | too_dear(price: Int)
+pub type Message =
+  | plain(Text)
+  | success(Text)
+  | held(Site)
+  | undone(Purchase)
+  | too_dear(price: Int)
 
 // This is none if the message is no longer true.
 pub fn Message.words(self, company: Company) -> Text? {

@@ -82,7 +82,7 @@ pub fn anchorage(dock: Site, number: Int) -> Vec2 {
 // Barges move about a dock along an aisle, between the moorings and the passing tows.
 const aisle_distance: F32 = 59
 
-// This takes in the moorings, the shed and the quay round them. Tows stay on the river's side of it.
+// This takes in the moorings, the shed and the quay round them. Tows stay out of it.
 pub fn is_in_basin(dock: Site, point: Vec2) -> Bool {
   offset = site_pose(dock).offset_of(point)
   out = if places[dock].bank == :right { offset.y } else { -offset.y }
