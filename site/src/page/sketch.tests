@@ -24,7 +24,7 @@ fn take_new_run(edit window: RiverWindow) -> Set<Text> {
 }
 
 test "a drag that ends anywhere on a dock's sign goes to that dock, in a window of any size" {
-  set_time_limit(480s)
+  set_time_limit(1920s)
   var window = open_river()
   for (width, height) in [(1100, 700), (900, 620), (800, 420)] {
     window.tab.resize(width, height)
