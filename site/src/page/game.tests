@@ -195,3 +195,38 @@ test "a shortfall counts down with each delivery, and goes after five seconds or
 
   expect (tolls_in(tab) else never) >= 20
 }
+
+test "a message that's said again has its five seconds again" {
+  set_time_limit(480s)
+  tab = open_still_map(1280, 800)
+  for _ in 0..2 { tab.click("Bumper crop") }
+  wait(3s)
+  tab.click("Bumper crop")
+  wait(4s)
+  expect messages_in(tab) == ["The last crop is still loading."]
+  wait(2s)
+  expect messages_in(tab) == [] and tolls_in(tab) == 130
+}
+
+const undone_message = "Otter Bend's enlargement is undone, and 20 tolls are back."
+
+test "Undo's message outlasts a purchase elsewhere, and goes with one at the same place" {
+  set_time_limit(480s)
+  tab = open_still_map(1280, 800)
+  for control in ["Enlarge Otter Bend", css(".undo"), "Enlarge Mill Lock"] { tab.click(control) }
+  expect messages_in(tab) == [undone_message]
+  tab.click("Enlarge Otter Bend")
+  expect messages_in(tab) == [] and tolls_in(tab) == 190
+}
+
+test "a message stays for as long as the mouse rests on it" {
+  set_time_limit(480s)
+  tab = open_still_map(1280, 800)
+  for control in ["Enlarge Otter Bend", css(".undo")] { tab.click(control) }
+  tab.hover(css(".toast"))
+  wait(10s)
+  expect messages_in(tab) == [undone_message]
+  tab.hover(css("canvas"))
+  wait(6s)
+  expect messages_in(tab) == []
+}

@@ -152,6 +152,39 @@ test "a drag from any corner of a lock's or a bend's sign only pans, even if it 
   }
 }
 
+// ## Clicks
+
+test "a slow click that slips by two pixels still buys, and a right click does nothing" {
+  set_time_limit(480s)
+  tab = open_still_map(1280, 800)
+  sign = middle_of("Otter Bend", tab)
+  tab.point_at(css(".chart"), sign.x, sign.y)
+  tab.pointer_down()
+  tab.point_at(css(".chart"), sign.x + 2.0, sign.y)
+  wait(2s)
+  tab.pointer_up()
+  expect tolls_in(tab) == 210
+  for target in ["Enlarge Otter Bend", "Cornflower"] { tab.right_click(target) }
+  expect tolls_in(tab) == 210 and chosen_in(tab) == []
+}
+
+test "a chosen dock stays chosen through a purchase" {
+  set_time_limit(480s)
+  tab = open_still_map(1280, 800)
+  for target in ["Cornflower", "Enlarge Otter Bend", "Marigold"] { tab.click(target) }
+  expect tolls_in(tab) == 210
+  expect tab.is_visible("Hattie now runs between Cornflower and Marigold.")
+}
+
+test "a click on open land lets go of a chosen dock" {
+  set_time_limit(480s)
+  tab = open_still_map(1280, 800)
+  tab.click("Cornflower")
+  click_at(tab, Spot { x: 850.0, y: 400.0 - tab.bounding_box(css(".chart")).y })
+  tab.click("Marigold")
+  expect chosen_in(tab) == ["Marigold"] and boats_in(tab) == 7
+}
+
 // ## Tows beside docks
 
 const chalk_bluff = site_named("Chalk Bluff")

@@ -63,11 +63,13 @@ test "with seven boats on each of two runs that share Poppy Landing, none waits 
   expect longest_stay(edit company, 60) <= 6 * 60
 }
 
-test "left alone, the river delivers at least 2,050 barges in half an hour" {
+test "in half an hour the river delivers 2,134 barges, or 2,204 with four boats at Cornflower" {
   set_time_limit(480s)
+  (new_runs, delivered) = each((0, 2134), (4, 2204))
   var company = Company(1)
+  for _ in 0..new_runs { draw(edit company, "Cornflower", "Marigold") }
   for _ in 0..30 * minute { company.tick() }
-  expect company.traffic.ledger.delivered >= 2050
+  expect company.traffic.ledger.delivered == delivered
 }
 
 // ## Whatever runs are drawn
