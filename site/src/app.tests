@@ -1,19 +1,19 @@
 import shading { vec2 }
 import test_tabs { css, open_tab, wait }
 import extra/gestures { Motion }
-import ./looking { is_land, is_shade_of, is_water, open_river, paint_of, tolls_in }
 import ./scene/berths { raft_berths }
 import ./scene/course { site_pose }
-import ./scene/layout { dock_center, dock_radius, mooring, shed_berth }
+import ./scene/layout { dock_center, mooring, shed_berth }
+import ./testing/driving { open_river }
+import ./testing/looking {
+  concrete, door_paint, is_land, is_shade_of, is_water, paint_of, sand, shows_towboat,
+}
+import ./testing/reading { is_within, lines_on, offer_on, tolls_in }
 import ./traffic/loading { free_moorings }
 import ./traffic/river { docks, site_named }
 import ./world { World }
 
 with test_tabs
-
-const concrete: u32 = 0xc9c5b8
-const door_paint: u32 = 0x3a2a22
-const sand: u32 = 0xe2d3a4
 
 test "the river runs through fields, locks and sandbars to the sea" {
   set_time_limit(480s)
@@ -65,9 +65,7 @@ test "every towed barge, towboat, tug and wake is drawn where it has got to" {
     expect paint_of(window.color(floating.glide.pose.at)) == barge.dock
   }
 
-  for _, towboat in window.world.scene.towboats {
-    expect is_shade_of(window.color(towboat.pose.moved(-0.7, 0).at), 0xffffff)
-  }
+  for _, towboat in window.world.scene.towboats { expect shows_towboat(towboat, window) }
 
   expect window.world.scene.tugs.all(tug => not is_water(window.color(tug.glide.pose.at)))
   fresh_foam =
@@ -113,14 +111,12 @@ test "the map can be zoomed and dragged" {
   }
 }
 
-fn sign_of(name: Str) -> Text { css("[aria-label$='{name}'] small") }
-
 test "signs count the waiting barges, say where no run calls, and are all in full view" {
   set_time_limit(480s)
   window = open_river()
   fleets = window.world.company.traffic.ledger.fleets
-  expect window.tab.texts(sign_of("Marigold")) == ["{fleets[site_named("Marigold")].size} waiting"]
-  expect window.tab.texts(sign_of("Cornflower"))
+  expect lines_on("Marigold", window.tab) == ["{fleets[site_named("Marigold")].size} waiting"]
+  expect lines_on("Cornflower", window.tab)
     == ["{fleets[site_named("Cornflower")].size} waiting, no run"]
 
   signs = window.tab.bounding_boxes(css(".sign"))
@@ -140,7 +136,7 @@ test "tolls buy a lock a second chamber and dredge a bend, until they run out" {
   for _ in 0..3 { window.tab.click("Enlarge Heron Bend") }
   for _ in 0..2 { window.tab.click("Enlarge Otter Bend") }
   expect window.tab.is_visible("5×6 each way")
-  expect window.tab.texts(sign_of("Otter Bend")) == ["3×3 ▲ 30"]
+  expect lines_on("Otter Bend", window.tab) == ["3×3 ▲ 30"]
   expect window.tab.is_visible("You need 20 more tolls. Each delivery earns one.")
 
   // The second chamber is built once the raft that's in the lock is through.
@@ -174,9 +170,7 @@ test "a lock and a bend that are enlarged during a pause are drawn so, and nothi
     expect is_water(window.color(bend.moved(0, side * 36).at))
   }
 
-  for _, towboat in window.world.scene.towboats {
-    expect is_shade_of(window.color(towboat.pose.moved(-0.7, 0).at), 0xffffff)
-  }
+  for _, towboat in window.world.scene.towboats { expect shows_towboat(towboat, window) }
 }
 
 test "dragging from dock to dock shows the run, and letting go puts a towboat on it" {
@@ -197,7 +191,7 @@ test "dragging from dock to dock shows the run, and letting go puts a towboat on
   expect window.tab.is_visible("Hattie now runs between Cornflower and Marigold.")
   expect midstream.all(at => is_water(window.color(at)))
   towboat = window.world.scene.towboats.get(name) else panic("there's no new boat")
-  expect is_shade_of(window.color(towboat.pose.moved(-0.7, 0).at), 0xffffff)
+  expect shows_towboat(towboat, window)
   expect window.tab.count(css(".unserved")) == 0
 }
 
@@ -237,7 +231,7 @@ test "a towboat can be picked on the map, followed and retired" {
 
   towboat = window.world.scene.towboats.get("Cora") else panic("she's at work")
   window.lens.ease_toward(site_pose(site_named("Mill Lock")).at, 3.5, 1.0)
-  expect is_shade_of(window.color(towboat.pose.moved(-0.7, 0).at), 0xffffff)
+  expect shows_towboat(towboat, window)
 
   // Her section is on its way down into the lock, so the upper door is open and the lower is shut.
   lock = site_pose(site_named("Mill Lock"))
@@ -274,7 +268,7 @@ test "the river goes on from where it was after the GPU is lost" {
   window.tab.lose_gpu(missing_for: 1s)
   wait(3s)
   window.draw()
-  expect window.tab.has_text(sign_of("Mill Lock"), "3×3")
+  expect offer_on("Mill Lock", window.tab) == "3×3 ▲ 30"
   for dock in docks { expect paint_of(window.color(shed_berth(dock).at)) == dock }
 }
 
@@ -325,9 +319,7 @@ test "Tab reaches everything that has a tip, and whatever it reaches is in full 
     if tab.count(css("[data-tip]:focus")) == 1 { tips.add(tab.name_of(css(":focus"))) }
     frame =
       tab.bounding_box(css(if tab.count(css(".sign:focus")) == 1 { "canvas" } else { "main" }))
-    box = tab.bounding_box(css(":focus"))
-    expect frame.x <= box.x and box.x + box.width <= frame.x + frame.width
-    expect frame.y <= box.y and box.y + box.height <= frame.y + frame.height
+    expect is_within(tab.bounding_box(css(":focus")), frame)
   }
 
   expect tips.size == tab.count(css("[data-tip]"))

@@ -1,6 +1,8 @@
 import test_tabs { BrowserTab, css, wait }
-import ../looking { is_water, is_within, open_river, open_still_map }
 import ../scene/course { site_pose }
+import ../testing/driving { open_river, open_still_map }
+import ../testing/looking { is_water }
+import ../testing/reading { is_within }
 import ../traffic/company { boat_names }
 import ../traffic/river { site_named }
 

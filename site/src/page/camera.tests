@@ -1,5 +1,5 @@
 import test_tabs { BrowserTab, css, wait }
-import ../looking { open_still_map }
+import ../testing/driving { open_still_map }
 
 with test_tabs
 

@@ -1,9 +1,10 @@
 import random
 import test_tabs { BoundingBox, BrowserTab, css, wait }
-import ../looking {
-  is_within, open_still_map, run_at_normal_pace, run_for, run_until, show_all, tolls_in,
-}
 import ../scene/layout { dock_center, dock_radius }
+import ../testing/driving {
+  open_still_map, press_sign, run_at_normal_pace, run_for, run_until, show_all,
+}
+import ../testing/reading { is_within, messages_in, tolls_in }
 import ../traffic/river { docks, narrows, places, site_named }
 import ./lens { Lens }
 
@@ -48,7 +49,8 @@ fn expect_message_in_the_clear(tab: BrowserTab, text: Str) {
   }
 }
 
-const window_sizes = [
+// These take in each width at which the style sheet moves the message, and two low windows.
+const windows_for_messages = [
   (1920, 1080), (1201, 800), (1001, 600), (900, 700), (761, 420), (667, 375), (390, 800),
 ]
 
@@ -60,7 +62,7 @@ test "with the whole map shown in any window, no message covers a dock, a sign o
     expect_message_in_the_clear(tab, "{name} now runs between Heather Falls and Poppy Landing.")
   }
 
-  for (width, height) in window_sizes {
+  for (width, height) in windows_for_messages {
     tab.resize(width, height)
     show_all(tab)
 
@@ -79,7 +81,7 @@ test "with the whole map shown in any window, no message covers a dock, a sign o
   expect tab.count(css(".toast")) == 0
 }
 
-test "nor does the longest message, with or without a button to retire a boat" {
+test "the longest message covers no dock, sign or control, with or without a button to retire a boat" {
   set_time_limit(1920s)
   tab = open_still_map(1280, 800)
   tab.click("Enlarge Devil's Elbow")
@@ -89,7 +91,7 @@ test "nor does the longest message, with or without a button to retire a boat" {
   tab.click("Enlarge Devil's Elbow")
   is_following = each(false, true)
   if is_following { tab.press_in("Follow Ada", "enter") }
-  for (width, height) in window_sizes {
+  for (width, height) in windows_for_messages {
     tab.resize(width, height)
     if not is_following { show_all(tab) }
     expect_message_in_the_clear(
@@ -101,10 +103,6 @@ test "nor does the longest message, with or without a button to retire a boat" {
 
 // ## What a message says, and for how long
 
-fn messages_in(tab: BrowserTab) -> List<Text> { tab.texts(css(".toast > span")) }
-
-fn sign_of(name: Str) -> Text { css("#narrows-{site_named(name)}") }
-
 fn held_message(name: Str) -> Text {
   "{name} is enlarged, but the Drought holds it to 3×3 until it's dredged."
 }
@@ -114,13 +112,13 @@ test "no message comes back from behind Undo's, and Mill Lock isn't said to be h
   tab = open_still_map(1280, 800)
   run_until(tab, 483)
   expect tab.is_visible("Drought: locks and bends take no more than 3×3 until they're dredged.")
-  for _ in 0..2 { tab.click(sign_of("Mill Lock")) }
+  press_sign(tab, "Mill Lock", times: 2)
   tab.click(css(".undo"))
   tab.click("Dismiss")
   expect messages_in(tab) == []
-  tab.click(sign_of("Mill Lock"))
+  press_sign(tab, "Mill Lock")
   expect messages_in(tab) == [held_message("Mill Lock")]
-  tab.click(sign_of("Mill Lock"))
+  press_sign(tab, "Mill Lock")
   expect tab.has_text("Enlarge Mill Lock", "5×3") and messages_in(tab) == []
 }
 
@@ -150,7 +148,7 @@ test "whatever is pressed, a message is true of its size or price, and none ever
     match step {
       :press_sign | :press_another_sign => {
         asked = (tab.texts(css("#price-{site}")).first() else continue).to_int() else never
-        tab.click(sign_of(places[site].name))
+        press_sign(tab, places[site].name)
       }
       :undo => if tab.is_visible(css(".undo")) { tab.click(css(".undo")) }
       :buy_crop => {
@@ -178,11 +176,8 @@ test "whatever is pressed, a message is true of its size or price, and none ever
 test "a shortfall counts down with each delivery, and goes after five seconds or once it's made up" {
   set_time_limit(480s)
   tab = open_still_map(1280, 800)
-  for name in ["High Lock", "Mill Lock"] {
-    for _ in 0..3 { tab.click(sign_of(name)) }
-  }
-
-  tab.click(sign_of("Otter Bend"))
+  for name in ["High Lock", "Mill Lock"] { press_sign(tab, name, times: 3) }
+  press_sign(tab, "Otter Bend")
   (control, price) = each(("Bumper crop", 100), ("Enlarge Tide Lock", 20))
   tab.click(control)
   tab.click("1×")

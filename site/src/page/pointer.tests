@@ -1,9 +1,10 @@
 import shading { Vec2 }
 import test_tabs { BoundingBox, BrowserTab, css, wait }
-import ../looking { RiverWindow, boats_in, open_river, open_still_map, show_all, tolls_in }
 import ../rules/tow { Site }
 import ../scene/berths { raft_berths }
 import ../scene/layout { beside, dock_at, dock_center, mooring }
+import ../testing/driving { RiverWindow, open_river, open_still_map, show_all }
+import ../testing/reading { boats_in, chosen_in, followed_in, sign_of, tolls_in }
 import ../traffic/river { docks, narrows, places, site_named }
 
 with test_tabs
@@ -13,8 +14,8 @@ data Spot { x: F64, y: F64 }
 
 fn Spot.moved(self, right: F64, down: F64 = 0.0) -> Spot { Spot { x: @x + right, y: @y + down } }
 
-fn middle_of(sign: Str, tab: BrowserTab) -> Spot {
-  (box, map) = (tab.bounding_box(css(".sign", showing: sign)), tab.bounding_box(css(".chart")))
+fn middle_of(name: Str, tab: BrowserTab) -> Spot {
+  (box, map) = (tab.bounding_box(sign_of(name)), tab.bounding_box(css(".chart")))
   Spot { x: box.x + box.width / 2.0 - map.x, y: box.y + box.height / 2.0 - map.y }
 }
 
@@ -102,7 +103,7 @@ test "a pinch zooms and gives no order, whatever signs the fingers land on" {
   }
 }
 
-test "nor does a pinch draw a run if one finger misses the map" {
+test "a pinch draws no run if one finger misses the map" {
   set_time_limit(480s)
   tab = open_still_map(390, 800, is_touched: true)
   for elsewhere in [css(".figures"), css(".news"), "Zoom in", "Zoom out"] {
@@ -127,7 +128,7 @@ fn drag(tab: BrowserTab, from: Spot, to: Spot) {
 test "a drag from any corner of a lock's or a bend's sign only pans, even if it has nothing to sell" {
   set_time_limit(960s)
   name = places[narrows[each(0..7)]].name
-  sign = css(".sign", showing: name)
+  sign = sign_of(name)
   tab = open_still_map(1280, 800)
   for tolls in [230, 130] {
     // On a small map a sign may lie over a dock.
@@ -198,10 +199,6 @@ fn click_at(tab: BrowserTab, spot: Spot, is_touched: Bool = false) {
   if is_touched { swipe(tab, spot, 0.0) } else { drag(tab, spot, spot) }
 }
 
-fn followed_in(tab: BrowserTab) -> List<Text> { tab.texts(css(".boats [aria-pressed='true']")) }
-
-fn chosen_in(tab: BrowserTab) -> List<Text> { tab.texts(css(".sign[aria-pressed='true'] strong")) }
-
 // It's paused at 0:05, when Greta is at Chalk Bluff. The spot is the middle of her raft.
 fn find_greta(is_touched: Bool = false) -> (RiverWindow, Spot) {
   var window = open_river(width: 1280, height: 800, is_touched: is_touched)
@@ -232,7 +229,7 @@ test "a click or a tap on Greta's raft at Chalk Bluff rides with her, and one on
   }
 }
 
-test "her raft still stands for the dock, at the start of a drag or once another dock is chosen" {
+test "a raft beside a dock stands for that dock, at the start of a drag or once another dock is chosen" {
   set_time_limit(480s)
   (window, raft) = find_greta()
   tab = window.tab

@@ -1,11 +1,12 @@
 import test_tabs { BoundingBox, BrowserTab, css, wait }
 import ../draw/docks as dock_shapes
-import ../looking {
-  draw_still, enlarge_each_minute, is_shade_of, is_water, is_within, open_river, open_still_map,
-  run_for, show_all, tolls_in,
-}
 import ../scene/course { site_pose }
 import ../scene/layout { dock_center }
+import ../testing/driving {
+  draw_still, enlarge_each_minute, open_river, open_still_map, run_for, show_all,
+}
+import ../testing/looking { concrete, is_shade_of, is_water, sand }
+import ../testing/reading { is_within, offer_on, price_on, sign_of, tolls_in }
 import ../traffic/company { boat_names }
 import ../traffic/river { docks, narrows, places, site_named }
 import ./lens { Lens }
@@ -26,8 +27,6 @@ test "on a phone, the first tap on a lock's sign shows its price, and the second
 }
 
 type Press = mouse | finger | key
-
-fn price_on(name: Str) -> Text { css("[aria-label=\"Enlarge {name}\"] .price") }
 
 fn is_price_in_sight(tab: BrowserTab, name: Str) -> Bool {
   if not tab.is_visible(price_on(name)) { return false }
@@ -123,8 +122,9 @@ test "the crop's button shows its price in any window" {
 
 // ## In a Drought
 
-fn offer_on(tab: BrowserTab, sign: Str) -> Text {
-  tab.texts(css("[aria-label=\"{sign}\"] small"))[0]
+// The verb is in the sign's label, for a screen reader.
+fn expect_offer(tab: BrowserTab, verb: Str, name: Str, offer: Str) {
+  expect tab.name_of(sign_of(name)) == "{verb} {name}" and offer_on(name, tab) == offer
 }
 
 test "a held place's sign offers dredging at a price that doubles, until Spring" {
@@ -174,29 +174,31 @@ test "a lock that's enlarged past 3×3 in a Drought warns that it will be held, 
   }
 
   run_for(tab, seconds)
-  expect offer_on(tab, "Enlarge Otter Bend") == "2×3 ▲ 20"
-  expect offer_on(tab, "Dredge Devil's Elbow") == "3×3 Dredge 100"
+  expect_offer(tab, "Enlarge", "Otter Bend", "2×3 ▲ 20")
+  expect_offer(tab, "Dredge", "Devil's Elbow", "3×3 Dredge 100")
   expect tab.attribute("Enlarge High Lock", "data-tip")
     == "Enlarge it to take 5×3 barges, for 30 tolls. The Drought will hold it to 3×3 unless you dredge it too."
 
   tolls = tolls_in(tab) else never
   tab.press_in("Enlarge High Lock", "enter")
-  expect tolls_in(tab) == tolls - 30 and offer_on(tab, "Dredge High Lock") == "3×3 Dredge 100"
+  expect tolls_in(tab) == tolls - 30
+  expect_offer(tab, "Dredge", "High Lock", "3×3 Dredge 100")
   expect tab.is_visible(
     "High Lock is enlarged, but the Drought holds it to 3×3 until it's dredged."
   )
   wait(2s)
   draw_still(tab)
   for side in [F32(-1), 1] {
-    expect is_shade_of(window.color(lock.moved(20, side * 16).at), 0xc9c5b8)
-    expect is_shade_of(window.color(bend.moved(0, side * 36).at), 0xe2d3a4)
+    expect is_shade_of(window.color(lock.moved(20, side * 16).at), concrete)
+    expect is_shade_of(window.color(bend.moved(0, side * 36).at), sand)
   }
 
   // The sign has kept the focus.
   tab.press("enter")
   wait(1750ms)
   draw_still(tab)
-  expect tolls_in(tab) == tolls - 130 and offer_on(tab, "Enlarge High Lock") == "5×3 ▲ 50"
+  expect tolls_in(tab) == tolls - 130
+  expect_offer(tab, "Enlarge", "High Lock", "5×3 ▲ 50")
   for side in [F32(-1), 1] { expect is_water(window.color(lock.moved(20, side * 15).at)) }
   tab.press("enter")
   expect tolls_in(tab) == tolls - 180 and tab.is_visible("5×6 each way")
@@ -214,9 +216,10 @@ test "on a phone, the first tap on a held place's sign shows its price, and the 
   tab.tap("Dredge High Lock")
   expect tolls_in(tab) == tolls and tab.is_enabled("Zoom out")
   expect is_within(tab.bounding_box("Dredge High Lock"), tab.bounding_box(css("canvas")))
-  expect offer_on(tab, "Dredge High Lock") == "3×3 Dredge 100"
+  expect_offer(tab, "Dredge", "High Lock", "3×3 Dredge 100")
   tab.tap("Dredge High Lock")
-  expect tolls_in(tab) == tolls - 100 and offer_on(tab, "Enlarge High Lock") == "5×3 ▲ 50"
+  expect tolls_in(tab) == tolls - 100
+  expect_offer(tab, "Enlarge", "High Lock", "5×3 ▲ 50")
 }
 
 // ## Where they stand
@@ -283,7 +286,8 @@ fn expect_signs_in_place(tab: BrowserTab) {
   expect signs.filter(sign => signs.count(other => other.overlaps(sign)) > 1) == []
 }
 
-const window_sizes = [
+// These run from a phone, where signs show only names, to a desktop's window.
+const windows_for_signs = [
   (390, 800), (900, 700), (1280, 800), (430, 930), (600, 800), (800, 420), (880, 700), (1100, 620),
 ]
 
@@ -291,7 +295,7 @@ test "with the whole map shown, each sign is whole, by its place and clear, what
   set_time_limit(480s)
   tab = open_still_map(1280, 800, is_touched: each(false, true))
   for has_runs in [true, false] {
-    for (width, height) in window_sizes {
+    for (width, height) in windows_for_signs {
       tab.resize(width, height)
       show_all(tab)
       expect_signs_in_place(tab)
@@ -329,7 +333,7 @@ test "all through the year, the season can be read, the map keeps its size and s
     tab.set_frame_rate(10)
     expect tab.is_visible(season)
       and tab.count(css(".held")) == (if season == "Drought" { 7 } else { 0 })
-    for (width, height) in window_sizes[..] + [(1280, 800)] {
+    for (width, height) in windows_for_signs[..] + [(1280, 800)] {
       tab.resize(width, height)
       show_all(tab)
       map = tab.bounding_box(css("canvas"))

@@ -1,5 +1,6 @@
 import test_tabs { BrowserTab, css }
-import ../looking { RiverWindow, open_river }
+import ../testing/driving { RiverWindow, open_river }
+import ../testing/reading { boats_in }
 import ../traffic/river { docks, places, site_named }
 
 with test_tabs
@@ -16,7 +17,7 @@ test "a drag that ends on Poppy Landing's sign, beside Fern Hollow's quay, goes 
 
 // The docks of the run that has just been drawn, if any. Its boat is retired, to be used again.
 fn take_new_run(edit window: RiverWindow) -> Set<Text> {
-  if window.tab.count(css(".boats button")) == 7 { return Set() }
+  if boats_in(window.tab) == 7 { return Set() }
   ends = window.tab.attribute("Follow Hattie", "data-tip") else panic("every boat has a tip")
   for button in ["Follow Hattie", "Retire Hattie", "Follow Hattie"] { window.tab.click(button) }
   window.skip_frames(1)

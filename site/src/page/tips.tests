@@ -1,11 +1,10 @@
 import test_tabs { BrowserTab, css, role, wait }
-import ../looking { open_still_map, run_for, run_until }
+import ../testing/driving { open_still_map, run_for, run_until }
+import ../testing/reading { sign_of }
 
 with test_tabs
 
 type Pointing = mouse | tab_key
-
-fn sign_of(name: Str) -> Text { css(".sign", showing: name) }
 
 fn tips_in(tab: BrowserTab) -> List<Text> { tab.texts(role(:tooltip)) }
 

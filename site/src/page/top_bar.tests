@@ -1,25 +1,18 @@
 import test_tabs { BrowserTab, css, wait }
-import ../looking {
-  RiverWindow, draw_still, is_land, is_shade_of, is_water, is_within, open_river, open_still_map,
-  run_at_normal_pace, run_for, run_until, show_all, tolls_in,
-}
 import ../scene/course { site_pose }
+import ../testing/driving {
+  RiverWindow, draw_still, open_river, open_still_map, press_sign, run_at_normal_pace, run_until,
+  show_all,
+}
+import ../testing/looking { is_land, is_water, shows_towboat }
+import ../testing/reading { is_within, offer_on, tolls_in }
 import ../traffic/river { site_named }
 
 with test_tabs
 
 fn undo() -> Text { css(".undo") }
 
-fn offer_in(tab: BrowserTab) -> Text? { tab.texts(undo()).first() }
-
-// The size and the price on a sign.
-fn sign_of(tab: BrowserTab, name: Str) -> Text {
-  tab.texts(css("#narrows-{site_named(name)} small"))[0]
-}
-
-fn press_sign(tab: BrowserTab, name: Str, times: Int = 1) {
-  for _ in 0..times { tab.click(css("#narrows-{site_named(name)}")) }
-}
+fn undo_offer_in(tab: BrowserTab) -> Text? { tab.texts(undo()).first() }
 
 // Whether Otter Bend's channel reaches this far from midstream, after two seconds more.
 fn is_open_at(window: RiverWindow, across: F32) -> Bool {
@@ -33,19 +26,17 @@ test "Undo gives back an enlargement's tolls, and the river goes on as if it wer
   window = open_river(width: 1280, height: 800)
   tab = window.tab
   tab.click("Pause")
-  expect tolls_in(tab) == 230 and offer_in(tab) is none
+  expect tolls_in(tab) == 230 and undo_offer_in(tab) is none
   press_sign(tab, "Otter Bend")
-  expect tolls_in(tab) == 210 and offer_in(tab) == "Undo Otter Bend 20 tolls"
+  expect tolls_in(tab) == 210 and undo_offer_in(tab) == "Undo Otter Bend 20 tolls"
   expect is_open_at(window, 17)
 
   tab.click("Undo Otter Bend 20 tolls")
-  expect tolls_in(tab) == 230 and offer_in(tab) is none
-  expect sign_of(tab, "Otter Bend") == "2×3 ▲ 20"
+  expect tolls_in(tab) == 230 and undo_offer_in(tab) is none
+  expect offer_on("Otter Bend", tab) == "2×3 ▲ 20"
   expect tab.is_visible("Otter Bend's enlargement is undone, and 20 tolls are back.")
   expect not is_open_at(window, 17)
-  for _, towboat in window.world.scene.towboats {
-    expect is_shade_of(window.color(towboat.pose.moved(-0.7, 0).at), 0xffffff)
-  }
+  for _, towboat in window.world.scene.towboats { expect shows_towboat(towboat, window) }
 
   run_until(tab, 120)
   figures = tab.texts(css(".figures dd"))
@@ -64,8 +55,8 @@ test "a double click undoes one enlargement of three, and the tugs come back" {
   expect tugs.count(tug => is_water(window.color(tug.glide.pose.at))) == 2
 
   tab.double_click(undo())
-  expect tolls_in(tab) == 180 and offer_in(tab) is none
-  expect sign_of(tab, "Otter Bend") == "5×3 ▲ 50" and not is_open_at(window, 36)
+  expect tolls_in(tab) == 180 and undo_offer_in(tab) is none
+  expect offer_on("Otter Bend", tab) == "5×3 ▲ 50" and not is_open_at(window, 36)
   expect tugs.count(tug => is_water(window.color(tug.glide.pose.at))) == 0
   expect tab.texts(css("[aria-pressed='true']")) == ["Pause"] and tab.is_disabled("Show all")
 }
@@ -77,16 +68,16 @@ test "Undo takes back just the latest enlargement, after a run, a crop and a ref
   tab.drag("Cornflower", "Port Amber")
   for _ in 0..2 { tab.click("Bumper crop") }
   expect tolls_in(tab) == 90 and tab.is_visible("The last crop is still loading.")
-  expect offer_in(tab) == "Undo Devil's Elbow 20 tolls"
+  expect undo_offer_in(tab) == "Undo Devil's Elbow 20 tolls"
 
   tab.click(undo())
-  expect tolls_in(tab) == 110 and sign_of(tab, "Devil's Elbow") == "2×3 ▲ 20"
-  expect sign_of(tab, "Otter Bend") == "3×3 ▲ 30" and tab.is_visible("Follow Hattie")
+  expect tolls_in(tab) == 110 and offer_on("Devil's Elbow", tab) == "2×3 ▲ 20"
+  expect offer_on("Otter Bend", tab) == "3×3 ▲ 30" and tab.is_visible("Follow Hattie")
   tab.click("Bumper crop")
   expect tab.is_visible("The last crop is still loading.")
 }
 
-test "a pause keeps the offer" {
+test "Undo stays on offer through a pause" {
   set_time_limit(480s)
   tab = open_still_map(1280, 800)
   press_sign(tab, "Otter Bend")
@@ -98,27 +89,27 @@ test "a pause keeps the offer" {
   expect tolls_in(tab) == 250
 }
 
-test "the offer lasts 15 seconds of the river's time, at any pace" {
+test "Undo is offered for 15 seconds of the river's time, at any pace" {
   set_time_limit(480s)
   (pace, time) = each(("1×", 15s), ("3×", 5s))
   tab = open_still_map(1280, 800)
   press_sign(tab, "Otter Bend")
   tab.click(pace)
   wait(time - 200ms)
-  expect offer_in(tab) == "Undo Otter Bend 20 tolls"
+  expect undo_offer_in(tab) == "Undo Otter Bend 20 tolls"
   wait(300ms)
-  expect offer_in(tab) is none and sign_of(tab, "Otter Bend") == "3×3 ▲ 30"
+  expect undo_offer_in(tab) is none and offer_on("Otter Bend", tab) == "3×3 ▲ 30"
 }
 
-test "the offer goes as Harvest begins" {
+test "the offer of Undo goes as Harvest begins" {
   set_time_limit(960s)
   tab = open_still_map(1280, 800)
   run_until(tab, 235)
   press_sign(tab, "Otter Bend")
   run_at_normal_pace(tab, 4900ms)
-  expect tab.is_visible("Spring") and offer_in(tab) == "Undo Otter Bend 20 tolls"
+  expect tab.is_visible("Spring") and undo_offer_in(tab) == "Undo Otter Bend 20 tolls"
   run_at_normal_pace(tab, 100ms)
-  expect tab.is_visible("Harvest") and offer_in(tab) is none
+  expect tab.is_visible("Harvest") and undo_offer_in(tab) is none
 }
 
 // ## In a Drought
@@ -139,12 +130,12 @@ test "a dredging that's undone is held again, and costs what it did" {
   }
 
   tab.click("Undo Mill Lock 200 tolls")
-  expect tolls_in(tab) == 641 and sign_of(tab, "Mill Lock") == "3×3 Dredge 200"
+  expect tolls_in(tab) == 641 and offer_on("Mill Lock", tab) == "3×3 Dredge 200"
   expect tab.is_visible("Mill Lock's dredging is undone, and 200 tolls are back.")
-  expect sign_of(tab, "Otter Bend") == "5×3 ▲ 50"
+  expect offer_on("Otter Bend", tab) == "5×3 ▲ 50"
   press_sign(tab, "Mill Lock")
-  expect tolls_in(tab) == 441 and sign_of(tab, "Mill Lock") == "5×3 ▲ 50"
-  expect offer_in(tab) == "Undo Mill Lock 200 tolls"
+  expect tolls_in(tab) == 441 and offer_on("Mill Lock", tab) == "5×3 ▲ 50"
+  expect undo_offer_in(tab) == "Undo Mill Lock 200 tolls"
 }
 
 test "an enlargement that's undone in a Drought frees a held place, and leaves a dredged one so" {
@@ -154,11 +145,11 @@ test "an enlargement that's undone in a Drought frees a held place, and leaves a
   expect tolls_in(tab) == 791 and tab.count(css(".held")) == 1
   tab.click(undo())
   expect tolls_in(tab) == 821 and tab.count(css(".held")) == 0
-  expect sign_of(tab, "Mill Lock") == "3×3 ▲ 30"
+  expect offer_on("Mill Lock", tab) == "3×3 ▲ 30"
   press_sign(tab, "Mill Lock", times: 3)
   expect tolls_in(tab) == 641 and tab.is_visible("5×6 each way")
   tab.click(undo())
-  expect tolls_in(tab) == 691 and sign_of(tab, "Mill Lock") == "5×3 ▲ 50"
+  expect tolls_in(tab) == 691 and offer_on("Mill Lock", tab) == "5×3 ▲ 50"
 }
 
 // ## Where it stands
@@ -198,7 +189,8 @@ test "Undo can be read and pressed beside a message or a followed boat, and the 
       expect tab.is_visible(
         "Mill Lock is enlarged, but the Drought holds it to 3×3 until it's dredged."
       )
-      expect offer_in(tab) == "Undo Mill Lock 30 tolls" and tab.bounding_box(css("canvas")) == map
+      expect undo_offer_in(tab) == "Undo Mill Lock 30 tolls"
+        and tab.bounding_box(css("canvas")) == map
       expect_undo_in_the_clear(tab)
       if is_touched { tab.tap(undo()) } else { tab.click(undo()) }
       expect tolls_in(tab) == 821 and tab.bounding_box(css("canvas")) == map
@@ -225,6 +217,6 @@ test "from 390 pixels wide, Undo has room for the longest name, and Tab reaches 
     }
 
     tab.press("enter")
-    expect tolls_in(tab) == 230 and offer_in(tab) is none
+    expect tolls_in(tab) == 230 and undo_offer_in(tab) is none
   }
 }

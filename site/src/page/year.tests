@@ -1,11 +1,12 @@
 import shading { direction, vec2 }
 import test_tabs { BrowserTab, TestColor, css, wait }
-import ../looking {
-  RiverWindow, delivered_in, draw_still, enlarge_each_minute, open_river, open_still_map, paint_of,
-  run_for, tolls_in,
-}
 import ../rules/tow { Site }
 import ../scene/layout { dock_center, mooring }
+import ../testing/driving {
+  RiverWindow, draw_still, enlarge_each_minute, open_river, open_still_map, run_for,
+}
+import ../testing/looking { paint_of }
+import ../testing/reading { delivered_in, tolls_in }
 import ../traffic/calendar { Season }
 import ../traffic/river { docks, site_named }
 

@@ -1,10 +1,10 @@
-// Helpers for the tests that look at the picture.
+// Opening the page, running its river, and pressing its signs.
 import shading { Vec2 }
-import test_tabs { BoundingBox, BrowserTab, TestColor, css, open_blank_tab, wait }
-import ./page/lens { Lens }
-import ./rules/tow { Site }
-import ./traffic/river { docks, narrows, places }
-import ./world { World }
+import test_tabs { BrowserTab, TestColor, css, open_blank_tab, wait }
+import ../page/lens { Lens }
+import ../traffic/river { narrows, places }
+import ../world { World }
+import ./reading { sign_of }
 
 // A tab, with the world and the part of the map that it should be showing.
 pub data RiverWindow { tab: BrowserTab, lens: Lens, world: World }
@@ -64,6 +64,10 @@ pub fn run_until(tab: BrowserTab, seconds: Int) {
   run_at_normal_pace(tab, Duration.from_ms((seconds - fast) * 1000 - 100))
 }
 
+pub fn press_sign(tab: BrowserTab, name: Str, times: Int = 1) {
+  for _ in 0..times { tab.click(sign_of(name)) }
+}
+
 // Makes each lock and bend one size larger if the tolls allow, this many times, a minute apart. The
 // river has to be paused, and its signs must show their prices.
 pub fn enlarge_each_minute(tab: BrowserTab, minutes: Int) {
@@ -102,35 +106,4 @@ pub fn RiverWindow.color(self, at: Vec2) -> TestColor {
 pub fn RiverWindow.point_at(self, at: Vec2) {
   (x, y) = @lens.to_canvas(at)
   @tab.point_at(css("canvas"), x, y)
-}
-
-pub fn is_within(box: BoundingBox, frame: BoundingBox) -> Bool {
-  (frame.x <= box.x and box.x + box.width <= frame.x + frame.width)
-    and (frame.y <= box.y and box.y + box.height <= frame.y + frame.height)
-}
-
-fn figure_in(tab: BrowserTab, index: Int) -> Int? {
-  tab.texts(css(".figures dd"))[index].replace(",", "").to_int()
-}
-
-pub fn delivered_in(tab: BrowserTab) -> Int? { figure_in(tab, 2) }
-
-pub fn tolls_in(tab: BrowserTab) -> Int? { figure_in(tab, 3) }
-
-pub fn boats_in(tab: BrowserTab) -> Int { tab.count(css(".boats button")) }
-
-pub fn is_water(color: TestColor) -> Bool { color.r < 90 and color.r + 30 < color.b < 170 }
-
-pub fn is_land(color: TestColor) -> Bool { color.g > color.b + 15 }
-
-// The dock whose paint this is, allowing for shade.
-pub fn paint_of(color: TestColor) -> Site? {
-  docks.first_where(dock => is_shade_of(color, places[dock].color))
-}
-
-pub fn is_shade_of(color: TestColor, hex: u32) -> Bool {
-  (r, g, b) = (Int(hex >> 16), Int((hex >> 8) & 255), Int(hex & 255))
-  percent = (color.r + color.g + color.b) * 100 / (r + g + b)
-  errors = [color.r - r * percent / 100, color.g - g * percent / 100, color.b - b * percent / 100]
-  75 <= percent <= 110 and errors.all(error => error.abs() <= 10)
 }
