@@ -4,15 +4,15 @@ import ./page/bottom_bar { BottomBar }
 import ./page/game
 import ./page/map { RiverMap }
 import ./page/pointer
-import ./page/signs
+import ./page/signposts
 import ./page/sketch
 import ./page/tips { Tips }
 import ./page/top_bar { TopBar }
 
 // Whatever control asks for it, nothing is enlarged or dredged unless its price has been found on
 // the screen.
-claim before game.enlarge(site) { signs.shows_price(site) returned true }
-claim before game.dredge(site) { signs.shows_price(site) returned true }
+claim before game.enlarge(site) { signposts.shows_price(site) returned true }
+claim before game.dredge(site) { signposts.shows_price(site) returned true }
 
 view Page() {
   <main

@@ -6,8 +6,8 @@ import ../traffic/river { places }
 import ./camera
 import ./game
 import ./news
-import ./signs { Swatch }
 import ./sketch
+import ./swatch { Swatch }
 
 // The towboat whose button the pointer is on.
 pub var hovered: Text? = none

@@ -1,14 +1,13 @@
 // What the mouse and fingers do on the map. A drag from a dock draws a run, and any other pans.
 import browser
-import page
 import shading { Vec2 }
 import extra/gestures
 import ../rules/tow { Site }
 import ../scene/layout { dock_at, dock_near, is_in_basin }
-import ../traffic/river { docks, narrows }
 import ./camera
 import ./game
-import ./signs
+import ./offer { offer_at }
+import ./signposts { dock_sign_under, narrows_sign_under }
 import ./sketch
 
 type Tap = buy(Site) | choose(Site) | ride(Text) | call_off
@@ -22,20 +21,6 @@ var tap: Tap? = none
 pub fn was_tap_on(site: Site) -> Bool { @tap == :buy(site) }
 
 fn on_map(event: PointerEvent) -> Vec2 { camera.lens.to_map(event.x, event.y) }
-
-// A sign keeps its size as the map shrinks, so it may reach over another dock, or another sign.
-fn dock_sign_under(event: PointerEvent) -> Site? {
-  docks.last_where(dock => {
-    sign = page.rect("#dock-{dock}") else return false
-    0.0 <= event.client_x - sign.x <= sign.width and 0.0 <= event.client_y - sign.y <= sign.height
-  })
-}
-
-// These lie over the docks' signs. The browser's own aim is kinder to a finger that just misses.
-fn narrows_sign_under(event: PointerEvent) -> Site? {
-  target = try browser.event_of(event.handle)?.target?.as<Element>()
-  narrows.first_where(site => target.closest("#narrows-{site}") is not none)
-}
 
 fn aim(event: PointerEvent) {
   if sketch.start is none { return }
@@ -53,9 +38,7 @@ pub fn press(event: PointerEvent) {
 }
 
 fn tap_at(event: PointerEvent, sign: Site?, dock: Site?) -> Tap {
-  if sign is some(site) and signs.offer_at(game.world.company, site) is not none {
-    return :buy(site)
-  }
+  if sign is some(site) and offer_at(game.world.company, site) is not none { return :buy(site) }
 
   tow = game.world.towboat_near(on_map(event))
   if dock is some(near) and (tow is none or comes_before_tows(near, event)) { return :choose(near) }

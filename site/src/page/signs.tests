@@ -1,5 +1,6 @@
 import test_tabs { BoundingBox, BrowserTab, css, wait }
 import ../draw/docks as dock_shapes
+import ../rules/tow { Site }
 import ../scene/course { site_pose }
 import ../scene/layout { dock_center }
 import ../testing/driving {
@@ -10,6 +11,7 @@ import ../testing/reading { is_within, offer_on, price_on, sign_of, tolls_in }
 import ../traffic/company { boat_names }
 import ../traffic/river { docks, narrows, places, site_named }
 import ./lens { Lens }
+import ./signposts { foot_of }
 
 with test_tabs
 

@@ -2,7 +2,7 @@
 import ../traffic/market { market_prize, market_size }
 import ../traffic/river { places }
 import ./game
-import ./signs { MarketStar }
+import ./swatch { MarketStar }
 
 pub view Year() {
   live season = game.world.company.calendar.season()

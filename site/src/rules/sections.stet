@@ -9,6 +9,8 @@ pub table Gauge | width: Int | length: Int {
   full          | 5          | 6
 }
 
+pub fn Gauge.label(self) -> Text { "{@width}×{@length}" }
+
 pub table next_gauge(gauge: Gauge) -> Gauge {
   :small  => :medium
   :medium => :wide
