@@ -3,9 +3,8 @@ import widgets/toasts { ToastList }
 import ./page/bottom_bar { BottomBar }
 import ./page/game
 import ./page/map { RiverMap }
-import ./page/pointer
+import ./page/press
 import ./page/signposts
-import ./page/sketch
 import ./page/tips { Tips }
 import ./page/top_bar { TopBar }
 
@@ -17,8 +16,8 @@ claim before game.dredge(site) { signposts.shows_price(site) returned true }
 view Page() {
   <main
     class="dark"
-    on.keydown.escape={sketch.cancel()}
-    on.pointerdown={pointer.press_anywhere(event)}
+    on.keydown.escape={press.call_off()}
+    on.pointerdown={press.land_anywhere(event)}
   >
     <TopBar/>
     <RiverMap/>

@@ -6,7 +6,7 @@ import extra/zoomable/buttons { Buttons }
 import ../traffic/river
 import ./camera
 import ./lens { max_scale }
-import ./pointer
+import ./press
 import ./screen
 import ./signs { DockSign, NarrowsSign }
 
@@ -17,10 +17,10 @@ pub view RiverMap() {
     <div
       class="chart"
       class.distant={camera.lens.is_distant()}
-      on.pointerdown={pointer.press(event)}
-      on.pointermove={pointer.move(event)}
-      on.pointerup={pointer.lift(event)}
-      on.pointercancel={pointer.cancel(event)}
+      on.pointerdown={press.land(event)}
+      on.pointermove={press.move(event)}
+      on.pointerup={press.lift(event)}
+      on.pointercancel={press.interrupt(event)}
       on.focusin={show_focused_sign()}
       on.wheel.prevent={camera.move(gestures.wheel(event, always_zooms: true))}
     >

@@ -1,12 +1,10 @@
-// The signs that stand beside the docks, locks and bends.
+// The signs that stand beside the docks, locks and bends. press.stet says what a press does.
 import ../rules/tow { Site }
-
 import ../traffic/river { places }
-import ./camera
 import ./game
-import ./offer { Offer, offer_at }
-import ./pointer
-import ./signposts { Signpost, foot_of, shows_price }
+import ./offer { offer_at }
+import ./press
+import ./signposts { Signpost }
 import ./sketch
 import ./swatch { MarketStar, Swatch }
 
@@ -16,14 +14,13 @@ pub view DockSign(dock: Site) {
   live is_market = game.world.company.calendar.open_market() == dock
 
   <Signpost site={dock}>
-    // The map follows the pointer, so the only click to act on here is the keyboard's.
     <button
       class="plain sign"
       class.market={@is_market}
       id="dock-{dock}"
       aria-label={places[dock].name}
       aria-pressed={sketch.start == dock}
-      on.click={if event.click_count == 0 { sketch.choose(dock) }}
+      on.click={press.click_dock(dock, event)}
     >
       <strong>
         if @is_market { <MarketStar dock={dock}/> } else { <Swatch dock={dock}/> }
@@ -43,15 +40,6 @@ pub view NarrowsSign(site: Site) {
   live queue = game.world.company.traffic.queue_at(site)
   live tolls = game.world.company.tolls()
 
-  // What was on offer as a pointer or a key went down. The click may come only as that's let go.
-  var pressed_offer: Offer? = none
-
-  fn click(event: PointerEvent) {
-    has_changed = @pressed_offer.take() is some(pressed) and pressed != @offer
-    if has_changed or not (event.click_count == 0 or pointer.was_tap_on(site)) { return }
-    buy(@offer else return)
-  }
-
   name = places[site].name
 
   <Signpost site={site}>
@@ -63,10 +51,10 @@ pub view NarrowsSign(site: Site) {
         id="narrows-{site}"
         aria-label="{offer.verb()} {name}"
         data-tip={offer.tip}
-        on.keydown={if not event.repeat { @pressed_offer = offer }}
-        on.pointerdown={@pressed_offer = offer}
+        on.keydown={if not event.repeat { press.land_on_offer(offer) }}
+        on.pointerdown={press.land_on_offer(offer)}
         on.pointermove={}
-        on.click={click(event)}
+        on.click={press.click_offer(site, event)}
       >
         <em>{name}</em>
         <small>
@@ -85,13 +73,4 @@ pub view NarrowsSign(site: Site) {
       </p>
     }
   </Signpost>
-}
-
-fn buy(offer: Offer) {
-  site = offer.site
-  if not shows_price(site) { return camera.close_in(foot_of(site)) }
-  match offer.work {
-    :enlargement(_) => game.enlarge(site)
-    :dredging => game.dredge(site)
-  }
 }

@@ -1,4 +1,5 @@
 import test_tabs { BrowserTab, css }
+import ../scene/layout { dock_center }
 import ../testing/driving { RiverWindow, open_river }
 import ../testing/reading { boats_in }
 import ../traffic/river { docks, places, site_named }

@@ -77,23 +77,3 @@ test "a tip shows just what its control has to say now, and stays for as long as
   expect_tip_to_keep_up(in_drought, tab)
   expect tab.is_visible("Spring")
 }
-
-test "a press that's held while its sign's offer changes buys nothing, and the next one does" {
-  set_time_limit(1920s)
-  tab = open_still_map(1280, 800)
-  for name in ["Otter Bend", "Otter Bend", "Mill Lock", "Mill Lock"] { tab.click("Enlarge {name}") }
-  run_until(tab, 477)
-  tab.click("1×")
-  tab.hover("Enlarge Otter Bend")
-  tab.pointer_down()
-  tab.focus("Enlarge Mill Lock")
-  tab.key_down("space")
-  wait(6s)
-  tab.key_up("space")
-  tab.pointer_up()
-  expect tab.count(css(".held")) == 2 and not tab.is_visible(css(".undo"))
-  tab.press_in("Dredge Mill Lock", "space")
-  expect tab.texts(css(".undo")) == ["Undo Mill Lock 100 tolls"]
-  tab.click("Dredge Otter Bend")
-  expect tab.texts(css(".undo")) == ["Undo Otter Bend 200 tolls"]
-}

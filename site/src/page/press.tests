@@ -3,7 +3,7 @@ import test_tabs { BoundingBox, BrowserTab, css, wait }
 import ../rules/tow { Site }
 import ../scene/berths { raft_berths }
 import ../scene/layout { beside, dock_at, dock_center, mooring }
-import ../testing/driving { RiverWindow, open_river, open_still_map, show_all }
+import ../testing/driving { RiverWindow, open_river, open_still_map, run_until, show_all }
 import ../testing/reading { boats_in, chosen_in, followed_in, sign_of, tolls_in }
 import ../traffic/river { docks, narrows, places, site_named }
 
@@ -19,7 +19,7 @@ fn middle_of(name: Str, tab: BrowserTab) -> Spot {
   Spot { x: box.x + box.width / 2.0 - map.x, y: box.y + box.height / 2.0 - map.y }
 }
 
-fn land(tab: BrowserTab, spot: Spot, finger: Int = 1) {
+fn touch(tab: BrowserTab, spot: Spot, finger: Int = 1) {
   tab.finger_down(css(".chart"), spot.x, spot.y, finger: finger)
 }
 
@@ -28,14 +28,14 @@ fn slide(tab: BrowserTab, spot: Spot, finger: Int = 1) {
 }
 
 fn swipe(tab: BrowserTab, from: Spot, right: F64) {
-  land(tab, from)
+  touch(tab, from)
   slide(tab, from.moved(right))
   tab.finger_up()
 }
 
 // Finger 1 moves to the right by this much, and then finger 2 moves as far the other way.
 fn spread(tab: BrowserTab, spots: [Spot], right: F64, landing: [Int], lifting: [Int]) {
-  for finger in landing { land(tab, spots[finger - 1], finger: finger) }
+  for finger in landing { touch(tab, spots[finger - 1], finger: finger) }
   slide(tab, spots[0].moved(right))
   slide(tab, spots[1].moved(-right), finger: 2)
   for finger in lifting { tab.finger_up(finger: finger) }
@@ -109,7 +109,7 @@ test "a pinch draws no run if one finger misses the map" {
   for elsewhere in [css(".figures"), css(".news"), "Zoom in", "Zoom out"] {
     for is_first in [true, false] {
       if is_first { tab.finger_down(elsewhere, 10.0, 10.0, finger: 2) }
-      land(tab, middle_of("Cornflower", tab))
+      touch(tab, middle_of("Cornflower", tab))
       if not is_first { tab.finger_down(elsewhere, 10.0, 10.0, finger: 2) }
       slide(tab, middle_of("Marigold", tab))
       for finger in [1, 2] { tab.finger_up(finger: finger) }
@@ -184,6 +184,26 @@ test "a click on open land lets go of a chosen dock" {
   click_at(tab, Spot { x: 850.0, y: 400.0 - tab.bounding_box(css(".chart")).y })
   tab.click("Marigold")
   expect chosen_in(tab) == ["Marigold"] and boats_in(tab) == 7
+}
+
+test "a press that's kept down while its sign's offer changes buys nothing, and the next one does" {
+  set_time_limit(1920s)
+  tab = open_still_map(1280, 800)
+  for name in ["Otter Bend", "Otter Bend", "Mill Lock", "Mill Lock"] { tab.click("Enlarge {name}") }
+  run_until(tab, 477)
+  tab.click("1×")
+  tab.hover("Enlarge Otter Bend")
+  tab.pointer_down()
+  tab.focus("Enlarge Mill Lock")
+  tab.key_down("space")
+  wait(6s)
+  tab.key_up("space")
+  tab.pointer_up()
+  expect tab.count(css(".held")) == 2 and not tab.is_visible(css(".undo"))
+  tab.press_in("Dredge Mill Lock", "space")
+  expect tab.texts(css(".undo")) == ["Undo Mill Lock 100 tolls"]
+  tab.click("Dredge Otter Bend")
+  expect tab.texts(css(".undo")) == ["Undo Otter Bend 200 tolls"]
 }
 
 // ## Tows beside docks
