@@ -1,11 +1,11 @@
 // The page: a map of the river, between two bars.
-import widgets/toasts { ToastList }
 import ./page/bottom_bar { BottomBar }
 import ./page/game
 import ./page/map { RiverMap }
 import ./page/press
 import ./page/signposts
 import ./page/tips { Tips }
+import ./page/toast { Toast }
 import ./page/top_bar { TopBar }
 
 // Whatever control asks for it, nothing is enlarged or dredged unless its price has been found on
@@ -22,7 +22,7 @@ view Page() {
     <TopBar/>
     <RiverMap/>
     <BottomBar/>
-    <ToastList class.counting={game.is_counting_down}/>
+    <Toast/>
     <Tips/>
   </main>
 }

@@ -52,7 +52,7 @@ pub type Refusal =
   | nothing_to_undo
   | crop_still_loading
   | short_of_room(free_moorings: Int)
-  | short_of_tolls(Int)
+  | too_dear(price: Int)
 
 // What's left of the latest bumper crop. It's loading until both of these are 0.
 data Crop { ticks_left: Size = 0, barges_owed: Size = 0 }
@@ -474,7 +474,7 @@ pub fn Company.buy_bumper_crop(edit self) fails Refusal {
   } else if room < 100 {
     fails :short_of_room(count) and count == room
   } else if tolls < 100 {
-    fails :short_of_tolls(count) and count == 100 - tolls
+    fails :too_dear(asked) and asked == 100
   }
 
   claim if succeeds {
@@ -493,6 +493,6 @@ pub fn Company.buy_bumper_crop(edit self) fails Refusal {
 fn Company.pay(edit self, cost: Int) fails Refusal {
   require cost >= 0
 
-  if cost > @tolls() { fail Refusal.short_of_tolls(cost - @tolls()) }
+  if cost > @tolls() { fail Refusal.too_dear(cost) }
   @spent += cost
 }

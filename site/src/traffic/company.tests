@@ -33,7 +33,7 @@ test "tolls pay for enlargements, until they run out or there's nothing left to 
   for _ in 0..3 { company.enlarge(site_named("Mill Lock")) }
   company.enlarge(site_named("Otter Bend"))
   expect company.tolls() == tolls - 220
-  expect company.enlarge(site_named("Otter Bend")) fails Refusal.short_of_tolls(20)
+  expect company.enlarge(site_named("Otter Bend")) fails Refusal.too_dear(30)
   expect company.traffic.ledger.gauges[site_named("Otter Bend")] == :medium
 }
 
@@ -100,7 +100,7 @@ test "a crop needs 100 free moorings, and then 100 tolls" {
   }
 
   company = company_with(100, 99)
-  expect company.buy_bumper_crop() fails Refusal.short_of_tolls(1)
+  expect company.buy_bumper_crop() fails Refusal.too_dear(100)
 }
 
 // Ticks, and returns how many more barges were loaded than would have been with no crop.
@@ -344,9 +344,7 @@ test "each dredging in a Drought costs twice the last, and Spring gives every si
   }
 
   expect company.held().size == 4 and company.dredging_price() == 800
-  for site in company.held() {
-    expect company.dredge(site) fails Refusal.short_of_tolls(750)
-  }
+  for site in company.held() { expect company.dredge(site) fails Refusal.too_dear(800) }
 
   for site in [tide_lock, cornflower, places.size] {
     expect company.dredge(site) fails Refusal.not_held

@@ -1,5 +1,6 @@
 import random
 import test_tabs { BoundingBox, BrowserTab, css, wait }
+import ../rules/tow { Site }
 import ../scene/layout { dock_center, dock_radius }
 import ../testing/driving {
   open_still_map, press_sign, run_at_normal_pace, run_for, run_until, show_all,
