@@ -2,7 +2,7 @@
 // unloaded. Its roofs have the color of the barges that are bound for it.
 import shading { Rgb, srgb }
 import ../rules/tow { Site }
-import ../scene/layout { beside, basin_length, quay_distance, shed_berth }
+import ../scene/layout { beside, basin_length, quay_distance, quay_length, quay_shift, shed_berth }
 import ../traffic/river { places }
 import ./shapes { Shape, disc, house, line, slab }
 
@@ -15,7 +15,7 @@ const site_colors: List<Rgb> = places.map(place => srgb(place.color))
 pub fn dock_color(dock: Site) -> Rgb { site_colors[dock] }
 
 pub fn quay(dock: Site) -> List<Shape> {
-  apron = slab(beside(dock, 8, quay_distance + 20), basin_length + 36, 40, concrete, height: 1.5)
+  apron = slab(beside(dock, quay_shift, quay_distance + 20), quay_length, 40, concrete, height: 1.5)
   [
     slab(beside(dock, basin_length / 2 + 4, quay_distance - 34), 12, 88, concrete, height: 1.5),
     slab(beside(dock, -basin_length / 2 - 4, quay_distance - 34), 12, 88, concrete, height: 1.5),

@@ -102,7 +102,7 @@ view BoatButton(name: Str) {
     aria-label="Follow {name}"
     aria-pressed={camera.followed == name}
     data-tip="{places[first].name} to {places[last].name}"
-    on.click={if camera.followed == name { camera.zoom_by(0.0) } else { camera.follow(name) }}
+    on.click={if camera.followed == name { camera.show_all() } else { camera.follow(name) }}
     on.focus={Window.scroll_into_view("boat-{name}")}
     on.pointerenter={@hovered = name}
     on.pointerleave={@hovered = none}

@@ -27,6 +27,9 @@ pub fn zoom_by(scale: F64) {
   move(Motion { x: @lens.width / 2.0, y: @lens.height / 2.0, scale })
 }
 
+// A scale of 0 goes all the way out, and so this lets go of a towboat too.
+pub fn show_all() { zoom_by(0.0) }
+
 pub fn close_in(center: Vec2) {
   @followed = none
   @lens.close_in(center)

@@ -61,6 +61,28 @@ fn course_pose(tow: Tow, along: F32) -> Pose {
   pose.moved(0, clamp(max(swings[0], swings[1]), 0, leeway))
 }
 
+// A section's middle steers by these marks, which are distances ahead of the middle of the narrows.
+// They suit a section of three rows, which reaches 20 ahead and astern, or 37 astern with the
+// towboat. They were tuned against the hulls in narrows.tests and berths.tests.
+//
+// Its stern has about drawn level with the bow of the longest raft, at -86, so it can sidle.
+const clear_of_raft: F32 = -69
+
+// Its bow is a little short of a lock's walls, which run from -33 to 33.
+const short_of_walls: F32 = -61
+
+// Its stern is 10 past those walls, which leaves room for a tug.
+const clear_of_walls: F32 = 63
+
+// Its bow has come to that of a full tow that's waiting in the other lane, at 86.
+const at_waiting_tow: F32 = 67
+
+// The towboat's stern is some 10 past the walls too.
+const boat_clear_of_walls: F32 = 81
+
+// Its bow is just short of the stern of the longest raft that can be rebuilt there, at 103.
+const short_of_raft: F32 = 82
+
 // How far the section whose turn it is lies ahead of the narrows, and to the right. It pulls clear
 // of its raft, sidles into the channel, and does the reverse on the far side.
 fn passage(crossing: Crossing, progress: F32, section: Block, offset: Vec2) -> Vec2 {
@@ -70,12 +92,20 @@ fn passage(crossing: Crossing, progress: F32, section: Block, offset: Vec2) -> V
   inside = vec2(boat_length / 2, channel)
 
   // It stops at the channel's mouth, so that what glides after it is lined up before it goes in.
-  mouth = vec2(-61, channel)
-  way_in = [start, vec2(-69, home.y), mouth, mouth, inside]
+  mouth = vec2(short_of_walls, channel)
+  way_in = [start, vec2(clear_of_raft, home.y), mouth, mouth, inside]
 
   // Until the boat behind it is out too, it sidles only far enough to pass a tow that's waiting.
   passing = max(channel, F32(section.columns.size()) * barge_width / 2 - 5)
-  way_out = [inside, vec2(63, channel), vec2(67, passing), vec2(81, passing), vec2(82, home.y), end]
+  way_out = [
+    inside,
+    vec2(clear_of_walls, channel),
+    vec2(at_waiting_tow, passing),
+    vec2(boat_clear_of_walls, passing),
+    vec2(short_of_raft, home.y),
+    end,
+  ]
+
   match crossing.stage {
     :readying => start
     :entering => partway(way_in, progress, shortest_leg: if crossing.is_cut() { 25 } else { 0 })

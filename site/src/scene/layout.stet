@@ -23,6 +23,11 @@ pub fn channel_offset(gauge: Gauge) -> F32 {
 pub const quay_distance: F32 = 138
 pub const basin_length: F32 = 134
 
+// The quay is longer than the basin, and its middle lies upstream of the basin's, so that it
+// reaches as far as the shed does at that end.
+pub const quay_length: F32 = basin_length + 36
+pub const quay_shift: F32 = 8
+
 // The river grows with each dock that it drains. It leaves room for rafts to swing, and for boats
 // to anchor.
 const half_widths: List<F32> = List.filled_by(places.size, site => {
@@ -40,7 +45,7 @@ pub fn beside(site: Site, upstream: F32, out: F32) -> Pose {
 // A circle of this radius takes in a dock's basin and its buildings.
 pub const dock_radius: F32 = 112
 
-pub fn dock_center(dock: Site) -> Vec2 { beside(dock, 8, 116).at }
+pub fn dock_center(dock: Site) -> Vec2 { beside(dock, quay_shift, 116).at }
 
 pub fn dock_at(point: Vec2) -> Site? { nearest_dock(point, dock_radius) }
 
@@ -82,11 +87,12 @@ pub fn anchorage(dock: Site, number: Int) -> Vec2 {
 // Barges move about a dock along an aisle, between the moorings and the passing tows.
 const aisle_distance: F32 = 59
 
-// This takes in the moorings, the shed and the quay round them. Tows stay out of it.
+// This takes in the moorings, the shed and the quay round them, with a unit to spare at each end.
+// Tows stay out of it.
 pub fn is_in_basin(dock: Site, point: Vec2) -> Bool {
   offset = site_pose(dock).offset_of(point)
   out = if places[dock].bank == :right { offset.y } else { -offset.y }
-  out >= aisle_distance and (offset.x - 8).abs() <= basin_length / 2 + 19
+  out >= aisle_distance and (offset.x - quay_shift).abs() <= quay_length / 2 + 1
 }
 
 pub fn tier_mouth(dock: Site, bound_for: Site) -> Pose {
