@@ -34,7 +34,7 @@ pub view DockSign(dock: Site) {
 }
 
 pub view NarrowsSign(site: Site) {
-  live gauge = game.world.company.traffic.works.gauge(site)
+  live gauge = game.world.company.traffic.works.allowed(site)
   live is_held = game.world.company.traffic.works.is_held(site)
   live offer = offer_at(game.world.company, site)
   live queue = game.world.company.traffic.queue_at(site)

@@ -6,11 +6,11 @@ import ./tally { tally }
 import ./tow { Barge, Lashed, Site, Tow }
 
 // `afloat` has the barges that have been launched and not yet delivered, and `received` counts
-// those delivered at each site. `fleets` and `gauges` have an item for each site too.
+// those delivered at each site. `fleets` and `room` have an item for each site too.
 pub type Ledger {
   pub readonly afloat: Set<Barge> = Set(),
   pub readonly fleets: List<List<Barge>>,
-  pub readonly gauges: List<Gauge>,
+  pub readonly room: List<Gauge>,
   pub readonly tows: List<Tow> = [],
   pub readonly launched: Int = 0,
   pub readonly delivered: Int = 0,
@@ -24,7 +24,7 @@ pub type Ledger {
   // No barge is lost.
   claim @launched == @afloat.size + @delivered and @delivered >= 0
   claim every barge in @afloat { barge.id < @launched }
-  claim @fleets.size == @gauges.size == @received.size
+  claim @fleets.size == @room.size == @received.size
   claim @received.sum() == @delivered and every count in @received { count >= 0 }
   claim every tow in @tows {
     every site in tow.route { site < @fleets.size }
@@ -54,7 +54,7 @@ pub spec fn Ledger.moved_only(self, tow_index: Int, before: Ledger) -> Bool {
 
 // Whether nothing but tows has changed since `before`.
 pub spec fn Ledger.has_same_shore(self, before: Ledger) -> Bool {
-  @fleets == before.fleets and @gauges == before.gauges and @has_same_totals(before)
+  @fleets == before.fleets and @room == before.room and @has_same_totals(before)
 }
 
 pub spec fn Ledger.has_same_totals(self, before: Ledger) -> Bool {
@@ -69,11 +69,11 @@ pub spec fn Ledger.keeps_totals(self, before: Ledger) -> Bool {
     and every site, count in before.received { @received[site] >= count }
 }
 
-pub fn Ledger.new(take gauges: List<Gauge>) -> Ledger {
+pub fn Ledger.new(take room: List<Gauge>) -> Ledger {
   Ledger {
-    fleets: List.filled(gauges.size, List<Barge>()),
-    received: List.filled(gauges.size, 0),
-    gauges,
+    fleets: List.filled(room.size, List<Barge>()),
+    received: List.filled(room.size, 0),
+    room,
   }
 }
 
@@ -84,7 +84,7 @@ pub fn Ledger.launch(edit self, site: Site, dock: Site) {
   require site < @fleets.size
   claim @fleets[site] == (old @fleets)[site] + [Barge { id: old @launched, dock }]
   claim differ_only_at(site, @fleets, old @fleets)
-  claim @tows == old @tows and @gauges == old @gauges
+  claim @tows == old @tows and @room == old @room
   claim @delivered == old @delivered and @received == old @received
 
   barge = Barge { id: @launched, dock }
@@ -105,7 +105,7 @@ pub fn Ledger.pick_up(edit self, tow_index: Size, barge_index: Size, stop: Int) 
   claim @fleets[here] == fleet[..barge_index] + fleet[barge_index + 1..]
   claim differ_only_at(here, @fleets, old @fleets)
   claim differ_only_at(tow_index, @tows, old @tows)
-  claim @gauges == old @gauges and @has_same_totals(old self)
+  claim @room == old @room and @has_same_totals(old self)
 
   barge = @fleets[@tows[tow_index].site()].remove(barge_index)
   @tows[tow_index].lash(barge, stop)
@@ -132,7 +132,7 @@ pub fn Ledger.drop_off(edit self, tow_index: Size) -> Barge? {
   claim @received[here] - (old @received)[here] == @delivered - old @delivered
   claim differ_only_at(here, @received, old @received)
   claim @tows[tow_index].route == tow.route and @tows[tow_index].at == tow.at
-  claim differ_only_at(tow_index, @tows, old @tows) and @gauges == old @gauges
+  claim differ_only_at(tow_index, @tows, old @tows) and @room == old @room
 
   site = @tows[tow_index].site()
   barge = try @tows[tow_index].drop()
@@ -187,41 +187,41 @@ pub fn Ledger.turn(edit self, tow_index: Size) {
 
 // Gives each site at least this much room.
 pub fn Ledger.widen(edit self, least: [Gauge]) {
-  require least.size == @gauges.size
-  claim every site, gauge in old @gauges {
-    @gauges[site] == (if is_smaller(gauge, least[site]) { least[site] } else { gauge })
+  require least.size == @room.size
+  claim every site, gauge in old @room {
+    @room[site] == (if is_smaller(gauge, least[site]) { least[site] } else { gauge })
   }
 
-  claim identical(self, Ledger { ..old self, gauges: @gauges })
+  claim identical(self, Ledger { ..old self, room: @room })
 
   // A section that's partway through a lock still fits it afterward.
-  claim every other, gauge in old @gauges {
+  claim every other, gauge in old @room {
     every section: Block {
-      if fits(section, gauge) { fits(section, @gauges[other]) }
+      if fits(section, gauge) { fits(section, @room[other]) }
     }
   }
 
-  @gauges = List.filled_by(least.size, site => if is_smaller(@gauges[site], least[site]) {
+  @room = List.filled_by(least.size, site => if is_smaller(@room[site], least[site]) {
     least[site]
   } else {
-    @gauges[site]
+    @room[site]
   })
 }
 
 // Traffic claims that any raft that's there still fits.
 pub fn Ledger.narrow(edit self, site: Site, gauge: Gauge) {
-  require site < @gauges.size
-  claim @gauges[site] == gauge and differ_only_at(site, @gauges, old @gauges)
-  claim identical(self, Ledger { ..old self, gauges: @gauges })
+  require site < @room.size
+  claim @room[site] == gauge and differ_only_at(site, @room, old @room)
+  claim identical(self, Ledger { ..old self, room: @room })
 
-  @gauges[site] = gauge
+  @room[site] = gauge
 }
 
 // The sections in which a tow's raft goes through the site where it is.
 pub fn Ledger.sections_of(self, tow_index: Size) -> List<Block> {
   require tow_index < @tows.size
-  claim every section in result { fits(section, @gauges[@tows[tow_index].site()]) }
+  claim every section in result { fits(section, @room[@tows[tow_index].site()]) }
   claim make_up(result, @tows[tow_index].raft.size)
 
-  cut(@tows[tow_index].raft.size, @gauges[@tows[tow_index].site()])
+  cut(@tows[tow_index].raft.size, @room[@tows[tow_index].site()])
 }

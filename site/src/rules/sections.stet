@@ -65,7 +65,7 @@ pub fn cut(size: RaftSize, gauge: Gauge) -> List<Block> {
 
       section = Block { columns: piece(whole.columns, strip, gauge.width), rows }
 
-      if holds_a_barge(section, size) { sections.push(section) }
+      if has_a_barge(section, size) { sections.push(section) }
     }
   }
 
@@ -80,7 +80,7 @@ fn piece(span: Span, index: Size, most: Size) -> Span {
   }
 }
 
-fn holds_a_barge(section: Block, size: RaftSize) -> Bool {
+fn has_a_barge(section: Block, size: RaftSize) -> Bool {
   claim result == any position in 0..size { section.has(slot(position)) }
 
   for position in 0..size {

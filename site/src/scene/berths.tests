@@ -262,19 +262,19 @@ test "a section passes clear of its own raft, the banks, and full tows that wait
   }
 }
 
-// A full tow partway from one site to the next, and the lanes that it holds.
-data Passing { held: List<Lane>, hulls: List<Hull> }
+// A full tow partway from one site to the next, and the lanes that it occupies.
+data Passing { occupied: List<Lane>, hulls: List<Hull> }
 
 fn Passing.new(tow: Tow, phase: Phase, ticks: Int) -> Passing {
   boat = Boat { name: "Ada", anchorage: 0, phase, ticks }
-  var held = lanes.held(tow, phase)
+  var occupied = lanes.occupied(tow, phase)
 
   // A tow doesn't stop in a fork, so as it leaves one, nobody has had time to come up behind it.
   if phase == :sailing and ticks < 4 and places[tow.route[tow.at - 1]].kind == :fork {
-    held += lanes.needed(tow.route, tow.at - 2)
+    occupied += lanes.needed(tow.route, tow.at - 2)
   }
 
-  Passing { held, hulls: tow_hulls(tow, boat) }
+  Passing { occupied, hulls: tow_hulls(tow, boat) }
 }
 
 fn every_passing() -> List<Passing> {
@@ -302,8 +302,8 @@ fn anchored_hull(dock: Site, anchorage: Int) -> Hull {
 }
 
 fn may_be_together(one: Passing, other: Passing) -> Bool {
-  gauges = List.filled(places.size, Gauge.full)
-  not one.held.any(lane => other.held.any(rival => lanes.clash(lane, rival, gauges)))
+  room = List.filled(places.size, Gauge.full)
+  not one.occupied.any(lane => other.occupied.any(rival => lanes.clash(lane, rival, room)))
 }
 
 test "wherever the rules of the road let full tows be, they're clear of the shore and of all boats" {

@@ -38,7 +38,7 @@ pub fn Narrows.channel_pose(self, is_upbound: Bool) -> Pose {
 
 // Whether a hull whose middle is here reaches into a channel. That may curve, so this looks from
 // bank to bank.
-pub fn Narrows.holds(self, at: Vec2) -> Bool {
+pub fn Narrows.is_reached_by(self, at: Vec2) -> Bool {
   offset = site_pose(@site).offset_of(at).abs()
   offset.x < (@size.x + boat_length) / 2 and offset.y < half_width(@site)
 }

@@ -50,7 +50,7 @@ fn is_dry(shoal: Shoal, at: Vec2) -> Bool {
 }
 
 // A door that's wide open has the same level of water on both sides.
-fn expect_water_held_by(lock: Narrows) {
+fn expect_watertight(lock: Narrows) {
   for chamber in [lock.upbound, lock.downbound] {
     expect chamber.lower_door == 0 or chamber.upper_door == 0
     expect chamber.lower_door < 1 or chamber.level == 0
@@ -91,7 +91,7 @@ fn Lockage.new(reach: Reach, gauge: Gauge, is_upbound: Bool, load: Int, most: In
   (below, above) = (site_named(reach.below), site_named(reach.above))
   (first, last) = if is_upbound { (below, above) } else { (above, below) }
   var traffic = Traffic(1)
-  while traffic.ledger.gauges[site] != gauge { traffic.enlarge(site) }
+  while traffic.ledger.room[site] != gauge { traffic.enlarge(site) }
   for from in docks_between(first, site) {
     for to in docks_between(site, last) {
       for _ in 0..load { traffic.load_barge(from, to) }
@@ -127,7 +127,7 @@ fn Lockage.check(edit self) {
   narrows = @shown()
   expect_clear_of(narrows, hulls_of(@scene))
   if places[@site].kind != :lock { return }
-  expect_water_held_by(narrows)
+  expect_watertight(narrows)
   for barge, floating in @scene.flotilla.barges {
     if narrows.shuts_in(floating.glide.pose.at) { @shut_in.add(barge) }
   }
@@ -190,7 +190,7 @@ test "hulls keep clear of narrows that grow in busy traffic, until tows meet in 
     hulls = hulls_of(scene)
     for narrows in scene.narrows { expect_clear_of(narrows, hulls) }
     for lock in scene.narrows.filter(narrows => river.places[narrows.site].kind == :lock) {
-      expect_water_held_by(lock)
+      expect_watertight(lock)
       if traffic.ledger.tows.count(tow => tow.site() == lock.site) == 2 { meetings += 1 }
     }
   }
@@ -295,9 +295,9 @@ test "hulls keep clear when work is undone behind a raft, and the next finds the
   (site, number) = (river.narrows[each(0..7)], each(0..5))
   (is_upbound, frames) = each((true, 1), (false, 3))
   var traffic = before_work(number, site)
-  gauge = traffic.works.gauge(site)
+  gauge = traffic.works.allowed(site)
   work = do_work(edit traffic, site)
-  room = traffic.works.gauge(site)
+  room = traffic.works.allowed(site)
   add_raft(edit traffic, "Ada", site, is_upbound)
   add_raft(edit traffic, "Bess", site, is_upbound, is_behind: true)
   var lockage = Lockage { site, scene: Scene(traffic), traffic }
@@ -315,7 +315,7 @@ test "they keep clear too as it narrows round a raft that started before the wor
   set_time_limit(480s)
   (site, number) = (site_named(each("High Lock", "Otter Bend")), each(0..5))
   var traffic = before_work(number, site)
-  gauge = traffic.works.gauge(site)
+  gauge = traffic.works.allowed(site)
   add_raft(edit traffic, "Ada", site, each(true, false))
   traffic.tick()
   work = do_work(edit traffic, site)
@@ -333,11 +333,11 @@ test "a raft that starts as soon as work is undone in a pause finds the place dr
   (site, number) = (river.narrows[each(0..7)], each(0..5))
   (is_upbound, frames) = each((true, 1), (false, 3))
   var traffic = before_work(number, site)
-  gauge = traffic.works.gauge(site)
+  gauge = traffic.works.allowed(site)
   add_raft(edit traffic, "Ada", site, is_upbound)
   work = do_work(edit traffic, site)
   var lockage = Lockage { site, scene: Scene(traffic), traffic }
-  lockage.traffic.undo(site, work, paused_room: gauge)
+  lockage.traffic.undo(site, work, room_before: gauge)
   lockage.expect_to_take(0, gauge, frames)
 }
 
@@ -369,7 +369,7 @@ fn Narrows.is_as_large_as(self, other: Narrows) -> Bool {
 
 fn expect_pause_to_build(running: World, site: Site, gauge: Gauge) {
   var world = copy running
-  while world.company.traffic.ledger.gauges[site] != gauge { world.company.enlarge(site) }
+  while world.company.traffic.ledger.room[site] != gauge { world.company.enlarge(site) }
 
   // Tugs leave at once where there's no more work for them.
   world.advance(0.0)
@@ -386,8 +386,8 @@ fn expect_pause_to_build(running: World, site: Site, gauge: Gauge) {
   index = river.narrows.find(site) else panic("it isn't a lock or a bend")
   (shown, was) = (world.scene.narrows[index], before.scene.narrows[index])
   built = Narrows(site, world.company.traffic.standing_gauge(site))
-  is_held = has_section_inside(world, site) else shown.is_as_large_as(was)
-  expect shown.is_as_large_as(if is_held { was } else { built })
+  must_wait = has_section_inside(world, site) else shown.is_as_large_as(was)
+  expect shown.is_as_large_as(if must_wait { was } else { built })
   expect shown.upbound == was.upbound and shown.downbound == was.downbound
   expect_clear_of(shown, hulls)
 }

@@ -55,8 +55,8 @@ fn Scene.post_tugs(edit self, traffic: Traffic) {
 // between one section and the next.
 pub fn Scene.grow_empty_narrows(edit self, traffic: Traffic, seconds: F32) {
   for edit narrows in @narrows {
-    if @towboats.any((_, towboat) => narrows.holds(towboat.pose.at)) { continue }
-    if @flotilla.barges.any((_, barge) => narrows.holds(barge.glide.pose.at)) { continue }
+    if @towboats.any((_, towboat) => narrows.is_reached_by(towboat.pose.at)) { continue }
+    if @flotilla.barges.any((_, barge) => narrows.is_reached_by(barge.glide.pose.at)) { continue }
     narrows.grow(traffic.standing_gauge(narrows.site), seconds)
   }
 }

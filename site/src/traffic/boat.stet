@@ -15,7 +15,7 @@ pub const sailing_ticks = 40
 pub type Phase = turning | anchored | working | waiting | sailing | crossing(Crossing)
 
 // The room that a raft started with, at the site where it is.
-pub fn room_for(phase: Phase) -> Gauge {
+pub fn room_started_with(phase: Phase) -> Gauge {
   if phase is :crossing(crossing) { crossing.gauge } else { :full }
 }
 

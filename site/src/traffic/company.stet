@@ -60,8 +60,7 @@ data Crop { ticks_left: Size = 0, barges_owed: Size = 0 }
 // An enlargement or a dredging can be undone for this long.
 const undo_ticks = 15 * ticks_per_second
 
-// `room` is what the place had just before it.
-pub data Purchase { site: Site, work: Work, paid: Int, bought_at: Calendar, room: Gauge }
+pub data Purchase { site: Site, work: Work, paid: Int, bought_at: Calendar, room_before: Gauge }
 
 // The waiting barges are counted this often, and this many of the latest counts are kept.
 const census_seconds = 10
@@ -121,8 +120,8 @@ pub fn Company.tick(edit self) {
   // place has more only while a raft that started before an Undo is in it.
   claim @traffic.works.built == old @traffic.works.built
   claim @calendar.season() == :drought or every site, built in @traffic.works.built {
-    @traffic.ledger.gauges[site] == built
-      or (is_smaller(built, @traffic.ledger.gauges[site]) and @traffic.has_raft_in(site))
+    @traffic.ledger.room[site] == built
+      or (is_smaller(built, @traffic.ledger.room[site]) and @traffic.has_raft_in(site))
   }
 
   // Undo is offered for 15 seconds, or until the season changes.
@@ -344,7 +343,7 @@ pub fn Company.enlarge(edit self, site: Site) fails Refusal {
 }
 
 fn Company.purchase(self, site: Site, work: Work, paid: Int) -> Purchase {
-  Purchase { site, work, paid, bought_at: @calendar, room: @traffic.ledger.gauges[site] }
+  Purchase { site, work, paid, bought_at: @calendar, room_before: @traffic.ledger.room[site] }
 }
 
 // Whether Undo is freshly offered for this work, and for just the tolls spent since `before`.
@@ -378,11 +377,11 @@ pub fn Company.dredge(edit self, site: Site) fails Refusal {
   claim if succeeds {
     @tolls() == (old self).tolls() - due
       and @offers_to_undo(site, :dredging, old self)
-      and @traffic.works.gauge(site) == works.built[site]
+      and @traffic.works.allowed(site) == works.built[site]
       // It has more only if it was keeping that for a raft that started before an Undo.
-      and (@traffic.ledger.gauges[site] == works.built[site]
-        or (@traffic.ledger.gauges[site] == (old @traffic.ledger.gauges)[site]
-          and is_smaller(works.built[site], @traffic.ledger.gauges[site])))
+      and (@traffic.ledger.room[site] == works.built[site]
+        or (@traffic.ledger.room[site] == (old @traffic.ledger.room)[site]
+          and is_smaller(works.built[site], @traffic.ledger.room[site])))
       and @traffic.works.dredged.size == works.dredged.size + 1
       and every other: Site {
         @traffic.works.dredged.has(other) == (other == site or works.dredged.has(other))
@@ -407,7 +406,7 @@ pub fn Company.undo(edit self) -> Purchase fails Refusal {
   claim if succeeds {
     result == old @undoable
       and @tolls() == (old self).tolls() + result.paid
-      and differ_only_at(result.site, @traffic.ledger.gauges, old @traffic.ledger.gauges)
+      and differ_only_at(result.site, @traffic.ledger.room, old @traffic.ledger.room)
   } else {
     identical(self, old self)
   }
@@ -428,8 +427,8 @@ pub fn Company.undo(edit self) -> Purchase fails Refusal {
 
   purchase = @undoable.take() else fail Refusal.nothing_to_undo
   @spent -= purchase.paid
-  paused_room = if purchase.bought_at == @calendar { purchase.room } else { none }
-  @traffic.undo(purchase.site, purchase.work, paused_room: paused_room)
+  room_before = if purchase.bought_at == @calendar { purchase.room_before } else { none }
+  @traffic.undo(purchase.site, purchase.work, room_before: room_before)
   purchase
 }
 

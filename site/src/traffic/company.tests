@@ -34,7 +34,7 @@ test "tolls pay for enlargements, until they run out or there's nothing left to 
   company.enlarge(site_named("Otter Bend"))
   expect company.tolls() == tolls - 220
   expect company.enlarge(site_named("Otter Bend")) fails Refusal.too_dear(30)
-  expect company.traffic.ledger.gauges[site_named("Otter Bend")] == :medium
+  expect company.traffic.ledger.room[site_named("Otter Bend")] == :medium
 }
 
 test "a run needs two docks and a spare boat, and a retired boat becomes a spare" {
@@ -340,7 +340,7 @@ test "each dredging in a Drought costs twice the last, and Spring gives every si
   expect company.held() == narrows and company.tolls() == 750
   for (name, left) in [("Tide Lock", 650), ("Devil's Elbow", 450), ("Quarry Lock", 50)] {
     company.dredge(site_named(name))
-    expect company.tolls() == left and company.traffic.works.gauge(site_named(name)) == :full
+    expect company.tolls() == left and company.traffic.works.allowed(site_named(name)) == :full
   }
 
   expect company.held().size == 4 and company.dredging_price() == 800
@@ -352,9 +352,9 @@ test "each dredging in a Drought costs twice the last, and Spring gives every si
 
   delivered = company.traffic.ledger.delivered
   company.run_until(24, ticks: -1)
-  expect narrows.count(site => company.traffic.ledger.gauges[site] == :medium) == 4
+  expect narrows.count(site => company.traffic.ledger.room[site] == :medium) == 4
   company.tick()
-  expect narrows.all(site => company.traffic.ledger.gauges[site] == :full)
+  expect narrows.all(site => company.traffic.ledger.room[site] == :full)
   expect company.tolls() == 50 + company.traffic.ledger.delivered - delivered
   expect company.dredge(site_named("Mill Lock")) fails Refusal.not_held
   company.run_until(32)
@@ -366,11 +366,11 @@ test "a place that's enlarged past 3×3 in a Drought is held, until it's dredged
   high_lock = site_named("High Lock")
   expect company.dredge(high_lock) fails Refusal.not_held
   company.enlarge(high_lock)
-  expect company.tolls() == 150 and company.traffic.ledger.gauges[high_lock] == :medium
+  expect company.tolls() == 150 and company.traffic.ledger.room[high_lock] == :medium
   company.dredge(high_lock)
-  expect company.tolls() == 50 and company.traffic.ledger.gauges[high_lock] == :wide
+  expect company.tolls() == 50 and company.traffic.ledger.room[high_lock] == :wide
   company.enlarge(high_lock)
-  expect company.tolls() == 0 and company.traffic.ledger.gauges[high_lock] == :full
+  expect company.tolls() == 0 and company.traffic.ledger.room[high_lock] == :full
 }
 
 // ## Undo
@@ -400,7 +400,7 @@ test "only the last of three enlargements is undone, and only once" {
   expect company.tolls() == 130
   _ = company.undo()
   expect company.undo() fails Refusal.nothing_to_undo
-  expect company.tolls() == 180 and company.traffic.ledger.gauges[otter] == :wide
+  expect company.tolls() == 180 and company.traffic.ledger.room[otter] == :wide
 }
 
 test "runs, retirements, crops and refusals leave the offer as it is, and Undo leaves them" {
@@ -474,7 +474,7 @@ test "in a Drought, Undo holds a dredged place again, and leaves an enlarged one
   expect company.offer() == (mill_lock, 200)
   _ = company.undo()
   expect company.tolls() == 641 and company.held() == [mill_lock]
-  expect company.dredging_price() == 200 and company.traffic.works.gauge(otter) == :wide
+  expect company.dredging_price() == 200 and company.traffic.works.allowed(otter) == :wide
   company.press(mill_lock)
   expect company.tolls() == 441 and company.offer() == (mill_lock, 200)
 
@@ -485,14 +485,14 @@ test "in a Drought, Undo holds a dredged place again, and leaves an enlarged one
   expect company.tolls() == 821 and company.held() == []
   expect company.traffic.works.built[mill_lock] == :medium
   for _ in 0..3 { company.press(mill_lock) }
-  expect company.tolls() == 641 and company.traffic.works.gauge(mill_lock) == :full
+  expect company.tolls() == 641 and company.traffic.works.allowed(mill_lock) == :full
   _ = company.undo()
-  expect company.tolls() == 691 and company.traffic.works.gauge(mill_lock) == :wide
+  expect company.tolls() == 691 and company.traffic.works.allowed(mill_lock) == :wide
 }
 
 // ## Whatever the watcher does
 
-// This goes by where the tows are, and knows nothing of the lanes that they hold.
+// This goes by where the tows are, and knows nothing of the lanes that they occupy.
 pub fn expect_no_collision(traffic: Traffic) {
   var taken = Set<(Site, Int)>(), anchorages = Set<(Site, Int)>()
   for index, tow in traffic.ledger.tows {
@@ -511,7 +511,7 @@ pub fn expect_no_collision(traffic: Traffic) {
       tow.site() > tow.route[tow.at - 1]
     }
 
-    side = if traffic.ledger.gauges[tow.site()] != :full {
+    side = if traffic.ledger.room[tow.site()] != :full {
       0
     } else if places[tow.site()].kind == :fork {
       tow.route[tow.at + 1]
@@ -528,7 +528,7 @@ pub fn expect_no_collision(traffic: Traffic) {
 
 fn expect_sections_fit(traffic: Traffic) {
   for index, tow in traffic.ledger.tows {
-    gauge = traffic.ledger.gauges[tow.site()]
+    gauge = traffic.ledger.room[tow.site()]
     sections = match traffic.boats[index].phase {
       :crossing(crossing) => crossing.sections
       else => [raft.outline(tow.raft.size)]

@@ -31,8 +31,8 @@ pub spec fn suits(phase: Phase, tow: Tow, gauge: Gauge) -> Bool {
 }
 
 // A boat that's sailing hasn't wholly left the last site, so that's still at its full size too.
-pub spec fn has_room_astern(phase: Phase, tow: Tow, gauges: [Gauge]) -> Bool {
-  phase != :sailing or gauges[tow.route[tow.at - 1]] == :full
+pub spec fn has_room_astern(phase: Phase, tow: Tow, room: [Gauge]) -> Bool {
+  phase != :sailing or room[tow.route[tow.at - 1]] == :full
 }
 
 // A boat keeps its anchorage at a dock until it sets out along its route.
@@ -51,7 +51,7 @@ pub spec fn pieces_of(phase: Phase, tow: Tow) -> [Block] {
 // that has been undone.
 pub spec fn heeds_works(phase: Phase, tow: Tow, works: Works) -> Bool {
   room = if phase is :crossing(crossing) { crossing.gauge } else { Gauge.full }
-  room == works.gauge(tow.site()) and heeds_drought(phase, tow, works)
+  room == works.allowed(tow.site()) and heeds_drought(phase, tow, works)
 }
 
 // If the site is held, the raft has been cut for 3×3.

@@ -1,7 +1,7 @@
 // The rules of the road. Each site has a lane in each direction, and a lane takes one tow.
 //
 // A tow only waits for lanes that are ahead of it, the river has no loops, and a boat that's
-// anchored holds no lane. That's what keeps tows from waiting for each other in a ring.
+// anchored is in no lane. That's what keeps tows from waiting for each other in a ring.
 import ../rules/sections { Gauge }
 import ../rules/tow { Site, Tow }
 import ./boat { Phase }
@@ -38,7 +38,8 @@ pub fn needed(route: [Site], step: Int) -> List<Lane> {
   [lane_at(route, step), lane_at(route, step + 1)]
 }
 
-pub fn held(tow: Tow, phase: Phase) -> List<Lane> {
+// The lanes that a tow is in, or has set out for.
+pub fn occupied(tow: Tow, phase: Phase) -> List<Lane> {
   match phase {
     :turning => [lane_at(tow.route, 0).reversed()]
     :anchored => []
@@ -57,14 +58,14 @@ fn under_way(tow: Tow) -> List<Lane> {
 
 // Two tows can share a site only if it's at its full size, and they're going exactly opposite ways.
 // On a sharp turn a raft swings across both lanes.
-pub fn clash(one: Lane, other: Lane, gauges: [Gauge]) -> Bool {
+pub fn clash(one: Lane, other: Lane, room: [Gauge]) -> Bool {
   are_opposite = one.from == other.to and one.to == other.from
-  one.site == other.site and not (are_opposite and not one.is_sharp and gauges[one.site] == :full)
+  one.site == other.site and not (are_opposite and not one.is_sharp and room[one.site] == :full)
 }
 
-pub fn any_clash(these: [Lane], those: [Lane], gauges: [Gauge]) -> Bool {
-  require every lane in these { lane.site < gauges.size }
+pub fn any_clash(these: [Lane], those: [Lane], room: [Gauge]) -> Bool {
+  require every lane in these { lane.site < room.size }
   claim never panics
 
-  these.any(one => those.any(other => clash(one, other, gauges)))
+  these.any(one => those.any(other => clash(one, other, room)))
 }

@@ -6,7 +6,8 @@ import ../rules/sections { Gauge, fits, is_smaller }
 import ../rules/tally { tally }
 import ../rules/tow { Barge, Site, Tow }
 import ./boat {
-  Boat, Crossing, Phase, room_for, sailing_ticks, stage_ticks, turning_ticks, tying_up_ticks,
+  Boat, Crossing, Phase, room_started_with, sailing_ticks, stage_ticks, turning_ticks,
+  tying_up_ticks,
 }
 import ./conduct {
   anchorage_of, has_room_astern, heeds_works, is_fresh, is_on_course, may_become, pieces_of, suits,
@@ -24,7 +25,7 @@ const ticks_per_barge = 3
 const casting_off_ticks = 18
 
 // A shorter wait than this is only a matter of letting another tow by.
-const held_up_ticks = 80
+const queuing_ticks = 80
 
 // A tow lets others slip ahead of it for this long, which keeps the forks busy.
 const patience_ticks = 200
@@ -50,17 +51,15 @@ pub type Traffic {
   rng: random.Rng,
 }
   claim @boats.size == @ledger.tows.size
-  claim @ledger.gauges.size == places.size
-  claim every site, gauge in @ledger.gauges { gauge == :full or is_narrows(site) }
-  // A place has the room that it's said to take, or more if it has yet to narrow.
-  claim every site, gauge in @ledger.gauges { not is_smaller(gauge, @works.gauge(site)) }
+  claim @ledger.room.size == places.size
+  claim every site, gauge in @ledger.room { gauge == :full or is_narrows(site) }
+  // A place has the room that it's allowed, or more if it has yet to narrow.
+  claim every site, gauge in @ledger.room { not is_smaller(gauge, @works.allowed(site)) }
   claim every tow in @ledger.tows { is_on_course(tow) }
   claim every index, tow in @ledger.tows {
-    suits(@boats[index].phase, tow, @ledger.gauges[tow.site()])
+    suits(@boats[index].phase, tow, @ledger.room[tow.site()])
   }
-  claim every index, tow in @ledger.tows {
-    has_room_astern(@boats[index].phase, tow, @ledger.gauges)
-  }
+  claim every index, tow in @ledger.tows { has_room_astern(@boats[index].phase, tow, @ledger.room) }
   // A barge is moored only at a dock, and only while it's bound for another.
   claim every site, fleet in @ledger.fleets {
     every barge in fleet { is_dock(site) and is_dock(barge.dock) and barge.dock != site }
@@ -71,9 +70,9 @@ pub type Traffic {
   }
   // No two boats have the same anchorage.
   claim every one in 0..@boats.size {
-    held = anchorage_of(@boats[one], @ledger.tows[one])
-    held is none
-      or every other in 0..one { anchorage_of(@boats[other], @ledger.tows[other]) != held }
+    spot = anchorage_of(@boats[one], @ledger.tows[one])
+    spot is none
+      or every other in 0..one { anchorage_of(@boats[other], @ledger.tows[other]) != spot }
   }
 
 pub proof fn no_tier_overflows(traffic: Traffic, site: Site, dock: Site) {
@@ -84,14 +83,14 @@ pub proof fn no_tier_overflows(traffic: Traffic, site: Site, dock: Site) {
   prove site == dock or traffic.ledger.booked(site, dock) <= 10
 }
 
-// Each barge of a tow is in exactly one of the pieces that its boat holds, and each of those fits
-// the place where the tow is.
+// Each barge of a tow is in exactly one of the pieces that its boat has it in, and each of those
+// fits the place where the tow is.
 pub proof fn what_enters_fits(traffic: Traffic, index: Size) {
   require index < traffic.boats.size
 
   spec tow = traffic.ledger.tows[index]
   spec pieces = pieces_of(traffic.boats[index].phase, tow)
-  claim every piece in pieces { fits(piece, traffic.ledger.gauges[tow.route[tow.at]]) }
+  claim every piece in pieces { fits(piece, traffic.ledger.room[tow.route[tow.at]]) }
   claim every position in 0..tow.raft.size { pieces.count(piece => piece.has(slot(position))) == 1 }
 }
 
@@ -126,14 +125,14 @@ pub fn Traffic.queue_at(self, site: Site) -> Int {
     next += 1
   }
 
-  line.count(index => @boats[index].phase == :waiting and @boats[index].ticks > held_up_ticks)
+  line.count(index => @boats[index].phase == :waiting and @boats[index].ticks > queuing_ticks)
 }
 
 // Whether a place still has the room that it had, for the rafts that are in it.
 fn Traffic.has_yet_to_narrow(self, site: Site) -> Bool {
   require site < places.size
 
-  @ledger.gauges[site] != @works.gauge(site)
+  @ledger.room[site] != @works.allowed(site)
 }
 
 // No raft may start through a place until it has finished narrowing, or been given more room again.
@@ -142,7 +141,7 @@ pub fn Traffic.is_closed(self, site: Site) -> Bool {
 
   if @has_yet_to_narrow(site) { return true }
   narrowing = @narrowings.get(site) else return false
-  narrowing.gauge == @works.gauge(site) and @ticks < narrowing.end
+  narrowing.gauge == @works.allowed(site) and @ticks < narrowing.end
 }
 
 // How large a lock or a bend stands just now. Its second channel can't be built while a raft
@@ -150,7 +149,7 @@ pub fn Traffic.is_closed(self, site: Site) -> Bool {
 pub fn Traffic.standing_gauge(self, site: Site) -> Gauge {
   require site < places.size
 
-  if @ledger.gauges[site] != :full { return @ledger.gauges[site] }
+  if @ledger.room[site] != :full { return @ledger.room[site] }
   for index, tow in @ledger.tows {
     :crossing(crossing) = @boats[index].phase else continue
     if tow.site() == site and crossing.gauge != :full { return :wide }
@@ -187,29 +186,29 @@ pub fn Traffic.enlarge(edit self, site: Site) {
   require site < places.size
 
   @works.enlarge(site)
-  @ledger.widen(@works.gauges())
+  @ledger.widen(@works.all_allowed())
 }
 
 pub fn Traffic.dredge(edit self, site: Site) {
   require @works.is_held(site)
 
   @works.dredge(site)
-  @ledger.widen(@works.gauges())
+  @ledger.widen(@works.all_allowed())
 }
 
-// If a raft needs the room that this takes back, the place narrows once it's empty. `paused_room`
+// If a raft needs the room that this takes back, the place narrows once it's empty. `room_before`
 // is the room that the place had before the work, if no tick has passed since. Then the traffic
 // goes on as if the work had never been done.
-pub fn Traffic.undo(edit self, site: Site, work: Work, paused_room: Gauge? = none) {
+pub fn Traffic.undo(edit self, site: Site, work: Work, room_before: Gauge? = none) {
   require is_narrows(site)
   require if work is :enlargement(from) { is_smaller(from, @works.built[site]) } else { true }
 
   @works.undo(site, work)
-  gauge = @works.gauge(site)
+  gauge = @works.allowed(site)
   if not @has_yet_to_narrow(site) or @needs_more_than(gauge, site) { return }
-  if paused_room is none {
+  if room_before is none {
     @begin_narrowing(site)
-  } else if paused_room == gauge {
+  } else if room_before == gauge {
     @ledger.narrow(site, gauge)
   }
 }
@@ -217,12 +216,13 @@ pub fn Traffic.undo(edit self, site: Site, work: Work, paused_room: Gauge? = non
 // Whether a raft that's in a place started through with more room than this.
 fn Traffic.needs_more_than(self, gauge: Gauge, site: Site) -> Bool {
   claim result == any index, tow in @ledger.tows {
-    is_in(site, tow, @boats[index].phase) and is_smaller(gauge, room_for(@boats[index].phase))
+    is_in(site, tow, @boats[index].phase)
+      and is_smaller(gauge, room_started_with(@boats[index].phase))
   }
 
   for index, tow in @ledger.tows {
     phase = @boats[index].phase
-    if is_in(site, tow, phase) and is_smaller(gauge, room_for(phase)) { return true }
+    if is_in(site, tow, phase) and is_smaller(gauge, room_started_with(phase)) { return true }
   }
 
   false
@@ -233,7 +233,7 @@ pub fn Traffic.begin_drought(edit self) { @works.begin_drought() }
 
 pub fn Traffic.end_drought(edit self) {
   @works.end_drought()
-  @ledger.widen(@works.gauges())
+  @ledger.widen(@works.all_allowed())
 }
 
 // Loads a barge at one dock for another, unless it would have nowhere to moor.
@@ -302,20 +302,20 @@ pub spec fn Traffic.has_ticked(self, before: Traffic) -> Bool {
 pub spec fn Traffic.has_only_loaded(self, before: Traffic) -> Bool {
   @boats == before.boats
     and @ledger.tows == before.ledger.tows
-    and @ledger.gauges == before.ledger.gauges
+    and @ledger.room == before.ledger.room
     and identical(@works, before.works)
 }
 
 pub fn Traffic.tick(edit self) {
   // A raft's sections go through one at a time, and each goes through once before it's rebuilt.
-  // It starts with just the room that the place is said to take, which is 3×3 if that's held.
+  // It starts with just the size that the place is allowed, which is 3×3 if that's held.
   claim every index in 0..@boats.size {
     any earlier in 0..old @boats.size { @has_moved_on(index, old self, earlier) }
   }
 
   claim @ledger.keeps_totals(old @ledger) and identical(@works, old @works)
 
-  // No place keeps more room than it's said to take, once it's empty.
+  // No place keeps more room than it's allowed, once it's empty.
   claim every site in narrows { not @has_yet_to_narrow(site) or @has_raft_in(site) }
 
   @ticks = tally(@ticks, 1)
@@ -333,9 +333,9 @@ fn Traffic.narrow_if_empty(edit self, site: Site) {
 
 fn Traffic.begin_narrowing(edit self, site: Site) {
   require site < places.size
-  proved require not @needs_more_than(@works.gauge(site), site)
+  proved require not @needs_more_than(@works.allowed(site), site)
 
-  gauge = @works.gauge(site)
+  gauge = @works.allowed(site)
   @ledger.narrow(site, gauge)
   @narrowings[site] = Narrowing { gauge, end: tally(@ticks, narrowing_ticks) }
 }
@@ -501,7 +501,7 @@ fn Traffic.is_clear(self, index: Size, step: Int) -> Bool {
   if @is_in_use(needed, index) { return false }
   for other, boat in @boats {
     has_waited_longer = boat.ticks > @boats[index].ticks
-    if has_waited_longer and lanes.any_clash(needed, @kept_for(other), @ledger.gauges) {
+    if has_waited_longer and lanes.any_clash(needed, @kept_for(other), @ledger.room) {
       return false
     }
   }
@@ -519,7 +519,7 @@ fn Traffic.kept_for(self, index: Size) -> List<Lane> {
   if @is_in_use(needed[needed.size - 1..], index) { [] } else { needed }
 }
 
-// Whether any other boat holds a lane that's in the way of those that this one needs.
+// Whether any other boat occupies a lane that's in the way of those that this one needs.
 fn Traffic.is_in_use(self, needed: [Lane], index: Size) -> Bool {
   for other in 0..@boats.size {
     if other != index and @blocks(other, needed) { return true }
@@ -529,7 +529,7 @@ fn Traffic.is_in_use(self, needed: [Lane], index: Size) -> Bool {
 }
 
 fn Traffic.blocks(self, index: Size, needed: [Lane]) -> Bool {
-  lanes.any_clash(needed, lanes.held(@ledger.tows[index], @boats[index].phase), @ledger.gauges)
+  lanes.any_clash(needed, lanes.occupied(@ledger.tows[index], @boats[index].phase), @ledger.room)
 }
 
 fn Traffic.enter_next_site(edit self, index: Size) {
@@ -538,7 +538,7 @@ fn Traffic.enter_next_site(edit self, index: Size) {
 
   @ledger.advance(index)
   site = @ledger.tows[index].site()
-  gauge = @ledger.gauges[site]
+  gauge = @ledger.room[site]
   if places[site].kind == :lock or gauge != :full {
     @boats[index].begin(:crossing(Crossing { sections: @ledger.sections_of(index), gauge }))
   } else {

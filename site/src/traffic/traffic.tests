@@ -253,14 +253,14 @@ test "a raft keeps the room that it started with, and the next waits for an undo
   site = each(tide_lock, elbow)
   (number, before, after) = each((0, 4, 6), (1, 2, 4), (2, 1, 2), (3, 2, 4), (4, 1, 4))
   var traffic = before_work(number, site)
-  gauge = traffic.works.gauge(site)
+  gauge = traffic.works.allowed(site)
   work = do_work(edit traffic, site)
-  room = traffic.works.gauge(site)
+  room = traffic.works.allowed(site)
   add_raft(edit traffic, "Ada", site, true)
   traffic.tick()
   add_raft(edit traffic, "Bess", site, false)
   traffic.undo(site, work)
-  expect traffic.works.gauge(site) == gauge and traffic.works.is_held(site) == (number >= 3)
+  expect traffic.works.allowed(site) == gauge and traffic.works.is_held(site) == (number >= 3)
   while traffic.has_raft_in(site) {
     expect traffic.standing_gauge(site) == room and traffic.sections_at(site, 1) is none
     expect (traffic.sections_at(site, 0) else 1) == before
@@ -287,7 +287,7 @@ test "a place narrows at once round a raft that started before the work, and hol
   untouched.run(3)
   undone.undo(site, work)
   for _ in 0..60 {
-    expect undone.ledger.gauges == untouched.ledger.gauges and undone.boats == untouched.boats
+    expect undone.ledger.room == untouched.ledger.room and undone.boats == untouched.boats
     undone.run(1)
     untouched.run(1)
   }
@@ -297,10 +297,10 @@ test "an empty place takes two seconds to narrow, unless it's given the room aga
   (site, number) = (each(tide_lock, elbow), each(0..5))
   for (is_paused, is_redone, wait) in [(false, false, 40), (false, true, 1), (true, false, 1)] {
     var traffic = before_work(number, site), ticks = 0
-    room = traffic.ledger.gauges[site]
+    room = traffic.ledger.room[site]
     work = do_work(edit traffic, site)
     if not is_paused { traffic.tick() }
-    traffic.undo(site, work, paused_room: if is_paused { room } else { none })
+    traffic.undo(site, work, room_before: if is_paused { room } else { none })
     expect traffic.standing_gauge(site) == room
     if is_redone { _ = do_work(edit traffic, site) }
     add_raft(edit traffic, "Ada", site, true)
@@ -322,7 +322,7 @@ test "a dredging that's undone in a pause doesn't hurry a place that had yet to 
   untouched.begin_drought()
   var undone = copy untouched
   undone.dredge(tide_lock)
-  undone.undo(tide_lock, :dredging, paused_room: :wide)
+  undone.undo(tide_lock, :dredging, room_before: :wide)
   for _ in 0..60 {
     undone.run(1)
     untouched.run(1)

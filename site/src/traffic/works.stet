@@ -1,4 +1,16 @@
-// How large each lock and bend has been built, and how much of that a drought lets it use.
+// How large each lock and bend has been built, and how much of that a Drought lets it use.
+//
+// A Gauge is a size, and a place has four. They're all the same unless something is changing.
+// - `Works.built` is what has been paid for. Only an enlargement or its Undo changes it.
+// - `Works.allowed` is what the next raft starts with, and what the sign shows. It's the built
+//   size, or 3×3 while the place is *held*, which only a Drought does.
+// - `Ledger.room` is what any raft that's there may use. It grows to the allowed size at once, but
+//   after a Drought's start or an Undo it may stay larger until the place is empty.
+// - `Traffic.standing_gauge` is what's drawn. It's the room, except that a second channel isn't
+//   built while a raft is going through in midstream.
+//
+// Two more are records of the room that a place once had. A raft keeps to `room_started_with` for
+// its whole crossing, and an Undo in the same pause as its Purchase goes back to `room_before`.
 import ../rules/sections { Gauge, next_gauge }
 import ../rules/tow { Site }
 import ./river { is_narrows, places }
@@ -37,7 +49,7 @@ pub fn Works.is_held(self, site: Site) -> Bool {
 }
 
 // The most that may start through a site.
-pub fn Works.gauge(self, site: Site) -> Gauge {
+pub fn Works.allowed(self, site: Site) -> Gauge {
   require site < places.size
   claim if @is_held(site) {
     result.width == 3 and result.length == 3
@@ -48,10 +60,10 @@ pub fn Works.gauge(self, site: Site) -> Gauge {
   if @is_held(site) { held_gauge } else { @built[site] }
 }
 
-pub fn Works.gauges(self) -> List<Gauge> {
-  claim result.size == places.size and every site, gauge in result { gauge == @gauge(site) }
+pub fn Works.all_allowed(self) -> List<Gauge> {
+  claim result.size == places.size and every site, gauge in result { gauge == @allowed(site) }
 
-  List.filled_by(places.size, site => @gauge(site))
+  List.filled_by(places.size, site => @allowed(site))
 }
 
 pub fn Works.enlarge(edit self, site: Site) { @built[site] = next_gauge(@built[site]) }
