@@ -164,7 +164,10 @@ test "under any orders, towboats and barges keep clear of each other, the banks 
   run_and_check(edit company, 120)
 }
 
-test "so they do as a Drought begins, and as it ends" (orders: List<Order>, is_ending: Bool) {
+test "hulls keep clear of each other and the shore as a Drought begins, and as it ends" (
+  orders: List<Order>,
+  is_ending: Bool,
+) {
   set_time_limit(480s)
   var company = before_drought(if is_ending { -220 } else { 10 }, :full, 700)
   for dock in river.docks[2..] { _ = company.draw_run(dock, river.docks[0]) }
@@ -176,7 +179,7 @@ test "so they do as a Drought begins, and as it ends" (orders: List<Order>, is_e
   run_and_check(edit company, 120)
 }
 
-test "so they do when all fourteen boats set out from one dock" {
+test "hulls keep clear of each other and the shore when all fourteen boats set out from one dock" {
   set_time_limit(480s)
   from = each(0..9)
   var company = Company(1)

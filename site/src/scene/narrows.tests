@@ -7,7 +7,7 @@ import ../rules/tow { Barge }
 import ../traffic/boat { ticks_per_second }
 import ../traffic/company { Company }
 import ../traffic/river { docks, site_named }
-import ../traffic/traffic { add_raft, before_work, built_to, do_work }
+import ../traffic/traffic { Upgrade, add_raft, before_work, built_to, do_work }
 import ../world { World }
 import ./scene { Scene }
 
@@ -157,7 +157,7 @@ test "at any size and either way, a lock shuts each barge in, and no wall or doo
   expect barges.size >= 2 * load and lockage.shut_in == barges
 }
 
-test "so does a lock that's enlarged partway through a crossing, by one size or several" {
+test "a lock that's enlarged partway through a crossing shuts each barge in, and touches no hull" {
   set_time_limit(480s)
   (gauge, enlargements) =
     each((Gauge.small, 1), (Gauge.small, 3), (Gauge.medium, 1), (Gauge.medium, 2), (Gauge.wide, 1))
@@ -292,9 +292,9 @@ fn Lockage.expect_to_take(edit self, index: Size, gauge: Gauge, frames: Int) {
 
 test "hulls keep clear when work is undone behind a raft, and the next finds the place narrowed" {
   set_time_limit(480s)
-  (site, number) = (river.narrows[each(0..7)], each(0..5))
+  (site, upgrade) = (river.narrows[each(0..7)], Upgrade.all[each(0..5)])
   (is_upbound, frames) = each((true, 1), (false, 3))
-  var traffic = before_work(number, site)
+  var traffic = before_work(upgrade, site)
   gauge = traffic.works.allowed(site)
   work = do_work(edit traffic, site)
   room = traffic.works.allowed(site)
@@ -311,10 +311,10 @@ test "hulls keep clear when work is undone behind a raft, and the next finds the
   lockage.expect_to_take(1, gauge, frames)
 }
 
-test "they keep clear too as it narrows round a raft that started before the work" {
+test "hulls keep clear as an undone place narrows round a raft that started before the work" {
   set_time_limit(480s)
-  (site, number) = (site_named(each("High Lock", "Otter Bend")), each(0..5))
-  var traffic = before_work(number, site)
+  (site, upgrade) = (site_named(each("High Lock", "Otter Bend")), Upgrade.all[each(0..5)])
+  var traffic = before_work(upgrade, site)
   gauge = traffic.works.allowed(site)
   add_raft(edit traffic, "Ada", site, each(true, false))
   traffic.tick()
@@ -330,9 +330,9 @@ test "they keep clear too as it narrows round a raft that started before the wor
 
 test "a raft that starts as soon as work is undone in a pause finds the place drawn narrow" {
   set_time_limit(480s)
-  (site, number) = (river.narrows[each(0..7)], each(0..5))
+  (site, upgrade) = (river.narrows[each(0..7)], Upgrade.all[each(0..5)])
   (is_upbound, frames) = each((true, 1), (false, 3))
-  var traffic = before_work(number, site)
+  var traffic = before_work(upgrade, site)
   gauge = traffic.works.allowed(site)
   add_raft(edit traffic, "Ada", site, is_upbound)
   work = do_work(edit traffic, site)

@@ -5,7 +5,6 @@ import ./boat { Boat, ticks_per_second }
 import ./company { Company, boat_names, expect_no_collision }
 import ./orders { obey }
 import ./river { docks, is_open_water, site_named }
-import ./traffic { Traffic }
 
 const minute = 60 * ticks_per_second
 
