@@ -1,11 +1,11 @@
 // The company and the scene that shows it, kept in step as time passes.
 import shading { Vec2 }
+import ./company/company { Company }
 import ./rules/tally { tally }
 import ./scene/berths { raft_berths }
 import ./scene/course { site_pose }
 import ./scene/scene { Scene }
 import ./traffic/boat { ticks_per_second }
-import ./traffic/company { Company }
 
 // `unspent` is the part of a tick that has passed since the last whole one.
 pub type World {

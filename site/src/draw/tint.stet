@@ -1,6 +1,6 @@
 // The color that the season gives to all that grows.
 import shading { Rgb, mix, rgb, smoothstep }
-import ../traffic/calendar { Calendar, Season, season_ticks }
+import ../company/calendar { Calendar, Season, season_ticks }
 
 // A color is taken this share of the way to `hue`, at its own brightness.
 pub data Tint { hue: Rgb = rgb(1, 1, 1), strength: F32 = 0 }

@@ -1,7 +1,7 @@
 // The bar below the map. It lists the towboats, and says what's going on or what to do next.
 import browser
 import icons { Icon }
-import ../traffic/company { boat_names }
+import ../company/company { boat_names }
 import ../traffic/river { places }
 import ./camera
 import ./game

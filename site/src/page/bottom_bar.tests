@@ -1,9 +1,9 @@
 import test_tabs { BrowserTab, css, wait }
+import ../company/company { boat_names }
 import ../scene/course { site_pose }
 import ../testing/driving { open_river, open_still_map }
 import ../testing/looking { is_water }
 import ../testing/reading { is_within }
-import ../traffic/company { boat_names }
 import ../traffic/river { site_named }
 
 with test_tabs

@@ -1,9 +1,9 @@
 // Every message that the page has for the watcher, and which is the latest. The words are
 // worked out from the company as it is now, so a size or a price in them can't be out of date.
+import ../company/calendar { Calendar }
+import ../company/company { Company, Purchase, Refusal, least_crop }
+import ../company/market { market_prize, market_size }
 import ../rules/tow { Site }
-import ../traffic/calendar { Calendar }
-import ../traffic/company { Company, Purchase, Refusal, least_crop }
-import ../traffic/market { market_prize, market_size }
 import ../traffic/river { places }
 import ../traffic/works { held_gauge }
 

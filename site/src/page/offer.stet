@@ -1,7 +1,7 @@
 // What a lock's or a bend's sign has for sale.
+import ../company/company { Company, price }
 import ../rules/sections { next_gauge }
 import ../rules/tow { Site }
-import ../traffic/company { Company, price }
 import ../traffic/works { Work, held_gauge }
 
 pub data Offer { site: Site, work: Work, cost: Int, tip: Text }

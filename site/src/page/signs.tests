@@ -1,4 +1,5 @@
 import test_tabs { BoundingBox, BrowserTab, css, wait }
+import ../company/company { boat_names }
 import ../draw/docks as dock_shapes
 import ../rules/tow { Site }
 import ../scene/course { site_pose }
@@ -8,7 +9,6 @@ import ../testing/driving {
 }
 import ../testing/looking { concrete, is_shade_of, is_water, sand }
 import ../testing/reading { is_within, offer_on, price_on, sign_of, tolls_in }
-import ../traffic/company { boat_names }
 import ../traffic/river { docks, narrows, places, site_named }
 import ./lens { Lens }
 import ./signposts { foot_of }

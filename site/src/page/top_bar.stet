@@ -1,6 +1,6 @@
 // The bar above the map, with the company's figures, the year and the pace.
 import icons { Icon }
-import ../traffic/company { bumper_crop_price, census_size }
+import ../company/company { bumper_crop_price, census_size }
 import ../traffic/river { places }
 import ./game { Pace }
 import ./year { Year }

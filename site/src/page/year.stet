@@ -1,5 +1,5 @@
 // The part of the top bar that shows the season and the market.
-import ../traffic/market { market_prize, market_size }
+import ../company/market { market_prize, market_size }
 import ../traffic/river { places }
 import ./game
 import ./swatch { MarketStar }

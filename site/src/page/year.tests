@@ -1,5 +1,6 @@
 import shading { direction, vec2 }
 import test_tabs { BrowserTab, TestColor, css, wait }
+import ../company/calendar { Season }
 import ../rules/tow { Site }
 import ../scene/layout { dock_center, mooring }
 import ../testing/driving {
@@ -7,7 +8,6 @@ import ../testing/driving {
 }
 import ../testing/looking { paint_of }
 import ../testing/reading { delivered_in, tolls_in }
-import ../traffic/calendar { Season }
 import ../traffic/river { docks, site_named }
 
 with test_tabs

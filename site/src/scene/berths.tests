@@ -1,12 +1,12 @@
 import shading { Vec2, vec2 }
+import ../company/company { Company, before_drought, boat_names }
 import ../draw/docks { buildings, quay }
 import ../draw/pools { Pool, all_pools }
 import ../draw/shapes { Shape }
 import ../rules/sections { Gauge, cut }
+import ../testing/orders { DockNumber, Order, obey }
 import ../traffic/boat { Boat, Crossing, Phase, Stage, sailing_ticks }
-import ../traffic/company { Company, before_drought, boat_names }
 import ../traffic/lanes { Lane }
-import ../traffic/orders { DockNumber, Order, obey }
 import ../traffic/river { narrows }
 import ./course { site_pose }
 import ./formation { boat_pose }

@@ -1,3 +1,4 @@
+import ../company/company { Company }
 import ../draw/chart { Ground }
 import ../draw/locks { lock_shapes }
 import ../draw/shapes { Shape }
@@ -5,7 +6,6 @@ import ../draw/shoals { Shoal }
 import ../draw/vessels { vessel_shapes }
 import ../rules/tow { Barge }
 import ../traffic/boat { ticks_per_second }
-import ../traffic/company { Company }
 import ../traffic/river { docks, site_named }
 import ../traffic/traffic { Upgrade, add_raft, before_work, built_to, do_work }
 import ../world { World }

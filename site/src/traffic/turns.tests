@@ -1,9 +1,9 @@
 // Every boat gets her turn, however many share the water.
 import random
+import ../company/company { Company, boat_names, expect_no_collision }
 import ../rules/tow { Site, Tow }
+import ../testing/orders { obey }
 import ./boat { Boat, ticks_per_second }
-import ./company { Company, boat_names, expect_no_collision }
-import ./orders { obey }
 import ./river { docks, is_open_water, site_named }
 
 const minute = 60 * ticks_per_second

@@ -1,6 +1,6 @@
 // The watcher's orders, for tests that give them at random.
-import ./company { Company, Refusal, boat_names }
-import ./river { docks, narrows }
+import ../company/company { Company, Refusal, boat_names }
+import ../traffic/river { docks, narrows }
 
 pub type DockNumber = Int where 0 <= it < 9
 pub type NarrowsNumber = Int where 0 <= it < 7

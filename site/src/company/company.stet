@@ -5,13 +5,13 @@ import ../rules/ledger { differ_only_at }
 import ../rules/sections { Gauge, is_smaller, next_gauge }
 import ../rules/tally { tally }
 import ../rules/tow { Site }
-import ./boat { ticks_per_second }
+import ../traffic/boat { ticks_per_second }
+import ../traffic/loading { free_moorings, moorings_left }
+import ../traffic/river { is_narrows, run_between, site_named }
+import ../traffic/traffic { Traffic }
+import ../traffic/works { Work }
 import ./calendar { Calendar }
-import ./loading { free_moorings, moorings_left }
 import ./market { Markets }
-import ./river { is_narrows, run_between, site_named }
-import ./traffic { Traffic }
-import ./works { Work }
 
 pub const boat_names: List<Text> = [
   "Ada", "Bess", "Cora", "Dot", "Edith", "Flo", "Greta", "Hattie", "Ida", "June", "Kit", "Lottie",

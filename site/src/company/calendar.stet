@@ -1,8 +1,8 @@
 // The river's year: its three seasons, and the dock that's its market.
 import ../rules/tally { tally }
 import ../rules/tow { Site }
-import ./boat { ticks_per_second }
-import ./river { is_dock, site_named }
+import ../traffic/boat { ticks_per_second }
+import ../traffic/river { is_dock, site_named }
 
 pub table Season | title: Str {
   spring         | "Spring"

@@ -1,10 +1,10 @@
 import random
 import ../rules/raft
 import ../rules/tow { Barge }
-import ./boat { Boat }
-import ./loading { free_moorings, tier_size }
-import ./orders { NarrowsNumber, Order, obey }
-import ./river { docks, narrows, places }
+import ../testing/orders { NarrowsNumber, Order, obey }
+import ../traffic/boat { Boat }
+import ../traffic/loading { free_moorings, tier_size }
+import ../traffic/river { docks, narrows, places }
 
 const tide_lock = site_named("Tide Lock")
 const cornflower = site_named("Cornflower")

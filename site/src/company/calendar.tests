@@ -1,4 +1,4 @@
-import ./river { places }
+import ../traffic/river { places }
 
 fn at(minutes: Int, ticks: Int = 0) -> Calendar { Calendar { ticks: minutes * 1200 + ticks } }
 
