@@ -16,7 +16,7 @@ fn Company.run(edit self, seconds: Int) {
 test "the page opens as a Spring begins, and that's the river as it was before it had seasons" {
   var company = Company(1)
   expect company.calendar.season() == :spring and company.calendar.seconds_left() == 240
-  expect company.census.size == 2
+  expect company.census.counts.size == 2
   company.run(120)
   expect company.calendar.seconds_left() == 120
   expect company.traffic.moored_count() == 469 and company.traffic.ledger.delivered == 160
@@ -155,7 +155,8 @@ test "more runs and larger locks cut the waiting fleets by a third, by the secon
   }
 
   expect busy.traffic.moored_count() * 3 < idle.traffic.moored_count() * 2
-  expect busy.census.size == 48 and busy.census.sum() * 3 < idle.census.sum() * 2
+  expect busy.census.counts.size == 48
+    and busy.census.counts.sum() * 3 < idle.census.counts.sum() * 2
 }
 
 test "a lock or a bend that has no tow in it or beside it isn't said to hold any up" {

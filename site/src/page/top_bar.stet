@@ -1,6 +1,7 @@
 // The bar above the map, with the company's figures, the year and the pace.
 import icons { Icon }
-import ../company/company { bumper_crop_price, census_size }
+import ../company/census { census_size }
+import ../company/company { bumper_crop_price }
 import ../traffic/river { places }
 import ./game { Pace }
 import ./year { Year }
@@ -58,7 +59,7 @@ const trend_height = 720
 
 // A small graph of the waiting barges, with the latest count at the right.
 view Trend() {
-  live census = game.world.company.census
+  live census = game.world.company.census.counts
 
   <svg
     class="trend wide-only"

@@ -41,4 +41,6 @@ pub spec fn Traffic.has_only_loaded(self, before: Traffic) -> Bool {
     and @ledger.tows == before.ledger.tows
     and @ledger.room == before.ledger.room
     and identical(@works, before.works)
+    and @ledger.launched >= before.ledger.launched
+    and @ledger.received == before.ledger.received
 }

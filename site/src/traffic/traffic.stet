@@ -97,7 +97,7 @@ pub fn Traffic.find_boat(self, name: Str) -> Int? { @boats.find_where(boat => bo
 
 // Whether a boat is the one that was at `earlier` in `before`, and has done only what it may in a
 // tick.
-pub spec fn Traffic.has_moved_on(self, index: Int, before: Traffic, earlier: Int) -> Bool {
+spec fn Traffic.has_moved_on(self, index: Int, before: Traffic, earlier: Int) -> Bool {
   (was, now) = (before.boats[earlier], @boats[index])
   (from, to) = (before.ledger.tows[earlier], @ledger.tows[index])
   now.name == was.name
@@ -105,20 +105,22 @@ pub spec fn Traffic.has_moved_on(self, index: Int, before: Traffic, earlier: Int
     and (to.site() == from.site() or heeds_works(now.phase, to, @works))
 }
 
+pub spec fn Traffic.has_moved_boats_on(self, before: Traffic) -> Bool {
+  every index in 0..@boats.size {
+    any earlier in 0..before.boats.size { @has_moved_on(index, before, earlier) }
+  }
+}
+
 // What `tick` claims of the boats and the places.
 pub spec fn Traffic.has_ticked(self, before: Traffic) -> Bool {
-  (every index in 0..@boats.size {
-    any earlier in 0..before.boats.size { @has_moved_on(index, before, earlier) }
-  }) and every site in narrows { not @has_yet_to_narrow(site) or @has_raft_in(site) }
+  @has_moved_boats_on(before)
+    and every site in narrows { not @has_yet_to_narrow(site) or @has_raft_in(site) }
 }
 
 pub fn Traffic.tick(edit self) {
   // A raft's sections go through one at a time, and each goes through once before it's rebuilt.
   // It starts with just the size that the place is allowed, which is 3×3 if that's held.
-  claim every index in 0..@boats.size {
-    any earlier in 0..old @boats.size { @has_moved_on(index, old self, earlier) }
-  }
-
+  claim @has_moved_boats_on(old self)
   claim @ledger.keeps_totals(old @ledger) and identical(@works, old @works)
 
   // No place keeps more room than it's allowed, once it's empty.
