@@ -7,7 +7,7 @@ import ../rules/tally { tally }
 import ../rules/tow { Site }
 import ../traffic/boat { ticks_per_second }
 import ../traffic/loading { free_moorings, moorings_left }
-import ../traffic/river { is_narrows, run_between, site_named }
+import ../traffic/river { is_narrows, narrows, places, run_between, site_named }
 import ../traffic/traffic { Traffic }
 import ../traffic/works { Work }
 import ./calendar { Calendar }
@@ -88,8 +88,10 @@ pub fn Company.tick(edit self) {
   claim never panics except [tally]
   claim @calendar.ticks == old @calendar.ticks + 1
   claim @traffic.has_moved_boats_on(old @traffic)
-  claim @keeps_what_was_built(old self) and @keeps_dredging_until_spring(old self)
-  claim @has_kept_market(old self) and @has_earned_tolls(old self)
+  claim @keeps_what_was_built(old self)
+  claim @keeps_dredging_until_spring(old self)
+  claim @has_kept_market(old self)
+  claim @has_earned_tolls(old self)
   claim @offers_undo_while_it_lasts(old self)
   claim @crop.has_gone_on(old @crop, old @traffic.ledger, @traffic.ledger)
 
@@ -97,6 +99,9 @@ pub fn Company.tick(edit self) {
   if @calendar.season() == :harvest { @work_for_market() } else { @traffic.tick() }
   @crop.load(edit @traffic)
   prove @traffic.has_ticked(old @traffic)
+
+  // That speaks of the list of narrows, and no other site ever changes its size.
+  prove every site in 0..places.size { is_narrows(site) == narrows.has(site) }
   @census.follow(@traffic)
 }
 

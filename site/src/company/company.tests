@@ -4,7 +4,7 @@ import ../rules/tow { Barge }
 import ../testing/orders { NarrowsNumber, Order, obey }
 import ../traffic/boat { Boat }
 import ../traffic/loading { free_moorings, tier_size }
-import ../traffic/river { docks, narrows, places }
+import ../traffic/river { docks }
 
 const tide_lock = site_named("Tide Lock")
 const cornflower = site_named("Cornflower")
