@@ -1,7 +1,8 @@
 // Every boat gets her turn, however many share the water.
 import random
-import ../company/company { Company, boat_names, expect_no_collision }
+import ../company/company { Company, boat_names }
 import ../rules/tow { Site, Tow }
+import ../testing/checks { expect_no_collision }
 import ../testing/orders { obey }
 import ./boat { Boat, ticks_per_second }
 import ./river { docks, is_open_water, site_named }
