@@ -4,16 +4,45 @@ import extra/gestures { Motion }
 import ./scene/berths { raft_berths }
 import ./scene/course { site_pose }
 import ./scene/layout { dock_center, mooring, shed_berth }
-import ./testing/driving { open_river }
+import ./testing/driving { open_river, press_sign }
 import ./testing/looking {
   concrete, door_paint, is_land, is_shade_of, is_water, paint_of, sand, shows_towboat,
 }
-import ./testing/reading { is_within, lines_on, offer_on, tolls_in }
+import ./testing/reading { boats_in, is_within, lines_on, messages_in, offer_on, tolls_in }
 import ./traffic/loading { free_moorings }
 import ./traffic/river { docks, site_named }
 import ./world { World }
 
 with test_tabs
+
+test "README.md's first game goes as it says, whether the river is paused at once or later" {
+  set_time_limit(480s)
+  tab = open_river(width: 1280, height: 800).tab
+  expect tolls_in(tab) == 230 and boats_in(tab) == 7
+  wait(each(0s, 12s))
+  tab.click("Pause")
+  expect lines_on("Cornflower", tab)[0].ends_with("no run")
+
+  tab.drag("Cornflower", "Marigold")
+  expect messages_in(tab) == ["Hattie now runs between Cornflower and Marigold."]
+  expect tab.is_visible("Follow Hattie") and lines_on("Cornflower", tab)[0].ends_with("waiting")
+
+  tolls = tolls_in(tab) else never
+  expect offer_on("Quarry Lock", tab) == "2×3 ▲ 20"
+  press_sign(tab, "Quarry Lock")
+  expect offer_on("Quarry Lock", tab) == "3×3 ▲ 30" and tolls_in(tab) == tolls - 20
+  expect tab.is_visible("Undo Quarry Lock 20 tolls")
+
+  tab.click("Follow Hattie")
+  wait(1s)
+  expect tab.is_visible("Hattie is waiting to tie up at Cornflower.") and tab.is_enabled("Show all")
+
+  tab.click("1×")
+  wait(9s)
+  expect tab.is_visible("Hattie is pushing 30 barges toward Marigold.")
+  tab.click("Follow Hattie")
+  expect tab.is_disabled("Show all")
+}
 
 test "the river runs through fields, locks and sandbars to the sea" {
   set_time_limit(480s)

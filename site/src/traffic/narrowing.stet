@@ -41,7 +41,7 @@ pub fn Traffic.undo(edit self, site: Site, work: Work, room_before: Gauge? = non
   }
 }
 
-// Each place that this holds narrows on the first tick that ends with no raft in it.
+// Each place that the Drought holds narrows on the first tick that ends with no raft in it.
 pub fn Traffic.begin_drought(edit self) { @works.begin_drought() }
 
 pub fn Traffic.end_drought(edit self) {
