@@ -20,7 +20,10 @@ stet test                         # runs all of the tests
 stet test --thorough --scripts    # runs them with more inputs, as .ci/run does
 ```
 
-The thorough tests take about half an hour on four cores.
+On four cores, the first proof takes two or three minutes. All of the tests take about 20 minutes, with or
+without `--thorough`, and have taken over 30 on a slow day. Most of that is spent playing the page in
+Chromium. The tests of company/ or traffic/ take under a minute. Stet skips whatever hasn't changed since it
+last passed.
 
 ## A first game
 
